@@ -11,7 +11,7 @@ fn sample_state() -> State {
 
 // Returns whether the rules let this person make this edit. Sam is the only steward.
 fn is_allowed(user_id: Str, make_edit: fn(edit State)) -> Bool {
-  role = if user_id == "sam" { Role.staff } else { Role.member }
+  role = if user_id == "sam" { Role.steward } else { Role.hiker }
   before = sample_state()
   var after = copy before, tx = saved_state.fake_tx(user_id, Moment.epoch(), role.rank())
   make_edit(edit after)
@@ -20,8 +20,8 @@ fn is_allowed(user_id: Str, make_edit: fn(edit State)) -> Bool {
 }
 
 test "only a steward can set someone else's name" {
-  expect is_allowed(each("ann", "sam"), db => db.names.put("ann", "Ann"))
-  expect not is_allowed("bo", db => db.names.put("ann", "Ann"))
+  expect is_allowed(each("ann", "sam"), db => db.names.put("ann", Private("ann", "Ann")))
+  expect not is_allowed("bo", db => db.names.put("ann", Private("ann", "Ann")))
 }
 
 test "only a steward changes the lists" {

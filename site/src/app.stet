@@ -20,6 +20,6 @@ view ErrorPage(error: CallError) at else in Layout {
     <SignInForm/>
   } else {
     <h1>{error.message}</h1>
-    <a href="/">"Go to the list"</a>
+    <a href="/">"See all the walks"</a>
   }
 }
