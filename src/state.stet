@@ -14,8 +14,8 @@ pub type UserName = Text
 pub type Name = Text
   where not it.is_blank() and it.char_count() <= 60, "Enter a name of up to 60 characters."
 
-// A kind of trouble, such as mud or a fallen tree.
-pub data Kind { name: Name, symbol: Symbol, lifetime: Lifetime }
+// A kind of trouble, such as mud or a fallen tree. One that's retired isn't offered any more.
+pub data Kind { name: Name, symbol: Symbol, lifetime: Lifetime, is_retired: Bool = false }
 
 pub type State {
   // By user id. Only `access.name_of` can read one.
