@@ -53,7 +53,7 @@ export mutation change(
   id: Text,
   edited: Edit<KindDetails>,
 ) -> KindDetails {
-  saved = db.kinds.get(id) else fail calls.not_found("There's no such kind of trouble.")
+  saved = db.kind(id)
   details = edited.over(KindDetails(saved))
   KindDetails { name, symbol, lifetime } = details
   check_name_is_free(db, id, name)
@@ -62,7 +62,7 @@ export mutation change(
 }
 
 export mutation set_retired(_: Staff, edit db: State, id: Text, is_retired: Bool) {
-  saved = db.kinds.get(id) else fail calls.not_found("There's no such kind of trouble.")
+  saved = db.kind(id)
   db.kinds.put(id, Kind { ..saved, is_retired })
 }
 

@@ -1,5 +1,6 @@
 // What the server saves, and the rules that it follows. Rows are held in memory, and each change is
 // synced to a log on disk before the reply is sent.
+import calls
 import server/members
 import server/private_rows { Private }
 import server/saved_state
@@ -14,16 +15,42 @@ pub type UserName = Text
 pub type Name = Text
   where not it.is_blank() and it.char_count() <= 60, "Enter a name of up to 60 characters."
 
+pub type Note = Text where it.char_count() <= 500, "Keep this to 500 characters."
+
+pub type Tenths = Decimal(1)
+pub type Kilometers = Tenths where 0.1 <= it <= 999, "Enter a length from 0.1 to 999 km."
+
+// A stretch of trail. Several walks can share one, and then they share its reports too.
+pub data Section { name: Name, length: Kilometers }
+
+// Its sections are in the order in which they're walked.
+pub data Walk { name: Name, about: Note, section_ids: List<Text> = [] }
+
 // A kind of trouble, such as mud or a fallen tree. One that's retired isn't offered any more.
 pub data Kind { name: Name, symbol: Symbol, lifetime: Lifetime, is_retired: Bool = false }
 
 pub type State {
   // By user id. Only `access.name_of` can read one.
   pub names: store.Table<Text, Private<UserName>> = store.Table(),
+  pub walks: store.Table<Text, Walk> = store.Table(),
+  pub sections: store.Table<Text, Section> = store.Table(),
   pub kinds: store.Table<Text, Kind> = store.Table(),
 }
 
 pub State is store.Tables
+
+// Anyone may read a walk, a section or a kind, so these don't ask who the user is.
+pub fn State.walk(self, id: Str) -> Walk {
+  @walks.get(id) else fail calls.not_found("That walk isn't listed any more.")
+}
+
+pub fn State.section(self, id: Str) -> Section {
+  @sections.get(id) else fail calls.not_found("There's no such section.")
+}
+
+pub fn State.kind(self, id: Str) -> Kind {
+  @kinds.get(id) else fail calls.not_found("There's no such kind of trouble.")
+}
 
 pub const database = saved_state.Database<State>.new()
 
@@ -46,18 +73,21 @@ pub State is saved_state.Stored {
   // This runs after every change, whichever mutation, job or sign-up made it. If a rule is broken,
   // nothing is saved. Each `proved require` has the prover show that no change can break its rule.
   fn rules(before: State, after: State, edit tx: saved_state.Tx) {
-    State { names, kinds } = after
+    State { names, walks, sections, kinds } = after
     is_steward = tx.role >= Role.steward.rank()
 
     only_own_name = names.all_changes(before.names, (member_id, _, _) => member_id == tx.user_id)
     tx.guard_rule("only a steward can set someone else's name", only_own_name or is_steward)
 
     lists_are_untouched = kinds.all_changes(before.kinds, (_, _, _) => false)
+      and walks.all_changes(before.walks, (_, _, _) => false)
+      and sections.all_changes(before.sections, (_, _, _) => false)
     kept_lists =
       tx.keeps_rule("only a steward changes the lists", is_steward or lists_are_untouched)
     proved require kept_lists
 
     nothing_is_erased = kinds.all_changes(before.kinds, (_, _, kind) => kind is not none)
+      and sections.all_changes(before.sections, (_, _, section) => section is not none)
     kept_references = tx.keeps_rule("what a report can name is never erased", nothing_is_erased)
     proved require kept_references
   }

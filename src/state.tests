@@ -2,10 +2,13 @@
 // would notice if a rule were weakened or removed.
 
 const mud = Kind { name: "Mud", symbol: :mud, lifetime: :days(3) }
+const ford = Section { name: "Ford", length: 1.0 }
 
 fn sample_state() -> State {
   var sample = State {}
   sample.kinds.insert("mud", mud)
+  sample.sections.insert("ford", ford)
+  sample.walks.insert("loop", Walk { name: "Loop", about: "", section_ids: ["ford"] })
   sample
 }
 
@@ -27,8 +30,11 @@ test "only a steward can set someone else's name" {
 test "only a steward changes the lists" {
   user_id = each("ann", "sam")
   expect is_allowed(user_id, db => db.kinds.put("bog", mud)) == (user_id == "sam")
+  expect is_allowed(user_id, db => db.sections.put("ridge", ford)) == (user_id == "sam")
+  expect is_allowed(user_id, db => db.walks.remove("loop")) == (user_id == "sam")
 }
 
 test "what a report can name is never erased" {
   expect not is_allowed("sam", db => db.kinds.remove("mud"))
+  expect not is_allowed("sam", db => db.sections.remove("ford"))
 }

@@ -1,0 +1,48 @@
+// The trail on which most of the scenes take place.
+import server/scenarios { TestClient }
+import ./account { signed_in }
+import ./kinds { KindDetails }
+import ./planning { SectionDetails, WalkDetails }
+import ./state { Kilometers, Name }
+
+// One walk, the Loop, runs through Ford, Wood and Ridge. Mud fades after 3 days, and a tree stays.
+// All but the steward are ids.
+pub data Trail {
+  steward: TestClient,
+  walk: Text,
+  ford: Text,
+  wood: Text,
+  ridge: Text,
+  mud: Text,
+  tree: Text,
+}
+
+pub fn lay_trail() -> Trail {
+  steward = signed_in("admin")
+  walk = add_walk(steward, "Loop")
+  Trail {
+    steward,
+    walk,
+    ford: add_section(steward, walk, "Ford", 1.0),
+    wood: add_section(steward, walk, "Wood", 2.5),
+    ridge: add_section(steward, walk, "Ridge", 4.2),
+    mud: steward.send(Server.kinds.add(KindDetails {
+      name: "Mud",
+      symbol: :mud,
+      lifetime: :days(3),
+    })),
+    tree: steward.send(Server.kinds.add(KindDetails {
+      name: "Tree",
+      symbol: :tree,
+      lifetime: :until_cleared,
+    })),
+  }
+}
+
+pub fn add_walk(steward: TestClient, name: Name) -> Text {
+  steward.send(Server.planning.add_walk(WalkDetails { name }))
+}
+
+pub fn add_section(steward: TestClient, walk_id: Str, name: Name, length: Kilometers) -> Text {
+  steward.send(Server.planning.add_section(walk_id, SectionDetails { name, length }))
+}
