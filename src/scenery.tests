@@ -1,8 +1,11 @@
 // The trail on which most of the scenes take place.
+import calls { ExportCall }
 import server/scenarios { TestClient }
 import ./account { signed_in }
 import ./kinds { KindDetails }
 import ./planning { SectionDetails, WalkDetails }
+import ./evidence { SightingId }
+import ./reports { Met, NewReport, Walked }
 import ./state { Kilometers, Name }
 
 // One walk, the Loop, runs through Ford, Wood and Ridge. Mud fades after 3 days, and a tree stays.
@@ -45,4 +48,22 @@ pub fn add_walk(steward: TestClient, name: Name) -> Text {
 
 pub fn add_section(steward: TestClient, walk_id: Str, name: Name, length: Kilometers) -> Text {
   steward.send(Server.planning.add_section(walk_id, SectionDetails { name, length }))
+}
+
+// ## Reports
+
+// The call that reports a walk which ended just now, or else a while `ago`.
+pub fn Trail.report(self, sections: List<Walked>, ago: Duration? = none) -> ExportCall<Text> {
+  walked_at = ago.map(age => Clock.now() - age)
+  Server.reports.submit(NewReport { walk_id: @walk, walked_at, sections })
+}
+
+pub fn clean(section_id: Str) -> Walked { Walked { section_id } }
+
+pub fn met(section_id: Str, kind_id: Str) -> Walked {
+  Walked { section_id, met: [Met { kind_id }] }
+}
+
+pub fn gone(section_id: Str, kind_id: Str, report_id: Str) -> Walked {
+  Walked { section_id, gone: [SightingId { report_id, kind_id }] }
 }

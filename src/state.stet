@@ -6,6 +6,7 @@ import server/private_rows { Private }
 import server/saved_state
 import server/store
 import ../share/trouble { Lifetime, Symbol }
+import ./evidence { SightingId }
 import ./roles { Role }
 
 // A form shows the message that follows each `where`.
@@ -29,12 +30,43 @@ pub data Walk { name: Name, about: Note, section_ids: List<Text> = [] }
 // A kind of trouble, such as mud or a fallen tree. One that's retired isn't offered any more.
 pub data Kind { name: Name, symbol: Symbol, lifetime: Lifetime, is_retired: Bool = false }
 
+// `fades_at` is fixed when the report is saved, so editing a kind can't end or revive old trouble.
+pub data Trouble { kind_id: Text, note: Note, fades_at: Moment? }
+
+// What a hiker found on one section that they walked.
+pub data Finding { section_id: Text, met: List<Trouble>, gone: List<SightingId> }
+
+pub data Report {
+  author_id: Text,
+  walk_id: Text,
+  walked_at: Moment,
+  findings: List<Finding>,
+  note: Note,
+}
+
+// A report is `eventful` for a section if it met trouble there or saw some gone, and is otherwise
+// `quiet`. Each key is a section's id, with the time of the walk if it has two parts.
+pub data ReportIndexes { eventful: store.Index<Text>, quiet: store.Index<(Text, Moment)> }
+
+pub ReportIndexes is store.Indexes<Text, Report> {
+  fn add_keys(edit self, _id: Text, report: Report) {
+    for finding in report.findings {
+      if finding.met.is_empty() and finding.gone.is_empty() {
+        @quiet.add((finding.section_id, report.walked_at))
+      } else {
+        @eventful.add(finding.section_id)
+      }
+    }
+  }
+}
+
 pub type State {
   // By user id. Only `access.name_of` can read one.
   pub names: store.Table<Text, Private<UserName>> = store.Table(),
   pub walks: store.Table<Text, Walk> = store.Table(),
   pub sections: store.Table<Text, Section> = store.Table(),
   pub kinds: store.Table<Text, Kind> = store.Table(),
+  pub reports: store.Table<Text, Report, store.InMemory, ReportIndexes> = store.Table(),
 }
 
 pub State is store.Tables
@@ -50,6 +82,13 @@ pub fn State.section(self, id: Str) -> Section {
 
 pub fn State.kind(self, id: Str) -> Kind {
   @kinds.get(id) else fail calls.not_found("There's no such kind of trouble.")
+}
+
+// Returns when this trouble was seen, or none if it was never reported on this section.
+pub fn State.seen_at(self, section_id: Str, id: SightingId) -> Moment? {
+  report = try @reports.get(id.report_id)
+  finding = try report.findings.first_where(it => it.section_id == section_id)
+  if finding.met.any(it => it.kind_id == id.kind_id) { report.walked_at } else { none }
 }
 
 pub const database = saved_state.Database<State>.new()
@@ -73,7 +112,7 @@ pub State is saved_state.Stored {
   // This runs after every change, whichever mutation, job or sign-up made it. If a rule is broken,
   // nothing is saved. Each `proved require` has the prover show that no change can break its rule.
   fn rules(before: State, after: State, edit tx: saved_state.Tx) {
-    State { names, walks, sections, kinds } = after
+    State { names, walks, sections, kinds, reports } = after
     is_steward = tx.role >= Role.steward.rank()
 
     only_own_name = names.all_changes(before.names, (member_id, _, _) => member_id == tx.user_id)
@@ -90,5 +129,30 @@ pub State is saved_state.Stored {
       and sections.all_changes(before.sections, (_, _, section) => section is not none)
     kept_references = tx.keeps_rule("what a report can name is never erased", nothing_is_erased)
     proved require kept_references
+
+    is_author = reports.all_new_values(before.reports, it => it.author_id, id => id == tx.user_id)
+    kept_authors = tx.keeps_rule("nobody reports in someone else's name", is_author)
+    proved require kept_authors
+
+    is_past = reports.all_new_values(before.reports, it => it.walked_at, at => at <= tx.now)
+    kept_dates = tx.keeps_rule("no walk is dated in the future", is_past)
+    proved require kept_dates
+
+    stays_as_written = reports.all_old_rows(before.reports, _ => false)
+    kept_reports = tx.keeps_rule("a report is never rewritten or erased", stays_as_written)
+    proved require kept_reports
+
+    clears_fairly = reports.all_changes(before.reports, (_, old_report, new_report) => {
+      report = new_report else return true
+      old_report is not none or before.had_all_that_is_cleared_by(report)
+    })
+
+    tx.guard_rule("a walk only clears trouble that was on its sections before it", clears_fairly)
   }
+}
+
+fn State.had_all_that_is_cleared_by(self, report: Report) -> Bool {
+  report.findings.all(finding => {
+    finding.gone.all(id => @seen_at(finding.section_id, id) is some(at) and at <= report.walked_at)
+  })
 }

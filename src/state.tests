@@ -4,11 +4,25 @@
 const mud = Kind { name: "Mud", symbol: :mud, lifetime: :days(3) }
 const ford = Section { name: "Ford", length: 1.0 }
 
+const noon = Moment.epoch() + 12h
+
+fn report(author_id: Str, walked_at: Moment, findings: List<Finding> = []) -> Report {
+  Report { author_id, walk_id: "loop", walked_at, findings, note: "" }
+}
+
+// Ann met mud at the ford an hour ago.
 fn sample_state() -> State {
   var sample = State {}
   sample.kinds.insert("mud", mud)
   sample.sections.insert("ford", ford)
   sample.walks.insert("loop", Walk { name: "Loop", about: "", section_ids: ["ford"] })
+  muddy = Finding {
+    section_id: "ford",
+    met: [Trouble { kind_id: "mud", note: "", fades_at: none }],
+    gone: [],
+  }
+
+  sample.reports.insert("ann's", report("ann", noon - 1h, [muddy]))
   sample
 }
 
@@ -16,7 +30,7 @@ fn sample_state() -> State {
 fn is_allowed(user_id: Str, make_edit: fn(edit State)) -> Bool {
   role = if user_id == "sam" { Role.steward } else { Role.hiker }
   before = sample_state()
-  var after = copy before, tx = saved_state.fake_tx(user_id, Moment.epoch(), role.rank())
+  var after = copy before, tx = saved_state.fake_tx(user_id, noon, role.rank())
   make_edit(edit after)
   saved_state.run_rules(before, after, edit tx)
   tx.broken_rule is none
@@ -37,4 +51,32 @@ test "only a steward changes the lists" {
 test "what a report can name is never erased" {
   expect not is_allowed("sam", db => db.kinds.remove("mud"))
   expect not is_allowed("sam", db => db.sections.remove("ford"))
+}
+
+test "nobody reports in someone else's name" {
+  expect is_allowed("bo", db => db.reports.put("new", report("bo", noon)))
+  expect not is_allowed(each("ann", "sam"), db => db.reports.put("new", report("bo", noon)))
+}
+
+test "no walk is dated in the future" {
+  expect not is_allowed("bo", db => db.reports.put("new", report("bo", noon + 1us)))
+}
+
+test "a report is never rewritten or erased" {
+  user_id = each("ann", "sam")
+  expect not is_allowed(user_id, db => db.reports.remove("ann's"))
+  expect not is_allowed(user_id, db => db.reports.put("ann's", report("ann", noon - 1h)))
+}
+
+fn may_clear(section_id: Str, report_id: Str, kind_id: Str, walked_at: Moment) -> Bool {
+  finding = Finding { section_id, met: [], gone: [SightingId { report_id, kind_id }] }
+  is_allowed("bo", db => db.reports.put("new", report("bo", walked_at, [finding])))
+}
+
+test "a walk only clears trouble that was on its sections before it" {
+  expect may_clear("ford", "ann's", "mud", noon - 1h)
+  expect not may_clear("ford", "ann's", "mud", noon - 61m)
+  expect not may_clear("ridge", "ann's", "mud", noon)
+  expect not may_clear("ford", "a later one", "mud", noon)
+  expect not may_clear("ford", "ann's", "tree", noon)
 }

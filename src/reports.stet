@@ -1,0 +1,99 @@
+// Writing a report.
+import calls
+import server/backend { Tx }
+import ../share/reporting { days_to_report }
+import ../share/trouble { Lifetime }
+import ./evidence { SightingId }
+import ./state { Finding, Note, Report, State, Trouble, Walk }
+
+pub data Met { key kind_id: Text, note: Note = "" }
+
+// There's no way to say "clear everything". `gone` has to name each sighting, by an id that can't
+// be guessed, so a hiker can only clear what they were shown.
+pub data Walked { section_id: Text, met: List<Met> = [], gone: List<SightingId> = [] }
+
+// `walked_at` is none for a walk that has just ended, so that a device's wrong clock doesn't
+// matter.
+pub data NewReport { walk_id: Text, walked_at: Moment?, sections: List<Walked>, note: Note = "" }
+
+export mutation submit(edit db: State, edit tx: Tx, report: NewReport) -> Text {
+  walked_at = report.walked_at else tx.now
+  check_time(walked_at, tx.now)
+  check_sections(db, db.walk(report.walk_id), report.sections)
+
+  var findings = List<Finding>()
+  for walked in report.sections { findings.push(to_finding(db, walked, walked_at)) }
+
+  id = tx.new_id()
+  db.reports.insert(id, Report {
+    author_id: tx.user_id,
+    walk_id: report.walk_id,
+    walked_at,
+    findings,
+    note: report.note,
+  })
+
+  id
+}
+
+fn check_time(walked_at: Moment, now: Moment) {
+  if walked_at > now {
+    fail calls.invalid("That time hasn't come yet. Say when you really walked.")
+  }
+
+  if now - walked_at > 24h * days_to_report {
+    fail calls.invalid("A walk has to be reported within {days_to_report} days.")
+  }
+}
+
+fn check_sections(db: State, walk: Walk, sections: [Walked]) {
+  ids = sections.map(walked => walked.section_id)
+  if ids.is_empty() {
+    fail calls.invalid("Tick at least one section that you walked.")
+  }
+
+  if has_repeats(ids) { fail calls.invalid("That report has a section twice.") }
+  for id in ids {
+    if not walk.section_ids.has(id) {
+      fail calls.invalid("{db.section(id).name} is no longer part of this walk.")
+    }
+  }
+}
+
+fn to_finding(db: State, walked: Walked, walked_at: Moment) -> Finding {
+  Walked { section_id, met, gone } = walked
+  if has_repeats(met.map(it => it.kind_id)) or has_repeats(gone) {
+    fail calls.invalid("That report has the same trouble twice.")
+  }
+
+  for id in gone { check_can_clear(db, section_id, id, walked_at) }
+
+  var troubles = List<Trouble>()
+  for trouble in met {
+    fades_at = fading_time(db.kind(trouble.kind_id).lifetime, walked_at)
+    troubles.push(Trouble { kind_id: trouble.kind_id, note: trouble.note, fades_at })
+  }
+
+  Finding { section_id, met: troubles, gone }
+}
+
+// It's fine if the trouble has faded since, or if someone else has cleared it too.
+fn check_can_clear(db: State, section_id: Str, id: SightingId, walked_at: Moment) {
+  place = db.section(section_id).name
+  seen_at =
+    db.seen_at(section_id, id) else fail calls.invalid("That trouble wasn't reported on {place}.")
+  if seen_at > walked_at {
+    fail calls.invalid(
+      "{db.kind(id.kind_id).name} was seen on {place} after your walk, so you can't report it gone."
+    )
+  }
+}
+
+fn fading_time(lifetime: Lifetime, seen_at: Moment) -> Moment? {
+  match lifetime {
+    :days(count) => seen_at + 24h * count
+    :until_cleared => none
+  }
+}
+
+fn has_repeats<T: Key + Copy + Owned>(items: [T]) -> Bool { Set.of(items).size < items.size }

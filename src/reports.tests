@@ -1,0 +1,59 @@
+import calls { ExportCall }
+import server/scenarios { TestClient, anonymous }
+import ./account { joined }
+import ./main { play }
+import ./scenery { clean, gone, lay_trail, met }
+import ./planning
+
+with scenarios
+
+fn refusal(hiker: TestClient, call: ExportCall<Text>) -> Text {
+  _ = hiker.send(call) catch error { return error.message }
+  "accepted"
+}
+
+test "a report takes an account, and at least one section" {
+  play(() => {
+    trail = lay_trail()
+    expect anonymous().send(trail.report([clean(trail.ford)])) fails e and e.kind is :signed_out
+    expect refusal(joined("ann"), trail.report([])) == "Tick at least one section that you walked."
+  })
+}
+
+test "a walk is in the past, and no more than 14 days ago" {
+  play(() => {
+    (trail, ann) = (lay_trail(), joined("ann"))
+    sections: List<Walked> = [clean(trail.ford)]
+    expect refusal(ann, trail.report(sections, ago: -1m)).starts_with("That time hasn't come yet.")
+    expect refusal(ann, trail.report(sections, ago: 336h - 1m)) == "accepted"
+    expect refusal(ann, trail.report(sections, ago: 336h + 1m))
+      == "A walk has to be reported within 14 days."
+  })
+}
+
+test "a report can't repeat itself, or name what isn't on the lists" {
+  play(() => {
+    (trail, ann) = (lay_trail(), joined("ann"))
+    expect refusal(ann, trail.report([clean(trail.ford), met(trail.ford, trail.mud)]))
+      == "That report has a section twice."
+    twice = Walked { section_id: trail.ford, met: List.filled(2, Met { kind_id: trail.mud }) }
+    expect refusal(ann, trail.report([twice])) == "That report has the same trouble twice."
+    expect refusal(ann, trail.report([met(trail.ford, "dragons")]))
+      == "There's no such kind of trouble."
+
+    trail.steward.send(Server.planning.drop_section(trail.walk, trail.wood))
+    expect refusal(ann, trail.report([clean(trail.wood)])) == "Wood is no longer part of this walk."
+  })
+}
+
+test "nobody clears trouble on another section, or trouble that was seen after their walk" {
+  play(() => {
+    (trail, ann, bo) = (lay_trail(), joined("ann"), joined("bo"))
+    anns = ann.send(trail.report([met(trail.wood, trail.tree), clean(trail.ford)], ago: 2h))
+    expect refusal(bo, trail.report([gone(trail.ford, trail.tree, anns)]))
+      == "That trouble wasn't reported on Ford."
+    expect refusal(bo, trail.report([gone(trail.wood, trail.tree, anns)], ago: 3h))
+      == "Tree was seen on Wood after your walk, so you can't report it gone."
+    expect refusal(bo, trail.report([gone(trail.wood, trail.tree, anns)], ago: 1h)) == "accepted"
+  })
+}
