@@ -5,6 +5,7 @@ import ../share/reporting { days_to_report }
 import ../share/trouble { Lifetime }
 import ./evidence { SightingId }
 import ./state { Finding, Note, Report, State, Trouble, Walk }
+import ./visits
 
 pub data Met { key kind_id: Text, note: Note = "" }
 
@@ -20,6 +21,7 @@ export mutation submit(edit db: State, edit tx: Tx, report: NewReport) -> Text {
   walked_at = report.walked_at else tx.now
   check_time(walked_at, tx.now)
   check_sections(db, db.walk(report.walk_id), report.sections)
+  for walked in report.sections { check_kinds(db, walked, tx.now) }
 
   var findings = List<Finding>()
   for walked in report.sections { findings.push(to_finding(db, walked, walked_at)) }
@@ -58,6 +60,21 @@ fn check_sections(db: State, walk: Walk, sections: [Walked]) {
       fail calls.invalid("{db.section(id).name} is no longer part of this walk.")
     }
   }
+}
+
+// Where a retired kind still stands, a hiker has to be able to say that it's still there.
+fn check_kinds(db: State, walked: Walked, now: Moment) {
+  for trouble in walked.met {
+    kind = db.kind(trouble.kind_id)
+    if kind.is_retired and not is_standing(db, walked.section_id, trouble.kind_id, now) {
+      fail calls.invalid("The stewards no longer take reports of {kind.name}.")
+    }
+  }
+}
+
+fn is_standing(db: State, section_id: Str, kind_id: Str, now: Moment) -> Bool {
+  evidence.condition(visits.to_section(db, section_id), now) is :troubled(standing)
+    and standing.any(sighting => sighting.id.kind_id == kind_id)
 }
 
 fn to_finding(db: State, walked: Walked, walked_at: Moment) -> Finding {

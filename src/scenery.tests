@@ -1,12 +1,13 @@
 // The trail on which most of the scenes take place.
 import calls { ExportCall }
-import server/scenarios { TestClient }
+import server/scenarios { TestClient, anonymous }
 import ./account { signed_in }
 import ./kinds { KindDetails }
 import ./planning { SectionDetails, WalkDetails }
 import ./evidence { SightingId }
 import ./reports { Met, NewReport, Walked }
 import ./state { Kilometers, Name }
+import ./conditions
 
 // One walk, the Loop, runs through Ford, Wood and Ridge. Mud fades after 3 days, and a tree stays.
 // All but the steward are ids.
@@ -66,4 +67,13 @@ pub fn met(section_id: Str, kind_id: Str) -> Walked {
 
 pub fn gone(section_id: Str, kind_id: Str, report_id: Str) -> Walked {
   Walked { section_id, gone: [SightingId { report_id, kind_id }] }
+}
+
+// What a visitor is told of each section: "clear", "unknown", or its kinds of trouble.
+pub fn strip(walk_id: Str) -> List<Text> {
+  anonymous().send(Server.conditions.walk(walk_id)).sections.map(section => match section.status {
+    :troubled(standing) => standing.map(it => it.name).join(" and ")
+    :clear(_) => "clear"
+    :unknown(_) => "unknown"
+  })
 }

@@ -1,0 +1,130 @@
+// The spec's rules, on the real server.
+import calls { Edit }
+import tasks
+import server/scenarios { anonymous, kill, move_clock, start }
+import ./account { joined }
+import ./kinds { KindDetails }
+import ./main { play }
+import ./scenery { Trail, add_walk, clean, gone, lay_trail, met, strip }
+import ./planning
+
+with scenarios
+
+fn trouble_at_ford(trail: Trail) -> List<Standing> {
+  status = copy anonymous().send(Server.conditions.walk(trail.walk)).sections[0].status
+  if status is :troubled(found) { found } else { [] }
+}
+
+test "mud fades to unknown, a tree stays, and only a later walk makes a section clear" {
+  play(() => {
+    (trail, ann) = (lay_trail(), joined("ann"))
+    _ = ann.send(trail.report([clean(trail.ford), clean(trail.wood)]))
+    expect strip(trail.walk) == ["clear", "clear", "unknown"]
+    _ = ann.send(trail.report([met(trail.ford, trail.mud), met(trail.wood, trail.tree)]))
+    move_clock(72h - 1m)
+    _ = ann.send(trail.report([clean(trail.ford)]))
+    expect strip(trail.walk) == ["Mud", "Tree", "unknown"]
+    move_clock(2m)
+    expect strip(trail.walk) == ["unknown", "Tree", "unknown"]
+    _ = ann.send(trail.report([clean(trail.ford), clean(trail.wood)]))
+    expect strip(trail.walk) == ["clear", "Tree", "unknown"]
+  })
+}
+
+test "evidence dates from the walk, and not from when it was saved" {
+  play(() => {
+    (trail, ann) = (lay_trail(), joined("ann"))
+    _ = ann.send(trail.report([clean(trail.wood), clean(trail.ridge)], ago: 1h))
+    _ = ann.send(
+      trail.report(
+        [met(trail.ford, trail.mud), met(trail.wood, trail.mud), met(trail.ridge, trail.tree)],
+        ago: 80h,
+      )
+    )
+    _ = ann.send(trail.report([clean(trail.ford), clean(trail.wood)], ago: 10h))
+    expect strip(trail.walk) == ["unknown", "clear", "Tree"]
+  })
+}
+
+test "a report that's saved at the same time as two all-clears survives them" {
+  play(() => {
+    (trail, ann, bo, cy) = (lay_trail(), joined("ann"), joined("bo"), joined("cy"))
+    first = ann.send(trail.report([met(trail.ford, trail.tree)]))
+    all_clear = trail.report([gone(trail.ford, trail.tree, first)])
+    ids = simulate(only: [], () => tasks.map_index(3, i => match i {
+      0 => ann.send(trail.report([met(trail.ford, trail.tree)]))
+      1 => bo.send(all_clear)
+      else => cy.send(all_clear)
+    }))
+
+    expect trouble_at_ford(trail)[0].sightings.map(it => it.id.report_id) == [ids[0]]
+  })
+}
+
+test "meeting mud again starts its lifetime afresh" {
+  play(() => {
+    (trail, ann) = (lay_trail(), joined("ann"))
+    for age in [17h, 70h] {
+      _ = ann.send(trail.report([met(trail.ford, trail.mud)], ago: age))
+    }
+
+    [mud] = trouble_at_ford(trail) else panic("there's one kind")
+    expect mud.sightings.size == 2 and (Clock.now() - mud.seen_at) / 1h == 17
+    expect mud.fading?.percent_left == 76  // 55 of its 72 hours
+  })
+}
+
+test "a new lifetime neither ends a reported tree nor revives faded mud" {
+  play(() => {
+    (trail, ann) = (lay_trail(), joined("ann"))
+    _ = ann.send(trail.report([met(trail.ford, trail.mud), met(trail.wood, trail.tree)], ago: 120h))
+    for kind in ann.send(Server.kinds.list()) {
+      changed = KindDetails {
+        ..kind.details,
+        lifetime: if kind.id == trail.mud { :until_cleared } else { :days(1) },
+      }
+
+      _ = trail.steward.send(Server.kinds.change(kind.id, Edit.of(kind.details, changed)))
+    }
+
+    _ = ann.send(trail.report([met(trail.ridge, trail.mud)], ago: 120h))
+    expect strip(trail.walk) == ["unknown", "Tree", "Mud"]
+  })
+}
+
+test "a retired kind stays on the strip, and is only reported where it stands" {
+  play(() => {
+    (trail, ann) = (lay_trail(), joined("ann"))
+    _ = ann.send(trail.report([met(trail.ford, trail.mud), met(trail.wood, trail.tree)]))
+    trail.steward.send(Server.kinds.set_retired(trail.tree, true))
+    expect strip(trail.walk) == ["Mud", "Tree", "unknown"]
+    _ = ann.send(trail.report([met(trail.wood, trail.tree)]))
+    expect ann.send(trail.report([met(trail.ford, trail.tree)])) fails e
+      and e.message == "The stewards no longer take reports of Tree."
+  })
+}
+
+test "a section takes its trouble to every walk that it's in" {
+  play(() => {
+    trail = lay_trail()
+    _ = joined("ann").send(trail.report([met(trail.wood, trail.tree)]))
+    trail.steward.send(Server.planning.drop_section(trail.walk, trail.wood))
+    spur = add_walk(trail.steward, "Spur")
+    trail.steward.send(Server.planning.reuse_section(spur, trail.wood))
+    expect strip(spur) == ["Tree"]
+  })
+}
+
+test "a report is saved once and kept, even if the server crashes or its disk fails" {
+  set_time_limit(120s)
+  play(() => {
+    trail = lay_trail()
+    same_call = joined("ann").with_header("idempotency-key", "first-report")
+    reporting = trail.report([met(trail.ford, trail.tree)])
+    _ = simulate(() => same_call.post_call(reporting))
+    _ = same_call.send(reporting)
+    kill()
+    start([])
+    expect trouble_at_ford(trail)[0].sightings.size == 1
+  })
+}
