@@ -5,6 +5,10 @@
 :root {
   --font-heading: "Iowan Old Style", "Palatino Linotype", Palatino, Charter, Georgia, serif;
   --radius: 10px;
+  --clear: #3a8556;
+  --troubled: light-dark(#c4501b, #d9662f);
+  --troubled-faint: light-dark(#fbe3cf, #4a2a1a);
+  --unknown: light-dark(#9a958a, #7b776e);
 }
 
 main.flow { max-width: 68rem; overflow-wrap: anywhere }

@@ -9,7 +9,7 @@ const mud = KindDetails { name: "Mud", symbol: :mud, lifetime: :days(3) }
 
 test "a steward adds, edits and retires a kind, and a visitor reads the list" with test_tabs {
   play(() => {
-    (tab, visitor) = (signed_in("admin").open_tab("/"), open_tab("/", browser: "visitor"))
+    (tab, visitor) = (signed_in("admin").open_tab("/guide"), open_tab("/guide", browser: "visitor"))
     tab.click("Add a kind")
     tab.type("Name", "Mud")
     tab.type("Days", "0")
@@ -36,7 +36,7 @@ test "a steward adds, edits and retires a kind, and a visitor reads the list" wi
 test "the usual kinds are only added to an empty list" with test_tabs {
   play(() => {
     steward = signed_in("admin")
-    steward.open_tab("/").click("Start with the usual kinds")
+    steward.open_tab("/guide").click("Start with the usual kinds")
     expect steward.send(Server.kinds.add_usual()) fails e
       and e.message == "Someone has already started the list."
     expect steward.send(Server.kinds.list()).size == 7

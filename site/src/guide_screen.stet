@@ -7,7 +7,7 @@ import ./kind_dialog { EditKindDialog, NewKindDialog }
 import ./layout { Layout }
 import ./symbols { SymbolIcon }
 
-view GuideScreen() at "/" in Layout {
+view GuideScreen() at "/guide" in Layout {
   live viewer = await Server.account.viewer()
   live listed = await Server.kinds.list()
   live is_steward = @viewer?.is_steward else false

@@ -36,8 +36,11 @@ view TopBar(viewer: Profile?) {
   <header>
     <a class="brand" href="/"><Icon name={icons.mountain}/>"Trail Trouble"</a>
     <nav>
-      <a href="/" aria-current={if is_in([""]) { "page" }}>
-        <Icon name={icons.hourglass}/>"Guide"
+      <a href="/" aria-current={if is_in(["", "walks"]) { "page" }}>
+        <Icon name={icons.route}/>"Walks"
+      </a>
+      <a href="/guide" aria-current={if is_in(["guide"]) { "page" }}>
+        <Icon name={icons.signpost}/>"Guide"
       </a>
     </nav>
     <div class="row">

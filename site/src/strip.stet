@@ -1,0 +1,55 @@
+// The diagram: a walk as a strip of its sections, with the age of the evidence under each.
+import icons { Icon }
+import widgets/relative_time { RelativeTime }
+import ../../src/conditions { SectionStatus, Status, WalkStatus }
+import ./summary
+import ./symbols { SymbolIcon }
+
+pub view Strip(walk: WalkStatus) {
+  <ol class="strip" aria-label="The sections of {walk.name}">
+    for index, section in walk.sections {
+      <li style.flex-grow="{section.length.units}">
+        <a href="/walks/{walk.id}#section-{index + 1}">
+          <span class="place"><b>"{index + 1} "</b><span>{section.name}</span></span>
+          <Bar verdict={summary.verdict(section)} strength={strength(section)}>
+            for standing in summary.trouble(section) { <SymbolIcon symbol={standing.symbol}/> }
+          </Bar>
+          <span class="finding">{finding(section)}</span>
+          <span class="age"><Age status={section.status}/></span>
+        </a>
+      </li>
+    }
+  </ol>
+}
+
+// `strength` is a percentage. Trouble is drawn paler as its lifetime runs out.
+pub view Bar(verdict: summary.Verdict, strength: Int = 100, children: view()) {
+  <span class="bar {verdict.name}" style.--strength="{strength}%">
+    match verdict {
+      :clear => <Icon name={icons.check}/>
+      :unknown => <Icon name={icons.circle_question_mark}/>
+      :troubled => children()
+    }
+  </span>
+}
+
+view Age(status: Status) {
+  match status {
+    :troubled(standing) => <RelativeTime at={standing[0].seen_at} is_past={true}/>
+    :clear(walked_at) => <RelativeTime at={walked_at} is_past={true}/>
+    :unknown(some(faded)) => {
+      "{faded.name} "
+      <RelativeTime at={faded.seen_at} is_past={true}/>
+    }
+    :unknown(none) => "no reports"
+  }
+}
+
+fn finding(section: SectionStatus) -> Text {
+  names = summary.trouble(section).map(standing => standing.name)
+  if names.is_empty() { summary.verdict(section).label } else { names.join(", ") }
+}
+
+fn strength(section: SectionStatus) -> Int {
+  summary.trouble(section).map(standing => standing.fading?.percent_left else 100).max() else 100
+}

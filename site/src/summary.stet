@@ -1,0 +1,45 @@
+// Sums up a section's or a walk's status, in words and figures.
+import ../../src/conditions { SectionStatus, Standing, WalkStatus }
+
+pub table Verdict | label: Str | tone: Literal {
+  clear           | "Clear"    | "success"
+  troubled        | "Troubled" | "danger"
+  unknown         | "Unknown"  | "muted"
+}
+
+pub fn verdict(section: SectionStatus) -> Verdict {
+  match section.status {
+    :clear(_) => :clear
+    :troubled(_) => :troubled
+    :unknown(_) => :unknown
+  }
+}
+
+pub fn trouble(section: SectionStatus) -> List<Standing> {
+  if section.status is :troubled(standing) { standing } else { [] }
+}
+
+pub fn sections_with(walk: WalkStatus, wanted: Verdict) -> List<SectionStatus> {
+  walk.sections.filter(section => verdict(section) == wanted)
+}
+
+// A walk is only as good as its worst section.
+pub fn walk_verdict(walk: WalkStatus) -> Verdict {
+  verdicts = walk.sections.map(verdict)
+  if verdicts.has(:troubled) { return :troubled }
+  if verdicts.has(:unknown) or verdicts.is_empty() { :unknown } else { :clear }
+}
+
+pub fn headline(walk: WalkStatus) -> Text {
+  if walk.sections.is_empty() { return "No sections yet" }
+  worst = walk_verdict(walk)
+  share =
+    "{sections_with(walk, worst).size} of {walk.sections.size.with_noun("section", "sections")}"
+  match worst {
+    :troubled => "Trouble on {share}"
+    :unknown => "{share} unknown"
+    :clear => "Clear all the way"
+  }
+}
+
+pub fn length(sections: [SectionStatus]) -> Text { "{sections.sum(section => section.length)} km" }

@@ -1,0 +1,76 @@
+// The first screen, which has a strip for every walk.
+import icons { Icon }
+import locale
+import text_search
+import ../../src/conditions { WalkStatus }
+import ./layout { Layout }
+import ./strip { Strip }
+import ./summary { Verdict }
+
+view WalksScreen(edit search: Text = "", edit only: Verdict? = none) at "/" in Layout {
+  live walks = await Server.conditions.all_walks()
+  live found = by_name(@walks.filter(walk => matches(walk, @search)))
+  live shown = with_verdict(@found, @only)
+
+  <title>"Trail Trouble"</title>
+  <header class="hero">
+    <hgroup>
+      <h1>"How's the trail today?"</h1>
+      <p>"Mud fades with time. A fallen tree stays until someone reports it gone."</p>
+    </hgroup>
+  </header>
+  if @walks.is_empty() {
+    <p class="empty">"No walks have been listed yet."</p>
+  } else {
+    <div class="row">
+      <div class="segmented" role="group" aria-label="Show">
+        <button aria-pressed={@only is none} on.click={@only = none}>"All {@found.size}"</button>
+        for verdict in Verdict.all {
+          <button aria-pressed={@only == verdict} on.click={@only = verdict}>
+            "{verdict.label} {with_verdict(@found, verdict).size}"
+          </button>
+        }
+      </div>
+      <div class="input end search">
+        <Icon name={icons.search}/>
+        <input
+          type="search"
+          aria-label="Search"
+          placeholder="Find a walk or a section"
+          value={edit @search}
+        />
+      </div>
+    </div>
+    if @shown.is_empty() { <p class="empty">"No walk matches that."</p> }
+    <div class="stack">
+      for walk in @shown { <WalkCard walk={walk}/> }
+    </div>
+  }
+}
+
+view WalkCard(walk: WalkStatus) {
+  <article class="card stack">
+    <div class="row">
+      <hgroup>
+        <h2><a href="/walks/{walk.id}">{walk.name}</a></h2>
+        <p>{summary.length(walk.sections)}</p>
+      </hgroup>
+      <span class="badge end {summary.walk_verdict(walk).tone}">{summary.headline(walk)}</span>
+    </div>
+    <Strip walk={walk}/>
+  </article>
+}
+
+fn matches(walk: WalkStatus, search: Str) -> Bool {
+  text_search.contains(walk.name, search.trim())
+    or walk.sections.any(section => text_search.contains(section.name, search.trim()))
+}
+
+fn with_verdict(walks: [WalkStatus], wanted: Verdict?) -> List<WalkStatus> {
+  walks.filter(walk => wanted is none or summary.walk_verdict(walk) == wanted)
+}
+
+fn by_name(take walks: List<WalkStatus>) -> List<WalkStatus> {
+  locale.sort_by(edit walks, walk => walk.name)
+  walks
+}

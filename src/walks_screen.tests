@@ -1,0 +1,74 @@
+import test_tabs { css, open_tab, wait }
+import server/scenarios
+import ./account { joined }
+import ./main { play }
+import ./planning
+import ./scenery { add_section, add_walk, clean, lay_trail, met }
+
+with scenarios, test_tabs
+
+test "a new site says that it has no walks" {
+  play(() => {
+    expect open_tab("/").is_visible("No walks have been listed yet.")
+  })
+}
+
+test "a visitor sees each section's state and age, and watches mud fade to unknown" {
+  play(() => {
+    (trail, ann) = (lay_trail(), joined("ann"))
+    _ = ann.send(trail.report([met(trail.ford, trail.mud)], ago: 72h - 1m))
+    _ = ann.send(trail.report([clean(trail.wood)], ago: 5h + 1m))
+    tab = open_tab("/")
+    expect tab.texts(css(".place")) == ["1 Ford", "2 Wood", "3 Ridge"]
+    expect tab.texts(css(".finding")) == ["Mud", "Clear", "Unknown"]
+    expect tab.texts(css(".age")) == ["2 days ago", "5 hours ago", "no reports"]
+    for index, state in ["troubled", "clear", "unknown"] {
+      expect tab.count(css("li:nth-child({index + 1}) .bar.{state}")) == 1
+    }
+
+    expect tab.is_visible("7.7 km") and tab.is_visible("Trouble on 1 of 3 sections")
+
+    wait(3m)
+    expect tab.texts(css(".finding")) == ["Unknown", "Clear", "Unknown"]
+    expect tab.texts(css(".age"))[0] == "Mud 3 days ago"
+    expect tab.is_visible("2 of 3 sections unknown")
+  })
+}
+
+test "a bar is as wide as its section is long, and as strong as its most lasting trouble" {
+  play(() => {
+    (trail, ann) = (lay_trail(), joined("ann"))
+    _ = ann.send(trail.report([met(trail.ford, trail.mud), met(trail.wood, trail.mud)], ago: 53h))
+    _ = ann.send(trail.report([met(trail.wood, trail.tree)], ago: 100h))
+    tab = open_tab("/")
+    expect tab.texts(css(".finding"))[1] == "Mud, Tree"
+      and tab.texts(css(".age"))[1] == "2 days ago"
+    for (selector, style) in [
+      ("li:nth-child(1)", "flex-grow: 10"),
+      ("li:nth-child(2)", "flex-grow: 25"),
+      ("li:nth-child(1) .bar", "--strength: 26%"),
+      ("li:nth-child(2) .bar", "--strength: 100%"),
+    ] {
+      expect tab.attribute(css(selector), "style")?.contains(style) == true
+    }
+  })
+}
+
+test "walks are in order of name, and can be searched and filtered by their worst section" {
+  play(() => {
+    trail = lay_trail()
+    (spur, _) = (add_walk(trail.steward, "Spur"), add_walk(trail.steward, "Empty"))
+    trail.steward.send(Server.planning.reuse_section(spur, trail.wood))
+    _ = joined("ann").send(trail.report([met(trail.ford, trail.mud), clean(trail.wood)]))
+    tab = open_tab("/")
+    expect tab.texts(css("h2")) == ["Empty", "Loop", "Spur"]
+    expect tab.texts(css(".badge"))
+      == ["No sections yet", "Trouble on 1 of 3 sections", "Clear all the way"]
+    tab.type("Search", "wood")
+    expect tab.texts(css(".segmented button")) == ["All 2", "Clear 1", "Troubled 1", "Unknown 0"]
+    tab.click("Clear 1")
+    expect tab.texts(css("h2")) == ["Spur"]
+    tab.type("Search", "loop")
+    expect tab.is_visible("No walk matches that.")
+  })
+}
