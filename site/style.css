@@ -4,6 +4,7 @@
 
 :root {
   --font-heading: "Iowan Old Style", "Palatino Linotype", Palatino, Charter, Georgia, serif;
+  --font-size: 15px;
   --radius: 10px;
   --clear: #3a8556;
   --troubled: light-dark(#c4501b, #d9662f);

@@ -8,6 +8,7 @@ import ./guide_screen
 import ./people_screen
 import ./reset_screens
 import ./sign_in { SignInForm }
+import ./walk_screen
 import ./walks_screen
 
 // The page's settings, which an ordinary app leaves as they are.

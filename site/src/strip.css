@@ -1,5 +1,5 @@
 .strip { display: flex; gap: 4px; margin: 0; padding: 0; list-style: none; overflow-x: auto }
-.strip li { flex-basis: 0; min-width: 6.5rem; margin: 0 }
+.strip li { flex-basis: 0; min-width: 8rem; margin: 0 }
 .strip a { display: grid; gap: 1px; color: inherit; text-decoration: none; text-align: center; outline-offset: -2px }
 .strip a:hover .bar { filter: brightness(1.08) }
 

@@ -14,7 +14,7 @@ pub view Strip(walk: WalkStatus) {
           <Bar verdict={summary.verdict(section)} strength={strength(section)}>
             for standing in summary.trouble(section) { <SymbolIcon symbol={standing.symbol}/> }
           </Bar>
-          <span class="finding">{finding(section)}</span>
+          <span class="finding">{summary.finding(section)}</span>
           <span class="age"><Age status={section.status}/></span>
         </a>
       </li>
@@ -43,11 +43,6 @@ view Age(status: Status) {
     }
     :unknown(none) => "no reports"
   }
-}
-
-fn finding(section: SectionStatus) -> Text {
-  names = summary.trouble(section).map(standing => standing.name)
-  if names.is_empty() { summary.verdict(section).label } else { names.join(", ") }
 }
 
 fn strength(section: SectionStatus) -> Int {

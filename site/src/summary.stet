@@ -19,6 +19,11 @@ pub fn trouble(section: SectionStatus) -> List<Standing> {
   if section.status is :troubled(standing) { standing } else { [] }
 }
 
+pub fn finding(section: SectionStatus) -> Text {
+  names = trouble(section).map(standing => standing.name)
+  if names.is_empty() { verdict(section).label } else { names.join(", ") }
+}
+
 pub fn sections_with(walk: WalkStatus, wanted: Verdict) -> List<SectionStatus> {
   walk.sections.filter(section => verdict(section) == wanted)
 }

@@ -1,5 +1,4 @@
 // The first screen, which has a strip for every walk.
-import icons { Icon }
 import locale
 import text_search
 import ../../src/conditions { WalkStatus }
@@ -31,15 +30,13 @@ view WalksScreen(edit search: Text = "", edit only: Verdict? = none) at "/" in L
           </button>
         }
       </div>
-      <div class="input end search">
-        <Icon name={icons.search}/>
-        <input
-          type="search"
-          aria-label="Search"
-          placeholder="Find a walk or a section"
-          value={edit @search}
-        />
-      </div>
+      <input
+        type="search"
+        class="end"
+        aria-label="Search"
+        placeholder="Find a walk or a section"
+        value={edit @search}
+      />
     </div>
     if @shown.is_empty() { <p class="empty">"No walk matches that."</p> }
     <div class="stack">
@@ -58,6 +55,13 @@ view WalkCard(walk: WalkStatus) {
       <span class="badge end {summary.walk_verdict(walk).tone}">{summary.headline(walk)}</span>
     </div>
     <Strip walk={walk}/>
+
+    // A phone's strip has no room for names.
+    for index, section in walk.sections if section.status is :troubled(_) {
+      <p class="narrow-only">
+        <strong>"{index + 1} {section.name}: "</strong>{summary.finding(section)}
+      </p>
+    }
   </article>
 }
 

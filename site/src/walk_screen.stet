@@ -1,0 +1,69 @@
+// One walk in full: its strip, and the evidence for each section.
+import widgets/relative_time { RelativeTime }
+import ../../src/conditions { SectionStatus }
+import ./layout { Layout }
+import ./standing_trouble { StandingTrouble }
+import ./strip { Strip }
+import ./summary { Verdict }
+
+view WalkScreen(id: Text) at "/walks/{id}" in Layout {
+  live walk = await Server.conditions.walk(id)
+
+  <title>{@walk.name}</title>
+  <header>
+    <hgroup>
+      <h1>{@walk.name}</h1>
+      <p>"{summary.length(@walk.sections)} · {summary.headline(@walk)}"</p>
+    </hgroup>
+  </header>
+  if not @walk.about.is_blank() { <p class="about">{@walk.about}</p> }
+  if @walk.sections.is_empty() {
+    <p class="empty">"A steward hasn't listed this walk's sections yet."</p>
+  } else {
+    <div class="card stack">
+      <Strip walk={@walk}/>
+      <p class="row totals">
+        for verdict in Verdict.all {
+          <span class="status {verdict.tone}">
+            "{summary.length(summary.sections_with(@walk, verdict))} {verdict.name}"
+          </span>
+        }
+      </p>
+    </div>
+    <div class="columns">
+      <section class="wide">
+        <h2>"Section by section"</h2>
+        <ol class="route">
+          for index, section in @walk.sections {
+            <SectionRow number={index + 1} section={section}/>
+          }
+        </ol>
+      </section>
+    </div>
+  }
+}
+
+view SectionRow(number: Int, section: SectionStatus) {
+  live verdict = summary.verdict(section)
+
+  <li id="section-{number}" class="{@verdict.name}">
+    <span class="marker">"{number}"</span>
+    <div class="row">
+      <h3>{section.name}</h3>
+      <span class="muted">"{section.length} km"</span>
+      <span class="badge end {@verdict.tone}">{@verdict.label}</span>
+    </div>
+    match section.status {
+      :troubled(all) => {
+        for standing in all { <StandingTrouble standing={standing}/> }
+      }
+      :clear(at) => <p>"A hiker found nothing wrong " <RelativeTime at={at} is_past={true}/> "."</p>
+      :unknown(none) => <p>"Nobody has reported on this section yet."</p>
+      :unknown(some(faded)) => <p>
+        "{faded.name} was seen " <RelativeTime at={faded.seen_at} is_past={true}/>
+        ". That report faded " <RelativeTime at={faded.faded_at} is_past={true}/>
+        ", and nobody has checked since."
+      </p>
+    }
+  </li>
+}

@@ -1,0 +1,44 @@
+import test_tabs { css, open_tab }
+import server/scenarios
+import ./account { joined }
+import ./main { play }
+import ./reports { Met, Walked }
+import ./scenery { add_section, add_walk, clean, lay_trail, met }
+
+with scenarios, test_tabs
+
+test "a walk's screen gives the evidence for each section, and adds up their lengths" {
+  play(() => {
+    (trail, ann) = (lay_trail(), joined("ann"))
+    _ = add_section(trail.steward, trail.walk, "Lane", 0.6)
+    deep = Walked { section_id: trail.wood, met: [Met { kind_id: trail.mud, note: "Knee deep" }] }
+    _ = ann.send(trail.report([met(trail.ford, trail.mud), met(trail.wood, trail.tree)], ago: 121h))
+    _ = ann.send(trail.report([deep], ago: 30h))
+    _ = ann.send(trail.report([met(trail.wood, trail.mud), clean(trail.ridge)], ago: 121m))
+
+    tab = open_tab("/")
+    tab.click("Loop")
+    expect tab.is_visible("8.3 km · Trouble on 1 of 4 sections")
+    expect tab.texts(css(".totals span")) == ["4.2 km clear", "2.5 km troubled", "1.6 km unknown"]
+    expect tab.texts(css(".route .badge")) == ["Unknown", "Troubled", "Clear", "Unknown"]
+    expect tab.texts(css(".route q")) == ["Knee deep"]
+    expect tab.texts(css(".route p")) == [
+      "Mud was seen 5 days ago. That report faded 2 days ago, and nobody has checked since.",
+      "Mud seen 2 times, last 2 hours ago",
+      "Fades in 2 days",
+      "Tree seen 5 days ago",
+      "Stays until reported gone",
+      "A hiker found nothing wrong 2 hours ago.",
+      "Nobody has reported on this section yet.",
+    ]
+  })
+}
+
+test "a walk that has no sections, or isn't listed, says so" {
+  play(() => {
+    tab = open_tab("/walks/{add_walk(lay_trail().steward, "Spur")}")
+    expect tab.is_visible("A steward hasn't listed this walk's sections yet.")
+    tab.visit("/walks/nowhere")
+    expect tab.is_visible("That walk isn't listed any more.")
+  })
+}
