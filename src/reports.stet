@@ -7,6 +7,8 @@ import ./evidence { SightingId }
 import ./state { Finding, Note, Report, State, Trouble, Walk }
 import ./visits
 
+pub type ReportNote = Note
+
 pub data Met { key kind_id: Text, note: Note = "" }
 
 // There's no way to say "clear everything". `gone` has to name each sighting, by an id that can't

@@ -1,4 +1,5 @@
 // One walk in full: its strip, and the evidence for each section.
+import icons { Icon }
 import widgets/relative_time { RelativeTime }
 import ../../src/conditions { SectionStatus }
 import ./layout { Layout }
@@ -15,6 +16,11 @@ view WalkScreen(id: Text) at "/walks/{id}" in Layout {
       <h1>{@walk.name}</h1>
       <p>"{summary.length(@walk.sections)} · {summary.headline(@walk)}"</p>
     </hgroup>
+    if not @walk.sections.is_empty() {
+      <a class="button primary" href="/walks/{id}/report">
+        <Icon name={icons.footprints}/>"Report your walk"
+      </a>
+    }
   </header>
   if not @walk.about.is_blank() { <p class="about">{@walk.about}</p> }
   if @walk.sections.is_empty() {

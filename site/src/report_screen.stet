@@ -1,0 +1,98 @@
+// The form in which a hiker reports a walk.
+import router
+import widgets/toasts
+import ../../share/reporting { days_to_report }
+import ../../src/account
+import ../../src/conditions { WalkStatus }
+import ../../src/kinds { ListedKind }
+import ../../src/reports { NewReport, Walked }
+import ./answers { Answers }
+import ./layout { FormLayout }
+import ./section_questions { SectionQuestions }
+
+view ReportScreen(id: Text) at "/walks/{id}/report" in FormLayout {
+  live profile = await Server.account.profile()
+  live walk = await Server.conditions.walk(id)
+  live all_kinds = await Server.kinds.list()
+
+  <title>"Report on {@walk.name}"</title>
+  <hgroup>
+    <h1>"How was {@walk.name}?"</h1>
+    <p>
+      "Anyone can read your report. Only people who sign in see that it's from {@profile.name}."
+    </p>
+  </hgroup>
+  <ReportForm walk={@walk} all_kinds={@all_kinds}/>
+}
+
+view ReportForm(walk: WalkStatus, all_kinds: [ListedKind]) {
+  var walked = Map<Text, Answers>()  // by section
+  var walked_at: Moment? = none
+
+  fn tick_all() {
+    for section in walk.sections { _ = @walked.get_or_insert(section.id, Answers {}) }
+  }
+
+  fn send(note: reports.ReportNote) {
+    sections =
+      walk.sections.filter_map(section => @walked.get(section.id)?.to_send(section.id, @walked_at))
+    _ = await Server.reports.submit(NewReport {
+      walk_id: walk.id,
+      walked_at: @walked_at,
+      sections,
+      note,
+    })
+
+    toasts.show("Thank you. Your report is saved.", kind: :success)
+    router.push("/walks/{walk.id}")
+  }
+
+  <form key={walk.id} on.submit={await send(form)}>
+    <When walked_at={edit @walked_at}/>
+    <div class="row">
+      <h2>"Which sections did you walk?"</h2>
+      <button type="button" class="end" on.click={tick_all()}>"I walked them all"</button>
+    </div>
+    <ol class="stack sections">
+      for section in walk.sections {
+        <SectionQuestions
+          section={section}
+          all_kinds={all_kinds}
+          walked_at={@walked_at}
+          walked={edit @walked}
+        />
+      }
+    </ol>
+    <label>"Anything else worth knowing?" <textarea name="note"></textarea></label>
+    <footer>
+      <button class="primary">"Send report"</button>
+      <button type="button" on.click={router.push("/walks/{walk.id}")}>"Cancel"</button>
+    </footer>
+  </form>
+}
+
+view When(edit walked_at: Moment?) {
+  var is_earlier = false
+
+  <div class="row">
+    <h2>"When did you walk it?"</h2>
+    <div class="segmented end" role="group" aria-label="When">
+      <button
+        type="button"
+        aria-pressed={not @is_earlier}
+        on.click={(@is_earlier, @walked_at) = (false, none)}
+      >
+        "Just now"
+      </button>
+      <button type="button" aria-pressed={@is_earlier} on.click={@is_earlier = true}>
+        "Earlier"
+      </button>
+    </div>
+  </div>
+  if @is_earlier {
+    <label>
+      "Day and time, within the last {days_to_report} days"
+      <input type="datetime-local" value={edit @walked_at} required/>
+    </label>
+  }
+}

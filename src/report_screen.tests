@@ -1,0 +1,127 @@
+import test_tabs { BrowserTab, css, open_tab, wait }
+import server/scenarios
+import ./account { join_by_form, joined }
+import ./kinds
+import ./main { play }
+import ./scenery { Trail, lay_trail, met, strip }
+
+with scenarios, test_tabs
+
+fn open_form(trail: Trail) -> BrowserTab { joined("ann").open_tab("/walks/{trail.walk}/report") }
+
+test "a visitor joins, and reports only the sections that they walked" {
+  play(() => {
+    tab = open_tab("/walks/{lay_trail().walk}")
+    tab.click("Report your walk")
+    join_by_form(tab, "ann")
+    tab.click("Send report")
+    expect tab.is_visible("Tick at least one section that you walked.")
+
+    for target in [
+      "Ford", "Wood", "Mud met at Wood", "Tree met at Wood", "Tree met at Wood", "Ridge", "Ridge",
+    ] {
+      tab.click(target)
+    }
+
+    tab.type("Note on Mud at Wood", "By the gate")
+    expect tab.texts(css(".badge")) == ["All clear", "Trouble met"]
+    tab.click("Send report")
+    expect tab.texts(css(".finding")) == ["Clear", "Mud", "Unknown"]
+    expect tab.texts(css(".route q")) == ["By the gate"]
+  })
+}
+
+test "old trouble only goes if the hiker says that it's gone" {
+  play(() => {
+    trail = lay_trail()
+    _ = joined("bo").send(
+      trail.report([trail.ford, trail.wood, trail.ridge].map(id => met(id, trail.tree)), ago: 50h)
+    )
+    tab = open_form(trail)
+    tab.click("I walked them all")
+    for target in ["Gone: Tree at Ford", "Gone: Tree at Wood", "Still there: Tree at Wood"] {
+      tab.click(target)
+    }
+
+    expect tab.texts(css(".badge")) == ["All clear", "Trouble met", "Earlier trouble stays"]
+    tab.click("Send report")
+    expect tab.texts(css(".finding")) == ["Clear", "Tree", "Tree"]
+    expect tab.texts(css(".age")) == ["now", "now", "2 days ago"]
+  })
+}
+
+test "trouble that reaches an open form survives, unless the hiker answers again" {
+  play(() => {
+    (trail, bo) = (lay_trail(), joined("bo"))
+    _ = bo.send(trail.report([met(trail.ford, trail.tree)]))
+    tab = open_form(trail)
+    tab.click("Ford")
+    tab.click("Gone: Tree at Ford")
+    _ = bo.send(trail.report([met(trail.ford, trail.tree)]))
+    wait(5s)
+    expect tab.has_text(css(".alert"), "Someone has reported this again")
+    expect tab.is_visible("Earlier trouble stays")
+
+    answers_again = each(false, true)
+    if answers_again { tab.click("Gone: Tree at Ford") }
+    tab.click("Send report")
+    expect strip(trail.walk)[0] == if answers_again { "clear" } else { "Tree" }
+  })
+}
+
+test "trouble that overtakes an all-clear on its way to the server survives" {
+  play(() => {
+    (trail, bo) = (lay_trail(), joined("bo"))
+    _ = bo.send(trail.report([met(trail.ford, trail.mud)]))
+    tab = open_form(trail)
+    tab.click("Ford")
+    tab.click("Gone: Mud at Ford")
+    tab.set_network(:late_request(3s))
+    tab.click("Send report")
+    _ = bo.send(trail.report([met(trail.ford, trail.tree)]))
+    expect strip(trail.walk)[0] == "Tree and Mud"
+    wait(10s)
+    expect strip(trail.walk)[0] == "Tree"
+  })
+}
+
+test "an earlier walk is dated, and leaves trouble that was seen after it" {
+  play(() => {
+    trail = lay_trail()
+    _ = joined("bo").send(trail.report([met(trail.ford, trail.tree)]))
+    tab = open_form(trail)
+    for target in ["Ford", "Wood", "Gone: Tree at Ford", "Earlier", "Send report"] {
+      tab.click(target)
+    }
+
+    expect strip(trail.walk) == ["Tree", "unknown", "unknown"]  // It still needs a time.
+
+    tab.type("Day and time, within the last 14 days", "2027-02-26T08:00")
+    expect tab.is_visible("Someone saw this after your walk, so their report stays.")
+    tab.click("Send report")
+    expect tab.texts(css(".finding")) == ["Tree", "Clear", "Unknown"]
+    expect tab.texts(css(".age"))[1] == "3 days ago"
+  })
+}
+
+test "a report is saved once, whatever the network does" {
+  play(() => {
+    tab = open_form(lay_trail())
+    tab.click("Ford")
+    tab.click("Tree met at Ford")
+    tab.set_network(each(:lost_request(1), :lost_reply(1), :repeat(5s)))
+    tab.click("Send report")
+    wait(45s)
+    expect tab.texts(css(".trouble p"))[0] == "Tree seen now"
+  })
+}
+
+test "a retired kind isn't offered" {
+  play(() => {
+    trail = lay_trail()
+    trail.steward.send(Server.kinds.set_retired(trail.mud, true))
+    tab = open_form(trail)
+    tab.click("Ford")
+    expect tab.texts(css(".kinds button")) == ["Tree"]
+  })
+}
