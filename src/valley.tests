@@ -71,7 +71,14 @@ test "no screen is wider than a phone" with scenarios, test_tabs {
     walk = busy_valley()
     tab = signed_in("admin").open_tab("/")
     tab.resize(360, 740)
-    addresses: List<Text> = ["/", "/guide", "/people", "/walks/{walk}"]
+    addresses: List<Text> = [
+      "/",
+      "/guide",
+      "/people",
+      "/walks/{walk}",
+      "/walks/{walk}/edit",
+      "/walks/{walk}/report",
+    ]
     for address in addresses {
       tab.visit(address)
       expect not tab.overflows_horizontally(css("main"))

@@ -6,6 +6,7 @@ import ./layout { Layout }
 import ./account_screen
 import ./guide_screen
 import ./people_screen
+import ./plan_screens
 import ./report_screen
 import ./reset_screens
 import ./sign_in { SignInForm }

@@ -1,6 +1,7 @@
 // One walk in full: its strip, and the evidence for each section.
 import icons { Icon }
 import widgets/relative_time { RelativeTime }
+import ../../src/account
 import ../../src/conditions { SectionStatus }
 import ./layout { Layout }
 import ./standing_trouble { StandingTrouble }
@@ -8,6 +9,7 @@ import ./strip { Strip }
 import ./summary { Verdict }
 
 view WalkScreen(id: Text) at "/walks/{id}" in Layout {
+  live viewer = await Server.account.viewer()
   live walk = await Server.conditions.walk(id)
 
   <title>{@walk.name}</title>
@@ -16,6 +18,9 @@ view WalkScreen(id: Text) at "/walks/{id}" in Layout {
       <h1>{@walk.name}</h1>
       <p>"{summary.length(@walk.sections)} · {summary.headline(@walk)}"</p>
     </hgroup>
+    if @viewer?.is_steward == true {
+      <a class="button" href="/walks/{id}/edit"><Icon name={icons.pencil}/>"Edit walk"</a>
+    }
     if not @walk.sections.is_empty() {
       <a class="button primary" href="/walks/{id}/report">
         <Icon name={icons.footprints}/>"Report your walk"

@@ -1,15 +1,22 @@
 // The first screen, which has a strip for every walk.
+import icons { Icon }
 import locale
 import text_search
+import ../../src/account
 import ../../src/conditions { WalkStatus }
+import ../../src/kinds
 import ./layout { Layout }
+import ./plan_screens { NewWalkDialog }
 import ./strip { Strip }
 import ./summary { Verdict }
 
 view WalksScreen(edit search: Text = "", edit only: Verdict? = none) at "/" in Layout {
+  live viewer = await Server.account.viewer()
   live walks = await Server.conditions.all_walks()
+  live all_kinds = await Server.kinds.list()
   live found = by_name(@walks.filter(walk => matches(walk, @search)))
   live shown = with_verdict(@found, @only)
+  var is_adding = false
 
   <title>"Trail Trouble"</title>
   <header class="hero">
@@ -17,7 +24,20 @@ view WalksScreen(edit search: Text = "", edit only: Verdict? = none) at "/" in L
       <h1>"How's the trail today?"</h1>
       <p>"Mud fades with time. A fallen tree stays until someone reports it gone."</p>
     </hgroup>
+    if @viewer?.is_steward == true {
+      <button class="primary" on.click={@is_adding = true}>
+        <Icon name={icons.plus}/>"Add a walk"
+      </button>
+    }
   </header>
+  if @is_adding { <NewWalkDialog on.close={@is_adding = false}/> }
+  if @viewer?.is_steward == true and @all_kinds.is_empty() {
+    <p class="alert warning">
+      <span>
+        "Hikers can't report any trouble until you " <a href="/guide">"list its kinds"</a> "."
+      </span>
+    </p>
+  }
   if @walks.is_empty() {
     <p class="empty">"No walks have been listed yet."</p>
   } else {
