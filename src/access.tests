@@ -14,6 +14,8 @@ test "each route keeps users apart" with scenarios {
     :shared("/_calls/reset/*"),
     :shared("/_calls/conditions/*"),
     :shared("/_calls/kinds/list"),
+    :shared("/_calls/logbook/everyones"),
+    :shared("/_calls/logbook/of_walk"),
     :shared("/_calls/reports/submit"),
   ])
 }

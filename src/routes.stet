@@ -5,6 +5,7 @@ import ./account
 import ./account_mail
 import ./conditions
 import ./kinds
+import ./logbook
 import ./people
 import ./planning
 import ./reports
@@ -23,6 +24,7 @@ pub fn add(edit router: backend.Router) {
   account.add_routes(edit router)
   conditions.add_routes(edit router)
   kinds.add_routes(edit router)
+  logbook.add_routes(edit router)
   people.add_routes(edit router)
   planning.add_routes(edit router)
   reports.add_routes(edit router)

@@ -45,12 +45,19 @@ pub data Report {
 }
 
 // A report is `eventful` for a section if it met trouble there or saw some gone, and is otherwise
-// `quiet`. Each key is a section's id, with the time of the walk if it has two parts.
-pub data ReportIndexes { eventful: store.Index<Text>, quiet: store.Index<(Text, Moment)> }
+// `quiet`.
+pub data ReportIndexes {
+  author: store.Index<Text>,
+  walked: store.Index<(Text, Moment)>,  // by section, and then by the time of the walk
+  quiet: store.Index<(Text, Moment)>,   // the same
+  eventful: store.Index<Text>,          // by section
+}
 
 pub ReportIndexes is store.Indexes<Text, Report> {
   fn add_keys(edit self, _id: Text, report: Report) {
+    @author.add(report.author_id)
     for finding in report.findings {
+      @walked.add((finding.section_id, report.walked_at))
       if finding.met.is_empty() and finding.gone.is_empty() {
         @quiet.add((finding.section_id, report.walked_at))
       } else {

@@ -5,6 +5,7 @@ import site
 import ./layout { Layout }
 import ./account_screen
 import ./guide_screen
+import ./logbook_screens
 import ./people_screen
 import ./plan_screens
 import ./report_screen

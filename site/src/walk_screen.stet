@@ -3,7 +3,9 @@ import icons { Icon }
 import widgets/relative_time { RelativeTime }
 import ../../src/account
 import ../../src/conditions { SectionStatus }
+import ../../src/logbook
 import ./layout { Layout }
+import ./logbook_screens { Entries }
 import ./standing_trouble { StandingTrouble }
 import ./strip { Strip }
 import ./summary { Verdict }
@@ -11,6 +13,7 @@ import ./summary { Verdict }
 view WalkScreen(id: Text) at "/walks/{id}" in Layout {
   live viewer = await Server.account.viewer()
   live walk = await Server.conditions.walk(id)
+  live entries = await Server.logbook.of_walk(id)
 
   <title>{@walk.name}</title>
   <header>
@@ -50,6 +53,7 @@ view WalkScreen(id: Text) at "/walks/{id}" in Layout {
           }
         </ol>
       </section>
+      <section><h2>"Latest reports"</h2><Entries entries={@entries}/></section>
     </div>
   }
 }

@@ -1,0 +1,78 @@
+// The reports themselves, for reading.
+import server/backend { User }
+import ../share/trouble { Symbol }
+import ./access
+import ./state { Finding, Report, State }
+
+// `walk_name` is none if that walk has been removed, and `author` is none for a visitor.
+pub data Entry {
+  key id: Text,
+  walk_id: Text,
+  walk_name: Text?,
+  author: Text?,
+  walked_at: Moment,
+  lines: List<Line>,
+  note: Text,
+}
+
+// What an entry says about one section. `gone` has the names of kinds.
+pub data Line { key section_id: Text, section: Text, met: List<Mention>, gone: List<Text> }
+pub data Mention { key kind_id: Text, name: Text, symbol: Symbol, note: Text }
+
+// `next` is what to pass as `before` for the following page, if there is one.
+pub data EntryPage { entries: List<Entry>, next: Text? }
+
+const page_size = 20
+const entries_beside_a_walk = 6
+
+// The report that was saved last comes first.
+export query everyones(user: User?, db: State, before: Text?) -> EntryPage by anyone {
+  newest_first = db.reports.all().reversed()
+  page = newest_first.page(before else "", page_size, (id, report) => entry(db, user, id, report))
+  EntryPage { entries: page.items, next: page.next }
+}
+
+export query mine(user: User, db: State, before: Text?) -> EntryPage {
+  newest_first = db.reports.all_with_key(it => it.author, user.id).reversed()
+  page = newest_first.page(before else "", page_size, (id, report) => entry(db, user, id, report))
+  EntryPage { entries: page.items, next: page.next }
+}
+
+// The latest walks over any of its sections, including those of other walks that share one.
+export query of_walk(user: User?, db: State, walk_id: Text) -> List<Entry> by anyone {
+  var found = Map<Text, Report>()
+  for section_id in db.walk(walk_id).section_ids {
+    latest_first = db.reports.all_by(it => it.walked).under(section_id).reversed()
+    for row in latest_first.limit(entries_beside_a_walk) { found[row.key()] = row.value() }
+  }
+
+  var entries = found.map((id, report) => entry(db, user, id, report))
+  entries.sort_by(it => (it.walked_at, it.id[..]))
+  entries.reverse()
+  entries.truncate(entries_beside_a_walk)
+  entries
+}
+
+fn entry(db: State, user: User?, id: Str, report: Report) -> Entry {
+  Entry {
+    id,
+    walk_id: report.walk_id,
+    walk_name: db.walks.get(report.walk_id).map(walk => Text(walk.name)),
+    author: access.name_of(db, user, report.author_id),
+    walked_at: report.walked_at,
+    lines: report.findings.map(finding => line(db, finding)),
+    note: report.note,
+  }
+}
+
+fn line(db: State, finding: Finding) -> Line {
+  met = finding.met.map(trouble => {
+    kind = db.kind(trouble.kind_id)
+    Mention { kind_id: trouble.kind_id, name: kind.name, symbol: kind.symbol, note: trouble.note }
+  })
+
+  var gone = List<Text>()
+  for kind_id in Set.of(finding.gone.map(id => id.kind_id)) { gone.push(db.kind(kind_id).name) }
+
+  Line { section_id: finding.section_id, section: db.section(finding.section_id).name, met, gone }
+}

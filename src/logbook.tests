@@ -1,0 +1,77 @@
+import calls { Seen }
+import test_tabs { css, open_tab }
+import server/scenarios { anonymous }
+import ./account { joined }
+import ./main { play }
+import ./planning { Outline }
+import ./scenery { add_walk, clean, gone, lay_trail, met }
+
+with scenarios, test_tabs
+
+test "the logbook says what each report found, and hides its author from visitors" {
+  play(() => {
+    (trail, ann, bo) = (lay_trail(), joined("annika"), joined("bo"))
+    bos = bo.send(trail.report([met(trail.wood, trail.tree)], ago: 49h))
+    _ = ann.send(trail.report([
+      clean(trail.ford),
+      gone(trail.wood, trail.tree, bos),
+      clean(trail.ridge),
+    ]))
+    tab = bo.open_tab("/logbook")
+    expect tab.texts(css(".byline")) == ["annika walked Loop now", "bo walked Loop 2 days ago"]
+    expect tab.texts(css(".entry li"))
+      == ["Tree gone from Wood", "No trouble met on Ford and Ridge", "Tree on Wood"]
+    tab.click("Your reports")
+    expect tab.texts(css(".entry li")) == ["Tree on Wood"]
+
+    visitor = open_tab(each("/logbook", "/walks/{trail.walk}"), browser: "visitor")
+    expect visitor.texts(css(".byline"))
+      == ["A hiker walked Loop now", "A hiker walked Loop 2 days ago"]
+    expect not visitor.received_text().contains("annika")
+  })
+}
+
+test "a walk shows the six latest walks over its sections, wherever they were reported" {
+  play(() => {
+    (trail, ann) = (lay_trail(), joined("ann"))
+    spur = add_walk(trail.steward, "Spur")
+    for id in [trail.ford, trail.wood] {
+      trail.steward.send(Server.planning.reuse_section(spur, id))
+    }
+
+    for hours in [5, 2, 9, 7, 3, 8, 10] {
+      _ = ann.send(trail.report([clean(trail.ford), clean(trail.wood)], ago: 61m * hours))
+    }
+
+    _ = ann.send(trail.report([met(trail.wood, trail.mud)], ago: 61m * 4))
+    _ = ann.send(trail.report([clean(trail.ridge)]))
+    expect ann.open_tab("/walks/{spur}").texts(css(".byline time"))
+      == [2, 3, 4, 5, 7, 8].map(hours => "{hours} hours ago")
+  })
+}
+
+test "the second page starts where the first one ends" {
+  play(() => {
+    (trail, ann) = (lay_trail(), joined("ann"))
+    for hours in 1..=22 {
+      _ = ann.send(trail.report([clean(trail.ford)], ago: 61m * hours))
+    }
+
+    tab = ann.open_tab(each("/logbook", "/logbook/mine"))
+    expect tab.count(css(".entry")) == 20
+    tab.click("Older reports")
+    expect tab.texts(css("time")) == ["2 hours ago", "1 hour ago"]
+  })
+}
+
+test "a report outlives its walk, which takes no more" {
+  play(() => {
+    (trail, ann) = (lay_trail(), joined("ann"))
+    _ = ann.send(trail.report([clean(trail.ford)]))
+    outline = Outline { name: "Loop", section_ids: [trail.ford, trail.wood, trail.ridge] }
+    trail.steward.send(Server.planning.remove_walk(trail.walk, Seen.of(outline)))
+    expect ann.send(trail.report([clean(trail.ford)])) fails e
+      and e.message == "That walk isn't listed any more."
+    expect ann.open_tab("/logbook").texts(css(".byline")) == ["ann walked a former route now"]
+  })
+}
