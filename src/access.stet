@@ -1,9 +1,10 @@
 // Who may see and do what. An export that's only for stewards takes `Staff`. Every other test of
 // who the user is belongs here.
+import calls
 import server/backend { User }
 import server/private_rows
 import ./roles { Role }
-import ./state { State }
+import ./state { Report, State }
 
 pub fn is_steward(user: User) -> Bool { user.role >= Role.steward.rank() }
 pub fn is_admin(user: User) -> Bool { user.role >= Role.admin.rank() }
@@ -15,4 +16,22 @@ pub fn name_of(db: State, user: User?, person_id: Str) -> Text? {
   if user is none { return none }
   stored = try db.names.get(person_id)
   Text(try stored.read(private_rows.read_as(stored.owner)))
+}
+
+// A steward may have withdrawn it because of what it says, so it's then out of public view.
+pub fn may_read(user: User?, report: Report) -> Bool {
+  report.withdrawn_by is none or may_withdraw(user, report)
+}
+
+pub fn may_withdraw(user: User?, report: Report) -> Bool {
+  user is some(person) and (person.id == report.author_id or is_steward(person))
+}
+
+pub fn report_to_withdraw(db: State, user: User, id: Str) -> Report {
+  report = db.reports.get(id) else fail calls.not_found("There's no such report.")
+  if not may_withdraw(user, report) {
+    fail calls.forbidden("Only its author or a steward can withdraw a report.")
+  }
+
+  report
 }

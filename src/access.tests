@@ -4,6 +4,9 @@ import server/two_worlds
 import ./account { joined, signed_in }
 import ./main { play }
 import ./people { invited }
+import ./reports { NewReport }
+import ./scenery { add_section, add_walk, clean, lay_trail, met }
+import ./planning
 
 // This fails if a user can see or change what's another's, or use what's only for staff. It finds
 // each export by itself. What the app is meant to share is listed here.
@@ -21,8 +24,7 @@ test "each route keeps users apart" with scenarios {
 }
 
 // The test above lets a `:shared` route send anything. This one plays a scene twice, changing only
-// a secret, and fails if any route then sends an outsider something different. Copy it for each
-// thing that your app hides, such as a private title or a bid.
+// a secret, and fails if any route then sends an outsider something different.
 test "only stewards can tell what a hiker's email address is" with scenarios {
   set_time_limit(5m)
   two_worlds.run(play, worlds => {
@@ -32,6 +34,20 @@ test "only stewards can tell what a hiker's email address is" with scenarios {
       outsiders: [bo, anonymous()],
       () => admin.post_call(Server.people.invite("Ann", "ann@example.com", :hiker)),
       () => admin.post_call(Server.people.invite("Ann", "amy@example.com", :hiker)),
+    )
+  })
+}
+
+test "a visitor can't tell who wrote a report" with scenarios {
+  set_time_limit(5m)
+  two_worlds.run(play, worlds => {
+    (trail, ann, bo) = (lay_trail(), joined("ann"), joined("bo"))
+    reporting = trail.report([met(trail.ford, trail.tree)])
+    _ = worlds.secretly_either(
+      owner: trail.steward,
+      outsiders: [anonymous()],
+      () => ann.post_call(reporting),
+      () => bo.post_call(reporting),
     )
   })
 }
@@ -49,6 +65,17 @@ fn set_up_users(name: Str) -> Customer {
   expect signed_out.post("/_calls/sign_out", "").status() == 204
   ((clerk, _), (leaver, leaver_id)) =
     (invited("clerk-{name}", :steward), invited("left-{name}", :steward))
+  walk_id = add_walk(admin, "Loop")
+  (ford, wood) =
+    (add_section(admin, walk_id, "Ford", 1.0), add_section(admin, walk_id, "Wood", 1.0))
+  admin.send(Server.planning.move_section(walk_id, wood, ford))
+  _ = user.send(Server.reports.submit(NewReport {
+    walk_id,
+    walked_at: none,
+    sections: [clean(ford)],
+    note: name,
+  }))
+
   Customer {
     people: [user],
     staff: [copy admin, copy clerk],  // They may see every user's data.

@@ -13,7 +13,11 @@ pub data Entry {
   walked_at: Moment,
   lines: List<Line>,
   note: Text,
+  withdrawal: Withdrawal?,
+  may_withdraw: Bool,
 }
+
+pub type Withdrawal = by_author | by_steward
 
 // What an entry says about one section. `gone` has the names of kinds.
 pub data Line { key section_id: Text, section: Text, met: List<Mention>, gone: List<Text> }
@@ -28,7 +32,10 @@ const entries_beside_a_walk = 6
 // The report that was saved last comes first.
 export query everyones(user: User?, db: State, before: Text?) -> EntryPage by anyone {
   newest_first = db.reports.all().reversed()
-  page = newest_first.page(before else "", page_size, (id, report) => entry(db, user, id, report))
+  page = newest_first.page(before else "", page_size, (id, report) => {
+    if access.may_read(user, report) { some(entry(db, user, id, report)) } else { none }
+  })
+
   EntryPage { entries: page.items, next: page.next }
 }
 
@@ -62,7 +69,14 @@ fn entry(db: State, user: User?, id: Str, report: Report) -> Entry {
     walked_at: report.walked_at,
     lines: report.findings.map(finding => line(db, finding)),
     note: report.note,
+    withdrawal: withdrawal(report),
+    may_withdraw: report.withdrawn_by is none and access.may_withdraw(user, report),
   }
+}
+
+fn withdrawal(report: Report) -> Withdrawal? {
+  person_id = try report.withdrawn_by
+  if person_id == report.author_id { :by_author } else { :by_steward }
 }
 
 fn line(db: State, finding: Finding) -> Line {

@@ -4,7 +4,8 @@ import server/scenarios { anonymous }
 import ./account { joined }
 import ./main { play }
 import ./planning { Outline }
-import ./scenery { add_walk, clean, gone, lay_trail, met }
+import ./scenery { add_walk, clean, gone, lay_trail, met, strip }
+import ./reports
 
 with scenarios, test_tabs
 
@@ -73,5 +74,57 @@ test "a report outlives its walk, which takes no more" {
     expect ann.send(trail.report([clean(trail.ford)])) fails e
       and e.message == "That walk isn't listed any more."
     expect ann.open_tab("/logbook").texts(css(".byline")) == ["ann walked a former route now"]
+  })
+}
+
+// ## Withdrawing
+
+test "a hiker withdraws a mistaken report, and the strip goes back to how it was" {
+  play(() => {
+    (trail, ann, bo) = (lay_trail(), joined("ann"), joined("bo"))
+    bos = bo.send(trail.report([clean(trail.ford), met(trail.wood, trail.tree)]))
+    _ = ann.send(trail.report([
+      met(trail.ford, trail.mud),
+      gone(trail.wood, trail.tree, bos),
+      clean(trail.ridge),
+    ]))
+    tab = ann.open_tab("/walks/{trail.walk}")
+    expect tab.texts(css(".finding")) == ["Mud", "Clear", "Clear"]
+    tab.click("Withdraw")  // This would fail if she were offered it for Bo's report too.
+    tab.click("Withdraw it")
+    expect tab.texts(css(".finding")) == ["Clear", "Tree", "Unknown"]
+    tab.visit("/logbook/mine")
+    expect tab.is_visible("Withdrawn by its author")
+    expect ann.send(Server.reports.withdraw(bos)) fails e and e.kind is :forbidden
+  })
+}
+
+test "a tree that two hikers saw gone only comes back if both reports are withdrawn" {
+  play(() => {
+    (trail, ann, bo) = (lay_trail(), joined("ann"), joined("bo"))
+    first = ann.send(trail.report([met(trail.ford, trail.tree)]))
+    all_clear = trail.report([gone(trail.ford, trail.tree, first)])
+    (anns, bos) = (ann.send(all_clear), bo.send(all_clear))
+    ann.send(Server.reports.withdraw(anns))
+    expect strip(trail.walk)[0] == "clear"
+    bo.send(Server.reports.withdraw(bos))
+    expect strip(trail.walk)[0] == "Tree"
+  })
+}
+
+test "only its author and stewards can read a report that a steward has withdrawn" {
+  play(() => {
+    (trail, ann) = (lay_trail(), joined("ann"))
+    withdrawing = Server.reports.withdraw(ann.send(trail.report([clean(trail.ford)])))
+    trail.steward.send(withdrawing)
+    ann.send(withdrawing)
+    for reader in [ann, copy trail.steward] {
+      expect reader.open_tab("/logbook").is_visible("Withdrawn by a steward")
+    }
+
+    for outsider in [joined("bo"), anonymous()] {
+      expect outsider.send(Server.logbook.everyones(none)).entries.is_empty()
+      expect outsider.send(Server.logbook.of_walk(trail.walk)).is_empty()
+    }
   })
 }

@@ -1,8 +1,9 @@
-// Writing a report.
+// Writing a report, and withdrawing one.
 import calls
-import server/backend { Tx }
+import server/backend { Tx, User }
 import ../share/reporting { days_to_report }
 import ../share/trouble { Lifetime }
+import ./access
 import ./evidence { SightingId }
 import ./state { Finding, Note, Report, State, Trouble, Walk }
 import ./visits
@@ -38,6 +39,14 @@ export mutation submit(edit db: State, edit tx: Tx, report: NewReport) -> Text {
   })
 
   id
+}
+
+// A report never changes, so its id is enough to say what the person saw.
+export mutation withdraw(user: User, edit db: State, id: Text) {
+  report = access.report_to_withdraw(db, user, id)
+  if report.withdrawn_by is none {
+    db.reports.put(id, Report { ..report, withdrawn_by: user.id })
+  }
 }
 
 fn check_time(walked_at: Moment, now: Moment) {

@@ -36,12 +36,14 @@ pub data Trouble { kind_id: Text, note: Note, fades_at: Moment? }
 // What a hiker found on one section that they walked.
 pub data Finding { section_id: Text, met: List<Trouble>, gone: List<SightingId> }
 
+// A report that has been withdrawn counts for nothing, as if it had never been made.
 pub data Report {
   author_id: Text,
   walk_id: Text,
   walked_at: Moment,
   findings: List<Finding>,
   note: Note,
+  withdrawn_by: Text? = none,
 }
 
 // A report is `eventful` for a section if it met trouble there or saw some gone, and is otherwise
@@ -56,6 +58,7 @@ pub data ReportIndexes {
 pub ReportIndexes is store.Indexes<Text, Report> {
   fn add_keys(edit self, _id: Text, report: Report) {
     @author.add(report.author_id)
+    if report.withdrawn_by is not none { return }
     for finding in report.findings {
       @walked.add((finding.section_id, report.walked_at))
       if finding.met.is_empty() and finding.gone.is_empty() {
@@ -145,9 +148,20 @@ pub State is saved_state.Stored {
     kept_dates = tx.keeps_rule("no walk is dated in the future", is_past)
     proved require kept_dates
 
-    stays_as_written = reports.all_old_rows(before.reports, _ => false)
+    stays_as_written = reports.all_changes(before.reports, (_, old_report, new_report) => {
+      written = old_report else return true
+      new_report == Report { ..written, withdrawn_by: tx.user_id }
+    })
+
     kept_reports = tx.keeps_rule("a report is never rewritten or erased", stays_as_written)
     proved require kept_reports
+
+    only_own_reports = reports.all_old_rows(before.reports, it => it.author_id == tx.user_id)
+    kept_withdrawals = tx.keeps_rule(
+      "only its author or a steward withdraws a report",
+      only_own_reports or is_steward,
+    )
+    proved require kept_withdrawals
 
     clears_fairly = reports.all_changes(before.reports, (_, old_report, new_report) => {
       report = new_report else return true

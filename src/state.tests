@@ -80,3 +80,14 @@ test "a walk only clears trouble that was on its sections before it" {
   expect not may_clear("ford", "a later one", "mud", noon)
   expect not may_clear("ford", "ann's", "tree", noon)
 }
+
+fn may_withdraw(user_id: Str, in_name_of: Str) -> Bool {
+  is_allowed(user_id, db => {
+    _ = db.reports.update("ann's", it => { it.withdrawn_by = in_name_of })
+  })
+}
+
+test "only its author or a steward withdraws a report, and in their own name" {
+  expect may_withdraw("ann", "ann") and may_withdraw("sam", "sam")
+  expect not may_withdraw("bo", "bo") and not may_withdraw("sam", "ann")
+}

@@ -1,14 +1,16 @@
 // One report, as the logbook and a walk's screen show it.
 import icons { Icon }
 import locale
+import widgets/dialog
 import widgets/relative_time { RelativeTime }
 import ../../src/logbook { Entry, Line }
+import ../../src/reports
 import ./symbols { SymbolIcon }
 
 pub view LogEntry(entry: Entry) {
   live quiet = entry.lines.filter(line => line.met.is_empty() and line.gone.is_empty())
 
-  <article class="card stack entry">
+  <article class="card stack entry" class.withdrawn={entry.withdrawal is not none}>
     <p class="byline">
       <strong>{entry.author else "A hiker"}</strong>
       " walked "
@@ -30,7 +32,33 @@ pub view LogEntry(entry: Entry) {
       }
     </ul>
     if not entry.note.is_blank() { <q>{entry.note}</q> }
+    match entry.withdrawal {
+      some(:by_author) => <span class="badge">"Withdrawn by its author"</span>
+      some(:by_steward) => <span class="badge">"Withdrawn by a steward"</span>
+      none => {
+        if entry.may_withdraw { <WithdrawButton id={entry.id}/> }
+      }
+    }
   </article>
+}
+
+view WithdrawButton(id: Text) {
+  <button
+    class="link muted"
+    on.click={
+      detail = "The strips will be drawn as if it had never been made, so any trouble that only it cleared comes back. This can't be undone."
+      if await dialog.confirm(
+        "Withdraw this report?",
+        detail: detail,
+        accept: "Withdraw it",
+        is_destructive: true,
+      ) {
+        await Server.reports.withdraw(id)
+      }
+    }
+  >
+    "Withdraw"
+  </button>
 }
 
 view Events(line: Line) {
