@@ -73,6 +73,8 @@ test "no screen is wider than a phone" with scenarios, test_tabs {
     tab.resize(360, 740)
     addresses: List<Text> = [
       "/",
+      "/trouble",
+      "/logbook",
       "/guide",
       "/people",
       "/walks/{walk}",

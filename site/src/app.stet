@@ -11,6 +11,7 @@ import ./plan_screens
 import ./report_screen
 import ./reset_screens
 import ./sign_in { SignInForm }
+import ./trouble_screen
 import ./walk_screen
 import ./walks_screen
 

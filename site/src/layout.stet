@@ -39,6 +39,9 @@ view TopBar(viewer: Profile?) {
       <a href="/" aria-current={if is_in(["", "walks"]) { "page" }}>
         <Icon name={icons.route}/>"Walks"
       </a>
+      <a href="/trouble" aria-current={if is_in(["trouble"]) { "page" }}>
+        <Icon name={icons.triangle_alert}/>"Trouble"
+      </a>
       <a href="/logbook" aria-current={if is_in(["logbook"]) { "page" }}>
         <Icon name={icons.notebook_pen}/>"Logbook"
       </a>

@@ -39,7 +39,7 @@ view Notes(sightings: [Sighting]) {
   }
 }
 
-pub view TimeLeft(fading: Fading?) {
+view TimeLeft(fading: Fading?) {
   if fading is some(end) {
     <span class="with-icon">
       <span class="gauge"><span style.width="{end.percent_left}%"></span></span>

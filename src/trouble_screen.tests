@@ -1,0 +1,26 @@
+import test_tabs { css, open_tab }
+import server/scenarios
+import ./account { joined }
+import ./main { play }
+import ./planning
+import ./scenery { add_walk, lay_trail, met }
+
+with scenarios, test_tabs
+
+test "standing trouble is listed once, newest first, and faded trouble isn't" {
+  play(() => {
+    (trail, ann, tab) = (lay_trail(), joined("ann"), open_tab("/trouble"))
+    expect tab.is_visible("No trouble is known of right now.")
+
+    trail.steward.send(Server.planning.reuse_section(add_walk(trail.steward, "Spur"), trail.wood))
+    _ = ann.send(trail.report([met(trail.ford, trail.mud), met(trail.wood, trail.tree)], ago: 100h))
+    _ = ann.send(trail.report([met(trail.ridge, trail.mud)], ago: 30h))
+    tab.reload()
+    expect tab.texts(css("td")).chunks(5).map(row => row.join(" | ")) == [
+      "Mud | Ridge | Loop | 1 day ago | Fades in 1 day",
+      "Tree | Wood | Loop, Spur | 4 days ago | Stays until reported gone",
+    ]
+    tab.click("Wood")
+    expect tab.address() == "/walks/{trail.walk}#section-2"
+  })
+}
