@@ -1,10 +1,11 @@
-// The kinds of trouble, and how long each lasts. Stewards keep the list here too.
+// How to read a strip, and how long each kind of trouble lasts. Stewards keep that list here too.
 import icons { Icon }
 import extra/data_table
 import ../../src/account
 import ../../src/kinds { ListedKind }
 import ./kind_dialog { EditKindDialog, NewKindDialog }
 import ./layout { Layout }
+import ./strip { Bar }
 import ./symbols { SymbolIcon }
 
 view GuideScreen() at "/guide" in Layout {
@@ -14,7 +15,8 @@ view GuideScreen() at "/guide" in Layout {
   var is_adding = false
 
   <title>"Guide"</title>
-  <h1>"Guide"</h1>
+  <header><h1>"How to read a strip"</h1></header>
+  <Legend/>
   <section>
     <header>
       <h2>"Kinds of trouble"</h2>
@@ -30,6 +32,39 @@ view GuideScreen() at "/guide" in Layout {
     <KindsTable listed={@listed} is_steward={@is_steward}/>
   </section>
   if @is_adding { <NewKindDialog on.close={@is_adding = false}/> }
+}
+
+view Legend() {
+  <div class="columns" style.--column-width="14rem">
+    <div class="stack" style.--gap="0.35rem">
+      <Bar verdict={:clear}/>
+      <h3>"Clear"</h3>
+      <p class="muted">
+        "Someone walked it and found nothing wrong, after all its trouble had ended. Look at the age underneath to see how long ago that was."
+      </p>
+    </div>
+    <div class="stack" style.--gap="0.35rem">
+      <Bar verdict={:troubled}><SymbolIcon symbol={:tree}/></Bar>
+      <h3>"Troubled"</h3>
+      <p class="muted">
+        "Someone met trouble, and nobody has reported it gone. An all-clear only removes the trouble that its author was shown."
+      </p>
+    </div>
+    <div class="stack" style.--gap="0.35rem">
+      <Bar verdict={:troubled} strength={30}><SymbolIcon symbol={:mud}/></Bar>
+      <h3>"Troubled, and fading"</h3>
+      <p class="muted">
+        "Trouble with a lifetime gets paler as that runs out. Its time starts afresh whenever someone finds it still there."
+      </p>
+    </div>
+    <div class="stack" style.--gap="0.35rem">
+      <Bar verdict={:unknown}/>
+      <h3>"Unknown"</h3>
+      <p class="muted">
+        "Nobody has walked it, or its trouble has faded and nobody has checked since. This is where your report helps most."
+      </p>
+    </div>
+  </div>
 }
 
 view KindsTable(listed: List<ListedKind>, is_steward: Bool) {
