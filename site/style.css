@@ -16,6 +16,7 @@ main.flow { max-width: 68rem; overflow-wrap: anywhere }
 h1 { font-size: 2rem }
 .brand { font-family: var(--font-heading); font-size: 1.15rem }
 .form-column { --gap: 1.5rem; width: 100%; max-width: 46rem; margin-inline: auto }
+.form-column form { max-width: none }
 .with-icon { display: inline-flex; align-items: center; gap: .5rem }
 
 /* Signing in */

@@ -1,4 +1,5 @@
 .entry { --gap: .5rem; padding: .9rem 1rem }
+p { margin: 0 }
 ul { display: grid; gap: .3rem; margin: 0; padding: 0; list-style: none }
 li { display: flex; gap: .5rem; margin: 0 }
 li > :global(svg) { flex: none; margin-top: .2rem }

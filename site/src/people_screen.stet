@@ -3,9 +3,9 @@
 import ../../src/account
 import ../../src/people { Person }
 import ../../src/roles { Role }
-import ./layout { Field, Layout }
+import ./layout { Field, FormLayout }
 
-view PeopleScreen() at "/people" in Layout {
+view PeopleScreen() at "/people" in FormLayout {
   live everyone = await Server.people.list()
   live profile = await Server.account.profile()
   live is_admin = @profile.is_admin

@@ -1,2 +1,1 @@
 .sections { --gap: .6rem; margin: 0; padding: 0; list-style: none }
-form { max-width: none }

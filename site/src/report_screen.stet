@@ -47,6 +47,7 @@ view ReportForm(walk: WalkStatus, all_kinds: [ListedKind]) {
     router.push("/walks/{walk.id}")
   }
 
+  // allow(unchecked-edit): this only adds a report, and no field starts from a saved value.
   <form key={walk.id} on.submit={await send(form)}>
     <When walked_at={edit @walked_at}/>
     <div class="row">
@@ -65,8 +66,8 @@ view ReportForm(walk: WalkStatus, all_kinds: [ListedKind]) {
     </ol>
     <label>"Anything else worth knowing?" <textarea name="note"></textarea></label>
     <footer>
-      <button class="primary">"Send report"</button>
       <button type="button" on.click={router.push("/walks/{walk.id}")}>"Cancel"</button>
+      <button class="primary">"Send report"</button>
     </footer>
   </form>
 }

@@ -130,6 +130,7 @@ pub view ReuseSection(walk_id: Text, spare: List<PlannedSection>) {
   var typed = ""
   live options = spare.map(as_option).filter(option => text_search.contains(option.label, @typed))
 
+  // allow(unchecked-edit): this only adds a section, and its field starts out blank.
   <form
     class="row"
     key={walk_id}

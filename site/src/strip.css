@@ -1,5 +1,5 @@
 .strip { display: flex; gap: 4px; margin: 0; padding: 0; list-style: none; overflow-x: auto }
-.strip li { flex-basis: 0; min-width: 8rem; margin: 0 }
+.strip li { flex-basis: 0; min-width: clamp(4.5rem, 75% / var(--count), 8rem); margin: 0 }
 .strip a { display: grid; gap: 1px; color: inherit; text-decoration: none; text-align: center; outline-offset: -2px }
 .strip a:hover .bar { filter: brightness(1.08) }
 
@@ -26,7 +26,7 @@
     color-mix(in oklab, var(--troubled) var(--strength), var(--troubled-faint));
 }
 .bar.troubled :global(svg) {
-  box-sizing: content-box; width: 1.1rem; height: 1.1rem; padding: .25rem;
+  flex: 0 1 auto; min-width: 0; box-sizing: content-box; width: 1.1rem; height: 1.1rem; padding: .25rem;
   border-radius: 50%; background: #fffaf3; color: #8a2f0b;
 }
 

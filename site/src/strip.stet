@@ -6,7 +6,7 @@ import ./summary
 import ./symbols { SymbolIcon }
 
 pub view Strip(walk: WalkStatus) {
-  <ol class="strip" aria-label="The sections of {walk.name}">
+  <ol class="strip" style.--count="{walk.sections.size}" aria-label="The sections of {walk.name}">
     for index, section in walk.sections {
       <li style.flex-grow="{section.length.units}">
         <a href="/walks/{walk.id}#section-{index + 1}">

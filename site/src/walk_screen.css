@@ -1,4 +1,5 @@
 .about { max-width: 46rem; white-space: pre-line }
+.columns { --column-width: 22rem }
 .totals { --gap: .25rem 1.5rem; justify-content: center; max-width: none; padding-top: .75rem; border-top: 1px solid var(--border) }
 
 /* The sections hang off a line, like the stops on a timetable. */
@@ -8,7 +9,8 @@
 .route li.troubled { --line: var(--troubled) }
 .route li.unknown { --line: var(--unknown); --stroke: dotted }
 .route li::before { content: ""; position: absolute; inset: 2rem auto .25rem calc(.875rem - 2px); border-left: 4px var(--stroke, solid) var(--line) }
-.route li > .row { min-height: 1.75rem }
+.route li > .row { flex-wrap: nowrap; min-height: 1.75rem }
+.route li > .row span { flex: none }
 .route p { color: var(--muted-foreground) }
 .marker {
   position: absolute; left: 0; display: grid; place-items: center; width: 1.75rem; height: 1.75rem;

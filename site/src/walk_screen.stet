@@ -45,7 +45,7 @@ view WalkScreen(id: Text) at "/walks/{id}" in Layout {
       </p>
     </div>
     <div class="columns">
-      <section class="wide">
+      <section>
         <h2>"Section by section"</h2>
         <ol class="route">
           for index, section in @walk.sections {

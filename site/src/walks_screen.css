@@ -4,6 +4,7 @@
 }
 input { flex: 0 1 18rem }
 article hgroup { display: flex; flex-flow: row wrap; align-items: baseline; gap: 0 .75rem }
+article p { margin: 0 }
 h2 { font-size: 1.3rem }
 h2 a { color: inherit; text-decoration: none }
 h2 a:hover { text-decoration: underline }
