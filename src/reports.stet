@@ -21,14 +21,21 @@ pub data Walked { section_id: Text, met: List<Met> = [], gone: List<SightingId> 
 pub data NewReport { walk_id: Text, walked_at: Moment?, sections: List<Walked>, note: Note = "" }
 
 export mutation submit(edit db: State, edit tx: Tx, report: NewReport) -> Text {
+  // What's saved as gone is what the hiker named, and not whatever stands when the report arrives.
+  claim if succeeds {
+    db.reports.row(result) is some(saved)
+      and saved.findings.size == report.sections.size
+      and every i, walked in report.sections {
+        saved.findings[i].section_id == walked.section_id and saved.findings[i].gone == walked.gone
+      }
+  }
+
   walked_at = report.walked_at else tx.now
   check_time(walked_at, tx.now)
   check_sections(db, db.walk(report.walk_id), report.sections)
   for walked in report.sections { check_kinds(db, walked, tx.now) }
 
-  var findings = List<Finding>()
-  for walked in report.sections { findings.push(to_finding(db, walked, walked_at)) }
-
+  findings = report.sections.map(walked => to_finding(db, walked, walked_at))
   id = tx.new_id()
   db.reports.insert(id, Report {
     author_id: tx.user_id,
@@ -89,6 +96,16 @@ fn is_standing(db: State, section_id: Str, kind_id: Str, now: Moment) -> Bool {
 }
 
 fn to_finding(db: State, walked: Walked, walked_at: Moment) -> Finding {
+  claim if succeeds {
+    result.section_id == walked.section_id and result.gone == walked.gone
+  }
+
+  claim if succeeds {
+    every id in result.gone {
+      db.seen_at(result.section_id, id) is some(at) and at <= walked_at
+    }
+  }
+
   Walked { section_id, met, gone } = walked
   if has_repeats(met.map(it => it.kind_id)) or has_repeats(gone) {
     fail calls.invalid("That report has the same trouble twice.")

@@ -168,7 +168,9 @@ pub State is saved_state.Stored {
       old_report is not none or before.had_all_that_is_cleared_by(report)
     })
 
-    tx.guard_rule("a walk only clears trouble that was on its sections before it", clears_fairly)
+    kept_clearing =
+      tx.keeps_rule("a walk only clears trouble that was on its sections before it", clears_fairly)
+    proved require kept_clearing
   }
 }
 
