@@ -89,6 +89,11 @@ test "a new lifetime neither ends a reported tree nor revives faded mud" {
 
     _ = ann.send(trail.report([met(trail.ridge, trail.mud)], ago: 120h))
     expect strip(trail.walk) == ["unknown", "Tree", "Mud"]
+
+    // The first tree still lasts, though the second sighting will fade.
+    _ = ann.send(trail.report([met(trail.wood, trail.tree)]))
+    wood = copy ann.send(Server.conditions.walk(trail.walk)).sections[1]
+    expect wood.status is :troubled([trees]) and trees.fading is none
   })
 }
 

@@ -2,7 +2,7 @@ import test_tabs { css, open_tab }
 import server/scenarios
 import ./account { joined }
 import ./main { play }
-import ./reports { Met, Walked }
+import ./reports { Met, NewReport, ReportNote, Walked }
 import ./scenery { add_section, add_walk, clean, lay_trail, met }
 
 with scenarios, test_tabs
@@ -40,5 +40,29 @@ test "a walk that has no sections, or isn't listed, says so" {
     expect tab.is_visible("A steward hasn't listed this walk's sections yet.")
     tab.visit("/walks/nowhere")
     expect tab.is_visible("That walk isn't listed any more.")
+  })
+}
+
+test "every note can be read, newest first, and the gauge shows the time that's left" {
+  play(() => {
+    (trail, ann) = (lay_trail(), joined("ann"))
+    notes: List<ReportNote> = ["Damp", "Soft", "Sticky", "Knee deep"]
+    for index, note in notes {
+      muddy = Walked { section_id: trail.ford, met: [Met { kind_id: trail.mud, note }] }
+      _ = ann.send(trail.report([muddy], ago: 20h - 1h * index))
+    }
+
+    _ = ann.send(Server.reports.submit(NewReport {
+      walk_id: trail.walk,
+      walked_at: none,
+      sections: [clean(trail.wood)],
+      note: "Bluebells!",
+    }))
+
+    tab = open_tab("/walks/{trail.walk}")
+    tab.click("Earlier notes")
+    expect tab.texts(css(".route q")) == ["Knee deep", "Sticky", "Soft", "Damp"]
+    expect tab.texts(css(".entry q")) == ["Bluebells!", "Knee deep", "Sticky", "Soft", "Damp"]
+    expect tab.attribute(css(".gauge span"), "style") == "width: 76%;"  // 55 of its 72 hours
   })
 }
