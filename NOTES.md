@@ -40,3 +40,21 @@ What's saved:
 - A section or a kind of trouble is never erased, so old reports always make sense.
 
 ## Other rules that a user would notice
+
+- A lifetime is 1 to 365 days of 24 hours each, counted from the walk and not from the saving.
+- A walk can be reported for 14 days, and a report needs at least one section.
+- Old trouble starts as "Not sure" on the form, which leaves it standing. "Still there" is a new
+  sighting, with a lifetime of its own. "Gone" covers each sighting of that kind on that section
+  that was on the screen when it was pressed.
+- Trouble that's reported late stands, even if someone has walked by since. They weren't shown it.
+- The age under a troubled section is its latest sighting's. Under a clear one it's the latest
+  walk's, and under an unknown one it's that of the sighting that faded last.
+- A walk counts as troubled if any section is, and otherwise as unknown if any section is.
+- Walks can share a section, and then share its name, length and reports.
+- Taking a section out of a walk, or removing a walk, keeps the sections and their reports. Their
+  trouble shows again if they're added to a walk.
+- No two kinds have the same name. A retired kind can only be reported where it already stands.
+- A withdrawn report counts for nothing, so trouble that only it cleared comes back. Only its author
+  and stewards can still read it, and withdrawing can't be undone.
+- A walk's, a section's or a kind's name has up to 60 characters, and a note or a description 500.
+  A section is 0.1 to 999 km long.
