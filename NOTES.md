@@ -37,6 +37,8 @@ What's saved:
 
 - No walk is dated in the future.
 - A report is never rewritten or erased. It can only be withdrawn, by its author or a steward.
+- A report isn't withdrawn when it's first saved. It's withdrawn at most once, in the name of
+  whoever did it.
 - A section or a kind of trouble is never erased, so old reports always make sense.
 
 ## Other rules that a user would notice

@@ -163,6 +163,18 @@ pub State is saved_state.Stored {
     )
     proved require kept_withdrawals
 
+    starts_in_force = reports.all_changes(before.reports, (_, old_report, new_report) => {
+      old_report is not none or new_report?.withdrawn_by is none
+    })
+
+    kept_starts = tx.keeps_rule("a new report isn't already withdrawn", starts_in_force)
+    proved require kept_starts
+
+    is_withdrawn_once = reports.all_old_rows(before.reports, it => it.withdrawn_by is none)
+    kept_withdrawers =
+      tx.keeps_rule("a withdrawal is never undone, or put in another name", is_withdrawn_once)
+    proved require kept_withdrawers
+
     clears_fairly = reports.all_changes(before.reports, (_, old_report, new_report) => {
       report = new_report else return true
       old_report is not none or before.had_all_that_is_cleared_by(report)

@@ -10,7 +10,7 @@ fn report(author_id: Str, walked_at: Moment, findings: List<Finding> = []) -> Re
   Report { author_id, walk_id: "loop", walked_at, findings, note: "" }
 }
 
-// Ann met mud at the ford an hour ago.
+// Ann met mud at the ford an hour ago. Sam has withdrawn an earlier report of hers.
 fn sample_state() -> State {
   var sample = State {}
   sample.kinds.insert("mud", mud)
@@ -23,6 +23,11 @@ fn sample_state() -> State {
   }
 
   sample.reports.insert("ann's", report("ann", noon - 1h, [muddy]))
+  sample.reports.insert("withdrawn", Report {
+    ..report("ann", noon - 2h, [muddy]),
+    withdrawn_by: "sam",
+  })
+
   sample
 }
 
@@ -90,4 +95,17 @@ fn may_withdraw(user_id: Str, in_name_of: Str) -> Bool {
 test "only its author or a steward withdraws a report, and in their own name" {
   expect may_withdraw("ann", "ann") and may_withdraw("sam", "sam")
   expect not may_withdraw("bo", "bo") and not may_withdraw("sam", "ann")
+}
+
+test "a withdrawal is never undone, or put in another name" {
+  user_id = each("ann", "sam")
+  new_name: Text? = each(some("ann"), none)
+  expect not is_allowed(user_id, db => {
+    _ = db.reports.update("withdrawn", it => { it.withdrawn_by = new_name })
+  })
+}
+
+test "a new report isn't already withdrawn" {
+  withdrawn = Report { ..report("bo", noon), withdrawn_by: each("bo", "sam") }
+  expect not is_allowed("bo", db => db.reports.put("new", withdrawn))
 }
