@@ -58,5 +58,7 @@ What's saved:
 - No two kinds have the same name. A retired kind can only be reported where it already stands.
 - A withdrawn report counts for nothing, so trouble that only it cleared comes back. Only its author
   and stewards can still read it, and withdrawing can't be undone.
+- If a report names trouble as gone whose own report has been withdrawn, it's saved without that. One
+  that was saved before the withdrawal still says what it saw gone.
 - A walk's, a section's or a kind's name has up to 60 characters, and a note or a description 500.
   A section is 0.1 to 999 km long.

@@ -5,7 +5,9 @@ import ./account { joined, signed_in }
 import ./main { play }
 import ./people { invited }
 import ./reports { NewReport }
-import ./scenery { add_section, add_walk, clean, lay_trail, met }
+import ./scenery { add_section, add_walk, clean, gone, lay_trail, met }
+import ./kinds
+import ./logbook
 import ./planning
 
 // This fails if a user can see or change what's another's, or use what's only for staff. It finds
@@ -35,13 +37,16 @@ test "only stewards can tell what a hiker's email address is" with scenarios {
       () => admin.post_call(Server.people.invite("Ann", "ann@example.com", :hiker)),
       () => admin.post_call(Server.people.invite("Ann", "amy@example.com", :hiker)),
     )
+
+    // two_worlds can't make up this call by itself.
+    for outsider in [bo, anonymous()] { _ = outsider.post_call(Server.kinds.add_usual()) }
   })
 }
 
 test "a visitor can't tell who wrote a report" with scenarios {
   set_time_limit(5m)
   two_worlds.run(play, worlds => {
-    (trail, ann, bo) = (lay_trail(), joined("ann"), joined("bo"))
+    (trail, ann, (bo, _)) = (lay_trail(), joined("ann"), invited("bo"))
     reporting = trail.report([met(trail.ford, trail.tree)])
     _ = worlds.secretly_either(
       owner: trail.steward,
@@ -49,6 +54,50 @@ test "a visitor can't tell who wrote a report" with scenarios {
       () => ann.post_call(reporting),
       () => bo.post_call(reporting),
     )
+  })
+}
+
+test "only its author and stewards can tell what a withdrawn report said" with scenarios {
+  set_time_limit(5m)
+  two_worlds.run(play, worlds => {
+    (trail, ann, (bo, _)) = (lay_trail(), joined("ann"), invited("bo"))
+    bos = bo.send(trail.report([met(trail.wood, trail.tree)], ago: 9h))
+    one = NewReport {
+      walk_id: trail.walk,
+      walked_at: Clock.now() - 1h,
+      sections: [
+        met(trail.ford, trail.tree),
+        gone(trail.wood, trail.tree, bos),
+        clean(trail.ridge),
+      ],
+      note: "The farmer is rude.",
+    }
+
+    other = NewReport {
+      walk_id: trail.walk,
+      walked_at: Clock.now() - 5h,
+      sections: [met(trail.ford, trail.tree), met(trail.wood, trail.mud)],
+      note: "The warden is lazy.",
+    }
+
+    _ = worlds.secretly_either(
+      owner: ann,
+      outsiders: [bo, anonymous()],
+      () => trail.steward.post_call(Server.reports.withdraw(ann.send(Server.reports.submit(one)))),
+      () => ann.post_call(Server.reports.withdraw(ann.send(Server.reports.submit(other)))),
+    )
+
+    // Bo has the report's id. He guesses at its trouble and its time by reporting things gone.
+    id = ann.send(Server.logbook.mine(none)).entries[0].id
+    for section_id in [trail.ford, trail.wood] {
+      for kind_id in [trail.mud, trail.tree] {
+        _ = bo.post_call(trail.report([gone(section_id, kind_id, id)], ago: 3h))
+      }
+    }
+
+    // A retired kind is only refused where it doesn't stand, which could tell him too.
+    trail.steward.send(Server.kinds.set_retired(trail.mud, true))
+    _ = bo.post_call(trail.report([met(trail.wood, trail.mud)]))
   })
 }
 

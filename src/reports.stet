@@ -26,7 +26,8 @@ export mutation submit(edit db: State, edit tx: Tx, report: NewReport) -> Text {
     db.reports.row(result) is some(saved)
       and saved.findings.size == report.sections.size
       and every i, walked in report.sections {
-        saved.findings[i].section_id == walked.section_id and saved.findings[i].gone == walked.gone
+        saved.findings[i].section_id == walked.section_id
+          and clears_as_sent(old db, walked, saved.findings[i])
       }
   }
 
@@ -97,7 +98,7 @@ fn is_standing(db: State, section_id: Str, kind_id: Str, now: Moment) -> Bool {
 
 fn to_finding(db: State, walked: Walked, walked_at: Moment) -> Finding {
   claim if succeeds {
-    result.section_id == walked.section_id and result.gone == walked.gone
+    result.section_id == walked.section_id and clears_as_sent(db, walked, result)
   }
 
   claim if succeeds {
@@ -111,7 +112,10 @@ fn to_finding(db: State, walked: Walked, walked_at: Moment) -> Finding {
     fail calls.invalid("That report has the same trouble twice.")
   }
 
-  for id in gone { check_can_clear(db, section_id, id, walked_at) }
+  // A report may be withdrawn while a form shows its trouble. There's then nothing to clear, and
+  // checking such a sighting would tell anyone what that report said.
+  cleared = gone.filter(id => not is_withdrawn(db, id.report_id))
+  for id in cleared { check_can_clear(db, section_id, id, walked_at) }
 
   var troubles = List<Trouble>()
   for trouble in met {
@@ -119,7 +123,11 @@ fn to_finding(db: State, walked: Walked, walked_at: Moment) -> Finding {
     troubles.push(Trouble { kind_id: trouble.kind_id, note: trouble.note, fades_at })
   }
 
-  Finding { section_id, met: troubles, gone }
+  Finding { section_id, met: troubles, gone: cleared }
+}
+
+fn is_withdrawn(db: State, report_id: Str) -> Bool {
+  db.reports.get(report_id)?.withdrawn_by is not none
 }
 
 // It's fine if the trouble has faded since, or if someone else has cleared it too.
@@ -142,3 +150,15 @@ fn fading_time(lifetime: Lifetime, seen_at: Moment) -> Moment? {
 }
 
 fn has_repeats<T: Key + Copy + Owned>(items: [T]) -> Bool { Set.of(items).size < items.size }
+
+// ## What the claims mean
+
+spec fn clears_as_sent(db: State, sent: Walked, saved: Finding) -> Bool {
+  every id: SightingId {
+    saved.gone.has(id) == (sent.gone.has(id) and not was_taken_back(db, id))
+  }
+}
+
+spec fn was_taken_back(db: State, id: SightingId) -> Bool {
+  db.reports.row(id.report_id) is some(report) and report.withdrawn_by is not none
+}

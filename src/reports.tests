@@ -2,8 +2,9 @@ import calls { ExportCall }
 import server/scenarios { TestClient, anonymous }
 import ./account { joined }
 import ./main { play }
-import ./scenery { clean, gone, lay_trail, met }
+import ./scenery { clean, gone, lay_trail, met, strip }
 import ./planning
+import ./logbook
 
 with scenarios
 
@@ -55,5 +56,16 @@ test "nobody clears trouble on another section, or trouble that was seen after t
     expect refusal(bo, trail.report([gone(trail.wood, trail.tree, anns)], ago: 3h))
       == "Tree was seen on Wood after your walk, so you can't report it gone."
     expect refusal(bo, trail.report([gone(trail.wood, trail.tree, anns)], ago: 1h)) == "accepted"
+  })
+}
+
+test "an all-clear is accepted if its trouble has just been withdrawn, and doesn't repeat it" {
+  play(() => {
+    (trail, ann, bo) = (lay_trail(), joined("ann"), joined("bo"))
+    anns = ann.send(trail.report([met(trail.ford, trail.tree)]))
+    ann.send(Server.reports.withdraw(anns))
+    _ = bo.send(trail.report([gone(trail.ford, each(copy trail.tree, "dragons"), anns)]))
+    expect strip(trail.walk)[0] == "clear"
+    expect bo.send(Server.logbook.everyones(none)).entries[0].lines[0].gone.is_empty()
   })
 }
