@@ -21,15 +21,11 @@ pub data Walked { section_id: Text, met: List<Met> = [], gone: List<SightingId> 
 pub data NewReport { walk_id: Text, walked_at: Moment?, sections: List<Walked>, note: Note = "" }
 
 export mutation submit(edit db: State, edit tx: Tx, report: NewReport) -> Text {
-  // What's saved as gone is what the hiker named, and not whatever stands when the report arrives.
   claim if succeeds {
-    db.reports.row(result) is some(saved)
-      and saved.findings.size == report.sections.size
-      and every i, walked in report.sections {
-        saved.findings[i].section_id == walked.section_id
-          and clears_as_sent(old db, walked, saved.findings[i])
-      }
+    db.reports.row(result) is some(saved) and is_saved_as_sent(old db, report, saved, tx.now)
   }
+
+  claim if succeeds { db.reports.differs_only_at(old db.reports, result) }
 
   walked_at = report.walked_at else tx.now
   check_time(walked_at, tx.now)
@@ -97,9 +93,7 @@ fn is_standing(db: State, section_id: Str, kind_id: Str, now: Moment) -> Bool {
 }
 
 fn to_finding(db: State, walked: Walked, walked_at: Moment) -> Finding {
-  claim if succeeds {
-    result.section_id == walked.section_id and clears_as_sent(db, walked, result)
-  }
+  claim if succeeds { is_found_as_sent(db, walked, result, walked_at) }
 
   claim if succeeds {
     every id in result.gone {
@@ -152,7 +146,35 @@ fn fading_time(lifetime: Lifetime, seen_at: Moment) -> Moment? {
 fn has_repeats<T: Key + Copy + Owned>(items: [T]) -> Bool { Set.of(items).size < items.size }
 
 // ## What the claims mean
+// These follow NOTES.md's words, and not the code above.
 
+spec fn is_saved_as_sent(db: State, sent: NewReport, saved: Report, now: Moment) -> Bool {
+  saved.walk_id == sent.walk_id
+    and saved.walked_at == (sent.walked_at else now)
+    and saved.note == sent.note
+    and saved.findings.size == sent.sections.size
+    and every i, walked in sent.sections {
+      is_found_as_sent(db, walked, saved.findings[i], saved.walked_at)
+    }
+}
+
+spec fn is_found_as_sent(db: State, sent: Walked, saved: Finding, walked_at: Moment) -> Bool {
+  saved.section_id == sent.section_id
+    and clears_as_sent(db, sent, saved)
+    and saved.met.size == sent.met.size
+    and every i, met in sent.met { is_met_as_sent(db, met, saved.met[i], walked_at) }
+}
+
+// A fallen tree gets no time to fade, and mud's is counted from the walk.
+spec fn is_met_as_sent(db: State, sent: Met, saved: Trouble, walked_at: Moment) -> Bool {
+  kind = db.kinds.row(sent.kind_id) else return false
+  saved.kind_id == sent.kind_id and saved.note == sent.note and match kind.lifetime {
+    :until_cleared => saved.fades_at is none
+    :days(count) => saved.fades_at == walked_at + 24h * count
+  }
+}
+
+// What's saved as gone is what the hiker named, and not whatever stands when the report arrives.
 spec fn clears_as_sent(db: State, sent: Walked, saved: Finding) -> Bool {
   every id: SightingId {
     saved.gone.has(id) == (sent.gone.has(id) and not was_taken_back(db, id))
