@@ -29,6 +29,15 @@ pub fn condition(visits: [Visit], now: Moment) -> Condition {
     every visit in visits { not vouches(visits, visit) }
   }
 
+  // The age that's shown is the latest clean walk's, or that of the trouble that faded last.
+  claim if result is :clear(at) {
+    every visit in visits {
+      if visit.met.is_empty() { visit.walked_at <= at }
+    }
+  }
+
+  claim if result is :unknown(last) { is_last_to_fade(visits, last, now) }
+
   standing = not_reported_gone(visits, none).filter(sighting => not sighting.has_faded(now))
   if not standing.is_empty() { return :troubled(standing) }
   if last_clean_walk(visits) is some(at) and is_after_all_trouble(visits, at) { return :clear(at) }
@@ -112,6 +121,18 @@ spec fn stands(visits: [Visit], sighting: Sighting, now: Moment) -> Bool {
 // The walk found nothing wrong, and all the trouble that was ever reported had ended by then.
 spec fn vouches(visits: [Visit], walk: Visit) -> Bool {
   walk.met.is_empty() and all_had_ended(visits, walk.walked_at)
+}
+
+// Trouble that was reported gone didn't fade, so `last` is none if that's all there ever was.
+spec fn is_last_to_fade(visits: [Visit], last: Sighting?, now: Moment) -> Bool {
+  (if last is some(faded) { was_left(visits, faded) and has_expired(faded, now) })
+    and every other: Sighting {
+      if was_left(visits, other) { last?.fades_at is some(end) and has_expired(other, end) }
+    }
+}
+
+spec fn was_left(visits: [Visit], sighting: Sighting) -> Bool {
+  was_met(visits, sighting) and not was_cleared(visits, sighting.id, none)
 }
 
 spec fn all_had_ended(visits: [Visit], at: Moment) -> Bool {
