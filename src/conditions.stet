@@ -40,7 +40,7 @@ fn walk_status(db: State, id: Str, now: Moment) -> WalkStatus {
 
 fn section_status(db: State, id: Str, now: Moment) -> SectionStatus {
   section = db.section(id)
-  status: Status = match evidence.condition(visits.to_section(db, id), now) {
+  status: Status = match visits.condition(db, id, now) {
     :troubled(sightings) => :troubled(by_kind(db, sightings, now))
     :clear(walked_at) => :clear(walked_at)
     :unknown(last) => :unknown(last.map(sighting => faded(db, sighting)))

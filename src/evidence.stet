@@ -108,7 +108,7 @@ pub proof fn unnamed_trouble_survives(
 // ## What the claims mean
 // These follow the spec's words, and share nothing with the code above.
 
-spec fn shows(shown: Condition, sighting: Sighting) -> Bool {
+pub spec fn shows(shown: Condition, sighting: Sighting) -> Bool {
   shown is :troubled(standing) and standing.has(sighting)
 }
 
@@ -143,16 +143,16 @@ spec fn all_had_ended(visits: [Visit], at: Moment) -> Bool {
   }
 }
 
-spec fn was_met(visits: [Visit], sighting: Sighting) -> Bool {
+pub spec fn was_met(visits: [Visit], sighting: Sighting) -> Bool {
   any visit in visits { visit.met.has(sighting) }
 }
 
-spec fn was_cleared(visits: [Visit], id: SightingId, deadline: Moment?) -> Bool {
+pub spec fn was_cleared(visits: [Visit], id: SightingId, deadline: Moment?) -> Bool {
   any visit in visits {
     visit.gone.has(id) and not (deadline is some(at) and at < visit.walked_at)
   }
 }
 
-spec fn has_expired(sighting: Sighting, at: Moment) -> Bool {
+pub spec fn has_expired(sighting: Sighting, at: Moment) -> Bool {
   if sighting.fades_at is some(end) { not at < end } else { false }
 }

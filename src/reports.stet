@@ -88,7 +88,7 @@ fn check_kinds(db: State, walked: Walked, now: Moment) {
 }
 
 fn is_standing(db: State, section_id: Str, kind_id: Str, now: Moment) -> Bool {
-  evidence.condition(visits.to_section(db, section_id), now) is :troubled(standing)
+  visits.condition(db, section_id, now) is :troubled(standing)
     and standing.any(sighting => sighting.id.kind_id == kind_id)
 }
 

@@ -57,6 +57,16 @@ pub data ReportIndexes {
 
 pub ReportIndexes is store.Indexes<Text, Report> {
   fn add_keys(edit self, _id: Text, report: Report) {
+    claim every section_id: Text {
+      @eventful.has(section_id)
+        == ((old @eventful).has(section_id) or is_eventful(report, section_id))
+    }
+
+    claim every key: (Text, Moment) {
+      @quiet.has(key)
+        == ((old @quiet).has(key) or (is_quiet(report, key.0) and report.walked_at == key.1))
+    }
+
     @author.add(report.author_id)
     if report.withdrawn_by is not none { return }
     for finding in report.findings {
@@ -67,6 +77,18 @@ pub ReportIndexes is store.Indexes<Text, Report> {
         @eventful.add(finding.section_id)
       }
     }
+  }
+}
+
+pub spec fn is_eventful(report: Report, section_id: Str) -> Bool {
+  report.withdrawn_by is none and any finding in report.findings {
+    finding.section_id == section_id and finding.met.size + finding.gone.size > 0
+  }
+}
+
+pub spec fn is_quiet(report: Report, section_id: Str) -> Bool {
+  report.withdrawn_by is none and any finding in report.findings {
+    finding.section_id == section_id and finding.met.size + finding.gone.size == 0
   }
 }
 

@@ -40,7 +40,7 @@ test "the reports that are skipped make no difference" (outings: List<Outing>, d
     (id, report) = (number.zero_pad(6), to_report(outing))
     db.reports.insert(id, report)
     if not outing.is_elsewhere and not outing.is_withdrawn {
-      every_visit.push(visit(id, report, "ford"))
+      every_visit.push(visit(id, report.walked_at, report.findings[0]))
     }
 
     expect evidence.condition(to_section(db, "ford"), now) == evidence.condition(every_visit, now)
