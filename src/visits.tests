@@ -1,48 +1,89 @@
-import ./evidence { Condition }
-import ./state { Finding, Trouble }
+import ./state { Trouble }
 
 type Day = Int where 0 <= it <= 9
 
-// `clears` picks an earlier report, whose trouble this one saw gone.
-data Outing { day: Day, is_elsewhere: Bool, lifetime: Day?, clears: Day?, is_withdrawn: Bool }
+// One section's id starts with the other's, so that a search by prefix would confuse them.
+type Place = ford | ford_road
+type Nuisance = mud | tree
+
+// `lifetime` is none for trouble that lasts until it's cleared.
+data Meeting { kind: Nuisance, lifetime: Day? }
+
+// `number` picks a report, whose trouble was seen gone.
+data Clearing { number: Day, kind: Nuisance }
+type Leg = skipped | quiet | eventful(met: List<Meeting>, gone: List<Clearing>)
+data Outing { day: Day, ford: Leg, ford_road: Leg, is_withdrawn: Bool }
 
 fn on(day: Int) -> Moment { Moment.epoch() + 24h * day }
 
-fn to_report(outing: Outing) -> Report {
-  var finding = Finding {
-    section_id: if outing.is_elsewhere { "ford road" } else { "ford" },
-    met: [],
-    gone: [],
+// Returns a leg as it's saved, and as it should be read back.
+fn written_out(id: Str, outing: Outing, place: Place) -> (Finding, Visit)? {
+  leg = if place is :ford { outing.ford } else { outing.ford_road }
+  if leg is :skipped { return none }
+  var saved = Finding { section_id: place.name, met: [], gone: [] }
+  var read_back = Visit { walked_at: on(outing.day), met: [], gone: [] }
+  :eventful(met, gone) = leg else return (saved, read_back)
+
+  for meeting in met {
+    (kind_id, note) = (meeting.kind.name, "{meeting.kind.name} in {id}")
+    fades_at = meeting.lifetime.map(days => on(outing.day + days + 1))
+    saved.met.push(Trouble { kind_id, note, fades_at })
+    read_back.met.push(Sighting {
+      id: SightingId { report_id: id, kind_id },
+      seen_at: on(outing.day),
+      fades_at,
+      note,
+    })
   }
 
-  if outing.lifetime is some(days) {
-    finding.met.push(Trouble { kind_id: "mud", note: "", fades_at: on(outing.day + days + 1) })
+  for clearing in gone {
+    cleared = SightingId { report_id: clearing.number.zero_pad(6), kind_id: clearing.kind.name }
+    saved.gone.push(cleared)
+    read_back.gone.push(cleared)
   }
 
-  if outing.clears is some(number) {
-    finding.gone.push(SightingId { report_id: number.zero_pad(6), kind_id: "mud" })
-  }
+  (saved, read_back)
+}
 
+fn to_report(id: Str, outing: Outing) -> Report {
   Report {
     author_id: "ann",
     walk_id: "loop",
     walked_at: on(outing.day),
-    findings: [finding],
+    findings: Place.all.filter_map(place => written_out(id, outing, place)?.0),
     note: "",
     withdrawn_by: if outing.is_withdrawn { "ann" } else { none },
   }
 }
 
-test "the reports that are skipped make no difference" (outings: List<Outing>, days_later: Day) {
+test "the reports that are skipped make no difference" (
+  outings: List<Outing>,
+  place: Place,
+  days_later: Day,
+) {
   var db = State {}, every_visit = List<Visit>()
   now = on(9 + days_later)
   for number, outing in outings {
-    (id, report) = (number.zero_pad(6), to_report(outing))
-    db.reports.insert(id, report)
-    if not outing.is_elsewhere and not outing.is_withdrawn {
-      every_visit.push(visit(id, report.walked_at, report.findings[0]))
+    id = number.zero_pad(6)
+    db.reports.insert(id, to_report(id, outing))
+    if not outing.is_withdrawn and written_out(id, outing, place) is some((_, expected)) {
+      every_visit.push(expected)
     }
 
-    expect evidence.condition(to_section(db, "ford"), now) == evidence.condition(every_visit, now)
+    expect condition(db, place.name, now) == evidence.condition(every_visit, now)
+  }
+}
+
+// This is `finds_last_quiet`, which some of the proofs take for granted.
+test "the latest quiet report is found, whichever was saved last" (outings: List<Outing>) {
+  var db = State {}, quiet = List<(Day, Text)>()
+  for number, outing in outings {
+    id = number.zero_pad(6)
+    db.reports.insert(id, to_report(id, outing))
+    if outing.ford is :quiet | :eventful([], []) and not outing.is_withdrawn {
+      quiet.push((outing.day, id))
+    }
+
+    expect last_quiet(db, "ford").first() == quiet.max()?.1
   }
 }
