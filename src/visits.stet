@@ -68,14 +68,18 @@ fn in_reports(db: State, ids: [Text], section_id: Str) -> List<Visit> {
 
   claim every id in ids { has_all_from(db, id, section_id, result) }
 
-  ids.flat_map(id => in_report(db, id, section_id))
+  ids.flat_map(id => in_saved_report(db, id, section_id))
 }
 
-fn in_report(db: State, id: Str, section_id: Str) -> List<Visit> {
+fn in_saved_report(db: State, id: Str, section_id: Str) -> List<Visit> {
   claim every found in result { is_from(db, id, section_id, found) }
   claim has_all_from(db, id, section_id, result)
 
-  report = db.reports.get(id) else panic("only a saved report is indexed")
+  db.reports.read(id, report => in_report(id, report, section_id))
+    else panic("only a saved report is indexed")
+}
+
+fn in_report(id: Str, report: Report, section_id: Str) -> List<Visit> {
   if report.withdrawn_by is not none { panic("a withdrawn report isn't indexed by section") }
   report.findings.filter_map(finding => {
     if finding.section_id == section_id { some(visit(id, report.walked_at, finding)) } else { none }
