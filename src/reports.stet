@@ -4,7 +4,7 @@ import server/backend { Tx, User }
 import ../share/reporting { days_to_report }
 import ../share/trouble { Lifetime }
 import ./access
-import ./evidence { SightingId }
+import ./evidence { Sighting, SightingId }
 import ./state { Finding, Note, Report, State, Trouble, Walk }
 import ./visits
 
@@ -21,6 +21,7 @@ pub data Walked { section_id: Text, met: List<Met> = [], gone: List<SightingId> 
 pub data NewReport { walk_id: Text, walked_at: Moment?, sections: List<Walked>, note: Note = "" }
 
 export mutation submit(edit db: State, edit tx: Tx, report: NewReport) -> Text {
+  claim succeeds == is_valid(old db, report, tx.now)
   claim if succeeds {
     db.reports.row(result) is some(saved) and is_saved_as_sent(old db, report, saved, tx.now)
   }
@@ -64,6 +65,8 @@ fn check_time(walked_at: Moment, now: Moment) {
 }
 
 fn check_sections(db: State, walk: Walk, sections: [Walked]) {
+  claim succeeds == are_on_the_walk(walk, sections)
+
   ids = sections.map(walked => walked.section_id)
   if ids.is_empty() {
     fail calls.invalid("Tick at least one section that you walked.")
@@ -79,6 +82,8 @@ fn check_sections(db: State, walk: Walk, sections: [Walked]) {
 
 // Where a retired kind still stands, a hiker has to be able to say that it's still there.
 fn check_kinds(db: State, walked: Walked, now: Moment) {
+  claim succeeds == can_be_met(db, walked, now)
+
   for trouble in walked.met {
     kind = db.kind(trouble.kind_id)
     if kind.is_retired and not is_standing(db, walked.section_id, trouble.kind_id, now) {
@@ -88,11 +93,14 @@ fn check_kinds(db: State, walked: Walked, now: Moment) {
 }
 
 fn is_standing(db: State, section_id: Str, kind_id: Str, now: Moment) -> Bool {
+  claim result == kind_stands(db, section_id, kind_id, now)
+
   visits.condition(db, section_id, now) is :troubled(standing)
     and standing.any(sighting => sighting.id.kind_id == kind_id)
 }
 
 fn to_finding(db: State, walked: Walked, walked_at: Moment) -> Finding {
+  claim succeeds == can_be_saved(db, walked, walked_at)
   claim if succeeds { is_found_as_sent(db, walked, result, walked_at) }
 
   claim if succeeds {
@@ -126,6 +134,8 @@ fn is_withdrawn(db: State, report_id: Str) -> Bool {
 
 // It's fine if the trouble has faded since, or if someone else has cleared it too.
 fn check_can_clear(db: State, section_id: Str, id: SightingId, walked_at: Moment) {
+  claim succeeds == can_be_cleared(db, section_id, id, walked_at)
+
   place = db.section(section_id).name
   seen_at =
     db.seen_at(section_id, id) else fail calls.invalid("That trouble wasn't reported on {place}.")
@@ -143,10 +153,64 @@ fn fading_time(lifetime: Lifetime, seen_at: Moment) -> Moment? {
   }
 }
 
-fn has_repeats<T: Key + Copy + Owned>(items: [T]) -> Bool { Set.of(items).size < items.size }
+fn has_repeats<T: Key + Copy + Owned>(items: [T]) -> Bool {
+  claim result == any j in 0..items.size {
+    any i in 0..j { items[i] == items[j] }
+  }
+
+  Set.of(items).size < items.size
+}
 
 // ## What the claims mean
 // These follow NOTES.md's words, and not the code above.
+
+spec fn is_valid(db: State, sent: NewReport, now: Moment) -> Bool {
+  walk = db.walks.row(sent.walk_id) else return false
+  walked_at = sent.walked_at else now
+  walked_at <= now
+    and now - walked_at <= 24h * 14
+    and are_on_the_walk(walk, sent.sections)
+    and every walked in sent.sections {
+      can_be_saved(db, walked, walked_at) and can_be_met(db, walked, now)
+    }
+}
+
+spec fn are_on_the_walk(walk: Walk, sections: [Walked]) -> Bool {
+  sections.size > 0 and every j, walked in sections {
+    walk.section_ids.has(walked.section_id)
+      and every i in 0..j { sections[i].section_id != walked.section_id }
+  }
+}
+
+spec fn can_be_saved(db: State, sent: Walked, walked_at: Moment) -> Bool {
+  kinds_are_listed_once = every j, met in sent.met {
+    db.kinds.row(met.kind_id) is not none and every i in 0..j { sent.met[i].kind_id != met.kind_id }
+  }
+
+  kinds_are_listed_once and every j, id in sent.gone {
+    (was_taken_back(db, id) or can_be_cleared(db, sent.section_id, id, walked_at))
+      and every i in 0..j { sent.gone[i] != id }
+  }
+}
+
+spec fn can_be_cleared(db: State, section_id: Str, id: SightingId, walked_at: Moment) -> Bool {
+  db.sections.row(section_id) is not none
+    and db.seen_at(section_id, id) is some(at)
+    and at <= walked_at
+}
+
+spec fn can_be_met(db: State, sent: Walked, now: Moment) -> Bool {
+  every met in sent.met {
+    db.kinds.row(met.kind_id) is some(kind)
+      and (not kind.is_retired or kind_stands(db, sent.section_id, met.kind_id, now))
+  }
+}
+
+spec fn kind_stands(db: State, section_id: Str, kind_id: Str, now: Moment) -> Bool {
+  any it: Sighting {
+    it.id.kind_id == kind_id and visits.stands(db, section_id, it, now)
+  }
+}
 
 spec fn is_saved_as_sent(db: State, sent: NewReport, saved: Report, now: Moment) -> Bool {
   saved.walk_id == sent.walk_id

@@ -118,6 +118,25 @@ pub fn State.kind(self, id: Str) -> Kind {
 
 // Returns when this trouble was seen, or none if it was never reported on this section.
 pub fn State.seen_at(self, section_id: Str, id: SightingId) -> Moment? {
+  // The check on a new report and the rule that judges it both call this.
+  claim if result is some(at) {
+    @reports.row(id.report_id) is some(saved)
+      and saved.walked_at == at
+      and any it in saved.findings {
+        it.section_id == section_id and any met in it.met { met.kind_id == id.kind_id }
+      }
+  }
+
+  // `submit` refuses a report that has a section twice, so only the first is looked at.
+  claim if result is none and @reports.row(id.report_id) is some(saved) {
+    every j, it in saved.findings {
+      if it.section_id == section_id
+          and (every i in 0..j { saved.findings[i].section_id != section_id }) {
+        every met in it.met { met.kind_id != id.kind_id }
+      }
+    }
+  }
+
   report = try @reports.get(id.report_id)
   finding = try report.findings.first_where(it => it.section_id == section_id)
   if finding.met.any(it => it.kind_id == id.kind_id) { report.walked_at } else { none }
