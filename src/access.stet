@@ -20,6 +20,10 @@ pub fn name_of(db: State, user: User?, person_id: Str) -> Text? {
 
 // A steward may have withdrawn it because of what it says, so it's then out of public view.
 pub fn may_read(user: User?, report: Report) -> Bool {
+  claim result
+    == (report.withdrawn_by is none
+      or (user is some(person) and is_author_or_steward(person, report)))
+
   report.withdrawn_by is none or may_withdraw(user, report)
 }
 
@@ -34,4 +38,9 @@ pub fn report_to_withdraw(db: State, user: User, id: Str) -> Report {
   }
 
   report
+}
+
+// For claims. It's kept apart from `may_withdraw`, so that one slip can't change both.
+pub spec fn is_author_or_steward(user: User, report: Report) -> Bool {
+  user.id == report.author_id or user.role >= Role.steward.rank()
 }

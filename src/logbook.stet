@@ -31,12 +31,17 @@ const entries_beside_a_walk = 6
 
 // The report that was saved last comes first.
 export query everyones(user: User?, db: State, before: Text?) -> EntryPage by anyone {
+  claim if succeeds {
+    every sent in result.entries { is_fit_to_show(db, user, sent) }
+  }
+
   newest_first = db.reports.all().reversed()
   page = newest_first.page(before else "", page_size, (id, report) => {
-    if access.may_read(user, report) { some(entry(db, user, id, report)) } else { none }
+    if access.may_read(user, report) { some((copy id, copy report)) } else { none }
   })
 
-  EntryPage { entries: page.items, next: page.next }
+  entries = page.items.map(((id, report)) => entry(db, user, id, report))
+  EntryPage { entries, next: page.next }
 }
 
 export query mine(user: User, db: State, before: Text?) -> EntryPage {
@@ -61,6 +66,10 @@ export query of_walk(user: User?, db: State, walk_id: Text) -> List<Entry> by an
 }
 
 fn entry(db: State, user: User?, id: Str, report: Report) -> Entry {
+  claim if succeeds {
+    result.id == id and (user is not none or result.author is none)
+  }
+
   Entry {
     id,
     walk_id: report.walk_id,
@@ -89,4 +98,13 @@ fn line(db: State, finding: Finding) -> Line {
   for kind_id in Set.of(finding.gone.map(id => id.kind_id)) { gone.push(db.kind(kind_id).name) }
 
   Line { section_id: finding.section_id, section: db.section(finding.section_id).name, met, gone }
+}
+
+// A visitor gets no names, and a withdrawn report only goes to its author or a steward.
+spec fn is_fit_to_show(db: State, user: User?, sent: Entry) -> Bool {
+  saved = db.reports.row(sent.id) else return false
+  match user {
+    some(person) => saved.withdrawn_by is none or access.is_author_or_steward(person, saved)
+    none => saved.withdrawn_by is none and sent.author is none
+  }
 }

@@ -48,6 +48,11 @@ export mutation submit(edit db: State, edit tx: Tx, report: NewReport) -> Text {
 
 // A report never changes, so its id is enough to say what the person saw.
 export mutation withdraw(user: User, edit db: State, id: Text) {
+  claim succeeds
+    == ((old db).reports.row(id) is some(saved) and access.is_author_or_steward(user, saved))
+  claim if succeeds { db.reports.row(id)?.withdrawn_by is not none }
+  claim db.reports.differs_only_at(old db.reports, id)
+
   report = access.report_to_withdraw(db, user, id)
   if report.withdrawn_by is none {
     db.reports.put(id, Report { ..report, withdrawn_by: user.id })
