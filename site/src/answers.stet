@@ -1,14 +1,21 @@
 // What a hiker has said so far about a section that they walked.
-import ../../src/conditions { SectionStatus, Standing }
-import ../../src/evidence { Sighting }
-import ../../src/reports { Met, Walked }
+import ../../src/conditions { SectionStatus, Standing, WalkStatus }
+import ../../src/evidence { Sighting, SightingId }
+import ../../src/reports { Met, NewReport, ReportNote, Walked }
 import ./summary
 
 pub type Answer = still_there | gone | not_sure
 
 // The form follows other people's reports while it's open. So `gone` has the very sightings that
-// were on the screen when Gone was pressed, and one that arrives later isn't among them.
-pub data Answers { met: List<Met> = [], gone: List<Sighting> = [] }
+// were on the screen when Gone was pressed, and one that arrives later isn't among them. It's
+// private, so that only `give` can add to it.
+pub type Answers { pub met: List<Met> = [], gone: List<Sighting> = [] }
+
+pub fn Answers.new() -> Answers {
+  claim result.met.is_empty() and result.gone.is_empty()
+
+  Answers {}
+}
 
 pub fn Answers.about(self, kind_id: Str) -> Answer {
   if @has_met(kind_id) { return :still_there }
@@ -18,6 +25,12 @@ pub fn Answers.about(self, kind_id: Str) -> Answer {
 pub fn Answers.has_met(self, kind_id: Str) -> Bool { @met.any(met => met.kind_id == kind_id) }
 
 pub fn Answers.set_met(edit self, kind_id: Str, is_met: Bool) {
+  claim every it: Sighting {
+    @gone.has(it) == ((old @gone).has(it) and it.id.kind_id != kind_id)
+  }
+
+  claim sets_just(old @met, @met, kind_id, is_met)
+
   @gone.retain(sighting => sighting.id.kind_id != kind_id)
   if not is_met {
     @met.retain(met => met.kind_id != kind_id)
@@ -27,6 +40,15 @@ pub fn Answers.set_met(edit self, kind_id: Str, is_met: Bool) {
 }
 
 pub fn Answers.give(edit self, shown: Standing, answer: Answer) {
+  // Gone covers just the sightings that are shown, and any answer replaces the last for that kind.
+  claim every it: Sighting {
+    @gone.has(it)
+      == ((answer is :gone and shown.sightings.has(it))
+        or ((old @gone).has(it) and it.id.kind_id != shown.kind_id))
+  }
+
+  claim sets_just(old @met, @met, shown.kind_id, answer is :still_there)
+
   @set_met(shown.kind_id, answer is :still_there)
   if answer is :gone { @gone.extend(shown.sightings) }
 }
@@ -40,7 +62,32 @@ pub fn Answers.clears(self, sighting: Sighting, walked_at: Moment?) -> Bool {
   @gone.has(sighting) and not is_after_walk(sighting, walked_at)
 }
 
-pub fn Answers.to_send(self, section_id: Str, walked_at: Moment?) -> Walked {
+// `given` has the answers for each section that's ticked.
+pub fn to_report(
+  walk: WalkStatus,
+  given: Map<Text, Answers>,
+  walked_at: Moment?,
+  note: ReportNote,
+) -> NewReport {
+  claim result.walk_id == walk.id and result.walked_at == walked_at and result.note == note
+  claim every sent in result.sections {
+    given.get(sent.section_id) is some(answers) and says_just(answers, walked_at, sent)
+  }
+
+  claim every section in walk.sections {
+    if given.has(section.id) {
+      any sent in result.sections { sent.section_id == section.id }
+    }
+  }
+
+  sections =
+    walk.sections.filter_map(section => given.get(section.id)?.to_send(section.id, walked_at))
+  NewReport { walk_id: walk.id, walked_at, sections, note }
+}
+
+fn Answers.to_send(self, section_id: Str, walked_at: Moment?) -> Walked {
+  claim result.section_id == section_id and says_just(self, walked_at, result)
+
   cleared = @gone.filter(sighting => @clears(sighting, walked_at))
   Walked { section_id, met: @met, gone: cleared.map(sighting => sighting.id) }
 }
@@ -55,4 +102,22 @@ pub fn Answers.outcome(self, section: SectionStatus, walked_at: Moment?) -> Outc
   if not @met.is_empty() { return :trouble_met }
   standing = summary.trouble(section).flat_map(it => it.sightings)
   if standing.all(sighting => @clears(sighting, walked_at)) { :all_clear } else { :trouble_stays }
+}
+
+// ## What the claims mean
+
+spec fn sets_just(before: [Met], after: [Met], kind_id: Str, is_met: Bool) -> Bool {
+  (any it in after { it.kind_id == kind_id }) == is_met
+    and every it: Met { it.kind_id == kind_id or after.has(it) == before.has(it) }
+}
+
+spec fn says_just(answers: Answers, walked_at: Moment?, sent: Walked) -> Bool {
+  sent.met == answers.met
+    and every id: SightingId { sent.gone.has(id) == reports_gone(answers, walked_at, id) }
+}
+
+spec fn reports_gone(answers: Answers, walked_at: Moment?, id: SightingId) -> Bool {
+  any it in answers.gone {
+    it.id == id and if walked_at is some(at) { it.seen_at <= at }
+  }
 }

@@ -2,6 +2,8 @@
 // import that file here.
 import calls { CallError }
 import site
+import ../../src/reports
+import ./answers
 import ./layout { Layout }
 import ./account_screen
 import ./guide_screen
@@ -14,6 +16,9 @@ import ./sign_in { SignInForm }
 import ./trouble_screen
 import ./walk_screen
 import ./walks_screen
+
+// No screen sends a report that it has put together by itself.
+claim before Server.reports.submit(sent) { answers.to_report returned sent }
 
 // The page's settings, which an ordinary app leaves as they are.
 const config = site.Config {}

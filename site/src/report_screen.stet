@@ -5,7 +5,7 @@ import ../../share/reporting { days_to_report }
 import ../../src/account
 import ../../src/conditions { WalkStatus }
 import ../../src/kinds { ListedKind }
-import ../../src/reports { NewReport, Walked }
+import ../../src/reports
 import ./answers { Answers }
 import ./layout { FormLayout }
 import ./section_questions { SectionQuestions }
@@ -30,19 +30,11 @@ view ReportForm(walk: WalkStatus, all_kinds: [ListedKind]) {
   var walked_at: Moment? = none
 
   fn tick_all() {
-    for section in walk.sections { _ = @walked.get_or_insert(section.id, Answers {}) }
+    for section in walk.sections { _ = @walked.get_or_insert(section.id, Answers()) }
   }
 
   fn send(note: reports.ReportNote) {
-    sections =
-      walk.sections.filter_map(section => @walked.get(section.id)?.to_send(section.id, @walked_at))
-    _ = await Server.reports.submit(NewReport {
-      walk_id: walk.id,
-      walked_at: @walked_at,
-      sections,
-      note,
-    })
-
+    _ = await Server.reports.submit(answers.to_report(walk, @walked, @walked_at, note))
     toasts.show("Thank you. Your report is saved.", kind: :success)
     router.push("/walks/{walk.id}")
   }

@@ -16,7 +16,7 @@ pub view SectionQuestions(
   live is_walked = @walked.has(section.id)
 
   fn tick(is_ticked: Bool) {
-    if is_ticked { @walked[section.id] = Answers {} } else { _ = @walked.swap_remove(section.id) }
+    if is_ticked { @walked[section.id] = Answers() } else { _ = @walked.swap_remove(section.id) }
   }
 
   <li class="card stack" class.walked={@is_walked}>

@@ -8,6 +8,9 @@ pub table Verdict | label: Str | tone: Literal {
 }
 
 pub fn verdict(section: SectionStatus) -> Verdict {
+  claim (result is :clear) == (section.status is :clear(_))
+  claim (result is :troubled) == (section.status is :troubled(_))
+
   match section.status {
     :clear(_) => :clear
     :troubled(_) => :troubled
@@ -30,12 +33,17 @@ pub fn sections_with(walk: WalkStatus, wanted: Verdict) -> List<SectionStatus> {
 
 // A walk is only as good as its worst section.
 pub fn walk_verdict(walk: WalkStatus) -> Verdict {
+  claim (result is :troubled) == any section in walk.sections { section.status is :troubled(_) }
+  claim (result is :clear) == is_clear_throughout(walk)
+
   verdicts = walk.sections.map(verdict)
   if verdicts.has(:troubled) { return :troubled }
   if verdicts.has(:unknown) or verdicts.is_empty() { :unknown } else { :clear }
 }
 
 pub fn headline(walk: WalkStatus) -> Text {
+  claim (result == "Clear all the way") == is_clear_throughout(walk)
+
   if walk.sections.is_empty() { return "No sections yet" }
   worst = walk_verdict(walk)
   share =
@@ -48,3 +56,7 @@ pub fn headline(walk: WalkStatus) -> Text {
 }
 
 pub fn length(sections: [SectionStatus]) -> Text { "{sections.sum(section => section.length)} km" }
+
+spec fn is_clear_throughout(walk: WalkStatus) -> Bool {
+  walk.sections.size > 0 and every section in walk.sections { section.status is :clear(_) }
+}
