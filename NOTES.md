@@ -48,6 +48,9 @@ What's saved:
 - Old trouble starts as "Not sure" on the form, which leaves it standing. "Still there" is a new
   sighting, with a lifetime of its own. "Gone" covers each sighting of that kind on that section
   that was on the screen when it was pressed.
+- The form's badge says "All clear" just if the section will then be clear. If the walk was made
+  before some other trouble ended, it says "Needs a later walk", and the section will be unknown.
+  "Trouble met" only describes the report, since trouble on an earlier walk may have faded already.
 - Trouble that's reported late stands, even if someone has walked by since. They weren't shown it.
 - The age under a troubled section is its latest sighting's. Under a clear one it's the latest
   walk's, and under an unknown one it's that of the sighting that faded last.

@@ -1,8 +1,9 @@
 // Each walk as it stands now. Nothing here depends on who is asking, so the server works it out
 // once for all the pages that are following it.
 import server/backend { Now }
+import ../share/reporting { days_to_report }
 import ../share/trouble { Symbol }
-import ./evidence { Sighting }
+import ./evidence { Ending, Sighting }
 import ./state { Kilometers, State }
 import ./visits
 
@@ -44,6 +45,24 @@ export query walk(db: State, now: Now, id: Text) -> WalkStatus by anyone {
   claim if succeeds { result.id == id and is_true_of_walk(db, result, now) }
 
   walk_status(db, id, now)
+}
+
+// Trouble that's no longer shown may have stood at the time of an earlier walk, which then doesn't
+// make its section clear. So that the form can say so, `endings` has when it ended, by section.
+pub data WalkToReport { walk: WalkStatus, endings: Map<Text, List<Ending>> }
+
+export query to_report(db: State, now: Now, id: Text) -> WalkToReport by anyone {
+  claim if succeeds {
+    result.walk.id == id and is_true_of_walk(db, result.walk, now)
+  }
+
+  status = walk_status(db, id, now)
+  earliest = now - 24h * days_to_report
+  endings = Map.of(status.sections, section => {
+    (section.id, evidence.unchecked_endings(visits.to_section(db, section.id), earliest))
+  })
+
+  WalkToReport { walk: status, endings }
 }
 
 fn walk_status(db: State, id: Str, now: Moment) -> WalkStatus {

@@ -83,6 +83,105 @@ fn last_clean_walk(visits: [Visit]) -> Moment? {
   visits.filter(visit => visit.met.is_empty()).map(visit => visit.walked_at).max()
 }
 
+// ## What a walk that's reported late would do
+
+// When a sighting fades or was first reported gone, whichever is sooner.
+pub data Ending { id: SightingId, at: Moment }
+
+// Returns the endings that come after both `earliest` and the last clean walk.
+pub fn unchecked_endings(visits: [Visit], earliest: Moment) -> List<Ending> {
+  endings_after(visits, max(last_clean_walk(visits) else earliest, earliest))
+}
+
+fn endings_after(visits: [Visit], since: Moment) -> List<Ending> {
+  claim every ending in result {
+    since < ending.at and any it: Sighting { was_met(visits, it) and is_end_of(visits, it, ending) }
+  }
+
+  claim every it: Sighting {
+    if was_met(visits, it)
+        and not had_ended(visits, it, since)
+        and (it.fades_at is not none or was_cleared(visits, it.id, none)) {
+      any ending in result { is_end_of(visits, it, ending) }
+    }
+  }
+
+  cleared_at = first_clearings(visits)
+  not_reported_gone(visits, since).filter_map(sighting => {
+    at = try sooner(sighting.fades_at, cleared_at.get(sighting.id))
+    if at > since { some(Ending { id: sighting.id, at }) } else { none }
+  })
+}
+
+fn sooner(one: Moment?, other: Moment?) -> Moment? {
+  (some(a), some(b)) = (one, other) else return one else other
+  min(a, b)
+}
+
+fn first_clearings(visits: [Visit]) -> Map<SightingId, Moment> {
+  claim are_first_clearings(visits, result)
+
+  first_of_each(visits.flat_map(visit => visit.gone.map(id => Ending { id, at: visit.walked_at })))
+}
+
+fn first_of_each(endings: [Ending]) -> Map<SightingId, Moment> {
+  claim every id, at in result { endings.has(Ending { id, at }) }
+  claim every it in endings { result.get(it.id) is some(first) and first <= it.at }
+
+  var firsts = Map<SightingId, Moment>()
+  for done, ending in endings {
+    invariant every id, at in firsts { endings.has(Ending { id, at }) }
+    invariant every it in endings[..done] { firsts.get(it.id) is some(first) and first <= it.at }
+
+    firsts[ending.id] = min(firsts.get(ending.id) else ending.at, ending.at)
+  }
+
+  firsts
+}
+
+// The report form's badge rests on this. A clean walk that leaves no trouble standing makes its
+// section clear just if it names, or comes after, each of the endings that the form was sent.
+pub proof fn endings_foretell_the_strip(
+  before: [Visit],
+  after: [Visit],
+  added: Visit,
+  earliest: Moment,
+  now: Moment,
+) {
+  require every visit: Visit { after.has(visit) == (before.has(visit) or visit == added) }
+  require added.met.is_empty() and earliest <= added.walked_at
+  claim if condition(after, now) is not :troubled(_) {
+    (condition(after, now) is :clear(_)) == every ending in unchecked_endings(before, earliest) {
+      added.gone.has(ending.id) or ending.at <= added.walked_at
+    }
+  }
+
+  latest = max(last_clean_walk(before) else added.walked_at, added.walked_at)
+  endings = unchecked_endings(before, earliest)
+  prove after.has(added)
+  prove last_clean_walk(after) == latest
+  prove every it: Sighting { was_met(after, it) == was_met(before, it) }
+  prove every it: Sighting {
+    had_ended(after, it, latest) == (had_ended(before, it, latest) or added.gone.has(it.id))
+  }
+
+  if condition(after, now) is :troubled(_) { return }
+  prove (condition(after, now) is :clear(_)) == all_had_ended(after, latest)
+  prove every it: Sighting { not stands(after, it, now) }
+  prove every id: SightingId {
+    was_cleared(after, id, none) == (was_cleared(before, id, none) or added.gone.has(id))
+  }
+
+  prove every ending in endings { (ending.at <= latest) == (ending.at <= added.walked_at) }
+  prove if all_had_ended(after, latest) {
+    every ending in endings { added.gone.has(ending.id) or ending.at <= latest }
+  }
+
+  prove if (every ending in endings { added.gone.has(ending.id) or ending.at <= latest }) {
+    all_had_ended(after, latest)
+  }
+}
+
 // ## What must never happen to a hiker
 
 // Nobody sets out on a "clear" section that only looks so because its trouble has run out of time.
@@ -137,8 +236,24 @@ spec fn was_left(visits: [Visit], sighting: Sighting) -> Bool {
 
 spec fn all_had_ended(visits: [Visit], at: Moment) -> Bool {
   every sighting: Sighting {
-    if was_met(visits, sighting) {
-      has_expired(sighting, at) or was_cleared(visits, sighting.id, at)
+    if was_met(visits, sighting) { had_ended(visits, sighting, at) }
+  }
+}
+
+spec fn had_ended(visits: [Visit], sighting: Sighting, at: Moment) -> Bool {
+  has_expired(sighting, at) or was_cleared(visits, sighting.id, at)
+}
+
+spec fn is_end_of(visits: [Visit], sighting: Sighting, ending: Ending) -> Bool {
+  ending.id == sighting.id
+    and every at: Moment { had_ended(visits, sighting, at) == (ending.at <= at) }
+}
+
+spec fn are_first_clearings(visits: [Visit], cleared_at: Map<SightingId, Moment>) -> Bool {
+  every id: SightingId {
+    every deadline: Moment? {
+      was_cleared(visits, id, deadline)
+        == (cleared_at.get(id) is some(first) and first <= (deadline else first))
     }
   }
 }

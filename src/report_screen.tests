@@ -3,7 +3,8 @@ import server/scenarios
 import ./account { join_by_form, joined }
 import ./kinds
 import ./main { play }
-import ./scenery { Trail, lay_trail, met, strip }
+import ./reports
+import ./scenery { Trail, clean, gone, lay_trail, met, strip }
 
 with scenarios, test_tabs
 
@@ -102,6 +103,72 @@ test "an earlier walk is dated, and leaves trouble that was seen after it" {
     expect tab.texts(css(".finding")) == ["Tree", "Clear", "Unknown"]
     expect tab.texts(css(".age"))[1] == "3 days ago"
   })
+}
+
+test "the form promises no all-clear for a walk that was made while faded mud still stood" {
+  play(() => {
+    (trail, bo) = (lay_trail(), joined("bo"))
+    for age in [80h, 50h] {
+      _ = bo.send(trail.report([met(trail.ford, trail.mud)], ago: age))
+    }
+
+    tab = open_form(trail)
+    for target in ["Ford", "Gone: Mud at Ford", "Earlier"] { tab.click(target) }
+
+    // The first mud faded 8 hours ago, and these times are 18 and 7 hours ago.
+    (walked_at, badge, finding) = each(
+      ("2027-02-28T15:00", "Needs a later walk", "Unknown"),
+      ("2027-03-01T02:00", "All clear", "Clear"),
+    )
+
+    tab.type("Day and time, within the last 14 days", walked_at)
+    expect tab.texts(css(".badge")) == [badge]
+    expect tab.screen().contains("will show as unknown") == (finding == "Unknown")
+    tab.click("Send report")
+    expect tab.texts(css(".finding"))[0] == finding
+  })
+}
+
+type Since = nothing | clean_walk | all_clear | more_mud | withdrawal | fading
+
+// The badge is proved in two halves, one on the server and one in the page. This joins them.
+test "the badge agrees with the strip, whatever has happened since Gone was pressed" {
+  set_time_limit(120s)
+  play(() => {
+    (trail, bo) = (lay_trail(), joined("bo"))
+    faded = bo.send(trail.report([met(trail.ford, trail.mud)], ago: 80h))
+    shown = bo.send(trail.report([met(trail.ford, trail.mud)], ago: 72h - 2m))
+    tab = open_form(trail)
+    for target in ["Ford", "Wood", "Gone: Mud at Ford"] { tab.click(target) }
+
+    // These are just now, before the first mud faded, and before the second was seen.
+    walked_at: Str? = each(none, some("2027-02-28T15:00"), some("2027-02-26T05:00"))
+    if walked_at is some(at) {
+      tab.click("Earlier")
+      tab.type("Day and time, within the last 14 days", at)
+    }
+
+    match Since.all[each(0..Since.all.size)] {
+      :nothing => {}
+      :clean_walk => _ = bo.send(trail.report([clean(trail.ford)], ago: 2h))
+      :all_clear => _ = bo.send(trail.report([gone(trail.ford, trail.mud, shown)], ago: 10h))
+      :more_mud => _ = bo.send(trail.report([met(trail.ford, trail.mud)], ago: 20h))
+      :withdrawal => bo.send(Server.reports.withdraw(faded))
+      :fading => wait(4m)
+    }
+
+    wait(5s)
+    promised = tab.texts(css(".badge")).map(badge => finding_after(badge))
+    tab.click("Send report")
+    expect tab.texts(css(".finding"))[..2] == promised
+  })
+}
+
+table finding_after(badge: Str) -> Text {
+  "All clear"             => "Clear"
+  "Earlier trouble stays" => "Mud"
+  "Needs a later walk"    => "Unknown"
+  else                    => panic("no trouble is met in that test")
 }
 
 test "a report is saved once, whatever the network does" {

@@ -1,6 +1,6 @@
 // What a hiker has said so far about a section that they walked.
 import ../../src/conditions { SectionStatus, Standing, WalkStatus }
-import ../../src/evidence { Sighting, SightingId }
+import ../../src/evidence { Ending, Sighting, SightingId }
 import ../../src/reports { Met, NewReport, ReportNote, Walked }
 import ./summary
 
@@ -96,12 +96,39 @@ pub table Outcome | label: Str              | tone: Literal {
   all_clear       | "All clear"             | "success"
   trouble_met     | "Trouble met"           | "danger"
   trouble_stays   | "Earlier trouble stays" | "warning"
+  too_early       | "Needs a later walk"    | "muted"
 }
 
-pub fn Answers.outcome(self, section: SectionStatus, walked_at: Moment?) -> Outcome {
-  if not @met.is_empty() { return :trouble_met }
+// `endings` says when the section's recent trouble ended, including any that's no longer shown.
+pub fn Answers.outcome(
+  self,
+  section: SectionStatus,
+  endings: [Ending],
+  walked_at: Moment?,
+) -> Outcome {
+  spec leaves_trouble = section.status is :troubled(groups) and any group in groups {
+    any it in group.sightings { not reports_gone(self, walked_at, it.id) }
+  }
+
+  spec is_late_enough = every it in endings {
+    reports_gone(self, walked_at, it.id) or it.at <= (walked_at else it.at)
+  }
+
+  claim (result is :trouble_met) == (@met.size > 0)
+  claim (result is :trouble_stays) == (@met.is_empty() and leaves_trouble)
+  claim (result is :all_clear) == (@met.is_empty() and not leaves_trouble and is_late_enough)
+
+  Walked { met, gone, .. } = @to_send(section.id, walked_at)
+  if not met.is_empty() { return :trouble_met }
   standing = summary.trouble(section).flat_map(it => it.sightings)
-  if standing.all(sighting => @clears(sighting, walked_at)) { :all_clear } else { :trouble_stays }
+  if standing.any(sighting => not gone.has(sighting.id)) { return :trouble_stays }
+
+  at = walked_at else return :all_clear
+  if endings.any(ending => at < ending.at and not gone.has(ending.id)) {
+    :too_early
+  } else {
+    :all_clear
+  }
 }
 
 // ## What the claims mean

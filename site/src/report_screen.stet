@@ -4,6 +4,7 @@ import widgets/toasts
 import ../../share/reporting { days_to_report }
 import ../../src/account
 import ../../src/conditions { WalkStatus }
+import ../../src/evidence { Ending }
 import ../../src/kinds { ListedKind }
 import ../../src/reports
 import ./answers { Answers }
@@ -12,8 +13,9 @@ import ./section_questions { SectionQuestions }
 
 view ReportScreen(id: Text) at "/walks/{id}/report" in FormLayout {
   live profile = await Server.account.profile()
-  live walk = await Server.conditions.walk(id)
+  live latest = await Server.conditions.to_report(id)
   live all_kinds = await Server.kinds.list()
+  live walk = @latest.walk
 
   <title>"Report on {@walk.name}"</title>
   <hgroup>
@@ -22,10 +24,10 @@ view ReportScreen(id: Text) at "/walks/{id}/report" in FormLayout {
       "Anyone can read your report. Only people who sign in see that it's from {@profile.name}."
     </p>
   </hgroup>
-  <ReportForm walk={@walk} all_kinds={@all_kinds}/>
+  <ReportForm walk={@walk} endings={@latest.endings} all_kinds={@all_kinds}/>
 }
 
-view ReportForm(walk: WalkStatus, all_kinds: [ListedKind]) {
+view ReportForm(walk: WalkStatus, endings: Map<Text, List<Ending>>, all_kinds: [ListedKind]) {
   var walked = Map<Text, Answers>()  // by section
   var walked_at: Moment? = none
 
@@ -50,6 +52,7 @@ view ReportForm(walk: WalkStatus, all_kinds: [ListedKind]) {
       for section in walk.sections {
         <SectionQuestions
           section={section}
+          endings={endings[section.id]}
           all_kinds={all_kinds}
           walked_at={@walked_at}
           walked={edit @walked}

@@ -1,5 +1,6 @@
 // What the report form asks about one section.
 import ../../src/conditions { SectionStatus, Standing }
+import ../../src/evidence { Ending }
 import ../../src/kinds { ListedKind }
 import ./answers { Answer, Answers, is_after_walk }
 import ./standing_trouble { StandingTrouble }
@@ -9,11 +10,13 @@ import ./symbols { SymbolIcon }
 // `walked` has the answers for each section that's ticked.
 pub view SectionQuestions(
   section: SectionStatus,
+  endings: [Ending],
   all_kinds: [ListedKind],
   walked_at: Moment?,
   edit walked: Map<Text, Answers>,
 ) {
   live is_walked = @walked.has(section.id)
+  live outcome = @walked.get(section.id)?.outcome(section, endings, walked_at)
 
   fn tick(is_ticked: Bool) {
     if is_ticked { @walked[section.id] = Answers() } else { _ = @walked.swap_remove(section.id) }
@@ -24,12 +27,17 @@ pub view SectionQuestions(
       <label>
         <input type="checkbox" checked={@is_walked} on.change={tick(checked)}/>{section.name}
       </label>
-      if @walked.get(section.id)?.outcome(section, walked_at) is some(outcome) {
+      if @outcome is some(outcome) {
         <span class="badge {outcome.tone}">{outcome.label}</span>
       } else {
         <span class="muted">"Now: {summary.finding(section)}"</span>
       }
     </div>
+    if @outcome is some(:too_early) {
+      <p class="alert warning" role="status">
+        "Trouble that has since ended was still reported here when you walked, so this section will show as unknown."
+      </p>
+    }
     if @is_walked {
       for standing in summary.trouble(section) {
         <OldTrouble
