@@ -124,16 +124,9 @@ fn grouped(newest_first: [Sighting]) -> List<List<Sighting>> {
 
   var groups = List<List<Sighting>>()
   for at, sighting in newest_first {
-    invariant every it in newest_first[..at] {
-      any group in groups { group.has(it) }
-    }
-
     invariant every group in groups {
       every it in group { newest_first[..at].has(it) }
     }
-
-    invariant every group in groups { is_led_by_its_latest(group) }
-    invariant have_leaders_in_order(groups)
 
     match groups.find_where(group => group[0].id.kind_id == sighting.id.kind_id) {
       some(i) => groups[i].push(sighting)

@@ -129,10 +129,7 @@ fn first_of_each(endings: [Ending]) -> Map<SightingId, Moment> {
   claim every it in endings { result.get(it.id) is some(first) and first <= it.at }
 
   var firsts = Map<SightingId, Moment>()
-  for done, ending in endings {
-    invariant every id, at in firsts { endings.has(Ending { id, at }) }
-    invariant every it in endings[..done] { firsts.get(it.id) is some(first) and first <= it.at }
-
+  for ending in endings {
     firsts[ending.id] = min(firsts.get(ending.id) else ending.at, ending.at)
   }
 
@@ -156,6 +153,7 @@ pub proof fn endings_foretell_the_strip(
     }
   }
 
+  // It all turns on whether the trouble had ended by the latest clean walk, counting the new one.
   latest = max(last_clean_walk(before) else added.walked_at, added.walked_at)
   endings = unchecked_endings(before, earliest)
   prove after.has(added)
@@ -166,19 +164,12 @@ pub proof fn endings_foretell_the_strip(
   }
 
   if condition(after, now) is :troubled(_) { return }
-  prove (condition(after, now) is :clear(_)) == all_had_ended(after, latest)
-  prove every it: Sighting { not stands(after, it, now) }
   prove every id: SightingId {
     was_cleared(after, id, none) == (was_cleared(before, id, none) or added.gone.has(id))
   }
 
-  prove every ending in endings { (ending.at <= latest) == (ending.at <= added.walked_at) }
   prove if all_had_ended(after, latest) {
     every ending in endings { added.gone.has(ending.id) or ending.at <= latest }
-  }
-
-  prove if (every ending in endings { added.gone.has(ending.id) or ending.at <= latest }) {
-    all_had_ended(after, latest)
   }
 }
 
