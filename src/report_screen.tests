@@ -1,5 +1,5 @@
 import test_tabs { BrowserTab, css, open_tab, wait }
-import server/scenarios
+import server/scenarios { move_clock }
 import ./account { join_by_form, joined }
 import ./kinds
 import ./main { play }
@@ -45,6 +45,7 @@ test "old trouble only goes if the hiker says that it's gone" {
     }
 
     expect tab.texts(css(".badge")) == ["All clear", "Trouble met", "Earlier trouble stays"]
+    expect tab.texts(css(`.trouble [aria-pressed="true"]`)) == ["Gone", "Still there", "Not sure"]
     tab.click("Send report")
     expect tab.texts(css(".finding")) == ["Clear", "Tree", "Tree"]
     expect tab.texts(css(".age")) == ["now", "now", "2 days ago"]
@@ -126,6 +127,23 @@ test "the form promises no all-clear for a walk that was made while faded mud st
     expect tab.screen().contains("will show as unknown") == (finding == "Unknown")
     tab.click("Send report")
     expect tab.texts(css(".finding"))[0] == finding
+  })
+}
+
+test "the badge is right for the earliest walk that can be reported, and Just now forgets its time" {
+  play(() => {
+    trail = lay_trail()
+    _ = joined("bo").send(trail.report([met(trail.ford, trail.mud)], ago: 335h))
+    move_clock(71h)  // The mud faded 13 days and 22 hours ago, which is an hour after this walk.
+    tab = open_form(trail)
+    for target in ["Ford", "Earlier"] { tab.click(target) }
+    tab.type("Day and time, within the last 14 days", "2027-02-18T09:00")
+    expect tab.texts(css(".badge")) == ["Needs a later walk"]
+
+    tab.click("Just now")
+    expect tab.texts(css(".badge")) == ["All clear"]
+    tab.click("Send report")
+    expect tab.texts(css(".finding"))[0] == "Clear" and tab.texts(css(".age"))[0] == "now"
   })
 }
 

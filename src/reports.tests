@@ -1,4 +1,5 @@
 import calls { ExportCall }
+import tasks
 import server/scenarios { TestClient, anonymous }
 import ./account { joined }
 import ./main { play }
@@ -67,5 +68,19 @@ test "an all-clear is accepted if its trouble has just been withdrawn, and doesn
     _ = bo.send(trail.report([gone(trail.ford, each(copy trail.tree, "dragons"), anns)]))
     expect strip(trail.walk)[0] == "clear"
     expect bo.send(Server.logbook.everyones(none)).entries[0].lines[0].gone.is_empty()
+  })
+}
+
+test "two withdrawals and an all-clear of one report all succeed, in any order" {
+  play(() => {
+    (trail, ann, bo) = (lay_trail(), joined("ann"), joined("bo"))
+    anns = ann.send(trail.report([met(trail.ford, trail.tree), met(trail.wood, trail.tree)]))
+    _ = simulate(only: [], () => tasks.map_index(3, i => match i {
+      0 => ann.send(Server.reports.withdraw(anns))
+      1 => trail.steward.send(Server.reports.withdraw(anns))
+      else => _ = bo.send(trail.report([gone(trail.ford, trail.tree, anns)]))
+    }))
+
+    expect strip(trail.walk) == ["clear", "unknown", "unknown"]
   })
 }
