@@ -4,6 +4,8 @@
 
 1. **"A later walk": later than the trouble, or than its expiry?** We take it as the expiry. A walk
    that was made while the mud still stood, and didn't report it gone, never makes the section clear.
+   That holds even if the mud had faded by the time of the report, so that the hiker wasn't shown it
+   and couldn't report it gone. The form warns them. Should it ask about faded trouble instead?
 2. **Does "clear" expire?** The spec gives it no lifetime, so it doesn't. Its age is always shown.
 3. **Does a new lifetime apply to trouble that's already reported?** We say no. Otherwise one edit
    could make every fallen tree vanish, or bring back last month's mud.
@@ -20,6 +22,7 @@ Who may see and do what:
 - A **steward** also lists the walks, their sections and the kinds of trouble, withdraws anyone's
   report, and invites or disables hikers. Nobody below a steward sees an email address.
 - An **admin** is a steward who also gives out roles.
+- No reply depends on what a withdrawn report said, unless it goes to its author or a steward.
 
 What the diagram says:
 
@@ -61,7 +64,7 @@ What's saved:
 - No two kinds have the same name. A retired kind can only be reported where it already stands.
 - A withdrawn report counts for nothing, so trouble that only it cleared comes back. Only its author
   and stewards can still read it, and withdrawing can't be undone.
-- If a report names trouble as gone whose own report has been withdrawn, it's saved without that. One
-  that was saved before the withdrawal still says what it saw gone.
+- Answering "Gone" to trouble that has just been withdrawn is accepted, and left out of the report.
+  A report that was saved before the withdrawal still says which kind it saw gone, and where.
 - A walk's, a section's or a kind's name has up to 60 characters, and a note or a description 500.
   A section is 0.1 to 999 km long.

@@ -18,21 +18,52 @@ Start reading there, and go on to src/state.stet for the data and its rules, and
 With 30 walks and 20,000 reports, the server took under 70 MB, and about 70 ms to work out every strip. That time grows with the number of reports that have ever met or cleared trouble.
 
 ## What's proved, and what's only tested
-Given a section's reports, it's proved that:
-- The trouble that stands is exactly what someone met, nobody has reported gone, and hasn't reached its time to fade.
-- A new report leaves every sighting that it doesn't name.
-- The section is clear only if a walk found nothing wrong once all its trouble had ended, and unknown only if there's no such walk.
-- Waiting never makes it clear.
+The proofs take Stet's store on trust, and say nothing of a call that panics.
 
-For every change that the server can make, it's proved that:
+### What a visitor is sent
+From the saved reports to the reply (src/evidence, visits and conditions.stet), it's proved that:
+- Every walk is sent, with its own sections in order.
+- A section's trouble is exactly what someone met there, nobody has reported gone, and hasn't reached its time to fade.
+- A section is clear only if a walk found nothing wrong once all its trouble had ended, and it has that walk's age.
+- Trouble has the age of its latest sighting. An unknown section has that of the sighting that faded last.
+
+Given a section's reports, it's also proved that a new report leaves every sighting that it doesn't name, and that waiting never makes the section clear.
+
+Finding the latest report that met and cleared nothing is only tested, since a proof can't follow that index. If it's found, it's proved that a clear section has the age of its latest clean walk, and that a section is unknown only if no walk makes it clear. That no withdrawn report is counted is checked on every call. It's only tested that these queries answer at all, and how much of a lifetime they say is left.
+
+### What's saved
+For every change that the server can make (src/state.stet), it's proved that:
 - Only a steward changes the walks, sections and kinds, and no section or kind is erased.
 - Nobody reports in someone else's name, or dates a walk in the future.
-- A report is never rewritten or erased, and only its author or a steward withdraws it.
+- A report is never rewritten or erased, and isn't withdrawn when it's first saved.
+- Only its author or a steward withdraws it, in their own name, and that's never undone or replaced.
 - A report only clears trouble that was already saved for that section, and seen no later than its own walk.
 
-It's also proved that sending a report saves as gone just the sightings that were sent, and that the one function that can read a saved name gives none when nobody is signed in. The proofs about saved data take Stet's store on trust.
+That only a steward sets someone else's name is checked at each change, and isn't proved. Rows that another release saved aren't checked against any of these.
 
-Everything else is only tested. That includes finding a section's reports and leaving out withdrawn ones, turning a lifetime into a time to fade, accepting a valid report, hiding withdrawn reports, authors and email addresses in each reply, and surviving crashes and lost replies. Nothing about the page is proved, so it's only tested that the strip draws what the server says, and that the form names just the sightings that it showed.
+For sending and withdrawing a report (src/reports.stet), it's proved that:
+- A report is accepted just when it's valid. Its walk was in the last 14 days, it has at least one of that walk's sections and no others, it repeats nothing, and its trouble can be met or cleared there.
+- It's saved with the sections, trouble, notes and time that were sent, and no other report changes.
+- Lasting trouble gets no time to fade. Other trouble fades one lifetime after the walk.
+- What's saved as gone is just what was sent, apart from sightings that have been withdrawn.
+- Its author or a steward can always withdraw it.
+
+Surviving crashes and lost replies is only tested.
+
+### Who sees what
+It's proved that the one function that can read a saved name gives none when nobody is signed in, and that the logbook of everyone's reports lists a withdrawn one only for its author or a steward.
+
+The rest is only tested. Tests with two worlds, in src/access.tests, check that an outsider's replies don't depend on what a withdrawn report said, on who wrote a report, or on an email address. They don't compare how long a reply takes.
+
+### The page
+In site/src/answers and summary.stet, it's proved that:
+- The form starts with nothing marked as gone. Answering Gone marks just the sightings that it's given, and no other answer marks any.
+- A report has just the ticked sections, the trouble that was picked, and the marked sightings that weren't seen after the walk. No screen sends a report that was put together in another way, though that rests on Stet's experimental model of a page.
+- A walk is "Clear all the way" just when it has sections and all are clear, and troubled just when one is.
+
+The form's badge is proved in two halves. On the server, the times that `unchecked_endings` gives are enough to tell whether a clean walk makes a section clear. In the page, the badge follows the times and the trouble that it's given. That the badge then agrees with the strip is only tested, and a report that's saved in the meantime can still change the strip.
+
+The screens themselves are only tested. That includes that Gone is given the sightings that are drawn beside it, and that the strip draws what the server says.
 
 Nothing can check that a hiker tells the truth. Anyone who joins can clear trouble, and the remedy is for a steward to withdraw the report and disable the account.
 
