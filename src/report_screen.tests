@@ -210,3 +210,36 @@ test "a retired kind isn't offered" {
     expect tab.texts(css(".kinds button")) == ["Tree"]
   })
 }
+
+// ## A report that's sent late
+
+test "a walk that was made while mud stood doesn't clear it by being sent once it has faded" {
+  play(() => {
+    trail = lay_trail()
+    _ = joined("bo").send(trail.report([met(trail.ford, trail.mud)], ago: 70h))
+    tab = open_form(trail)
+    tab.click("Ford")
+    tab.set_network(:offline)
+    tab.click("Send report")
+    wait(1m)
+    put_away(tab, 3h)
+    tab.set_network(:ok)
+    send_as_offered(tab)
+    expect strip(trail.walk)[0] == "unknown"
+    expect tab.texts(css(".byline time")) == ["3 hours ago"]
+  })
+}
+
+fn put_away(tab: BrowserTab, time: Duration) {
+  tab.hide()
+  wait(time)
+  tab.show()
+  wait(5s)
+}
+
+// If the form has a question first, this accepts the answer that it offers.
+fn send_as_offered(tab: BrowserTab) {
+  tab.click("Send report")
+  wait(1s)
+  if tab.is_visible("Send report") { tab.click("Send report") }
+}
