@@ -2,6 +2,7 @@ import test_tabs { BrowserTab, css, open_tab, wait }
 import server/scenarios { move_clock }
 import ./account { join_by_form, joined }
 import ./kinds
+import ./logbook
 import ./main { play }
 import ./reports
 import ./scenery { Trail, clean, gone, lay_trail, met, strip }
@@ -227,6 +228,22 @@ test "a walk that was made while mud stood doesn't clear it by being sent once i
     send_as_offered(tab)
     expect strip(trail.walk)[0] == "unknown"
     expect tab.texts(css(".byline time")) == ["3 hours ago"]
+  })
+}
+
+test "Just now is saved as when the hiker began to answer, however late they send it" {
+  set_time_limit(120s)
+  play(() => {
+    trail = lay_trail()
+    tab = open_form(trail)
+    put_away(tab, 20m)  // They opened the form before they set out.
+    began = Clock.now()
+    tab.click(each("Ford", "I walked them all"))
+    put_away(tab, each(14m, 16m, 1h))
+    if each(false, true) { tab.click("Wood") }
+    send_as_offered(tab)
+    walked_at = trail.steward.send(Server.logbook.everyones(none)).entries[0].walked_at
+    expect began - 1m <= walked_at <= began + 15m
   })
 }
 
