@@ -48,6 +48,8 @@ What's saved:
 
 - A lifetime is 1 to 365 days of 24 hours each, counted from the walk and not from the saving.
 - A walk can be reported for 14 days, and a report needs at least one section.
+- "Just now" is dated by the report's arrival. If Send is pressed over 15 minutes after the first
+  section was ticked, the form offers the time of that tick instead, and asks the hiker to check it.
 - Old trouble starts as "Not sure" on the form, which leaves it standing. "Still there" is a new
   sighting, with a lifetime of its own. "Gone" covers each sighting of that kind on that section
   that was on the screen when it was pressed.

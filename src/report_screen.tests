@@ -227,7 +227,7 @@ test "a walk that was made while mud stood doesn't clear it by being sent once i
     tab.set_network(:ok)
     send_as_offered(tab)
     expect strip(trail.walk)[0] == "unknown"
-    expect tab.texts(css(".byline time")) == ["3 hours ago"]
+    expect tab.texts(css(".byline time")) == ["3 hours ago", "3 days ago"]
   })
 }
 
@@ -244,6 +244,22 @@ test "Just now is saved as when the hiker began to answer, however late they sen
     send_as_offered(tab)
     walked_at = trail.steward.send(Server.logbook.everyones(none)).entries[0].walked_at
     expect began - 1m <= walked_at <= began + 15m
+  })
+}
+
+test "the form asks about a stale Just now, and the hiker can stand by it" {
+  play(() => {
+    trail = lay_trail()
+    tab = open_form(trail)
+    tab.click("Ford")
+    put_away(tab, 20m)
+    tab.click("Send report")
+    expect tab.is_visible("You began this a while ago. Check when you walked, and send it again.")
+    expect tab.value("Day and time, within the last 14 days") == "2027-03-01T09:00"
+    expect strip(trail.walk)[0] == "unknown"
+
+    for target in ["Just now", "Send report"] { tab.click(target) }
+    expect tab.texts(css(".age"))[0] == "now"
   })
 }
 

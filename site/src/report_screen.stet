@@ -1,4 +1,5 @@
 // The form in which a hiker reports a walk.
+import calls
 import router
 import widgets/toasts
 import ../../share/reporting { days_to_report }
@@ -10,6 +11,9 @@ import ../../src/reports
 import ./answers { Answers }
 import ./layout { FormLayout }
 import ./section_questions { SectionQuestions }
+
+// The server dates "Just now" by the report's arrival, so that answer only holds for this long.
+const just_now_lasts = 15m
 
 view ReportScreen(id: Text) at "/walks/{id}/report" in FormLayout {
   live profile = await Server.account.profile()
@@ -29,13 +33,27 @@ view ReportScreen(id: Text) at "/walks/{id}/report" in FormLayout {
 
 view ReportForm(walk: WalkStatus, endings: Map<Text, List<Ending>>, all_kinds: [ListedKind]) {
   var walked = Map<Text, Answers>()  // by section
+  var is_earlier = false
   var walked_at: Moment? = none
+  var began_at: Moment? = none
+  live says_just_now = not @is_earlier and not @walked.is_empty()
+
+  task note_the_time {
+    restart on @says_just_now
+
+    @began_at = if @says_just_now { Clock.now() } else { none }
+  }
 
   fn tick_all() {
     for section in walk.sections { _ = @walked.get_or_insert(section.id, Answers()) }
   }
 
   fn send(note: reports.ReportNote) {
+    if @began_at is some(at) and Clock.now() - at > just_now_lasts {
+      (@is_earlier, @walked_at) = (true, at)
+      fail calls.invalid("You began this a while ago. Check when you walked, and send it again.")
+    }
+
     _ = await Server.reports.submit(answers.to_report(walk, @walked, @walked_at, note))
     toasts.show("Thank you. Your report is saved.", kind: :success)
     router.push("/walks/{walk.id}")
@@ -43,7 +61,7 @@ view ReportForm(walk: WalkStatus, endings: Map<Text, List<Ending>>, all_kinds: [
 
   // allow(unchecked-edit): this only adds a report, and no field starts from a saved value.
   <form key={walk.id} on.submit={await send(form)}>
-    <When walked_at={edit @walked_at}/>
+    <When is_earlier={edit @is_earlier} walked_at={edit @walked_at}/>
     <div class="row">
       <h2>"Which sections did you walk?"</h2>
       <button type="button" class="end" on.click={tick_all()}>"I walked them all"</button>
@@ -67,9 +85,7 @@ view ReportForm(walk: WalkStatus, endings: Map<Text, List<Ending>>, all_kinds: [
   </form>
 }
 
-view When(edit walked_at: Moment?) {
-  var is_earlier = false
-
+view When(edit is_earlier: Bool, edit walked_at: Moment?) {
   <div class="row">
     <h2>"When did you walk it?"</h2>
     <div class="segmented end" role="group" aria-label="When">
