@@ -212,6 +212,17 @@ test "a retired kind isn't offered" {
   })
 }
 
+test "finishing a note with Enter doesn't call the sections after it clear" {
+  play(() => {
+    trail = lay_trail()
+    tab = open_form(trail)
+    for target in ["I walked them all", "Mud met at Ford"] { tab.click(target) }
+    tab.type("Note on Mud at Ford", "By the gate")
+    tab.press("enter")
+    expect strip(trail.walk) == ["unknown", "unknown", "unknown"]
+  })
+}
+
 // ## A report that's sent late
 
 test "a walk that was made while mud stood doesn't clear it by being sent once it has faded" {
