@@ -223,6 +223,32 @@ test "finishing a note with Enter doesn't call the sections after it clear" {
   })
 }
 
+test "Enter sends a report from the Send button, and from no field" {
+  play(() => {
+    trail = lay_trail()
+    tab = open_form(trail)
+    for target in ["I walked them all", "Mud met at Ford", "Earlier"] { tab.click(target) }
+    tab.type("Day and time, within the last 14 days", "2027-03-01T08:00")
+    fields = [
+      "Day and time, within the last 14 days",
+      "Ford",
+      "Note on Mud at Ford",
+      "Wood",
+      "Ridge",
+    ]
+    expect tab.count(css("form input")) == fields.size  // A new field has to be listed too.
+    for field in fields {
+      tab.press_in(field, "enter")
+      expect strip(trail.walk) == ["unknown", "unknown", "unknown"]
+      tab.press_in(field, "shift+enter")
+      expect strip(trail.walk) == ["unknown", "unknown", "unknown"]
+    }
+
+    tab.press_in("Send report", "enter")
+    expect strip(trail.walk) == ["Mud", "clear", "clear"]
+  })
+}
+
 // ## A report that's sent late
 
 test "a walk that was made while mud stood doesn't clear it by being sent once it has faded" {
