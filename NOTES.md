@@ -50,6 +50,7 @@ What's saved:
 - A walk can be reported for 14 days, and a report needs at least one section.
 - "Just now" is dated by the report's arrival. If Send is pressed over 15 minutes after the first
   section was ticked, the form offers the time of that tick instead, and asks the hiker to check it.
+- Only the Send button sends a report. Enter in a field doesn't.
 - Old trouble starts as "Not sure" on the form, which leaves it standing. "Still there" is a new
   sighting, with a lifetime of its own. "Gone" covers each sighting of that kind on that section
   that was on the screen when it was pressed.

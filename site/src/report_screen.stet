@@ -10,7 +10,7 @@ import ../../src/kinds { ListedKind }
 import ../../src/reports
 import ./answers { Answers }
 import ./layout { FormLayout }
-import ./section_questions { SectionQuestions }
+import ./section_questions { SectionQuestions, ignore_enter }
 
 // The server dates "Just now" by the report's arrival, so that answer only holds for this long.
 const just_now_lasts = 15m
@@ -104,7 +104,7 @@ view When(edit is_earlier: Bool, edit walked_at: Moment?) {
   if @is_earlier {
     <label>
       "Day and time, within the last {days_to_report} days"
-      <input type="datetime-local" value={edit @walked_at} required/>
+      <input type="datetime-local" value={edit @walked_at} required on.keydown={ignore_enter(event)}/>
     </label>
   }
 }

@@ -25,7 +25,7 @@ pub view SectionQuestions(
   <li class="card stack" class.walked={@is_walked}>
     <div class="row">
       <label>
-        <input type="checkbox" checked={@is_walked} on.change={tick(checked)}/>{section.name}
+        <input type="checkbox" checked={@is_walked} on.change={tick(checked)} on.keydown={ignore_enter(event)}/>{section.name}
       </label>
       if @outcome is some(outcome) {
         <span class="badge {outcome.tone}">{outcome.label}</span>
@@ -124,6 +124,12 @@ view NoteFields(place: Str, all_kinds: [ListedKind], edit given: Answers) {
       placeholder="{name}: where, and how bad?"
       maxlength="500"
       value={edit @given.met[i].note}
+      on.keydown={ignore_enter(event)}
     />
   }
+}
+
+// Enter in a field would send the report, and call clear each ticked section that has no answer yet.
+pub fn ignore_enter(pressed: KeyEvent) {
+  if pressed.key == "Enter" { pressed.prevent_default() }
 }
