@@ -313,3 +313,15 @@ fn send_as_offered(tab: BrowserTab) {
   wait(1s)
   if tab.is_visible("Send report") { tab.click("Send report") }
 }
+
+// ## A report that isn't sent yet
+
+test "a hiker who looks at the logbook comes back to their answers" {
+  play(() => {
+    trail = lay_trail()
+    tab = open_form(trail)
+    for target in ["Ford", "Wood", "Tree met at Wood", "Logbook"] { tab.click(target) }
+    tab.back()
+    expect tab.texts(css(".badge")) == ["All clear", "Trouble met"]
+  })
+}
