@@ -6,6 +6,7 @@ import ./logbook
 import ./main { play }
 import ./reports
 import ./scenery { Trail, clean, gone, lay_trail, met, strip }
+import ./planning
 
 with scenarios, test_tabs
 
@@ -323,5 +324,65 @@ test "a hiker who looks at the logbook comes back to their answers" {
     for target in ["Ford", "Wood", "Tree met at Wood", "Logbook"] { tab.click(target) }
     tab.back()
     expect tab.texts(css(".badge")) == ["All clear", "Trouble met"]
+  })
+}
+
+type Interruption = reload | link_and_back | links | closed_tab
+
+test "every kind of answer is saved after any interruption, and Gone still covers what it did" {
+  set_time_limit(120s)
+  play(() => {
+    (trail, ann, bo) = (lay_trail(), joined("ann"), joined("bo"))
+    _ = bo.send(trail.report([met(trail.ford, trail.tree), met(trail.wood, trail.tree)], ago: 9h))
+    var tab = ann.open_tab("/walks/{trail.walk}/report")
+    for target in [
+      "Ford",
+      "Wood",
+      "Gone: Tree at Ford",
+      "Still there: Tree at Wood",
+      "Mud met at Wood",
+      "Earlier",
+    ] {
+      tab.click(target)
+    }
+
+    tab.type("Day and time, within the last 14 days", "2027-03-01T07:00")
+    tab.type("Note on Mud at Wood", "Deep")
+    tab.type("Anything else worth knowing?", "Windy")
+    match Interruption.all[each(0..Interruption.all.size)] {
+      :reload => tab.reload()
+      :link_and_back => {
+        tab.click("Logbook")
+        tab.back()
+      }
+      :links => {
+        for target in ["Walks", "Loop", "Report your walk"] { tab.click(target) }
+      }
+      :closed_tab => {
+        tab.close()
+        tab = ann.open_tab("/walks/{trail.walk}/report")
+      }
+    }
+
+    _ = bo.send(trail.report([met(trail.ford, trail.tree)], ago: 301m))
+    wait(5s)
+    tab.click("Send report")
+    expect tab.texts(css(".finding")) == ["Tree", "Mud, Tree", "Unknown"]
+    expect tab.texts(css(".age")) == ["5 hours ago", "2 hours ago", "no reports"]
+    expect tab.texts(css(".entry li"))[..3]
+      == ["Tree gone from Ford", "Tree on Wood", "Mud on Wood Deep"]
+    expect tab.texts(css(".entry q")) == ["Deep", "Windy"]
+  })
+}
+
+test "the form says so if a section that's ticked is taken out of the walk" {
+  play(() => {
+    trail = lay_trail()
+    tab = open_form(trail)
+    for target in ["Ford", "Wood", "Tree met at Wood"] { tab.click(target) }
+    dropped = each(copy trail.wood, copy trail.ridge)
+    trail.steward.send(Server.planning.drop_section(trail.walk, dropped))
+    wait(5s)
+    expect tab.screen().contains("so your report leaves it out") == (dropped == trail.wood)
   })
 }
