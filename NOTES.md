@@ -50,6 +50,8 @@ What's saved:
 - A walk can be reported for 14 days, and a report needs at least one section.
 - "Just now" is dated by the report's arrival. If Send is pressed over 15 minutes after the first
   section was ticked, the form offers the time of that tick instead, and asks the hiker to check it.
+- A hiker's answers for each walk stay on their device until they send them, cancel or sign out.
+  If a ticked section leaves the walk meanwhile, the report leaves it out, and the form says so.
 - Only the Send button sends a report. Enter in a field doesn't.
 - Old trouble starts as "Not sure" on the form, which leaves it standing. "Still there" is a new
   sighting, with a lifetime of its own. "Gone" covers each sighting of that kind on that section

@@ -57,18 +57,18 @@ The rest is only tested. Tests with two worlds, in src/access.tests, check that 
 
 ### The page
 In site/src/answers and summary.stet, it's proved that:
-- The form starts with nothing marked as gone. Answering Gone marks just the sightings that it's given, and no other answer marks any.
-- A report has just the ticked sections, the trouble that was picked, and the marked sightings that weren't seen after the walk. No screen sends a report that was put together in another way, though that rests on Stet's experimental model of a page.
+- A section that's just been ticked has nothing marked as gone. Answering Gone marks just the sightings that it's given, and no other answer marks any.
+- A report has just the ticked sections that are still on the walk, the trouble that was picked, and the marked sightings that weren't seen after the walk. No screen sends a report that was put together in another way, though that rests on Stet's experimental model of a page.
 - A walk is "Clear all the way" just when it has sections and all are clear, and troubled just when one is.
 
 The form's badge is proved in two halves. On the server, the times that `unchecked_endings` gives are enough to tell whether a clean walk makes a section clear. In the page, the badge follows the times and the trouble that it's given. That the badge then agrees with the strip is only tested, and a report that's saved in the meantime can still change the strip.
 
-The screens themselves are only tested. That includes that Gone is given the sightings that are drawn beside it, and that the strip draws what the server says.
+The screens themselves are only tested. That includes that Gone is given the sightings that are drawn beside it, that unsent answers come back from the device as they were, that a stale "Just now" isn't sent, and that the strip draws what the server says.
 
 Nothing can check that a hiker tells the truth. Anyone who joins can clear trouble, and the remedy is for a steward to withdraw the report and disable the account.
 
 ## Stet's parts
-The page uses Stet's look, data_table, sortable, dialog, toasts, menus, combobox, relative_time, avatar and icons. It leaves out tooltips, since hikers are on phones, and each section of a strip links to its details instead. It leaves out tabs, since the first screen's buttons only filter one list. People is the starter's own list.
+The page uses Stet's look, data_table, sortable, dialog, toasts, menus, combobox, relative_time, avatar and icons. It leaves out tooltips, since hikers are on phones, and each section of a strip links to its details instead. It leaves out tabs, since the first screen's buttons only filter one list. People is the starter's own list. The report form keeps its answers in a storage slot, since drafts.Autosave doesn't keep a Map.
 
 ## Putting it online
 Stet's pages are experimental, and `stet doc KNOWN.pages` lists their known bugs.

@@ -5,7 +5,7 @@ import ./kinds
 import ./logbook
 import ./main { play }
 import ./reports
-import ./scenery { Trail, clean, gone, lay_trail, met, strip }
+import ./scenery { Trail, add_walk, clean, gone, lay_trail, met, strip }
 import ./planning
 
 with scenarios, test_tabs
@@ -278,7 +278,11 @@ test "Just now is saved as when the hiker began to answer, however late they sen
     began = Clock.now()
     tab.click(each("Ford", "I walked them all"))
     put_away(tab, each(14m, 16m, 1h))
-    if each(false, true) { tab.click("Wood") }
+    if each(false, true) {
+      tab.reload()
+      tab.click("Wood")
+    }
+
     send_as_offered(tab)
     walked_at = trail.steward.send(Server.logbook.everyones(none)).entries[0].walked_at
     expect began - 1m <= walked_at <= began + 15m
@@ -303,7 +307,7 @@ test "the form asks about a stale Just now, and the hiker can stand by it" {
 
 fn put_away(tab: BrowserTab, time: Duration) {
   tab.hide()
-  wait(time)
+  move_clock(time)
   tab.show()
   wait(5s)
 }
@@ -384,5 +388,23 @@ test "the form says so if a section that's ticked is taken out of the walk" {
     trail.steward.send(Server.planning.drop_section(trail.walk, dropped))
     wait(5s)
     expect tab.screen().contains("so your report leaves it out") == (dropped == trail.wood)
+  })
+}
+
+test "answers are kept for one walk, and only until they're sent or canceled" {
+  play(() => {
+    trail = lay_trail()
+    spur = add_walk(trail.steward, "Spur")
+    trail.steward.send(Server.planning.reuse_section(spur, trail.ford))
+    tab = open_form(trail)
+    tab.click("Ford")
+    tab.visit("/walks/{spur}/report")
+    expect not tab.is_checked("Ford")
+    tab.visit("/walks/{trail.walk}/report")
+    expect tab.is_checked("Ford") and tab.is_visible("your reports")
+
+    tab.click(each("Send report", "Cancel"))
+    tab.click("Report your walk")
+    expect not tab.is_checked("Ford") and not tab.is_visible("your reports")
   })
 }

@@ -1,4 +1,5 @@
 // What a hiker has said so far about a section that they walked.
+import json { Json }
 import ../../src/conditions { SectionStatus, Standing, WalkStatus }
 import ../../src/evidence { Ending, Sighting, SightingId }
 import ../../src/reports { Met, NewReport, ReportNote, Walked }
@@ -10,6 +11,8 @@ pub type Answer = still_there | gone | not_sure
 // were on the screen when Gone was pressed, and one that arrives later isn't among them. It's
 // private, so that only `give` can add to it.
 pub type Answers { pub met: List<Met> = [], gone: List<Sighting> = [] }
+
+pub Answers is Json
 
 pub fn Answers.new() -> Answers {
   claim result.met.is_empty() and result.gone.is_empty()

@@ -1,13 +1,15 @@
 // The form in which a hiker reports a walk.
 import calls
+import json { Json }
 import router
+import storage
 import widgets/toasts
 import ../../share/reporting { days_to_report }
 import ../../src/account
 import ../../src/conditions { WalkStatus }
 import ../../src/evidence { Ending }
 import ../../src/kinds { ListedKind }
-import ../../src/reports
+import ../../src/reports { ReportNote }
 import ./answers { Answers }
 import ./layout { FormLayout }
 import ./section_questions { SectionQuestions, ignore_enter }
@@ -28,40 +30,73 @@ view ReportScreen(id: Text) at "/walks/{id}/report" in FormLayout {
       "Anyone can read your report. Only people who sign in see that it's from {@profile.name}."
     </p>
   </hgroup>
-  <ReportForm walk={@walk} endings={@latest.endings} all_kinds={@all_kinds}/>
+  <ReportForm key={id} walk={@walk} endings={@latest.endings} all_kinds={@all_kinds}/>
 }
 
+// All that the hiker has entered. It's kept on their device until they send it or cancel.
+data Unsent {
+  walked: Map<Text, Answers> = Map(),  // by section
+  is_earlier: Bool = false,
+  walked_at: Moment? = none,
+  just_now_since: Moment? = none,
+  note: ReportNote = "",
+}
+
+Unsent is Json
+
 view ReportForm(walk: WalkStatus, endings: Map<Text, List<Ending>>, all_kinds: [ListedKind]) {
-  var walked = Map<Text, Answers>()  // by section
-  var is_earlier = false
-  var walked_at: Moment? = none
-  var began_at: Moment? = none
-  live says_just_now = not @is_earlier and not @walked.is_empty()
+  live kept = storage.slot("report {walk.id}", Unsent {})
+  var unsent = @kept.value
+  var is_resumed = not @kept.value.walked.is_empty()
+  live says_just_now = not @unsent.is_earlier and not @unsent.walked.is_empty()
+
+  task keep {
+    restart on @unsent
+
+    @kept.set(@unsent)
+  }
 
   task note_the_time {
     restart on @says_just_now
 
-    @began_at = if @says_just_now { Clock.now() } else { none }
+    since = @unsent.just_now_since else Clock.now()
+    @unsent.just_now_since = if @says_just_now { since } else { none }
   }
 
   fn tick_all() {
-    for section in walk.sections { _ = @walked.get_or_insert(section.id, Answers()) }
+    for section in walk.sections { _ = @unsent.walked.get_or_insert(section.id, Answers()) }
   }
 
-  fn send(note: reports.ReportNote) {
-    if @began_at is some(at) and Clock.now() - at > just_now_lasts {
-      (@is_earlier, @walked_at) = (true, at)
+  fn send() {
+    if @unsent.just_now_since is some(at) and Clock.now() - at > just_now_lasts {
+      (@unsent.is_earlier, @unsent.walked_at) = (true, at)
       fail calls.invalid("You began this a while ago. Check when you walked, and send it again.")
     }
 
-    _ = await Server.reports.submit(answers.to_report(walk, @walked, @walked_at, note))
+    report = answers.to_report(walk, @unsent.walked, @unsent.walked_at, @unsent.note)
+    _ = await Server.reports.submit(report)
     toasts.show("Thank you. Your report is saved.", kind: :success)
+    leave()
+  }
+
+  fn leave() {
+    @kept.set(Unsent {})
     router.push("/walks/{walk.id}")
   }
 
+  if @is_resumed {
+    <p class="alert" role="status">
+      <span>
+        "These are the answers that you left here. If you've tried to send them, see whether they're in "
+        <a href="/logbook/mine">"your reports"</a>
+        " already. Cancel discards them."
+      </span>
+    </p>
+  }
+
   // allow(unchecked-edit): this only adds a report, and no field starts from a saved value.
-  <form key={walk.id} on.submit={await send(form)}>
-    <When is_earlier={edit @is_earlier} walked_at={edit @walked_at}/>
+  <form key={walk.id} data-never-store="" on.submit={await send()}>
+    <When is_earlier={edit @unsent.is_earlier} walked_at={edit @unsent.walked_at}/>
     <div class="row">
       <h2>"Which sections did you walk?"</h2>
       <button type="button" class="end" on.click={tick_all()}>"I walked them all"</button>
@@ -72,14 +107,19 @@ view ReportForm(walk: WalkStatus, endings: Map<Text, List<Ending>>, all_kinds: [
           section={section}
           endings={endings[section.id]}
           all_kinds={all_kinds}
-          walked_at={@walked_at}
-          walked={edit @walked}
+          walked_at={@unsent.walked_at}
+          walked={edit @unsent.walked}
         />
       }
     </ol>
-    <label>"Anything else worth knowing?" <textarea name="note"></textarea></label>
+    if @unsent.walked.any((id, _) => walk.sections.all(section => section.id != id)) {
+      <p class="alert warning" role="status">
+        "A section that you ticked is no longer part of this walk, so your report leaves it out."
+      </p>
+    }
+    <label>"Anything else worth knowing?" <textarea value={edit @unsent.note}></textarea></label>
     <footer>
-      <button type="button" on.click={router.push("/walks/{walk.id}")}>"Cancel"</button>
+      <button type="button" on.click={leave()}>"Cancel"</button>
       <button class="primary">"Send report"</button>
     </footer>
   </form>
