@@ -4,6 +4,7 @@ import server/scenarios { TestClient, anonymous }
 import ./account { joined }
 import ./main { play }
 import ./scenery { clean, gone, lay_trail, met, strip }
+import ./state { Kind }
 import ./planning
 import ./logbook
 
@@ -83,4 +84,32 @@ test "two withdrawals and an all-clear of one report all succeed, in any order" 
 
     expect strip(trail.walk) == ["clear", "unknown", "unknown"]
   })
+}
+
+// ## What one account can cost
+
+test "repeating a retired kind doesn't hold up everyone's saves" {
+  var db = State {}
+  now = Moment.epoch()
+  db.kinds.insert("tree", Kind {
+    name: "Tree",
+    symbol: :tree,
+    lifetime: :until_cleared,
+    is_retired: true,
+  })
+
+  tree = Trouble { kind_id: "tree", note: "", fades_at: none }
+  findings: List<Finding> = [Finding { section_id: "ford", met: [tree], gone: [] }]
+  for number in 0..400 {
+    db.reports.insert("{number}", Report {
+      author_id: "ann",
+      walk_id: "loop",
+      walked_at: now,
+      findings,
+      note: "",
+    })
+  }
+
+  repeats = Walked { section_id: "ford", met: List.filled(40_000, Met { kind_id: "tree" }) }
+  tasks.isolated(limits: tasks.Limits { cpu: :total(1s) }, () => check_kinds(db, repeats, now))
 }
