@@ -28,6 +28,9 @@ export mutation submit(edit db: State, edit tx: Tx, report: NewReport) -> Text {
 
   claim if succeeds { db.reports.differs_only_at(old db.reports, result) }
 
+  // Every other save waits for this one, so it mustn't read a section's history over and over.
+  claim visits.to_section.calls.size <= report.sections.size
+
   walked_at = report.walked_at else tx.now
   check_time(walked_at, tx.now)
   check_sections(db, db.walk(report.walk_id), report.sections)
@@ -88,6 +91,7 @@ fn check_sections(db: State, walk: Walk, sections: [Walked]) {
 // Where a retired kind still stands, a hiker has to be able to say that it's still there.
 fn check_kinds(db: State, walked: Walked, now: Moment) {
   claim succeeds == can_be_met(db, walked, now)
+  claim visits.to_section.calls.size <= 1
 
   for trouble in walked.met {
     kind = db.kind(trouble.kind_id)
