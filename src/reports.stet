@@ -93,19 +93,24 @@ fn check_kinds(db: State, walked: Walked, now: Moment) {
   claim succeeds == can_be_met(db, walked, now)
   claim visits.to_section.calls.size <= 1
 
+  if walked.met.all(trouble => not db.kind(trouble.kind_id).is_retired) { return }
+
+  standing = standing_kinds(db, walked.section_id, now)
   for trouble in walked.met {
     kind = db.kind(trouble.kind_id)
-    if kind.is_retired and not is_standing(db, walked.section_id, trouble.kind_id, now) {
+    if kind.is_retired and not standing.has(trouble.kind_id) {
       fail calls.invalid("The stewards no longer take reports of {kind.name}.")
     }
   }
 }
 
-fn is_standing(db: State, section_id: Str, kind_id: Str, now: Moment) -> Bool {
-  claim result == kind_stands(db, section_id, kind_id, now)
+fn standing_kinds(db: State, section_id: Str, now: Moment) -> Set<Text> {
+  claim every kind_id: Text {
+    result.has(kind_id) == kind_stands(db, section_id, kind_id, now)
+  }
 
-  visits.condition(db, section_id, now) is :troubled(standing)
-    and standing.any(sighting => sighting.id.kind_id == kind_id)
+  :troubled(standing) = visits.condition(db, section_id, now) else return Set<Text>()
+  Set.of(standing.map(sighting => sighting.id.kind_id))
 }
 
 fn to_finding(db: State, walked: Walked, walked_at: Moment) -> Finding {
@@ -138,7 +143,7 @@ fn to_finding(db: State, walked: Walked, walked_at: Moment) -> Finding {
 }
 
 fn is_withdrawn(db: State, report_id: Str) -> Bool {
-  db.reports.get(report_id)?.withdrawn_by is not none
+  db.reports.read(report_id, report => report.withdrawn_by is not none) == true
 }
 
 // It's fine if the trouble has faded since, or if someone else has cleared it too.

@@ -111,5 +111,6 @@ test "repeating a retired kind doesn't hold up everyone's saves" {
   }
 
   repeats = Walked { section_id: "ford", met: List.filled(40_000, Met { kind_id: "tree" }) }
-  tasks.isolated(limits: tasks.Limits { cpu: :total(1s) }, () => check_kinds(db, repeats, now))
+  limits = tasks.Limits { cpu: :total(1s) }
+  expect tasks.isolated(limits: limits, () => check_kinds(db, repeats, now)) succeeds
 }

@@ -137,9 +137,12 @@ pub fn State.seen_at(self, section_id: Str, id: SightingId) -> Moment? {
     }
   }
 
-  report = try @reports.get(id.report_id)
-  finding = try report.findings.first_where(it => it.section_id == section_id)
-  if finding.met.any(it => it.kind_id == id.kind_id) { report.walked_at } else { none }
+  try @reports.read(id.report_id, report => report.seen_at(section_id, id.kind_id))
+}
+
+fn Report.seen_at(self, section_id: Str, kind_id: Str) -> Moment? {
+  finding = try @findings.first_where(it => it.section_id == section_id)
+  if finding.met.any(it => it.kind_id == kind_id) { @walked_at } else { none }
 }
 
 pub const database = saved_state.Database<State>.new()
