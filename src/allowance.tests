@@ -1,9 +1,10 @@
 import server/scenarios { anonymous }
 import ./account { joined }
 import ./conditions
+import ./evidence { SightingId }
 import ./main { play }
-import ./reports { Met, Walked }
-import ./scenery { Trail, lay_trail }
+import ./reports { Met, NewReport, Walked }
+import ./scenery { Trail, clean, lay_trail, met }
 import ./state { Note }
 
 with scenarios
@@ -24,5 +25,44 @@ test "one account can't bury the first screen in notes" {
     }
 
     expect anonymous().post_call(Server.conditions.all_walks()).body.size < 1_000_000
+  })
+}
+
+type Filling = nothing | trouble | trouble_notes | gone | withdrawals
+
+test "whatever fills them, an account's reports stop at 100 or about a megabyte in a day" {
+  set_time_limit(120s)
+  play(() => {
+    (trail, ann, bo) = (lay_trail(), joined("ann"), joined("bo"))
+    filling = Filling.all[each(0..Filling.all.size)]
+    sections: List<Walked> = match filling {
+      :nothing | :withdrawals => [clean(trail.ford)]
+      :trouble => all_trouble(trail, "")
+      :trouble_notes => all_trouble(trail, longest_note())
+      :gone => {
+        trees =
+          List.filled_by(100, _ => trail.steward.send(trail.report([met(trail.ford, trail.tree)])))
+        gone = trees.map(report_id => SightingId { report_id, kind_id: trail.tree })
+        [Walked { section_id: trail.ford, gone }]
+      }
+    }
+
+    reporting = Server.reports.submit(NewReport {
+      walk_id: trail.walk,
+      walked_at: none,
+      sections,
+      note: longest_note(),
+    })
+
+    var accepted = 0
+    for _ in 0..101 {
+      id = ann.send(reporting) catch _ { break }
+      accepted += 1
+      if filling is :withdrawals { ann.send(Server.reports.withdraw(id)) }
+    }
+
+    expect 0 < accepted <= 100
+    expect accepted * ann.new_call(reporting).body.size <= 1_000_000
+    expect bo.send(reporting) succeeds
   })
 }
