@@ -48,6 +48,9 @@ What's saved:
 
 - A lifetime is 1 to 365 days of 24 hours each, counted from the walk and not from the saving.
 - A walk can be reported for 14 days, and a report needs at least one section.
+- An account can't report once it has saved 100 reports in 24 hours, even withdrawn ones. A long
+  report counts as one for each 2,000 characters, and each section, trouble or cleared sighting adds
+  50 to its notes. No report is refused by this rule for its own length.
 - "Just now" is dated by the report's arrival. If Send is pressed over 15 minutes after the first
   section was ticked, the form offers the time of that tick instead, and asks the hiker to check it.
 - A hiker's answers for each walk stay on their device until they send them, cancel or sign out.

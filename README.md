@@ -42,13 +42,15 @@ For every change that the server can make (src/state.stet), it's proved that:
 That only a steward sets someone else's name is checked at each change, and isn't proved. Rows that another release saved aren't checked against any of these.
 
 For sending and withdrawing a report (src/reports.stet), it's proved that:
-- A report is accepted just when it's valid. Its walk was in the last 14 days, it has at least one of that walk's sections and no others, it repeats nothing, and its trouble can be met or cleared there.
+- A report is accepted just when it's valid and its author hasn't used up the day's allowance. Valid means that its walk was in the last 14 days, it has at least one of that walk's sections and no others, it repeats nothing, and its trouble can be met or cleared there.
+- The allowance never stops an account that has saved no report for 24 hours.
+- Saving a report reads no more sections' histories than it has sections.
 - It's saved with the sections, trouble, notes and time that were sent, and no other report changes.
 - Lasting trouble gets no time to fade. Other trouble fades one lifetime after the walk.
 - What's saved as gone is just what was sent, apart from sightings that have been withdrawn.
 - Its author or a steward can always withdraw it.
 
-Surviving crashes and lost replies is only tested.
+When the allowance runs out (src/allowance.stet) is otherwise only tested, and so is surviving crashes and lost replies.
 
 ### Who sees what
 It's proved that the one function that can read a saved name gives none when nobody is signed in, and that the logbook of everyone's reports lists a withdrawn one only for its author or a steward.

@@ -1,11 +1,12 @@
-import server/scenarios { anonymous }
+import tasks
+import server/scenarios { anonymous, kill, move_clock, start }
 import ./account { joined }
 import ./conditions
 import ./evidence { SightingId }
 import ./main { play }
 import ./reports { Met, NewReport, Walked }
-import ./scenery { Trail, clean, lay_trail, met }
-import ./state { Note }
+import ./scenery { Trail, add_section, clean, lay_trail, met }
+import ./state { Finding, Note, Trouble }
 
 with scenarios
 
@@ -65,4 +66,54 @@ test "whatever fills them, an account's reports stop at 100 or about a megabyte 
     expect accepted * ann.new_call(reporting).body.size <= 1_000_000
     expect bo.send(reporting) succeeds
   })
+}
+
+test "only one of three gets the last place, and the day runs from the saving, through a restart" {
+  set_time_limit(120s)
+  play(() => {
+    (trail, ann) = (lay_trail(), joined("ann"))
+    reporting = trail.report([clean(trail.ford)], ago: 100h)
+    for _ in 0..99 { _ = ann.send(reporting) }
+    statuses = tasks.map_index(3, _ => ann.post_call(reporting).status())
+    expect statuses.sorted() == [200, 400, 400]
+
+    kill()
+    start([])
+    move_clock(24h - 1m)
+    expect ann.send(reporting) fails e and e.message.ends_with("Send this tomorrow.")
+    move_clock(2m)
+    expect ann.send(reporting) succeeds
+  })
+}
+
+test "a steward can report 30 long walks after a storm, with two notes on every section" {
+  set_time_limit(120s)
+  play(() => {
+    trail = lay_trail()
+    note = Note.of("A big beech is down. ".repeat(5)) else panic("that's short")
+    both = [trail.mud, trail.tree].map(kind_id => Met { kind_id, note })
+    sections = List.filled_by(12, _ => {
+      Walked { section_id: add_section(trail.steward, trail.walk, "Stretch", 1.0), met: both }
+    })
+
+    for _ in 0..30 { expect trail.steward.send(trail.report(sections)) succeeds }
+  })
+}
+
+test "a report's length counts each of its lines and notes" {
+  finding = Finding {
+    section_id: "ford",
+    met: [Trouble { kind_id: "mud", note: "Deep", fades_at: none }],
+    gone: [SightingId { report_id: "1", kind_id: "tree" }],
+  }
+
+  report = Report {
+    author_id: "ann",
+    walk_id: "loop",
+    walked_at: Moment.epoch(),
+    findings: [finding],
+    note: "Windy",
+  }
+
+  expect length(report) == 159
 }

@@ -4,6 +4,7 @@ import server/backend { Tx, User }
 import ../share/reporting { days_to_report }
 import ../share/trouble { Lifetime }
 import ./access
+import ./allowance
 import ./evidence { Sighting, SightingId }
 import ./state { Finding, Note, Report, State, Trouble, Walk }
 import ./visits
@@ -21,7 +22,7 @@ pub data Walked { section_id: Text, met: List<Met> = [], gone: List<SightingId> 
 pub data NewReport { walk_id: Text, walked_at: Moment?, sections: List<Walked>, note: Note = "" }
 
 export mutation submit(edit db: State, edit tx: Tx, report: NewReport) -> Text {
-  claim succeeds == is_valid(old db, report, tx.now)
+  claim succeeds == (is_valid(old db, report, tx.now) and not allowance.is_used_up(old db, tx.user_id, tx.now))
   claim if succeeds {
     db.reports.row(result) is some(saved) and is_saved_as_sent(old db, report, saved, tx.now)
   }
@@ -30,6 +31,10 @@ export mutation submit(edit db: State, edit tx: Tx, report: NewReport) -> Text {
 
   // Every other save waits for this one, so it mustn't read a section's history over and over.
   claim visits.to_section.calls.size <= report.sections.size
+
+  if allowance.is_used_up(db, tx.user_id, tx.now) {
+    fail calls.invalid("You've reported as much as one account can in a day. Send this tomorrow.")
+  }
 
   walked_at = report.walked_at else tx.now
   check_time(walked_at, tx.now)
@@ -44,6 +49,7 @@ export mutation submit(edit db: State, edit tx: Tx, report: NewReport) -> Text {
     walked_at,
     findings,
     note: report.note,
+    saved_at: tx.now,
   })
 
   id
@@ -229,6 +235,7 @@ spec fn kind_stands(db: State, section_id: Str, kind_id: Str, now: Moment) -> Bo
 spec fn is_saved_as_sent(db: State, sent: NewReport, saved: Report, now: Moment) -> Bool {
   saved.walk_id == sent.walk_id
     and saved.walked_at == (sent.walked_at else now)
+    and saved.saved_at == now
     and saved.note == sent.note
     and saved.findings.size == sent.sections.size
     and every i, walked in sent.sections {

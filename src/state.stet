@@ -44,6 +44,7 @@ pub data Report {
   findings: List<Finding>,
   note: Note,
   withdrawn_by: Text? = none,
+  saved_at: Moment = Moment.epoch(),  // The default is for reports from before this was kept.
 }
 
 // A report is `eventful` for a section if it met trouble there or saw some gone, and is otherwise
@@ -66,6 +67,8 @@ pub ReportIndexes is store.Indexes<Text, Report> {
       @quiet.has(key)
         == ((old @quiet).has(key) or (is_quiet(report, key.0) and report.walked_at == key.1))
     }
+
+    claim every id: Text { @author.has(id) == ((old @author).has(id) or id == report.author_id) }
 
     @author.add(report.author_id)
     if report.withdrawn_by is not none { return }
