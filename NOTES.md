@@ -5,12 +5,24 @@
 1. **"A later walk": later than the trouble, or than its expiry?** We take it as the expiry. A walk
    that was made while the mud still stood, and didn't report it gone, never makes the section clear.
    That holds even if the mud had faded by the time of the report, so that the hiker wasn't shown it
-   and couldn't report it gone. The form warns them. Should it ask about faded trouble instead?
+   and couldn't report it gone. The form warns them. Should it ask about faded trouble instead? The
+   server already accepts such a "Gone", since it can't tell what a form showed.
 2. **Does "clear" expire?** The spec gives it no lifetime, so it doesn't. Its age is always shown.
 3. **Does a new lifetime apply to trouble that's already reported?** We say no. Otherwise one edit
    could make every fallen tree vanish, or bring back last month's mud.
 4. **May a mistaken report be taken back?** The spec is silent, and we say yes. That's the one way
    for lasting trouble to go without anyone reporting it gone.
+5. **Should withdrawing a report hide what others said of it?** A report that had already cleared
+   its trouble still reads "Tree gone from Ford", so anyone can tell that much of what was withdrawn.
+   We keep it, as it's the second hiker's own word. The logbook could leave that line out.
+6. **Should a newcomer be able to clear trouble?** Anyone who joins can clear a whole walk with one
+   false report, and disabling them leaves their reports in force until each is withdrawn. Disabling
+   could withdraw them all, or joining could be by invitation.
+7. **Is 100 reports a day the right allowance?** The spec has no limit, but without one an account
+   can take the first screen down in seconds. Many accounts, or one that nobody stops for months,
+   still can, since every standing note is sent. Joining by invitation would keep strangers out.
+8. **Should two trees on one section be cleared separately?** The form asks once for each kind, so a
+   hiker who finds one gone has to answer "Still there", and both notes stay.
 
 ## Rules that must always hold
 
@@ -23,6 +35,7 @@ Who may see and do what:
   report, and invites or disables hikers. Nobody below a steward sees an email address.
 - An **admin** is a steward who also gives out roles.
 - No reply depends on what a withdrawn report said, unless it goes to its author or a steward.
+  Question 5 has the one thing that others can still tell.
 
 What the diagram says:
 

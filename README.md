@@ -33,7 +33,7 @@ Finding the latest report that met and cleared nothing is only tested, since a p
 
 ### What's saved
 For every change that the server can make (src/state.stet), it's proved that:
-- Only a steward changes the walks, sections and kinds, and no section or kind is erased.
+- Only a steward, which is a rank above a new account's, changes the walks, sections and kinds, and no section or kind is erased.
 - Nobody reports in someone else's name, or dates a walk in the future.
 - A report is never rewritten or erased, and isn't withdrawn when it's first saved.
 - Only its author or a steward withdraws it, in their own name, and that's never undone or replaced.
@@ -55,7 +55,7 @@ When the allowance runs out (src/allowance.stet) is otherwise only tested, and s
 ### Who sees what
 It's proved that the one function that can read a saved name gives none when nobody is signed in, and that the logbook of everyone's reports lists a withdrawn one only for its author or a steward.
 
-The rest is only tested. Tests with two worlds, in src/access.tests, check that an outsider's replies don't depend on what a withdrawn report said, on who wrote a report, or on an email address. They don't compare how long a reply takes.
+The rest is only tested. Tests with two worlds, in src/access.tests, check that an outsider's replies don't depend on what a withdrawn report said, on who wrote a report, or on an email address. They don't compare how long a reply takes, and they leave out a report whose trouble was cleared before it was withdrawn (NOTES.md, question 5).
 
 ### The page
 In site/src/answers and summary.stet, it's proved that:
@@ -63,11 +63,11 @@ In site/src/answers and summary.stet, it's proved that:
 - A report has just the ticked sections that are still on the walk, the trouble that was picked, and the marked sightings that weren't seen after the walk. No screen sends a report that was put together in another way, though that rests on Stet's experimental model of a page.
 - A walk is "Clear all the way" just when it has sections and all are clear, and troubled just when one is.
 
-The form's badge is proved in two halves. On the server, the times that `unchecked_endings` gives are enough to tell whether a clean walk makes a section clear. In the page, the badge follows the times and the trouble that it's given. That the badge then agrees with the strip is only tested, and a report that's saved in the meantime can still change the strip.
+The form's badge is proved in two halves. On the server, the times that `unchecked_endings` gives are enough to tell whether a clean walk makes a section clear. In the page, the badge follows the times and the trouble that it's given. That the form is sent those times, and that the badge then agrees with the strip, is only tested, and a report that's saved in the meantime can still change the strip.
 
 The screens themselves are only tested. That includes that Gone is given the sightings that are drawn beside it, that unsent answers come back from the device as they were, that a stale "Just now" isn't sent, and that the strip draws what the server says.
 
-Nothing can check that a hiker tells the truth. Anyone who joins can clear trouble, and the remedy is for a steward to withdraw the report and disable the account.
+Nothing can check that a hiker tells the truth, and the server can't tell what their form showed. Anyone who joins can clear trouble, and the remedy is for a steward to withdraw the report and disable the account.
 
 ## Stet's parts
 The page uses Stet's look, data_table, sortable, dialog, toasts, menus, combobox, relative_time, avatar and icons. It leaves out tooltips, since hikers are on phones, and each section of a strip links to its details instead. It leaves out tabs, since the first screen's buttons only filter one list. People is the starter's own list. The report form keeps its answers in a storage slot, since drafts.Autosave doesn't keep a Map.

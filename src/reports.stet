@@ -14,7 +14,7 @@ pub type ReportNote = Note
 pub data Met { key kind_id: Text, note: Note = "" }
 
 // There's no way to say "clear everything". `gone` has to name each sighting, by an id that can't
-// be guessed, so a hiker can only clear what they were shown.
+// be guessed, so nobody can clear trouble from a report that hasn't reached them.
 pub data Walked { section_id: Text, met: List<Met> = [], gone: List<SightingId> = [] }
 
 // `walked_at` is none for a walk that has just ended, so that a device's wrong clock doesn't
@@ -22,7 +22,8 @@ pub data Walked { section_id: Text, met: List<Met> = [], gone: List<SightingId> 
 pub data NewReport { walk_id: Text, walked_at: Moment?, sections: List<Walked>, note: Note = "" }
 
 export mutation submit(edit db: State, edit tx: Tx, report: NewReport) -> Text {
-  claim succeeds == (is_valid(old db, report, tx.now) and not allowance.is_used_up(old db, tx.user_id, tx.now))
+  claim succeeds
+    == (is_valid(old db, report, tx.now) and not allowance.is_used_up(old db, tx.user_id, tx.now))
   claim if succeeds {
     db.reports.row(result) is some(saved) and is_saved_as_sent(old db, report, saved, tx.now)
   }

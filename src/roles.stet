@@ -11,8 +11,8 @@ pub table Role.rank(self) -> Int {
   :admin   => 5
 }
 
-// Someone who joins has rank 0. The other claims go by these ranks, so they'd all still hold if that
-// made a steward.
+// Someone who joins has rank 0. The other claims go by these ranks, so they'd all still hold if
+// that made a steward.
 claim 0 == Role.hiker.rank() and 0 < Role.steward.rank() < Role.admin.rank()
 
 pub fn with_rank(rank: Int) -> Role {

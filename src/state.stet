@@ -68,7 +68,9 @@ pub ReportIndexes is store.Indexes<Text, Report> {
         == ((old @quiet).has(key) or (is_quiet(report, key.0) and report.walked_at == key.1))
     }
 
-    claim every id: Text { @author.has(id) == ((old @author).has(id) or id == report.author_id) }
+    claim every id: Text {
+      @author.has(id) == ((old @author).has(id) or id == report.author_id)
+    }
 
     @author.add(report.author_id)
     if report.withdrawn_by is not none { return }

@@ -144,7 +144,12 @@ view When(edit is_earlier: Bool, edit walked_at: Moment?) {
   if @is_earlier {
     <label>
       "Day and time, within the last {days_to_report} days"
-      <input type="datetime-local" value={edit @walked_at} required on.keydown={ignore_enter(event)}/>
+      <input
+        type="datetime-local"
+        value={edit @walked_at}
+        required
+        on.keydown={ignore_enter(event)}
+      />
     </label>
   }
 }

@@ -25,7 +25,13 @@ pub view SectionQuestions(
   <li class="card stack" class.walked={@is_walked}>
     <div class="row">
       <label>
-        <input type="checkbox" checked={@is_walked} on.change={tick(checked)} on.keydown={ignore_enter(event)}/>{section.name}
+        <input
+          type="checkbox"
+          checked={@is_walked}
+          on.change={tick(checked)}
+          on.keydown={ignore_enter(event)}
+        />
+        {section.name}
       </label>
       if @outcome is some(outcome) {
         <span class="badge {outcome.tone}">{outcome.label}</span>
@@ -129,7 +135,8 @@ view NoteFields(place: Str, all_kinds: [ListedKind], edit given: Answers) {
   }
 }
 
-// Enter in a field would send the report, and call clear each ticked section that has no answer yet.
+// Enter in a field would send the report, and call clear each ticked section that has no answer
+// yet.
 pub fn ignore_enter(pressed: KeyEvent) {
   if pressed.key == "Enter" { pressed.prevent_default() }
 }
