@@ -9,7 +9,7 @@ pub type Answer = still_there | gone | not_sure
 
 // The form follows other people's reports while it's open. So `gone` has the very sightings that
 // were on the screen when Gone was pressed, and one that arrives later isn't among them. It's
-// private, so that only `give` can add to it.
+// private, so it only has what `give` added, here or before the answers were kept on the device.
 pub type Answers { pub met: List<Met> = [], gone: List<Sighting> = [] }
 
 pub Answers is Json
