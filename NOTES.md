@@ -2,27 +2,7 @@
 
 ## Open questions about the spec
 
-1. **"A later walk": later than the trouble, or than its expiry?** We take it as the expiry. A walk
-   that was made while the mud still stood, and didn't report it gone, never makes the section clear.
-   That holds even if the mud had faded by the time of the report, so that the hiker wasn't shown it
-   and couldn't report it gone. The form warns them. Should it ask about faded trouble instead? The
-   server already accepts such a "Gone", since it can't tell what a form showed.
-2. **Does "clear" expire?** The spec gives it no lifetime, so it doesn't. Its age is always shown.
-3. **Does a new lifetime apply to trouble that's already reported?** We say no. Otherwise one edit
-   could make every fallen tree vanish, or bring back last month's mud.
-4. **May a mistaken report be taken back?** The spec is silent, and we say yes. That's the one way
-   for lasting trouble to go without anyone reporting it gone.
-5. **Should withdrawing a report hide what others said of it?** A report that had already cleared
-   its trouble still reads "Tree gone from Ford", so anyone can tell that much of what was withdrawn.
-   We keep it, as it's the second hiker's own word. The logbook could leave that line out.
-6. **Should a newcomer be able to clear trouble?** Anyone who joins can clear a whole walk with one
-   false report, and disabling them leaves their reports in force until each is withdrawn. Disabling
-   could withdraw them all, or joining could be by invitation.
-7. **Is 100 reports a day the right allowance?** The spec has no limit, but without one an account
-   can take the first screen down in seconds. Many accounts, or one that nobody stops for months,
-   still can, since every standing note is sent. Joining by invitation would keep strangers out.
-8. **Should two trees on one section be cleared separately?** The form asks once for each kind, so a
-   hiker who finds one gone has to answer "Still there", and both notes stay.
+None.
 
 ## Rules that must always hold
 
@@ -33,9 +13,12 @@ Who may see and do what:
   their own name, and withdraw their own.
 - A **steward** also lists the walks, their sections and the kinds of trouble, withdraws anyone's
   report, and invites or disables hikers. Nobody below a steward sees an email address.
+- Only a steward withdraws all of an account's reports. That leaves none of them in force, and
+  changes nobody else's.
 - An **admin** is a steward who also gives out roles.
-- No reply depends on what a withdrawn report said, unless it goes to its author or a steward.
-  Question 5 has the one thing that others can still tell.
+- No reply depends on what a withdrawn report said, unless it goes to its author or a steward. The
+  exception is another report that had already cleared its trouble, whose "Tree gone from Ford"
+  stays readable.
 
 What the diagram says:
 
@@ -44,6 +27,7 @@ What the diagram says:
 - A section with any trouble standing is shown as troubled.
 - An all-clear removes only the trouble that its author was shown. A report that was saved in the
   meantime survives, even if it's of the same kind.
+- Gone covers only the sightings that were shown when it was pressed, faded or not.
 - Nobody clears trouble that was seen after their own walk, or on a section that they didn't walk.
 - When a section's last trouble expires, the section becomes unknown. Waiting never makes it clear.
 - A section is clear only if a walk found nothing wrong there, once all of its trouble had ended.
@@ -59,7 +43,11 @@ What's saved:
 
 ## Other rules that a user would notice
 
-- A lifetime is 1 to 365 days of 24 hours each, counted from the walk and not from the saving.
+- A lifetime is 1 to 365 days of 24 hours each, counted from the walk and not from the saving. A new
+  lifetime applies only to new reports.
+- A later walk is one made once the trouble has ended. One that was made while mud still stood, and
+  didn't report it gone, never makes the section clear.
+- Clear has no lifetime. Its age is always shown.
 - A walk can be reported for 14 days, and a report needs at least one section.
 - An account can't report once it has saved 100 reports in 24 hours, even withdrawn ones. A long
   report counts as one for each 2,000 characters, and each section, trouble or cleared sighting adds
@@ -72,6 +60,11 @@ What's saved:
 - Old trouble starts as "Not sure" on the form, which leaves it standing. "Still there" is a new
   sighting, with a lifetime of its own. "Gone" covers each sighting of that kind on that section
   that was on the screen when it was pressed.
+- The form asks one question for each kind on a section, so two trees there are one question.
+- For an earlier walk, the form also asks about trouble that stood at that time, has faded since,
+  and hasn't been reported gone. It says that it has faded. "Still there" isn't offered for a retired
+  kind that no longer stands.
+- Only someone who has signed in is sent the form's data.
 - The form's badge says "All clear" just if the section will then be clear. If the walk was made
   before some other trouble ended, it says "Needs a later walk", and the section will be unknown.
   "Trouble met" only describes the report, since trouble on an earlier walk may have faded already.
@@ -83,9 +76,13 @@ What's saved:
 - Taking a section out of a walk, or removing a walk, keeps the sections and their reports. Their
   trouble shows again if they're added to a walk.
 - No two kinds have the same name. A retired kind can only be reported where it already stands.
-- A withdrawn report counts for nothing, so trouble that only it cleared comes back. Only its author
-  and stewards can still read it, and withdrawing can't be undone.
+- A report can be withdrawn. It then counts for nothing, so its trouble goes, and trouble that only
+  it cleared comes back. Only its author and stewards can still read it, and that can't be undone.
+- A newcomer may clear trouble, and disabling someone leaves their reports in force.
+- From any report, a steward can withdraw all of its author's reports in one step, after a
+  confirmation that gives the name and how many are in force. That includes any that were saved
+  while the confirmation was open. Those that were already withdrawn stay as they were.
 - Answering "Gone" to trouble that has just been withdrawn is accepted, and left out of the report.
-  A report that was saved before the withdrawal still says which kind it saw gone, and where.
+- In a sentence, the last minute is "just now". Under a strip and in the Trouble table it's "now".
 - A walk's, a section's or a kind's name has up to 60 characters, and a note or a description 500.
   A section is 0.1 to 999 km long.
