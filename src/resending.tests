@@ -1,9 +1,11 @@
 // One filling-in of the report form is at most one report, however often it's sent.
+import test_server
 import test_tabs { BrowserTab, css, wait }
 import server/scenarios { TestClient, move_clock }
 import ./account { joined }
 import ./logbook
 import ./main { play }
+import ./reports
 import ./scenery { Trail, gone, lay_trail, strip }
 
 with scenarios, test_tabs
@@ -44,5 +46,117 @@ test "kept answers whose reply was lost don't bring back a tree that has been cl
     expect is_told_at_once and evening.texts(css(".age"))[0] == "6 hours ago"
     evening.click("Report your walk")
     expect not evening.is_checked("Ford")
+  })
+}
+
+type Leftover = same_tab | reload | closed_tab | second_tab
+type Meanwhile = nothing | more_trouble | other_section | withdrawal | two_days
+
+// Saves a tree on Ford, and returns a tab that still has those answers.
+fn saved_but_kept(hiker: TestClient, trail: Trail, leftover: Leftover) -> BrowserTab {
+  first = open_form(hiker, trail)
+  pick_tree(first)
+  if leftover is :second_tab {
+    second = open_form(hiker, trail)
+    first.click("Send report")
+    first.close()
+    return second
+  }
+
+  first.set_network(:lost_reply(test_server.every_time))
+  first.click("Send report")
+  wait(1m)
+  first.set_network(:ok)
+  if leftover is :reload { first.reload() }
+  if leftover is not :closed_tab { return first }
+  first.close()
+  open_form(hiker, trail)
+}
+
+test "saved answers save nothing more, wherever they were left and whatever has happened since" {
+  set_time_limit(120s)
+  play(() => {
+    (trail, ann) = (lay_trail(), joined("ann"))
+    tab = saved_but_kept(ann, trail, Leftover.all[each(0..Leftover.all.size)])
+    [saved] = report_ids(trail) else panic("the first sending is saved once")
+    match Meanwhile.all[each(0..Meanwhile.all.size)] {
+      :nothing => {}
+      :more_trouble => for target in ["Wood", "Mud met at Wood"] { tab.click(target) }
+      :other_section => for target in ["Ford", "Ridge"] { tab.click(target) }
+      :withdrawal => ann.send(Server.reports.withdraw(saved))
+      :two_days => {
+        tab.hide()
+        move_clock(48h)
+        tab.show()
+      }
+    }
+
+    before = strip(trail.walk)
+    tab.click("Send report")
+    expect report_ids(trail) == [saved] and strip(trail.walk) == before
+    expect tab.is_visible(already_saved)
+
+    // The next form is blank, and is a new report even if it says the same.
+    tab.click("Report your walk")
+    expect tab.count(css(".badge")) == 0
+    pick_tree(tab)
+    tab.click("Send report")
+    expect report_ids(trail).size == 2 and strip(trail.walk) == ["Tree", "unknown", "unknown"]
+  })
+}
+
+test "kept answers that never arrived are saved once, with the time of the walk" {
+  play(() => {
+    (trail, ann) = (lay_trail(), joined("ann"))
+    (morning, began) = (open_form(ann, trail), Clock.now())
+    pick_tree(morning)
+    morning.set_network(:lost_request(1))
+    morning.click("Send report")
+    morning.close()
+    move_clock(9h)
+
+    evening = open_form(ann, trail)
+    evening.click("Send report")
+    expect evening.value("Day and time, within the last 14 days") == "2027-03-01T09:00"
+    evening.click("Send report")
+    expect evening.is_visible("Thank you. Your report is saved.")
+    expect ann.send(Server.logbook.mine(none)).entries is [entry]
+      and began - 1m <= entry.walked_at <= began + 1m
+  })
+}
+
+test "two forms that were opened blank are two reports, though they say the same" {
+  play(() => {
+    (trail, ann) = (lay_trail(), joined("ann"))
+    tabs = [open_form(ann, trail), open_form(ann, trail)]
+    for tab in tabs { pick_tree(tab) }
+    for tab in tabs { tab.click("Send report") }
+    expect report_ids(trail).size == 2
+  })
+}
+
+test "a form that only had a note when a second tab opened it is still one report" {
+  play(() => {
+    (trail, ann) = (lay_trail(), joined("ann"))
+    first = open_form(ann, trail)
+    first.type("Anything else worth knowing?", "Windy")
+    for tab in [first, open_form(ann, trail)] {
+      pick_tree(tab)
+      tab.click("Send report")
+    }
+
+    expect report_ids(trail).size == 1
+  })
+}
+
+test "sending saved answers from an old tab leaves those of a newer form" {
+  play(() => {
+    (trail, ann) = (lay_trail(), joined("ann"))
+    older = saved_but_kept(ann, trail, :second_tab)
+    newer = open_form(ann, trail)
+    newer.click("Ridge")
+    older.click("Send report")
+    newer.reload()
+    expect newer.is_checked("Ridge")
   })
 }
