@@ -35,6 +35,7 @@ What the diagram says:
 
 What's saved:
 
+- One filling-in of the form is at most one report, however often it's sent.
 - No walk is dated in the future.
 - A report is never rewritten or erased. It can only be withdrawn, by its author or a steward.
 - A report isn't withdrawn when it's first saved. It's withdrawn at most once, in the name of
@@ -56,6 +57,12 @@ What's saved:
   section was ticked, the form offers the time of that tick instead, and asks the hiker to check it.
 - A hiker's answers for each walk stay on their device until they send them, cancel or sign out.
   If a ticked section leaves the walk meanwhile, the report leaves it out, and the form says so.
+- Once a form's answers are saved, sending them again saves nothing and uses no allowance, even if
+  they've been changed or the report has been withdrawn. The hiker is told that it was already saved,
+  and that any change needs a new report. The kept answers then go.
+- A form that opens blank is a new report, whatever it says. One that opens with kept answers, even
+  just a note or a time, is the same report as they are. Answers that were kept before forms had ids
+  count as never sent.
 - Only the Send button sends a report. Enter in a field doesn't.
 - Old trouble starts as "Not sure" on the form, which leaves it standing. "Still there" is a new
   sighting, with a lifetime of its own. "Gone" covers each sighting of that kind on that section

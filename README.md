@@ -35,6 +35,7 @@ Finding the latest report that met and cleared nothing is only tested, since a p
 For every change that the server can make (src/state.stet), it's proved that:
 - Only a steward, which is a rank above a new account's, changes the walks, sections and kinds, and no section or kind is erased.
 - Nobody reports in someone else's name, or dates a walk in the future.
+- Each new report has the id of a form that its author has saved no other report from, even one that's been withdrawn.
 - A report is never rewritten or erased, and isn't withdrawn when it's first saved.
 - Only its author or a steward withdraws it, in their own name, and that's never undone or replaced.
 - A report only clears trouble that was already saved for that section, and seen no later than its own walk.
@@ -42,7 +43,7 @@ For every change that the server can make (src/state.stet), it's proved that:
 That only a steward sets someone else's name is checked at each change, and isn't proved. Rows that another release saved aren't checked against any of these.
 
 For sending and withdrawing a report (src/reports.stet), it's proved that:
-- A report is accepted just when it's valid and its author hasn't used up the day's allowance. Valid means that its walk was in the last 14 days, it has at least one of that walk's sections and no others, it repeats nothing, and its trouble can be met or cleared there.
+- A report is accepted just when it's valid, its form hasn't been saved before, and its author hasn't used up the day's allowance. Valid means that its walk was in the last 14 days, it has at least one of that walk's sections and no others, it repeats nothing, and its trouble can be met or cleared there.
 - The allowance never stops an account that has saved no report for 24 hours.
 - Saving a report reads no more sections' histories than it has sections.
 - It's saved with the sections, trouble, notes and time that were sent, and no other report changes.
@@ -65,7 +66,7 @@ In site/src/answers and summary.stet, it's proved that:
 
 The form's badge is proved in two halves. On the server, the times that `unchecked_endings` gives are enough to tell whether a clean walk makes a section clear. In the page, the badge follows the times and the trouble that it's given. That the form is sent those times, and that the badge then agrees with the strip, is only tested, and a report that's saved in the meantime can still change the strip.
 
-The screens themselves are only tested. That includes that Gone is given the sightings that are drawn beside it, that unsent answers come back from the device as they were, that a stale "Just now" isn't sent, and that the strip draws what the server says.
+The screens themselves are only tested. That includes that Gone is given the sightings that are drawn beside it, that unsent answers come back from the device as they were and with their form's id, that a blank form gets a new id, that a stale "Just now" isn't sent, and that the strip draws what the server says.
 
 Nothing can check that a hiker tells the truth, and the server can't tell what their form showed. Anyone who joins can clear trouble, and the remedy is for a steward to withdraw the report and disable the account.
 

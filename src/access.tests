@@ -5,7 +5,7 @@ import ./account { joined, signed_in }
 import ./main { play }
 import ./people { invited }
 import ./reports { NewReport }
-import ./scenery { add_section, add_walk, clean, gone, lay_trail, met }
+import ./scenery { add_section, add_walk, clean, gone, lay_trail, met, new_form }
 import ./kinds
 import ./logbook
 import ./planning
@@ -63,6 +63,7 @@ test "only its author and stewards can tell what a withdrawn report said" with s
     (trail, ann, (bo, _)) = (lay_trail(), joined("ann"), invited("bo"))
     bos = bo.send(trail.report([met(trail.wood, trail.tree)], ago: 9h))
     one = NewReport {
+      form_id: new_form(),
       walk_id: trail.walk,
       walked_at: Clock.now() - 1h,
       sections: [
@@ -74,6 +75,7 @@ test "only its author and stewards can tell what a withdrawn report said" with s
     }
 
     other = NewReport {
+      form_id: new_form(),
       walk_id: trail.walk,
       walked_at: Clock.now() - 5h,
       sections: [met(trail.ford, trail.tree), met(trail.wood, trail.mud)],
@@ -119,6 +121,7 @@ fn set_up_users(name: Str) -> Customer {
     (add_section(admin, walk_id, "Ford", 1.0), add_section(admin, walk_id, "Wood", 1.0))
   admin.send(Server.planning.move_section(walk_id, wood, ford))
   _ = user.send(Server.reports.submit(NewReport {
+    form_id: new_form(),
     walk_id,
     walked_at: none,
     sections: [clean(ford)],

@@ -1,11 +1,12 @@
 import tasks
 import server/scenarios { anonymous, kill, move_clock, start }
+import ../share/reporting { already_saved }
 import ./account { joined }
 import ./conditions
 import ./evidence { SightingId }
 import ./main { play }
 import ./reports { Met, NewReport, Walked }
-import ./scenery { Trail, add_section, clean, lay_trail, met }
+import ./scenery { Trail, add_section, clean, lay_trail, met, new_form }
 import ./state { Finding, Note, Trouble }
 
 with scenarios
@@ -48,20 +49,23 @@ test "whatever fills them, an account's reports stop at 100 or about a megabyte 
       }
     }
 
-    reporting = Server.reports.submit(NewReport {
+    report = NewReport {
+      form_id: new_form(),
       walk_id: trail.walk,
       walked_at: none,
       sections,
       note: longest_note(),
-    })
+    }
 
     var accepted = 0
     for _ in 0..101 {
-      id = ann.send(reporting) catch _ { break }
+      again = NewReport { ..report, form_id: new_form() }
+      id = ann.send(Server.reports.submit(again)) catch _ { break }
       accepted += 1
       if filling is :withdrawals { ann.send(Server.reports.withdraw(id)) }
     }
 
+    reporting = Server.reports.submit(report)
     expect 0 < accepted <= 100
     expect accepted * ann.new_call(reporting).body.size <= 1_000_000
     expect bo.send(reporting) succeeds
@@ -72,17 +76,19 @@ test "only one of three gets the last place, and the day runs from the saving, t
   set_time_limit(120s)
   play(() => {
     (trail, ann) = (lay_trail(), joined("ann"))
-    reporting = trail.report([clean(trail.ford)], ago: 100h)
-    for _ in 0..99 { _ = ann.send(reporting) }
-    statuses = tasks.map_index(3, _ => ann.post_call(reporting).status())
+    forms = List.filled_by(103, _ => trail.report([clean(trail.ford)], ago: 100h))
+    for form in forms[..99] { _ = ann.send(form) }
+    expect ann.send(forms[0]) fails e and e.code == already_saved  // This takes no place.
+    statuses = tasks.map_index(3, i => ann.post_call(forms[99 + i]).status())
     expect statuses.sorted() == [200, 400, 400]
+    expect ann.send(forms[0]) fails e and e.code == already_saved
 
     kill()
     start([])
     move_clock(24h - 1m)
-    expect ann.send(reporting) fails e and e.message.ends_with("Send this tomorrow.")
+    expect ann.send(forms[102]) fails e and e.message.ends_with("Send this tomorrow.")
     move_clock(2m)
-    expect ann.send(reporting) succeeds
+    expect ann.send(forms[102]) succeeds
   })
 }
 

@@ -401,10 +401,10 @@ test "answers are kept for one walk, and only until they're sent or canceled" {
     tab.visit("/walks/{spur}/report")
     expect not tab.is_checked("Ford")
     tab.visit("/walks/{trail.walk}/report")
-    expect tab.is_checked("Ford") and tab.is_visible("your reports")
+    expect tab.is_checked("Ford") and tab.screen().contains("answers that you left here")
 
     tab.click(each("Send report", "Cancel"))
     tab.click("Report your walk")
-    expect not tab.is_checked("Ford") and not tab.is_visible("your reports")
+    expect not tab.is_checked("Ford") and not tab.screen().contains("answers that you left here")
   })
 }

@@ -1,12 +1,12 @@
 // Writing a report, and withdrawing one.
 import calls
 import server/backend { Tx, User }
-import ../share/reporting { days_to_report }
+import ../share/reporting { already_saved, days_to_report }
 import ../share/trouble { Lifetime }
 import ./access
 import ./allowance
 import ./evidence { Sighting, SightingId }
-import ./state { Finding, Note, Report, State, Trouble, Walk }
+import ./state { Finding, FormId, Note, Report, State, Trouble, Walk }
 import ./visits
 
 pub type ReportNote = Note
@@ -19,11 +19,19 @@ pub data Walked { section_id: Text, met: List<Met> = [], gone: List<SightingId> 
 
 // `walked_at` is none for a walk that has just ended, so that a device's wrong clock doesn't
 // matter.
-pub data NewReport { walk_id: Text, walked_at: Moment?, sections: List<Walked>, note: Note = "" }
+pub data NewReport {
+  form_id: FormId,
+  walk_id: Text,
+  walked_at: Moment?,
+  sections: List<Walked>,
+  note: Note = "",
+}
 
 export mutation submit(edit db: State, edit tx: Tx, report: NewReport) -> Text {
   claim succeeds
-    == (is_valid(old db, report, tx.now) and not allowance.is_used_up(old db, tx.user_id, tx.now))
+    == (is_valid(old db, report, tx.now)
+      and not was_saved(old db, tx.user_id, report.form_id)
+      and not allowance.is_used_up(old db, tx.user_id, tx.now))
   claim if succeeds {
     db.reports.row(result) is some(saved) and is_saved_as_sent(old db, report, saved, tx.now)
   }
@@ -33,6 +41,8 @@ export mutation submit(edit db: State, edit tx: Tx, report: NewReport) -> Text {
   // Every other save waits for this one, so it mustn't read a section's history over and over.
   claim visits.to_section.calls.size <= report.sections.size
 
+  // This comes first, since any other refusal would have the hiker mend the form and try again.
+  check_is_new(db, tx.user_id, report.form_id)
   if allowance.is_used_up(db, tx.user_id, tx.now) {
     fail calls.invalid("You've reported as much as one account can in a day. Send this tomorrow.")
   }
@@ -51,9 +61,17 @@ export mutation submit(edit db: State, edit tx: Tx, report: NewReport) -> Text {
     findings,
     note: report.note,
     saved_at: tx.now,
+    form_id: report.form_id,
   })
 
   id
+}
+
+// Refuses a form that has been saved, just as `submit` would.
+export query check_unsaved(user: User, db: State, form_id: FormId) {
+  claim fails == was_saved(db, user.id, form_id)
+
+  check_is_new(db, user.id, form_id)
 }
 
 // A report never changes, so its id is enough to say what the person saw.
@@ -66,6 +84,16 @@ export mutation withdraw(user: User, edit db: State, id: Text) {
   report = access.report_to_withdraw(db, user, id)
   if report.withdrawn_by is none {
     db.reports.put(id, Report { ..report, withdrawn_by: user.id })
+  }
+}
+
+fn check_is_new(db: State, author_id: Str, form_id: Str) {
+  claim fails == was_saved(db, author_id, form_id)
+
+  if db.times_saved(author_id, form_id) > 0 {
+    fail calls.invalid(
+      "This report was already saved. Anything that you've changed since needs a new report."
+    ).with_code(already_saved)
   }
 }
 
@@ -196,6 +224,12 @@ spec fn is_valid(db: State, sent: NewReport, now: Moment) -> Bool {
     }
 }
 
+spec fn was_saved(db: State, author_id: Str, form_id: Str) -> Bool {
+  any id: Text {
+    db.reports.row(id) is some(saved) and state.is_from_form(saved, author_id, form_id)
+  }
+}
+
 spec fn are_on_the_walk(walk: Walk, sections: [Walked]) -> Bool {
   sections.size > 0 and every j, walked in sections {
     walk.section_ids.has(walked.section_id)
@@ -235,6 +269,7 @@ spec fn kind_stands(db: State, section_id: Str, kind_id: Str, now: Moment) -> Bo
 
 spec fn is_saved_as_sent(db: State, sent: NewReport, saved: Report, now: Moment) -> Bool {
   saved.walk_id == sent.walk_id
+    and saved.form_id == sent.form_id
     and saved.walked_at == (sent.walked_at else now)
     and saved.saved_at == now
     and saved.note == sent.note

@@ -1,6 +1,6 @@
 import calls { ExportCall }
 import tasks
-import server/scenarios { TestClient, anonymous }
+import server/scenarios { TestClient, anonymous, kill, move_clock, start }
 import ./account { joined }
 import ./main { play }
 import ./scenery { clean, gone, lay_trail, met, strip }
@@ -83,6 +83,28 @@ test "two withdrawals and an all-clear of one report all succeed, in any order" 
     }))
 
     expect strip(trail.walk) == ["clear", "unknown", "unknown"]
+  })
+}
+
+test "a form that arrives three times at once is saved once, and is still known after a restart" {
+  play(() => {
+    (trail, ann) = (lay_trail(), joined("ann"))
+    form = trail.report([met(trail.ford, trail.tree)], ago: 335h)
+    statuses = simulate(only: [], () => tasks.map_index(3, _ => ann.post_call(form).status()))
+    expect statuses.sorted() == [200, 400, 400]
+
+    kill()
+    start([])
+    move_clock(2h)  // It's now too late for that walk, but that's not what she needs to hear.
+    expect refusal(ann, form).starts_with("This report was already saved.")
+  })
+}
+
+test "nobody's form is refused because someone else has used its id" {
+  play(() => {
+    trail = lay_trail()
+    form = trail.report([clean(trail.ford)])
+    for name in ["ann", "bo"] { expect refusal(joined(name), form) == "accepted" }
   })
 }
 

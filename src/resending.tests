@@ -99,8 +99,8 @@ test "saved answers save nothing more, wherever they were left and whatever has 
     // The next form is blank, and is a new report even if it says the same.
     tab.click("Report your walk")
     expect tab.count(css(".badge")) == 0
-    pick_tree(tab)
-    tab.click("Send report")
+    tree = if before[0] == "Tree" { "Still there: Tree at Ford" } else { "Tree met at Ford" }
+    for target in ["Ford", tree, "Send report"] { tab.click(target) }
     expect report_ids(trail).size == 2 and strip(trail.walk) == ["Tree", "unknown", "unknown"]
   })
 }

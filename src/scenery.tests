@@ -1,12 +1,13 @@
 // The trail on which most of the scenes take place.
 import calls { ExportCall }
+import uuid
 import server/scenarios { TestClient, anonymous }
 import ./account { signed_in }
 import ./kinds { KindDetails }
 import ./planning { SectionDetails, WalkDetails }
 import ./evidence { SightingId }
 import ./reports { Met, NewReport, Walked }
-import ./state { Kilometers, Name }
+import ./state { FormId, Kilometers, Name }
 import ./conditions
 
 // One walk, the Loop, runs through Ford, Wood and Ridge. Mud fades after 3 days, and a tree stays.
@@ -53,10 +54,14 @@ pub fn add_section(steward: TestClient, walk_id: Str, name: Name, length: Kilome
 
 // ## Reports
 
-// The call that reports a walk which ended just now, or else a while `ago`.
+pub fn new_form() -> FormId {
+  FormId.of("{uuid.v4(Random.bytes(16))}") else panic("a UUID fits")
+}
+
+// The call that sends a new form, for a walk which ended just now, or else a while `ago`.
 pub fn Trail.report(self, sections: List<Walked>, ago: Duration? = none) -> ExportCall<Text> {
   walked_at = ago.map(age => Clock.now() - age)
-  Server.reports.submit(NewReport { walk_id: @walk, walked_at, sections })
+  Server.reports.submit(NewReport { form_id: new_form(), walk_id: @walk, walked_at, sections })
 }
 
 pub fn clean(section_id: Str) -> Walked { Walked { section_id } }

@@ -36,6 +36,9 @@ pub data Trouble { kind_id: Text, note: Note, fades_at: Moment? }
 // What a hiker found on one section that they walked.
 pub data Finding { section_id: Text, met: List<Trouble>, gone: List<SightingId> }
 
+// Tells one filling-in of the report form from its author's others. The page picks a random UUID.
+pub type FormId = Text where 1 <= it.size <= 36
+
 // A report that has been withdrawn counts for nothing, as if it had never been made.
 pub data Report {
   author_id: Text,
@@ -45,12 +48,14 @@ pub data Report {
   note: Note,
   withdrawn_by: Text? = none,
   saved_at: Moment = Moment.epoch(),  // The default is for reports from before this was kept.
+  form_id: FormId? = none,            // So is this one.
 }
 
 // A report is `eventful` for a section if it met trouble there or saw some gone, and is otherwise
 // `quiet`.
 pub data ReportIndexes {
   author: store.Index<Text>,
+  form: store.Index<(Text, Text)>,      // by author, and then by form
   walked: store.Index<(Text, Moment)>,  // by section, and then by the time of the walk
   quiet: store.Index<(Text, Moment)>,   // the same
   eventful: store.Index<Text>,          // by section
@@ -72,7 +77,12 @@ pub ReportIndexes is store.Indexes<Text, Report> {
       @author.has(id) == ((old @author).has(id) or id == report.author_id)
     }
 
+    claim every key: (Text, Text) {
+      @form.has(key) == ((old @form).has(key) or is_from_form(report, key.0, key.1))
+    }
+
     @author.add(report.author_id)
+    if report.form_id is some(form_id) { @form.add((report.author_id, form_id)) }
     if report.withdrawn_by is not none { return }
     for finding in report.findings {
       @walked.add((finding.section_id, report.walked_at))
@@ -83,6 +93,10 @@ pub ReportIndexes is store.Indexes<Text, Report> {
       }
     }
   }
+}
+
+pub spec fn is_from_form(report: Report, author_id: Str, form_id: Str) -> Bool {
+  report.author_id == author_id and report.form_id is some(id) and id == form_id
 }
 
 pub spec fn is_eventful(report: Report, section_id: Str) -> Bool {
@@ -119,6 +133,11 @@ pub fn State.section(self, id: Str) -> Section {
 
 pub fn State.kind(self, id: Str) -> Kind {
   @kinds.get(id) else fail calls.not_found("There's no such kind of trouble.")
+}
+
+// Counts the reports that came from this filling-in of the form, even if they've been withdrawn.
+pub fn State.times_saved(self, author_id: Str, form_id: Str) -> Int {
+  @reports.count_by(it => it.form, (author_id, form_id))
 }
 
 // Returns when this trouble was seen, or none if it was never reported on this section.
@@ -192,6 +211,15 @@ pub State is saved_state.Stored {
     is_author = reports.all_new_values(before.reports, it => it.author_id, id => id == tx.user_id)
     kept_authors = tx.keeps_rule("nobody reports in someone else's name", is_author)
     proved require kept_authors
+
+    is_saved_once = reports.all_changes(before.reports, (_, old_report, new_report) => {
+      report = new_report else return true
+      old_report is not none
+        or (report.form_id is some(id) and after.times_saved(report.author_id, id) == 1)
+    })
+
+    kept_forms = tx.keeps_rule("one filling-in of the form is at most one report", is_saved_once)
+    proved require kept_forms
 
     is_past = reports.all_new_values(before.reports, it => it.walked_at, at => at <= tx.now)
     kept_dates = tx.keeps_rule("no walk is dated in the future", is_past)

@@ -7,7 +7,7 @@ const ford = Section { name: "Ford", length: 1.0 }
 const noon = Moment.epoch() + 12h
 
 fn report(author_id: Str, walked_at: Moment, findings: List<Finding> = []) -> Report {
-  Report { author_id, walk_id: "loop", walked_at, findings, note: "" }
+  Report { author_id, walk_id: "loop", walked_at, findings, note: "", form_id: "first" }
 }
 
 // Ann met mud at the ford an hour ago. Sam has withdrawn an earlier report of hers.
@@ -26,6 +26,7 @@ fn sample_state() -> State {
   sample.reports.insert("withdrawn", Report {
     ..report("ann", noon - 2h, [muddy]),
     withdrawn_by: "sam",
+    form_id: "second",
   })
 
   sample
@@ -61,6 +62,15 @@ test "what a report can name is never erased" {
 test "nobody reports in someone else's name" {
   expect is_allowed("bo", db => db.reports.put("new", report("bo", noon)))
   expect not is_allowed(each("ann", "sam"), db => db.reports.put("new", report("bo", noon)))
+}
+
+test "one filling-in of the form is at most one report" {
+  form_id: FormId? = each(some("first"), some("second"), some("third"), none)
+  another = Report { ..report("ann", noon), form_id }
+  expect is_allowed("ann", db => db.reports.put("new", another)) == (form_id == "third")
+  expect not is_allowed("ann", db => {
+    for id in ["new", "newer"] { db.reports.put(id, another) }
+  })
 }
 
 test "no walk is dated in the future" {

@@ -6,7 +6,7 @@ import ./kinds
 import ./main { play }
 import ./planning { WalkDetails }
 import ./reports { Met, NewReport, Walked }
-import ./scenery { add_section, add_walk, clean, gone, met }
+import ./scenery { add_section, add_walk, clean, gone, met, new_form }
 import ./state { Note }
 
 // Returns the id of its longest walk. Ines and Tom are its hikers.
@@ -58,6 +58,7 @@ fn report(
   note: Note = "",
 ) -> ignorable Text {
   hiker.send(Server.reports.submit(NewReport {
+    form_id: new_form(),
     walk_id,
     walked_at: Clock.now() - ago,
     sections,

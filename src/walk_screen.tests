@@ -3,7 +3,7 @@ import server/scenarios
 import ./account { joined }
 import ./main { play }
 import ./reports { Met, NewReport, ReportNote, Walked }
-import ./scenery { add_section, add_walk, clean, lay_trail, met }
+import ./scenery { add_section, add_walk, clean, lay_trail, met, new_form }
 
 with scenarios, test_tabs
 
@@ -53,6 +53,7 @@ test "every note can be read, newest first, and the gauge shows the time that's 
     }
 
     _ = ann.send(Server.reports.submit(NewReport {
+      form_id: new_form(),
       walk_id: trail.walk,
       walked_at: none,
       sections: [clean(trail.wood)],

@@ -3,6 +3,7 @@ import json { Json }
 import ../../src/conditions { SectionStatus, Standing, WalkStatus }
 import ../../src/evidence { Ending, Sighting, SightingId }
 import ../../src/reports { Met, NewReport, ReportNote, Walked }
+import ../../src/state { FormId }
 import ./summary
 
 pub type Answer = still_there | gone | not_sure
@@ -67,11 +68,13 @@ pub fn Answers.clears(self, sighting: Sighting, walked_at: Moment?) -> Bool {
 
 // `given` has the answers for each section that's ticked.
 pub fn to_report(
+  form_id: FormId,
   walk: WalkStatus,
   given: Map<Text, Answers>,
   walked_at: Moment?,
   note: ReportNote,
 ) -> NewReport {
+  claim result.form_id == form_id
   claim result.walk_id == walk.id and result.walked_at == walked_at and result.note == note
   claim every sent in result.sections {
     given.get(sent.section_id) is some(answers) and says_just(answers, walked_at, sent)
@@ -85,7 +88,7 @@ pub fn to_report(
 
   sections =
     walk.sections.filter_map(section => given.get(section.id)?.to_send(section.id, walked_at))
-  NewReport { walk_id: walk.id, walked_at, sections, note }
+  NewReport { form_id, walk_id: walk.id, walked_at, sections, note }
 }
 
 fn Answers.to_send(self, section_id: Str, walked_at: Moment?) -> Walked {

@@ -1,15 +1,17 @@
 // The form in which a hiker reports a walk.
 import calls
 import json { Json }
+import page
 import router
 import storage
 import widgets/toasts
-import ../../share/reporting { days_to_report }
+import ../../share/reporting { already_saved, days_to_report }
 import ../../src/account
 import ../../src/conditions { WalkStatus }
 import ../../src/evidence { Ending }
 import ../../src/kinds { ListedKind }
 import ../../src/reports { ReportNote }
+import ../../src/state { FormId }
 import ./answers { Answers }
 import ./layout { FormLayout }
 import ./section_questions { SectionQuestions, ignore_enter }
@@ -34,7 +36,9 @@ view ReportScreen(id: Text) at "/walks/{id}/report" in FormLayout {
 }
 
 // All that the hiker has entered. It's kept on their device until they send it or cancel.
+// `form_id` goes wherever the answers do, so that the server can tell if it has had them before.
 data Unsent {
+  form_id: FormId? = none,
   walked: Map<Text, Answers> = Map(),  // by section
   is_earlier: Bool = false,
   walked_at: Moment? = none,
@@ -44,10 +48,19 @@ data Unsent {
 
 Unsent is Json
 
+fn Unsent.is_blank(self) -> Bool { @walked.is_empty() and not @is_earlier and @note.is_empty() }
+
+// A form that opens with answers carries on their filling-in, and a blank one begins another.
+fn opened(kept: Unsent) -> Unsent {
+  if kept.form_id is not none and not kept.is_blank() { return kept }
+  Unsent { ..kept, form_id: FormId.of(page.uuid()) }
+}
+
 view ReportForm(walk: WalkStatus, endings: Map<Text, List<Ending>>, all_kinds: [ListedKind]) {
   live kept = storage.slot("report {walk.id}", Unsent {})
-  var unsent = @kept.value
-  var is_resumed = not @kept.value.walked.is_empty()
+  var unsent = opened(@kept.value)
+  var is_resumed = not @kept.value.is_blank()
+  var was_sent = false
   live says_just_now = not @unsent.is_earlier and not @unsent.walked.is_empty()
 
   task keep {
@@ -68,29 +81,42 @@ view ReportForm(walk: WalkStatus, endings: Map<Text, List<Ending>>, all_kinds: [
   }
 
   fn send() {
-    if @unsent.just_now_since is some(at) and Clock.now() - at > just_now_lasts {
-      (@unsent.is_earlier, @unsent.walked_at) = (true, at)
-      fail calls.invalid("You began this a while ago. Check when you walked, and send it again.")
+    await save() catch error {
+      if error.code != already_saved { fail error }
+      toasts.show(error.message, kind: :warning, duration: 20s)
+      return leave()
     }
 
-    report = answers.to_report(walk, @unsent.walked, @unsent.walked_at, @unsent.note)
-    _ = await Server.reports.submit(report)
     toasts.show("Thank you. Your report is saved.", kind: :success)
     leave()
   }
 
+  fn save() {
+    form_id = @unsent.form_id else panic("a form gets its id as it opens")
+    report = answers.to_report(form_id, walk, @unsent.walked, @unsent.walked_at, @unsent.note)
+    began = @unsent.just_now_since
+    is_stale = began is some(at) and Clock.now() - at > just_now_lasts
+
+    // Otherwise a saved report could be asked for its time, or be thanked for as if it were new.
+    if is_stale or @was_sent { await Server.reports.check_unsaved(form_id) }
+    if is_stale {
+      (@unsent.is_earlier, @unsent.walked_at) = (true, began)
+      fail calls.invalid("You began this a while ago. Check when you walked, and send it again.")
+    }
+
+    @was_sent = true
+    _ = await Server.reports.submit(report)
+  }
+
   fn leave() {
-    @kept.set(Unsent {})
+    // Another tab may have begun a new form since.
+    if @kept.value.form_id == @unsent.form_id { @kept.set(Unsent {}) }
     router.push("/walks/{walk.id}")
   }
 
   if @is_resumed {
     <p class="alert" role="status">
-      <span>
-        "These are the answers that you left here. If you've tried to send them, see whether they're in "
-        <a href="/logbook/mine">"your reports"</a>
-        " already. Cancel discards them."
-      </span>
+      "These are the answers that you left here. If you've sent them before, they won't be saved twice. Cancel discards them."
     </p>
   }
 
