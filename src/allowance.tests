@@ -6,12 +6,10 @@ import ./conditions
 import ./evidence { SightingId }
 import ./main { play }
 import ./reports { Met, NewReport, Walked }
-import ./scenery { Trail, add_section, clean, lay_trail, met, new_form }
+import ./scenery { Trail, add_section, clean, lay_trail, longest_note, met, new_form }
 import ./state { Finding, Note, Trouble }
 
 with scenarios
-
-fn longest_note() -> Note { Note.of("🌲".repeat(500)) else panic("that's the limit") }
 
 fn all_trouble(trail: Trail, note: Note) -> List<Walked> {
   both = [trail.mud, trail.tree].map(kind_id => Met { kind_id, note })

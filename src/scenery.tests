@@ -7,7 +7,7 @@ import ./kinds { KindDetails }
 import ./planning { SectionDetails, WalkDetails }
 import ./evidence { SightingId }
 import ./reports { Met, NewReport, Walked }
-import ./state { FormId, Kilometers, Name }
+import ./state { FormId, Kilometers, Name, Note }
 import ./conditions
 
 // One walk, the Loop, runs through Ford, Wood and Ridge. Mud fades after 3 days, and a tree stays.
@@ -63,6 +63,8 @@ pub fn Trail.report(self, sections: List<Walked>, ago: Duration? = none) -> Expo
   walked_at = ago.map(age => Clock.now() - age)
   Server.reports.submit(NewReport { form_id: new_form(), walk_id: @walk, walked_at, sections })
 }
+
+pub fn longest_note() -> Note { Note.of("🌲".repeat(500)) else panic("that's the limit") }
 
 pub fn clean(section_id: Str) -> Walked { Walked { section_id } }
 

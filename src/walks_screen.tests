@@ -1,9 +1,11 @@
 import test_tabs { css, open_tab, wait }
-import server/scenarios
+import server/scenarios { anonymous }
 import ./account { joined }
+import ./conditions
 import ./main { play }
 import ./planning
-import ./scenery { add_section, add_walk, clean, lay_trail, met }
+import ./reports { Met, Walked }
+import ./scenery { add_section, add_walk, clean, lay_trail, longest_note, met }
 
 with scenarios, test_tabs
 
@@ -72,5 +74,24 @@ test "walks are in order of name, and can be searched and filtered by their wors
     expect tab.texts(css("h2")) == ["Spur"]
     tab.type("Search", "loop")
     expect tab.is_visible("No walk matches that.")
+  })
+}
+
+test "90 more sightings with long notes add nothing to the first screen, and are on the walk's" {
+  set_time_limit(120s)
+  play(() => {
+    (trail, ann) = (lay_trail(), joined("ann"))
+    _ = ann.send(trail.report([met(trail.ford, trail.tree)], ago: 3h))
+    at_first = anonymous().post_call(Server.conditions.all_walks()).body.size
+    tree = Met { kind_id: trail.tree, note: longest_note() }
+    for _ in 0..90 {
+      _ = ann.send(trail.report([Walked { section_id: trail.ford, met: [tree] }], ago: 121m))
+    }
+
+    expect anonymous().post_call(Server.conditions.all_walks()).body.size <= at_first + 100
+    tab = open_tab("/walks/{trail.walk}")
+    expect tab.is_visible("seen 91 times, last 2 hours ago")
+    tab.click("Earlier notes")
+    expect tab.texts(css(".route q")) == List.filled(90, Text(tree.note))
   })
 }
