@@ -1,11 +1,11 @@
 import test_tabs { css, open_tab, wait }
-import server/scenarios { anonymous }
+import server/scenarios { TestClient, anonymous }
 import ./account { joined }
 import ./conditions
 import ./main { play }
 import ./planning
-import ./reports { Met, Walked }
-import ./scenery { add_section, add_walk, clean, lay_trail, longest_note, met }
+import ./reports { Met, ReportNote, Walked }
+import ./scenery { Trail, add_section, add_walk, clean, gone, lay_trail, longest_note, met }
 
 with scenarios, test_tabs
 
@@ -93,5 +93,34 @@ test "90 more sightings with long notes add nothing to the first screen, and are
     expect tab.is_visible("seen 91 times, last 2 hours ago")
     tab.click("Earlier notes")
     expect tab.texts(css(".route q")) == List.filled(90, Text(tree.note))
+  })
+}
+
+// Leaves both kinds standing on Ford, faded mud on Wood, and a tree that has been cleared on Ridge.
+fn report_every_sort(hiker: TestClient, trail: Trail, note: ReportNote) {
+  [mud, tree] = [Met { kind_id: trail.mud, note }, Met { kind_id: trail.tree, note }]
+  older: List<Walked> = [
+    Walked { section_id: trail.wood, met: [mud] },
+    Walked { section_id: trail.ridge, met: [tree] },
+  ]
+  id = hiker.send(trail.report(older, ago: 100h))
+  both = Walked { section_id: trail.ford, met: [mud, tree] }
+  _ = hiker.send(trail.report([both, gone(trail.ridge, trail.tree, id)], ago: 1h))
+}
+
+test "all that the first screen or the Trouble table receives stays its size, as reports pile up" {
+  set_time_limit(120s)
+  play(() => {
+    (trail, address) = (lay_trail(), each("/", "/trouble"))
+    report_every_sort(trail.steward, trail, "")
+    at_first = open_tab(address, browser: "early").received_text()
+    expect at_first.contains("Ridge")
+
+    note: ReportNote = each("", longest_note())
+    for hiker in ["ann", "bo", "cy"].map(name => joined(name)) {
+      for _ in 0..3 { report_every_sort(hiker, trail, note) }
+    }
+
+    expect open_tab(address, browser: "late").received_text().size <= at_first.size + 100
   })
 }
