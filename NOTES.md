@@ -32,6 +32,8 @@ What the diagram says:
 - When a section's last trouble expires, the section becomes unknown. Waiting never makes it clear.
 - A section is clear only if a walk found nothing wrong there, once all of its trouble had ended.
 - A section that nobody has walked is unknown.
+- What the first screen and the Trouble table are sent doesn't grow with the number of sightings or
+  the length of their notes.
 
 What's saved:
 

@@ -23,13 +23,13 @@ The proofs take Stet's store on trust, and say nothing of a call that panics.
 ### What a visitor is sent
 From the saved reports to the reply (src/evidence, visits and conditions.stet), it's proved that:
 - Every walk is sent, with its own sections in order.
-- A section's trouble is exactly what someone met there, nobody has reported gone, and hasn't reached its time to fade.
+- A section's trouble is exactly what someone met there, nobody has reported gone, and hasn't reached its time to fade. The first screen gets each such kind once, and a walk's own page gets every such sighting.
 - A section is clear only if a walk found nothing wrong once all its trouble had ended, and it has that walk's age.
 - Trouble has the age of its latest sighting. An unknown section has that of the sighting that faded last.
 
 Given a section's reports, it's also proved that a new report leaves every sighting that it doesn't name, and that waiting never makes the section clear.
 
-Finding the latest report that met and cleared nothing is only tested, since a proof can't follow that index. If it's found, it's proved that a clear section has the age of its latest clean walk, and that a section is unknown only if no walk makes it clear. That no withdrawn report is counted is checked on every call. It's only tested that these queries answer at all, and how much of a lifetime they say is left.
+Finding the latest report that met and cleared nothing is only tested, since a proof can't follow that index. If it's found, it's proved that a clear section has the age of its latest clean walk, and that a section is unknown only if no walk makes it clear. That no withdrawn report is counted is checked on every call. It's only tested that these queries answer at all, how much of a lifetime they say is left, and that what the first screen and the Trouble table are sent doesn't grow with the sightings.
 
 ### What's saved
 For every change that the server can make (src/state.stet), it's proved that:

@@ -1,5 +1,5 @@
-// How much one account may report in a day. Anyone can join, no report is erased, and visitors are
-// sent every note that stands, so one account could otherwise fill the server or the first screen.
+// How much one account may report in a day. Anyone can join, no report is erased, and a walk's page
+// is sent every note that stands, so one account could otherwise fill the server or that page.
 import ./state { Report, State }
 
 const reports_a_day = 100

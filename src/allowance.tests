@@ -16,7 +16,7 @@ fn all_trouble(trail: Trail, note: Note) -> List<Walked> {
   [trail.ford, trail.wood, trail.ridge].map(section_id => Walked { section_id, met: both })
 }
 
-test "one account can't bury the first screen in notes" {
+test "one account can't bury the first screen or a walk's page in notes" {
   set_time_limit(120s)
   play(() => {
     (trail, ann) = (lay_trail(), joined("ann"))
@@ -25,6 +25,7 @@ test "one account can't bury the first screen in notes" {
     }
 
     expect anonymous().post_call(Server.conditions.all_walks()).body.size < 1_000_000
+    expect anonymous().post_call(Server.conditions.walk(trail.walk)).body.size < 1_000_000
   })
 }
 

@@ -7,6 +7,7 @@ import ./evidence { Ending, Sighting }
 import ./state { Kilometers, State }
 import ./visits
 
+// The first screen is sent one for every walk, so this holds no sightings, and none of their notes.
 pub data WalkStatus { key id: Text, name: Text, about: Text, sections: List<SectionStatus> }
 pub data SectionStatus { key id: Text, name: Text, length: Kilometers, status: Status }
 
@@ -19,7 +20,6 @@ pub data Standing {
   symbol: Symbol,
   seen_at: Moment,
   fading: Fading?,
-  sightings: List<Sighting>,  // newest first
 }
 
 pub data Fading { at: Moment, percent_left: Int }
@@ -38,94 +38,114 @@ export query all_walks(db: State, now: Now) -> List<WalkStatus> by anyone {
     }
   }
 
-  db.walks.all().keys().map(id => walk_status(db, id, now))
+  db.walks.all().keys().map(id => walk_in_full(db, id, now).walk)
 }
 
-export query walk(db: State, now: Now, id: Text) -> WalkStatus by anyone {
-  claim if succeeds { result.id == id and is_true_of_walk(db, result, now) }
+// `sightings` has those that stand, by section, and newest first.
+pub data WalkInFull { walk: WalkStatus, sightings: Map<Text, List<Sighting>> }
 
-  walk_status(db, id, now)
+export query walk(db: State, now: Now, id: Text) -> WalkInFull by anyone {
+  claim if succeeds { result.walk.id == id and is_true_in_full(db, result, now) }
+
+  walk_in_full(db, id, now)
 }
 
-// Trouble that's no longer shown may have stood at the time of an earlier walk, which then doesn't
-// make its section clear. So that the form can say so, `endings` has when it ended, by section.
-pub data WalkToReport { walk: WalkStatus, endings: Map<Text, List<Ending>> }
+// What the form knows of a section's trouble. Some that's no longer shown may have stood at the
+// time of an earlier walk, which then doesn't make the section clear. `endings` has when it ended.
+pub data History { standing: List<Sighting>, endings: List<Ending> }
+
+pub data WalkToReport { walk: WalkStatus, histories: Map<Text, History> }
 
 export query to_report(db: State, now: Now, id: Text) -> WalkToReport by anyone {
   claim if succeeds {
     result.walk.id == id and is_true_of_walk(db, result.walk, now)
   }
 
-  status = walk_status(db, id, now)
+  claim if succeeds {
+    every section in result.walk.sections {
+      result.histories.get(section.id) is some(sent) and is_true_history(db, section.id, sent, now)
+    }
+  }
+
+  full = walk_in_full(db, id, now)
   earliest = now - 24h * days_to_report
-  endings = Map.of(status.sections, section => {
-    (section.id, evidence.unchecked_endings(visits.to_section(db, section.id), earliest))
+  histories = Map.of(full.walk.sections, section => {
+    endings = evidence.unchecked_endings(visits.to_section(db, section.id), earliest)
+    (section.id, History { standing: full.sightings[section.id], endings })
   })
 
-  WalkToReport { walk: status, endings }
+  WalkToReport { walk: full.walk, histories }
 }
 
-fn walk_status(db: State, id: Str, now: Moment) -> WalkStatus {
-  claim if succeeds { result.id == id and is_true_of_walk(db, result, now) }
+fn walk_in_full(db: State, id: Str, now: Moment) -> WalkInFull {
+  claim if succeeds { result.walk.id == id and is_true_in_full(db, result, now) }
 
   saved = db.walk(id)
-  sections = saved.section_ids.map(section_id => section_status(db, section_id, now))
-  WalkStatus { id, name: saved.name, about: saved.about, sections }
+  found = saved.section_ids.map(section_id => section_in_full(db, section_id, now))
+  sections = found.map(it => it.section)
+  WalkInFull {
+    walk: WalkStatus { id, name: saved.name, about: saved.about, sections },
+    sightings: Map.of(found, it => (it.section.id, it.sightings)),
+  }
 }
 
-fn section_status(db: State, id: Str, now: Moment) -> SectionStatus {
-  claim if succeeds { result.id == id and is_true_of_section(db, result, now) }
+data SectionInFull { section: SectionStatus, sightings: List<Sighting> }
 
-  section = db.section(id)
-  status: Status = match visits.condition(db, id, now) {
-    :troubled(sightings) => :troubled(by_kind(db, sightings, now))
+fn section_in_full(db: State, id: Str, now: Moment) -> SectionInFull {
+  claim if succeeds {
+    result.section.id == id and is_true_of_section(db, result.section, now)
+  }
+
+  claim if succeeds { is_all_that_stands(db, id, result.sightings, now) }
+
+  saved = db.section(id)
+  found = visits.condition(db, id, now)
+  sightings = if found is :troubled(all) { newest_first(all) } else { [] }
+  prove if found is :troubled(all) { visits.stands(db, id, all[0], now) }
+  status: Status = match found {
+    :troubled(_) => :troubled(by_kind(db, sightings, now))
     :clear(walked_at) => :clear(walked_at)
     :unknown(last) => :unknown(last.map(sighting => faded(db, sighting)))
   }
 
-  SectionStatus { id, name: section.name, length: section.length, status }
+  section = SectionStatus { id, name: saved.name, length: saved.length, status }
+  SectionInFull { section, sightings }
+}
+
+fn newest_first(sightings: [Sighting]) -> List<Sighting> {
+  claim every it: Sighting { result.has(it) == sightings.has(it) }
+  claim is_newest_first(result)
+
+  var sorted = sightings.sorted_by(it => it.seen_at)
+  sorted.reverse()
+  sorted
 }
 
 // The kind that was seen most recently comes first.
 fn by_kind(db: State, sightings: [Sighting], now: Moment) -> List<Standing> {
-  claim if succeeds {
-    every sighting: Sighting { lists(result, sighting) == sightings.has(sighting) }
-  }
+  proved require is_newest_first(sightings)
+  claim if succeeds { sums_up(db, result, sightings) }
 
-  claim if succeeds {
-    every group in result { is_summed_up(db, group) }
-  }
-
-  claim if succeeds {
-    is_in_order(result) and result.is_empty() == sightings.is_empty()
-  }
-
-  var newest_first = sightings.sorted_by(it => it.seen_at)
-  newest_first.reverse()
-  prove every it: Sighting { newest_first.has(it) == sightings.has(it) }
-  grouped(newest_first).map(group => standing(db, group, now))
+  grouped(sightings).map(group => standing(db, group, now))
 }
 
-fn grouped(newest_first: [Sighting]) -> List<List<Sighting>> {
-  proved require every j in 0..newest_first.size {
-    every i in 0..j { newest_first[i].seen_at >= newest_first[j].seen_at }
-  }
-
-  claim every it in newest_first {
+fn grouped(sightings: [Sighting]) -> List<List<Sighting>> {
+  proved require is_newest_first(sightings)
+  claim every it in sightings {
     any group in result { group.has(it) }
   }
 
   claim every group in result {
-    every it in group { newest_first.has(it) }
+    every it in group { sightings.has(it) }
   }
 
   claim every group in result { is_led_by_its_latest(group) }
   claim have_leaders_in_order(result)
 
   var groups = List<List<Sighting>>()
-  for at, sighting in newest_first {
+  for at, sighting in sightings {
     invariant every group in groups {
-      every it in group { newest_first[..at].has(it) }
+      every it in group { sightings[..at].has(it) }
     }
 
     match groups.find_where(group => group[0].id.kind_id == sighting.id.kind_id) {
@@ -139,8 +159,7 @@ fn grouped(newest_first: [Sighting]) -> List<List<Sighting>> {
 
 fn standing(db: State, sightings: [Sighting], now: Moment) -> Standing {
   claim if succeeds {
-    result.sightings == sightings
-      and result.kind_id == sightings[0].id.kind_id
+    result.kind_id == sightings[0].id.kind_id
       and result.seen_at == sightings[0].seen_at
       and is_named(db, result)
       and fades_with_the_last(sightings, result.fading)
@@ -154,7 +173,6 @@ fn standing(db: State, sightings: [Sighting], now: Moment) -> Standing {
     symbol: kind.symbol,
     seen_at,
     fading: last_fading(sightings, now),
-    sightings,
   }
 }
 
@@ -178,6 +196,16 @@ fn faded(db: State, sighting: Sighting) -> Faded {
 
 // ## What the claims mean
 
+spec fn is_true_in_full(db: State, sent: WalkInFull, now: Moment) -> Bool {
+  is_true_of_walk(db, sent.walk, now) and every section in sent.walk.sections {
+    sent.sightings.get(section.id) is some(all) and is_all_that_stands(db, section.id, all, now)
+  }
+}
+
+spec fn is_true_history(db: State, id: Str, sent: History, now: Moment) -> Bool {
+  is_all_that_stands(db, id, sent.standing, now)
+}
+
 spec fn is_true_of_walk(db: State, sent: WalkStatus, now: Moment) -> Bool {
   db.walks.row(sent.id) is some(saved)
     and sent.name == saved.name
@@ -195,22 +223,28 @@ spec fn is_true_of_section(db: State, sent: SectionStatus, now: Moment) -> Bool 
 }
 
 spec fn is_true_status(db: State, id: Str, status: Status, now: Moment) -> Bool {
-  shows_what_stands = every sighting: Sighting {
-    (status is :troubled(groups) and lists(groups, sighting))
-      == visits.stands(db, id, sighting, now)
-  }
-
-  shows_what_stands and match status {
-    :troubled(groups) => groups.size > 0
-      and is_in_order(groups)
-      and every group in groups { is_summed_up(db, group) }
+  stands_here = any it: Sighting { visits.stands(db, id, it, now) }
+  (status is :troubled(_)) == stands_here and match status {
+    :troubled(groups) => any all: List<Sighting> {
+      is_all_that_stands(db, id, all, now) and sums_up(db, groups, all)
+    }
     :clear(at) => visits.is_clear_as_of(db, id, at)
     :unknown(last) => visits.lacks_a_later_walk(db, id) and is_last_to_fade(db, id, last, now)
   }
 }
 
-spec fn lists(groups: [Standing], sighting: Sighting) -> Bool {
-  any group in groups { group.sightings.has(sighting) }
+spec fn is_all_that_stands(db: State, id: Str, sightings: [Sighting], now: Moment) -> Bool {
+  every it: Sighting { sightings.has(it) == visits.stands(db, id, it, now) }
+}
+
+spec fn sums_up(db: State, groups: [Standing], sightings: [Sighting]) -> Bool {
+  is_in_order(groups)
+    and (every it in sightings {
+      any group in groups { group.kind_id == it.id.kind_id }
+    })
+    and every group in groups {
+      is_named(db, group) and has_its_kinds_times(group, sightings)
+    }
 }
 
 // Each kind comes once. The strip shows the first one's age, so that has to be the latest.
@@ -222,14 +256,12 @@ spec fn is_in_order(groups: [Standing]) -> Bool {
   }
 }
 
-spec fn is_summed_up(db: State, group: Standing) -> Bool {
-  is_named(db, group)
-    and fades_with_the_last(group.sightings, group.fading)
-    and group.sightings.size > 0
-    and group.sightings[0].seen_at == group.seen_at
-    and every it in group.sightings {
-      it.id.kind_id == group.kind_id and it.seen_at <= group.seen_at
-    }
+// It was seen when its kind was last seen, and fades when the last of its kind does.
+spec fn has_its_kinds_times(group: Standing, sightings: [Sighting]) -> Bool {
+  of_kind = sightings.filter(it => it.id.kind_id == group.kind_id)
+  fades_with_the_last(of_kind, group.fading)
+    and (any it in of_kind { it.seen_at == group.seen_at })
+    and every it in of_kind { it.seen_at <= group.seen_at }
 }
 
 spec fn is_named(db: State, group: Standing) -> Bool {
@@ -252,6 +284,12 @@ spec fn is_last_to_fade(db: State, id: Str, last: Faded?, now: Moment) -> Bool {
       and sighting.fades_at == sent.faded_at
       and db.kinds.row(sighting.id.kind_id) is some(kind)
       and kind.name == sent.name
+  }
+}
+
+spec fn is_newest_first(sightings: [Sighting]) -> Bool {
+  every j in 0..sightings.size {
+    every i in 0..j { sightings[i].seen_at >= sightings[j].seen_at }
   }
 }
 

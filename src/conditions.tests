@@ -11,8 +11,12 @@ import ./planning
 with scenarios
 
 fn trouble_at_ford(trail: Trail) -> List<Standing> {
-  status = copy anonymous().send(Server.conditions.walk(trail.walk)).sections[0].status
+  status = copy anonymous().send(Server.conditions.walk(trail.walk)).walk.sections[0].status
   if status is :troubled(found) { found } else { [] }
+}
+
+fn sightings_at_ford(trail: Trail) -> List<Sighting> {
+  copy anonymous().send(Server.conditions.walk(trail.walk)).sightings[trail.ford]
 }
 
 test "mud fades to unknown, a tree stays, and only a later walk makes a section clear" {
@@ -57,7 +61,7 @@ test "a report that's saved at the same time as two all-clears survives them" {
       else => cy.send(all_clear)
     }))
 
-    expect trouble_at_ford(trail)[0].sightings.map(it => it.id.report_id) == [ids[0]]
+    expect sightings_at_ford(trail).map(it => it.id.report_id) == [ids[0]]
   })
 }
 
@@ -69,7 +73,7 @@ test "meeting mud again starts its lifetime afresh" {
     }
 
     [mud] = trouble_at_ford(trail) else panic("there's one kind")
-    expect mud.sightings.size == 2 and (Clock.now() - mud.seen_at) / 1h == 17
+    expect sightings_at_ford(trail).size == 2 and (Clock.now() - mud.seen_at) / 1h == 17
     expect mud.fading?.percent_left == 76  // 55 of its 72 hours
   })
 }
@@ -92,7 +96,7 @@ test "a new lifetime neither ends a reported tree nor revives faded mud" {
 
     // The first tree still lasts, though the second sighting will fade.
     _ = ann.send(trail.report([met(trail.wood, trail.tree)]))
-    wood = copy ann.send(Server.conditions.walk(trail.walk)).sections[1]
+    wood = copy ann.send(Server.conditions.walk(trail.walk)).walk.sections[1]
     expect wood.status is :troubled([trees]) and trees.fading is none
   })
 }
@@ -130,6 +134,6 @@ test "a report is saved once and kept, even if the server crashes or its disk fa
     _ = same_call.send(reporting)
     kill()
     start([])
-    expect trouble_at_ford(trail)[0].sightings.size == 1
+    expect sightings_at_ford(trail).size == 1
   })
 }

@@ -78,7 +78,8 @@ pub fn gone(section_id: Str, kind_id: Str, report_id: Str) -> Walked {
 
 // What a visitor is told of each section: "clear", "unknown", or its kinds of trouble.
 pub fn strip(walk_id: Str) -> List<Text> {
-  anonymous().send(Server.conditions.walk(walk_id)).sections.map(section => match section.status {
+  sent = anonymous().send(Server.conditions.walk(walk_id))
+  sent.walk.sections.map(section => match section.status {
     :troubled(standing) => standing.map(it => it.name).join(" and ")
     :clear(_) => "clear"
     :unknown(_) => "unknown"

@@ -1,10 +1,9 @@
 // What a hiker has said so far about a section that they walked.
 import json { Json }
-import ../../src/conditions { SectionStatus, Standing, WalkStatus }
-import ../../src/evidence { Ending, Sighting, SightingId }
+import ../../src/conditions { History, WalkStatus }
+import ../../src/evidence { Sighting, SightingId }
 import ../../src/reports { Met, NewReport, ReportNote, Walked }
 import ../../src/state { FormId }
-import ./summary
 
 pub type Answer = still_there | gone | not_sure
 
@@ -43,18 +42,17 @@ pub fn Answers.set_met(edit self, kind_id: Str, is_met: Bool) {
   }
 }
 
-pub fn Answers.give(edit self, shown: Standing, answer: Answer) {
+pub fn Answers.give(edit self, kind_id: Str, shown: [Sighting], answer: Answer) {
   // Gone covers just the sightings that are shown, and any answer replaces the last for that kind.
   claim every it: Sighting {
     @gone.has(it)
-      == ((answer is :gone and shown.sightings.has(it))
-        or ((old @gone).has(it) and it.id.kind_id != shown.kind_id))
+      == ((answer is :gone and shown.has(it)) or ((old @gone).has(it) and it.id.kind_id != kind_id))
   }
 
-  claim sets_just(old @met, @met, shown.kind_id, answer is :still_there)
+  claim sets_just(old @met, @met, kind_id, answer is :still_there)
 
-  @set_met(shown.kind_id, answer is :still_there)
-  if answer is :gone { @gone.extend(shown.sightings) }
+  @set_met(kind_id, answer is :still_there)
+  if answer is :gone { @gone.extend(shown) }
 }
 
 // `walked_at` is none for a walk that has just ended.
@@ -94,8 +92,13 @@ pub fn to_report(
 fn Answers.to_send(self, section_id: Str, walked_at: Moment?) -> Walked {
   claim result.section_id == section_id and says_just(self, walked_at, result)
 
-  cleared = @gone.filter(sighting => @clears(sighting, walked_at))
-  Walked { section_id, met: @met, gone: cleared.map(sighting => sighting.id) }
+  Walked { section_id, met: @met, gone: @cleared(walked_at) }
+}
+
+fn Answers.cleared(self, walked_at: Moment?) -> List<SightingId> {
+  claim every id: SightingId { result.has(id) == reports_gone(self, walked_at, id) }
+
+  @gone.filter(sighting => @clears(sighting, walked_at)).map(sighting => sighting.id)
 }
 
 pub table Outcome | label: Str              | tone: Literal {
@@ -105,18 +108,9 @@ pub table Outcome | label: Str              | tone: Literal {
   too_early       | "Needs a later walk"    | "muted"
 }
 
-// `endings` says when the section's recent trouble ended, including any that's no longer shown.
-pub fn Answers.outcome(
-  self,
-  section: SectionStatus,
-  endings: [Ending],
-  walked_at: Moment?,
-) -> Outcome {
-  spec leaves_trouble = section.status is :troubled(groups) and any group in groups {
-    any it in group.sightings { not reports_gone(self, walked_at, it.id) }
-  }
-
-  spec is_late_enough = every it in endings {
+pub fn Answers.outcome(self, history: History, walked_at: Moment?) -> Outcome {
+  spec leaves_trouble = any it in history.standing { not reports_gone(self, walked_at, it.id) }
+  spec is_late_enough = every it in history.endings {
     reports_gone(self, walked_at, it.id) or it.at <= (walked_at else it.at)
   }
 
@@ -124,13 +118,12 @@ pub fn Answers.outcome(
   claim (result is :trouble_stays) == (@met.is_empty() and leaves_trouble)
   claim (result is :all_clear) == (@met.is_empty() and not leaves_trouble and is_late_enough)
 
-  Walked { met, gone, .. } = @to_send(section.id, walked_at)
-  if not met.is_empty() { return :trouble_met }
-  standing = summary.trouble(section).flat_map(it => it.sightings)
-  if standing.any(sighting => not gone.has(sighting.id)) { return :trouble_stays }
+  if not @met.is_empty() { return :trouble_met }
+  gone = @cleared(walked_at)
+  if history.standing.any(sighting => not gone.has(sighting.id)) { return :trouble_stays }
 
   at = walked_at else return :all_clear
-  if endings.any(ending => at < ending.at and not gone.has(ending.id)) {
+  if history.endings.any(ending => at < ending.at and not gone.has(ending.id)) {
     :too_early
   } else {
     :all_clear

@@ -7,8 +7,7 @@ import storage
 import widgets/toasts
 import ../../share/reporting { already_saved, days_to_report }
 import ../../src/account
-import ../../src/conditions { WalkStatus }
-import ../../src/evidence { Ending }
+import ../../src/conditions { History, WalkStatus }
 import ../../src/kinds { ListedKind }
 import ../../src/reports { ReportNote }
 import ../../src/state { FormId }
@@ -32,7 +31,7 @@ view ReportScreen(id: Text) at "/walks/{id}/report" in FormLayout {
       "Anyone can read your report. Only people who sign in see that it's from {@profile.name}."
     </p>
   </hgroup>
-  <ReportForm key={id} walk={@walk} endings={@latest.endings} all_kinds={@all_kinds}/>
+  <ReportForm key={id} walk={@walk} histories={@latest.histories} all_kinds={@all_kinds}/>
 }
 
 // All that the hiker has entered. It's kept on their device until they send it or cancel.
@@ -56,7 +55,7 @@ fn opened(kept: Unsent) -> Unsent {
   Unsent { ..kept, form_id: FormId.of(page.uuid()) }
 }
 
-view ReportForm(walk: WalkStatus, endings: Map<Text, List<Ending>>, all_kinds: [ListedKind]) {
+view ReportForm(walk: WalkStatus, histories: Map<Text, History>, all_kinds: [ListedKind]) {
   live kept = storage.slot("report {walk.id}", Unsent {})
   var unsent = opened(@kept.value)
   var is_resumed = not @kept.value.is_blank()
@@ -131,7 +130,7 @@ view ReportForm(walk: WalkStatus, endings: Map<Text, List<Ending>>, all_kinds: [
       for section in walk.sections {
         <SectionQuestions
           section={section}
-          endings={endings[section.id]}
+          history={histories[section.id]}
           all_kinds={all_kinds}
           walked_at={@unsent.walked_at}
           walked={edit @unsent.walked}

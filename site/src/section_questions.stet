@@ -1,6 +1,6 @@
 // What the report form asks about one section.
-import ../../src/conditions { SectionStatus, Standing }
-import ../../src/evidence { Ending }
+import ../../src/conditions { History, SectionStatus, Standing }
+import ../../src/evidence { Sighting }
 import ../../src/kinds { ListedKind }
 import ./answers { Answer, Answers, is_after_walk }
 import ./standing_trouble { StandingTrouble }
@@ -10,13 +10,13 @@ import ./symbols { SymbolIcon }
 // `walked` has the answers for each section that's ticked.
 pub view SectionQuestions(
   section: SectionStatus,
-  endings: [Ending],
+  history: History,
   all_kinds: [ListedKind],
   walked_at: Moment?,
   edit walked: Map<Text, Answers>,
 ) {
   live is_walked = @walked.has(section.id)
-  live outcome = @walked.get(section.id)?.outcome(section, endings, walked_at)
+  live outcome = @walked.get(section.id)?.outcome(history, walked_at)
 
   fn tick(is_ticked: Bool) {
     if is_ticked { @walked[section.id] = Answers() } else { _ = @walked.swap_remove(section.id) }
@@ -49,6 +49,7 @@ pub view SectionQuestions(
         <OldTrouble
           place={section.name}
           standing={standing}
+          sightings={summary.of_kind(history.standing, standing.kind_id)}
           walked_at={walked_at}
           given={edit @walked[section.id]}
         />
@@ -65,18 +66,24 @@ table label(answer: Answer) -> Str {
   :not_sure    => "Not sure"
 }
 
-view OldTrouble(place: Str, standing: Standing, walked_at: Moment?, edit given: Answers) {
+view OldTrouble(
+  place: Str,
+  standing: Standing,
+  sightings: [Sighting],
+  walked_at: Moment?,
+  edit given: Answers,
+) {
   live chosen = @given.about(standing.kind_id)
-  live staying = standing.sightings.filter(sighting => not @given.clears(sighting, walked_at))
+  live staying = sightings.filter(sighting => not @given.clears(sighting, walked_at))
 
-  <StandingTrouble standing={standing}>
+  <StandingTrouble standing={standing} sightings={sightings}>
     <div class="segmented" role="group" aria-label="{standing.name} at {place}">
       for answer in Answer.all {
         <button
           type="button"
           aria-label="{label(answer)}: {standing.name} at {place}"
           aria-pressed={@chosen == answer}
-          on.click={@given.give(standing, answer)}
+          on.click={@given.give(standing.kind_id, sightings, answer)}
         >
           {label(answer)}
         </button>

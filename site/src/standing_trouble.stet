@@ -4,22 +4,18 @@ import ../../src/conditions { Fading, Standing }
 import ../../src/evidence { Sighting }
 import ./symbols { SymbolIcon }
 
-pub view StandingTrouble(standing: Standing, children: view()) {
+pub view StandingTrouble(standing: Standing, sightings: [Sighting], children: view()) {
   <div class="trouble">
     <SymbolIcon symbol={standing.symbol}/>
     <div class="stack">
       <p>
         <strong>"{standing.name} "</strong>
         <span class="muted">
-          if standing.sightings.size == 1 {
-            "seen "
-          } else {
-            "seen {standing.sightings.size} times, last "
-          }
+          if sightings.size == 1 { "seen " } else { "seen {sightings.size} times, last " }
           <RelativeTime at={standing.seen_at} is_past={true}/>
         </span>
       </p>
-      <Notes sightings={standing.sightings}/>
+      <Notes sightings={sightings}/>
       <p class="muted"><TimeLeft fading={standing.fading}/></p>
       children()
     </div>

@@ -1,5 +1,6 @@
 // Sums up a section's or a walk's status, in words and figures.
 import ../../src/conditions { SectionStatus, Standing, WalkStatus }
+import ../../src/evidence { Sighting }
 
 pub table Verdict | label: Str | tone: Literal {
   clear           | "Clear"    | "success"
@@ -20,6 +21,10 @@ pub fn verdict(section: SectionStatus) -> Verdict {
 
 pub fn trouble(section: SectionStatus) -> List<Standing> {
   if section.status is :troubled(standing) { standing } else { [] }
+}
+
+pub fn of_kind(sightings: [Sighting], kind_id: Str) -> List<Sighting> {
+  sightings.filter(sighting => sighting.id.kind_id == kind_id)
 }
 
 pub fn finding(section: SectionStatus) -> Text {

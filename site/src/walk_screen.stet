@@ -3,6 +3,7 @@ import icons { Icon }
 import widgets/relative_time { RelativeTime }
 import ../../src/account
 import ../../src/conditions { SectionStatus }
+import ../../src/evidence { Sighting }
 import ../../src/logbook
 import ./layout { Layout }
 import ./logbook_screens { Entries }
@@ -12,8 +13,9 @@ import ./summary { Verdict }
 
 view WalkScreen(id: Text) at "/walks/{id}" in Layout {
   live viewer = await Server.account.viewer()
-  live walk = await Server.conditions.walk(id)
+  live latest = await Server.conditions.walk(id)
   live entries = await Server.logbook.of_walk(id)
+  live walk = @latest.walk
 
   <title>{@walk.name}</title>
   <header>
@@ -49,7 +51,11 @@ view WalkScreen(id: Text) at "/walks/{id}" in Layout {
         <h2>"Section by section"</h2>
         <ol class="route">
           for index, section in @walk.sections {
-            <SectionRow number={index + 1} section={section}/>
+            <SectionRow
+              number={index + 1}
+              section={section}
+              sightings={@latest.sightings[section.id]}
+            />
           }
         </ol>
       </section>
@@ -58,7 +64,7 @@ view WalkScreen(id: Text) at "/walks/{id}" in Layout {
   }
 }
 
-view SectionRow(number: Int, section: SectionStatus) {
+view SectionRow(number: Int, section: SectionStatus, sightings: [Sighting]) {
   live verdict = summary.verdict(section)
 
   <li id="section-{number}" class="{@verdict.name}">
@@ -70,7 +76,12 @@ view SectionRow(number: Int, section: SectionStatus) {
     </div>
     match section.status {
       :troubled(all) => {
-        for standing in all { <StandingTrouble standing={standing}/> }
+        for standing in all {
+          <StandingTrouble
+            standing={standing}
+            sightings={summary.of_kind(sightings, standing.kind_id)}
+          />
+        }
       }
       :clear(at) => <p>"A hiker found nothing wrong " <RelativeTime at={at} is_past={true}/> "."</p>
       :unknown(none) => <p>"Nobody has reported on this section yet."</p>
