@@ -22,6 +22,7 @@ test "each route keeps users apart" with scenarios {
     :shared("/_calls/logbook/everyones"),
     :shared("/_calls/logbook/of_walk"),
     :shared("/_calls/reports/submit"),
+    :shared_reply("/_calls/reports/check_unsaved"),  // Its reply is empty. See reports.tests.
   ])
 }
 

@@ -103,8 +103,18 @@ test "a form that arrives three times at once is saved once, and is still known 
 test "nobody's form is refused because someone else has used its id" {
   play(() => {
     trail = lay_trail()
-    form = trail.report([clean(trail.ford)])
-    for name in ["ann", "bo"] { expect refusal(joined(name), form) == "accepted" }
+    report = NewReport {
+      form_id: "same",
+      walk_id: trail.walk,
+      walked_at: none,
+      sections: [clean(trail.ford)],
+    }
+
+    for hiker in [joined("ann"), joined("bo")] {
+      expect hiker.send(Server.reports.check_unsaved("same")) succeeds
+      expect hiker.send(Server.reports.submit(report)) succeeds
+      expect hiker.send(Server.reports.check_unsaved("same")) fails e and e.code == already_saved
+    }
   })
 }
 
