@@ -137,7 +137,10 @@ fn set_up_users(name: Str) -> Customer {
       "/_calls/planning/*",
       "/_calls/kinds/* except /_calls/kinds/list",
     ],
-    refused: [(signed_out, "/_calls/account/profile"), (clerk, only_for_admins)],
+    refused: [
+      (signed_out, "/_calls/account/profile /_calls/conditions/to_report"),
+      (clerk, only_for_admins),
+    ],
     leavers: [(leaver, admin.new_call(Server.people.set_disabled(leaver_id, true)))],
   }
 }

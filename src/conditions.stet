@@ -56,7 +56,7 @@ pub data History { standing: List<Sighting>, endings: List<Ending> }
 
 pub data WalkToReport { walk: WalkStatus, histories: Map<Text, History> }
 
-export query to_report(db: State, now: Now, id: Text) -> WalkToReport by anyone {
+export query to_report(db: State, now: Now, id: Text) -> WalkToReport {
   claim if succeeds {
     result.walk.id == id and is_true_of_walk(db, result.walk, now)
   }

@@ -124,6 +124,14 @@ test "a section takes its trouble to every walk that it's in" {
   })
 }
 
+test "only someone who has signed in is sent the form's data" {
+  play(() => {
+    asking = Server.conditions.to_report(lay_trail().walk)
+    expect joined("ann").send(asking) succeeds
+    expect anonymous().send(asking) fails e and e.kind is :signed_out
+  })
+}
+
 test "a report is saved once and kept, even if the server crashes or its disk fails" {
   set_time_limit(120s)
   play(() => {
