@@ -50,9 +50,10 @@ export query walk(db: State, now: Now, id: Text) -> WalkInFull by anyone {
   walk_in_full(db, id, now)
 }
 
-// What the form knows of a section's trouble. Some that's no longer shown may have stood at the
-// time of an earlier walk, which then doesn't make the section clear. `endings` has when it ended.
-pub data History { standing: List<Sighting>, endings: List<Ending> }
+// What the form knows of a section's trouble. Some that's no longer on the strip may have stood at
+// the time of an earlier walk, which then doesn't make the section clear. `faded` has what the form
+// may have to ask about, and `endings` lets its badge say what the walk will do.
+pub data History { standing: List<Sighting>, faded: List<Sighting>, endings: List<Ending> }
 
 pub data WalkToReport { walk: WalkStatus, histories: Map<Text, History> }
 
@@ -68,13 +69,23 @@ export query to_report(db: State, now: Now, id: Text) -> WalkToReport {
   }
 
   full = walk_in_full(db, id, now)
-  earliest = now - 24h * days_to_report
   histories = Map.of(full.walk.sections, section => {
-    endings = evidence.unchecked_endings(visits.to_section(db, section.id), earliest)
-    (section.id, History { standing: full.sightings[section.id], endings })
+    (section.id, history(db, section.id, full.sightings[section.id], now))
   })
 
   WalkToReport { walk: full.walk, histories }
+}
+
+fn history(db: State, section_id: Str, standing: [Sighting], now: Moment) -> History {
+  claim result.standing == standing and is_all_that_faded(db, section_id, result.faded, now)
+
+  found = visits.to_section(db, section_id)
+  earliest = now - 24h * days_to_report
+  History {
+    standing,
+    faded: newest_first(evidence.faded_since(found, earliest, now)),
+    endings: evidence.unchecked_endings(found, earliest),
+  }
 }
 
 fn walk_in_full(db: State, id: Str, now: Moment) -> WalkInFull {
@@ -203,7 +214,15 @@ spec fn is_true_in_full(db: State, sent: WalkInFull, now: Moment) -> Bool {
 }
 
 spec fn is_true_history(db: State, id: Str, sent: History, now: Moment) -> Bool {
-  is_all_that_stands(db, id, sent.standing, now)
+  is_all_that_stands(db, id, sent.standing, now) and is_all_that_faded(db, id, sent.faded, now)
+}
+
+// It hadn't faded by the earliest walk that can be reported, and has since.
+spec fn is_all_that_faded(db: State, id: Str, sightings: [Sighting], now: Moment) -> Bool {
+  every it: Sighting {
+    sightings.has(it)
+      == (visits.stands(db, id, it, now - 24h * 14) and not visits.stands(db, id, it, now))
+  }
 }
 
 spec fn is_true_of_walk(db: State, sent: WalkStatus, now: Moment) -> Bool {

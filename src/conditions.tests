@@ -7,6 +7,7 @@ import ./kinds { KindDetails }
 import ./main { play }
 import ./scenery { Trail, add_walk, clean, gone, lay_trail, met, strip }
 import ./planning
+import ./reports
 
 with scenarios
 
@@ -121,6 +122,25 @@ test "a section takes its trouble to every walk that it's in" {
     spur = add_walk(trail.steward, "Spur")
     trail.steward.send(Server.planning.reuse_section(spur, trail.wood))
     expect strip(spur) == ["Tree"]
+  })
+}
+
+test "the form is sent what has faded in 14 days, unless it was withdrawn or reported gone" {
+  play(() => {
+    (trail, ann) = (lay_trail(), joined("ann"))
+    [_too_old, oldest, withdrawn, cleared, latest, standing] = [335h, 333h, 100h, 90h, 80h, 0h].map(
+      age => {
+        kind = if age == 0h { trail.tree } else { trail.mud }
+        ann.send(trail.report([met(trail.ford, kind)], ago: age))
+      }
+    ) else panic("there are six")
+    ann.send(Server.reports.withdraw(withdrawn))
+    _ = ann.send(trail.report([gone(trail.ford, trail.mud, cleared)], ago: 30h))
+    move_clock(74h)
+
+    sent = copy ann.send(Server.conditions.to_report(trail.walk)).histories[trail.ford]
+    expect sent.faded.map(it => it.id.report_id) == [latest, oldest]
+    expect sent.standing.map(it => it.id.report_id) == [standing]
   })
 }
 

@@ -85,6 +85,15 @@ fn last_clean_walk(visits: [Visit]) -> Moment? {
 
 // ## What a walk that's reported late would do
 
+// Returns the trouble that has faded after `since` and by `now`, and that nobody has reported gone.
+pub fn faded_since(visits: [Visit], since: Moment, now: Moment) -> List<Sighting> {
+  claim every it: Sighting {
+    result.has(it) == (was_left(visits, it) and has_expired(it, now) and not has_expired(it, since))
+  }
+
+  not_reported_gone(visits, none).filter(it => it.has_faded(now) and not it.has_faded(since))
+}
+
 // When a sighting fades or was first reported gone, whichever is sooner.
 pub data Ending { id: SightingId, at: Moment }
 
