@@ -25,6 +25,7 @@ From the saved reports to the reply (src/evidence, visits and conditions.stet), 
 - Every walk is sent, with its own sections in order.
 - A section's trouble is exactly what someone met there, nobody has reported gone, and hasn't reached its time to fade. The first screen gets each such kind once, and a walk's own page gets every such sighting.
 - A section is clear only if a walk found nothing wrong once all its trouble had ended, and it has that walk's age.
+- The form is sent just the sightings that stand, and those that faded in the last 14 days and haven't been reported gone.
 - Trouble has the age of its latest sighting. An unknown section has that of the sighting that faded last.
 
 Given a section's reports, it's also proved that a new report leaves every sighting that it doesn't name, and that waiting never makes the section clear.
@@ -59,14 +60,15 @@ It's proved that the one function that can read a saved name gives none when nob
 The rest is only tested. Tests with two worlds, in src/access.tests, check that an outsider's replies don't depend on what a withdrawn report said, on who wrote a report, or on an email address. They don't compare how long a reply takes, and they leave out a report whose trouble was cleared before it was withdrawn (NOTES.md, question 5).
 
 ### The page
-In site/src/answers and summary.stet, it's proved that:
+In site/src/questions, answers and summary.stet, it's proved that:
+- Of the sightings that the form is sent, a kind's question has just those that stand, and those that stood at the time of an earlier walk and have faded since. Each listed kind that has any gets a question, and a retired one can only be met there if it stands.
 - A section that's just been ticked has nothing marked as gone. Answering Gone marks just the sightings that it's given, and no other answer marks any.
-- A report has just the ticked sections that are still on the walk, the trouble that was picked, and the marked sightings that weren't seen after the walk. No screen sends a report that was put together in another way, though that rests on Stet's experimental model of a page.
+- A report has just the ticked sections that are still on the walk, the trouble that was picked, and the marked sightings that weren't seen after the walk's time, and hadn't faded by then. No screen sends a report that was put together in another way, though that rests on Stet's experimental model of a page.
 - A walk is "Clear all the way" just when it has sections and all are clear, and troubled just when one is.
 
 The form's badge is proved in two halves. On the server, the times that `unchecked_endings` gives are enough to tell whether a clean walk makes a section clear. In the page, the badge follows the times and the trouble that it's given. That the form is sent those times, and that the badge then agrees with the strip, is only tested, and a report that's saved in the meantime can still change the strip.
 
-The screens themselves are only tested. That includes that Gone is given the sightings that are drawn beside it, that unsent answers come back from the device as they were and with their form's id, that a blank form gets a new id, that a stale "Just now" isn't sent, and that the strip draws what the server says.
+The screens themselves are only tested. That includes that no kind is asked about twice, that Gone is given the sightings that are drawn beside it, that unsent answers come back from the device as they were and with their form's id, that a blank form gets a new id, that a stale "Just now" isn't sent, and that the strip draws what the server says.
 
 Nothing can check that a hiker tells the truth, and the server can't tell what their form showed. Anyone who joins can clear trouble, and the remedy is for a steward to withdraw the report and disable the account.
 

@@ -149,7 +149,7 @@ test "the badge is right for the earliest walk that can be reported, and Just no
   })
 }
 
-type Since = nothing | clean_walk | all_clear | more_mud | withdrawal | fading
+type Since = nothing | clean_walk | all_clear | more_mud | faded_mud | withdrawal | fading
 
 // The badge is proved in two halves, one on the server and one in the page. This joins them.
 test "the badge agrees with the strip, whatever has happened since Gone was pressed" {
@@ -166,6 +166,7 @@ test "the badge agrees with the strip, whatever has happened since Gone was pres
     if walked_at is some(at) {
       tab.click("Earlier")
       tab.type("Day and time, within the last 14 days", at)
+      if each(false, true) { tab.click("Gone: Mud at Ford") }  // The first mud is now shown too.
     }
 
     match Since.all[each(0..Since.all.size)] {
@@ -173,6 +174,7 @@ test "the badge agrees with the strip, whatever has happened since Gone was pres
       :clean_walk => _ = bo.send(trail.report([clean(trail.ford)], ago: 2h))
       :all_clear => _ = bo.send(trail.report([gone(trail.ford, trail.mud, shown)], ago: 10h))
       :more_mud => _ = bo.send(trail.report([met(trail.ford, trail.mud)], ago: 20h))
+      :faded_mud => _ = bo.send(trail.report([met(trail.ford, trail.mud)], ago: 78h))
       :withdrawal => bo.send(Server.reports.withdraw(faded))
       :fading => wait(4m)
     }

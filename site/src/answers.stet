@@ -55,13 +55,29 @@ pub fn Answers.give(edit self, kind_id: Str, shown: [Sighting], answer: Answer) 
   if answer is :gone { @gone.extend(shown) }
 }
 
+// Takes back Gone for sightings that the form no longer asks about.
+pub fn Answers.unmark(edit self, sightings: [Sighting]) {
+  claim every it: Sighting {
+    @gone.has(it) == ((old @gone).has(it) and not sightings.has(it))
+  }
+
+  claim @met == old @met
+
+  @gone.retain(sighting => not sightings.has(sighting))
+}
+
 // `walked_at` is none for a walk that has just ended.
 pub fn is_after_walk(sighting: Sighting, walked_at: Moment?) -> Bool {
   walked_at is some(at) and sighting.seen_at > at
 }
 
+pub fn stood_during_walk(sighting: Sighting, walked_at: Moment?) -> Bool {
+  had_faded = walked_at is some(at) and sighting.fades_at is some(end) and end <= at
+  not had_faded and not is_after_walk(sighting, walked_at)
+}
+
 pub fn Answers.clears(self, sighting: Sighting, walked_at: Moment?) -> Bool {
-  @gone.has(sighting) and not is_after_walk(sighting, walked_at)
+  @gone.has(sighting) and stood_during_walk(sighting, walked_at)
 }
 
 // `given` has the answers for each section that's ticked.
@@ -144,6 +160,9 @@ spec fn says_just(answers: Answers, walked_at: Moment?, sent: Walked) -> Bool {
 
 spec fn reports_gone(answers: Answers, walked_at: Moment?, id: SightingId) -> Bool {
   any it in answers.gone {
-    it.id == id and if walked_at is some(at) { it.seen_at <= at }
+    it.id == id
+      and if walked_at is some(at) {
+        it.seen_at <= at and if it.fades_at is some(end) { at < end }
+      }
   }
 }

@@ -79,6 +79,13 @@ view ReportForm(walk: WalkStatus, histories: Map<Text, History>, all_kinds: [Lis
     for section in walk.sections { _ = @unsent.walked.get_or_insert(section.id, Answers()) }
   }
 
+  fn say_just_now() {
+    (@unsent.is_earlier, @unsent.walked_at) = (false, none)
+    for section_id, history in histories {
+      if edit @unsent.walked.get(section_id) is some(given) { given.unmark(history.faded) }
+    }
+  }
+
   fn send() {
     await save() catch error {
       if error.code != already_saved { fail error }
@@ -121,7 +128,11 @@ view ReportForm(walk: WalkStatus, histories: Map<Text, History>, all_kinds: [Lis
 
   // allow(unchecked-edit): this only adds a report, and no field starts from a saved value.
   <form key={walk.id} data-never-store="" on.submit={await send()}>
-    <When is_earlier={edit @unsent.is_earlier} walked_at={edit @unsent.walked_at}/>
+    <When
+      is_earlier={edit @unsent.is_earlier}
+      walked_at={edit @unsent.walked_at}
+      on.just_now={say_just_now()}
+    />
     <div class="row">
       <h2>"Which sections did you walk?"</h2>
       <button type="button" class="end" on.click={tick_all()}>"I walked them all"</button>
@@ -150,15 +161,11 @@ view ReportForm(walk: WalkStatus, histories: Map<Text, History>, all_kinds: [Lis
   </form>
 }
 
-view When(edit is_earlier: Bool, edit walked_at: Moment?) {
+view When(edit is_earlier: Bool, edit walked_at: Moment?, on.just_now) {
   <div class="row">
     <h2>"When did you walk it?"</h2>
     <div class="segmented end" role="group" aria-label="When">
-      <button
-        type="button"
-        aria-pressed={not @is_earlier}
-        on.click={(@is_earlier, @walked_at) = (false, none)}
-      >
+      <button type="button" aria-pressed={not @is_earlier} on.click={on.just_now()}>
         "Just now"
       </button>
       <button type="button" aria-pressed={@is_earlier} on.click={@is_earlier = true}>

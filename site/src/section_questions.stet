@@ -1,11 +1,12 @@
 // What the report form asks about one section.
-import ../../src/conditions { History, SectionStatus, Standing }
+import ../../src/conditions { History, SectionStatus }
 import ../../src/evidence { Sighting }
 import ../../src/kinds { ListedKind }
 import ./answers { Answer, Answers, is_after_walk }
-import ./standing_trouble { StandingTrouble }
+import ./questions { Question }
 import ./summary
 import ./symbols { SymbolIcon }
+import ./trouble_card { TimeLeft, TroubleCard }
 
 // `walked` has the answers for each section that's ticked.
 pub view SectionQuestions(
@@ -17,6 +18,8 @@ pub view SectionQuestions(
 ) {
   live is_walked = @walked.has(section.id)
   live outcome = @walked.get(section.id)?.outcome(history, walked_at)
+  live faded = questions.faded_since_walk(history, walked_at)
+  live asked = questions.to_ask(summary.trouble(section), @faded, all_kinds)
 
   fn tick(is_ticked: Bool) {
     if is_ticked { @walked[section.id] = Answers() } else { _ = @walked.swap_remove(section.id) }
@@ -45,16 +48,22 @@ pub view SectionQuestions(
       </p>
     }
     if @is_walked {
-      for standing in summary.trouble(section) {
+      for question in @asked {
         <OldTrouble
           place={section.name}
-          standing={standing}
-          sightings={summary.of_kind(history.standing, standing.kind_id)}
+          question={question}
+          sightings={questions.shown(history, question.kind_id, walked_at)}
+          faded={summary.of_kind(@faded, question.kind_id)}
           walked_at={walked_at}
           given={edit @walked[section.id]}
         />
       }
-      <NewTrouble section={section} all_kinds={all_kinds} given={edit @walked[section.id]}/>
+      <NewTrouble
+        place={section.name}
+        asked={@asked}
+        all_kinds={all_kinds}
+        given={edit @walked[section.id]}
+      />
       <NoteFields place={section.name} all_kinds={all_kinds} given={edit @walked[section.id]}/>
     }
   </li>
@@ -66,24 +75,40 @@ table label(answer: Answer) -> Str {
   :not_sure    => "Not sure"
 }
 
+// `faded` has those of the sightings that have faded since the walk.
 view OldTrouble(
   place: Str,
-  standing: Standing,
+  question: Question,
   sightings: [Sighting],
+  faded: [Sighting],
   walked_at: Moment?,
   edit given: Answers,
 ) {
-  live chosen = @given.about(standing.kind_id)
+  live chosen = @given.about(question.kind_id)
   live staying = sightings.filter(sighting => not @given.clears(sighting, walked_at))
+  live unanswered = @staying.filter(sighting => not is_after_walk(sighting, walked_at))
 
-  <StandingTrouble standing={standing} sightings={sightings}>
-    <div class="segmented" role="group" aria-label="{standing.name} at {place}">
-      for answer in Answer.all {
+  // An answer that was given while it was on offer stays in view until it's changed.
+  live offered =
+    Answer.all.filter(it => it is not :still_there or question.may_be_met or it == @chosen)
+
+  <TroubleCard name={question.name} symbol={question.symbol} sightings={sightings}>
+    if question.standing is some(standing) {
+      <TimeLeft fading={standing.fading}/>
+      if not faded.is_empty() {
+        verb = if faded.size == 1 { "has" } else { "have" }
+        <p class="muted">"{faded.size} of these sightings {verb} faded since your walk"</p>
+      }
+    } else {
+      <p class="muted">"It has faded since your walk"</p>
+    }
+    <div class="segmented" role="group" aria-label="{question.name} at {place}">
+      for answer in @offered {
         <button
           type="button"
-          aria-label="{label(answer)}: {standing.name} at {place}"
+          aria-label="{label(answer)}: {question.name} at {place}"
           aria-pressed={@chosen == answer}
-          on.click={@given.give(standing.kind_id, sightings, answer)}
+          on.click={@given.give(question.kind_id, sightings, answer)}
         >
           {label(answer)}
         </button>
@@ -91,33 +116,34 @@ view OldTrouble(
     </div>
     if @chosen is :gone and not @staying.is_empty() {
       <p class="alert warning" role="status">
-        if @staying.all(sighting => is_after_walk(sighting, walked_at)) {
+        if @unanswered.is_empty() {
           "Someone saw this after your walk, so their report stays."
+        } else if @unanswered.all(sighting => faded.has(sighting)) {
+          "A faded sighting has been added here since you answered. If that was gone too, press Gone again."
         } else {
           "Someone has reported this again since you answered, so their report stays. If that's gone too, press Gone again."
         }
       </p>
     }
-  </StandingTrouble>
+  </TroubleCard>
 }
 
-view NewTrouble(section: SectionStatus, all_kinds: [ListedKind], edit given: Answers) {
-  live asked = summary.trouble(section).map(standing => standing.kind_id)
-
+view NewTrouble(place: Str, asked: [Question], all_kinds: [ListedKind], edit given: Answers) {
   // A kind that's retired after it was picked stays on offer, so that it can be unpicked.
   live offered = all_kinds.filter(
-    kind => not @asked.has(kind.id) and (not kind.is_retired or @given.has_met(kind.id))
+    kind => asked.all(it => it.kind_id != kind.id)
+      and (not kind.is_retired or @given.has_met(kind.id))
   )
 
   if not @offered.is_empty() {
     <p class="muted">
-      if @asked.is_empty() { "Did you meet any trouble?" } else { "Anything else?" }
+      if asked.is_empty() { "Did you meet any trouble?" } else { "Anything else?" }
     </p>
     <div class="row kinds">
       for kind in @offered {
         <button
           type="button"
-          aria-label="{kind.details.name} met at {section.name}"
+          aria-label="{kind.details.name} met at {place}"
           aria-pressed={@given.has_met(kind.id)}
           on.click={@given.set_met(kind.id, not @given.has_met(kind.id))}
         >

@@ -7,9 +7,9 @@ import ../../src/evidence { Sighting }
 import ../../src/logbook
 import ./layout { Layout }
 import ./logbook_screens { Entries }
-import ./standing_trouble { StandingTrouble }
 import ./strip { Strip }
 import ./summary { Verdict }
+import ./trouble_card { TimeLeft, TroubleCard }
 
 view WalkScreen(id: Text) at "/walks/{id}" in Layout {
   live viewer = await Server.account.viewer()
@@ -77,10 +77,13 @@ view SectionRow(number: Int, section: SectionStatus, sightings: [Sighting]) {
     match section.status {
       :troubled(all) => {
         for standing in all {
-          <StandingTrouble
-            standing={standing}
+          <TroubleCard
+            name={standing.name}
+            symbol={standing.symbol}
             sightings={summary.of_kind(sightings, standing.kind_id)}
-          />
+          >
+            <TimeLeft fading={standing.fading}/>
+          </TroubleCard>
         }
       }
       :clear(at) => <p>"A hiker found nothing wrong " <RelativeTime at={at} is_past={true}/> "."</p>

@@ -1,22 +1,23 @@
 // One kind of trouble on one section: when it was seen, how long it has left, and what people said.
 import widgets/relative_time { RelativeTime }
-import ../../src/conditions { Fading, Standing }
+import ../../share/trouble { Symbol }
+import ../../src/conditions { Fading }
 import ../../src/evidence { Sighting }
 import ./symbols { SymbolIcon }
 
-pub view StandingTrouble(standing: Standing, sightings: [Sighting], children: view()) {
+// `sightings` has at least one, and the newest comes first.
+pub view TroubleCard(name: Str, symbol: Symbol, sightings: [Sighting], children: view()) {
   <div class="trouble">
-    <SymbolIcon symbol={standing.symbol}/>
+    <SymbolIcon symbol={symbol}/>
     <div class="stack">
       <p>
-        <strong>"{standing.name} "</strong>
+        <strong>"{name} "</strong>
         <span class="muted">
           if sightings.size == 1 { "seen " } else { "seen {sightings.size} times, last " }
-          <RelativeTime at={standing.seen_at} is_past={true}/>
+          <RelativeTime at={sightings[0].seen_at} is_past={true}/>
         </span>
       </p>
       <Notes sightings={sightings}/>
-      <p class="muted"><TimeLeft fading={standing.fading}/></p>
       children()
     </div>
   </div>
@@ -35,13 +36,15 @@ view Notes(sightings: [Sighting]) {
   }
 }
 
-view TimeLeft(fading: Fading?) {
-  if fading is some(end) {
-    <span class="with-icon">
-      <span class="gauge"><span style.width="{end.percent_left}%"></span></span>
-      <span>"Fades " <RelativeTime at={end.at}/></span>
-    </span>
-  } else {
-    "Stays until reported gone"
-  }
+pub view TimeLeft(fading: Fading?) {
+  <p class="muted">
+    if fading is some(end) {
+      <span class="with-icon">
+        <span class="gauge"><span style.width="{end.percent_left}%"></span></span>
+        <span>"Fades " <RelativeTime at={end.at}/></span>
+      </span>
+    } else {
+      "Stays until reported gone"
+    }
+  </p>
 }
