@@ -51,8 +51,9 @@ For sending and withdrawing a report (src/reports.stet), it's proved that:
 - Lasting trouble gets no time to fade. Other trouble fades one lifetime after the walk.
 - What's saved as gone is just what was sent, apart from sightings that have been withdrawn.
 - Its author or a steward can always withdraw it.
+- Withdrawing all of an account's reports leaves none of them in force, leaves those that were already withdrawn as they were, and changes nobody else's.
 
-When the allowance runs out (src/allowance.stet) is otherwise only tested, and so is surviving crashes and lost replies.
+When the allowance runs out (src/allowance.stet) is otherwise only tested. So are surviving crashes and lost replies, the name and count that a steward confirms, and that a hiker can't withdraw all of their own reports in one step.
 
 ### Who sees what
 It's proved that the one function that can read a saved name gives none when nobody is signed in, and that the logbook of everyone's reports lists a withdrawn one only for its author or a steward.

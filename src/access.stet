@@ -32,7 +32,7 @@ pub fn may_withdraw(user: User?, report: Report) -> Bool {
 }
 
 pub fn report_to_withdraw(db: State, user: User, id: Str) -> Report {
-  report = db.reports.get(id) else fail calls.not_found("There's no such report.")
+  report = db.report(id)
   if not may_withdraw(user, report) {
     fail calls.forbidden("Only its author or a steward can withdraw a report.")
   }

@@ -135,6 +135,7 @@ fn set_up_users(name: Str) -> Customer {
     staff_only: [
       "/_calls/people/*",
       "/_calls/planning/*",
+      "/_calls/reports/author_of /_calls/reports/withdraw_all",
       "/_calls/kinds/* except /_calls/kinds/list",
     ],
     refused: [

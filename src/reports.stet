@@ -1,6 +1,6 @@
-// Writing a report, and withdrawing one.
+// Writing reports, and withdrawing them.
 import calls
-import server/backend { Tx, User }
+import server/backend { Staff, Tx, User }
 import ../share/reporting { already_saved, days_to_report }
 import ../share/trouble { Lifetime }
 import ./access
@@ -85,6 +85,46 @@ export mutation withdraw(user: User, edit db: State, id: Text) {
   if report.withdrawn_by is none {
     db.reports.put(id, Report { ..report, withdrawn_by: user.id })
   }
+}
+
+// `in_force` counts their reports that haven't been withdrawn.
+pub data Author { name: Text, in_force: Int }
+
+// For a steward to confirm `withdraw_all`.
+export query author_of(staff: Staff, db: State, id: Text) -> Author {
+  author_id = db.report(id).author_id
+  name = access.name_of(db, User.of_staff(staff), author_id)
+    else panic("every account is saved with a name")
+  Author { name, in_force: in_force_by(db, author_id).size }
+}
+
+// Withdraws every report by this one's author. It doesn't take the count that the steward saw,
+// since an account that kept on reporting could then never be dealt with.
+export mutation withdraw_all(_: Staff, edit db: State, edit tx: Tx, id: Text) {
+  claim succeeds == ((old db).reports.row(id) is not none)
+  claim if (old db).reports.row(id) is some(picked) {
+    every other: Text {
+      is_kept_or_withdrawn(
+        (old db).reports.row(other),
+        db.reports.row(other),
+        picked.author_id,
+        tx.user_id,
+      )
+    }
+  }
+
+  for each_id in in_force_by(db, db.report(id).author_id) {
+    _ = db.reports.update(each_id, report => { report.withdrawn_by = tx.user_id })
+  }
+}
+
+fn in_force_by(db: State, author_id: Str) -> List<Text> {
+  claim every id: Text {
+    result.has(id)
+      == (db.reports.row(id) is some(it) and it.author_id == author_id and it.withdrawn_by is none)
+  }
+
+  db.reports.all_with_key(it => it.author, author_id).keys().filter(id => not is_withdrawn(db, id))
 }
 
 fn check_is_new(db: State, author_id: Str, form_id: Str) {
@@ -304,4 +344,19 @@ spec fn clears_as_sent(db: State, sent: Walked, saved: Finding) -> Bool {
 
 spec fn was_taken_back(db: State, id: SightingId) -> Bool {
   db.reports.row(id.report_id) is some(report) and report.withdrawn_by is not none
+}
+
+// That author's reports that were in force are withdrawn in the steward's name, and no others
+// change.
+spec fn is_kept_or_withdrawn(
+  before: Report?,
+  after: Report?,
+  author_id: Str,
+  steward_id: Text,
+) -> Bool {
+  if before is some(report) and report.author_id == author_id and report.withdrawn_by is none {
+    after == Report { ..report, withdrawn_by: steward_id }
+  } else {
+    after == before
+  }
 }

@@ -5,6 +5,7 @@ import ./account { joined }
 import ./main { play }
 import ./scenery { clean, gone, lay_trail, met, strip }
 import ./state { Kind }
+import ./people { invited }
 import ./planning
 import ./logbook
 
@@ -115,6 +116,50 @@ test "nobody's form is refused because someone else has used its id" {
       expect hiker.send(Server.reports.submit(report)) succeeds
       expect hiker.send(Server.reports.check_unsaved("same")) fails e and e.code == already_saved
     }
+  })
+}
+
+// ## Withdrawing all of an account's reports
+
+test "no hiker withdraws all of an account's reports, even their own" {
+  play(() => {
+    (trail, ann) = (lay_trail(), joined("ann"))
+    id = ann.send(trail.report([met(trail.ford, trail.tree)]))
+    for hiker in [ann, joined("bo")] {
+      expect hiker.send(Server.reports.author_of(id)) fails e and e.kind is :forbidden
+      expect hiker.send(Server.reports.withdraw_all(id)) fails e and e.kind is :forbidden
+    }
+
+    expect strip(trail.walk)[0] == "Tree"
+  })
+}
+
+test "a disabled account's reports stay in force until a steward withdraws them" {
+  play(() => {
+    (trail, (ann, ann_id), (sam, _)) = (lay_trail(), invited("ann"), invited("sam", :steward))
+    ids = List.filled_by(100, _ => ann.send(trail.report([met(trail.ford, trail.tree)])))
+    sam.send(Server.people.set_disabled(ann_id, true))
+    expect strip(trail.walk)[0] == "Tree"
+    expect sam.send(Server.reports.author_of(ids[50])) == Author { name: "ann", in_force: 100 }
+
+    sam.send(Server.reports.withdraw_all(ids[50]))
+    expect strip(trail.walk)[0] == "unknown"
+    expect sam.send(Server.reports.author_of(ids[50])).in_force == 0
+  })
+}
+
+test "two stewards withdraw all of an account's reports while another hiker reports" {
+  play(() => {
+    (trail, ann, bo, (sam, _)) =
+      (lay_trail(), joined("ann"), joined("bo"), invited("sam", :steward))
+    ids = [trail.ford, trail.wood].map(place => ann.send(trail.report([met(place, trail.tree)])))
+    _ = simulate(only: [], () => tasks.map_index(3, i => match i {
+      0 => sam.send(Server.reports.withdraw_all(ids[0]))
+      1 => trail.steward.send(Server.reports.withdraw_all(ids[1]))
+      else => _ = bo.send(trail.report([met(trail.wood, trail.mud)]))
+    }))
+
+    expect strip(trail.walk) == ["unknown", "Mud", "unknown"]
   })
 }
 

@@ -135,6 +135,11 @@ pub fn State.kind(self, id: Str) -> Kind {
   @kinds.get(id) else fail calls.not_found("There's no such kind of trouble.")
 }
 
+// This may be withdrawn, so ask `access.may_read` before showing it.
+pub fn State.report(self, id: Str) -> Report {
+  @reports.get(id) else fail calls.not_found("There's no such report.")
+}
+
 // Counts the reports that came from this filling-in of the form, even if they've been withdrawn.
 pub fn State.times_saved(self, author_id: Str, form_id: Str) -> Int {
   @reports.count_by(it => it.form, (author_id, form_id))
