@@ -31,6 +31,8 @@ pub fn may_withdraw(user: User?, report: Report) -> Bool {
   user is some(person) and (person.id == report.author_id or is_steward(person))
 }
 
+pub fn may_withdraw_all(user: User?) -> Bool { user is some(person) and is_steward(person) }
+
 pub fn report_to_withdraw(db: State, user: User, id: Str) -> Report {
   report = db.report(id)
   if not may_withdraw(user, report) {

@@ -15,6 +15,7 @@ pub data Entry {
   note: Text,
   withdrawal: Withdrawal?,
   may_withdraw: Bool,
+  may_withdraw_all: Bool,
 }
 
 pub type Withdrawal = by_author | by_steward
@@ -80,6 +81,7 @@ fn entry(db: State, user: User?, id: Str, report: Report) -> Entry {
     note: report.note,
     withdrawal: withdrawal(report),
     may_withdraw: report.withdrawn_by is none and access.may_withdraw(user, report),
+    may_withdraw_all: access.may_withdraw_all(user),
   }
 }
 

@@ -1,11 +1,13 @@
 import calls { Seen }
-import test_tabs { css, open_tab }
-import server/scenarios { anonymous }
-import ./account { joined }
+import test_tabs { css, open_tab, wait }
+import server/scenarios { TestClient, anonymous, checkpoint }
+import ./account { joined, mailed_code, signed_in }
 import ./main { play }
 import ./planning { Outline }
 import ./scenery { add_walk, clean, gone, lay_trail, met, strip }
 import ./reports
+import ./people
+import ./reset
 
 with scenarios, test_tabs
 
@@ -126,5 +128,63 @@ test "only its author and stewards can read a report that a steward has withdraw
       expect outsider.send(Server.logbook.everyones(none)).entries.is_empty()
       expect outsider.send(Server.logbook.of_walk(trail.walk)).is_empty()
     }
+  })
+}
+
+// ## Withdrawing all of an account's reports
+
+// `number` counts from 1, at the top of the list.
+fn withdraw_all_on_entry(number: Int) -> Text {
+  css(".entry:nth-child({number}) button", text: "Withdraw all by this author")
+}
+
+fn another_bo(steward: TestClient) -> TestClient {
+  since = checkpoint()
+  steward.send(Server.people.invite("bo", "cy@example.com", :hiker))
+  anonymous().send(Server.reset.set_password(mailed_code("cy", since), "a-password"))
+  signed_in("cy")
+}
+
+test "a steward withdraws all of one account's reports from any of them, and not a namesake's" {
+  play(() => {
+    (trail, ann, bo) = (lay_trail(), joined("ann"), joined("bo"))
+    anns = ann.send(trail.report([met(trail.ford, trail.tree)]))
+    _ = bo.send(trail.report([gone(trail.ford, trail.tree, anns)]))
+    _ = bo.send(trail.report([met(trail.wood, trail.tree)]))
+    third = bo.send(trail.report([met(trail.ridge, trail.mud)]))
+    bo.send(Server.reports.withdraw(third))
+    namesake = another_bo(trail.steward)
+    _ = namesake.send(trail.report([clean(trail.ridge)]))
+    expect namesake.send(Server.reports.withdraw_all(third)) fails e and e.kind is :forbidden
+    expect not namesake.open_tab("/logbook").screen().contains("Withdraw all")
+
+    tab = trail.steward.open_tab("/logbook")
+    tab.click(withdraw_all_on_entry(each(2, 3, 4)))
+    expect tab.is_visible("Withdraw 2 reports by bo?")
+    tab.click("Withdraw them all")
+    expect strip(trail.walk) == ["Tree", "unknown", "clear"]
+    expect tab.texts(css(".entry .badge"))
+      == ["Withdrawn by its author", "Withdrawn by a steward", "Withdrawn by a steward"]
+
+    tab.click(withdraw_all_on_entry(2))
+    expect tab.is_visible("bo has no reports left to withdraw.")
+  })
+}
+
+test "reports that are saved while the confirmation is open go too, unless it's canceled" {
+  play(() => {
+    (trail, bo) = (lay_trail(), joined("bo"))
+    _ = bo.send(trail.report([met(trail.ford, trail.tree)]))
+    tab = trail.steward.open_tab(each("/logbook", "/walks/{trail.walk}"))
+    tab.click("Withdraw all by this author")
+    expect tab.is_visible("Withdraw 1 report by bo?")
+
+    // These push the report whose button was pressed off the screen.
+    for _ in 0..20 { _ = bo.send(trail.report([met(trail.wood, trail.mud)])) }
+    wait(5s)
+    expect tab.is_visible("Withdraw 21 reports by bo?")
+    (answer, left) = each(("Withdraw them all", "unknown unknown"), ("Cancel", "Tree Mud"))
+    tab.click(answer)
+    expect strip(trail.walk)[..2].join(" ") == left
   })
 }

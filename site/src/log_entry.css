@@ -7,7 +7,6 @@ li q { display: block }
 .met > :global(svg) { color: var(--troubled) }
 .gone > :global(svg) { color: var(--clear) }
 q { white-space: pre-line }
-.badge, button { align-self: start; justify-self: start }
 button { color: var(--muted-foreground); font-size: .85rem }
 .withdrawn { border-style: dashed; background: none }
 .withdrawn li span { text-decoration: line-through }

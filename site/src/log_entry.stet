@@ -7,7 +7,7 @@ import ../../src/logbook { Entry, Line }
 import ../../src/reports
 import ./symbols { SymbolIcon }
 
-pub view LogEntry(entry: Entry) {
+pub view LogEntry(entry: Entry, on.withdraw_all) {
   live quiet = entry.lines.filter(line => line.met.is_empty() and line.gone.is_empty())
 
   <article class="card stack entry" class.withdrawn={entry.withdrawal is not none}>
@@ -32,14 +32,21 @@ pub view LogEntry(entry: Entry) {
       }
     </ul>
     if not entry.note.is_blank() { <q>{entry.note}</q> }
+    if entry.withdrawal is not none or entry.may_withdraw { <Withdrawal entry={entry} on.withdraw_all={on.withdraw_all()}/> }
+  </article>
+}
+
+view Withdrawal(entry: Entry, on.withdraw_all) {
+  <div class="row">
     match entry.withdrawal {
       some(:by_author) => <span class="badge">"Withdrawn by its author"</span>
       some(:by_steward) => <span class="badge">"Withdrawn by a steward"</span>
-      none => {
-        if entry.may_withdraw { <WithdrawButton id={entry.id}/> }
-      }
+      none => <WithdrawButton id={entry.id}/>
     }
-  </article>
+    if entry.may_withdraw_all {
+      <button class="link muted end" on.click={on.withdraw_all()}>"Withdraw all by this author"</button>
+    }
+  </div>
 }
 
 view WithdrawButton(id: Text) {

@@ -3,6 +3,7 @@ import ../../src/account
 import ../../src/logbook { Entry }
 import ./layout { FormLayout }
 import ./log_entry { LogEntry }
+import ./withdraw_all_dialog { WithdrawAllDialog }
 
 view LogbookScreen(before: Text? = none) at "/logbook" in FormLayout {
   live viewer = await Server.account.viewer()
@@ -42,8 +43,16 @@ view OwnReportsScreen(before: Text? = none) at "/logbook/mine" in FormLayout {
 }
 
 pub view Entries(entries: [Entry]) {
+  // No entry holds the dialog, since new reports may push that entry off the list while it's open.
+  var picked_id: Text? = none
+
   <div class="stack" style.--gap="0.75rem">
     if entries.is_empty() { <p class="empty">"There are no reports yet."</p> }
-    for entry in entries { <LogEntry entry={entry}/> }
+    for entry in entries {
+      <LogEntry entry={entry} on.withdraw_all={@picked_id = entry.id}/>
+    }
   </div>
+  if @picked_id is some(id) {
+    <WithdrawAllDialog report_id={id} on.close={@picked_id = none}/>
+  }
 }
