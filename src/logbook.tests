@@ -21,7 +21,7 @@ test "the logbook says what each report found, and hides its author from visitor
       clean(trail.ridge),
     ]))
     tab = bo.open_tab("/logbook")
-    expect tab.texts(css(".byline")) == ["annika walked Loop now", "bo walked Loop 2 days ago"]
+    expect tab.texts(css(".byline")) == ["annika walked Loop just now", "bo walked Loop 2 days ago"]
     expect tab.texts(css(".entry li"))
       == ["Tree gone from Wood", "No trouble met on Ford and Ridge", "Tree on Wood"]
     tab.click("Your reports")
@@ -29,7 +29,7 @@ test "the logbook says what each report found, and hides its author from visitor
 
     visitor = open_tab(each("/logbook", "/walks/{trail.walk}"), browser: "visitor")
     expect visitor.texts(css(".byline"))
-      == ["A hiker walked Loop now", "A hiker walked Loop 2 days ago"]
+      == ["A hiker walked Loop just now", "A hiker walked Loop 2 days ago"]
     expect not visitor.received_text().contains("annika")
   })
 }
@@ -75,7 +75,7 @@ test "a report outlives its walk, which takes no more" {
     trail.steward.send(Server.planning.remove_walk(trail.walk, Seen.of(outline)))
     expect ann.send(trail.report([clean(trail.ford)])) fails e
       and e.message == "That walk isn't listed any more."
-    expect ann.open_tab("/logbook").texts(css(".byline")) == ["ann walked a former route now"]
+    expect ann.open_tab("/logbook").texts(css(".byline")) == ["ann walked a former route just now"]
   })
 }
 

@@ -201,7 +201,7 @@ test "a report is saved once, whatever the network does" {
     tab.set_network(each(:lost_request(1), :lost_reply(1), :repeat(5s)))
     tab.click("Send report")
     wait(45s)
-    expect tab.texts(css(".trouble p"))[0] == "Tree seen now"
+    expect tab.texts(css(".trouble p"))[0] == "Tree seen just now"
   })
 }
 

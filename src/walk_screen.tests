@@ -1,4 +1,4 @@
-import test_tabs { css, open_tab }
+import test_tabs { css, open_tab, wait }
 import server/scenarios
 import ./account { joined }
 import ./main { play }
@@ -65,5 +65,32 @@ test "every note can be read, newest first, and the gauge shows the time that's 
     expect tab.texts(css(".route q")) == ["Knee deep", "Sticky", "Soft", "Damp"]
     expect tab.texts(css(".entry q")) == ["Bluebells!", "Knee deep", "Sticky", "Soft", "Damp"]
     expect tab.attribute(css(".gauge span"), "style") == "width: 76%;"  // 55 of its 72 hours
+  })
+}
+
+test "a sentence says just now for the first minute, and never a bare now" {
+  play(() => {
+    (trail, ann) = (lay_trail(), joined("ann"))
+    _ = ann.send(trail.report([met(trail.wood, trail.tree)], ago: 121m))
+    tab = open_tab("/walks/{trail.walk}")
+    wait(each(0s, 17s))  // So that the page's clock isn't in step with the reports.
+    _ = ann.send(trail.report([met(trail.ridge, trail.mud)], ago: 72h))
+    _ = ann.send(trail.report([clean(trail.ford), met(trail.wood, trail.tree)]))
+    wait(55s)
+    expect tab.texts(css(".byline"))[0] == "A hiker walked Loop just now"
+    expect tab.texts(css(".age"))[0] == "now"
+    expect tab.texts(css(".route p")) == [
+      "A hiker found nothing wrong just now.",
+      "Tree seen 2 times, last just now",
+      "Stays until reported gone",
+      "Mud was seen 3 days ago. That report faded just now, and nobody has checked since.",
+    ]
+
+    for _ in 0..20 {
+      wait(500ms)
+      expect not tab.texts(css("p time")).has("now")
+    }
+
+    expect tab.texts(css(".byline"))[0] == "A hiker walked Loop 1 minute ago"
   })
 }

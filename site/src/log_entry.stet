@@ -2,9 +2,9 @@
 import icons { Icon }
 import locale
 import widgets/dialog
-import widgets/relative_time { RelativeTime }
 import ../../src/logbook { Entry, Line }
 import ../../src/reports
+import ./ago { Ago }
 import ./symbols { SymbolIcon }
 
 pub view LogEntry(entry: Entry, on.withdraw_all) {
@@ -20,7 +20,7 @@ pub view LogEntry(entry: Entry, on.withdraw_all) {
         "a former route"
       }
       " "
-      <RelativeTime at={entry.walked_at} is_past={true} class="muted"/>
+      <span class="muted"><Ago at={entry.walked_at}/></span>
     </p>
     <ul>
       for line in entry.lines { <Events line={line}/> }
@@ -32,7 +32,9 @@ pub view LogEntry(entry: Entry, on.withdraw_all) {
       }
     </ul>
     if not entry.note.is_blank() { <q>{entry.note}</q> }
-    if entry.withdrawal is not none or entry.may_withdraw { <Withdrawal entry={entry} on.withdraw_all={on.withdraw_all()}/> }
+    if entry.withdrawal is not none or entry.may_withdraw {
+      <Withdrawal entry={entry} on.withdraw_all={on.withdraw_all()}/>
+    }
   </article>
 }
 
@@ -44,7 +46,9 @@ view Withdrawal(entry: Entry, on.withdraw_all) {
       none => <WithdrawButton id={entry.id}/>
     }
     if entry.may_withdraw_all {
-      <button class="link muted end" on.click={on.withdraw_all()}>"Withdraw all by this author"</button>
+      <button class="link muted end" on.click={on.withdraw_all()}>
+        "Withdraw all by this author"
+      </button>
     }
   </div>
 }

@@ -3,6 +3,7 @@ import widgets/relative_time { RelativeTime }
 import ../../share/trouble { Symbol }
 import ../../src/conditions { Fading }
 import ../../src/evidence { Sighting }
+import ./ago { Ago }
 import ./symbols { SymbolIcon }
 
 // `sightings` has at least one, and the newest comes first.
@@ -14,7 +15,7 @@ pub view TroubleCard(name: Str, symbol: Symbol, sightings: [Sighting], children:
         <strong>"{name} "</strong>
         <span class="muted">
           if sightings.size == 1 { "seen " } else { "seen {sightings.size} times, last " }
-          <RelativeTime at={sightings[0].seen_at} is_past={true}/>
+          <Ago at={sightings[0].seen_at}/>
         </span>
       </p>
       <Notes sightings={sightings}/>

@@ -1,10 +1,10 @@
 // One walk in full: its strip, and the evidence for each section.
 import icons { Icon }
-import widgets/relative_time { RelativeTime }
 import ../../src/account
 import ../../src/conditions { SectionStatus }
 import ../../src/evidence { Sighting }
 import ../../src/logbook
+import ./ago { Ago }
 import ./layout { Layout }
 import ./logbook_screens { Entries }
 import ./strip { Strip }
@@ -86,11 +86,11 @@ view SectionRow(number: Int, section: SectionStatus, sightings: [Sighting]) {
           </TroubleCard>
         }
       }
-      :clear(at) => <p>"A hiker found nothing wrong " <RelativeTime at={at} is_past={true}/> "."</p>
+      :clear(at) => <p>"A hiker found nothing wrong " <Ago at={at}/> "."</p>
       :unknown(none) => <p>"Nobody has reported on this section yet."</p>
       :unknown(some(faded)) => <p>
-        "{faded.name} was seen " <RelativeTime at={faded.seen_at} is_past={true}/>
-        ". That report faded " <RelativeTime at={faded.faded_at} is_past={true}/>
+        "{faded.name} was seen " <Ago at={faded.seen_at}/>
+        ". That report faded " <Ago at={faded.faded_at}/>
         ", and nobody has checked since."
       </p>
     }
