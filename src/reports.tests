@@ -1,9 +1,9 @@
 import calls { ExportCall }
 import tasks
 import server/scenarios { TestClient, anonymous, kill, move_clock, start }
-import ./account { joined }
+import ./account { joined, signed_in }
 import ./main { play }
-import ./scenery { clean, gone, lay_trail, met, strip }
+import ./scenery { add_section, clean, gone, lay_trail, longest_note, met, strip }
 import ./state { Kind }
 import ./people { invited }
 import ./planning
@@ -160,6 +160,26 @@ test "two stewards withdraw all of an account's reports while another hiker repo
     }))
 
     expect strip(trail.walk) == ["unknown", "Mud", "unknown"]
+  })
+}
+
+test "ten weeks of the longest reports, which hold over 64 MiB, are withdrawn in one step" {
+  set_time_limit(5m)
+  play(() => {
+    (trail, _) = (lay_trail(), joined("ann"))
+    both = [trail.mud, trail.tree].map(kind_id => Met { kind_id, note: longest_note() })
+    sections = List.filled_by(240, _ => {
+      Walked { section_id: add_section(trail.steward, trail.walk, "Stretch", 1.0), met: both }
+    })
+
+    ids = List.filled_by(70, _ => {
+      move_clock(24h)
+      signed_in("ann").send(trail.report(sections))
+    })
+
+    steward = signed_in("admin")
+    steward.send(Server.reports.withdraw_all(ids[0]))
+    expect steward.send(Server.reports.author_of(ids[0])).in_force == 0
   })
 }
 

@@ -1,6 +1,7 @@
 // What the server saves, and the rules that it follows. Rows are held in memory, and each change is
 // synced to a log on disk before the reply is sent.
 import calls
+import system
 import server/members
 import server/private_rows { Private }
 import server/saved_state
@@ -185,6 +186,9 @@ pub const store_options: saved_state.Options = saved_state.Options {
     // the rest, so say that in your README.
     top_role: Role.admin.rank(),
   },
+  // Withdrawing all of an account's reports is one change, however much they hold. Any other is
+  // bounded by the size of its request.
+  max_change_bytes: system.no_limit,
 }
 
 pub State is saved_state.Stored {
