@@ -107,7 +107,9 @@ fn section_in_full(db: State, id: Str, now: Moment) -> SectionInFull {
     result.section.id == id and is_true_of_section(db, result.section, now)
   }
 
-  claim if succeeds { is_all_that_stands(db, id, result.sightings, now) }
+  claim if succeeds {
+    is_all_that_stands(db, id, result.sightings, now) and is_newest_first(result.sightings)
+  }
 
   saved = db.section(id)
   found = visits.condition(db, id, now)
@@ -209,7 +211,9 @@ fn faded(db: State, sighting: Sighting) -> Faded {
 
 spec fn is_true_in_full(db: State, sent: WalkInFull, now: Moment) -> Bool {
   is_true_of_walk(db, sent.walk, now) and every section in sent.walk.sections {
-    sent.sightings.get(section.id) is some(all) and is_all_that_stands(db, section.id, all, now)
+    sent.sightings.get(section.id) is some(all)
+      and is_all_that_stands(db, section.id, all, now)
+      and is_newest_first(all)
   }
 }
 
