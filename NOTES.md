@@ -9,8 +9,8 @@ None.
 Who may see and do what:
 
 - A **visitor** needs no account. They see every walk, its trouble and its reports, but nobody's name.
-- A **hiker** is anyone who has signed in. They also see who wrote each report, write reports in
-  their own name, and withdraw their own.
+- A **hiker** is anyone who has signed in. They also see who wrote each report, get the report form
+  and its data, write reports in their own name, and withdraw their own.
 - A **steward** also lists the walks, their sections and the kinds of trouble, withdraws anyone's
   report, and invites or disables hikers. Nobody below a steward sees an email address.
 - Only a steward withdraws all of an account's reports. That leaves none of them in force, and
@@ -58,6 +58,7 @@ What's saved:
 - "Just now" is dated by the report's arrival. If Send is pressed over 15 minutes after the first
   section was ticked, the form offers the time of that tick instead, and asks the hiker to check it.
 - A hiker's answers for each walk stay on their device until they send them, cancel or sign out.
+  If two tabs have forms for one walk, the device keeps whichever was changed last.
   If a ticked section leaves the walk meanwhile, the report leaves it out, and the form says so.
 - Once a form's answers are saved, sending them again saves nothing and uses no allowance, even if
   they've been changed or the report has been withdrawn. The hiker is told that it was already saved,

@@ -17,6 +17,11 @@ Start reading there, and go on to src/state.stet for the data and its rules, and
 
 With 30 walks and 20,000 reports, the server took under 70 MB, and about 70 ms to work out every strip. That time grows with the number of reports that have ever met or cleared trouble.
 
+### Limits
+- The first screen and the Trouble table are sent one line for each kind of trouble on a section, and no sightings or notes. A walk's own page is sent every note that stands, and its form also gets those that faded in the last 14 days. So a few accounts can still swamp those two: on a walk of 12 sections, 15 of the longest reports made the page 2.6 MB and the form 2.8 MB, while the first screen stayed at 14 KB.
+- The server still reads every note to work out a strip. With 80 MB of them the first screen took 0.2 s, and with 300 MB it failed, since a request may only use 256 MiB.
+- Withdrawing all of an account's reports is one change, and other saves wait for it. That took 3 s for 20,000 reports, and 10 s for 36,500 longer ones, which is a year's allowance. Past a request's limits of 10 s of CPU and 256 MiB, it's refused and withdraws nothing.
+
 ## What's proved, and what's only tested
 The proofs take Stet's store on trust, and say nothing of a call that panics.
 
@@ -58,7 +63,7 @@ When the allowance runs out (src/allowance.stet) is otherwise only tested. So ar
 ### Who sees what
 It's proved that the one function that can read a saved name gives none when nobody is signed in, and that the logbook of everyone's reports lists a withdrawn one only for its author or a steward.
 
-The rest is only tested. Tests with two worlds, in src/access.tests, check that an outsider's replies don't depend on what a withdrawn report said, on who wrote a report, or on an email address. They don't compare how long a reply takes, and they leave out a report whose trouble was cleared before it was withdrawn (NOTES.md, question 5).
+The rest is only tested. Tests with two worlds, in src/access.tests, check that an outsider's replies don't depend on what a withdrawn report said, on who wrote a report, or on an email address. They don't compare how long a reply takes, and they leave out a report whose trouble was cleared before it was withdrawn (the exception in NOTES.md).
 
 ### The page
 In site/src/questions, answers and summary.stet, it's proved that:
@@ -71,10 +76,10 @@ The form's badge is proved in two halves. On the server, the times that `uncheck
 
 The screens themselves are only tested. That includes that no kind is asked about twice, that Gone is given the sightings that are drawn beside it, that unsent answers come back from the device as they were and with their form's id, that a blank form gets a new id, that a stale "Just now" isn't sent, and that the strip draws what the server says.
 
-Nothing can check that a hiker tells the truth, and the server can't tell what their form showed. Anyone who joins can clear trouble, and the remedy is for a steward to withdraw the report and disable the account.
+Nothing can check that a hiker tells the truth, and the server can't tell what their form showed. Anyone who joins can clear trouble, and the remedy is for a steward to disable the account, and then press "Withdraw all by this author" on any of its reports.
 
 ## Stet's parts
-The page uses Stet's look, data_table, sortable, dialog, toasts, menus, combobox, relative_time, avatar and icons. It leaves out tooltips, since hikers are on phones, and each section of a strip links to its details instead. It leaves out tabs, since the first screen's buttons only filter one list. People is the starter's own list. The report form keeps its answers in a storage slot, since drafts.Autosave doesn't keep a Map.
+The page uses Stet's look, data_table, sortable, dialog, toasts, menus, combobox, relative_time, avatar and icons. It leaves out tooltips, since hikers are on phones, and each section of a strip links to its details instead. It leaves out tabs, since the first screen's buttons only filter one list. People is the starter's own list. In a sentence, site/src/ago.stet takes relative_time's place for the first minute, since that can't say "just now". The report form keeps its answers in a storage slot, since drafts.Autosave doesn't keep a Map.
 
 ## Putting it online
 Stet's pages are experimental, and `stet doc KNOWN.pages` lists their known bugs.
