@@ -160,3 +160,13 @@ test "sending saved answers from an old tab leaves those of a newer form" {
     expect newer.is_checked("Ridge")
   })
 }
+
+test "answers that were kept before forms had ids come back, and are saved once" {
+  play(() => {
+    (trail, ann) = (lay_trail(), joined("ann"))
+    kept = `{"walked":{"FORD":{"met":[],"gone":[]}},"note":"Windy"}`.replace("FORD", trail.ford)
+    ann.open_tab("/").store(:local, "report {trail.walk}", kept)
+    for tab in [open_form(ann, trail), open_form(ann, trail)] { tab.click("Send report") }
+    expect report_ids(trail).size == 1 and strip(trail.walk)[0] == "clear"
+  })
+}
