@@ -76,7 +76,7 @@ What's saved:
   kind that no longer stands.
 - If the walk's time is changed after Gone was pressed, Gone doesn't grow to cover sightings that
   then appear, and the report leaves out those that didn't stand at the new time.
- in is sent the form's data.
+- Only someone who has signed in is sent the form's data.
 - The form's badge says "All clear" just if the section will then be clear. If the walk was made
   before some other trouble ended, it says "Needs a later walk", and the section will be unknown.
   "Trouble met" only describes the report, since trouble on an earlier walk may have faded already.
