@@ -2,7 +2,8 @@
 
 ## Open questions about the spec
 
-None.
+- Which age belongs under a blocked section? The ticket gives none, so it's still the latest
+  sighting's, even if that one doesn't block. The latest blocking sighting's may suit it better.
 
 ## Rules that must always hold
 
@@ -15,6 +16,7 @@ Who may see and do what:
   report, and invites or disables hikers. Nobody below a steward sees an email address.
 - Only a steward withdraws all of an account's reports. That leaves none of them in force, and
   changes nobody else's.
+- Only a steward closes a section or lifts a closure. Nobody is told which steward it was.
 - An **admin** is a steward who also gives out roles.
 - No reply depends on what a withdrawn report said, unless it goes to its author or a steward. The
   exception is another report that had already cleared its trouble, whose "Tree gone from Ford"
@@ -24,13 +26,19 @@ What the diagram says:
 
 - Trouble that lasts until cleared stays until someone reports it gone, however long that takes.
 - Trouble with a lifetime stays for just that long after it was seen, unless it's reported gone first.
-- A section with any trouble standing is shown as troubled.
+- A section with any trouble standing is shown as troubled, unless it's blocked or closed.
+- A section is blocked while a blocking sighting stands there uneased, unless it's closed.
+- "Yes" eases only the sightings that its author was shown, and removes no trouble.
+- A section is closed while any of its closures is in force. No report or withdrawal opens it.
+- A section never turns clear just because a closure ended.
 - An all-clear removes only the trouble that its author was shown. A report that was saved in the
   meantime survives, even if it's of the same kind.
 - Gone covers only the sightings that were shown when it was pressed, faded or not.
-- Nobody clears trouble that was seen after their own walk, or on a section that they didn't walk.
+- Nobody clears or eases trouble that was seen after their own walk, or on a section that they
+  didn't walk.
 - When a section's last trouble expires, the section becomes unknown. Waiting never makes it clear.
-- A section is clear only if a walk found nothing wrong there, once all of its trouble had ended.
+- A section is clear only if a walk found nothing wrong there, once all of its trouble and its
+  closures so far had ended.
 - A section that nobody has walked is unknown.
 - What the first screen and the Trouble table are sent doesn't grow with the number of sightings or
   the length of their notes.
@@ -42,6 +50,7 @@ What's saved:
 - A report is never rewritten or erased. It can only be withdrawn, by its author or a steward.
 - A report isn't withdrawn when it's first saved. It's withdrawn at most once, in the name of
   whoever did it.
+- A closure is never edited or erased. It can only be lifted, once, and before it has ended.
 - A section or a kind of trouble is never erased, so old reports always make sense.
 
 ## Other rules that a user would notice
@@ -53,8 +62,8 @@ What's saved:
 - Clear has no lifetime. Its age is always shown.
 - A walk can be reported for 14 days, and a report needs at least one section.
 - An account can't report once it has saved 100 reports in 24 hours, even withdrawn ones. A long
-  report counts as one for each 2,000 characters, and each section, trouble or cleared sighting adds
-  50 to its notes. No report is refused by this rule for its own length.
+  report counts as one for each 2,000 characters, and each section, trouble, or cleared or eased
+  sighting adds 50 to its notes. No report is refused by this rule for its own length.
 - "Just now" is dated by the report's arrival. If Send is pressed over 15 minutes after the first
   section was ticked, the form offers the time of that tick instead, and asks the hiker to check it.
 - A hiker's answers for each walk stay on their device until they send them, cancel or sign out.
@@ -77,24 +86,45 @@ What's saved:
 - If the walk's time is changed after Gone was pressed, Gone doesn't grow to cover sightings that
   then appear, and the report leaves out those that didn't stand at the new time.
 - Only someone who has signed in is sent the form's data.
-- The form's badge says "All clear" just if the section will then be clear. If the walk was made
-  before some other trouble ended, it says "Needs a later walk", and the section will be unknown.
+- With each trouble that's picked or is "Still there", the form asks "Could you get past it?". "No"
+  makes the new sighting a blocking one. "Not sure", where it starts, neither blocks nor eases, and
+  older reports and kept answers count as that. The logbook gives each Yes or No.
+- "Yes" eases the blocking sightings that Gone would have covered if pressed at that moment, even
+  those that someone else has eased. They still stand, and no longer block. If that kind will still
+  block, the form says why. Taking the trouble back forgets the answer.
+- The form's badge says "Closed" for a closed section, whatever is reported there. Otherwise it says
+  "All clear" just if the section will then be clear. If the walk was made before some other trouble
+  or a closure ended, it says "Needs a later walk", and which of them will leave the section unknown.
   "Trouble met" only describes the report, since trouble on an earlier walk may have faded already.
 - Trouble that's reported late stands, even if someone has walked by since. They weren't shown it.
-- The age under a troubled section is its latest sighting's. Under a clear one it's the latest
-  walk's, and under an unknown one it's that of the sighting that faded last.
-- A walk counts as troubled if any section is, and otherwise as unknown if any section is.
-- Walks can share a section, and then share its name, length and reports.
-- Taking a section out of a walk, or removing a walk, keeps the sections and their reports. Their
-  trouble shows again if they're added to a walk.
+- The age under a troubled or blocked section is its latest sighting's. Under a clear one it's the
+  latest walk's, and under a closed one it's that of the latest start among the closures in force.
+  An unknown one reads "Reopened", with the age of its last closure's end. If it has had none, or
+  trouble has faded since, it has the age of the sighting that faded last.
+- A blocked section's strip names just the trouble that blocks. The walk's page, the form and the
+  Trouble table have all of its trouble and say which blocks, as they do for a closed section.
+- A closure has a reason of 1 to 200 characters. It starts now or later, and lasts until a time after
+  its start or until it's lifted. It's in force at its start, and not at its end. A start that's
+  left blank is the time of saving, and one that has passed is refused, however recently.
+- Closures may overlap, and any steward lifts them, one at a time, after a confirmation. One that's
+  lifted before it starts counts for nothing. Lifting one that has ended changes nothing.
+- A walk's page gives everyone the reason and times of each closure in force or to come, in order of
+  their starts. A closed section can be reported on as usual.
+- A walk reads "Closed at" its first closed section, or else "Blocked at" its first blocked one, and
+  either counts only under "No way through". Otherwise it counts as troubled if any section is, and
+  otherwise as unknown if any section is. Its totals count each section once, as its strip shows it.
+- Walks can share a section, and then share its name, length, reports and closures.
+- Taking a section out of a walk, or removing a walk, keeps the sections, their reports and their
+  closures. Those show again if they're added to a walk.
 - No two kinds have the same name. A retired kind can only be reported where it already stands.
-- A report can be withdrawn. It then counts for nothing, so its trouble goes, and trouble that only
-  it cleared comes back. Only its author and stewards can still read it, and that can't be undone.
+- A report can be withdrawn. It then counts for nothing, so its trouble goes, trouble that only it
+  cleared comes back, and sightings that only it eased block again. Only its author and stewards can
+  still read it, and that can't be undone.
 - A newcomer may clear trouble, and disabling someone leaves their reports in force.
 - From any report, a steward can withdraw all of its author's reports in one step, after a
   confirmation that gives the name and how many are in force. That includes any that were saved
   while the confirmation was open. Those that were already withdrawn stay as they were.
-- Answering "Gone" to trouble that has just been withdrawn is accepted, and left out of the report.
+- Clearing or easing trouble that has just been withdrawn is accepted, and left out of the report.
 - In a sentence, the last minute is "just now". Under a strip and in the Trouble table it's "now".
 - A walk's, a section's or a kind's name has up to 60 characters, and a note or a description 500.
   A section is 0.1 to 999 km long.
