@@ -7,7 +7,8 @@ const reports_a_day = 100
 // A report that's longer than this, in characters, counts as more than one.
 const usual_length = 2000
 
-// What each section, trouble and cleared sighting adds to that length, apart from any note.
+// What each section, trouble, and cleared or eased sighting adds to that length, apart from any
+// note.
 const line_length = 50
 
 // Only earlier reports count, so none is refused for its own length. Otherwise trouble with enough
@@ -26,7 +27,7 @@ pub fn is_used_up(db: State, author_id: Str, now: Moment) -> Bool {
 
 fn length(report: Report) -> Int {
   report.note.char_count() + report.findings.sum(finding => {
-    lines = 1 + finding.met.size + finding.gone.size
+    lines = 1 + finding.met.size + finding.gone.size + finding.eased.size
     lines * line_length + finding.met.sum(trouble => trouble.note.char_count())
   })
 }

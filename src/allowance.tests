@@ -6,7 +6,9 @@ import ./conditions
 import ./evidence { SightingId }
 import ./main { play }
 import ./reports { Met, NewReport, Walked }
-import ./scenery { Trail, add_section, clean, lay_trail, longest_note, met, new_form }
+import ./scenery {
+  Trail, add_section, clean, got_past, lay_trail, longest_note, met, new_form, stopped_by,
+}
 import ./state { Finding, Note, Trouble }
 
 with scenarios
@@ -29,7 +31,7 @@ test "one account can't bury the first screen or a walk's page in notes" {
   })
 }
 
-type Filling = nothing | trouble | trouble_notes | gone | withdrawals
+type Filling = nothing | trouble | trouble_notes | gone | eased | withdrawals
 
 test "whatever fills them, an account's reports stop at 100 or about a megabyte in a day" {
   set_time_limit(120s)
@@ -45,6 +47,11 @@ test "whatever fills them, an account's reports stop at 100 or about a megabyte 
           List.filled_by(100, _ => trail.steward.send(trail.report([met(trail.ford, trail.tree)])))
         gone = trees.map(report_id => SightingId { report_id, kind_id: trail.tree })
         [Walked { section_id: trail.ford, gone }]
+      }
+      :eased => {
+        blocked = stopped_by(trail.ford, trail.tree)
+        trees = List.filled_by(100, _ => trail.steward.send(trail.report([blocked])))
+        [got_past(trail.ford, trail.tree, trees)]
       }
     }
 

@@ -6,16 +6,21 @@ import ../share/trouble { Lifetime }
 import ./access
 import ./allowance
 import ./evidence { Sighting, SightingId }
-import ./state { Finding, FormId, Note, Report, State, Trouble, Walk }
+import ./state { Finding, FormId, GotPast, Note, Report, State, Trouble, Walk }
 import ./visits
 
 pub type ReportNote = Note
 
-pub data Met { key kind_id: Text, note: Note = "" }
+pub data Met { key kind_id: Text, note: Note = "", got_past: GotPast = :not_sure }
 
 // There's no way to say "clear everything". `gone` has to name each sighting, by an id that can't
-// be guessed, so nobody can clear trouble from a report that hasn't reached them.
-pub data Walked { section_id: Text, met: List<Met> = [], gone: List<SightingId> = [] }
+// be guessed, so nobody can clear trouble from a report that hasn't reached them. So does `eased`.
+pub data Walked {
+  section_id: Text,
+  met: List<Met> = [],
+  gone: List<SightingId> = [],
+  eased: List<SightingId> = [],
+}
 
 // `walked_at` is none for a walk that has just ended, so that a device's wrong clock doesn't
 // matter.
@@ -198,39 +203,81 @@ fn to_finding(db: State, walked: Walked, walked_at: Moment) -> Finding {
     }
   }
 
-  Walked { section_id, met, gone } = walked
-  if has_repeats(met.map(it => it.kind_id)) or has_repeats(gone) {
+  claim if succeeds {
+    every id in result.eased {
+      (any it in result.met { it.kind_id == id.kind_id and it.got_past is :yes })
+        and db.seen_at(result.section_id, id) is some(at)
+        and at <= walked_at
+    }
+  }
+
+  Walked { section_id, met, gone, eased } = walked
+  if has_repeats(met.map(it => it.kind_id)) or has_repeats(gone) or has_repeats(eased) {
     fail calls.invalid("That report has the same trouble twice.")
   }
 
-  // A report may be withdrawn while a form shows its trouble. There's then nothing to clear, and
-  // checking such a sighting would tell anyone what that report said.
-  cleared = gone.filter(id => not is_withdrawn(db, id.report_id))
-  for id in cleared { check_can_clear(db, section_id, id, walked_at) }
+  if not eased.all(id => met.any(it => it.kind_id == id.kind_id and it.got_past is :yes)) {
+    fail calls.invalid("That report eases trouble without saying that you got past it.")
+  }
+
+  now_gone = within_reach(db, section_id, gone, walked_at, "gone")
+  now_eased = within_reach(db, section_id, eased, walked_at, "passable")
 
   var troubles = List<Trouble>()
   for trouble in met {
     fades_at = fading_time(db.kind(trouble.kind_id).lifetime, walked_at)
-    troubles.push(Trouble { kind_id: trouble.kind_id, note: trouble.note, fades_at })
+    troubles.push(Trouble {
+      kind_id: trouble.kind_id,
+      note: trouble.note,
+      fades_at,
+      got_past: trouble.got_past,
+    })
   }
 
-  Finding { section_id, met: troubles, gone: cleared }
+  Finding { section_id, met: troubles, gone: now_gone, eased: now_eased }
+}
+
+// Returns the sightings that a walk clears or eases, out of those that it names. A report may be
+// withdrawn while a form shows its trouble. That's left out, since checking such a sighting would
+// tell anyone what the report said.
+fn within_reach(
+  db: State,
+  section_id: Str,
+  named: [SightingId],
+  walked_at: Moment,
+  reported_as: Str,
+) -> List<SightingId> {
+  claim succeeds == every id in named {
+    was_taken_back(db, id) or can_be_reached(db, section_id, id, walked_at)
+  }
+
+  claim if succeeds { are_as_named(db, named, result) }
+
+  in_force = named.filter(id => not is_withdrawn(db, id.report_id))
+  for id in in_force { check_can_reach(db, section_id, id, walked_at, reported_as) }
+  in_force
 }
 
 fn is_withdrawn(db: State, report_id: Str) -> Bool {
   db.reports.read(report_id, report => report.withdrawn_by is not none) == true
 }
 
-// It's fine if the trouble has faded since, or if someone else has cleared it too.
-fn check_can_clear(db: State, section_id: Str, id: SightingId, walked_at: Moment) {
-  claim succeeds == can_be_cleared(db, section_id, id, walked_at)
+// It's fine if the trouble has faded since, or if someone else has cleared or eased it too.
+fn check_can_reach(
+  db: State,
+  section_id: Str,
+  id: SightingId,
+  walked_at: Moment,
+  reported_as: Str,
+) {
+  claim succeeds == can_be_reached(db, section_id, id, walked_at)
 
   place = db.section(section_id).name
   seen_at =
     db.seen_at(section_id, id) else fail calls.invalid("That trouble wasn't reported on {place}.")
   if seen_at > walked_at {
     fail calls.invalid(
-      "{db.kind(id.kind_id).name} was seen on {place} after your walk, so you can't report it gone."
+      "{db.kind(id.kind_id).name} was seen on {place} after your walk, so you can't report it {reported_as}."
     )
   }
 }
@@ -282,13 +329,24 @@ spec fn can_be_saved(db: State, sent: Walked, walked_at: Moment) -> Bool {
     db.kinds.row(met.kind_id) is not none and every i in 0..j { sent.met[i].kind_id != met.kind_id }
   }
 
-  kinds_are_listed_once and every j, id in sent.gone {
-    (was_taken_back(db, id) or can_be_cleared(db, sent.section_id, id, walked_at))
-      and every i in 0..j { sent.gone[i] != id }
+  eases_only_by_yes = every id in sent.eased {
+    any met in sent.met { met.kind_id == id.kind_id and met.got_past is :yes }
+  }
+
+  kinds_are_listed_once
+    and eases_only_by_yes
+    and can_be_named(db, sent.section_id, sent.gone, walked_at)
+    and can_be_named(db, sent.section_id, sent.eased, walked_at)
+}
+
+spec fn can_be_named(db: State, section_id: Str, ids: [SightingId], walked_at: Moment) -> Bool {
+  every j, id in ids {
+    (was_taken_back(db, id) or can_be_reached(db, section_id, id, walked_at))
+      and every i in 0..j { ids[i] != id }
   }
 }
 
-spec fn can_be_cleared(db: State, section_id: Str, id: SightingId, walked_at: Moment) -> Bool {
+spec fn can_be_reached(db: State, section_id: Str, id: SightingId, walked_at: Moment) -> Bool {
   db.sections.row(section_id) is not none
     and db.seen_at(section_id, id) is some(at)
     and at <= walked_at
@@ -321,7 +379,8 @@ spec fn is_saved_as_sent(db: State, sent: NewReport, saved: Report, now: Moment)
 
 spec fn is_found_as_sent(db: State, sent: Walked, saved: Finding, walked_at: Moment) -> Bool {
   saved.section_id == sent.section_id
-    and clears_as_sent(db, sent, saved)
+    and are_as_named(db, sent.gone, saved.gone)
+    and are_as_named(db, sent.eased, saved.eased)
     and saved.met.size == sent.met.size
     and every i, met in sent.met { is_met_as_sent(db, met, saved.met[i], walked_at) }
 }
@@ -329,16 +388,20 @@ spec fn is_found_as_sent(db: State, sent: Walked, saved: Finding, walked_at: Mom
 // A fallen tree gets no time to fade, and mud's is counted from the walk.
 spec fn is_met_as_sent(db: State, sent: Met, saved: Trouble, walked_at: Moment) -> Bool {
   kind = db.kinds.row(sent.kind_id) else return false
-  saved.kind_id == sent.kind_id and saved.note == sent.note and match kind.lifetime {
-    :until_cleared => saved.fades_at is none
-    :days(count) => saved.fades_at == walked_at + 24h * count
-  }
+  saved.kind_id == sent.kind_id
+    and saved.note == sent.note
+    and saved.got_past == sent.got_past
+    and match kind.lifetime {
+      :until_cleared => saved.fades_at is none
+      :days(count) => saved.fades_at == walked_at + 24h * count
+    }
 }
 
-// What's saved as gone is what the hiker named, and not whatever stands when the report arrives.
-spec fn clears_as_sent(db: State, sent: Walked, saved: Finding) -> Bool {
+// What's saved as gone or eased is what the hiker named, and not whatever stands when the report
+// arrives.
+spec fn are_as_named(db: State, sent: [SightingId], saved: [SightingId]) -> Bool {
   every id: SightingId {
-    saved.gone.has(id) == (sent.gone.has(id) and not was_taken_back(db, id))
+    saved.has(id) == (sent.has(id) and not was_taken_back(db, id))
   }
 }
 

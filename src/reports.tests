@@ -3,7 +3,9 @@ import tasks
 import server/scenarios { TestClient, anonymous, kill, move_clock, start }
 import ./account { joined, signed_in }
 import ./main { play }
-import ./scenery { add_section, clean, gone, lay_trail, longest_note, met, strip }
+import ./scenery {
+  add_section, clean, gone, got_past, lay_trail, longest_note, met, stopped_by, strip,
+}
 import ./state { Kind }
 import ./people { invited }
 import ./planning
@@ -59,6 +61,33 @@ test "nobody clears trouble on another section, or trouble that was seen after t
     expect refusal(bo, trail.report([gone(trail.wood, trail.tree, anns)], ago: 3h))
       == "Tree was seen on Wood after your walk, so you can't report it gone."
     expect refusal(bo, trail.report([gone(trail.wood, trail.tree, anns)], ago: 1h)) == "accepted"
+  })
+}
+
+test "nobody eases trouble on another section, from after their walk, or without a Yes for its kind" {
+  play(() => {
+    (trail, ann, bo) = (lay_trail(), joined("ann"), joined("bo"))
+    anns = ann.send(trail.report([stopped_by(trail.wood, trail.tree)], ago: 2h))
+    easing = got_past(trail.wood, trail.tree, [anns])
+    expect refusal(bo, trail.report([got_past(trail.ford, trail.tree, [anns])]))
+      == "That trouble wasn't reported on Ford."
+    expect refusal(bo, trail.report([easing], ago: 3h))
+      == "Tree was seen on Wood after your walk, so you can't report it passable."
+    expect refusal(bo, trail.report([got_past(trail.wood, trail.tree, [anns, anns])]))
+      == "That report has the same trouble twice."
+    for other in [
+      clean(trail.wood),
+      met(trail.wood, trail.tree),
+      stopped_by(trail.wood, trail.tree),
+      got_past(trail.wood, trail.mud),
+    ] {
+      expect refusal(bo, trail.report([Walked { ..other, eased: easing.eased }]))
+        == "That report eases trouble without saying that you got past it."
+    }
+
+    expect refusal(bo, trail.report([easing], ago: 1h)) == "accepted"
+    ann.send(Server.reports.withdraw(anns))
+    expect refusal(bo, trail.report([easing], ago: 3h)) == "accepted"
   })
 }
 

@@ -76,6 +76,15 @@ pub fn gone(section_id: Str, kind_id: Str, report_id: Str) -> Walked {
   Walked { section_id, gone: [SightingId { report_id, kind_id }] }
 }
 
+pub fn stopped_by(section_id: Str, kind_id: Str) -> Walked {
+  Walked { section_id, met: [Met { kind_id, got_past: :no }] }
+}
+
+pub fn got_past(section_id: Str, kind_id: Str, report_ids: List<Text> = []) -> Walked {
+  eased = report_ids.map(report_id => SightingId { report_id, kind_id })
+  Walked { section_id, met: [Met { kind_id, got_past: :yes }], eased }
+}
+
 // What a visitor is told of each section: "clear", "unknown", or its kinds of trouble.
 pub fn strip(walk_id: Str) -> List<Text> {
   sent = anonymous().send(Server.conditions.walk(walk_id))

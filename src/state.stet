@@ -31,11 +31,19 @@ pub data Walk { name: Name, about: Note, section_ids: List<Text> = [] }
 // A kind of trouble, such as mud or a fallen tree. One that's retired isn't offered any more.
 pub data Kind { name: Name, symbol: Symbol, lifetime: Lifetime, is_retired: Bool = false }
 
-// `fades_at` is fixed when the report is saved, so editing a kind can't end or revive old trouble.
-pub data Trouble { kind_id: Text, note: Note, fades_at: Moment? }
+// A hiker's answer to "Could you get past it?".
+pub type GotPast = yes | no | not_sure
 
-// What a hiker found on one section that they walked.
-pub data Finding { section_id: Text, met: List<Trouble>, gone: List<SightingId> }
+// `fades_at` is fixed when the report is saved, so editing a kind can't end or revive old trouble.
+pub data Trouble { kind_id: Text, note: Note, fades_at: Moment?, got_past: GotPast = :not_sure }
+
+// What a hiker found on one section that they walked. `eased` has the sightings that they got past.
+pub data Finding {
+  section_id: Text,
+  met: List<Trouble>,
+  gone: List<SightingId>,
+  eased: List<SightingId> = [],
+}
 
 // Tells one filling-in of the report form from its author's others. The page picks a random UUID.
 pub type FormId = Text where 1 <= it.size <= 36
@@ -52,7 +60,7 @@ pub data Report {
   form_id: FormId? = none,            // So is this one.
 }
 
-// A report is `eventful` for a section if it met trouble there or saw some gone, and is otherwise
+// A report is `eventful` for a section if it met, cleared or eased trouble there, and is otherwise
 // `quiet`.
 pub data ReportIndexes {
   author: store.Index<Text>,
@@ -87,7 +95,7 @@ pub ReportIndexes is store.Indexes<Text, Report> {
     if report.withdrawn_by is not none { return }
     for finding in report.findings {
       @walked.add((finding.section_id, report.walked_at))
-      if finding.met.is_empty() and finding.gone.is_empty() {
+      if finding.met.is_empty() and finding.gone.is_empty() and finding.eased.is_empty() {
         @quiet.add((finding.section_id, report.walked_at))
       } else {
         @eventful.add(finding.section_id)
@@ -102,13 +110,15 @@ pub spec fn is_from_form(report: Report, author_id: Str, form_id: Str) -> Bool {
 
 pub spec fn is_eventful(report: Report, section_id: Str) -> Bool {
   report.withdrawn_by is none and any finding in report.findings {
-    finding.section_id == section_id and finding.met.size + finding.gone.size > 0
+    finding.section_id == section_id
+      and finding.met.size + finding.gone.size + finding.eased.size > 0
   }
 }
 
 pub spec fn is_quiet(report: Report, section_id: Str) -> Bool {
   report.withdrawn_by is none and any finding in report.findings {
-    finding.section_id == section_id and finding.met.size + finding.gone.size == 0
+    finding.section_id == section_id
+      and finding.met.size + finding.gone.size + finding.eased.size == 0
   }
 }
 
@@ -269,6 +279,17 @@ pub State is saved_state.Stored {
     kept_clearing =
       tx.keeps_rule("a walk only clears trouble that was on its sections before it", clears_fairly)
     proved require kept_clearing
+
+    eases_fairly = reports.all_changes(before.reports, (_, old_report, new_report) => {
+      report = new_report else return true
+      old_report is not none or before.had_all_that_is_eased_by(report)
+    })
+
+    kept_easing = tx.keeps_rule(
+      "a walk only eases earlier trouble on its sections that it got past",
+      eases_fairly,
+    )
+    proved require kept_easing
   }
 }
 
@@ -276,4 +297,12 @@ fn State.had_all_that_is_cleared_by(self, report: Report) -> Bool {
   report.findings.all(finding => {
     finding.gone.all(id => @seen_at(finding.section_id, id) is some(at) and at <= report.walked_at)
   })
+}
+
+fn State.had_all_that_is_eased_by(self, report: Report) -> Bool {
+  report.findings.all(finding => finding.eased.all(id => {
+    finding.met.any(it => it.kind_id == id.kind_id and it.got_past is :yes)
+      and @seen_at(finding.section_id, id) is some(at)
+      and at <= report.walked_at
+  }))
 }

@@ -96,6 +96,25 @@ test "a walk only clears trouble that was on its sections before it" {
   expect not may_clear("ford", "ann's", "tree", noon)
 }
 
+fn may_ease(section_id: Str, kind_id: Str, got_past: GotPast, walked_at: Moment) -> Bool {
+  finding = Finding {
+    section_id,
+    met: [Trouble { kind_id, note: "", fades_at: none, got_past }],
+    gone: [],
+    eased: [SightingId { report_id: "ann's", kind_id: "mud" }],
+  }
+
+  is_allowed("bo", db => db.reports.put("new", report("bo", walked_at, [finding])))
+}
+
+test "a walk only eases earlier trouble on its sections that it got past" {
+  expect may_ease("ford", "mud", :yes, noon - 1h)
+  expect not may_ease("ford", "mud", :yes, noon - 61m)
+  expect not may_ease("ridge", "mud", :yes, noon)
+  expect not may_ease("ford", "tree", :yes, noon)
+  expect not may_ease("ford", "mud", each(:no, :not_sure), noon)
+}
+
 fn may_withdraw(user_id: Str, in_name_of: Str) -> Bool {
   is_allowed(user_id, db => {
     _ = db.reports.update("ann's", it => { it.withdrawn_by = in_name_of })
