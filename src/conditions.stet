@@ -3,7 +3,7 @@
 import server/backend { Now }
 import ../share/reporting { days_to_report }
 import ../share/trouble { Symbol }
-import ./evidence { Ending, Sighting }
+import ./evidence { Ending, Sighting, SightingId }
 import ./state { Kilometers, State }
 import ./visits
 
@@ -20,6 +20,7 @@ pub data Standing {
   symbol: Symbol,
   seen_at: Moment,
   fading: Fading?,
+  blocks: Bool,
 }
 
 pub data Fading { at: Moment, percent_left: Int }
@@ -113,10 +114,10 @@ fn section_in_full(db: State, id: Str, now: Moment) -> SectionInFull {
 
   saved = db.section(id)
   found = visits.condition(db, id, now)
-  sightings = if found is :troubled(all) { newest_first(all) } else { [] }
-  prove if found is :troubled(all) { visits.stands(db, id, all[0], now) }
+  sightings = if found is :troubled(all, _) { newest_first(all) } else { [] }
+  prove if found is :troubled(all, _) { visits.stands(db, id, all[0], now) }
   status: Status = match found {
-    :troubled(_) => :troubled(by_kind(db, sightings, now))
+    :troubled(_, blocking) => :troubled(by_kind(db, sightings, blocking, now))
     :clear(walked_at) => :clear(walked_at)
     :unknown(last) => :unknown(last.map(sighting => faded(db, sighting)))
   }
@@ -135,11 +136,21 @@ fn newest_first(sightings: [Sighting]) -> List<Sighting> {
 }
 
 // The kind that was seen most recently comes first.
-fn by_kind(db: State, sightings: [Sighting], now: Moment) -> List<Standing> {
+fn by_kind(
+  db: State,
+  sightings: [Sighting],
+  blocking: [SightingId],
+  now: Moment,
+) -> List<Standing> {
   proved require is_newest_first(sightings)
   claim if succeeds { sums_up(db, result, sightings) }
+  claim if succeeds {
+    every group in result {
+      group.blocks == any id in blocking { id.kind_id == group.kind_id }
+    }
+  }
 
-  grouped(sightings).map(group => standing(db, group, now))
+  grouped(sightings).map(group => standing(db, group, blocking, now))
 }
 
 fn grouped(sightings: [Sighting]) -> List<List<Sighting>> {
@@ -170,7 +181,7 @@ fn grouped(sightings: [Sighting]) -> List<List<Sighting>> {
   groups
 }
 
-fn standing(db: State, sightings: [Sighting], now: Moment) -> Standing {
+fn standing(db: State, sightings: [Sighting], blocking: [SightingId], now: Moment) -> Standing {
   claim if succeeds {
     result.kind_id == sightings[0].id.kind_id
       and result.seen_at == sightings[0].seen_at
@@ -186,6 +197,7 @@ fn standing(db: State, sightings: [Sighting], now: Moment) -> Standing {
     symbol: kind.symbol,
     seen_at,
     fading: last_fading(sightings, now),
+    blocks: blocking.any(it => it.kind_id == id.kind_id),
   }
 }
 
@@ -248,11 +260,21 @@ spec fn is_true_of_section(db: State, sent: SectionStatus, now: Moment) -> Bool 
 spec fn is_true_status(db: State, id: Str, status: Status, now: Moment) -> Bool {
   stands_here = any it: Sighting { visits.stands(db, id, it, now) }
   (status is :troubled(_)) == stands_here and match status {
-    :troubled(groups) => any all: List<Sighting> {
-      is_all_that_stands(db, id, all, now) and sums_up(db, groups, all)
-    }
+    :troubled(groups) => is_true_trouble(db, id, groups, now)
     :clear(at) => visits.is_clear_as_of(db, id, at)
     :unknown(last) => visits.lacks_a_later_walk(db, id) and is_last_to_fade(db, id, last, now)
+  }
+}
+
+spec fn is_true_trouble(db: State, id: Str, groups: [Standing], now: Moment) -> Bool {
+  says_what_blocks = every group in groups {
+    group.blocks == any it: SightingId {
+      it.kind_id == group.kind_id and visits.blocks(db, id, it, now)
+    }
+  }
+
+  says_what_blocks and any all: List<Sighting> {
+    is_all_that_stands(db, id, all, now) and sums_up(db, groups, all)
   }
 }
 

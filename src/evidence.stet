@@ -5,20 +5,37 @@
 pub data SightingId { report_id: Text, kind_id: Text }
 
 // One hiker's meeting with one kind of trouble. `fades_at` is none if it lasts until it's cleared.
-pub data Sighting { id: SightingId, seen_at: Moment, fades_at: Moment?, note: Text }
+// `is_blocking` says that they couldn't get past it, which stays so even once it's eased.
+pub data Sighting {
+  id: SightingId,
+  seen_at: Moment,
+  fades_at: Moment?,
+  note: Text,
+  is_blocking: Bool = false,
+}
 
 // What one report says about the section.
-pub data Visit { walked_at: Moment, met: List<Sighting>, gone: List<SightingId> }
+pub data Visit {
+  walked_at: Moment,
+  met: List<Sighting>,
+  gone: List<SightingId>,
+  eased: List<SightingId> = [],
+}
 
+// `blocking` names those of the standing sightings that still block the way.
 pub type Condition =
-  | troubled(standing: List<Sighting>)
+  | troubled(standing: List<Sighting>, blocking: List<SightingId>)
   | clear(walked_at: Moment)
   | unknown(last_to_fade: Sighting?)
 
 pub fn condition(visits: [Visit], now: Moment) -> Condition {
   // The trouble that's shown is exactly the trouble that stands.
   claim every sighting: Sighting { shows(result, sighting) == stands(visits, sighting, now) }
-  claim if result is :troubled(standing) { not standing.is_empty() }
+  claim if result is :troubled(standing, _) { not standing.is_empty() }
+
+  claim every id: SightingId {
+    shows_as_blocking(result, id) == any it: Sighting { it.id == id and blocks(visits, it, now) }
+  }
 
   // It's clear only if a walk vouches for it, and it's unknown only if none does.
   claim if result is :clear(at) {
@@ -39,10 +56,24 @@ pub fn condition(visits: [Visit], now: Moment) -> Condition {
   claim if result is :unknown(last) { is_last_to_fade(visits, last, now) }
 
   standing = not_reported_gone(visits, none).filter(sighting => not sighting.has_faded(now))
-  if not standing.is_empty() { return :troubled(standing) }
+  if not standing.is_empty() { return :troubled(standing, still_blocking(visits, standing)) }
   if last_clean_walk(visits) is some(at) and is_after_all_trouble(visits, at) { return :clear(at) }
 
   :unknown(not_reported_gone(visits, none).max_by(sighting => sighting.fades_at else now))
+}
+
+pub fn still_blocking(visits: [Visit], standing: [Sighting]) -> List<SightingId> {
+  claim every id: SightingId {
+    result.has(id)
+      == (not was_eased(visits, id) and any it in standing { it.id == id and it.is_blocking })
+  }
+
+  eased = Set.of(visits.flat_map(visit => visit.eased))
+  standing.filter_map(it => if it.is_blocking and not eased.has(it.id) {
+    some(it.id)
+  } else {
+    none
+  })
 }
 
 fn is_after_all_trouble(visits: [Visit], at: Moment) -> Bool {
@@ -156,7 +187,7 @@ pub proof fn endings_foretell_the_strip(
 ) {
   require every visit: Visit { after.has(visit) == (before.has(visit) or visit == added) }
   require added.met.is_empty() and earliest <= added.walked_at
-  claim if condition(after, now) is not :troubled(_) {
+  claim if condition(after, now) is not :troubled(_, _) {
     (condition(after, now) is :clear(_)) == every ending in unchecked_endings(before, earliest) {
       added.gone.has(ending.id) or ending.at <= added.walked_at
     }
@@ -172,7 +203,7 @@ pub proof fn endings_foretell_the_strip(
     had_ended(after, it, latest) == (had_ended(before, it, latest) or added.gone.has(it.id))
   }
 
-  if condition(after, now) is :troubled(_) { return }
+  if condition(after, now) is :troubled(_, _) { return }
   prove every id: SightingId {
     was_cleared(after, id, none) == (was_cleared(before, id, none) or added.gone.has(id))
   }
@@ -204,11 +235,34 @@ pub proof fn unnamed_trouble_survives(
   }
 }
 
+// Nobody is told that there's a way through on the word of a hiker who didn't know what blocked it.
+pub proof fn unnamed_trouble_still_blocks(
+  before: [Visit],
+  after: [Visit],
+  added: Visit,
+  id: SightingId,
+  now: Moment,
+) {
+  require every visit: Visit { after.has(visit) == (before.has(visit) or visit == added) }
+  require not added.gone.has(id) and not added.eased.has(id)
+  claim if shows_as_blocking(condition(before, now), id) {
+    shows_as_blocking(condition(after, now), id)
+  }
+}
+
 // ## What the claims mean
 // These follow the spec's words, and share nothing with the code above.
 
 pub spec fn shows(shown: Condition, sighting: Sighting) -> Bool {
-  shown is :troubled(standing) and standing.has(sighting)
+  shown is :troubled(standing, _) and standing.has(sighting)
+}
+
+pub spec fn shows_as_blocking(shown: Condition, id: SightingId) -> Bool {
+  shown is :troubled(_, blocking) and blocking.has(id)
+}
+
+spec fn blocks(visits: [Visit], sighting: Sighting, now: Moment) -> Bool {
+  stands(visits, sighting, now) and sighting.is_blocking and not was_eased(visits, sighting.id)
 }
 
 spec fn stands(visits: [Visit], sighting: Sighting, now: Moment) -> Bool {
@@ -266,6 +320,10 @@ pub spec fn was_cleared(visits: [Visit], id: SightingId, deadline: Moment?) -> B
   any visit in visits {
     visit.gone.has(id) and not (deadline is some(at) and at < visit.walked_at)
   }
+}
+
+pub spec fn was_eased(visits: [Visit], id: SightingId) -> Bool {
+  any visit in visits { visit.eased.has(id) }
 }
 
 pub spec fn has_expired(sighting: Sighting, at: Moment) -> Bool {

@@ -189,7 +189,7 @@ fn standing_kinds(db: State, section_id: Str, now: Moment) -> Set<Text> {
     result.has(kind_id) == kind_stands(db, section_id, kind_id, now)
   }
 
-  :troubled(standing) = visits.condition(db, section_id, now) else return Set<Text>()
+  :troubled(standing, _) = visits.condition(db, section_id, now) else return Set<Text>()
   Set.of(standing.map(sighting => sighting.id.kind_id))
 }
 

@@ -8,7 +8,7 @@ import ./planning { SectionDetails, WalkDetails }
 import ./evidence { SightingId }
 import ./reports { Met, NewReport, Walked }
 import ./state { FormId, Kilometers, Name, Note }
-import ./conditions
+import ./conditions { Standing }
 
 // One walk, the Loop, runs through Ford, Wood and Ridge. Mud fades after 3 days, and a tree stays.
 // All but the steward are ids.
@@ -89,8 +89,12 @@ pub fn got_past(section_id: Str, kind_id: Str, report_ids: List<Text> = []) -> W
 pub fn strip(walk_id: Str) -> List<Text> {
   sent = anonymous().send(Server.conditions.walk(walk_id))
   sent.walk.sections.map(section => match section.status {
-    :troubled(standing) => standing.map(it => it.name).join(" and ")
+    :troubled(standing) => in_words(standing)
     :clear(_) => "clear"
     :unknown(_) => "unknown"
   })
+}
+
+fn in_words(standing: [Standing]) -> Text {
+  standing.map(it => if it.blocks { "blocking {it.name}" } else { it.name }).join(" and ")
 }

@@ -9,7 +9,11 @@ pub fn condition(db: State, section_id: Str, now: Moment) -> Condition {
     evidence.shows(result, sighting) == stands(db, section_id, sighting, now)
   }
 
-  claim if result is :troubled(standing) { not standing.is_empty() }
+  claim every id: SightingId {
+    evidence.shows_as_blocking(result, id) == blocks(db, section_id, id, now)
+  }
+
+  claim if result is :troubled(standing, _) { not standing.is_empty() }
   claim if result is :clear(at) { is_clear_as_of(db, section_id, at) }
   claim if result is :unknown(_) { lacks_a_later_walk(db, section_id) }
   claim if result is :unknown(last) { is_last_to_fade(db, section_id, last, now) }
@@ -27,6 +31,10 @@ pub fn to_section(db: State, section_id: Str) -> List<Visit> {
     every deadline: Moment? {
       evidence.was_cleared(result, id, deadline) == was_cleared(db, section_id, id, deadline)
     }
+  }
+
+  claim every id: SightingId {
+    evidence.was_eased(result, id) == was_eased(db, section_id, id)
   }
 
   claim every found in result {
@@ -94,9 +102,10 @@ fn visit(report_id: Str, walked_at: Moment, finding: Finding) -> Visit {
     seen_at: walked_at,
     fades_at: trouble.fades_at,
     note: trouble.note,
+    is_blocking: trouble.got_past is :no,
   })
 
-  Visit { walked_at, met, gone: finding.gone }
+  Visit { walked_at, met, gone: finding.gone, eased: finding.eased }
 }
 
 // ## What the claims mean
@@ -104,6 +113,12 @@ fn visit(report_id: Str, walked_at: Moment, finding: Finding) -> Visit {
 
 pub spec fn stands(db: State, section_id: Str, sighting: Sighting, now: Moment) -> Bool {
   was_left(db, section_id, sighting) and not has_expired(sighting, now)
+}
+
+pub spec fn blocks(db: State, section_id: Str, id: SightingId, now: Moment) -> Bool {
+  not was_eased(db, section_id, id) and any it: Sighting {
+    it.id == id and it.is_blocking and stands(db, section_id, it, now)
+  }
 }
 
 // A walk found nothing wrong at that time, when all the trouble had ended, and none has since.
@@ -157,6 +172,7 @@ spec fn tells_of(finding: Finding, sighting: Sighting) -> Bool {
     trouble.kind_id == sighting.id.kind_id
       and trouble.fades_at == sighting.fades_at
       and trouble.note == sighting.note
+      and (trouble.got_past is :no) == sighting.is_blocking
   }
 }
 
@@ -167,6 +183,14 @@ spec fn was_cleared(db: State, section_id: Str, id: SightingId, deadline: Moment
       and any finding in report.findings {
         finding.section_id == section_id and finding.gone.has(id)
       }
+  }
+}
+
+spec fn was_eased(db: State, section_id: Str, id: SightingId) -> Bool {
+  any report_id: Text {
+    in_force(db, report_id) is some(report) and any finding in report.findings {
+      finding.section_id == section_id and finding.eased.has(id)
+    }
   }
 }
 
@@ -216,6 +240,7 @@ spec fn has_all_from(db: State, id: Str, section_id: Str, visits: [Visit]) -> Bo
 spec fn says_the_same(report_id: Str, walked_at: Moment, finding: Finding, found: Visit) -> Bool {
   found.walked_at == walked_at
     and found.gone == finding.gone
+    and found.eased == finding.eased
     and found.met.size == finding.met.size
     and every sighting: Sighting {
       found.met.has(sighting)

@@ -1,4 +1,4 @@
-import ./state { Trouble }
+import ./state { GotPast, Trouble }
 
 type Day = Int where 0 <= it <= 9
 
@@ -7,11 +7,16 @@ type Place = ford | ford_road
 type Nuisance = mud | tree
 
 // `lifetime` is none for trouble that lasts until it's cleared.
-data Meeting { kind: Nuisance, lifetime: Day? }
+data Meeting { kind: Nuisance, lifetime: Day?, got_past: GotPast }
 
-// `number` picks a report, whose trouble was seen gone.
+// `number` picks a report, whose trouble was seen gone or was eased.
 data Clearing { number: Day, kind: Nuisance }
-type Leg = skipped | quiet | eventful(met: List<Meeting>, gone: List<Clearing>)
+
+type Leg =
+  | skipped
+  | quiet
+  | eventful(met: List<Meeting>, gone: List<Clearing>, eased: List<Clearing>)
+
 data Outing { day: Day, ford: Leg, ford_road: Leg, is_withdrawn: Bool }
 
 fn on(day: Int) -> Moment { Moment.epoch() + 24h * day }
@@ -22,27 +27,28 @@ fn written_out(id: Str, outing: Outing, place: Place) -> (Finding, Visit)? {
   if leg is :skipped { return none }
   var saved = Finding { section_id: place.name, met: [], gone: [] }
   var read_back = Visit { walked_at: on(outing.day), met: [], gone: [] }
-  :eventful(met, gone) = leg else return (saved, read_back)
+  :eventful(met, gone, eased) = leg else return (saved, read_back)
 
   for meeting in met {
     (kind_id, note) = (meeting.kind.name, "{meeting.kind.name} in {id}")
     fades_at = meeting.lifetime.map(days => on(outing.day + days + 1))
-    saved.met.push(Trouble { kind_id, note, fades_at })
+    saved.met.push(Trouble { kind_id, note, fades_at, got_past: meeting.got_past })
     read_back.met.push(Sighting {
       id: SightingId { report_id: id, kind_id },
       seen_at: on(outing.day),
       fades_at,
       note,
+      is_blocking: meeting.got_past is :no,
     })
   }
 
-  for clearing in gone {
-    cleared = SightingId { report_id: clearing.number.zero_pad(6), kind_id: clearing.kind.name }
-    saved.gone.push(cleared)
-    read_back.gone.push(cleared)
-  }
-
+  (saved.gone, read_back.gone) = (gone.map(named), gone.map(named))
+  (saved.eased, read_back.eased) = (eased.map(named), eased.map(named))
   (saved, read_back)
+}
+
+fn named(clearing: Clearing) -> SightingId {
+  SightingId { report_id: clearing.number.zero_pad(6), kind_id: clearing.kind.name }
 }
 
 fn to_report(id: Str, outing: Outing) -> Report {
@@ -80,7 +86,7 @@ test "the latest quiet report is found, whichever was saved last" (outings: List
   for number, outing in outings {
     id = number.zero_pad(6)
     db.reports.insert(id, to_report(id, outing))
-    if outing.ford is :quiet | :eventful([], []) and not outing.is_withdrawn {
+    if outing.ford is :quiet | :eventful([], [], []) and not outing.is_withdrawn {
       quiet.push((outing.day, id))
     }
 
