@@ -1,12 +1,13 @@
 // Trouble that a hiker couldn't get past.
 import tasks
+import test_tabs { css, open_tab }
 import server/scenarios
 import ./account { joined }
 import ./main { play }
 import ./reports
-import ./scenery { gone, got_past, lay_trail, stopped_by, strip }
+import ./scenery { gone, got_past, lay_trail, met, stopped_by, strip }
 
-with scenarios
+with scenarios, test_tabs
 
 test "a sighting blocks again only once every report that eased it is withdrawn" {
   play(() => {
@@ -39,5 +40,41 @@ test "a No that's saved at the same time as two Yeses still blocks" {
     expect strip(trail.walk)[0] == "blocking Tree"
     ann.send(Server.reports.withdraw(ids[0]))
     expect strip(trail.walk)[0] == "Tree"
+  })
+}
+
+test "a walk is blocked at its first blocked section, which names just the trouble that blocks" {
+  play(() => {
+    (trail, ann) = (lay_trail(), joined("ann"))
+    trail.add_spur()
+    _ = ann.send(
+      trail.report(
+        [stopped_by(trail.ridge, trail.mud), stopped_by(trail.wood, trail.tree)],
+        ago: 301m,
+      )
+    )
+    _ = ann.send(trail.report([met(trail.ford, trail.mud), met(trail.wood, trail.mud)], ago: 61m))
+    tab = open_tab("/")
+    expect tab.texts(css(".badge")) == ["Blocked at Wood", "Trouble on 1 of 1 section"]
+    expect tab.texts(css(".segmented button"))
+      == ["All 2", "Clear 0", "Troubled 1", "Unknown 0", "No way through 1"]
+    tab.click("No way through 1")
+    tab.reload()
+    expect tab.texts(css("h2")) == ["Loop"]
+
+    tab.click("Loop")
+    expect tab.texts(css(".finding")) == ["Mud", "Blocked by Tree", "Blocked by Mud"]
+    expect tab.texts(css(".age")) == ["1 hour ago", "1 hour ago", "5 hours ago"]
+    expect tab.count(css(".bar.blocked")) == 2
+    expect tab.texts(css(".totals span"))
+      == ["0.0 km clear", "1.0 km troubled", "0.0 km unknown", "6.7 km blocked"]
+    expect tab.texts(css(".route .badge")) == ["Troubled", "Blocked", "Blocked"]
+    expect tab.texts(css("#section-2 p")) == [
+      "Mud seen 1 hour ago",
+      "Fades in 2 days",
+      "Tree seen 5 hours ago",
+      "Tree blocks the way",
+      "Stays until reported gone",
+    ]
   })
 }

@@ -44,6 +44,13 @@ pub fn lay_trail() -> Trail {
   }
 }
 
+// Adds a second walk, which has only Ford.
+pub fn Trail.add_spur(self) -> ignorable Text {
+  spur = add_walk(@steward, "Spur")
+  @steward.send(Server.planning.reuse_section(spur, @ford))
+  spur
+}
+
 pub fn add_walk(steward: TestClient, name: Name) -> Text {
   steward.send(Server.planning.add_walk(WalkDetails { name }))
 }

@@ -19,7 +19,8 @@ test "a walk's screen gives the evidence for each section, and adds up their len
     tab = open_tab("/")
     tab.click("Loop")
     expect tab.is_visible("8.3 km · Trouble on 1 of 4 sections")
-    expect tab.texts(css(".totals span")) == ["4.2 km clear", "2.5 km troubled", "1.6 km unknown"]
+    expect tab.texts(css(".totals span"))
+      == ["4.2 km clear", "2.5 km troubled", "1.6 km unknown", "0.0 km blocked"]
     expect tab.texts(css(".route .badge")) == ["Unknown", "Troubled", "Clear", "Unknown"]
     expect tab.texts(css(".route q")) == ["Knee deep"]
     expect tab.texts(css(".route p")) == [

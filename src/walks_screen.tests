@@ -69,7 +69,8 @@ test "walks are in order of name, and can be searched and filtered by their wors
     expect tab.texts(css(".badge.success")) == ["Clear all the way"]
     expect tab.texts(css(".badge.danger")) == ["Trouble on 1 of 3 sections"]
     tab.type("Search", "wood")
-    expect tab.texts(css(".segmented button")) == ["All 2", "Clear 1", "Troubled 1", "Unknown 0"]
+    expect tab.texts(css(".segmented button"))
+      == ["All 2", "Clear 1", "Troubled 1", "Unknown 0", "No way through 0"]
     tab.click("Clear 1")
     expect tab.texts(css("h2")) == ["Spur"]
     tab.type("Search", "loop")

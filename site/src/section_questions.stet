@@ -6,7 +6,7 @@ import ./answers { Answer, Answers, is_after_walk }
 import ./questions { Question }
 import ./summary
 import ./symbols { SymbolIcon }
-import ./trouble_card { TimeLeft, TroubleCard }
+import ./trouble_card { Outlook, TroubleCard }
 
 // `walked` has the answers for each section that's ticked.
 pub view SectionQuestions(
@@ -94,7 +94,7 @@ view OldTrouble(
 
   <TroubleCard name={question.name} symbol={question.symbol} sightings={sightings}>
     if question.standing is some(standing) {
-      <TimeLeft fading={standing.fading}/>
+      <Outlook standing={standing}/>
       if not faded.is_empty() {
         verb = if faded.size == 1 { "has" } else { "have" }
         <p class="muted">"{faded.size} of these sightings {verb} faded since your walk"</p>

@@ -29,6 +29,10 @@
   flex: 0 1 auto; min-width: 0; box-sizing: content-box; width: 1.1rem; height: 1.1rem; padding: .25rem;
   border-radius: 50%; background: #fffaf3; color: #8a2f0b;
 }
+.bar.blocked {
+  border: 4px double white; outline: 2px solid var(--blocked); outline-offset: -2px;
+  background: var(--blocked); color: white;
+}
 
 @media (max-width: 40rem) {
   .strip { gap: 3px }

@@ -12,7 +12,7 @@ pub view Strip(walk: WalkStatus) {
         <a href="/walks/{walk.id}#section-{index + 1}">
           <span class="place"><b>"{index + 1} "</b><span>{section.name}</span></span>
           <Bar verdict={summary.verdict(section)} strength={strength(section)}>
-            for standing in summary.trouble(section) { <SymbolIcon symbol={standing.symbol}/> }
+            for standing in summary.worst_trouble(section) { <SymbolIcon symbol={standing.symbol}/> }
           </Bar>
           <span class="finding">{summary.finding(section)}</span>
           <span class="age"><Age status={section.status}/></span>
@@ -29,6 +29,10 @@ pub view Bar(verdict: summary.Verdict, strength: Int = 100, children: view()) {
       :clear => <Icon name={icons.check}/>
       :unknown => <Icon name={icons.circle_question_mark}/>
       :troubled => children()
+      :blocked => {
+        <Icon name={icons.octagon_x}/>
+        children()
+      }
     }
   </span>
 }

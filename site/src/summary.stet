@@ -6,15 +6,17 @@ pub table Verdict | label: Str | tone: Literal {
   clear           | "Clear"    | "success"
   troubled        | "Troubled" | "danger"
   unknown         | "Unknown"  | "muted"
+  blocked         | "Blocked"  | "danger"
 }
 
 pub fn verdict(section: SectionStatus) -> Verdict {
   claim (result is :clear) == (section.status is :clear(_))
-  claim (result is :troubled) == (section.status is :troubled(_))
+  claim (result is :troubled | :blocked) == (section.status is :troubled(_))
+  claim (result is :blocked) == is_blocked(section)
 
   match section.status {
     :clear(_) => :clear
-    :troubled(_) => :troubled
+    :troubled(standing) => if standing.any(it => it.blocks) { :blocked } else { :troubled }
     :unknown(_) => :unknown
   }
 }
@@ -23,13 +25,23 @@ pub fn trouble(section: SectionStatus) -> List<Standing> {
   if section.status is :troubled(standing) { standing } else { [] }
 }
 
+// Returns the trouble that blocks, or all of it if none does.
+pub fn worst_trouble(section: SectionStatus) -> List<Standing> {
+  blocking = trouble(section).filter(it => it.blocks)
+  if blocking.is_empty() { trouble(section) } else { blocking }
+}
+
 pub fn of_kind(sightings: [Sighting], kind_id: Str) -> List<Sighting> {
   sightings.filter(sighting => sighting.id.kind_id == kind_id)
 }
 
 pub fn finding(section: SectionStatus) -> Text {
-  names = trouble(section).map(standing => standing.name)
-  if names.is_empty() { verdict(section).label } else { names.join(", ") }
+  names = worst_trouble(section).map(standing => standing.name).join(", ")
+  match verdict(section) {
+    :troubled => names
+    :blocked => "Blocked by {names}"
+    else => verdict(section).label
+  }
 }
 
 pub fn sections_with(walk: WalkStatus, wanted: Verdict) -> List<SectionStatus> {
@@ -38,10 +50,12 @@ pub fn sections_with(walk: WalkStatus, wanted: Verdict) -> List<SectionStatus> {
 
 // A walk is only as good as its worst section.
 pub fn walk_verdict(walk: WalkStatus) -> Verdict {
-  claim (result is :troubled) == any section in walk.sections { section.status is :troubled(_) }
+  claim (result is :blocked) == any section in walk.sections { is_blocked(section) }
+  claim (result is :troubled | :blocked) == any section in walk.sections { section.status is :troubled(_) }
   claim (result is :clear) == is_clear_throughout(walk)
 
   verdicts = walk.sections.map(verdict)
+  if verdicts.has(:blocked) { return :blocked }
   if verdicts.has(:troubled) { return :troubled }
   if verdicts.has(:unknown) or verdicts.is_empty() { :unknown } else { :clear }
 }
@@ -51,9 +65,10 @@ pub fn headline(walk: WalkStatus) -> Text {
 
   if walk.sections.is_empty() { return "No sections yet" }
   worst = walk_verdict(walk)
-  share =
-    "{sections_with(walk, worst).size} of {walk.sections.size.with_noun("section", "sections")}"
+  found = sections_with(walk, worst)
+  share = "{found.size} of {walk.sections.size.with_noun("section", "sections")}"
   match worst {
+    :blocked => "Blocked at {found[0].name}"
     :troubled => "Trouble on {share}"
     :unknown => "{share} unknown"
     :clear => "Clear all the way"
@@ -64,4 +79,8 @@ pub fn length(sections: [SectionStatus]) -> Text { "{sections.sum(section => sec
 
 spec fn is_clear_throughout(walk: WalkStatus) -> Bool {
   walk.sections.size > 0 and every section in walk.sections { section.status is :clear(_) }
+}
+
+spec fn is_blocked(section: SectionStatus) -> Bool {
+  section.status is :troubled(standing) and any it in standing { it.blocks }
 }

@@ -7,3 +7,5 @@
 .gauge { display: flex; width: 3.5rem; height: 6px; overflow: hidden; border-radius: 3px; background: color-mix(in oklab, var(--troubled) 22%, transparent) }
 .gauge span { background: var(--troubled) }
 q { display: block }
+.blocks { font-weight: 600 }
+.blocks :global(svg) { flex: none }

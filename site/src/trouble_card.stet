@@ -1,7 +1,8 @@
 // One kind of trouble on one section: when it was seen, how long it has left, and what people said.
+import icons { Icon }
 import widgets/relative_time { RelativeTime }
 import ../../share/trouble { Symbol }
-import ../../src/conditions { Fading }
+import ../../src/conditions { Fading, Standing }
 import ../../src/evidence { Sighting }
 import ./ago { Ago }
 import ./symbols { SymbolIcon }
@@ -37,7 +38,14 @@ view Notes(sightings: [Sighting]) {
   }
 }
 
-pub view TimeLeft(fading: Fading?) {
+pub view Outlook(standing: Standing) {
+  if standing.blocks {
+    <p class="with-icon danger blocks"><Icon name={icons.octagon_x}/>"{standing.name} blocks the way"</p>
+  }
+  <TimeLeft fading={standing.fading}/>
+}
+
+view TimeLeft(fading: Fading?) {
   <p class="muted">
     if fading is some(end) {
       <span class="with-icon">

@@ -9,7 +9,7 @@ import ./layout { Layout }
 import ./logbook_screens { Entries }
 import ./strip { Strip }
 import ./summary { Verdict }
-import ./trouble_card { TimeLeft, TroubleCard }
+import ./trouble_card { Outlook, TroubleCard }
 
 view WalkScreen(id: Text) at "/walks/{id}" in Layout {
   live viewer = await Server.account.viewer()
@@ -82,7 +82,7 @@ view SectionRow(number: Int, section: SectionStatus, sightings: [Sighting]) {
             symbol={standing.symbol}
             sightings={summary.of_kind(sightings, standing.kind_id)}
           >
-            <TimeLeft fading={standing.fading}/>
+            <Outlook standing={standing}/>
           </TroubleCard>
         }
       }

@@ -10,12 +10,26 @@ import ./plan_screens { NewWalkDialog }
 import ./strip { Strip }
 import ./summary { Verdict }
 
-view WalksScreen(edit search: Text = "", edit only: Verdict? = none) at "/" in Layout {
+table Filter | label: Str {
+  clear | "Clear"
+  troubled | "Troubled"
+  unknown | "Unknown"
+  no_way_through | "No way through"
+}
+
+table counts_under(verdict: Verdict) -> Filter {
+  :clear => :clear
+  :troubled => :troubled
+  :unknown => :unknown
+  :blocked => :no_way_through
+}
+
+view WalksScreen(edit search: Text = "", edit only: Filter? = none) at "/" in Layout {
   live viewer = await Server.account.viewer()
   live walks = await Server.conditions.all_walks()
   live all_kinds = await Server.kinds.list()
   live found = by_name(@walks.filter(walk => matches(walk, @search)))
-  live shown = with_verdict(@found, @only)
+  live shown = under(@found, @only)
   var is_adding = false
 
   <title>"Trail Trouble"</title>
@@ -44,9 +58,9 @@ view WalksScreen(edit search: Text = "", edit only: Verdict? = none) at "/" in L
     <div class="row">
       <div class="segmented" role="group" aria-label="Show">
         <button aria-pressed={@only is none} on.click={@only = none}>"All {@found.size}"</button>
-        for verdict in Verdict.all {
-          <button aria-pressed={@only == verdict} on.click={@only = verdict}>
-            "{verdict.label} {with_verdict(@found, verdict).size}"
+        for filter in Filter.all {
+          <button aria-pressed={@only == filter} on.click={@only = filter}>
+            "{filter.label} {under(@found, filter).size}"
           </button>
         }
       </div>
@@ -90,8 +104,8 @@ fn matches(walk: WalkStatus, search: Str) -> Bool {
     or walk.sections.any(section => text_search.contains(section.name, search.trim()))
 }
 
-fn with_verdict(walks: [WalkStatus], wanted: Verdict?) -> List<WalkStatus> {
-  walks.filter(walk => wanted is none or summary.walk_verdict(walk) == wanted)
+fn under(walks: [WalkStatus], wanted: Filter?) -> List<WalkStatus> {
+  walks.filter(walk => wanted is none or counts_under(summary.walk_verdict(walk)) == wanted)
 }
 
 fn by_name(take walks: List<WalkStatus>) -> List<WalkStatus> {
