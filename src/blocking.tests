@@ -1,11 +1,12 @@
 // Trouble that a hiker couldn't get past.
 import tasks
-import test_tabs { css, open_tab }
-import server/scenarios
+import test_tabs { BrowserTab, css, open_tab, wait }
+import server/scenarios { TestClient, move_clock }
 import ./account { joined }
+import ./logbook
 import ./main { play }
 import ./reports
-import ./scenery { gone, got_past, lay_trail, met, stopped_by, strip }
+import ./scenery { Trail, date_walk, gone, got_past, lay_trail, met, stopped_by, strip }
 
 with scenarios, test_tabs
 
@@ -76,5 +77,170 @@ test "a walk is blocked at its first blocked section, which names just the troub
       "Tree blocks the way",
       "Stays until reported gone",
     ]
+  })
+}
+
+// ## The form
+
+fn fill_in(hiker: TestClient, trail: Trail, presses: [Str]) -> BrowserTab {
+  tab = hiker.open_tab("/walks/{trail.walk}/report")
+  for target in presses { tab.click(target) }
+  tab
+}
+
+const yes_to_tree = "Yes: getting past Tree at Ford"
+
+test "No blocks, Not sure changes nothing, and Yes eases until it's withdrawn" {
+  play(() => {
+    trail = lay_trail()
+    trail.add_spur()
+    anns = fill_in(joined("ann"), trail, ["Ford", "Wood", "Tree met at Ford", "Mud met at Wood"])
+    expect anns.texts(css(".getting-past p"))
+      == ["Tree: Could you get past it?", "Mud: Could you get past it?"]
+    date_walk(anns, 5h)
+    for target in [
+      "No: getting past Tree at Ford",
+      "Yes: getting past Mud at Wood",
+      "Send report",
+      "Walks",
+    ] {
+      anns.click(target)
+    }
+
+    expect anns.texts(css(".badge")) == ["Blocked at Ford", "Blocked at Ford"]
+    expect anns.is_visible("No way through 2") and anns.is_visible("Troubled 0")
+
+    bos = fill_in(joined("bo"), trail, [])
+    expect bos.is_visible("Now: Blocked by Tree")
+    for target in ["Ford", "Wood", "Still there: Tree at Ford"] { bos.click(target) }
+    expect bos.texts(css(".blocks")) == ["Tree blocks the way"]
+    expect bos.texts(css(`.getting-past [aria-pressed="true"]`)) == ["Not sure"]
+    bos.click("Send report")
+    expect bos.is_visible("7.7 km · Blocked at Ford")
+
+    cys = fill_in(joined("cy"), trail, [
+      "Ford",
+      "Still there: Tree at Ford",
+      yes_to_tree,
+      "Send report",
+    ])
+    expect cys.is_visible("7.7 km · Trouble on 2 of 3 sections")
+    expect cys.texts(css("#section-1 p"))
+      == ["Tree seen 3 times, last just now", "Stays until reported gone"]
+    for target in ["Withdraw", "Withdraw it"] { cys.click(target) }
+    expect cys.texts(css(".finding")) == ["Blocked by Tree", "Mud", "Unknown"]
+  })
+}
+
+test "a No that reaches an open form still blocks, unless the hiker answers again" {
+  play(() => {
+    (trail, cy) = (lay_trail(), joined("cy"))
+    _ = trail.steward.send(trail.report([stopped_by(trail.ford, trail.tree)], ago: 5h))
+    tab = fill_in(joined("bo"), trail, ["Ford", "Still there: Tree at Ford", yes_to_tree])
+    expect not tab.screen().contains("still blocks")
+    cys = cy.send(trail.report([stopped_by(trail.ford, trail.tree)], ago: 6h))
+    if each(false, true) { tab.reload() }
+    wait(5s)
+    pressed: Str? = each(none, some("Still there: Tree at Ford"), some(yes_to_tree))
+    if pressed is some(target) { tab.click(target) }
+    expect tab.screen().contains("press Yes again") == (pressed != yes_to_tree)
+    tab.click("Send report")
+    expect strip(trail.walk)[0] == if pressed == yes_to_tree { "Tree" } else { "blocking Tree" }
+
+    cy.send(Server.reports.withdraw(cys))
+    expect strip(trail.walk)[0] == "Tree"
+  })
+}
+
+test "Yes doesn't ease trouble once the walk is moved to before it was seen" {
+  play(() => {
+    trail = lay_trail()
+    _ = trail.steward.send(trail.report([stopped_by(trail.ford, trail.tree)], ago: 5h))
+    tab = fill_in(joined("bo"), trail, ["Ford", "Still there: Tree at Ford", yes_to_tree])
+    date_walk(tab, 8h)
+    expect tab.is_visible("Someone couldn't get past this after your walk, so it still blocks.")
+    tab.click("Send report")
+    expect tab.texts(css(".finding"))[0] == "Blocked by Tree"
+  })
+}
+
+test "a Yes that's taken back eases nothing" {
+  play(() => {
+    trail = lay_trail()
+    _ = trail.steward.send(trail.report([stopped_by(trail.ford, trail.tree)], ago: 5h))
+    tab = fill_in(joined("bo"), trail, ["Ford", "Still there: Tree at Ford", yes_to_tree])
+    tab.click(
+      each("Not sure: getting past Tree at Ford", "Not sure: Tree at Ford", "Gone: Tree at Ford")
+    )
+    for target in ["Still there: Tree at Ford", "Send report"] { tab.click(target) }
+    expect tab.texts(css(".finding"))[0] == "Blocked by Tree"
+  })
+}
+
+test "Yes also reaches a sighting that someone else has eased" {
+  play(() => {
+    (trail, ann) = (lay_trail(), joined("ann"))
+    tree = trail.steward.send(trail.report([stopped_by(trail.ford, trail.tree)]))
+    anns = ann.send(trail.report([got_past(trail.ford, trail.tree, [tree])]))
+    _ = fill_in(joined("bo"), trail, [
+      "Ford",
+      "Still there: Tree at Ford",
+      yes_to_tree,
+      "Send report",
+    ])
+    ann.send(Server.reports.withdraw(anns))
+    expect strip(trail.walk)[0] == "Tree"
+  })
+}
+
+test "mud blocks until its blocking sighting fades, whatever else is met or got past" {
+  play(() => {
+    (trail, bo_reports) = (lay_trail(), each(true, false))
+    _ = trail.steward.send(trail.report([stopped_by(trail.ford, trail.mud)], ago: 70h))
+    if bo_reports {
+      _ = fill_in(joined("bo"), trail, [
+        "Ford",
+        "Still there: Mud at Ford",
+        "Tree met at Ford",
+        yes_to_tree,
+        "Send report",
+      ])
+    }
+
+    for (later, with_bos, without) in [
+      (2h - 1m, "Tree and blocking Mud", "blocking Mud"),
+      (2m, "Tree and Mud", "unknown"),
+      (70h - 2m, "Tree and Mud", "unknown"),
+      (2m, "Tree", "unknown"),
+    ] {
+      move_clock(later)
+      expect strip(trail.walk)[0] == if bo_reports { with_bos } else { without }
+    }
+  })
+}
+
+test "answers that were kept before the question was asked count as Not sure" {
+  play(() => {
+    (trail, ann) = (lay_trail(), joined("ann"))
+    id = trail.steward.send(trail.report([
+      stopped_by(trail.ford, trail.tree),
+      met(trail.wood, trail.tree),
+    ]))
+    seen_at = trail.steward.send(Server.logbook.mine(none)).entries[0].walked_at
+    sighting =
+      `{"id":{"report_id":"REPORT","kind_id":"TREE"},"seen_at":"SEEN","fades_at":null,"note":""}`
+    kept = `{"walked":{"FORD":{"met":[{"kind_id":"TREE","note":""}],"gone":[]},"WOOD":{"met":[],"gone":[SIGHTING]}}}`
+      .replace("SIGHTING", sighting)
+      .replace("REPORT", id)
+      .replace("SEEN", "{seen_at}")
+      .replace("FORD", trail.ford)
+      .replace("WOOD", trail.wood)
+      .replace("TREE", trail.tree)
+    ann.open_tab("/").store(:local, "report {trail.walk}", kept)
+    tab = fill_in(ann, trail, [])
+    expect tab.texts(css(`.getting-past [aria-pressed="true"]`)) == ["Not sure"]
+    expect tab.count(css(".alert.warning")) == 0
+    tab.click("Send report")
+    expect tab.texts(css(".finding")) == ["Blocked by Tree", "Clear", "Unknown"]
   })
 }

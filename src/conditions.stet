@@ -54,7 +54,7 @@ export query walk(db: State, now: Now, id: Text) -> WalkInFull by anyone {
 // What the form knows of a section's trouble. Some that's no longer on the strip may have stood at
 // the time of an earlier walk, which then doesn't make the section clear. `faded` has what the form
 // may have to ask about, and `endings` lets its badge say what the walk will do.
-pub data History { standing: List<Sighting>, faded: List<Sighting>, endings: List<Ending> }
+pub data History { standing: List<Sighting>, blocking: List<SightingId>, faded: List<Sighting>, endings: List<Ending> }
 
 pub data WalkToReport { walk: WalkStatus, histories: Map<Text, History> }
 
@@ -84,6 +84,7 @@ fn history(db: State, section_id: Str, standing: [Sighting], now: Moment) -> His
   earliest = now - 24h * days_to_report
   History {
     standing,
+    blocking: evidence.still_blocking(found, standing),
     faded: newest_first(evidence.faded_since(found, earliest, now)),
     endings: evidence.unchecked_endings(found, earliest),
   }

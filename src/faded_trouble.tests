@@ -5,17 +5,12 @@ import ./account { joined }
 import ./kinds
 import ./main { play }
 import ./reports { Met, Walked }
-import ./scenery { Trail, clean, gone, lay_trail, met, strip }
+import ./scenery { Trail, clean, date_walk, gone, lay_trail, met, strip }
 
 with scenarios, test_tabs
 
 fn see_mud(trail: Trail, ago: Duration) -> ignorable Text {
   trail.steward.send(trail.report([met(trail.ford, trail.mud)], ago: ago))
-}
-
-fn date_walk(tab: BrowserTab, ago: Duration) {
-  tab.click("Earlier")
-  tab.type("Day and time, within the last 14 days", "{Clock.now() - ago}".first_bytes(16))
 }
 
 fn tick_ford(trail: Trail, ago: Duration) -> BrowserTab {

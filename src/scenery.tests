@@ -1,5 +1,6 @@
 // The trail on which most of the scenes take place.
 import calls { ExportCall }
+import test_tabs { BrowserTab }
 import uuid
 import server/scenarios { TestClient, anonymous }
 import ./account { signed_in }
@@ -90,6 +91,11 @@ pub fn stopped_by(section_id: Str, kind_id: Str) -> Walked {
 pub fn got_past(section_id: Str, kind_id: Str, report_ids: List<Text> = []) -> Walked {
   eased = report_ids.map(report_id => SightingId { report_id, kind_id })
   Walked { section_id, met: [Met { kind_id, got_past: :yes }], eased }
+}
+
+pub fn date_walk(tab: BrowserTab, ago: Duration) {
+  tab.click("Earlier")
+  tab.type("Day and time, within the last 14 days", "{Clock.now() - ago}".first_bytes(16))
 }
 
 // What a visitor is told of each section: "clear", "unknown", or its kinds of trouble.

@@ -3,19 +3,20 @@ import json { Json }
 import ../../src/conditions { History, WalkStatus }
 import ../../src/evidence { Sighting, SightingId }
 import ../../src/reports { Met, NewReport, ReportNote, Walked }
-import ../../src/state { FormId }
+import ../../src/state { FormId, GotPast }
 
 pub type Answer = still_there | gone | not_sure
 
 // The form follows other people's reports while it's open. So `gone` has the very sightings that
 // were on the screen when Gone was pressed, and one that arrives later isn't among them. It's
 // private, so it only has what `give` added, here or before the answers were kept on the device.
-pub type Answers { pub met: List<Met> = [], gone: List<Sighting> = [] }
+// `eased` is the same for Yes, and has only blocking sightings.
+pub type Answers { pub met: List<Met> = [], gone: List<Sighting> = [], eased: List<Sighting> = [] }
 
 pub Answers is Json
 
 pub fn Answers.new() -> Answers {
-  claim result.met.is_empty() and result.gone.is_empty()
+  claim result.met.is_empty() and result.gone.is_empty() and result.eased.is_empty()
 
   Answers {}
 }
@@ -33,10 +34,12 @@ pub fn Answers.set_met(edit self, kind_id: Str, is_met: Bool) {
   }
 
   claim sets_just(old @met, @met, kind_id, is_met)
+  claim stays_eased_while_met(old @eased, @eased, kind_id, is_met)
 
   @gone.retain(sighting => sighting.id.kind_id != kind_id)
   if not is_met {
     @met.retain(met => met.kind_id != kind_id)
+    @eased.retain(sighting => sighting.id.kind_id != kind_id)
   } else if not @has_met(kind_id) {
     @met.push(Met { kind_id })
   }
@@ -50,20 +53,46 @@ pub fn Answers.give(edit self, kind_id: Str, shown: [Sighting], answer: Answer) 
   }
 
   claim sets_just(old @met, @met, kind_id, answer is :still_there)
+  claim stays_eased_while_met(old @eased, @eased, kind_id, answer is :still_there)
 
   @set_met(kind_id, answer is :still_there)
   if answer is :gone { @gone.extend(shown) }
 }
 
-// Takes back Gone for sightings that the form no longer asks about.
+pub fn Answers.set_got_past(edit self, kind_id: Str, shown: [Sighting], got_past: GotPast) {
+  // Yes reaches what Gone would, and any answer replaces the last for that kind.
+  claim if (old self).has_met(kind_id) {
+    every it: Sighting {
+      @eased.has(it)
+        == ((got_past is :yes and shown.has(it) and it.is_blocking) or ((old @eased).has(it) and it.id.kind_id != kind_id))
+    }
+  } else { @eased == old @eased }
+
+  claim @gone == old @gone
+  claim @met.size == (old @met).size and every i, it in old @met {
+    @met[i] == if it.kind_id == kind_id { Met { ..it, got_past } } else { it }
+  }
+
+  if not @has_met(kind_id) { return }
+  @met = @met.map(met => if met.kind_id == kind_id { Met { ..met, got_past } } else { met })
+  @eased.retain(sighting => sighting.id.kind_id != kind_id)
+  if got_past is :yes { @eased.extend(shown.filter(sighting => sighting.is_blocking)) }
+}
+
+// Takes back Gone and Yes for sightings that the form no longer asks about.
 pub fn Answers.unmark(edit self, sightings: [Sighting]) {
   claim every it: Sighting {
     @gone.has(it) == ((old @gone).has(it) and not sightings.has(it))
   }
 
+  claim every it: Sighting {
+    @eased.has(it) == ((old @eased).has(it) and not sightings.has(it))
+  }
+
   claim @met == old @met
 
   @gone.retain(sighting => not sightings.has(sighting))
+  @eased.retain(sighting => not sightings.has(sighting))
 }
 
 // `walked_at` is none for a walk that has just ended.
@@ -78,6 +107,10 @@ pub fn stood_during_walk(sighting: Sighting, walked_at: Moment?) -> Bool {
 
 pub fn Answers.clears(self, sighting: Sighting, walked_at: Moment?) -> Bool {
   @gone.has(sighting) and stood_during_walk(sighting, walked_at)
+}
+
+pub fn Answers.eases(self, sighting: Sighting, walked_at: Moment?) -> Bool {
+  @eased.has(sighting) and stood_during_walk(sighting, walked_at)
 }
 
 // `given` has the answers for each section that's ticked.
@@ -108,13 +141,13 @@ pub fn to_report(
 fn Answers.to_send(self, section_id: Str, walked_at: Moment?) -> Walked {
   claim result.section_id == section_id and says_just(self, walked_at, result)
 
-  Walked { section_id, met: @met, gone: @cleared(walked_at) }
+  Walked { section_id, met: @met, gone: reached(@gone, walked_at), eased: reached(@eased, walked_at) }
 }
 
-fn Answers.cleared(self, walked_at: Moment?) -> List<SightingId> {
-  claim every id: SightingId { result.has(id) == reports_gone(self, walked_at, id) }
+fn reached(marked: [Sighting], walked_at: Moment?) -> List<SightingId> {
+  claim every id: SightingId { result.has(id) == reaches(marked, walked_at, id) }
 
-  @gone.filter(sighting => @clears(sighting, walked_at)).map(sighting => sighting.id)
+  marked.filter(sighting => stood_during_walk(sighting, walked_at)).map(sighting => sighting.id)
 }
 
 pub table Outcome | label: Str              | tone: Literal {
@@ -125,9 +158,9 @@ pub table Outcome | label: Str              | tone: Literal {
 }
 
 pub fn Answers.outcome(self, history: History, walked_at: Moment?) -> Outcome {
-  spec leaves_trouble = any it in history.standing { not reports_gone(self, walked_at, it.id) }
+  spec leaves_trouble = any it in history.standing { not reaches(@gone, walked_at, it.id) }
   spec is_late_enough = every it in history.endings {
-    reports_gone(self, walked_at, it.id) or it.at <= (walked_at else it.at)
+    reaches(@gone, walked_at, it.id) or it.at <= (walked_at else it.at)
   }
 
   claim (result is :trouble_met) == (@met.size > 0)
@@ -135,7 +168,7 @@ pub fn Answers.outcome(self, history: History, walked_at: Moment?) -> Outcome {
   claim (result is :all_clear) == (@met.is_empty() and not leaves_trouble and is_late_enough)
 
   if not @met.is_empty() { return :trouble_met }
-  gone = @cleared(walked_at)
+  gone = reached(@gone, walked_at)
   if history.standing.any(sighting => not gone.has(sighting.id)) { return :trouble_stays }
 
   at = walked_at else return :all_clear
@@ -153,13 +186,18 @@ spec fn sets_just(before: [Met], after: [Met], kind_id: Str, is_met: Bool) -> Bo
     and every it: Met { it.kind_id == kind_id or after.has(it) == before.has(it) }
 }
 
-spec fn says_just(answers: Answers, walked_at: Moment?, sent: Walked) -> Bool {
-  sent.met == answers.met
-    and every id: SightingId { sent.gone.has(id) == reports_gone(answers, walked_at, id) }
+spec fn stays_eased_while_met(before: [Sighting], after: [Sighting], kind_id: Str, is_met: Bool) -> Bool {
+  every it: Sighting { after.has(it) == (before.has(it) and (is_met or it.id.kind_id != kind_id)) }
 }
 
-spec fn reports_gone(answers: Answers, walked_at: Moment?, id: SightingId) -> Bool {
-  any it in answers.gone {
+spec fn says_just(answers: Answers, walked_at: Moment?, sent: Walked) -> Bool {
+  sent.met == answers.met
+    and every id: SightingId { sent.gone.has(id) == reaches(answers.gone, walked_at, id) }
+    and every id: SightingId { sent.eased.has(id) == reaches(answers.eased, walked_at, id) }
+}
+
+spec fn reaches(marked: [Sighting], walked_at: Moment?, id: SightingId) -> Bool {
+  any it in marked {
     it.id == id
       and if walked_at is some(at) {
         it.seen_at <= at and if it.fades_at is some(end) { at < end }

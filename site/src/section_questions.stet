@@ -2,6 +2,8 @@
 import ../../src/conditions { History, SectionStatus }
 import ../../src/evidence { Sighting }
 import ../../src/kinds { ListedKind }
+import ../../src/reports { Met }
+import ../../src/state { GotPast }
 import ./answers { Answer, Answers, is_after_walk }
 import ./questions { Question }
 import ./summary
@@ -64,7 +66,7 @@ pub view SectionQuestions(
         all_kinds={all_kinds}
         given={edit @walked[section.id]}
       />
-      <NoteFields place={section.name} all_kinds={all_kinds} given={edit @walked[section.id]}/>
+      <MetTrouble place={section.name} history={history} all_kinds={all_kinds} walked_at={walked_at} given={edit @walked[section.id]}/>
     }
   </li>
 }
@@ -155,9 +157,10 @@ view NewTrouble(place: Str, asked: [Question], all_kinds: [ListedKind], edit giv
   }
 }
 
-view NoteFields(place: Str, all_kinds: [ListedKind], edit given: Answers) {
+view MetTrouble(place: Str, history: History, all_kinds: [ListedKind], walked_at: Moment?, edit given: Answers) {
   for i, met in @given.met {
     name = all_kinds.first_where(kind => kind.id == met.kind_id)?.details.name else continue
+    <GettingPast place={place} name={name} met={met} history={history} walked_at={walked_at} given={edit @given}/>
     <input
       aria-label="Note on {name} at {place}"
       placeholder="{name}: where, and how bad?"
@@ -165,6 +168,42 @@ view NoteFields(place: Str, all_kinds: [ListedKind], edit given: Answers) {
       value={edit @given.met[i].note}
       on.keydown={ignore_enter(event)}
     />
+  }
+}
+
+table got_past_label(answer: GotPast) -> Str {
+  :yes => "Yes"
+  :no => "No"
+  :not_sure => "Not sure"
+}
+
+view GettingPast(place: Str, name: Str, met: Met, history: History, walked_at: Moment?, edit given: Answers) {
+  live sightings = questions.shown(history, met.kind_id, walked_at)
+  live uneased = @sightings.filter(it => history.blocking.has(it.id) and not @given.eases(it, walked_at))
+
+  <div class="row getting-past">
+    <p><strong>"{name}: "</strong><span>"Could you get past it?"</span></p>
+    <div class="segmented" role="group" aria-label="Could you get past {name} at {place}?">
+      for answer in GotPast.all {
+        <button
+          type="button"
+          aria-label="{got_past_label(answer)}: getting past {name} at {place}"
+          aria-pressed={met.got_past == answer}
+          on.click={@given.set_got_past(met.kind_id, @sightings, answer)}
+        >
+          {got_past_label(answer)}
+        </button>
+      }
+    </div>
+  </div>
+  if met.got_past is :yes and not @uneased.is_empty() {
+    <p class="alert warning" role="status">
+      if @uneased.all(sighting => is_after_walk(sighting, walked_at)) {
+        "Someone couldn't get past this after your walk, so it still blocks."
+      } else {
+        "Since you answered, someone has reported no way past this, so it still blocks. If you got past that too, press Yes again."
+      }
+    </p>
   }
 }
 
