@@ -2,7 +2,7 @@
 import server/backend { User }
 import ../share/trouble { Symbol }
 import ./access
-import ./state { Finding, Report, State }
+import ./state { Finding, GotPast, Report, State }
 
 // `walk_name` is none if that walk has been removed, and `author` is none for a visitor.
 pub data Entry {
@@ -22,7 +22,7 @@ pub type Withdrawal = by_author | by_steward
 
 // What an entry says about one section. `gone` has the names of kinds.
 pub data Line { key section_id: Text, section: Text, met: List<Mention>, gone: List<Text> }
-pub data Mention { key kind_id: Text, name: Text, symbol: Symbol, note: Text }
+pub data Mention { key kind_id: Text, name: Text, symbol: Symbol, note: Text, got_past: GotPast }
 
 // `next` is what to pass as `before` for the following page, if there is one.
 pub data EntryPage { entries: List<Entry>, next: Text? }
@@ -93,7 +93,13 @@ fn withdrawal(report: Report) -> Withdrawal? {
 fn line(db: State, finding: Finding) -> Line {
   met = finding.met.map(trouble => {
     kind = db.kind(trouble.kind_id)
-    Mention { kind_id: trouble.kind_id, name: kind.name, symbol: kind.symbol, note: trouble.note }
+    Mention {
+      kind_id: trouble.kind_id,
+      name: kind.name,
+      symbol: kind.symbol,
+      note: trouble.note,
+      got_past: trouble.got_past,
+    }
   })
 
   var gone = List<Text>()

@@ -4,7 +4,7 @@ import server/scenarios { TestClient, anonymous, checkpoint }
 import ./account { joined, mailed_code, signed_in }
 import ./main { play }
 import ./planning { Outline }
-import ./scenery { add_walk, clean, gone, lay_trail, met, strip }
+import ./scenery { add_walk, clean, gone, got_past, lay_trail, met, stopped_by, strip }
 import ./reports
 import ./people
 import ./reset
@@ -31,6 +31,19 @@ test "the logbook says what each report found, and hides its author from visitor
     expect visitor.texts(css(".byline"))
       == ["A hiker walked Loop just now", "A hiker walked Loop 2 days ago"]
     expect not visitor.received_text().contains("annika")
+  })
+}
+
+test "the logbook gives each Yes or No" {
+  play(() => {
+    trail = lay_trail()
+    _ = joined("ann").send(trail.report([
+      stopped_by(trail.ford, trail.tree),
+      got_past(trail.wood, trail.mud),
+      met(trail.ridge, trail.mud),
+    ]))
+    expect open_tab("/logbook").texts(css(".entry li"))
+      == ["Tree on Ford (couldn't get past)", "Mud on Wood (could get past)", "Mud on Ridge"]
   })
 }
 

@@ -57,7 +57,7 @@ view WithdrawButton(id: Text) {
   <button
     class="link muted"
     on.click={
-      detail = "The strips will be drawn as if it had never been made, so any trouble that only it cleared comes back. This can't be undone."
+      detail = "The strips will be drawn as if it had never been made, so any trouble that only it cleared comes back, and any that only it eased blocks again. This can't be undone."
       if await dialog.confirm(
         "Withdraw this report?",
         detail: detail,
@@ -79,6 +79,11 @@ view Events(line: Line) {
       <span>
         <strong>{trouble.name}</strong>
         " on {line.section} "
+        match trouble.got_past {
+          :yes => "(could get past) "
+          :no => "(couldn't get past) "
+          :not_sure => {}
+        }
         if not trouble.note.is_blank() { <q class="muted">{trouble.note}</q> }
       </span>
     </li>

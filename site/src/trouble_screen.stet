@@ -20,6 +20,7 @@ data Spot {
   seen_at: Moment,
   fades_at: Moment?,
   lifetime: Text,
+  blocking: Text,
 }
 
 Spot is fields.Fields
@@ -32,6 +33,7 @@ view TroubleScreen() at "/trouble" in Layout {
     data_table.column("walks", "Walks", cell_class: "wrap"),
     data_table.column("seen_at", "Last seen"),
     data_table.column("lifetime", "Lifetime", filter: true),
+    data_table.column("blocking", "Blocking", filter: true),
   ]
   live table = data_table.table(spots(@walks), spot => spot.id, @columns, default_sort: "-seen_at")
 
@@ -88,5 +90,6 @@ fn Spot.new(id: Str, walk: WalkStatus, index: Int, standing: conditions.Standing
     seen_at: standing.seen_at,
     fades_at: standing.fading?.at,
     lifetime: if standing.fading is none { "Stays until reported gone" } else { "Fades by itself" },
+    blocking: if standing.blocks { "Blocks the way" } else { "Doesn't block" },
   }
 }

@@ -20,7 +20,7 @@ pub view WithdrawAllDialog(report_id: Text, on.close) {
         some(found) => {
           <h2>"Withdraw {found.in_force.with_noun("report", "reports")} by {found.name}?"</h2>
           <p class="muted">
-            "That's all of theirs that are in force, and any more that they save before you confirm will go too. Trouble that only they cleared comes back. This can't be undone."
+            "That's all of theirs that are in force, and any more that they save before you confirm will go too. Trouble that only they cleared comes back, and any that only they eased blocks again. This can't be undone."
           </p>
         }
       }
