@@ -17,6 +17,7 @@ test "each route keeps users apart" with scenarios {
   access_test.run(play, set_up_users, [
     :shared("/_calls/account/join"),
     :shared("/_calls/reset/*"),
+    :shared("/_calls/closures/of_walk"),
     :shared("/_calls/conditions/*"),
     :shared("/_calls/kinds/list"),
     :shared("/_calls/logbook/everyones"),
@@ -137,6 +138,7 @@ fn set_up_users(name: Str) -> Customer {
       "/_calls/planning/*",
       "/_calls/reports/author_of /_calls/reports/withdraw_all",
       "/_calls/kinds/* except /_calls/kinds/list",
+      "/_calls/closures/* except /_calls/closures/of_walk",
     ],
     refused: [
       (signed_out, "/_calls/account/profile /_calls/conditions/to_report"),

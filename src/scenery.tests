@@ -4,6 +4,7 @@ import test_tabs { BrowserTab }
 import uuid
 import server/scenarios { TestClient, anonymous }
 import ./account { signed_in }
+import ./closures { NewClosure }
 import ./kinds { KindDetails }
 import ./planning { SectionDetails, WalkDetails }
 import ./evidence { SightingId }
@@ -58,6 +59,11 @@ pub fn add_walk(steward: TestClient, name: Name) -> Text {
 
 pub fn add_section(steward: TestClient, walk_id: Str, name: Name, length: Kilometers) -> Text {
   steward.send(Server.planning.add_section(walk_id, SectionDetails { name, length }))
+}
+
+// The call that closes a section, from now and until it's lifted unless those times are given.
+pub fn closing(section_id: Str, from: Moment? = none, until: Moment? = none) -> ExportCall<Text> {
+  Server.closures.close(section_id, NewClosure { reason: "Felling", starts_at: from, ends_at: until })
 }
 
 // ## Reports

@@ -19,6 +19,9 @@ pub type Name = Text
 
 pub type Note = Text where it.char_count() <= 500, "Keep this to 500 characters."
 
+pub type Reason = Text
+  where not it.is_blank() and it.char_count() <= 200, "Enter a reason of up to 200 characters."
+
 pub type Tenths = Decimal(1)
 pub type Kilometers = Tenths where 0.1 <= it <= 999, "Enter a length from 0.1 to 999 km."
 
@@ -122,6 +125,29 @@ pub spec fn is_quiet(report: Report, section_id: Str) -> Bool {
   }
 }
 
+// A steward's shutting of a section. `ends_at` is none if it lasts until it's lifted.
+pub data Closure {
+  section_id: Text,
+  reason: Reason,
+  starts_at: Moment,
+  ends_at: Moment?,
+  lifted_at: Moment? = none,
+}
+
+// Whether it hasn't been lifted, and doesn't end by then.
+pub fn Closure.outlasts(self, at: Moment) -> Bool {
+  // Lifting and the rules that judge it both call this.
+  claim result == (@lifted_at is none and if @ends_at is some(end) { at < end })
+
+  @lifted_at is none and not (@ends_at is some(end) and end <= at)
+}
+
+pub data ClosureIndexes { section: store.Index<Text> }
+
+pub ClosureIndexes is store.Indexes<Text, Closure> {
+  fn add_keys(edit self, _id: Text, closure: Closure) { @section.add(closure.section_id) }
+}
+
 pub type State {
   // By user id. Only `access.name_of` can read one.
   pub names: store.Table<Text, Private<UserName>> = store.Table(),
@@ -129,6 +155,7 @@ pub type State {
   pub sections: store.Table<Text, Section> = store.Table(),
   pub kinds: store.Table<Text, Kind> = store.Table(),
   pub reports: store.Table<Text, Report, store.InMemory, ReportIndexes> = store.Table(),
+  pub closures: store.Table<Text, Closure, store.InMemory, ClosureIndexes> = store.Table(),
 }
 
 pub State is store.Tables
@@ -209,7 +236,7 @@ pub State is saved_state.Stored {
   // This runs after every change, whichever mutation, job or sign-up made it. If a rule is broken,
   // nothing is saved. Each `proved require` has the prover show that no change can break its rule.
   fn rules(before: State, after: State, edit tx: saved_state.Tx) {
-    State { names, walks, sections, kinds, reports } = after
+    State { names, walks, sections, kinds, reports, closures } = after
     is_steward = tx.role >= Role.steward.rank()
 
     only_own_name = names.all_changes(before.names, (member_id, _, _) => member_id == tx.user_id)
@@ -290,6 +317,38 @@ pub State is saved_state.Stored {
       eases_fairly,
     )
     proved require kept_easing
+
+    closures_are_untouched = closures.all_changes(before.closures, (_, _, _) => false)
+    kept_closers = tx.keeps_rule(
+      "only a steward closes a section or lifts a closure",
+      is_steward or closures_are_untouched,
+    )
+    proved require kept_closers
+
+    reports_are_untouched = reports.all_changes(before.reports, (_, _, _) => false)
+    kept_apart = tx.keeps_rule(
+      "no report or withdrawal changes a closure",
+      reports_are_untouched or closures_are_untouched,
+    )
+    proved require kept_apart
+
+    lies_ahead = closures.all_changes(before.closures, (_, old_closure, new_closure) => {
+      closure = new_closure else return true
+      old_closure is not none
+        or (tx.now <= closure.starts_at and closure.outlasts(closure.starts_at))
+    })
+
+    kept_times = tx.keeps_rule("a new closure starts now or later, and ends after that", lies_ahead)
+    proved require kept_times
+
+    is_only_lifted = closures.all_changes(before.closures, (_, old_closure, new_closure) => {
+      planned = old_closure else return true
+      planned.outlasts(tx.now) and new_closure == Closure { ..planned, lifted_at: tx.now }
+    })
+
+    kept_closures =
+      tx.keeps_rule("a closure only changes by being lifted before it has ended", is_only_lifted)
+    proved require kept_closures
   }
 }
 

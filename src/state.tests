@@ -10,6 +10,10 @@ fn report(author_id: Str, walked_at: Moment, findings: List<Finding> = []) -> Re
   Report { author_id, walk_id: "loop", walked_at, findings, note: "", form_id: "first" }
 }
 
+fn closure(starts_at: Moment, ends_at: Moment? = none, lifted_at: Moment? = none) -> Closure {
+  Closure { section_id: "ford", reason: "Felling", starts_at, ends_at, lifted_at }
+}
+
 // Ann met mud at the ford an hour ago. Sam has withdrawn an earlier report of hers.
 fn sample_state() -> State {
   var sample = State {}
@@ -29,6 +33,9 @@ fn sample_state() -> State {
     form_id: "second",
   })
 
+  sample.closures.insert("in force", closure(noon - 2h))
+  sample.closures.insert("ended", closure(noon - 2h, ends_at: noon))
+  sample.closures.insert("lifted", closure(noon - 2h, lifted_at: noon - 1h))
   sample
 }
 
@@ -137,4 +144,35 @@ test "a withdrawal is never undone, or put in another name" {
 test "a new report isn't already withdrawn" {
   withdrawn = Report { ..report("bo", noon), withdrawn_by: each("bo", "sam") }
   expect not is_allowed("bo", db => db.reports.put("new", withdrawn))
+}
+
+fn lift(edit db: State, id: Str, at: Moment?) {
+  _ = db.closures.update(id, it => { it.lifted_at = at })
+}
+
+test "only a steward closes a section or lifts a closure" {
+  user_id = each("ann", "sam")
+  expect is_allowed(user_id, db => db.closures.put("new", closure(noon))) == (user_id == "sam")
+  expect is_allowed(user_id, db => lift(edit db, "in force", noon)) == (user_id == "sam")
+}
+
+test "no report or withdrawal changes a closure" {
+  expect not is_allowed("sam", db => {
+    db.reports.put("new", report("sam", noon))
+    lift(edit db, "in force", noon)
+  })
+}
+
+test "a new closure starts now or later, and ends after that" {
+  added = each(closure(noon - 1us), closure(noon, ends_at: noon), closure(noon, lifted_at: noon))
+  expect not is_allowed("sam", db => db.closures.put("new", added))
+}
+
+test "a closure only changes by being lifted before it has ended" {
+  expect not is_allowed("sam", db => db.closures.remove("in force"))
+  expect not is_allowed("sam", db => db.closures.put("in force", closure(noon, lifted_at: noon)))
+  expect not is_allowed("sam", db => lift(edit db, "in force", noon - 3h))
+  expect not is_allowed("sam", db => lift(edit db, "ended", noon))
+  expect not is_allowed("sam", db => lift(edit db, "lifted", noon))
+  expect not is_allowed("sam", db => lift(edit db, "lifted", none))
 }

@@ -1,0 +1,134 @@
+// How stewards close a section, and lift a closure.
+import calls
+import server/backend { Now, Staff, Tx }
+import ./state { Closure, Reason, State }
+
+// `starts_at` is none for one that starts now, and `ends_at` for one that lasts until it's lifted.
+pub data NewClosure { reason: Reason, starts_at: Moment? = none, ends_at: Moment? = none }
+
+export mutation close(
+  _: Staff,
+  edit db: State,
+  edit tx: Tx,
+  section_id: Text,
+  closure: NewClosure,
+) -> Text {
+  claim succeeds
+    == ((old db).sections.row(section_id) is not none and has_valid_times(closure, tx.now))
+  claim if succeeds {
+    db.closures.row(result) is some(saved) and is_saved_as_sent(section_id, closure, saved, tx.now)
+  }
+
+  claim if succeeds { db.closures.differs_only_at(old db.closures, result) }
+
+  _ = db.section(section_id)
+  starts_at = closure.starts_at else tx.now
+  if starts_at < tx.now {
+    fail calls.invalid("That time has passed. Leave this blank to start now.", field: "starts_at")
+  }
+
+  if closure.ends_at is some(end) and end <= starts_at {
+    fail calls.invalid("A closure has to end after it starts.", field: "ends_at")
+  }
+
+  id = tx.new_id()
+  db.closures.insert(id, Closure {
+    section_id,
+    reason: closure.reason,
+    starts_at,
+    ends_at: closure.ends_at,
+  })
+
+  id
+}
+
+// A closure is never edited, so its id is enough to say what the steward saw.
+export mutation lift(_: Staff, edit db: State, edit tx: Tx, id: Text) {
+  claim succeeds == ((old db).closures.row(id) is not none)
+  claim if succeeds {
+    db.closures.row(id) is some(saved) and not saved.outlasts(tx.now)
+  }
+
+  claim db.closures.differs_only_at(old db.closures, id)
+
+  closure = db.closures.get(id) else fail calls.not_found("There's no such closure.")
+  if closure.outlasts(tx.now) {
+    db.closures.put(id, Closure { ..closure, lifted_at: tx.now })
+  }
+}
+
+// A closure that's in force or to come.
+pub data Notice {
+  key id: Text,
+  section_id: Text,
+  reason: Text,
+  starts_at: Moment,
+  ends_at: Moment?,
+  is_in_force: Bool,
+}
+
+// The one that starts first comes first.
+export query of_walk(db: State, now: Now, walk_id: Text) -> List<Notice> by anyone {
+  claim if succeeds {
+    db.walks.row(walk_id) is some(walk) and every it: Notice {
+      result.has(it) == (walk.section_ids.has(it.section_id) and is_true_notice(db, it, now))
+    }
+  }
+
+  db.walk(walk_id).section_ids.flat_map(id => notices(db, id, now)).sorted_by(it => it.starts_at)
+}
+
+fn notices(db: State, section_id: Str, now: Moment) -> List<Notice> {
+  claim every it: Notice {
+    result.has(it) == (it.section_id == section_id and is_true_notice(db, it, now))
+  }
+
+  ids_on(db, section_id).filter_map(id => {
+    closure = try db.closures.get(id)
+    if not closure.outlasts(now) { return none }
+    Closure { reason, starts_at, ends_at, .. } = closure
+    some(Notice { id, section_id, reason, starts_at, ends_at, is_in_force: starts_at <= now })
+  })
+}
+
+fn ids_on(db: State, section_id: Str) -> List<Text> {
+  claim every id: Text {
+    result.has(id) == (db.closures.row(id) is some(it) and it.section_id == section_id)
+  }
+
+  db.closures.all_with_key(it => it.section, section_id).keys()
+}
+
+// ## What the claims mean
+// These follow NOTES.md's words, and not the code above.
+
+spec fn has_valid_times(sent: NewClosure, now: Moment) -> Bool {
+  start = sent.starts_at else now
+  now <= start and if sent.ends_at is some(end) { start < end }
+}
+
+spec fn is_saved_as_sent(section_id: Str, sent: NewClosure, saved: Closure, now: Moment) -> Bool {
+  saved.section_id == section_id
+    and saved.reason == sent.reason
+    and saved.starts_at == (sent.starts_at else now)
+    and saved.ends_at == sent.ends_at
+    and saved.lifted_at is none
+}
+
+spec fn is_true_notice(db: State, sent: Notice, now: Moment) -> Bool {
+  saved = db.closures.row(sent.id) else return false
+  not is_over(saved, now)
+    and sent.section_id == saved.section_id
+    and sent.reason == saved.reason
+    and sent.starts_at == saved.starts_at
+    and sent.ends_at == saved.ends_at
+    and sent.is_in_force == is_in_force(saved, now)
+}
+
+spec fn is_in_force(closure: Closure, now: Moment) -> Bool {
+  closure.starts_at <= now and not is_over(closure, now)
+}
+
+spec fn is_over(closure: Closure, now: Moment) -> Bool {
+  closure.lifted_at is not none or (closure.ends_at is some(end) and end <= now)
+}
