@@ -10,6 +10,7 @@
   --troubled: light-dark(#c4501b, #d9662f);
   --troubled-faint: light-dark(#fbe3cf, #4a2a1a);
   --blocked: light-dark(#9c1420, #c42836);
+  --closed: light-dark(#26231f, #f2c230);
   --unknown: light-dark(#9a958a, #7b776e);
 }
 

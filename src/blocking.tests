@@ -68,7 +68,7 @@ test "a walk is blocked at its first blocked section, which names just the troub
     expect tab.texts(css(".age")) == ["1 hour ago", "1 hour ago", "5 hours ago"]
     expect tab.count(css(".bar.blocked")) == 2
     expect tab.texts(css(".totals span"))
-      == ["0.0 km clear", "1.0 km troubled", "0.0 km unknown", "6.7 km blocked"]
+      == ["0.0 km clear", "1.0 km troubled", "0.0 km unknown", "6.7 km blocked", "0.0 km closed"]
     expect tab.texts(css(".route .badge")) == ["Troubled", "Blocked", "Blocked"]
     expect tab.texts(css("#section-2 p")) == [
       "Mud seen 1 hour ago",

@@ -1,4 +1,4 @@
-// How stewards close a section, and lift a closure.
+// How stewards close a section and lift a closure, and what a section's closures add up to.
 import calls
 import server/backend { Now, Staff, Tx }
 import ./state { Closure, Reason, State }
@@ -91,6 +91,29 @@ fn notices(db: State, section_id: Str, now: Moment) -> List<Notice> {
   })
 }
 
+pub type Effect = never_closed | closed(since: Moment) | reopened(at: Moment)
+
+pub fn effect(db: State, section_id: Str, now: Moment) -> Effect {
+  claim (result is :closed(_)) == is_closed(db, section_id, now)
+  claim match result {
+    :closed(since) => is_latest_start(db, section_id, since, now)
+    :reopened(at) => is_latest_end(db, section_id, at, now)
+    :never_closed => every at: Moment { not one_ended_at(db, section_id, at, now) }
+  }
+
+  all = ids_on(db, section_id).filter_map(id => db.closures.get(id))
+  in_force = all.filter(it => it.starts_at <= now and it.outlasts(now))
+  if in_force.map(it => it.starts_at).max() is some(since) { return :closed(since) }
+  :reopened(all.filter_map(it => ending(it, now)).max() else return :never_closed)
+}
+
+// Returns none if it hasn't ended, or was lifted before it started.
+fn ending(closure: Closure, now: Moment) -> Moment? {
+  if closure.outlasts(now) { return none }
+  at = try (closure.lifted_at else closure.ends_at)
+  if at < closure.starts_at { none } else { at }
+}
+
 fn ids_on(db: State, section_id: Str) -> List<Text> {
   claim every id: Text {
     result.has(id) == (db.closures.row(id) is some(it) and it.section_id == section_id)
@@ -123,6 +146,42 @@ spec fn is_true_notice(db: State, sent: Notice, now: Moment) -> Bool {
     and sent.starts_at == saved.starts_at
     and sent.ends_at == saved.ends_at
     and sent.is_in_force == is_in_force(saved, now)
+}
+
+pub spec fn is_closed(db: State, section_id: Str, now: Moment) -> Bool {
+  any it: Closure { is_on(db, section_id, it) and is_in_force(it, now) }
+}
+
+pub spec fn is_latest_start(db: State, section_id: Str, since: Moment, now: Moment) -> Bool {
+  (any it: Closure {
+    is_on(db, section_id, it) and is_in_force(it, now) and it.starts_at == since
+  })
+    and every it: Closure {
+      if is_on(db, section_id, it) and is_in_force(it, now) { it.starts_at <= since }
+    }
+}
+
+pub spec fn is_latest_end(db: State, section_id: Str, at: Moment, now: Moment) -> Bool {
+  one_ended_at(db, section_id, at, now) and none_ended_after(db, section_id, at, now)
+}
+
+pub spec fn none_ended_after(db: State, section_id: Str, at: Moment, now: Moment) -> Bool {
+  every end: Moment {
+    if one_ended_at(db, section_id, end, now) { end <= at }
+  }
+}
+
+// One that was lifted before it started counts for nothing.
+pub spec fn one_ended_at(db: State, section_id: Str, at: Moment, now: Moment) -> Bool {
+  any it: Closure {
+    is_on(db, section_id, it)
+      and it.starts_at <= at
+      and (it.lifted_at == at or (it.lifted_at is none and it.ends_at == at and at <= now))
+  }
+}
+
+spec fn is_on(db: State, section_id: Str, closure: Closure) -> Bool {
+  closure.section_id == section_id and any id: Text { db.closures.row(id) == closure }
 }
 
 spec fn is_in_force(closure: Closure, now: Moment) -> Bool {

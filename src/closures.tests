@@ -1,11 +1,15 @@
+import tasks
+import test_tabs { css, open_tab, wait }
 import time
 import server/scenarios { anonymous, kill, move_clock, start }
 import ./account { joined }
 import ./main { play }
 import ./people { invited }
-import ./scenery { closing, lay_trail }
+import ./planning
+import ./reports { NewReport, Walked }
+import ./scenery { Trail, clean, closing, gone, lay_trail, met, new_form, stopped_by, strip }
 
-with scenarios
+with scenarios, test_tabs
 
 // That hour of the day on which a scene starts, just after 09:00.
 pub fn hour(number: Int) -> Moment {
@@ -63,5 +67,148 @@ test "a reason has 1 to 200 characters" {
     })
 
     expect statuses == [400, 400, 400, 200]
+  })
+}
+
+// ## The strip
+
+fn walk_at(trail: Trail, walked_at: Moment, walked: Walked) -> ignorable Text {
+  report = NewReport { form_id: new_form(), walk_id: trail.walk, walked_at, sections: [walked] }
+  trail.steward.send(Server.reports.submit(report))
+}
+
+test "an open page follows two planned closures, and only a walk from their end makes it clear" {
+  play(() => {
+    trail = lay_trail()
+    walk_at(trail, hour(8), clean(trail.ford))
+    _ = trail.steward.send(closing(trail.ford, from: hour(12), until: hour(15)))
+    _ = trail.steward.send(closing(trail.ford, from: hour(14), until: hour(18)))
+    tab = open_tab(each("/", "/walks/{trail.walk}"))
+    for (at, finding, age) in [
+      (hour(12) - 2m, "Clear", "3 hours ago"),
+      (hour(12), "Closed", "now"),
+      (hour(14) + 30m, "Closed", "30 minutes ago"),
+      (hour(16), "Closed", "2 hours ago"),
+      (hour(18), "Unknown", "Reopened now"),
+    ] {
+      skip_to(at - 1m)
+      wait(65s)
+      expect tab.texts(css(".finding"))[0] == finding and tab.texts(css(".age"))[0] == age
+    }
+
+    walk_at(trail, hour(18) - 1m, clean(trail.ford))
+    expect strip(trail.walk)[0] == "reopened"
+    walk_at(trail, hour(18), clean(trail.ford))
+    expect strip(trail.walk)[0] == "clear"
+  })
+}
+
+test "closures that are lifted before they start count for nothing" {
+  play(() => {
+    trail = lay_trail()
+    walk_at(trail, hour(8), clean(trail.ford))
+    first = trail.steward.send(closing(trail.ford, from: hour(12), until: hour(15)))
+    second = trail.steward.send(closing(trail.ford, from: hour(14), until: hour(18)))
+    skip_to(hour(11))
+    for id in [first, second] { trail.steward.send(Server.closures.lift(id)) }
+    for number in 12..24 {
+      skip_to(hour(number))
+      expect strip(trail.walk)[0] == "clear"
+    }
+  })
+}
+
+test "lifting a closure that has ended changes nothing" {
+  play(() => {
+    (trail, was_lifted) = (lay_trail(), each(true, false))
+    id = trail.steward.send(closing(trail.ford, until: if was_lifted { none } else { hour(12) }))
+    skip_to(hour(12))
+    if was_lifted { trail.steward.send(Server.closures.lift(id)) }
+    skip_to(hour(15))
+    walk_at(trail, hour(13), clean(trail.ford))
+    trail.steward.send(Server.closures.lift(id))
+    expect strip(trail.walk)[0] == "clear"
+  })
+}
+
+test "a closure outranks a block, and a closed section's trouble is still shown and cleared" {
+  play(() => {
+    (trail, ann, is_cleared) = (lay_trail(), joined("ann"), each(false, true))
+    trail.add_spur()
+    _ = ann.send(trail.report([stopped_by(trail.ford, trail.tree)]))
+    id = trail.steward.send(closing(trail.ridge))
+    tree = ann.send(trail.report([met(trail.ridge, trail.tree)]))
+    tab = open_tab("/")
+    expect tab.texts(css(".badge")) == ["Closed at Ridge", "Blocked at Ford"]
+    expect tab.texts(css(".segmented button"))
+      == ["All 2", "Clear 0", "Troubled 0", "Unknown 0", "No way through 2"]
+    tab.click("Trouble")
+    expect tab.texts(css("td a")) == ["Ridge", "Ford"]
+    tab.visit("/walks/{trail.walk}")
+    expect tab.texts(css(".finding")) == ["Blocked by Tree", "Unknown", "Closed"]
+    expect tab.count(css("li:nth-child(3) .bar.closed")) == 1
+    expect tab.texts(css("#section-3 .trouble strong")) == ["Tree"]
+    expect tab.texts(css(".totals span"))
+      == ["0.0 km clear", "0.0 km troubled", "2.5 km unknown", "1.0 km blocked", "4.2 km closed"]
+
+    if is_cleared {
+      _ = joined("bo").send(trail.report([gone(trail.ridge, trail.tree, tree)]))
+    }
+
+    wait(1m)
+    trail.steward.send(Server.closures.lift(id))
+    wait(5s)
+    expect tab.is_visible("7.7 km · Blocked at Ford")
+    expect tab.texts(css(".finding"))[2] == if is_cleared { "Unknown" } else { "Tree" }
+  })
+}
+
+test "a section reads Reopened unless its trouble has faded since" {
+  play(() => {
+    trail = lay_trail()
+    walk_at(trail, hour(12) - 72h, met(trail.ford, trail.mud))
+    (end, age, sentence) = each(
+      (11, "Mud 3 days ago", "Mud was seen 3 days ago. That report faded 2 hours ago"),
+      (12, "Reopened 2 hours ago", "Reopened 2 hours ago"),
+      (13, "Reopened 1 hour ago", "Reopened 1 hour ago"),
+    )
+
+    _ = trail.steward.send(closing(trail.ford, until: hour(end)))
+    skip_to(hour(14) + 1m)
+    tab = open_tab("/walks/{trail.walk}")
+    expect tab.texts(css(".age"))[0] == age
+    expect tab.texts(css("#section-1 p")) == ["{sentence}, and nobody has checked since."]
+  })
+}
+
+test "a section stays closed through reports and withdrawals, and a move out of every walk" {
+  play(() => {
+    trail = lay_trail()
+    spur = trail.add_spur()
+    _ = trail.steward.send(closing(trail.ford))
+    id = trail.steward.send(trail.report([clean(trail.ford)]))
+    expect strip(spur) == ["closed"]
+    trail.steward.send(Server.reports.withdraw_all(id))
+    for walk_id in [trail.walk, spur] {
+      trail.steward.send(Server.planning.drop_section(walk_id, trail.ford))
+    }
+
+    trail.steward.send(Server.planning.reuse_section(trail.walk, trail.ford))
+    expect strip(trail.walk) == ["unknown", "unknown", "closed"]
+  })
+}
+
+test "a closure that's made at the same time as another is lifted twice stays in force" {
+  play(() => {
+    (trail, (sam, _)) = (lay_trail(), invited("sam", :steward))
+    first = trail.steward.send(closing(trail.ford))
+    _ = simulate(only: [], () => tasks.map_index(3, i => match i {
+      0 => trail.steward.send(Server.closures.lift(first))
+      1 => sam.send(Server.closures.lift(first))
+      else => _ = sam.send(closing(trail.ford))
+    }))
+
+    expect strip(trail.walk)[0] == "closed"
+    expect listed(trail.walk) is [left] and left != first
   })
 }

@@ -3,6 +3,7 @@
 import server/backend { Now }
 import ../share/reporting { days_to_report }
 import ../share/trouble { Symbol }
+import ./closures { Effect }
 import ./evidence { Ending, Sighting, SightingId }
 import ./state { Kilometers, State }
 import ./visits
@@ -11,7 +12,8 @@ import ./visits
 pub data WalkStatus { key id: Text, name: Text, about: Text, sections: List<SectionStatus> }
 pub data SectionStatus { key id: Text, name: Text, length: Kilometers, status: Status }
 
-pub type Status = troubled(List<Standing>) | clear(walked_at: Moment) | unknown(Faded?)
+// A `reopened` section is unknown too, but the last thing to end there was a closure.
+pub type Status = troubled(List<Standing>) | clear(walked_at: Moment) | unknown(Faded?) | closed(since: Moment, standing: List<Standing>) | reopened(at: Moment)
 
 // All of one kind of trouble that stands on a section. `seen_at` is when it was last seen.
 pub data Standing {
@@ -117,14 +119,34 @@ fn section_in_full(db: State, id: Str, now: Moment) -> SectionInFull {
   found = visits.condition(db, id, now)
   sightings = if found is :troubled(all, _) { newest_first(all) } else { [] }
   prove if found is :troubled(all, _) { visits.stands(db, id, all[0], now) }
-  status: Status = match found {
+  reported: Status = match found {
     :troubled(_, blocking) => :troubled(by_kind(db, sightings, blocking, now))
     :clear(walked_at) => :clear(walked_at)
     :unknown(last) => :unknown(last.map(sighting => faded(db, sighting)))
   }
 
+  status = with_closures(reported, closures.effect(db, id, now))
   section = SectionStatus { id, name: saved.name, length: saved.length, status }
   SectionInFull { section, sightings }
+}
+
+// `reported` is the status that the section would have if it had never been closed.
+fn with_closures(take reported: Status, effect: Effect) -> Status {
+  match effect {
+    :never_closed => reported
+    :closed(since) => :closed(since, if reported is :troubled(all) { all } else { [] })
+    :reopened(at) => if outlasts_reopening(reported, at) { reported } else { :reopened(at) }
+  }
+}
+
+// Nobody knows what the works left behind, so a clean walk from before they ended says nothing.
+fn outlasts_reopening(reported: Status, reopened_at: Moment) -> Bool {
+  match reported {
+    :troubled(_) => true
+    :clear(walked_at) => walked_at >= reopened_at
+    :unknown(some(last)) => last.faded_at > reopened_at
+    else => false
+  }
 }
 
 fn newest_first(sightings: [Sighting]) -> List<Sighting> {
@@ -260,10 +282,25 @@ spec fn is_true_of_section(db: State, sent: SectionStatus, now: Moment) -> Bool 
 
 spec fn is_true_status(db: State, id: Str, status: Status, now: Moment) -> Bool {
   stands_here = any it: Sighting { visits.stands(db, id, it, now) }
-  (status is :troubled(_)) == stands_here and match status {
+  is_closed = closures.is_closed(db, id, now)
+  (status is :closed(_, _)) == is_closed and (status is :troubled(_)) == (stands_here and not is_closed) and match status {
     :troubled(groups) => is_true_trouble(db, id, groups, now)
-    :clear(at) => visits.is_clear_as_of(db, id, at)
-    :unknown(last) => visits.lacks_a_later_walk(db, id) and is_last_to_fade(db, id, last, now)
+    :clear(at) => visits.is_clear_as_of(db, id, at) and closures.none_ended_after(db, id, at, now)
+    :unknown(last) => lacks_a_later_walk(db, id, now) and is_last_to_fade(db, id, last, now) and faded_after_every_closure(db, id, last, now)
+    :closed(since, groups) => closures.is_latest_start(db, id, since, now) and is_true_trouble(db, id, groups, now)
+    :reopened(at) => lacks_a_later_walk(db, id, now) and closures.is_latest_end(db, id, at, now) and every it: Sighting { not visits.stands(db, id, it, at) }
+  }
+}
+
+spec fn lacks_a_later_walk(db: State, id: Str, now: Moment) -> Bool {
+  every at: Moment {
+    not (visits.finds_a_walk_that_vouches(db, id, at) and closures.none_ended_after(db, id, at, now))
+  }
+}
+
+spec fn faded_after_every_closure(db: State, id: Str, last: Faded?, now: Moment) -> Bool {
+  every end: Moment {
+    if closures.one_ended_at(db, id, end, now) { last is some(it) and end < it.faded_at }
   }
 }
 

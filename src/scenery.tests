@@ -104,13 +104,15 @@ pub fn date_walk(tab: BrowserTab, ago: Duration) {
   tab.type("Day and time, within the last 14 days", "{Clock.now() - ago}".first_bytes(16))
 }
 
-// What a visitor is told of each section: "clear", "unknown", or its kinds of trouble.
+// What a visitor is told of each section: its kinds of trouble, or else its status in a word.
 pub fn strip(walk_id: Str) -> List<Text> {
   sent = anonymous().send(Server.conditions.walk(walk_id))
   sent.walk.sections.map(section => match section.status {
     :troubled(standing) => in_words(standing)
     :clear(_) => "clear"
     :unknown(_) => "unknown"
+    :closed(_, _) => "closed"
+    :reopened(_) => "reopened"
   })
 }
 

@@ -15,7 +15,10 @@ pub fn condition(db: State, section_id: Str, now: Moment) -> Condition {
 
   claim if result is :troubled(standing, _) { not standing.is_empty() }
   claim if result is :clear(at) { is_clear_as_of(db, section_id, at) }
-  claim if result is :unknown(_) { lacks_a_later_walk(db, section_id) }
+  claim if result is :unknown(_) {
+    every at: Moment { not finds_a_walk_that_vouches(db, section_id, at) }
+  }
+
   claim if result is :unknown(last) { is_last_to_fade(db, section_id, last, now) }
 
   evidence.condition(to_section(db, section_id), now)
@@ -132,12 +135,8 @@ pub spec fn is_clear_as_of(db: State, section_id: Str, at: Moment) -> Bool {
     }
 }
 
-pub spec fn lacks_a_later_walk(db: State, section_id: Str) -> Bool {
-  if finds_last_quiet(db, section_id) {
-    every at: Moment {
-      not (had_clean_walk(db, section_id, at) and all_had_ended(db, section_id, at))
-    }
-  }
+pub spec fn finds_a_walk_that_vouches(db: State, section_id: Str, at: Moment) -> Bool {
+  finds_last_quiet(db, section_id) and had_clean_walk(db, section_id, at) and all_had_ended(db, section_id, at)
 }
 
 pub spec fn is_last_to_fade(db: State, section_id: Str, last: Sighting?, now: Moment) -> Bool {

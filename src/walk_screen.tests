@@ -20,7 +20,7 @@ test "a walk's screen gives the evidence for each section, and adds up their len
     tab.click("Loop")
     expect tab.is_visible("8.3 km · Trouble on 1 of 4 sections")
     expect tab.texts(css(".totals span"))
-      == ["4.2 km clear", "2.5 km troubled", "1.6 km unknown", "0.0 km blocked"]
+      == ["4.2 km clear", "2.5 km troubled", "1.6 km unknown", "0.0 km blocked", "0.0 km closed"]
     expect tab.texts(css(".route .badge")) == ["Unknown", "Troubled", "Clear", "Unknown"]
     expect tab.texts(css(".route q")) == ["Knee deep"]
     expect tab.texts(css(".route p")) == [

@@ -33,6 +33,14 @@
   border: 4px double white; outline: 2px solid var(--blocked); outline-offset: -2px;
   background: var(--blocked); color: white;
 }
+.bar.closed {
+  border: 2px solid var(--closed);
+  background: repeating-conic-gradient(#26231f 0 25%, #f2c230 0 50%) center / 1.125rem 1.125rem;
+}
+.bar.closed :global(svg) {
+  box-sizing: content-box; width: 1.1rem; height: 1.1rem; padding: .35rem;
+  border-radius: 50%; background: #26231f; color: white;
+}
 
 @media (max-width: 40rem) {
   .strip { gap: 3px }

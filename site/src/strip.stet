@@ -28,6 +28,7 @@ pub view Bar(verdict: summary.Verdict, strength: Int = 100, children: view()) {
     match verdict {
       :clear => <Icon name={icons.check}/>
       :unknown => <Icon name={icons.circle_question_mark}/>
+      :closed => <Icon name={icons.lock}/>
       :troubled => children()
       :blocked => {
         <Icon name={icons.octagon_x}/>
@@ -46,6 +47,11 @@ view Age(status: Status) {
       <RelativeTime at={faded.seen_at} is_past={true}/>
     }
     :unknown(none) => "no reports"
+    :closed(since, _) => <RelativeTime at={since} is_past={true}/>
+    :reopened(at) => {
+      "Reopened "
+      <RelativeTime at={at} is_past={true}/>
+    }
   }
 }
 

@@ -7,22 +7,25 @@ pub table Verdict | label: Str | tone: Literal {
   troubled        | "Troubled" | "danger"
   unknown         | "Unknown"  | "muted"
   blocked         | "Blocked"  | "danger"
+  closed | "Closed" | "warning"
 }
 
 pub fn verdict(section: SectionStatus) -> Verdict {
   claim (result is :clear) == (section.status is :clear(_))
   claim (result is :troubled | :blocked) == (section.status is :troubled(_))
   claim (result is :blocked) == is_blocked(section)
+  claim (result is :closed) == (section.status is :closed(_, _))
 
   match section.status {
     :clear(_) => :clear
     :troubled(standing) => if standing.any(it => it.blocks) { :blocked } else { :troubled }
-    :unknown(_) => :unknown
+    :unknown(_) | :reopened(_) => :unknown
+    :closed(_, _) => :closed
   }
 }
 
 pub fn trouble(section: SectionStatus) -> List<Standing> {
-  if section.status is :troubled(standing) { standing } else { [] }
+  if section.status is :troubled(standing) | :closed(_, standing) { standing } else { [] }
 }
 
 // Returns the trouble that blocks, or all of it if none does.
@@ -50,11 +53,16 @@ pub fn sections_with(walk: WalkStatus, wanted: Verdict) -> List<SectionStatus> {
 
 // A walk is only as good as its worst section.
 pub fn walk_verdict(walk: WalkStatus) -> Verdict {
-  claim (result is :blocked) == any section in walk.sections { is_blocked(section) }
-  claim (result is :troubled | :blocked) == any section in walk.sections { section.status is :troubled(_) }
+  spec has_closure = any section in walk.sections { section.status is :closed(_, _) }
+  spec has_block = any section in walk.sections { is_blocked(section) }
+  spec has_trouble = any section in walk.sections { section.status is :troubled(_) }
+  claim (result is :closed) == has_closure
+  claim (result is :blocked) == (has_block and not has_closure)
+  claim (result is :troubled) == (has_trouble and not has_block and not has_closure)
   claim (result is :clear) == is_clear_throughout(walk)
 
   verdicts = walk.sections.map(verdict)
+  if verdicts.has(:closed) { return :closed }
   if verdicts.has(:blocked) { return :blocked }
   if verdicts.has(:troubled) { return :troubled }
   if verdicts.has(:unknown) or verdicts.is_empty() { :unknown } else { :clear }
@@ -68,7 +76,7 @@ pub fn headline(walk: WalkStatus) -> Text {
   found = sections_with(walk, worst)
   share = "{found.size} of {walk.sections.size.with_noun("section", "sections")}"
   match worst {
-    :blocked => "Blocked at {found[0].name}"
+    :closed | :blocked => "{worst.label} at {found[0].name}"
     :troubled => "Trouble on {share}"
     :unknown => "{share} unknown"
     :clear => "Clear all the way"

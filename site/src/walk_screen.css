@@ -8,6 +8,7 @@
 .route li.clear { --line: var(--clear) }
 .route li.troubled { --line: var(--troubled) }
 .route li.blocked { --line: var(--blocked); --stroke: double }
+.route li.closed { --line: var(--closed); --stroke: dashed }
 .route li.unknown { --line: var(--unknown); --stroke: dotted }
 .route li::before { content: ""; position: absolute; inset: 2rem auto .25rem calc(.875rem - 2px); border-left: 4px var(--stroke, solid) var(--line) }
 .route li > .row { flex-wrap: nowrap; min-height: 1.75rem }

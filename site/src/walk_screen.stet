@@ -75,7 +75,7 @@ view SectionRow(number: Int, section: SectionStatus, sightings: [Sighting]) {
       <span class="badge end {@verdict.tone}">{@verdict.label}</span>
     </div>
     match section.status {
-      :troubled(all) => {
+      :troubled(all) | :closed(_, all) => {
         for standing in all {
           <TroubleCard
             name={standing.name}
@@ -87,6 +87,7 @@ view SectionRow(number: Int, section: SectionStatus, sightings: [Sighting]) {
         }
       }
       :clear(at) => <p>"A hiker found nothing wrong " <Ago at={at}/> "."</p>
+      :reopened(at) => <p>"Reopened " <Ago at={at}/> ", and nobody has checked since."</p>
       :unknown(none) => <p>"Nobody has reported on this section yet."</p>
       :unknown(some(faded)) => <p>
         "{faded.name} was seen " <Ago at={faded.seen_at}/>

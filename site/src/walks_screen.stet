@@ -21,7 +21,7 @@ table counts_under(verdict: Verdict) -> Filter {
   :clear => :clear
   :troubled => :troubled
   :unknown => :unknown
-  :blocked => :no_way_through
+  :blocked or :closed => :no_way_through
 }
 
 view WalksScreen(edit search: Text = "", edit only: Filter? = none) at "/" in Layout {
@@ -91,7 +91,7 @@ view WalkCard(walk: WalkStatus) {
     <Strip walk={walk}/>
 
     // A phone's strip has no room for names.
-    for index, section in walk.sections if section.status is :troubled(_) {
+    for index, section in walk.sections if section.status is :troubled(_) | :closed(_, _) {
       <p class="narrow-only">
         <strong>"{index + 1} {section.name}: "</strong>{summary.finding(section)}
       </p>
