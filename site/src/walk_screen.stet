@@ -1,10 +1,12 @@
 // One walk in full: its strip, and the evidence for each section.
 import icons { Icon }
 import ../../src/account
+import ../../src/closures { Notice }
 import ../../src/conditions { SectionStatus }
 import ../../src/evidence { Sighting }
 import ../../src/logbook
 import ./ago { Ago }
+import ./closure_views { CloseButton, ClosureCard }
 import ./layout { Layout }
 import ./logbook_screens { Entries }
 import ./strip { Strip }
@@ -15,6 +17,7 @@ view WalkScreen(id: Text) at "/walks/{id}" in Layout {
   live viewer = await Server.account.viewer()
   live latest = await Server.conditions.walk(id)
   live entries = await Server.logbook.of_walk(id)
+  live notices = await Server.closures.of_walk(id)
   live walk = @latest.walk
 
   <title>{@walk.name}</title>
@@ -55,6 +58,8 @@ view WalkScreen(id: Text) at "/walks/{id}" in Layout {
               number={index + 1}
               section={section}
               sightings={@latest.sightings[section.id]}
+              notices={@notices.filter(it => it.section_id == section.id)}
+              is_steward={@viewer?.is_steward == true}
             />
           }
         </ol>
@@ -64,7 +69,7 @@ view WalkScreen(id: Text) at "/walks/{id}" in Layout {
   }
 }
 
-view SectionRow(number: Int, section: SectionStatus, sightings: [Sighting]) {
+view SectionRow(number: Int, section: SectionStatus, sightings: [Sighting], notices: [Notice], is_steward: Bool) {
   live verdict = summary.verdict(section)
 
   <li id="section-{number}" class="{@verdict.name}">
@@ -74,6 +79,7 @@ view SectionRow(number: Int, section: SectionStatus, sightings: [Sighting]) {
       <span class="muted">"{section.length} km"</span>
       <span class="badge end {@verdict.tone}">{@verdict.label}</span>
     </div>
+    for notice in notices { <ClosureCard place={section.name} notice={notice} may_lift={is_steward}/> }
     match section.status {
       :troubled(all) | :closed(_, all) => {
         for standing in all {
@@ -95,5 +101,6 @@ view SectionRow(number: Int, section: SectionStatus, sightings: [Sighting]) {
         ", and nobody has checked since."
       </p>
     }
+    if is_steward { <CloseButton section_id={section.id} place={section.name}/> }
   </li>
 }

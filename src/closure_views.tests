@@ -1,0 +1,82 @@
+import test_tabs { BrowserTab, css, open_tab, wait }
+import server/scenarios
+import ./account { joined }
+import ./main { play }
+import ./people { invited }
+import ./scenery { closing, lay_trail, strip }
+
+with scenarios, test_tabs
+
+fn close_ford(tab: BrowserTab, reason: Str, from: Str = "", until: Str = "") {
+  tab.click("Close Ford")
+  tab.type("Reason, which anyone can read", reason)
+  tab.type("From (blank for now)", from)
+  tab.type("Until (blank for until it's lifted)", until)
+  tab.click("Save closure")
+}
+
+test "a steward closes a section, and everyone reads why and when, but not who" {
+  play(() => {
+    (trail, (steward, steward_id)) = (lay_trail(), invited("samira", :steward))
+    spur = trail.add_spur()
+    close_ford(steward.open_tab("/walks/{trail.walk}"), "Bridge repairs")
+    for tab in [open_tab("/", browser: "visitor"), joined("ann").open_tab("/")] {
+      expect tab.texts(css(".badge")) == ["Closed at Ford", "Closed at Ford"]
+      tab.visit("/walks/{spur}")
+      expect tab.texts(css(".route p"))
+        == ["Closed: Bridge repairs", "From Mar 1, 2027, 9:00 AM until it's lifted"]
+      expect tab.count(css(".route button")) == 0
+      expect not tab.received_text().contains("samira")
+        and not tab.received_text().contains(steward_id)
+    }
+  })
+}
+
+test "planned closures are listed under their section, in order of their starts" {
+  play(() => {
+    trail = lay_trail()
+    tab = trail.steward.open_tab("/walks/{trail.walk}")
+    close_ford(tab, "Hauling", from: "2027-03-01T14:00", until: "9999-12-31T18:00")
+    close_ford(tab, "Felling", from: "2027-03-01T12:00", until: "2027-03-01T15:00")
+    expect tab.count(css(".closure")) == 2
+      and tab.texts(css("#section-1 .closure p")) == [
+        "Will be closed: Felling",
+        "From Mar 1, 2027, 12:00 PM until Mar 1, 2027, 3:00 PM",
+        "Will be closed: Hauling",
+        "From Mar 1, 2027, 2:00 PM until Dec 31, 9999, 6:00 PM",
+      ]
+  })
+}
+
+test "the form says why a closure is refused" {
+  play(() => {
+    trail = lay_trail()
+    tab = trail.steward.open_tab("/walks/{trail.walk}")
+    (length, from, until, message) = each(
+      (0, "", "", "Enter a reason of up to 200 characters."),
+      (201, "", "", "Enter a reason of up to 200 characters."),
+      (200, "2027-03-01T08:00", "", "That time has passed. Leave this blank to start now."),
+      (200, "2027-03-01T12:00", "2027-03-01T12:00", "A closure has to end after it starts."),
+    )
+
+    close_ford(tab, "x".repeat(length), from: from, until: until)
+    expect tab.texts(css(".field-error")) == [message] and strip(trail.walk)[0] == "unknown"
+  })
+}
+
+test "a steward lifts just the closure that they saw" {
+  play(() => {
+    (trail, (sam, _)) = (lay_trail(), invited("sam", :steward))
+    tab = trail.steward.open_tab("/walks/{trail.walk}")
+    close_ford(tab, "Bridge repairs")
+    tab.click("Lift: Bridge repairs at Ford")
+    _ = sam.send(closing(trail.ford))
+    wait(each(0s, 5s))
+    tab.click("Lift it")
+    wait(5s)
+    expect strip(trail.walk)[0] == "closed" and tab.texts(css(".closure span")) == ["Felling"]
+
+    for target in ["Lift: Felling at Ford", "Lift it"] { tab.click(target) }
+    expect tab.texts(css("#section-1 p")) == ["Reopened just now, and nobody has checked since."]
+  })
+}
