@@ -1,9 +1,10 @@
 import test_tabs { BrowserTab, css, open_tab, wait }
 import server/scenarios
 import ./account { joined }
+import ./closures { hour, skip_to, walk_at }
 import ./main { play }
 import ./people { invited }
-import ./scenery { closing, lay_trail, strip }
+import ./scenery { clean, closing, date_walk, lay_trail, met, strip }
 
 with scenarios, test_tabs
 
@@ -78,5 +79,74 @@ test "a steward lifts just the closure that they saw" {
 
     for target in ["Lift: Felling at Ford", "Lift it"] { tab.click(target) }
     expect tab.texts(css("#section-1 p")) == ["Reopened just now, and nobody has checked since."]
+  })
+}
+
+// ## The report form
+
+test "a closed section is reported on and stays closed, and then needs a walk from after it reopened" {
+  play(() => {
+    trail = lay_trail()
+    walk_at(trail, hour(8), clean(trail.ford))
+    id = trail.steward.send(closing(trail.ford))
+    skip_to(hour(10))
+    tab = joined("ann").open_tab("/walks/{trail.walk}/report")
+    for target in ["Ford", "Mud met at Ford", "Mud met at Ford"] {
+      tab.click(target)
+      expect tab.texts(css(".badge")) == ["Closed"]
+    }
+
+    tab.click("Send report")
+    expect tab.count(css(".entry")) == 2 and tab.texts(css(".finding"))[0] == "Closed"
+
+    skip_to(hour(12))
+    trail.steward.send(Server.closures.lift(id))
+    skip_to(hour(14) + 1m)
+    tab.reload()
+    for (ago, badge, finding) in [
+      (3h, "Needs a later walk", "Unknown"),
+      (1h, "All clear", "Clear"),
+    ] {
+      expect tab.texts(css(".age"))[0] == "Reopened 2 hours ago"
+      for target in ["Report your walk", "Ford"] { tab.click(target) }
+      date_walk(tab, ago)
+      expect tab.texts(css(".badge")) == [badge]
+      tab.click("Send report")
+      expect tab.texts(css(".finding"))[0] == finding
+    }
+  })
+}
+
+test "the badge foretells the strip, and says whether trouble or a closure leaves it unknown" {
+  set_time_limit(120s)
+  play(() => {
+    // The walk is at 12:00. These are when the mud fades, the closure ends and another hiker
+    // passes.
+    (faded, reopened, passed, cause): (Int, Int, Int, Str?) = each(
+      (13, 11, 8, some("its trouble")),
+      (11, 13, 8, some("its closure")),
+      (13, 14, 8, some("its trouble and its closure")),
+      (13, 15, 14, some("its closure")),
+      (15, 13, 14, some("its trouble")),
+      (13, 14, 14, none),
+      (12, 12, 8, none),
+    )
+
+    trail = lay_trail()
+    walk_at(trail, hour(faded) - 72h, met(trail.ford, trail.mud))
+    _ = trail.steward.send(closing(trail.ford, until: hour(reopened)))
+    _ = trail.steward.send(closing(trail.ford, from: hour(20), until: hour(21)))
+    skip_to(hour(16))
+    walk_at(trail, hour(passed), clean(trail.ford))
+    tab = joined("ann").open_tab("/walks/{trail.walk}/report")
+    tab.click("Ford")
+    date_walk(tab, 4h)
+    expect tab.texts(css(".alert")).first() == cause.map(
+      it => "This section will show as unknown, because you walked it before {it} had ended."
+    )
+    expect tab.texts(css(".badge"))
+      == [if cause is none { "All clear" } else { "Needs a later walk" }]
+    tab.click("Send report")
+    expect tab.texts(css(".finding"))[0] == if cause is none { "Clear" } else { "Unknown" }
   })
 }

@@ -72,7 +72,7 @@ test "a reason has 1 to 200 characters" {
 
 // ## The strip
 
-fn walk_at(trail: Trail, walked_at: Moment, walked: Walked) -> ignorable Text {
+pub fn walk_at(trail: Trail, walked_at: Moment, walked: Walked) -> ignorable Text {
   report = NewReport { form_id: new_form(), walk_id: trail.walk, walked_at, sections: [walked] }
   trail.steward.send(Server.reports.submit(report))
 }

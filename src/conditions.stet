@@ -4,7 +4,7 @@ import server/backend { Now }
 import ../share/reporting { days_to_report }
 import ../share/trouble { Symbol }
 import ./closures { Effect }
-import ./evidence { Ending, Sighting, SightingId }
+import ./evidence { Ending, Sighting, SightingId, Visit }
 import ./state { Kilometers, State }
 import ./visits
 
@@ -13,7 +13,12 @@ pub data WalkStatus { key id: Text, name: Text, about: Text, sections: List<Sect
 pub data SectionStatus { key id: Text, name: Text, length: Kilometers, status: Status }
 
 // A `reopened` section is unknown too, but the last thing to end there was a closure.
-pub type Status = troubled(List<Standing>) | clear(walked_at: Moment) | unknown(Faded?) | closed(since: Moment, standing: List<Standing>) | reopened(at: Moment)
+pub type Status =
+  | troubled(List<Standing>)
+  | clear(walked_at: Moment)
+  | unknown(Faded?)
+  | closed(since: Moment, standing: List<Standing>)
+  | reopened(at: Moment)
 
 // All of one kind of trouble that stands on a section. `seen_at` is when it was last seen.
 pub data Standing {
@@ -55,8 +60,14 @@ export query walk(db: State, now: Now, id: Text) -> WalkInFull by anyone {
 
 // What the form knows of a section's trouble. Some that's no longer on the strip may have stood at
 // the time of an earlier walk, which then doesn't make the section clear. `faded` has what the form
-// may have to ask about, and `endings` lets its badge say what the walk will do.
-pub data History { standing: List<Sighting>, blocking: List<SightingId>, faded: List<Sighting>, endings: List<Ending> }
+// may have to ask about, and `endings` and `reopening` let its badge say what the walk will do.
+pub data History {
+  standing: List<Sighting>,
+  blocking: List<SightingId>,
+  faded: List<Sighting>,
+  endings: List<Ending>,
+  reopening: Moment?,
+}
 
 pub data WalkToReport { walk: WalkStatus, histories: Map<Text, History> }
 
@@ -89,6 +100,30 @@ fn history(db: State, section_id: Str, standing: [Sighting], now: Moment) -> His
     blocking: evidence.still_blocking(found, standing),
     faded: newest_first(evidence.faded_since(found, earliest, now)),
     endings: evidence.unchecked_endings(found, earliest),
+    reopening: unchecked_reopening(found, closures.effect(db, section_id, now)),
+  }
+}
+
+// Returns when the section reopened, unless a walk has found nothing wrong since.
+fn unchecked_reopening(found: [Visit], effect: Effect) -> Moment? {
+  :reopened(at) = effect else return none
+  if evidence.last_clean_walk(found) is some(walked_at) and walked_at >= at { none } else { at }
+}
+
+// This goes on from `evidence.endings_foretell_the_strip`. If its trouble allows it, a clean walk
+// makes an open section clear just if it isn't before the reopening that the form was sent.
+pub proof fn reopening_foretells_the_strip(
+  before: [Visit],
+  after: [Visit],
+  added: Visit,
+  effect: Effect,
+  now: Moment,
+) {
+  require every visit: Visit { after.has(visit) == (before.has(visit) or visit == added) }
+  require added.met.is_empty() and effect is not :closed(_)
+  claim if evidence.condition(after, now) is :clear(at) {
+    (with_closures(:clear(at), effect) is :clear(_))
+      == ((unchecked_reopening(before, effect) else added.walked_at) <= added.walked_at)
   }
 }
 
@@ -283,18 +318,26 @@ spec fn is_true_of_section(db: State, sent: SectionStatus, now: Moment) -> Bool 
 spec fn is_true_status(db: State, id: Str, status: Status, now: Moment) -> Bool {
   stands_here = any it: Sighting { visits.stands(db, id, it, now) }
   is_closed = closures.is_closed(db, id, now)
-  (status is :closed(_, _)) == is_closed and (status is :troubled(_)) == (stands_here and not is_closed) and match status {
-    :troubled(groups) => is_true_trouble(db, id, groups, now)
-    :clear(at) => visits.is_clear_as_of(db, id, at) and closures.none_ended_after(db, id, at, now)
-    :unknown(last) => lacks_a_later_walk(db, id, now) and is_last_to_fade(db, id, last, now) and faded_after_every_closure(db, id, last, now)
-    :closed(since, groups) => closures.is_latest_start(db, id, since, now) and is_true_trouble(db, id, groups, now)
-    :reopened(at) => lacks_a_later_walk(db, id, now) and closures.is_latest_end(db, id, at, now) and every it: Sighting { not visits.stands(db, id, it, at) }
-  }
+  (status is :closed(_, _)) == is_closed
+    and (status is :troubled(_)) == (stands_here and not is_closed)
+    and match status {
+      :troubled(groups) => is_true_trouble(db, id, groups, now)
+      :clear(at) => visits.is_clear_as_of(db, id, at) and closures.none_ended_after(db, id, at, now)
+      :unknown(last) => lacks_a_later_walk(db, id, now)
+        and is_last_to_fade(db, id, last, now)
+        and faded_after_every_closure(db, id, last, now)
+      :closed(since, groups) =>
+        closures.is_latest_start(db, id, since, now) and is_true_trouble(db, id, groups, now)
+      :reopened(at) => lacks_a_later_walk(db, id, now)
+        and closures.is_latest_end(db, id, at, now)
+        and every it: Sighting { not visits.stands(db, id, it, at) }
+    }
 }
 
 spec fn lacks_a_later_walk(db: State, id: Str, now: Moment) -> Bool {
   every at: Moment {
-    not (visits.finds_a_walk_that_vouches(db, id, at) and closures.none_ended_after(db, id, at, now))
+    not (visits.finds_a_walk_that_vouches(db, id, at)
+      and closures.none_ended_after(db, id, at, now))
   }
 }
 

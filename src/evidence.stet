@@ -102,7 +102,7 @@ fn reported_gone(visits: [Visit], deadline: Moment?) -> Set<SightingId> {
   Set.of(in_time.flat_map(visit => visit.gone))
 }
 
-fn last_clean_walk(visits: [Visit]) -> Moment? {
+pub fn last_clean_walk(visits: [Visit]) -> Moment? {
   claim if result is some(at) {
     any visit in visits { visit.met.is_empty() and visit.walked_at == at }
   }

@@ -63,7 +63,11 @@ pub fn add_section(steward: TestClient, walk_id: Str, name: Name, length: Kilome
 
 // The call that closes a section, from now and until it's lifted unless those times are given.
 pub fn closing(section_id: Str, from: Moment? = none, until: Moment? = none) -> ExportCall<Text> {
-  Server.closures.close(section_id, NewClosure { reason: "Felling", starts_at: from, ends_at: until })
+  Server.closures.close(section_id, NewClosure {
+    reason: "Felling",
+    starts_at: from,
+    ends_at: until,
+  })
 }
 
 // ## Reports

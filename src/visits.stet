@@ -136,7 +136,9 @@ pub spec fn is_clear_as_of(db: State, section_id: Str, at: Moment) -> Bool {
 }
 
 pub spec fn finds_a_walk_that_vouches(db: State, section_id: Str, at: Moment) -> Bool {
-  finds_last_quiet(db, section_id) and had_clean_walk(db, section_id, at) and all_had_ended(db, section_id, at)
+  finds_last_quiet(db, section_id)
+    and had_clean_walk(db, section_id, at)
+    and all_had_ended(db, section_id, at)
 }
 
 pub spec fn is_last_to_fade(db: State, section_id: Str, last: Sighting?, now: Moment) -> Bool {

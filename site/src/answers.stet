@@ -1,6 +1,6 @@
 // What a hiker has said so far about a section that they walked.
 import json { Json }
-import ../../src/conditions { History, WalkStatus }
+import ../../src/conditions { History, Status, WalkStatus }
 import ../../src/evidence { Sighting, SightingId }
 import ../../src/reports { Met, NewReport, ReportNote, Walked }
 import ../../src/state { FormId, GotPast }
@@ -64,9 +64,12 @@ pub fn Answers.set_got_past(edit self, kind_id: Str, shown: [Sighting], got_past
   claim if (old self).has_met(kind_id) {
     every it: Sighting {
       @eased.has(it)
-        == ((got_past is :yes and shown.has(it) and it.is_blocking) or ((old @eased).has(it) and it.id.kind_id != kind_id))
+        == ((got_past is :yes and shown.has(it) and it.is_blocking)
+          or ((old @eased).has(it) and it.id.kind_id != kind_id))
     }
-  } else { @eased == old @eased }
+  } else {
+    @eased == old @eased
+  }
 
   claim @gone == old @gone
   claim @met.size == (old @met).size and every i, it in old @met {
@@ -76,7 +79,9 @@ pub fn Answers.set_got_past(edit self, kind_id: Str, shown: [Sighting], got_past
   if not @has_met(kind_id) { return }
   @met = @met.map(met => if met.kind_id == kind_id { Met { ..met, got_past } } else { met })
   @eased.retain(sighting => sighting.id.kind_id != kind_id)
-  if got_past is :yes { @eased.extend(shown.filter(sighting => sighting.is_blocking)) }
+  if got_past is :yes {
+    @eased.extend(shown.filter(sighting => sighting.is_blocking))
+  }
 }
 
 // Takes back Gone and Yes for sightings that the form no longer asks about.
@@ -141,7 +146,12 @@ pub fn to_report(
 fn Answers.to_send(self, section_id: Str, walked_at: Moment?) -> Walked {
   claim result.section_id == section_id and says_just(self, walked_at, result)
 
-  Walked { section_id, met: @met, gone: reached(@gone, walked_at), eased: reached(@eased, walked_at) }
+  Walked {
+    section_id,
+    met: @met,
+    gone: reached(@gone, walked_at),
+    eased: reached(@eased, walked_at),
+  }
 }
 
 fn reached(marked: [Sighting], walked_at: Moment?) -> List<SightingId> {
@@ -155,28 +165,45 @@ pub table Outcome | label: Str              | tone: Literal {
   trouble_met     | "Trouble met"           | "danger"
   trouble_stays   | "Earlier trouble stays" | "warning"
   too_early       | "Needs a later walk"    | "muted"
+  closed          | "Closed"                | "warning"
 }
 
-pub fn Answers.outcome(self, history: History, walked_at: Moment?) -> Outcome {
+pub fn Answers.outcome(self, status: Status, history: History, walked_at: Moment?) -> Outcome {
   spec leaves_trouble = any it in history.standing { not reaches(@gone, walked_at, it.id) }
-  spec is_late_enough = every it in history.endings {
+  spec outlasts_trouble = every it in history.endings {
     reaches(@gone, walked_at, it.id) or it.at <= (walked_at else it.at)
   }
 
-  claim (result is :trouble_met) == (@met.size > 0)
-  claim (result is :trouble_stays) == (@met.is_empty() and leaves_trouble)
-  claim (result is :all_clear) == (@met.is_empty() and not leaves_trouble and is_late_enough)
+  spec is_late_enough = outlasts_trouble
+    and if history.reopening is some(at) { at <= (walked_at else at) }
+  claim (result is :closed) == (status is :closed(_, _))
+  claim if result is not :closed { (result is :trouble_met) == (@met.size > 0) }
+  claim if result is not :closed {
+    (result is :trouble_stays) == (@met.is_empty() and leaves_trouble)
+  }
 
+  claim if result is not :closed {
+    (result is :all_clear) == (@met.is_empty() and not leaves_trouble and is_late_enough)
+  }
+
+  if status is :closed(_, _) { return :closed }
   if not @met.is_empty() { return :trouble_met }
   gone = reached(@gone, walked_at)
   if history.standing.any(sighting => not gone.has(sighting.id)) { return :trouble_stays }
 
-  at = walked_at else return :all_clear
-  if history.endings.any(ending => at < ending.at and not gone.has(ending.id)) {
-    :too_early
-  } else {
-    :all_clear
-  }
+  is_too_early =
+    @is_before_trouble_ended(history, walked_at) or is_before_reopening(history, walked_at)
+  if is_too_early { :too_early } else { :all_clear }
+}
+
+pub fn Answers.is_before_trouble_ended(self, history: History, walked_at: Moment?) -> Bool {
+  at = walked_at else return false
+  gone = reached(@gone, walked_at)
+  history.endings.any(ending => at < ending.at and not gone.has(ending.id))
+}
+
+pub fn is_before_reopening(history: History, walked_at: Moment?) -> Bool {
+  walked_at is some(at) and history.reopening is some(reopened_at) and at < reopened_at
 }
 
 // ## What the claims mean
@@ -186,8 +213,15 @@ spec fn sets_just(before: [Met], after: [Met], kind_id: Str, is_met: Bool) -> Bo
     and every it: Met { it.kind_id == kind_id or after.has(it) == before.has(it) }
 }
 
-spec fn stays_eased_while_met(before: [Sighting], after: [Sighting], kind_id: Str, is_met: Bool) -> Bool {
-  every it: Sighting { after.has(it) == (before.has(it) and (is_met or it.id.kind_id != kind_id)) }
+spec fn stays_eased_while_met(
+  before: [Sighting],
+  after: [Sighting],
+  kind_id: Str,
+  is_met: Bool,
+) -> Bool {
+  every it: Sighting {
+    after.has(it) == (before.has(it) and (is_met or it.id.kind_id != kind_id))
+  }
 }
 
 spec fn says_just(answers: Answers, walked_at: Moment?, sent: Walked) -> Bool {

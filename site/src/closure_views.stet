@@ -10,7 +10,9 @@ pub view ClosureCard(place: Str, notice: Notice, may_lift: Bool) {
     <Icon name={if notice.is_in_force { icons.lock } else { icons.calendar_clock }}/>
     <div class="stack">
       <p>
-        <strong>if notice.is_in_force { "Closed: " } else { "Will be closed: " }</strong>
+        <strong>
+          if notice.is_in_force { "Closed: " } else { "Will be closed: " }
+        </strong>
         <span>{notice.reason}</span>
       </p>
       <p class="muted">
@@ -27,7 +29,11 @@ view LiftButton(place: Str, notice: Notice) {
     class="small"
     aria-label="Lift: {notice.reason} at {place}"
     on.click={
-      if await dialog.confirm("Lift this closure of {place}?", detail: notice.reason, accept: "Lift it") {
+      if await dialog.confirm(
+        "Lift this closure of {place}?",
+        detail: notice.reason,
+        accept: "Lift it",
+      ) {
         await Server.closures.lift(notice.id)
       }
     }
@@ -40,7 +46,9 @@ pub view CloseButton(section_id: Text, place: Str) {
   var is_asking = false
 
   <button class="link muted close" on.click={@is_asking = true}>"Close {place}"</button>
-  if @is_asking { <NewClosureDialog section_id={section_id} place={place} on.close={@is_asking = false}/> }
+  if @is_asking {
+    <NewClosureDialog section_id={section_id} place={place} on.close={@is_asking = false}/>
+  }
 }
 
 view NewClosureDialog(section_id: Text, place: Str, on.close) {

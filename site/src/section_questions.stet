@@ -19,7 +19,7 @@ pub view SectionQuestions(
   edit walked: Map<Text, Answers>,
 ) {
   live is_walked = @walked.has(section.id)
-  live outcome = @walked.get(section.id)?.outcome(history, walked_at)
+  live outcome = @walked.get(section.id)?.outcome(section.status, history, walked_at)
   live faded = questions.faded_since_walk(history, walked_at)
   live asked = questions.to_ask(summary.trouble(section), @faded, all_kinds)
 
@@ -45,8 +45,12 @@ pub view SectionQuestions(
       }
     </div>
     if @outcome is some(:too_early) {
+      cause = in_words(
+        @walked[section.id].is_before_trouble_ended(history, walked_at),
+        answers.is_before_reopening(history, walked_at),
+      )
       <p class="alert warning" role="status">
-        "Trouble that has since ended was still reported here when you walked, so this section will show as unknown."
+        "This section will show as unknown, because you walked it before {cause} had ended."
       </p>
     }
     if @is_walked {
@@ -66,9 +70,21 @@ pub view SectionQuestions(
         all_kinds={all_kinds}
         given={edit @walked[section.id]}
       />
-      <MetTrouble place={section.name} history={history} all_kinds={all_kinds} walked_at={walked_at} given={edit @walked[section.id]}/>
+      <MetTrouble
+        place={section.name}
+        history={history}
+        all_kinds={all_kinds}
+        walked_at={walked_at}
+        given={edit @walked[section.id]}
+      />
     }
   </li>
+}
+
+table in_words(is_trouble: Bool, is_closure: Bool) -> Str {
+  true  | true  => "its trouble and its closure"
+  true  | false => "its trouble"
+  false | _     => "its closure"
 }
 
 table label(answer: Answer) -> Str {
@@ -157,10 +173,23 @@ view NewTrouble(place: Str, asked: [Question], all_kinds: [ListedKind], edit giv
   }
 }
 
-view MetTrouble(place: Str, history: History, all_kinds: [ListedKind], walked_at: Moment?, edit given: Answers) {
+view MetTrouble(
+  place: Str,
+  history: History,
+  all_kinds: [ListedKind],
+  walked_at: Moment?,
+  edit given: Answers,
+) {
   for i, met in @given.met {
     name = all_kinds.first_where(kind => kind.id == met.kind_id)?.details.name else continue
-    <GettingPast place={place} name={name} met={met} history={history} walked_at={walked_at} given={edit @given}/>
+    <GettingPast
+      place={place}
+      name={name}
+      met={met}
+      history={history}
+      walked_at={walked_at}
+      given={edit @given}
+    />
     <input
       aria-label="Note on {name} at {place}"
       placeholder="{name}: where, and how bad?"
@@ -172,14 +201,22 @@ view MetTrouble(place: Str, history: History, all_kinds: [ListedKind], walked_at
 }
 
 table got_past_label(answer: GotPast) -> Str {
-  :yes => "Yes"
-  :no => "No"
+  :yes      => "Yes"
+  :no       => "No"
   :not_sure => "Not sure"
 }
 
-view GettingPast(place: Str, name: Str, met: Met, history: History, walked_at: Moment?, edit given: Answers) {
+view GettingPast(
+  place: Str,
+  name: Str,
+  met: Met,
+  history: History,
+  walked_at: Moment?,
+  edit given: Answers,
+) {
   live sightings = questions.shown(history, met.kind_id, walked_at)
-  live uneased = @sightings.filter(it => history.blocking.has(it.id) and not @given.eases(it, walked_at))
+  live uneased =
+    @sightings.filter(it => history.blocking.has(it.id) and not @given.eases(it, walked_at))
 
   <div class="row getting-past">
     <p><strong>"{name}: "</strong><span>"Could you get past it?"</span></p>

@@ -12,7 +12,9 @@ pub view Strip(walk: WalkStatus) {
         <a href="/walks/{walk.id}#section-{index + 1}">
           <span class="place"><b>"{index + 1} "</b><span>{section.name}</span></span>
           <Bar verdict={summary.verdict(section)} strength={strength(section)}>
-            for standing in summary.worst_trouble(section) { <SymbolIcon symbol={standing.symbol}/> }
+            for standing in summary.worst_trouble(section) {
+              <SymbolIcon symbol={standing.symbol}/>
+            }
           </Bar>
           <span class="finding">{summary.finding(section)}</span>
           <span class="age"><Age status={section.status}/></span>

@@ -7,7 +7,7 @@ pub table Verdict | label: Str | tone: Literal {
   troubled        | "Troubled" | "danger"
   unknown         | "Unknown"  | "muted"
   blocked         | "Blocked"  | "danger"
-  closed | "Closed" | "warning"
+  closed          | "Closed"   | "warning"
 }
 
 pub fn verdict(section: SectionStatus) -> Verdict {

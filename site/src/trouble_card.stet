@@ -40,7 +40,9 @@ view Notes(sightings: [Sighting]) {
 
 pub view Outlook(standing: Standing) {
   if standing.blocks {
-    <p class="with-icon danger blocks"><Icon name={icons.octagon_x}/>"{standing.name} blocks the way"</p>
+    <p class="with-icon danger blocks">
+      <Icon name={icons.octagon_x}/>"{standing.name} blocks the way"
+    </p>
   }
   <TimeLeft fading={standing.fading}/>
 }

@@ -54,6 +54,7 @@ view WalkScreen(id: Text) at "/walks/{id}" in Layout {
         <h2>"Section by section"</h2>
         <ol class="route">
           for index, section in @walk.sections {
+            // allow(old-index): the number is only drawn, and the row's buttons go by ids.
             <SectionRow
               number={index + 1}
               section={section}
@@ -69,7 +70,13 @@ view WalkScreen(id: Text) at "/walks/{id}" in Layout {
   }
 }
 
-view SectionRow(number: Int, section: SectionStatus, sightings: [Sighting], notices: [Notice], is_steward: Bool) {
+view SectionRow(
+  number: Int,
+  section: SectionStatus,
+  sightings: [Sighting],
+  notices: [Notice],
+  is_steward: Bool,
+) {
   live verdict = summary.verdict(section)
 
   <li id="section-{number}" class="{@verdict.name}">
@@ -79,7 +86,9 @@ view SectionRow(number: Int, section: SectionStatus, sightings: [Sighting], noti
       <span class="muted">"{section.length} km"</span>
       <span class="badge end {@verdict.tone}">{@verdict.label}</span>
     </div>
-    for notice in notices { <ClosureCard place={section.name} notice={notice} may_lift={is_steward}/> }
+    for notice in notices {
+      <ClosureCard place={section.name} notice={notice} may_lift={is_steward}/>
+    }
     match section.status {
       :troubled(all) | :closed(_, all) => {
         for standing in all {
@@ -101,6 +110,8 @@ view SectionRow(number: Int, section: SectionStatus, sightings: [Sighting], noti
         ", and nobody has checked since."
       </p>
     }
-    if is_steward { <CloseButton section_id={section.id} place={section.name}/> }
+    if is_steward {
+      <CloseButton section_id={section.id} place={section.name}/>
+    }
   </li>
 }

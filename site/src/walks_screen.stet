@@ -10,17 +10,17 @@ import ./plan_screens { NewWalkDialog }
 import ./strip { Strip }
 import ./summary { Verdict }
 
-table Filter | label: Str {
-  clear | "Clear"
-  troubled | "Troubled"
-  unknown | "Unknown"
+table Filter     | label: Str {
+  clear          | "Clear"
+  troubled       | "Troubled"
+  unknown        | "Unknown"
   no_way_through | "No way through"
 }
 
 table counts_under(verdict: Verdict) -> Filter {
-  :clear => :clear
-  :troubled => :troubled
-  :unknown => :unknown
+  :clear              => :clear
+  :troubled           => :troubled
+  :unknown            => :unknown
   :blocked or :closed => :no_way_through
 }
 
