@@ -12,7 +12,7 @@ fn close_ford(tab: BrowserTab, reason: Str, from: Str = "", until: Str = "") {
   tab.click("Close Ford")
   tab.type("Reason, which anyone can read", reason)
   tab.type("From (blank for now)", from)
-  tab.type("Until (blank for until it's lifted)", until)
+  tab.type("Until (blank for no set end)", until)
   tab.click("Save closure")
 }
 
@@ -148,5 +148,12 @@ test "the badge foretells the strip, and says whether trouble or a closure leave
       == [if cause is none { "All clear" } else { "Needs a later walk" }]
     tab.click("Send report")
     expect tab.texts(css(".finding"))[0] == if cause is none { "Clear" } else { "Unknown" }
+  })
+}
+
+test "the Guide explains blocked and closed sections" {
+  play(() => {
+    tab = open_tab("/guide")
+    expect tab.texts(css(".bar.blocked + h3, .bar.closed + h3")) == ["Blocked", "Closed"]
   })
 }

@@ -6,7 +6,7 @@ import ./kinds
 import ./main { play }
 import ./planning { WalkDetails }
 import ./reports { Met, NewReport, Walked }
-import ./scenery { add_section, add_walk, clean, gone, met, new_form }
+import ./scenery { add_section, add_walk, clean, closing, gone, met, new_form, stopped_by }
 import ./state { Note }
 
 // Returns the id of its longest walk. Ines and Tom are its hikers.
@@ -28,7 +28,8 @@ pub fn busy_valley() -> Text {
   falls = add_walk(steward, "Heron Falls")
   steward.send(Server.planning.reuse_section(falls, river))
   stones = add_section(steward, falls, "Stepping Stones", 0.4)
-  _ = add_section(steward, falls, "The Gorge", 1.7)
+  gorge =
+    add_section(steward, falls, "The Gorge, from Heron Bridge to the top of the Devil's Steps", 1.7)
   tarn = add_walk(steward, "Lily Tarn Stroll")
   steward.send(Server.planning.reuse_section(tarn, lane))
   shore = add_section(steward, tarn, "Tarn Shore", 1.9)
@@ -43,6 +44,9 @@ pub fn busy_valley() -> Text {
   report(ines, tarn, 27h, [clean(lane), clean(shore)], "Fine with a pushchair.")
   report(ines, ridge, 3h, [clean(lane), noted(wood, mud, "Ankle deep by the stile."), clean(river)])
   report(tom, ridge, 1h, [gone(quarry, tree, first)], "Sawn up and stacked.")
+  report(tom, ridge, 8h, [stopped_by(wood, tree)])
+  _ = steward.send(closing(gorge))
+  _ = steward.send(closing(moss, from: Clock.now() + 24h, until: Clock.now() + 72h))
   ridge
 }
 
@@ -86,5 +90,11 @@ test "no screen is wider than a phone" with scenarios, test_tabs {
       tab.visit(address)
       expect not tab.overflows_horizontally(css("main"))
     }
+
+    for target in ["I walked them all", "Still there: Fallen tree at Alder Wood"] {
+      tab.click(target)
+    }
+
+    expect not tab.overflows_horizontally(css("main"))
   })
 }

@@ -5,4 +5,4 @@
 .closure.in-force { border: 2px solid var(--closed) }
 .closure > :global(svg) { width: 1.25rem; height: 1.25rem }
 .closure .stack { --gap: .3rem }
-button.close { justify-self: start; font-size: .85rem; text-align: start; white-space: normal }
+button.close { justify-self: start; color: var(--muted-foreground); font-size: .85rem; text-align: start; white-space: normal }

@@ -15,13 +15,15 @@ pub view ClosureCard(place: Str, notice: Notice, may_lift: Bool) {
         </strong>
         <span>{notice.reason}</span>
       </p>
-      <p class="muted">
-        "From {locale.date_time(notice.starts_at)} until "
-        if notice.ends_at is some(end) { "{locale.date_time(end)}" } else { "it's lifted" }
-      </p>
+      <p class="muted">{times(notice)}</p>
     </div>
     if may_lift { <LiftButton place={place} notice={notice}/> }
   </div>
+}
+
+fn times(notice: Notice) -> Text {
+  end = notice.ends_at.map(at => locale.date_time(at)) else "it's lifted"
+  "From {locale.date_time(notice.starts_at)} until {end}"
 }
 
 view LiftButton(place: Str, notice: Notice) {
@@ -31,7 +33,7 @@ view LiftButton(place: Str, notice: Notice) {
     on.click={
       if await dialog.confirm(
         "Lift this closure of {place}?",
-        detail: notice.reason,
+        detail: "“{notice.reason}” · {times(notice)}",
         accept: "Lift it",
       ) {
         await Server.closures.lift(notice.id)
@@ -65,7 +67,7 @@ view NewClosureDialog(section_id: Text, place: Str, on.close) {
       </hgroup>
       <Field label="Reason, which anyone can read" name="reason" autofocus/>
       <Field label="From (blank for now)" name="starts_at" type="datetime-local"/>
-      <Field label="Until (blank for until it's lifted)" name="ends_at" type="datetime-local"/>
+      <Field label="Until (blank for no set end)" name="ends_at" type="datetime-local"/>
       <footer>
         <button type="button" on.click={on.close()}>"Cancel"</button>
         <button class="primary">"Save closure"</button>

@@ -35,12 +35,12 @@ view GuideScreen() at "/guide" in Layout {
 }
 
 view Legend() {
-  <div class="columns" style.--column-width="14rem">
+  <div class="columns" style.--column-width="18rem">
     <div class="stack" style.--gap="0.35rem">
       <Bar verdict={:clear}/>
       <h3>"Clear"</h3>
       <p class="muted">
-        "Someone walked it and found nothing wrong, after all its trouble had ended. Look at the age underneath to see how long ago that was."
+        "Someone walked it and found nothing wrong, after all its trouble and closures had ended. Look at the age underneath to see how long ago that was."
       </p>
     </div>
     <div class="stack" style.--gap="0.35rem">
@@ -61,7 +61,21 @@ view Legend() {
       <Bar verdict={:unknown}/>
       <h3>"Unknown"</h3>
       <p class="muted">
-        "Nobody has walked it, or its trouble has faded and nobody has checked since. This is where your report helps most."
+        "Nobody has walked it, or nobody has checked since its trouble faded or it reopened. This is where your report helps most."
+      </p>
+    </div>
+    <div class="stack" style.--gap="0.35rem">
+      <Bar verdict={:blocked}><SymbolIcon symbol={:tree}/></Bar>
+      <h3>"Blocked"</h3>
+      <p class="muted">
+        "Someone couldn't get past its trouble. There's no way through until that fades or is reported gone, or a later hiker says that they got past it."
+      </p>
+    </div>
+    <div class="stack" style.--gap="0.35rem">
+      <Bar verdict={:closed}/>
+      <h3>"Closed"</h3>
+      <p class="muted">
+        "A steward has shut it, and the walk's page says why and until when. Once it reopens, it shows any trouble that stands, and is otherwise unknown until someone walks it."
       </p>
     </div>
   </div>

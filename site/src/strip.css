@@ -38,13 +38,14 @@
   background: repeating-conic-gradient(#26231f 0 25%, #f2c230 0 50%) center / 1.125rem 1.125rem;
 }
 .bar.closed :global(svg) {
-  box-sizing: content-box; width: 1.1rem; height: 1.1rem; padding: .35rem;
+  box-sizing: content-box; width: 1.1rem; height: 1.1rem; padding: .35rem; overflow: visible;
   border-radius: 50%; background: #26231f; color: white;
 }
 
 @media (max-width: 40rem) {
   .strip { gap: 3px }
   .strip li { min-width: 3.1rem }
+  .strip li.reopened { min-width: 3.7rem }
   .place span, .finding { position: absolute; width: 1px; height: 1px; overflow: hidden; clip-path: inset(50%) }
   .strip a { position: relative }
   .age { font-size: .72rem; overflow-wrap: normal; overflow: hidden; text-overflow: ellipsis }

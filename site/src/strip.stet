@@ -8,7 +8,7 @@ import ./symbols { SymbolIcon }
 pub view Strip(walk: WalkStatus) {
   <ol class="strip" style.--count="{walk.sections.size}" aria-label="The sections of {walk.name}">
     for index, section in walk.sections {
-      <li style.flex-grow="{section.length.units}">
+      <li style.flex-grow="{section.length.units}" class.reopened={section.status is :reopened(_)}>
         <a href="/walks/{walk.id}#section-{index + 1}">
           <span class="place"><b>"{index + 1} "</b><span>{section.name}</span></span>
           <Bar verdict={summary.verdict(section)} strength={strength(section)}>

@@ -4,6 +4,9 @@
 }
 input { flex: 0 1 18rem }
 article hgroup { display: flex; flex-flow: row wrap; align-items: baseline; gap: 0 .75rem }
+.segmented { flex-wrap: wrap; max-width: 100% }
+.segmented button { flex: 1 0 auto }
+.badge { max-width: 100%; white-space: normal }
 article p { margin: 0 }
 h2 { font-size: 1.3rem }
 h2 a { color: inherit; text-decoration: none }
