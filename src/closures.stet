@@ -101,7 +101,7 @@ pub fn effect(db: State, section_id: Str, now: Moment) -> Effect {
     :never_closed => every at: Moment { not one_ended_at(db, section_id, at, now) }
   }
 
-  all = ids_on(db, section_id).filter_map(id => db.closures.get(id))
+  all = all_on(db, section_id)
   in_force = all.filter(it => it.starts_at <= now and it.outlasts(now))
   if in_force.map(it => it.starts_at).max() is some(since) { return :closed(since) }
   :reopened(all.filter_map(it => ending(it, now)).max() else return :never_closed)
@@ -112,6 +112,12 @@ fn ending(closure: Closure, now: Moment) -> Moment? {
   if closure.outlasts(now) { return none }
   at = try (closure.lifted_at else closure.ends_at)
   if at < closure.starts_at { none } else { at }
+}
+
+fn all_on(db: State, section_id: Str) -> List<Closure> {
+  claim every it: Closure { result.has(it) == is_on(db, section_id, it) }
+
+  ids_on(db, section_id).filter_map(id => db.closures.get(id))
 }
 
 fn ids_on(db: State, section_id: Str) -> List<Text> {
@@ -150,6 +156,16 @@ spec fn is_true_notice(db: State, sent: Notice, now: Moment) -> Bool {
 
 pub spec fn is_closed(db: State, section_id: Str, now: Moment) -> Bool {
   any it: Closure { is_on(db, section_id, it) and is_in_force(it, now) }
+}
+
+// This looks back, so it counts a closure that has been lifted since.
+pub spec fn was_closed_at(db: State, section_id: Str, at: Moment) -> Bool {
+  any it: Closure {
+    is_on(db, section_id, it)
+      and it.starts_at <= at
+      and (if it.ends_at is some(end) { at < end })
+      and if it.lifted_at is some(lifted) { at < lifted }
+  }
 }
 
 pub spec fn is_latest_start(db: State, section_id: Str, since: Moment, now: Moment) -> Bool {

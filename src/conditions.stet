@@ -160,6 +160,8 @@ fn section_in_full(db: State, id: Str, now: Moment) -> SectionInFull {
     :unknown(last) => :unknown(last.map(sighting => faded(db, sighting)))
   }
 
+  prove is_true_without_closures(db, id, reported, now)
+  proof closures_are_allowed_for(db, id, reported, now)
   status = with_closures(reported, closures.effect(db, id, now))
   section = SectionStatus { id, name: saved.name, length: saved.length, status }
   SectionInFull { section, sightings }
@@ -181,6 +183,30 @@ fn outlasts_reopening(reported: Status, reopened_at: Moment) -> Bool {
     :clear(walked_at) => walked_at >= reopened_at
     :unknown(some(last)) => last.faded_at > reopened_at
     else => false
+  }
+}
+
+proof fn closures_are_allowed_for(db: State, id: Str, reported: Status, now: Moment) {
+  require is_true_without_closures(db, id, reported, now)
+  claim is_true_status(db, id, with_closures(reported, closures.effect(db, id, now)), now)
+
+  match with_closures(reported, closures.effect(db, id, now)) {
+    :troubled(_) | :clear(_) => {}
+    :unknown(last) => {
+      prove lacks_a_later_walk(db, id, now)
+      prove faded_after_every_closure(db, id, last, now)
+    }
+    :closed(_, groups) => {
+      prove if reported is not :troubled(_) {
+        is_all_that_stands(db, id, List<Sighting>(), now) and sums_up(db, groups, List<Sighting>())
+      }
+
+      prove is_true_trouble(db, id, groups, now)
+    }
+    :reopened(at) => {
+      prove lacks_a_later_walk(db, id, now)
+      prove every it: Sighting { not visits.stands(db, id, it, at) }
+    }
   }
 }
 
@@ -277,6 +303,30 @@ fn faded(db: State, sighting: Sighting) -> Faded {
   Faded { name: db.kind(sighting.id.kind_id).name, seen_at: sighting.seen_at, faded_at }
 }
 
+// ## What must never happen to a hiker
+
+// Nobody sets out on a "clear" section that has been shut at any time since it was found clear.
+pub proof fn clear_was_never_closed_since(db: State, id: Str, walked_at: Moment, now: Moment) {
+  require is_true_status(db, id, :clear(walked_at), now)
+  claim every at: Moment {
+    if walked_at <= at <= now { not closures.was_closed_at(db, id, at) }
+  }
+}
+
+// This goes on from `evidence.waiting_never_clears`, for a closure that runs out of time.
+pub proof fn waiting_out_a_closure_never_clears(
+  db: State,
+  id: Str,
+  reported: Status,
+  now: Moment,
+  later: Moment,
+) {
+  require now <= later and if reported is :clear(walked_at) { walked_at <= now }
+  claim if with_closures(reported, closures.effect(db, id, later)) is :clear(_) {
+    reported is :clear(_) and with_closures(reported, closures.effect(db, id, now)) is :clear(_)
+  }
+}
+
 // ## What the claims mean
 
 spec fn is_true_in_full(db: State, sent: WalkInFull, now: Moment) -> Bool {
@@ -332,6 +382,17 @@ spec fn is_true_status(db: State, id: Str, status: Status, now: Moment) -> Bool 
         and closures.is_latest_end(db, id, at, now)
         and every it: Sighting { not visits.stands(db, id, it, at) }
     }
+}
+
+spec fn is_true_without_closures(db: State, id: Str, status: Status, now: Moment) -> Bool {
+  stands_here = any it: Sighting { visits.stands(db, id, it, now) }
+  (status is :troubled(_)) == stands_here and match status {
+    :troubled(groups) => is_true_trouble(db, id, groups, now)
+    :clear(at) => visits.is_clear_as_of(db, id, at)
+    :unknown(last) => is_last_to_fade(db, id, last, now)
+      and every at: Moment { not visits.finds_a_walk_that_vouches(db, id, at) }
+    :closed(_, _) | :reopened(_) => false
+  }
 }
 
 spec fn lacks_a_later_walk(db: State, id: Str, now: Moment) -> Bool {

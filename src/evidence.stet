@@ -219,6 +219,8 @@ pub proof fn endings_foretell_the_strip(
 pub proof fn waiting_never_clears(visits: [Visit], now: Moment, later: Moment) {
   require every visit in visits { visit.walked_at <= now }
   claim if condition(visits, later) is :clear(_) { condition(visits, now) is :clear(_) }
+
+  prove if condition(visits, now) is :troubled(all, _) { stands(visits, all[0], now) }
 }
 
 // Nobody's warning is wiped out by a report whose author didn't know of it.

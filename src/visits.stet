@@ -53,6 +53,20 @@ pub fn to_section(db: State, section_id: Str) -> List<Visit> {
   }
 
   ids = eventful(db, section_id) + last_quiet(db, section_id)
+  prove if finds_last_quiet(db, section_id) {
+    every at: Moment {
+      if had_clean_walk(db, section_id, at) {
+        any id in ids {
+          in_force(db, id) is some(report)
+            and at <= report.walked_at
+            and any finding in report.findings {
+              finding.section_id == section_id and finding.met.is_empty()
+            }
+        }
+      }
+    }
+  }
+
   in_reports(db, ids, section_id)
 }
 
