@@ -94,7 +94,7 @@ What's saved:
   block, the form says why. Taking the trouble back forgets the answer.
 - The form's badge says "Closed" for a closed section, whatever is reported there. Otherwise it says
   "All clear" just if the section will then be clear. If the walk was made before some other trouble
-  or a closure ended, it says "Needs a later walk", and which of them will leave the section unknown.
+  or a closure ended, it says "Needs a later walk", and which will leave the section unknown.
   "Trouble met" only describes the report, since trouble on an earlier walk may have faded already.
 - Trouble that's reported late stands, even if someone has walked by since. They weren't shown it.
 - The age under a troubled or blocked section is its latest sighting's. Under a clear one it's the
@@ -103,9 +103,9 @@ What's saved:
   trouble has faded since, it has the age of the sighting that faded last.
 - A blocked section's strip names just the trouble that blocks. The walk's page, the form and the
   Trouble table have all of its trouble and say which blocks, as they do for a closed section.
-- A closure has a reason of 1 to 200 characters. It starts now or later, and lasts until a time after
-  its start or until it's lifted. It's in force at its start, and not at its end. A start that's
-  left blank is the time of saving, and one that has passed is refused, however recently.
+- A closure has a reason of 1 to 200 characters. It starts now or later, and lasts until a time
+  after its start or until it's lifted. It's in force at its start, and not at its end. A start
+  that's left blank is the time of saving, and one that has passed is refused, however recently.
 - Closures may overlap, and any steward lifts them, one at a time, after a confirmation. One that's
   lifted before it starts counts for nothing. Lifting one that has ended changes nothing.
 - A walk's page gives everyone the reason and times of each closure in force or to come, in order of

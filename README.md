@@ -1,6 +1,6 @@
 # Trail Trouble That Lingers
 
-Hikers pool trail conditions on a diagram where mud fades with time, and a fallen tree stays until someone reports it gone. Anyone can see each walk as a strip of clear, troubled and unknown sections, with the age of the evidence under each. Hikers sign in to report, and stewards list the walks and the kinds of trouble. NOTES.md has the rules.
+Hikers pool trail conditions on a diagram where mud fades with time, and a fallen tree stays until someone reports it gone. Anyone can see each walk as a strip of clear, troubled, blocked, closed and unknown sections, with the age of the evidence under each. Hikers sign in to report, and stewards list the walks and the kinds of trouble, and close sections. NOTES.md has the rules.
 
 ## Starting it
 It's written in Stet. Its tests and `stet run --watch` need Node 22.15 or later, and some tests need Chromium.
@@ -11,14 +11,14 @@ It's written in Stet. Its tests and `stet run --watch` need Node 22.15 or later,
 Sign in as that admin, who is also a steward. In the Guide, press "Start with the usual kinds", and then add a walk. Anyone can join as a hiker, with a code that's mailed to them, which `stet run` prints. Admins make stewards on the People screen, and can demote or disable each other.
 
 ## How it works
-A section's condition is never saved. Only reports are, and src/evidence.stet works out what they add up to each time that they're read. A report can't say "clear everything". It names each sighting that's gone, so one that was saved in the meantime survives, whichever arrived first.
+A section's condition is never saved. Only reports and closures are. Each time that they're read, src/evidence.stet works out what the reports add up to, and src/conditions.stet lays the closures over that. A report can't say "clear everything". It names each sighting that's gone or eased, so one that was saved in the meantime survives, whichever arrived first.
 
 Start reading there, and go on to src/state.stet for the data and its rules, and src/access.stet for who may see what. The screens are in site/src/, and the .tests files in src/ drive them against the real server.
 
-With 30 walks and 20,000 reports, the server took under 70 MB, and about 70 ms to work out every strip. That time grows with the number of reports that have ever met or cleared trouble.
+With 30 walks and 20,000 reports, the server took about 85 ms to work out every strip. That time grows with the number of reports that have ever met or cleared trouble, and of closures, where 10,000 added 40 ms. Before closures and blocking were added, it took under 70 MB.
 
 ### Limits
-- The first screen and the Trouble table are sent one line for each kind of trouble on a section, and no sightings or notes. A walk's own page is sent every note that stands, and its form also gets those that faded in the last 14 days. So a few accounts can still swamp those two: on a walk of 12 sections, 15 of the longest reports made the page 2.6 MB and the form 2.8 MB, while the first screen stayed at 14 KB.
+- The first screen and the Trouble table are sent one line for each kind of trouble on a section, and no sightings, notes or reasons. A walk's own page is sent every note that stands, and its form also gets those that faded in the last 14 days. So a few accounts can still swamp those two: on a walk of 12 sections, 15 of the longest reports made the page 2.6 MB and the form 2.8 MB, while the first screen stayed at 14 KB.
 - The server still reads every note to work out a strip. With 80 MB of them the first screen took 0.2 s, and with 300 MB it failed, since a request may only use 256 MiB.
 - Withdrawing all of an account's reports is one change, and other saves wait for it. That took 3 s for 20,000 reports, and 10 s for 36,500 longer ones, which is a year's allowance. Past a request's limits of 10 s of CPU and 256 MiB, it's refused and withdraws nothing.
 
@@ -26,16 +26,19 @@ With 30 walks and 20,000 reports, the server took under 70 MB, and about 70 ms t
 The proofs take Stet's store on trust, and say nothing of a call that panics.
 
 ### What a visitor is sent
-From the saved reports to the reply (src/evidence, visits and conditions.stet), it's proved that:
+From the saved reports and closures to the reply (src/evidence, visits, closures and conditions.stet), it's proved that:
 - Every walk is sent, with its own sections in order.
 - A section's trouble is exactly what someone met there, nobody has reported gone, and hasn't reached its time to fade. The first screen gets each such kind once, and a walk's own page gets every such sighting.
-- A section is clear only if a walk found nothing wrong once all its trouble had ended, and it has that walk's age.
+- A kind is marked as blocking just when one of those sightings was answered "No", and no report in force has eased it.
+- A section is closed just when one of its closures is in force, whatever the reports say. It then has the latest of their starts, and its trouble is still sent.
+- A walk's page gets the reason and times of just the closures on its sections that are in force or to come.
+- A section is clear only if a walk found nothing wrong once all its trouble had ended, and it hasn't been closed at any time since. It has that walk's age.
 - The form is sent just the sightings that stand, and those that faded in the last 14 days and haven't been reported gone.
-- Trouble has the age of its latest sighting. An unknown section has that of the sighting that faded last.
+- Trouble has the age of its latest sighting. An unknown section has that of its last closure's end, unless it has had none or trouble has faded since. It then has that of the sighting that faded last.
 
-Given a section's reports, it's also proved that a new report leaves every sighting that it doesn't name, and that waiting never makes the section clear.
+Given a section's reports, it's also proved that a new report leaves every sighting that it doesn't name as gone, that one which blocks goes on blocking unless it's named as gone or eased, and that waiting never makes the section clear, whether it's trouble or a closure that runs out.
 
-Finding the latest report that met and cleared nothing is only tested, since a proof can't follow that index. If it's found, it's proved that a clear section has the age of its latest clean walk, and that a section is unknown only if no walk makes it clear. That no withdrawn report is counted is checked on every call. It's only tested that these queries answer at all, how much of a lifetime they say is left, and that what the first screen and the Trouble table are sent doesn't grow with the sightings.
+Finding the latest report that met and cleared nothing is only tested, since a proof can't follow that index. If it's found, it's proved that a clear section has the age of its latest clean walk, and that a section is unknown only if no walk makes it clear. That no withdrawn report is counted is checked on every call. It's only tested that these queries answer at all, how much of a lifetime they say is left, the order of the closures, and that what the first screen and the Trouble table are sent doesn't grow with the sightings.
 
 ### What's saved
 For every change that the server can make (src/state.stet), it's proved that:
@@ -44,39 +47,43 @@ For every change that the server can make (src/state.stet), it's proved that:
 - Each new report has the id of a form that its author has saved no other report from, even one that's been withdrawn.
 - A report is never rewritten or erased, and isn't withdrawn when it's first saved.
 - Only its author or a steward withdraws it, in their own name, and that's never undone or replaced.
-- A report only clears trouble that was already saved for that section, and seen no later than its own walk.
+- A report only clears or eases trouble that was already saved for that section, and seen no later than its own walk. It only eases a kind that it met there and answered "Yes" to.
+- Only a steward makes or lifts a closure, and no change that saves or withdraws a report touches one.
+- A new closure doesn't start in the past, and any end is after its start. It's never edited or erased, and is only lifted once, at that moment, and before it has ended.
 
 That only a steward sets someone else's name is checked at each change, and isn't proved. Rows that another release saved aren't checked against any of these.
 
 For sending and withdrawing a report (src/reports.stet), it's proved that:
-- A report is accepted just when it's valid, its form hasn't been saved before, and its author hasn't used up the day's allowance. Valid means that its walk was in the last 14 days, it has at least one of that walk's sections and no others, it repeats nothing, and its trouble can be met or cleared there.
+- A report is accepted just when it's valid, its form hasn't been saved before, and its author hasn't used up the day's allowance. Valid means that its walk was in the last 14 days, it has at least one of that walk's sections and no others, it repeats nothing, and its trouble can be met, cleared or eased there.
 - The allowance never stops an account that has saved no report for 24 hours.
 - Saving a report reads no more sections' histories than it has sections.
-- It's saved with the sections, trouble, notes and time that were sent, and no other report changes.
+- It's saved with the sections, trouble, Yes or No, notes and time that were sent, and no other report changes.
 - Lasting trouble gets no time to fade. Other trouble fades one lifetime after the walk.
-- What's saved as gone is just what was sent, apart from sightings that have been withdrawn.
+- What's saved as gone or eased is just what was sent, apart from sightings that have been withdrawn.
 - Its author or a steward can always withdraw it.
 - Withdrawing all of an account's reports leaves none of them in force, leaves those that were already withdrawn as they were, and changes nobody else's.
+
+For closures (src/closures.stet), it's proved that one is accepted just when its section exists and its times are valid, that it's saved as it was sent, and that lifting one leaves it out of force and changes no other. A reason's length is checked as each call is read.
 
 When the allowance runs out (src/allowance.stet) is otherwise only tested. So are surviving crashes and lost replies, the name and count that a steward confirms, and that a hiker can't withdraw all of their own reports in one step.
 
 ### Who sees what
 It's proved that the one function that can read a saved name gives none when nobody is signed in, and that the logbook of everyone's reports lists a withdrawn one only for its author or a steward.
 
-The rest is only tested. Tests with two worlds, in src/access.tests, check that an outsider's replies don't depend on what a withdrawn report said, on who wrote a report, or on an email address. They don't compare how long a reply takes, and they leave out a report whose trouble was cleared before it was withdrawn (the exception in NOTES.md).
+The rest is only tested. Tests with two worlds, in src/access.tests, check that an outsider's replies don't depend on what a withdrawn report said, on who wrote a report, or on an email address. They don't compare how long a reply takes, and they leave out a report whose trouble was cleared before it was withdrawn (the exception in NOTES.md). A closure isn't saved with any steward's name or id.
 
 ### The page
 In site/src/questions, answers and summary.stet, it's proved that:
 - Of the sightings that the form is sent, a kind's question has just those that stand, and those that stood at the time of an earlier walk and have faded since. Each listed kind that has any gets a question, and a retired one can only be met there if it stands.
-- A section that's just been ticked has nothing marked as gone. Answering Gone marks just the sightings that it's given, and no other answer marks any.
+- A section that's just been ticked has nothing marked as gone or eased. Answering Gone marks just the sightings that it's given as gone, Yes marks just the blocking ones as eased, and no other answer marks any.
 - A report has just the ticked sections that are still on the walk, the trouble that was picked, and the marked sightings that weren't seen after the walk's time, and hadn't faded by then. No screen sends a report that was put together in another way, though that rests on Stet's experimental model of a page.
-- A walk is "Clear all the way" just when it has sections and all are clear, and troubled just when one is.
+- A walk is "Clear all the way" just when it has sections and all are clear, and closed just when one is. Failing that, it's blocked just when one is, and failing that, troubled just when one is.
 
-The form's badge is proved in two halves. On the server, the times that `unchecked_endings` gives are enough to tell whether a clean walk makes a section clear. In the page, the badge follows the times and the trouble that it's given. That the form is sent those times, and that the badge then agrees with the strip, is only tested, and a report that's saved in the meantime can still change the strip.
+The form's badge is proved in two halves. On the server, the times that `unchecked_endings` and `unchecked_reopening` give are enough to tell whether a clean walk makes an open section clear. In the page, the badge says "Closed" just for a closed section, and otherwise follows the times and the trouble that it's given. That the form is sent those times, and that the badge then agrees with the strip, is only tested, and a report that's saved in the meantime can still change the strip.
 
-The screens themselves are only tested. That includes that no kind is asked about twice, that Gone is given the sightings that are drawn beside it, that unsent answers come back from the device as they were and with their form's id, that a blank form gets a new id, that a stale "Just now" isn't sent, and that the strip draws what the server says.
+The screens themselves are only tested. That includes that no kind is asked about twice, that Gone and Yes are given the sightings that are drawn for their kind, what the form's warnings say, which section a walk is closed or blocked at and which filter counts it, that unsent answers come back from the device as they were and with their form's id, that a blank form gets a new id, that a stale "Just now" isn't sent, and that the strip draws what the server says.
 
-Nothing can check that a hiker tells the truth, and the server can't tell what their form showed. Anyone who joins can clear trouble, and the remedy is for a steward to disable the account, and then press "Withdraw all by this author" on any of its reports.
+Nothing can check that a hiker tells the truth, and the server can't tell what their form showed. Anyone who joins can block a section, or clear or ease trouble, and the remedy is for a steward to disable the account, and then press "Withdraw all by this author" on any of its reports.
 
 ## Stet's parts
 The page uses Stet's look, data_table, sortable, dialog, toasts, menus, combobox, relative_time, avatar and icons. It leaves out tooltips, since hikers are on phones, and each section of a strip links to its details instead. It leaves out tabs, since the first screen's buttons only filter one list. People is the starter's own list. In a sentence, site/src/ago.stet takes relative_time's place for the first minute, since that can't say "just now". The report form keeps its answers in a storage slot, since drafts.Autosave doesn't keep a Map.
