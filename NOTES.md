@@ -2,8 +2,9 @@
 
 ## Open questions about the spec
 
-- Which age belongs under a blocked section? The ticket gives none, so it's still the latest
-  sighting's, even if that one doesn't block. The latest blocking sighting's may suit it better.
+- What should "It's gone" do on a row that's out of date? The ticket doesn't say. A sighting that
+  has been saved since survives. If older ones have gone or come back since, the row no longer tells
+  which were shown, so the table is brought up to date and the hiker is asked to look again.
 
 ## Rules that must always hold
 
@@ -11,7 +12,8 @@ Who may see and do what:
 
 - A **visitor** needs no account. They see every walk, its trouble and its reports, but nobody's name.
 - A **hiker** is anyone who has signed in. They also see who wrote each report, get the report form
-  and its data, write reports in their own name, and withdraw their own.
+  and its data, get "It's gone" in the Trouble table, write reports in their own name, and withdraw
+  their own.
 - A **steward** also lists the walks, their sections and the kinds of trouble, withdraws anyone's
   report, and invites or disables hikers. Nobody below a steward sees an email address.
 - Only a steward withdraws all of an account's reports. That leaves none of them in force, and
@@ -34,6 +36,8 @@ What the diagram says:
 - An all-clear removes only the trouble that its author was shown. A report that was saved in the
   meantime survives, even if it's of the same kind.
 - Gone covers only the sightings that were shown when it was pressed, faded or not.
+- "It's gone" covers only the sightings that its row stood for when it was pressed. It removes no
+  other kind of trouble, and none on another section.
 - Nobody clears or eases trouble that was seen after their own walk, or on a section that they
   didn't walk.
 - When a section's last trouble expires, the section becomes unknown. Waiting never makes it clear.
@@ -45,7 +49,8 @@ What the diagram says:
 
 What's saved:
 
-- One filling-in of the form is at most one report, however often it's sent.
+- One filling-in of the form, or one confirmation of "It's gone", is at most one report, however
+  often it's sent.
 - No walk is dated in the future.
 - A report is never rewritten or erased. It can only be withdrawn, by its author or a steward.
 - A report isn't withdrawn when it's first saved. It's withdrawn at most once, in the name of
@@ -97,8 +102,16 @@ What's saved:
   or a closure ended, it says "Needs a later walk", and which will leave the section unknown.
   "Trouble met" only describes the report, since trouble on an earlier walk may have faded already.
 - Trouble that's reported late stands, even if someone has walked by since. They weren't shown it.
-- The age under a troubled or blocked section is its latest sighting's. Under a clear one it's the
-  latest walk's, and under a closed one it's that of the latest start among the closures in force.
+- "It's gone" asks for one confirmation, which names the trouble and the section. That saves an
+  ordinary report, dated by its arrival, for the first walk that the row lists. It has that one
+  section, with that trouble gone and nothing met. The hiker stays on the table, whose search,
+  filters and order don't change, and their unsent answers for that walk are kept.
+- Pressing "It's gone" needs a connection, since the confirmation fetches the ids of that row's
+  sightings. If its report can't be saved, it stays open and says why, and can be sent again.
+- The Trouble table says "Blocks the way" or else "Not known to block".
+- The age under a troubled section is its latest sighting's, and under a blocked one it's that of
+  the latest sighting that still blocks. Under a clear one it's the latest walk's, and under a
+  closed one it's that of the latest start among the closures in force.
   An unknown one reads "Reopened", with the age of its last closure's end. If it has had none, or
   trouble has faded since, it has the age of the sighting that faded last.
 - A blocked section's strip names just the trouble that blocks. The walk's page, the form and the
