@@ -17,8 +17,8 @@ test "standing trouble is listed once, newest first, and faded trouble isn't" {
     _ = ann.send(trail.report([met(trail.ridge, trail.mud)], ago: 30h))
     tab.reload()
     expect tab.texts(css("td")).chunks(6).map(row => row.join(" | ")) == [
-      "Mud | Ridge | Loop | 1 day ago | Fades in 1 day | Doesn't block",
-      "Tree | Wood | Loop, Spur | 4 days ago | Stays until reported gone | Doesn't block",
+      "Mud | Ridge | Loop | 1 day ago | Fades in 1 day | Not known to block",
+      "Tree | Wood | Loop, Spur | 4 days ago | Stays until reported gone | Not known to block",
     ]
     tab.click("Wood")
     expect tab.address() == "/walks/{trail.walk}#section-2"
