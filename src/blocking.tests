@@ -65,7 +65,7 @@ test "a walk is blocked at its first blocked section, which names just the troub
 
     tab.click("Loop")
     expect tab.texts(css(".finding")) == ["Mud", "Blocked by Tree", "Blocked by Mud"]
-    expect tab.texts(css(".age")) == ["1 hour ago", "1 hour ago", "5 hours ago"]
+    expect tab.texts(css(".age")) == ["1 hour ago", "5 hours ago", "5 hours ago"]
     expect tab.count(css(".bar.blocked")) == 2
     expect tab.texts(css(".totals span"))
       == ["0.0 km clear", "1.0 km troubled", "0.0 km unknown", "6.7 km blocked", "0.0 km closed"]
@@ -77,6 +77,45 @@ test "a walk is blocked at its first blocked section, which names just the troub
       "Tree blocks the way",
       "Stays until reported gone",
     ]
+  })
+}
+
+test "a blocked section has the age of its latest No, and the table that of the latest sighting" {
+  play(() => {
+    (trail, ann, bo, cy) = (lay_trail(), joined("ann"), joined("bo"), joined("cy"))
+    trail.add_spur()
+    bos = bo.send(trail.report([stopped_by(trail.ford, trail.tree)], ago: 5h))
+    _ = ann.send(trail.report([stopped_by(trail.ford, trail.tree)], ago: 10h))
+    _ = cy.send(trail.report([met(trail.ford, trail.tree)], ago: 2h))
+    _ = cy.send(trail.report([met(trail.ford, trail.mud)], ago: 1h))
+    tab = open_tab("/walks/{trail.walk}")
+    expect tab.texts(css(".finding"))[0] == "Blocked by Tree"
+    expect tab.texts(css(".age"))[0] == "5 hours ago"
+    tab.click("Trouble")
+    expect tab.texts(css("td")).chunks(6).map(row => row.join(" | ")) == [
+      "Mud | Ford | Loop, Spur | 1 hour ago | Fades in 2 days | Not known to block",
+      "Tree | Ford | Loop, Spur | 2 hours ago | Stays until reported gone | Blocks the way",
+    ]
+
+    bo.send(Server.reports.withdraw(bos))
+    tab.visit("/")
+    wait(5s)
+    expect tab.texts(css(".age")) == ["10 hours ago", "no reports", "no reports", "10 hours ago"]
+  })
+}
+
+test "a blocked section's age comes from any kind, and not from a No that's eased or has faded" {
+  play(() => {
+    (trail, ann) = (lay_trail(), joined("ann"))
+    _ = ann.send(trail.report([stopped_by(trail.ford, trail.tree)], ago: 100h))
+    _ = ann.send(trail.report([stopped_by(trail.ford, trail.mud)], ago: 70h))
+    eased = ann.send(trail.report([stopped_by(trail.ford, trail.tree)], ago: 30h))
+    _ = ann.send(trail.report([got_past(trail.ford, trail.tree, [eased])], ago: 1h))
+    tab = open_tab("/")
+    expect tab.texts(css(".age"))[0] == "2 days ago"
+    move_clock(3h)
+    wait(5s)
+    expect tab.texts(css(".age"))[0] == "4 days ago"
   })
 }
 

@@ -21,13 +21,14 @@ pub type Status =
   | reopened(at: Moment)
 
 // All of one kind of trouble that stands on a section. `seen_at` is when it was last seen.
+// `blocked_at` is the time of its latest sighting that still blocks the way, if any does.
 pub data Standing {
   key kind_id: Text,
   name: Text,
   symbol: Symbol,
   seen_at: Moment,
   fading: Fading?,
-  blocks: Bool,
+  blocked_at: Moment?,
 }
 
 pub data Fading { at: Moment, percent_left: Int }
@@ -229,12 +230,11 @@ fn by_kind(
   proved require is_newest_first(sightings)
   claim if succeeds { sums_up(db, result, sightings) }
   claim if succeeds {
-    every group in result {
-      group.blocks == any id in blocking { id.kind_id == group.kind_id }
-    }
+    every group in result { has_its_kinds_block(group, sightings, blocking) }
   }
 
-  grouped(sightings).map(group => standing(db, group, blocking, now))
+  blocking_ids = Set.of(blocking)
+  grouped(sightings).map(group => standing(db, group, blocking_ids, now))
 }
 
 fn grouped(sightings: [Sighting]) -> List<List<Sighting>> {
@@ -265,7 +265,7 @@ fn grouped(sightings: [Sighting]) -> List<List<Sighting>> {
   groups
 }
 
-fn standing(db: State, sightings: [Sighting], blocking: [SightingId], now: Moment) -> Standing {
+fn standing(db: State, sightings: [Sighting], blocking: Set<SightingId>, now: Moment) -> Standing {
   claim if succeeds {
     result.kind_id == sightings[0].id.kind_id
       and result.seen_at == sightings[0].seen_at
@@ -281,7 +281,7 @@ fn standing(db: State, sightings: [Sighting], blocking: [SightingId], now: Momen
     symbol: kind.symbol,
     seen_at,
     fading: last_fading(sightings, now),
-    blocks: blocking.any(it => it.kind_id == id.kind_id),
+    blocked_at: sightings.first_where(it => blocking.has(it.id))?.seen_at,
   }
 }
 
@@ -410,14 +410,39 @@ spec fn faded_after_every_closure(db: State, id: Str, last: Faded?, now: Moment)
 
 spec fn is_true_trouble(db: State, id: Str, groups: [Standing], now: Moment) -> Bool {
   says_what_blocks = every group in groups {
-    group.blocks == any it: SightingId {
-      it.kind_id == group.kind_id and visits.blocks(db, id, it, now)
-    }
+    has_the_age_of_its_block(db, id, group, now)
+      and (group.blocked_at is not none) == any it: SightingId {
+        it.kind_id == group.kind_id and visits.blocks(db, id, it, now)
+      }
   }
 
   says_what_blocks and any all: List<Sighting> {
     is_all_that_stands(db, id, all, now) and sums_up(db, groups, all)
   }
+}
+
+spec fn has_the_age_of_its_block(db: State, id: Str, group: Standing, now: Moment) -> Bool {
+  at = group.blocked_at else return true
+  (any it: Sighting {
+    still_blocks(db, id, group.kind_id, it, now) and it.seen_at == at
+  })
+    and every it: Sighting {
+      if still_blocks(db, id, group.kind_id, it, now) { it.seen_at <= at }
+    }
+}
+
+spec fn still_blocks(db: State, id: Str, kind_id: Str, it: Sighting, now: Moment) -> Bool {
+  it.id.kind_id == kind_id and visits.stands(db, id, it, now) and visits.blocks(db, id, it.id, now)
+}
+
+spec fn has_its_kinds_block(
+  group: Standing,
+  sightings: [Sighting],
+  blocking: [SightingId],
+) -> Bool {
+  of_kind = sightings.filter(it => it.id.kind_id == group.kind_id and blocking.has(it.id))
+  at = group.blocked_at else return of_kind.is_empty()
+  (any it in of_kind { it.seen_at == at }) and every it in of_kind { it.seen_at <= at }
 }
 
 spec fn is_all_that_stands(db: State, id: Str, sightings: [Sighting], now: Moment) -> Bool {

@@ -42,7 +42,7 @@ pub view Bar(verdict: summary.Verdict, strength: Int = 100, children: view()) {
 
 view Age(status: Status) {
   match status {
-    :troubled(standing) => <RelativeTime at={standing[0].seen_at} is_past={true}/>
+    :troubled(standing) => <RelativeTime at={summary.worst_seen_at(standing)} is_past={true}/>
     :clear(walked_at) => <RelativeTime at={walked_at} is_past={true}/>
     :unknown(some(faded)) => {
       "{faded.name} "

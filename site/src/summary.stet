@@ -18,10 +18,27 @@ pub fn verdict(section: SectionStatus) -> Verdict {
 
   match section.status {
     :clear(_) => :clear
-    :troubled(standing) => if standing.any(it => it.blocks) { :blocked } else { :troubled }
+    :troubled(standing) => if standing.any(blocks) { :blocked } else { :troubled }
     :unknown(_) | :reopened(_) => :unknown
     :closed(_, _) => :closed
   }
+}
+
+pub fn blocks(standing: Standing) -> Bool { standing.blocked_at is not none }
+
+// Returns the time of the latest sighting that still blocks, or of the latest of all if none does.
+pub fn worst_seen_at(standing: [Standing]) -> Moment {
+  claim every it in standing {
+    if it.blocked_at is some(at) { at <= result }
+  }
+
+  claim if any it in standing { it.blocked_at is not none } {
+    any it in standing { it.blocked_at == result }
+  } else {
+    result == standing[0].seen_at
+  }
+
+  standing.filter_map(it => it.blocked_at).max() else standing[0].seen_at
 }
 
 pub fn trouble(section: SectionStatus) -> List<Standing> {
@@ -30,7 +47,7 @@ pub fn trouble(section: SectionStatus) -> List<Standing> {
 
 // Returns the trouble that blocks, or all of it if none does.
 pub fn worst_trouble(section: SectionStatus) -> List<Standing> {
-  blocking = trouble(section).filter(it => it.blocks)
+  blocking = trouble(section).filter(blocks)
   if blocking.is_empty() { trouble(section) } else { blocking }
 }
 
@@ -90,5 +107,5 @@ spec fn is_clear_throughout(walk: WalkStatus) -> Bool {
 }
 
 spec fn is_blocked(section: SectionStatus) -> Bool {
-  section.status is :troubled(standing) and any it in standing { it.blocks }
+  section.status is :troubled(standing) and any it in standing { it.blocked_at is not none }
 }

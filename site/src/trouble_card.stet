@@ -5,6 +5,7 @@ import ../../share/trouble { Symbol }
 import ../../src/conditions { Fading, Standing }
 import ../../src/evidence { Sighting }
 import ./ago { Ago }
+import ./summary
 import ./symbols { SymbolIcon }
 
 // `sightings` has at least one, and the newest comes first.
@@ -39,7 +40,7 @@ view Notes(sightings: [Sighting]) {
 }
 
 pub view Outlook(standing: Standing) {
-  if standing.blocks {
+  if summary.blocks(standing) {
     <p class="with-icon danger blocks">
       <Icon name={icons.octagon_x}/>"{standing.name} blocks the way"
     </p>

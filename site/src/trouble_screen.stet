@@ -90,6 +90,6 @@ fn Spot.new(id: Str, walk: WalkStatus, index: Int, standing: conditions.Standing
     seen_at: standing.seen_at,
     fades_at: standing.fading?.at,
     lifetime: if standing.fading is none { "Stays until reported gone" } else { "Fades by itself" },
-    blocking: if standing.blocks { "Blocks the way" } else { "Not known to block" },
+    blocking: if summary.blocks(standing) { "Blocks the way" } else { "Not known to block" },
   }
 }
