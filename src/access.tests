@@ -6,9 +6,11 @@ import ./main { play }
 import ./people { invited }
 import ./reports { NewReport }
 import ./scenery { add_section, add_walk, clean, gone, lay_trail, met, new_form }
-import ./kinds
+import ./conditions
+import ./kinds { KindDetails }
 import ./logbook
 import ./planning
+import ./state { Name }
 
 // This fails if a user can see or change what's another's, or use what's only for staff. It finds
 // each export by itself. What the app is meant to share is listed here.
@@ -130,6 +132,23 @@ fn set_up_users(name: Str) -> Customer {
     note: name,
   }))
 
+  kind_id = admin.send(Server.kinds.add(KindDetails {
+    name: Name.of("Tree {walk_id}") else panic("an id is short"),
+    symbol: :tree,
+    lifetime: :until_cleared,
+  }))
+
+  _ = admin.send(Server.reports.submit(NewReport {
+    form_id: new_form(),
+    walk_id,
+    walked_at: none,
+    sections: [met(wood, kind_id)],
+  }))
+
+  :troubled([row]) = copy user.send(Server.conditions.walk(walk_id)).walk.sections[0].status
+    else panic("that has just been reported")
+  _ = user.send(Server.conditions.to_tick_off(wood, kind_id, row.stamp))
+
   Customer {
     people: [user],
     staff: [copy admin, copy clerk],  // They may see every user's data.
@@ -142,6 +161,7 @@ fn set_up_users(name: Str) -> Customer {
     ],
     refused: [
       (signed_out, "/_calls/account/profile /_calls/conditions/to_report"),
+      (signed_out, "/_calls/conditions/to_tick_off"),
       (clerk, only_for_admins),
     ],
     leavers: [(leaver, admin.new_call(Server.people.set_disabled(leaver_id, true)))],

@@ -1,5 +1,8 @@
 // Each walk as it stands now. Nothing here depends on who is asking, so the server works it out
 // once for all the pages that are following it.
+import calls
+import codec
+import sha256
 import server/backend { Now }
 import ../share/reporting { days_to_report }
 import ../share/trouble { Symbol }
@@ -29,7 +32,12 @@ pub data Standing {
   seen_at: Moment,
   fading: Fading?,
   blocked_at: Moment?,
+  stamp: Stamp,
 }
+
+// Tells which sightings a Standing stood for, and is the same size however many there were.
+// Reports' ids sort in the order of their saving, so none of them is from after `last_report_id`.
+pub data Stamp { last_report_id: Text, digest: Text }
 
 pub data Fading { at: Moment, percent_left: Int }
 pub data Faded { name: Text, seen_at: Moment, faded_at: Moment }
@@ -89,6 +97,40 @@ export query to_report(db: State, now: Now, id: Text) -> WalkToReport {
   })
 
   WalkToReport { walk: full.walk, histories }
+}
+
+// Returns the ids of the reports whose sightings a row of the Trouble table stood for. That row may
+// be out of date, and "It's gone" mustn't reach a sighting that has been saved or come back since.
+export query to_tick_off(
+  db: State,
+  now: Now,
+  section_id: Text,
+  kind_id: Text,
+  shown: Stamp,
+) -> List<Text> {
+  claim if succeeds { stamp(result) == shown }
+  claim if succeeds {
+    every report_id: Text {
+      result.has(report_id)
+        == (report_id <= shown.last_report_id and any it: Sighting {
+          it.id == SightingId { report_id, kind_id } and visits.stands(db, section_id, it, now)
+        })
+    }
+  }
+
+  report_ids = section_in_full(db, section_id, now).sightings
+    .filter(it => it.id.kind_id == kind_id and it.id.report_id <= shown.last_report_id)
+    .map(it => it.id.report_id)
+  if stamp(report_ids) != shown {
+    fail calls.invalid("The reports of that trouble have changed. Have another look at the table.")
+  }
+
+  report_ids
+}
+
+fn stamp(report_ids: [Text]) -> Stamp {
+  digest = sha256.sha256(report_ids.join(" "))
+  Stamp { last_report_id: report_ids.max() else "", digest: codec.hex(digest[..8]) }
 }
 
 fn history(db: State, section_id: Str, standing: [Sighting], now: Moment) -> History {
@@ -282,6 +324,7 @@ fn standing(db: State, sightings: [Sighting], blocking: Set<SightingId>, now: Mo
     seen_at,
     fading: last_fading(sightings, now),
     blocked_at: sightings.first_where(it => blocking.has(it.id))?.seen_at,
+    stamp: stamp(sightings.map(it => it.id.report_id)),
   }
 }
 

@@ -1,5 +1,5 @@
 // The spec's rules, on the real server.
-import calls { Edit }
+import calls { Edit, ExportCall }
 import tasks
 import server/scenarios { anonymous, kill, move_clock, start }
 import ./account { joined }
@@ -149,6 +149,43 @@ test "only someone who has signed in is sent the form's data" {
     asking = Server.conditions.to_report(lay_trail().walk)
     expect joined("ann").send(asking) succeeds
     expect anonymous().send(asking) fails e and e.kind is :signed_out
+  })
+}
+
+// The call that "It's gone" would make for a tree on Ford, in a table that's drawn now.
+fn ticking_off_tree(trail: Trail) -> ExportCall<List<Text>> {
+  row = trouble_at_ford(trail).first_where(it => it.kind_id == trail.tree) else panic("one stands")
+  Server.conditions.to_tick_off(trail.ford, trail.tree, row.stamp)
+}
+
+test "a row stands for its own sightings, and for none that's saved later, however it's dated" {
+  play(() => {
+    (trail, ann) = (lay_trail(), joined("ann"))
+    _ = ann.send(trail.report([met(trail.ford, trail.mud), met(trail.wood, trail.tree)]))
+    trees =
+      [9h, 5h, 1h, 5h].map(age => ann.send(trail.report([met(trail.ford, trail.tree)], ago: age)))
+    _ = ann.send(trail.report([gone(trail.ford, trail.tree, trees[0])]))
+    asking = ticking_off_tree(trail)
+    _ = ann.send(trail.report([met(trail.ford, trail.tree)]))
+    _ = ann.send(trail.report([met(trail.ford, trail.tree)], ago: 20h))
+
+    expect ann.send(asking).sorted() == trees[1..]
+    expect anonymous().send(asking) fails e and e.kind is :signed_out
+  })
+}
+
+test "a row is refused once an older sighting has come back or gone, or both" {
+  play(() => {
+    (trail, ann) = (lay_trail(), joined("ann"))
+    trees = List.filled_by(3, _ => ann.send(trail.report([met(trail.ford, trail.tree)])))
+    clearing = ann.send(trail.report([gone(trail.ford, trail.tree, trees[0])]))
+    asking = ticking_off_tree(trail)
+    (comes_back, goes) = each((true, false), (false, true), (true, true))
+    if comes_back { ann.send(Server.reports.withdraw(clearing)) }
+    if goes { ann.send(Server.reports.withdraw(trees[1])) }
+
+    expect ann.send(asking) fails e and e.message.ends_with("Have another look at the table.")
+    expect ann.send(ticking_off_tree(trail)).has(trees[0]) == comes_back
   })
 }
 
