@@ -13,12 +13,15 @@ import ./plan_screens
 import ./report_screen
 import ./reset_screens
 import ./sign_in { SignInForm }
+import ./tick_off
 import ./trouble_screen
 import ./walk_screen
 import ./walks_screen
 
 // No screen sends a report that it has put together by itself.
-claim before Server.reports.submit(sent) { answers.to_report returned sent }
+claim before Server.reports.submit(sent) {
+  answers.to_report returned sent or tick_off.to_report returned sent
+}
 
 // The page's settings, which an ordinary app leaves as they are.
 const config = site.Config {}

@@ -1,19 +1,25 @@
 // All the trouble that stands, in one table. Filtered to what won't fade, it's a work party's list.
 import fields
+import page
 import extra/data_table { DataTable }
 import widgets/relative_time { RelativeTime }
 import ../../share/trouble { Symbol }
-import ../../src/conditions { WalkStatus }
+import ../../src/account
+import ../../src/conditions { Stamp, WalkStatus }
+import ../../src/state { FormId }
 import ./layout { Layout }
 import ./summary
 import ./symbols { SymbolIcon }
+import ./tick_off { Confirmation, TickOffDialog }
 
 // `walk_id` and `number` say where the section is in the first walk that has it.
 data Spot {
   id: Text,
   kind: Text,
+  kind_id: Text,
   symbol: Symbol,
   section: Text,
+  section_id: Text,
   walks: Text,
   walk_id: Text,
   number: Int,
@@ -21,21 +27,28 @@ data Spot {
   fades_at: Moment?,
   lifetime: Text,
   blocking: Text,
+  stamp: Stamp,
 }
 
 Spot is fields.Fields
 
 view TroubleScreen() at "/trouble" in Layout {
+  live viewer = await Server.account.viewer()
   live walks = await Server.conditions.all_walks()
-  live columns = [
-    data_table.column("kind", "Trouble", filter: true),
-    data_table.column("section", "Section", cell_class: "wrap"),
-    data_table.column("walks", "Walks", cell_class: "wrap"),
-    data_table.column("seen_at", "Last seen"),
-    data_table.column("lifetime", "Lifetime", filter: true),
-    data_table.column("blocking", "Blocking", filter: true),
-  ]
+  live columns = all_columns(@viewer is not none)
   live table = data_table.table(spots(@walks), spot => spot.id, @columns, default_sort: "-seen_at")
+  var asked: Confirmation? = none
+
+  fn ask(spot: Spot) {
+    report_ids =
+      await Server.conditions.to_tick_off(spot.section_id, spot.kind_id, spot.stamp) catch error {
+        Server.refresh()
+        fail error
+      }
+
+    // A slow answer for another row mustn't replace the question that the hiker is reading.
+    if @asked is none { @asked = spot.confirmation(page.uuid(), report_ids) }
+  }
 
   <title>"Trouble"</title>
   <header>
@@ -53,10 +66,33 @@ view TroubleScreen() at "/trouble" in Layout {
         "section" => <a href="/walks/{spot.walk_id}#section-{spot.number}">{spot.section}</a>
         "seen_at" => <RelativeTime at={spot.seen_at} is_past={true}/>
         "lifetime" if spot.fades_at is some(at) => <span>"Fades " <RelativeTime at={at}/></span>
+        "actions" => <button
+          class="small"
+          aria-label="It's gone: {spot.kind} at {spot.section}"
+          on.click={await ask(spot)}
+        >
+          "It's gone"
+        </button>
         else => "{@table.cell_text(spot, field)}"
       }
     }
   </DataTable>
+
+  // This isn't in its row, which may go while it's open.
+  if @asked is some(asked) { <TickOffDialog asked={asked} on.close={@asked = none}/> }
+}
+
+fn all_columns(is_signed_in: Bool) -> List<data_table.Column> {
+  var shown: List<data_table.Column> = [
+    data_table.column("kind", "Trouble", filter: true),
+    data_table.column("section", "Section", cell_class: "wrap"),
+    data_table.column("walks", "Walks", cell_class: "wrap"),
+    data_table.column("seen_at", "Last seen"),
+    data_table.column("lifetime", "Lifetime", filter: true),
+    data_table.column("blocking", "Blocking", filter: true),
+  ]
+  if is_signed_in { shown.push(data_table.actions_column("Tick off", width: 110)) }
+  shown
 }
 
 // Trouble on a section that several walks share is listed once.
@@ -82,8 +118,10 @@ fn Spot.new(id: Str, walk: WalkStatus, index: Int, standing: conditions.Standing
   Spot {
     id,
     kind: standing.name,
+    kind_id: standing.kind_id,
     symbol: standing.symbol,
     section: walk.sections[index].name,
+    section_id: walk.sections[index].id,
     walks: walk.name,
     walk_id: walk.id,
     number: index + 1,
@@ -91,5 +129,12 @@ fn Spot.new(id: Str, walk: WalkStatus, index: Int, standing: conditions.Standing
     fades_at: standing.fading?.at,
     lifetime: if standing.fading is none { "Stays until reported gone" } else { "Fades by itself" },
     blocking: if summary.blocks(standing) { "Blocks the way" } else { "Not known to block" },
+    stamp: standing.stamp,
   }
+}
+
+fn Spot.confirmation(self, uuid: Text, report_ids: List<Text>) -> Confirmation {
+  Spot { walk_id, section_id, section, kind_id, kind, .. } = self
+  form_id = FormId.of(uuid) else panic("a UUID fits")
+  Confirmation { form_id, walk_id, section_id, section, kind_id, kind, report_ids }
 }

@@ -1,0 +1,63 @@
+// Where a hiker confirms that the trouble in a row of the Trouble table is gone.
+import widgets/dialog
+import widgets/toasts
+import ../../share/reporting { already_saved }
+import ../../src/evidence { SightingId }
+import ../../src/reports { NewReport, Walked }
+import ../../src/state { FormId }
+
+// This is fixed when "It's gone" is pressed. So a sighting that's saved while it's open isn't in
+// `report_ids`, and it has the same `form_id` however often it's sent.
+pub data Confirmation {
+  form_id: FormId,
+  walk_id: Text,
+  section_id: Text,
+  section: Text,
+  kind_id: Text,
+  kind: Text,
+  report_ids: List<Text>,
+}
+
+pub view TickOffDialog(asked: Confirmation, on.close) {
+  fn send() {
+    _ = await Server.reports.submit(to_report(asked)) catch error {
+      if error.code != already_saved { fail error }
+    }
+
+    toasts.show("Thank you. Your report is saved.", kind: :success)
+    await on.close()
+  }
+
+  <dialog.AlertDialog aria-label="Report trouble gone" on.close={on.close()}>
+    <form on.submit={await send()}>
+      <h2>"{asked.kind} gone from {asked.section}?"</h2>
+      <p class="muted">
+        "This saves a report in your name. It counts as having just walked there and met nothing new."
+      </p>
+      <footer>
+        <button type="button" on.click={on.close()}>"Cancel"</button>
+        <button class="primary">"Yes, it's gone"</button>
+      </footer>
+    </form>
+  </dialog.AlertDialog>
+}
+
+pub fn to_report(asked: Confirmation) -> NewReport {
+  claim result.form_id == asked.form_id and result.walk_id == asked.walk_id
+  claim result.walked_at is none and result.note.is_empty()
+  claim result.sections is [sent]
+    and sent.section_id == asked.section_id
+    and sent.met.is_empty()
+    and sent.eased.is_empty()
+    and every id: SightingId {
+      sent.gone.has(id) == (id.kind_id == asked.kind_id and asked.report_ids.has(id.report_id))
+    }
+
+  gone = asked.report_ids.map(report_id => SightingId { report_id, kind_id: asked.kind_id })
+  NewReport {
+    form_id: asked.form_id,
+    walk_id: asked.walk_id,
+    walked_at: none,
+    sections: [Walked { section_id: asked.section_id, gone }],
+  }
+}

@@ -1,0 +1,169 @@
+// "It's gone", in the Trouble table.
+import test_tabs { BrowserTab, css, open_tab, wait }
+import server/scenarios { move_clock }
+import ./account { joined }
+import ./closures
+import ./logbook
+import ./main { play }
+import ./reports
+import ./scenery { Trail, clean, closing, lay_trail, met, stopped_by, strip }
+
+with scenarios, test_tabs
+
+const fords_tree = "It's gone: Tree at Ford"
+const confirm = "Yes, it's gone"
+const thanks = "Thank you. Your report is saved."
+
+fn with_spur() -> Trail {
+  trail = lay_trail()
+  trail.add_spur()
+  trail
+}
+
+fn fell_tree(trail: Trail, ago: Duration = 5h) -> ignorable Text {
+  trail.steward.send(trail.report([met(trail.ford, trail.tree)], ago: ago))
+}
+
+fn tick_off(tab: BrowserTab, button: Str = fords_tree) {
+  for target in [button, confirm] { tab.click(target) }
+}
+
+// The section in each row.
+fn rows(tab: BrowserTab) -> List<Text> { tab.texts(css("td a")) }
+
+fn count_reports(trail: Trail, author: Str) -> Int {
+  trail.steward.send(Server.logbook.everyones(none)).entries.count(it => it.author == author)
+}
+
+test "ticking a tree off saves an ordinary report for the first walk, which can be withdrawn" {
+  play(() => {
+    trail = with_spur()
+    _ = joined("ann").send(
+      trail.report([stopped_by(trail.ford, trail.tree), met(trail.wood, trail.tree)], ago: 5h)
+    )
+    tab = joined("bo").open_tab("/trouble")
+    tab.click(fords_tree)
+    expect tab.texts(css("dialog h2, dialog p")) == [
+      "Tree gone from Ford?",
+      "This saves a report in your name. It counts as having just walked there and met nothing new.",
+    ]
+    tab.click(confirm)
+    expect rows(tab) == ["Wood"] and tab.is_visible(thanks) and not tab.is_visible(confirm)
+
+    tab.click("Trail Trouble")
+    expect tab.texts(css(".badge")) == ["Trouble on 1 of 3 sections", "Clear all the way"]
+    expect tab.texts(css(".finding"))[0] == "Clear" and tab.texts(css(".age"))[0] == "now"
+    tab.click("Logbook")
+    expect tab.texts(css(".byline"))[0] == "bo walked Loop just now"
+    expect tab.texts(css(".entry:first-child li")) == ["Tree gone from Ford"]
+
+    for target in ["Withdraw", "Withdraw it", "Trouble"] { tab.click(target) }
+    expect rows(tab).sorted() == ["Ford", "Wood"]
+    tab.click("Trail Trouble")
+    expect tab.texts(css(".badge")) == ["Blocked at Ford", "Blocked at Ford"]
+  })
+}
+
+test "one report clears all of a row's sightings, and other trouble there fades to unknown" {
+  play(() => {
+    trail = with_spur()
+    for age in [20h, 24h, 28h] { fell_tree(trail, age) }
+    _ = trail.steward.send(trail.report([met(trail.ford, trail.mud)], ago: 70h))
+    tick_off(joined("bo").open_tab("/trouble"))
+    expect count_reports(trail, "bo") == 1 and strip(trail.walk) == ["Mud", "unknown", "unknown"]
+    move_clock(3h)
+    expect strip(trail.walk)[0] == "unknown"
+  })
+}
+
+test "a visitor gets no button, and canceling saves nothing" {
+  play(() => {
+    trail = with_spur()
+    fell_tree(trail)
+    visitors = open_tab("/trouble")
+    expect rows(visitors) == ["Ford"] and visitors.count(css("td button")) == 0
+
+    tab = joined("bo").open_tab("/trouble")
+    expect tab.texts(css("td button")) == ["It's gone"]
+    for target in [fords_tree, "Cancel"] { tab.click(target) }
+    expect rows(tab) == ["Ford"] and count_reports(trail, "bo") == 0 and not tab.is_visible(confirm)
+  })
+}
+
+test "a closed section stays closed once its tree is ticked off, and reopens as unknown" {
+  play(() => {
+    trail = with_spur()
+    fell_tree(trail)
+    closure = trail.steward.send(closing(trail.ford))
+    tab = joined("bo").open_tab("/trouble")
+    tick_off(tab)
+    expect rows(tab).is_empty() and strip(trail.walk)[0] == "closed"
+
+    move_clock(1h)
+    trail.steward.send(Server.closures.lift(closure))
+    tab.click("Trail Trouble")
+    expect tab.texts(css(".finding"))[0] == "Unknown"
+    expect tab.texts(css(".age"))[0] == "Reopened now"
+  })
+}
+
+test "on a phone, the table stays filtered, and the walk's unsent answers are kept" {
+  set_time_limit(120s)
+  play(() => {
+    trail = with_spur()
+    _ = trail.steward.send(trail.report([
+      stopped_by(trail.ford, trail.tree),
+      met(trail.wood, trail.mud),
+      stopped_by(trail.ridge, trail.tree),
+    ]))
+    tab = joined("bo").open_tab("/walks/{trail.walk}/report")
+    tab.resize(360, 740)
+    tab.click("Wood")
+    tab.type("Anything else worth knowing?", "Windy")
+    for target in ["Trouble", "Filter by Blocking", "Blocks the way"] { tab.click(target) }
+    tab.press("escape")
+    tab.click(fords_tree)
+    for part in ["main", "dialog"] { expect not tab.overflows_horizontally(css(part)) }
+    tab.click(confirm)
+    expect rows(tab) == ["Ridge"]
+
+    for target in ["Ridge", "Report your walk"] { tab.click(target) }
+    expect tab.is_checked("Wood") and tab.value("Anything else worth knowing?") == "Windy"
+    tab.click("Send report")
+    expect count_reports(trail, "bo") == 2
+  })
+}
+
+test "the search and the order last while one row after another is ticked off" {
+  play(() => {
+    trail = with_spur()
+    trees = [trail.ford, trail.wood, trail.ridge].map(id => met(id, trail.tree))
+    _ = trail.steward.send(trail.report(trees))
+    _ = trail.steward.send(trail.report([met(trail.ridge, trail.mud)]))
+    tab = joined("bo").open_tab("/trouble")
+    tab.type(css("input[type=search]"), "tree")
+    wait(1s)
+    for _ in 0..2 { tab.click(css("th button", text: "Section")) }
+    tick_off(tab, "It's gone: Tree at Ridge")
+    expect rows(tab) == ["Wood", "Ford"] and tab.value(css("input[type=search]")) == "tree"
+    tick_off(tab)
+    expect rows(tab) == ["Wood"] and strip(trail.walk) == ["clear", "Tree", "Mud"]
+  })
+}
+
+test "ticking off uses the day's allowance, and says so once that's used up" {
+  set_time_limit(120s)
+  play(() => {
+    (trail, bo) = (with_spur(), joined("bo"))
+    _ = trail.steward.send(trail.report([met(trail.ford, trail.tree), met(trail.wood, trail.tree)]))
+    for _ in 0..99 { _ = bo.send(trail.report([clean(trail.ridge)])) }
+    tab = bo.open_tab("/trouble")
+    tick_off(tab, "It's gone: Tree at Wood")
+    tick_off(tab)
+    expect tab.is_visible(
+      "You've reported as much as one account can in a day. Send this tomorrow."
+    )
+    tab.click("Cancel")
+    expect rows(tab) == ["Ford"]
+  })
+}
