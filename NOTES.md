@@ -108,6 +108,7 @@ What's saved:
   filters and order don't change, and their unsent answers for that walk are kept.
 - Pressing "It's gone" needs a connection, since the confirmation fetches the ids of that row's
   sightings. If its report can't be saved, it stays open and says why, and can be sent again.
+  If it's saved and the row stays, the hiker is told that its reports changed in the meantime.
 - The Trouble table says "Blocks the way" or else "Not known to block".
 - The age under a troubled section is its latest sighting's, and under a blocked one it's that of
   the latest sighting that still blocks. Under a clear one it's the latest walk's, and under a

@@ -1,18 +1,21 @@
 // "It's gone", in the Trouble table.
+import test_server
 import test_tabs { BrowserTab, css, open_tab, wait }
 import server/scenarios { move_clock }
 import ./account { joined }
 import ./closures
 import ./logbook
 import ./main { play }
+import ./planning
 import ./reports
-import ./scenery { Trail, clean, closing, lay_trail, met, stopped_by, strip }
+import ./scenery { Trail, clean, closing, gone, lay_trail, met, stopped_by, strip }
 
 with scenarios, test_tabs
 
 const fords_tree = "It's gone: Tree at Ford"
 const confirm = "Yes, it's gone"
 const thanks = "Thank you. Your report is saved."
+const stays_listed = "Tree on Ford stays listed, since its reports changed in the meantime."
 
 fn with_spur() -> Trail {
   trail = lay_trail()
@@ -49,6 +52,7 @@ test "ticking a tree off saves an ordinary report for the first walk, which can 
     ]
     tab.click(confirm)
     expect rows(tab) == ["Wood"] and tab.is_visible(thanks) and not tab.is_visible(confirm)
+    expect not tab.is_visible(stays_listed)
 
     tab.click("Trail Trouble")
     expect tab.texts(css(".badge")) == ["Trouble on 1 of 3 sections", "Clear all the way"]
@@ -165,5 +169,198 @@ test "ticking off uses the day's allowance, and says so once that's used up" {
     )
     tab.click("Cancel")
     expect rows(tab) == ["Ford"]
+  })
+}
+
+test "the Guide tells of the button, and links to the table" {
+  play(() => {
+    tab = open_tab("/guide")
+    expect tab.screen().contains("press “It's gone” on its row")
+    tab.click("the Trouble table")
+    expect tab.address() == "/trouble"
+  })
+}
+
+// ## What happens in the meantime
+
+// The table hears of nobody else's changes for 10 seconds.
+fn fall_behind(tab: BrowserTab, trail: Trail) {
+  tab.set_network(:late_reply(10s), only: "/_calls/live")
+  trail.add_spur()  // This ends the request that's already waiting for news.
+  wait(2s)
+}
+
+type Arrival = unseen_by_the_table | during_the_press | while_asking | during_the_save
+
+test "a tree that's reported in the meantime survives, and the hiker is told why its row stays" {
+  play(() => {
+    (trail, arrival) = (with_spur(), Arrival.all[each(0..Arrival.all.size)])
+    fell_tree(trail)
+    tab = joined("bo").open_tab("/trouble")
+    if arrival is :unseen_by_the_table { fall_behind(tab, trail) }
+    if arrival is :during_the_press { tab.set_network(:late_request(1s), only: "to_tick_off") }
+    if arrival is not :unseen_by_the_table { tab.click(fords_tree) }
+    if arrival is :during_the_save {
+      tab.set_network(:late_request(1s))
+      tab.click(confirm)
+    }
+
+    second = fell_tree(trail, each(1m, 9h))
+    if arrival is :unseen_by_the_table {
+      tab.click(fords_tree)
+      expect tab.texts(css("td time")) == ["5 hours ago"]
+    }
+
+    wait(10s)
+    if arrival is not :during_the_save { tab.click(confirm) }
+    expect rows(tab) == ["Ford"] and tab.is_visible(stays_listed)
+    trail.steward.send(Server.reports.withdraw(second))
+    expect strip(trail.walk)[0] == "clear"
+  })
+}
+
+test "an old sighting that comes back while the hiker is being asked survives" {
+  play(() => {
+    trail = with_spur()
+    clearing = trail.steward.send(trail.report([gone(trail.ford, trail.tree, fell_tree(trail))]))
+    fell_tree(trail, 1h)
+    tab = joined("bo").open_tab("/trouble")
+    tab.click(fords_tree)
+    trail.steward.send(Server.reports.withdraw(clearing))
+    wait(5s)
+    tab.click(confirm)
+    expect tab.texts(css("td time")) == ["5 hours ago"] and tab.is_visible(stays_listed)
+  })
+}
+
+test "a row whose trouble someone else has cleared is brought up to date, and nothing is asked" {
+  play(() => {
+    trail = with_spur()
+    tree = fell_tree(trail)
+    tab = joined("bo").open_tab("/trouble")
+    fall_behind(tab, trail)
+    _ = trail.steward.send(trail.report([gone(trail.ford, trail.tree, tree)]))
+    wait(2s)
+    tab.click(fords_tree)
+    expect tab.screen().contains("The reports of that trouble have changed.")
+    expect rows(tab).is_empty() and not tab.is_visible(confirm)
+    wait(10s)
+  })
+}
+
+test "two hikers who are asked at once each report the tree gone" {
+  play(() => {
+    (trail, ann, bo) = (with_spur(), joined("ann"), joined("bo"))
+    fell_tree(trail)
+    tabs = [ann.open_tab("/trouble"), bo.open_tab("/trouble")]
+    for tab in tabs { tab.click(fords_tree) }
+    pause = each(0s, 5s)
+    for tab in tabs {
+      tab.set_network(:late_request(1s))
+      tab.click(confirm)
+      wait(pause)
+    }
+
+    wait(5s)
+    for tab in tabs { expect rows(tab).is_empty() and not tab.is_visible(confirm) }
+    for hiker in [ann, bo] {
+      expect strip(trail.walk)[0] == "clear"
+      hiker.send(Server.reports.withdraw(hiker.send(Server.logbook.mine(none)).entries[0].id))
+    }
+
+    expect strip(trail.walk)[0] == "Tree"
+  })
+}
+
+test "a slow answer for one row doesn't replace the question about another" {
+  play(() => {
+    trail = with_spur()
+    _ = trail.steward.send(trail.report([met(trail.ford, trail.tree), met(trail.wood, trail.tree)]))
+    tab = joined("bo").open_tab("/trouble")
+    tab.set_network(:late_reply(1500ms), only: "to_tick_off")
+    tab.click("It's gone: Tree at Wood")
+    tab.click(fords_tree)
+    wait(5s)
+    tab.click(confirm)
+    expect rows(tab) == ["Wood"]
+  })
+}
+
+test "if the section leaves its walk meanwhile, the hiker is told, and can use the next walk" {
+  play(() => {
+    trail = with_spur()
+    fell_tree(trail)
+    tab = joined("bo").open_tab("/trouble")
+    tab.click(fords_tree)
+    trail.steward.send(Server.planning.drop_section(trail.walk, trail.ford))
+    wait(5s)
+    tab.click(confirm)
+    expect tab.is_visible("Ford is no longer part of this walk.")
+    for target in ["Cancel", fords_tree, confirm, "Logbook"] { tab.click(target) }
+    expect tab.texts(css(".byline"))[0] == "bo walked Spur just now"
+  })
+}
+
+// ## A bad connection
+
+test "a confirmation that the page or the network repeats is one report" {
+  play(() => {
+    trail = with_spur()
+    fell_tree(trail)
+    tab = joined("bo").open_tab("/trouble")
+    tab.set_network(each(:lost_reply(1), :lost_reply(3), :repeat(10s)))
+    tick_off(tab)
+    wait(1m)
+    expect count_reports(trail, "bo") == 1
+    expect rows(tab).is_empty() and not tab.is_visible(confirm)
+  })
+}
+
+test "a confirmation whose replies are all lost is one report, however often it's pressed" {
+  play(() => {
+    trail = with_spur()
+    fell_tree(trail)
+    tab = joined("bo").open_tab("/trouble")
+    tab.click(fords_tree)
+    tab.set_network(:lost_reply(test_server.every_time))
+    for _ in 0..3 {
+      tab.click(confirm)
+      wait(1m)
+      expect tab.is_visible("This may or may not have been saved. Please check.")
+    }
+
+    // After a day, only the confirmation's own id tells the server that it has had this before.
+    tab.set_network(:ok)
+    if each(false, true) {
+      move_clock(48h)
+      wait(1m)
+      tab.click(confirm)
+      expect tab.screen().contains("Your earlier try may have been saved")
+    }
+
+    wait(1m)
+    tab.click(confirm)
+    expect count_reports(trail, "bo") == 1
+    expect rows(tab).is_empty() and tab.is_visible(thanks) and not tab.is_visible(confirm)
+  })
+}
+
+test "with no connection, the hiker is told at either press, and can try again" {
+  play(() => {
+    trail = with_spur()
+    fell_tree(trail)
+    tab = joined("bo").open_tab("/trouble")
+    for target in [fords_tree, confirm] {
+      tab.set_network(:offline)
+      tab.click(target)
+      wait(1m)
+      expect tab.screen().contains("The server can't be reached.")
+      tab.set_network(:ok)
+      wait(1m)
+      expect rows(tab) == ["Ford"] and count_reports(trail, "bo") == 0
+      tab.click(target)
+    }
+
+    expect rows(tab).is_empty() and count_reports(trail, "bo") == 1
   })
 }

@@ -18,6 +18,14 @@ view GuideScreen() at "/guide" in Layout {
   <header><h1>"How to read a strip"</h1></header>
   <Legend/>
   <section>
+    <h2>"Ticking trouble off"</h2>
+    <p class="muted">
+      "Dealt with something? Once you've signed in, press “It's gone” on its row in "
+      <a href="/trouble">"the Trouble table"</a>
+      ". That counts as having just walked the section and met nothing new, and leaves any other trouble there as it is. You can withdraw it in the logbook, like any other report."
+    </p>
+  </section>
+  <section>
     <header>
       <h2>"Kinds of trouble"</h2>
       if @is_steward {

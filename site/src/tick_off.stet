@@ -1,6 +1,5 @@
 // Where a hiker confirms that the trouble in a row of the Trouble table is gone.
 import widgets/dialog
-import widgets/toasts
 import ../../share/reporting { already_saved }
 import ../../src/evidence { SightingId }
 import ../../src/reports { NewReport, Walked }
@@ -18,14 +17,13 @@ pub data Confirmation {
   report_ids: List<Text>,
 }
 
-pub view TickOffDialog(asked: Confirmation, on.close) {
+pub view TickOffDialog(asked: Confirmation, on.saved, on.close) {
   fn send() {
     _ = await Server.reports.submit(to_report(asked)) catch error {
       if error.code != already_saved { fail error }
     }
 
-    toasts.show("Thank you. Your report is saved.", kind: :success)
-    await on.close()
+    await on.saved()
   }
 
   <dialog.AlertDialog aria-label="Report trouble gone" on.close={on.close()}>

@@ -3,6 +3,7 @@ import fields
 import page
 import extra/data_table { DataTable }
 import widgets/relative_time { RelativeTime }
+import widgets/toasts
 import ../../share/trouble { Symbol }
 import ../../src/account
 import ../../src/conditions { Stamp, WalkStatus }
@@ -50,6 +51,15 @@ view TroubleScreen() at "/trouble" in Layout {
     if @asked is none { @asked = spot.confirmation(page.uuid(), report_ids) }
   }
 
+  fn thank(saved: Confirmation) {
+    @asked = none
+    toasts.show("Thank you. Your report is saved.", kind: :success)
+    if spots(@walks).any(it => it.section_id == saved.section_id and it.kind_id == saved.kind_id) {
+      why = "{saved.kind} on {saved.section} stays listed, since its reports changed in the meantime."
+      toasts.show(why, kind: :warning, duration: 20s)
+    }
+  }
+
   <title>"Trouble"</title>
   <header>
     <hgroup>
@@ -79,7 +89,7 @@ view TroubleScreen() at "/trouble" in Layout {
   </DataTable>
 
   // This isn't in its row, which may go while it's open.
-  if @asked is some(asked) { <TickOffDialog asked={asked} on.close={@asked = none}/> }
+  if @asked is some(asked) { <TickOffDialog asked={asked} on.saved={thank(asked)} on.close={@asked = none}/> }
 }
 
 fn all_columns(is_signed_in: Bool) -> List<data_table.Column> {
