@@ -77,7 +77,7 @@ view TroubleScreen() at "/trouble" in Layout {
         "seen_at" => <RelativeTime at={spot.seen_at} is_past={true}/>
         "lifetime" if spot.fades_at is some(at) => <span>"Fades " <RelativeTime at={at}/></span>
         "actions" => <button
-          class="small"
+          class="small tick-off"
           aria-label="It's gone: {spot.kind} at {spot.section}"
           on.click={await ask(spot)}
         >
