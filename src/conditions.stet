@@ -276,7 +276,12 @@ fn by_kind(
   }
 
   blocking_ids = Set.of(blocking)
-  grouped(sightings).map(group => standing(db, group, blocking_ids, now))
+  groups = grouped(sightings)
+  prove every group in groups {
+    every it in sightings { group.has(it) == (it.id.kind_id == group[0].id.kind_id) }
+  }
+
+  groups.map(group => standing(db, group, blocking_ids, now))
 }
 
 fn grouped(sightings: [Sighting]) -> List<List<Sighting>> {
@@ -315,6 +320,16 @@ fn standing(db: State, sightings: [Sighting], blocking: Set<SightingId>, now: Mo
       and fades_with_the_last(sightings, result.fading)
   }
 
+  claim if succeeds {
+    every it in sightings {
+      if blocking.has(it.id) { result.blocked_at is some(at) and it.seen_at <= at }
+    }
+  }
+
+  claim if succeeds and result.blocked_at is some(at) {
+    any it in sightings { blocking.has(it.id) and it.seen_at == at }
+  }
+
   Sighting { id, seen_at, .. } = sightings[0]
   kind = db.kind(id.kind_id)
   Standing {
@@ -323,7 +338,7 @@ fn standing(db: State, sightings: [Sighting], blocking: Set<SightingId>, now: Mo
     symbol: kind.symbol,
     seen_at,
     fading: last_fading(sightings, now),
-    blocked_at: sightings.first_where(it => blocking.has(it.id))?.seen_at,
+    blocked_at: sightings.filter(it => blocking.has(it.id)).map(it => it.seen_at).max(),
     stamp: stamp(sightings.map(it => it.id.report_id)),
   }
 }
@@ -483,9 +498,18 @@ spec fn has_its_kinds_block(
   sightings: [Sighting],
   blocking: [SightingId],
 ) -> Bool {
-  of_kind = sightings.filter(it => it.id.kind_id == group.kind_id and blocking.has(it.id))
-  at = group.blocked_at else return of_kind.is_empty()
-  (any it in of_kind { it.seen_at == at }) and every it in of_kind { it.seen_at <= at }
+  none_is_later = every it in sightings {
+    if it.id.kind_id == group.kind_id and blocking.has(it.id) {
+      group.blocked_at is some(at) and it.seen_at <= at
+    }
+  }
+
+  none_is_later
+    and if group.blocked_at is some(at) {
+      any it in sightings {
+        it.id.kind_id == group.kind_id and blocking.has(it.id) and it.seen_at == at
+      }
+    }
 }
 
 spec fn is_all_that_stands(db: State, id: Str, sightings: [Sighting], now: Moment) -> Bool {

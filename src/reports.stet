@@ -42,6 +42,7 @@ export mutation submit(edit db: State, edit tx: Tx, report: NewReport) -> Text {
   }
 
   claim if succeeds { db.reports.differs_only_at(old db.reports, result) }
+  claim if succeeds { (old db).reports.row(result) is none }
 
   // Every other save waits for this one, so it mustn't read a section's history over and over.
   claim visits.to_section.calls.size <= report.sections.size
@@ -295,6 +296,31 @@ fn has_repeats<T: Key + Copy + Owned>(items: [T]) -> Bool {
   }
 
   Set.of(items).size < items.size
+}
+
+// ## What must never happen to a hiker
+
+// Sawing up a tree never wipes out a warning of something else, or of a tree somewhere else. This
+// requires what `submit` claims, and what the page's `tick_off.to_report` claims of what's gone.
+pub proof fn ticking_off_leaves_other_trouble(
+  before: State,
+  after: State,
+  sent: NewReport,
+  id: Text,
+  kind_id: Text,
+  now: Moment,
+) {
+  require before.reports.row(id) is none and after.reports.differs_only_at(before.reports, id)
+  require after.reports.row(id) is some(saved) and is_saved_as_sent(before, sent, saved, now)
+  require sent.sections is [only] and every it in only.gone { it.kind_id == kind_id }
+  claim every section_id: Text {
+    every it: Sighting {
+      if visits.stands(before, section_id, it, now)
+          and (section_id != sent.sections[0].section_id or it.id.kind_id != kind_id) {
+        visits.stands(after, section_id, it, now)
+      }
+    }
+  }
 }
 
 // ## What the claims mean

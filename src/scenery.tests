@@ -121,5 +121,7 @@ pub fn strip(walk_id: Str) -> List<Text> {
 }
 
 fn in_words(standing: [Standing]) -> Text {
-  standing.map(it => if it.blocked_at is none { it.name } else { "blocking {it.name}" }).join(" and ")
+  standing
+    .map(it => if it.blocked_at is none { it.name } else { "blocking {it.name}" })
+    .join(" and ")
 }

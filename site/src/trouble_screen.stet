@@ -41,11 +41,12 @@ view TroubleScreen() at "/trouble" in Layout {
   var asked: Confirmation? = none
 
   fn ask(spot: Spot) {
-    report_ids =
-      await Server.conditions.to_tick_off(spot.section_id, spot.kind_id, spot.stamp) catch error {
-        Server.refresh()
-        fail error
-      }
+    report_ids = await Server.conditions.to_tick_off(
+      spot.section_id, spot.kind_id, spot.stamp,
+    ) catch error {
+      Server.refresh()
+      fail error
+    }
 
     // A slow answer for another row mustn't replace the question that the hiker is reading.
     if @asked is none { @asked = spot.confirmation(page.uuid(), report_ids) }
@@ -55,7 +56,8 @@ view TroubleScreen() at "/trouble" in Layout {
     @asked = none
     toasts.show("Thank you. Your report is saved.", kind: :success)
     if spots(@walks).any(it => it.section_id == saved.section_id and it.kind_id == saved.kind_id) {
-      why = "{saved.kind} on {saved.section} stays listed, since its reports changed in the meantime."
+      why =
+        "{saved.kind} on {saved.section} stays listed, since its reports changed in the meantime."
       toasts.show(why, kind: :warning, duration: 20s)
     }
   }
@@ -89,7 +91,9 @@ view TroubleScreen() at "/trouble" in Layout {
   </DataTable>
 
   // This isn't in its row, which may go while it's open.
-  if @asked is some(asked) { <TickOffDialog asked={asked} on.saved={thank(asked)} on.close={@asked = none}/> }
+  if @asked is some(asked) {
+    <TickOffDialog asked={asked} on.saved={thank(asked)} on.close={@asked = none}/>
+  }
 }
 
 fn all_columns(is_signed_in: Bool) -> List<data_table.Column> {
@@ -101,7 +105,10 @@ fn all_columns(is_signed_in: Bool) -> List<data_table.Column> {
     data_table.column("lifetime", "Lifetime", filter: true),
     data_table.column("blocking", "Blocking", filter: true),
   ]
-  if is_signed_in { shown.push(data_table.actions_column("Tick off", width: 110)) }
+  if is_signed_in {
+    shown.push(data_table.actions_column("Tick off", width: 110))
+  }
+
   shown
 }
 
