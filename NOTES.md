@@ -5,6 +5,8 @@
 - What should "It's gone" do on a row that's out of date? The ticket doesn't say. A sighting that
   has been saved since survives. If older ones have gone or come back since, the row no longer tells
   which were shown, so the table is brought up to date and the hiker is asked to look again.
+- Does the confirmation count as part of the Trouble table, whose data mustn't grow? It's taken to
+  be like the form. It fetches an id for each of its own row's sightings, and only when it's opened.
 
 ## Rules that must always hold
 

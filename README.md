@@ -1,6 +1,6 @@
 # Trail Trouble That Lingers
 
-Hikers pool trail conditions on a diagram where mud fades with time, and a fallen tree stays until someone reports it gone. Anyone can see each walk as a strip of clear, troubled, blocked, closed and unknown sections, with the age of the evidence under each. Hikers sign in to report, and stewards list the walks and the kinds of trouble, and close sections. NOTES.md has the rules.
+Hikers pool trail conditions on a diagram where mud fades with time, and a fallen tree stays until someone reports it gone. Anyone can see each walk as a strip of clear, troubled, blocked, closed and unknown sections, with the age of the evidence under each. Hikers sign in to report, by a walk's form or by "It's gone" in the Trouble table. Stewards list the walks and the kinds of trouble, and close sections. NOTES.md has the rules.
 
 ## Starting it
 It's written in Stet. Its tests and `stet run --watch` need Node 22.15 or later, and some tests need Chromium.
@@ -13,12 +13,15 @@ Sign in as that admin, who is also a steward. In the Guide, press "Start with th
 ## How it works
 A section's condition is never saved. Only reports and closures are. Each time that they're read, src/evidence.stet works out what the reports add up to, and src/conditions.stet lays the closures over that. A report can't say "clear everything". It names each sighting that's gone or eased, so one that was saved in the meantime survives, whichever arrived first.
 
+The Trouble table has no sightings to name, so each row has a stamp: the id of its latest report, and a digest of them all. Pressing "It's gone" trades that for the ids that the row stood for, and confirming sends those in an ordinary report.
+
 Start reading there, and go on to src/state.stet for the data and its rules, and src/access.stet for who may see what. The screens are in site/src/, and the .tests files in src/ drive them against the real server.
 
 With 30 walks and 20,000 reports, the server took about 85 ms to work out every strip. That time grows with the number of reports that have ever met or cleared trouble, and of closures, where 10,000 added 40 ms. Before closures and blocking were added, it took under 70 MB.
 
 ### Limits
 - The first screen and the Trouble table are sent one line for each kind of trouble on a section, and no sightings, notes or reasons. A walk's own page is sent every note that stands, and its form also gets those that faded in the last 14 days. So a few accounts can still swamp those two: on a walk of 12 sections, 15 of the longest reports made the page 2.6 MB and the form 2.8 MB, while the first screen stayed at 14 KB.
+- "It's gone" fetches its row's ids, which take 35 bytes each, and no notes. For a row of 20,000 sightings that took 46 ms, and the report was 1.9 MB and saved in 83 ms.
 - The server still reads every note to work out a strip. With 80 MB of them the first screen took 0.2 s, and with 300 MB it failed, since a request may only use 256 MiB.
 - Withdrawing all of an account's reports is one change, and other saves wait for it. That took 3 s for 20,000 reports, and 10 s for 36,500 longer ones, which is a year's allowance. Past a request's limits of 10 s of CPU and 256 MiB, it's refused and withdraws nothing.
 
@@ -29,12 +32,13 @@ The proofs take Stet's store on trust, and say nothing of a call that panics.
 From the saved reports and closures to the reply (src/evidence, visits, closures and conditions.stet), it's proved that:
 - Every walk is sent, with its own sections in order.
 - A section's trouble is exactly what someone met there, nobody has reported gone, and hasn't reached its time to fade. The first screen gets each such kind once, and a walk's own page gets every such sighting.
-- A kind is marked as blocking just when one of those sightings was answered "No", and no report in force has eased it.
+- A kind is marked as blocking just when one of those sightings was answered "No", and no report in force has eased it. It's sent with the time of the latest such sighting.
 - A section is closed just when one of its closures is in force, whatever the reports say. It then has the latest of their starts, and its trouble is still sent.
 - A walk's page gets the reason and times of just the closures on its sections that are in force or to come.
 - A section is clear only if a walk found nothing wrong once all its trouble had ended, and it hasn't been closed at any time since. It has that walk's age.
 - The form is sent just the sightings that stand, and those that faded in the last 14 days and haven't been reported gone.
-- Trouble has the age of its latest sighting. An unknown section has that of its last closure's end, unless it has had none or trouble has faded since. It then has that of the sighting that faded last.
+- If "It's gone" is given any ids, they're of just the sightings of that kind that stand on that section, and are from no later a report than its stamp's. They also match the stamp's digest. That it's answered for a row that's up to date, and that the stamp tells which sightings the row stood for, are only tested.
+- Each kind of trouble is sent with the time of its latest sighting. An unknown section has that of its last closure's end, unless it has had none or trouble has faded since. It then has that of the sighting that faded last.
 
 Given a section's reports, it's also proved that a new report leaves every sighting that it doesn't name as gone, that one which blocks goes on blocking unless it's named as gone or eased, and that waiting never makes the section clear, whether it's trouble or a closure that runs out.
 
@@ -60,6 +64,7 @@ For sending and withdrawing a report (src/reports.stet), it's proved that:
 - It's saved with the sections, trouble, Yes or No, notes and time that were sent, and no other report changes.
 - Lasting trouble gets no time to fade. Other trouble fades one lifetime after the walk.
 - What's saved as gone or eased is just what was sent, apart from sightings that have been withdrawn.
+- A report that has one section, and names only one kind as gone, leaves standing every other kind, and all trouble on other sections.
 - Its author or a steward can always withdraw it.
 - Withdrawing all of an account's reports leaves none of them in force, leaves those that were already withdrawn as they were, and changes nobody else's.
 
@@ -73,15 +78,18 @@ It's proved that the one function that can read a saved name gives none when nob
 The rest is only tested. Tests with two worlds, in src/access.tests, check that an outsider's replies don't depend on what a withdrawn report said, on who wrote a report, or on an email address. They don't compare how long a reply takes, and they leave out a report whose trouble was cleared before it was withdrawn (the exception in NOTES.md). A closure isn't saved with any steward's name or id.
 
 ### The page
-In site/src/questions, answers and summary.stet, it's proved that:
+In site/src/questions, answers, tick_off and summary.stet, it's proved that:
 - Of the sightings that the form is sent, a kind's question has just those that stand, and those that stood at the time of an earlier walk and have faded since. Each listed kind that has any gets a question, and a retired one can only be met there if it stands.
 - A section that's just been ticked has nothing marked as gone or eased. Answering Gone marks just the sightings that it's given as gone, Yes marks just the blocking ones as eased, and no other answer marks any.
-- A report has just the ticked sections that are still on the walk, the trouble that was picked, and the marked sightings that weren't seen after the walk's time, and hadn't faded by then. No screen sends a report that was put together in another way, though that rests on Stet's experimental model of a page.
+- The form's report has just the ticked sections that are still on the walk, the trouble that was picked, and the marked sightings that weren't seen after the walk's time, and hadn't faded by then.
+- The report for "It's gone" has its confirmation's id, walk and one section, and no time of its own. Nothing is met or eased, and what's gone is just that confirmation's sightings, which are all of its kind.
+- No screen sends a report that was put together in another way, though that rests on Stet's experimental model of a page.
+- A blocked section's age is the latest of the blocking times that it's sent.
 - A walk is "Clear all the way" just when it has sections and all are clear, and closed just when one is. Failing that, it's blocked just when one is, and failing that, troubled just when one is.
 
 The form's badge is proved in two halves. On the server, the times that `unchecked_endings` and `unchecked_reopening` give are enough to tell whether a clean walk makes an open section clear. In the page, the badge says "Closed" just for a closed section, and otherwise follows the times and the trouble that it's given. That the form is sent those times, and that the badge then agrees with the strip, is only tested, and a report that's saved in the meantime can still change the strip.
 
-The screens themselves are only tested. That includes that no kind is asked about twice, that Gone and Yes are given the sightings that are drawn for their kind, what the form's warnings say, which section a walk is closed or blocked at and which filter counts it, that unsent answers come back from the device as they were and with their form's id, that a blank form gets a new id, that a stale "Just now" isn't sent, and that the strip draws what the server says.
+The screens themselves are only tested. That includes that no kind is asked about twice, that Gone and Yes are given the sightings that are drawn for their kind, what the form's warnings say, which section a walk is closed or blocked at and which filter counts it, that unsent answers come back from the device as they were and with their form's id, that a blank form gets a new id, that a stale "Just now" isn't sent, that a confirmation is made from the row that was pressed and keeps its id when it's sent again, that the table keeps its search, filters and order, and that the strip draws what the server says.
 
 Nothing can check that a hiker tells the truth, and the server can't tell what their form showed. Anyone who joins can block a section, or clear or ease trouble, and the remedy is for a steward to disable the account, and then press "Withdraw all by this author" on any of its reports.
 
