@@ -26,23 +26,31 @@ With 30 walks and 20,000 reports, the server took about 85 ms to work out every 
 - Withdrawing all of an account's reports is one change, and other saves wait for it. That took 3 s for 20,000 reports, and 10 s for 36,500 longer ones, which is a year's allowance. Past a request's limits of 10 s of CPU and 256 MiB, it's refused and withdraws nothing.
 
 ## What's proved, and what's only tested
-The proofs take Stet's store on trust, and say nothing of a call that panics.
+The proofs take Stet's store on trust. They say nothing of a call that panics, or that the server turns away as too large.
 
-### What a visitor is sent
+They also take a walk's time on trust. "Just now" and "It's gone" are dated when they arrive, so one that's sent late counts as a later walk, and can make a section clear. The form asks about the time after 15 minutes, which is only tested. "It's gone" never asks.
+
+### What the server sends
 From the saved reports and closures to the reply (src/evidence, visits, closures and conditions.stet), it's proved that:
 - Every walk is sent, with its own sections in order.
 - A section's trouble is exactly what someone met there, nobody has reported gone, and hasn't reached its time to fade. The first screen gets each such kind once, and a walk's own page gets every such sighting.
-- A kind is marked as blocking just when one of those sightings was answered "No", and no report in force has eased it. It's sent with the time of the latest such sighting.
+- Each kind of trouble is sent with the time of its latest sighting.
+- A kind blocks just when one of its standing sightings was answered "No", and no report in force has eased that with a "Yes". It's also sent with the time of the latest one that blocks.
 - A section is closed just when one of its closures is in force, whatever the reports say. It then has the latest of their starts, and its trouble is still sent.
 - A walk's page gets the reason and times of just the closures on its sections that are in force or to come.
 - A section is clear only if a walk found nothing wrong once all its trouble had ended, and it hasn't been closed at any time since. It has that walk's age.
 - The form is sent just the sightings that stand, and those that faded in the last 14 days and haven't been reported gone.
-- If "It's gone" is given any ids, they're of just the sightings of that kind that stand on that section, and are from no later a report than its stamp's. They also match the stamp's digest. That it's answered for a row that's up to date, and that the stamp tells which sightings the row stood for, are only tested.
-- Each kind of trouble is sent with the time of its latest sighting. An unknown section has that of its last closure's end, unless it has had none or trouble has faded since. It then has that of the sighting that faded last.
+- "It's gone" is given only sightings of its kind that stand on its section. That they're just the ones that its row showed rests on the row's stamp, and is only tested.
+- An unknown section has the age of its last closure's end. If it has had none, or trouble has faded since, it has the age of the sighting that faded last.
 
-Given a section's reports, it's also proved that a new report leaves every sighting that it doesn't name as gone, that one which blocks goes on blocking unless it's named as gone or eased, and that waiting never makes the section clear, whether it's trouble or a closure that runs out.
+Given a section's reports, it's also proved that:
+- A new report leaves every sighting that it doesn't name as gone.
+- A sighting that blocks goes on blocking through any new report that doesn't name it as gone or eased.
+- Waiting never makes the section clear, whether it's trouble or a closure that runs out.
 
-Finding the latest report that met and cleared nothing is only tested, since a proof can't follow that index. If it's found, it's proved that a clear section has the age of its latest clean walk, and that a section is unknown only if no walk makes it clear. That no withdrawn report is counted is checked on every call. It's only tested that these queries answer at all, how much of a lifetime they say is left, the order of the closures, and that what the first screen and the Trouble table are sent doesn't grow with the sightings.
+Finding a section's latest walk that met and cleared nothing is only tested. A slip there could leave a clear section unknown, or give it too old an age, but couldn't hide trouble or make a section clear.
+
+That no withdrawn report is counted is checked on every call. It's only tested that these queries answer at all, how much of a lifetime they say is left, the order of the closures, and that what the first screen and the Trouble table are sent doesn't grow with the sightings.
 
 ### What's saved
 For every change that the server can make (src/state.stet), it's proved that:
@@ -58,15 +66,15 @@ For every change that the server can make (src/state.stet), it's proved that:
 That only a steward sets someone else's name is checked at each change, and isn't proved. Rows that another release saved aren't checked against any of these.
 
 For sending and withdrawing a report (src/reports.stet), it's proved that:
-- A report is accepted just when it's valid, its form hasn't been saved before, and its author hasn't used up the day's allowance. Valid means that its walk was in the last 14 days, it has at least one of that walk's sections and no others, it repeats nothing, and its trouble can be met, cleared or eased there.
+- A report is accepted just when it's valid, its form hasn't been saved before, and its author hasn't used up the day's allowance. Valid means that its walk was in the last 14 days, it has at least one of that walk's sections and no others, and it repeats nothing. It can only meet a retired kind where that still stands, and only clear or ease what the rules above allow.
 - The allowance never stops an account that has saved no report for 24 hours.
-- Saving a report reads no more sections' histories than it has sections.
-- It's saved with the sections, trouble, Yes or No, notes and time that were sent, and no other report changes.
+- A report is saved with the sections, trouble, Yes or No, notes and time that were sent, and no other report changes.
 - Lasting trouble gets no time to fade. Other trouble fades one lifetime after the walk.
 - What's saved as gone or eased is just what was sent, apart from sightings that have been withdrawn.
 - A report that has one section, and names only one kind as gone, leaves standing every other kind, and all trouble on other sections.
-- Its author or a steward can always withdraw it.
+- A report's author or a steward can always withdraw it.
 - Withdrawing all of an account's reports leaves none of them in force, leaves those that were already withdrawn as they were, and changes nobody else's.
+- Saving a report reads no more sections' histories than it has sections, which limits how long other saves wait.
 
 For closures (src/closures.stet), it's proved that one is accepted just when its section exists and its times are valid, that it's saved as it was sent, and that lifting one leaves it out of force and changes no other. A reason's length is checked as each call is read.
 
@@ -75,21 +83,28 @@ When the allowance runs out (src/allowance.stet) is otherwise only tested. So ar
 ### Who sees what
 It's proved that the one function that can read a saved name gives none when nobody is signed in, and that the logbook of everyone's reports lists a withdrawn one only for its author or a steward.
 
-The rest is only tested. Tests with two worlds, in src/access.tests, check that an outsider's replies don't depend on what a withdrawn report said, on who wrote a report, or on an email address. They don't compare how long a reply takes, and they leave out a report whose trouble was cleared before it was withdrawn (the exception in NOTES.md). A closure isn't saved with any steward's name or id.
+The rest is only tested, including signing in, who may give a role or disable an account, and that a walk's "Latest reports" leaves out withdrawn ones. Tests in src/access.tests play a scene twice with different secrets, to check that an outsider's replies don't depend on what a withdrawn report said, on who wrote a report, or on an email address. They don't compare how long a reply takes, and they leave out a report whose trouble was cleared before it was withdrawn (the exception in NOTES.md). A closure isn't saved with any steward's name or id.
 
 ### The page
 In site/src/questions, answers, tick_off and summary.stet, it's proved that:
 - Of the sightings that the form is sent, a kind's question has just those that stand, and those that stood at the time of an earlier walk and have faded since. Each listed kind that has any gets a question, and a retired one can only be met there if it stands.
 - A section that's just been ticked has nothing marked as gone or eased. Answering Gone marks just the sightings that it's given as gone, Yes marks just the blocking ones as eased, and no other answer marks any.
-- The form's report has just the ticked sections that are still on the walk, the trouble that was picked, and the marked sightings that weren't seen after the walk's time, and hadn't faded by then.
+- The form's report has each ticked section of the walk, and none that isn't ticked. That it leaves out one that has since left the walk is only tested.
+- For each section, that report has just the trouble that was picked. It clears or eases just the marked sightings that stood at the time of the walk.
 - The report for "It's gone" has its confirmation's id, walk and one section, and no time of its own. Nothing is met or eased, and what's gone is just that confirmation's sightings, which are all of its kind.
 - No screen sends a report that was put together in another way, though that rests on Stet's experimental model of a page.
 - A blocked section's age is the latest of the blocking times that it's sent.
-- A walk is "Clear all the way" just when it has sections and all are clear, and closed just when one is. Failing that, it's blocked just when one is, and failing that, troubled just when one is.
+- A walk reads "Clear all the way" just when it has sections and all are clear.
+- A walk counts as closed just when one of its sections is. Failing that, the same goes for blocked, and then for troubled.
 
-The form's badge is proved in two halves. On the server, the times that `unchecked_endings` and `unchecked_reopening` give are enough to tell whether a clean walk makes an open section clear. In the page, the badge says "Closed" just for a closed section, and otherwise follows the times and the trouble that it's given. That the form is sent those times, and that the badge then agrees with the strip, is only tested, and a report that's saved in the meantime can still change the strip.
+That the form's "All clear" badge foretells the strip is only tested, though two parts of it are proved. The times at which a section's trouble and closures ended are enough to tell whether a clean walk makes it clear. And the badge follows the times and the trouble that it's given, or says "Closed" for a closed section. A report that's saved in the meantime can still change the strip.
 
-The screens themselves are only tested. That includes that no kind is asked about twice, that Gone and Yes are given the sightings that are drawn for their kind, what the form's warnings say, which section a walk is closed or blocked at and which filter counts it, that unsent answers come back from the device as they were and with their form's id, that a blank form gets a new id, that a stale "Just now" isn't sent, that a confirmation is made from the row that was pressed and keeps its id when it's sent again, that the table keeps its search, filters and order, and that the strip draws what the server says.
+The screens themselves are only tested. That includes:
+- That the strip draws what the server says, the words of a walk's other headlines, and which filter counts it.
+- That no kind is asked about twice, that Gone and Yes cover the sightings that are drawn, and what the form's warnings say.
+- That unsent answers come back from the device as they were.
+- That a form or a confirmation keeps its id when it's sent again, and a blank form gets a new one. Saving each just once rests on this.
+- That a confirmation is made from the row that was pressed, and that the table keeps its search, filters and order.
 
 Nothing can check that a hiker tells the truth, and the server can't tell what their form showed. Anyone who joins can block a section, or clear or ease trouble, and the remedy is for a steward to disable the account, and then press "Withdraw all by this author" on any of its reports.
 
