@@ -1,7 +1,7 @@
 // "It's gone", in the Trouble table.
 import test_server
 import test_tabs { BrowserTab, css, open_tab, wait }
-import server/scenarios { move_clock }
+import server/scenarios { TestClient, move_clock }
 import ./account { joined }
 import ./closures
 import ./logbook
@@ -362,5 +362,113 @@ test "with no connection, the hiker is told at either press, and can try again" 
     }
 
     expect rows(tab).is_empty() and count_reports(trail, "bo") == 1
+  })
+}
+
+// ## A confirmation that comes late
+
+// The phone is put away, and has caught up with the server when this returns.
+fn come_back_after(tab: BrowserTab, time: Duration) {
+  move_clock(time)
+  tab.set_network(:ok)
+  wait(1m)
+}
+
+// What a visitor reads under Ford's part of the strip.
+fn ford_for_a_visitor() -> List<Text> {
+  tab = open_tab("/")
+  [tab.texts(css(".finding"))[0], tab.texts(css(".age"))[0]]
+}
+
+test "a confirmation that only gets through once the mud has faded leaves the section unknown" {
+  play(() => {
+    trail = lay_trail()
+    fell_tree(trail)
+    _ = trail.steward.send(trail.report([stopped_by(trail.ford, trail.mud)], ago: 71h))
+    tab = joined("bo").open_tab("/trouble")
+    tab.click(fords_tree)
+    tab.set_network(:offline)
+    tab.click(confirm)
+    wait(1m)
+    expect tab.screen().contains("The server can't be reached.")
+    come_back_after(tab, 2h)
+    tab.click(confirm)
+    expect rows(tab).is_empty() and strip(trail.walk)[0] == "unknown"
+    tab.click("Logbook")
+    expect tab.texts(css(".byline"))[0] == "bo walked Loop 2 hours ago"
+    expect count_reports(trail, "bo") == 1
+  })
+}
+
+test "so does one that's first sent 10 minutes after the press, when the mud had 5 left" {
+  play(() => {
+    trail = lay_trail()
+    fell_tree(trail)
+    _ = trail.steward.send(trail.report([stopped_by(trail.ford, trail.mud)], ago: 72h - 5m))
+    tab = joined("bo").open_tab("/trouble")
+    tab.click(fords_tree)
+    come_back_after(tab, 10m)
+    tab.click(confirm)
+    expect rows(tab).is_empty() and strip(trail.walk)[0] == "unknown"
+  })
+}
+
+test "a section that a late confirmation makes clear has the age of the press" {
+  play(() => {
+    trail = lay_trail()
+    fell_tree(trail)
+    tab = joined("bo").open_tab("/trouble")
+    tab.click(fords_tree)
+    come_back_after(tab, 30h)
+    tab.click(confirm)
+    expect ford_for_a_visitor() == ["Clear", "1 day ago"]
+  })
+}
+
+// Opens the table on a device whose clock is that far ahead of the server's.
+fn open_with_clock(hiker: TestClient, ahead: Duration) -> BrowserTab {
+  phone = scenarios.host("phone")
+  phone.move_clock(ahead)
+  phone.run_function(() => hiker.open_tab("/trouble"))
+}
+
+test "a device's wrong clock doesn't date the walk" {
+  play(() => {
+    trail = lay_trail()
+    fell_tree(trail)
+    (ahead, seems_seen) = each((-240h, "now"), (1h, "6 hours ago"))
+    tab = open_with_clock(joined("bo"), ahead)
+    expect tab.texts(css("td time")) == [seems_seen]
+    tick_off(tab)
+    expect ford_for_a_visitor() == ["Clear", "now"]
+  })
+}
+
+test "a confirmation that's sent 15 days after the press is refused, and the row stays" {
+  play(() => {
+    trail = lay_trail()
+    fell_tree(trail)
+    tab = joined("bo").open_tab("/trouble")
+    tab.click(fords_tree)
+    come_back_after(tab, 24h * 15)
+    tab.click(confirm)
+    expect tab.is_visible("A walk has to be reported within 14 days.")
+    tab.click("Cancel")
+    expect rows(tab) == ["Ford"] and count_reports(trail, "bo") == 0
+  })
+}
+
+test "a press during a closure doesn't count as a walk after it, however late it's confirmed" {
+  play(() => {
+    trail = lay_trail()
+    fell_tree(trail)
+    closure = trail.steward.send(closing(trail.ford))
+    tab = joined("bo").open_tab("/trouble")
+    tab.click(fords_tree)
+    come_back_after(tab, 1h)
+    trail.steward.send(Server.closures.lift(closure))
+    come_back_after(tab, 1h)
+    tab.click(confirm)
+    expect rows(tab).is_empty() and ford_for_a_visitor() == ["Unknown", "Reopened 1 hour ago"]
   })
 }
