@@ -1,7 +1,7 @@
 // "It's gone", in the Trouble table.
 import test_server
 import test_tabs { BrowserTab, css, open_tab, wait }
-import server/scenarios { TestClient, move_clock }
+import server/scenarios { TestClient, kill, move_clock, start }
 import ./account { joined }
 import ./closures
 import ./logbook
@@ -470,5 +470,56 @@ test "a press during a closure doesn't count as a walk after it, however late it
     come_back_after(tab, 1h)
     tab.click(confirm)
     expect rows(tab).is_empty() and ford_for_a_visitor() == ["Unknown", "Reopened 1 hour ago"]
+  })
+}
+
+type HoldUp =
+  | slow_press
+  | put_away_while_pressing
+  | put_away
+  | no_signal
+  | lost_requests
+  | server_down
+
+type RunsOut = mud | closure
+
+// Confirming at once would leave Ford unknown here, since something runs out just after the press.
+test "whatever holds it up, the walk is dated at the press, and so makes nothing clear" {
+  set_time_limit(120s)
+  play(() => {
+    (trail, bo) = (lay_trail(), joined("bo"))
+    (hold_up, runs_out) = (each(HoldUp.all), each(RunsOut.all))
+    fell_tree(trail)
+    tab = open_with_clock(bo, each(-240h, 1h))
+    _ = trail.steward.send(match runs_out {
+      :mud => trail.report([met(trail.ford, trail.mud)], ago: 72h - 5s)
+      :closure => closing(trail.ford, until: Clock.now() + 5s)
+    })
+
+    pressed_at = Clock.now()
+    if hold_up is :slow_press | :put_away_while_pressing {
+      tab.set_network(:late_request(10s), only: "to_tick_off")
+    }
+
+    tab.click(fords_tree)
+    match hold_up {
+      :slow_press => wait(10s)
+      :put_away_while_pressing | :put_away => move_clock(24h * 13)
+      :no_signal => tab.set_network(:offline)
+      :lost_requests => tab.set_network(:lost_request(test_server.every_time))
+      :server_down => kill()
+    }
+
+    if hold_up is :no_signal | :lost_requests | :server_down {
+      tab.click(confirm)
+      wait(1m)
+    }
+
+    if hold_up is :server_down { start([]) }
+    come_back_after(tab, 0s)
+    tab.click(confirm)
+    expect strip(trail.walk)[0] == if runs_out is :mud { "unknown" } else { "reopened" }
+    [saved] = bo.send(Server.logbook.mine(none)).entries else panic("it's one report")
+    expect pressed_at - 1s <= saved.walked_at <= pressed_at + 1s
   })
 }

@@ -42,7 +42,10 @@ pub view TickOffDialog(asked: Confirmation, on.saved, on.close) {
 
 pub fn to_report(asked: Confirmation) -> NewReport {
   claim result.form_id == asked.form_id and result.walk_id == asked.walk_id
-  claim result.walked_at is none and result.note.is_empty()
+  claim result.note.is_empty()
+
+  // Only a report with no time of its own is dated by its arrival.
+  claim result.walked_at is not none
   claim result.sections is [sent]
     and sent.section_id == asked.section_id
     and sent.met.is_empty()
