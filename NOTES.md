@@ -40,6 +40,7 @@ What the diagram says:
 - Gone covers only the sightings that were shown when it was pressed, faded or not.
 - "It's gone" covers only the sightings that its row stood for when it was pressed. It removes no
   other kind of trouble, and none on another section.
+- Confirming "It's gone" late never makes a section clear that confirming at once wouldn't have.
 - Nobody clears or eases trouble that was seen after their own walk, or on a section that they
   didn't walk.
 - When a section's last trouble expires, the section becomes unknown. Waiting never makes it clear.
@@ -105,9 +106,12 @@ What's saved:
   "Trouble met" only describes the report, since trouble on an earlier walk may have faded already.
 - Trouble that's reported late stands, even if someone has walked by since. They weren't shown it.
 - "It's gone" asks for one confirmation, which names the trouble and the section. That saves an
-  ordinary report, dated by its arrival, for the first walk that the row lists. It has that one
-  section, with that trouble gone and nothing met. The hiker stays on the table, whose search,
-  filters and order don't change, and their unsent answers for that walk are kept.
+  ordinary report for the first walk that the row lists. It has that one section, with that trouble
+  gone and nothing met. The hiker stays on the table, whose search, filters and order don't change,
+  and their unsent answers for that walk are kept.
+- That walk is dated when "It's gone" was pressed, by the server's clock, however late it's confirmed
+  or sent again. So it's refused 14 days after the press. If the confirmation was slow to open, the
+  date may be early by up to that wait, but is never before the trouble was last seen.
 - Pressing "It's gone" needs a connection, since the confirmation fetches the ids of that row's
   sightings. If its report can't be saved, it stays open and says why, and can be sent again.
   If it's saved and the row stays, the hiker is told that its reports changed in the meantime.

@@ -99,6 +99,9 @@ export query to_report(db: State, now: Now, id: Text) -> WalkToReport {
   WalkToReport { walk: full.walk, histories }
 }
 
+// `asked_at` is by the server's clock, since a device's may be wrong.
+pub data TroubleToTickOff { report_ids: List<Text>, asked_at: Moment }
+
 // Returns the ids of the reports whose sightings a row of the Trouble table stood for. That row may
 // be out of date, and "It's gone" mustn't reach a sighting that has been saved or come back since.
 export query to_tick_off(
@@ -107,11 +110,11 @@ export query to_tick_off(
   section_id: Text,
   kind_id: Text,
   shown: Stamp,
-) -> List<Text> {
-  claim if succeeds { stamp(result) == shown }
+) -> TroubleToTickOff {
+  claim if succeeds { stamp(result.report_ids) == shown and result.asked_at == now }
   claim if succeeds {
     every report_id: Text {
-      result.has(report_id)
+      result.report_ids.has(report_id)
         == (report_id <= shown.last_report_id and any it: Sighting {
           it.id == SightingId { report_id, kind_id } and visits.stands(db, section_id, it, now)
         })
@@ -125,7 +128,7 @@ export query to_tick_off(
     fail calls.invalid("The reports of that trouble have changed. Have another look at the table.")
   }
 
-  report_ids
+  TroubleToTickOff { report_ids, asked_at: now }
 }
 
 fn stamp(report_ids: [Text]) -> Stamp {

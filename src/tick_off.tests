@@ -1,7 +1,7 @@
 // "It's gone", in the Trouble table.
 import test_server
 import test_tabs { BrowserTab, css, open_tab, wait }
-import server/scenarios { TestClient, kill, move_clock, start }
+import server/scenarios { kill, move_clock, start }
 import ./account { joined }
 import ./closures
 import ./logbook
@@ -48,7 +48,7 @@ test "ticking a tree off saves an ordinary report for the first walk, which can 
     tab.click(fords_tree)
     expect tab.texts(css("dialog h2, dialog p")) == [
       "Tree gone from Ford?",
-      "This saves a report in your name. It counts as having just walked there and met nothing new.",
+      "This saves a report in your name. It counts as a walk there when you pressed “It's gone”, with nothing new met.",
     ]
     tab.click(confirm)
     expect rows(tab) == ["Wood"] and tab.is_visible(thanks) and not tab.is_visible(confirm)
@@ -425,21 +425,25 @@ test "a section that a late confirmation makes clear has the age of the press" {
   })
 }
 
-// Opens the table on a device whose clock is that far ahead of the server's.
-fn open_with_clock(hiker: TestClient, ahead: Duration) -> BrowserTab {
+// The tabs' clock is that far ahead of the server's during these steps, apart from any `wait`.
+fn with_device_clock(ahead: Duration, steps: fn()) {
   phone = scenarios.host("phone")
   phone.move_clock(ahead)
-  phone.run_function(() => hiker.open_tab("/trouble"))
+  phone.run_function(steps)
 }
 
 test "a device's wrong clock doesn't date the walk" {
   play(() => {
-    trail = lay_trail()
+    (trail, bo) = (lay_trail(), joined("bo"))
     fell_tree(trail)
     (ahead, seems_seen) = each((-240h, "now"), (1h, "6 hours ago"))
-    tab = open_with_clock(joined("bo"), ahead)
-    expect tab.texts(css("td time")) == [seems_seen]
-    tick_off(tab)
+    with_device_clock(ahead, () => {
+      tab = bo.open_tab("/trouble")
+      tab.click(fords_tree)
+      expect tab.texts(css("td time")) == [seems_seen]
+      tab.click(confirm)
+    })
+
     expect ford_for_a_visitor() == ["Clear", "now"]
   })
 }
@@ -473,15 +477,34 @@ test "a press during a closure doesn't count as a walk after it, however late it
   })
 }
 
-type HoldUp =
-  | slow_press
-  | put_away_while_pressing
-  | put_away
-  | no_signal
-  | lost_requests
-  | server_down
-
+type HoldUp = slow_press | put_away | no_signal | lost_requests | server_down
 type RunsOut = mud | closure
+
+fn tick_off_late(tab: BrowserTab, hold_up: HoldUp) {
+  if hold_up is :slow_press {
+    tab.set_network(:late_request(10s), only: "to_tick_off")
+    tab.click(fords_tree)
+  } else {
+    with_device_clock(each(-240h, 1h), () => tab.click(fords_tree))
+  }
+
+  match hold_up {
+    :slow_press => wait(10s)
+    :put_away => move_clock(24h * 13)
+    :no_signal => tab.set_network(:offline)
+    :lost_requests => tab.set_network(:lost_request(test_server.every_time))
+    :server_down => kill()
+  }
+
+  if hold_up is :no_signal | :lost_requests | :server_down {
+    tab.click(confirm)
+    wait(1m)
+  }
+
+  if hold_up is :server_down { start([]) }
+  come_back_after(tab, 0s)
+  tab.click(confirm)
+}
 
 // Confirming at once would leave Ford unknown here, since something runs out just after the press.
 test "whatever holds it up, the walk is dated at the press, and so makes nothing clear" {
@@ -490,36 +513,40 @@ test "whatever holds it up, the walk is dated at the press, and so makes nothing
     (trail, bo) = (lay_trail(), joined("bo"))
     (hold_up, runs_out) = (each(HoldUp.all), each(RunsOut.all))
     fell_tree(trail)
-    tab = open_with_clock(bo, each(-240h, 1h))
     _ = trail.steward.send(match runs_out {
       :mud => trail.report([met(trail.ford, trail.mud)], ago: 72h - 5s)
       :closure => closing(trail.ford, until: Clock.now() + 5s)
     })
 
     pressed_at = Clock.now()
-    if hold_up is :slow_press | :put_away_while_pressing {
-      tab.set_network(:late_request(10s), only: "to_tick_off")
-    }
-
-    tab.click(fords_tree)
-    match hold_up {
-      :slow_press => wait(10s)
-      :put_away_while_pressing | :put_away => move_clock(24h * 13)
-      :no_signal => tab.set_network(:offline)
-      :lost_requests => tab.set_network(:lost_request(test_server.every_time))
-      :server_down => kill()
-    }
-
-    if hold_up is :no_signal | :lost_requests | :server_down {
-      tab.click(confirm)
-      wait(1m)
-    }
-
-    if hold_up is :server_down { start([]) }
-    come_back_after(tab, 0s)
-    tab.click(confirm)
+    tick_off_late(bo.open_tab("/trouble"), hold_up)
     expect strip(trail.walk)[0] == if runs_out is :mud { "unknown" } else { "reopened" }
     [saved] = bo.send(Server.logbook.mine(none)).entries else panic("it's one report")
     expect pressed_at - 1s <= saved.walked_at <= pressed_at + 1s
+  })
+}
+
+test "a press that's still unanswered when the phone is put away has to be made again" {
+  play(() => {
+    trail = lay_trail()
+    fell_tree(trail)
+    tab = joined("bo").open_tab("/trouble")
+    tab.set_network(:late_request(10s), only: "to_tick_off")
+    tab.click(fords_tree)
+    come_back_after(tab, 2h)
+    expect tab.screen().contains("The server can't be reached.") and not tab.is_visible(confirm)
+  })
+}
+
+test "trouble that was seen just before the press can be ticked off, though the answer is slow" {
+  play(() => {
+    (trail, bo) = (lay_trail(), joined("bo"))
+    _ = trail.steward.send(trail.report([met(trail.ford, trail.tree)]))
+    tab = bo.open_tab("/trouble")
+    tab.set_network(:late_reply(1500ms), only: "to_tick_off")
+    tab.click(fords_tree)
+    wait(5s)
+    tab.click(confirm)
+    expect rows(tab).is_empty() and strip(trail.walk)[0] == "clear"
   })
 }

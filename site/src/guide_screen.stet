@@ -22,7 +22,7 @@ view GuideScreen() at "/guide" in Layout {
     <p class="muted">
       "Dealt with something? Once you've signed in, press “It's gone” on its row in "
       <a href="/trouble">"the Trouble table"</a>
-      ". That counts as having just walked the section and met nothing new, and leaves any other trouble there as it is. You can withdraw it in the logbook, like any other report."
+      ". That counts as having walked the section at that moment and met nothing new, however late you confirm it, and leaves any other trouble there as it is. You can withdraw it in the logbook, like any other report."
     </p>
   </section>
   <section>

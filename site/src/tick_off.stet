@@ -6,15 +6,26 @@ import ../../src/reports { NewReport, Walked }
 import ../../src/state { FormId }
 
 // This is fixed when "It's gone" is pressed. So a sighting that's saved while it's open isn't in
-// `report_ids`, and it has the same `form_id` however often it's sent.
+// `report_ids`, and it has the same `form_id` and `pressed_at` however often or late it's sent.
 pub data Confirmation {
   form_id: FormId,
+  pressed_at: Moment,
   walk_id: Text,
   section_id: Text,
   section: Text,
   kind_id: Text,
   kind: Text,
   report_ids: List<Text>,
+}
+
+// An answer that comes within this long is taken to be from the moment of the press.
+const prompt = 1s
+
+// Returns when "It's gone" was pressed, by the server's clock. A poor signal can hold up the press
+// itself, so the time that the device `waited` for its answer is taken off. Some of that was the
+// answer's way back, but the press can't have come before the trouble was `seen_at`.
+pub fn time_of_press(asked_at: Moment, waited: Duration, seen_at: Moment) -> Moment {
+  max(if waited < prompt { asked_at } else { asked_at - waited }, seen_at)
 }
 
 pub view TickOffDialog(asked: Confirmation, on.saved, on.close) {
@@ -30,7 +41,7 @@ pub view TickOffDialog(asked: Confirmation, on.saved, on.close) {
     <form on.submit={await send()}>
       <h2>"{asked.kind} gone from {asked.section}?"</h2>
       <p class="muted">
-        "This saves a report in your name. It counts as having just walked there and met nothing new."
+        "This saves a report in your name. It counts as a walk there when you pressed “It's gone”, with nothing new met."
       </p>
       <footer>
         <button type="button" on.click={on.close()}>"Cancel"</button>
@@ -45,7 +56,7 @@ pub fn to_report(asked: Confirmation) -> NewReport {
   claim result.note.is_empty()
 
   // Only a report with no time of its own is dated by its arrival.
-  claim result.walked_at is not none
+  claim result.walked_at == asked.pressed_at
   claim result.sections is [sent]
     and sent.section_id == asked.section_id
     and sent.met.is_empty()
@@ -58,7 +69,7 @@ pub fn to_report(asked: Confirmation) -> NewReport {
   NewReport {
     form_id: asked.form_id,
     walk_id: asked.walk_id,
-    walked_at: none,
+    walked_at: asked.pressed_at,
     sections: [Walked { section_id: asked.section_id, gone }],
   }
 }

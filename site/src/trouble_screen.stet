@@ -41,15 +41,18 @@ view TroubleScreen() at "/trouble" in Layout {
   var asked: Confirmation? = none
 
   fn ask(spot: Spot) {
-    report_ids = await Server.conditions.to_tick_off(
+    began = Clock.now()  // The monotonic clock stops while a phone is asleep.
+    found = await Server.conditions.to_tick_off(
       spot.section_id, spot.kind_id, spot.stamp,
     ) catch error {
       Server.refresh()
       fail error
     }
 
+    pressed_at = tick_off.time_of_press(found.asked_at, Clock.now() - began, spot.seen_at)
+
     // A slow answer for another row mustn't replace the question that the hiker is reading.
-    if @asked is none { @asked = spot.confirmation(page.uuid(), report_ids) }
+    if @asked is none { @asked = spot.confirmation(page.uuid(), pressed_at, found.report_ids) }
   }
 
   fn thank(saved: Confirmation) {
@@ -150,8 +153,8 @@ fn Spot.new(id: Str, walk: WalkStatus, index: Int, standing: conditions.Standing
   }
 }
 
-fn Spot.confirmation(self, uuid: Text, report_ids: List<Text>) -> Confirmation {
+fn Spot.confirmation(self, uuid: Text, pressed_at: Moment, report_ids: List<Text>) -> Confirmation {
   Spot { walk_id, section_id, section, kind_id, kind, .. } = self
   form_id = FormId.of(uuid) else panic("a UUID fits")
-  Confirmation { form_id, walk_id, section_id, section, kind_id, kind, report_ids }
+  Confirmation { form_id, pressed_at, walk_id, section_id, section, kind_id, kind, report_ids }
 }
