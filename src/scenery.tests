@@ -9,7 +9,7 @@ import ./kinds { KindDetails }
 import ./planning { SectionDetails, WalkDetails }
 import ./evidence { SightingId }
 import ./reports { Met, NewReport, Walked }
-import ./state { FormId, Kilometers, Name, Note }
+import ./state { FormId, GotPast, Kilometers, Name, Note }
 import ./conditions { Standing }
 
 // One walk, the Loop, runs through Ford, Wood and Ridge. Mud fades after 3 days, and a tree stays.
@@ -88,6 +88,10 @@ pub fn clean(section_id: Str) -> Walked { Walked { section_id } }
 
 pub fn met(section_id: Str, kind_id: Str) -> Walked {
   Walked { section_id, met: [Met { kind_id }] }
+}
+
+pub fn noted(section_id: Str, kind_id: Str, note: Note, got_past: GotPast = :not_sure) -> Walked {
+  Walked { section_id, met: [Met { kind_id, note, got_past }] }
 }
 
 pub fn gone(section_id: Str, kind_id: Str, report_id: Str) -> Walked {

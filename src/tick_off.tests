@@ -1,14 +1,14 @@
 // "It's gone", in the Trouble table.
 import test_server
 import test_tabs { BrowserTab, css, open_tab, wait }
-import server/scenarios { kill, move_clock, start }
+import server/scenarios { TestClient, kill, move_clock, start }
 import ./account { joined }
 import ./closures
 import ./logbook
 import ./main { play }
 import ./planning
 import ./reports
-import ./scenery { Trail, clean, closing, gone, lay_trail, met, stopped_by, strip }
+import ./scenery { Trail, clean, closing, gone, lay_trail, met, noted, stopped_by, strip }
 
 with scenarios, test_tabs
 
@@ -178,6 +178,77 @@ test "the Guide tells of the button, and links to the table" {
     expect tab.screen().contains("press “It's gone” on its row")
     tab.click("the Trouble table")
     expect tab.address() == "/trouble"
+  })
+}
+
+// ## What the confirmation shows
+
+const woods_tree = "It's gone: Tree at Wood"
+const birch = "Small birch by the gate"
+const oak = "Huge oak at the far end"
+
+fn with_birch_and_oak(ann: TestClient) -> Trail {
+  trail = lay_trail()
+  _ = ann.send(trail.report([noted(trail.wood, trail.tree, birch)], ago: 9h))
+  _ = joined("cy").send(trail.report([noted(trail.wood, trail.tree, oak, :no)], ago: 5h))
+  mistake = ann.send(trail.report([noted(trail.wood, trail.tree, "Wrong path")], ago: 1h))
+  ann.send(Server.reports.withdraw(mistake))
+  trail
+}
+
+// All that the confirmation says between its heading and its small print.
+fn shown(tab: BrowserTab) -> List<Text> {
+  lines = tab.texts(css("dialog p, dialog q"))
+  lines[..lines.size - 1]
+}
+
+const birch_and_oak: List<Text> = [
+  "Tree seen 2 times, last 5 hours ago",
+  oak,
+  birch,
+  "Tree blocks the way",
+  "Both sightings will be reported gone.",
+]
+
+test "on a phone, the confirmation tells of both trees, and canceling leaves them" {
+  set_time_limit(120s)
+  play(() => {
+    trail = with_birch_and_oak(joined("ann"))
+    tab = joined("bo").open_tab("/trouble")
+    tab.resize(360, 740)
+    tab.click(woods_tree)
+    expect shown(tab) == birch_and_oak and not tab.overflows_horizontally(css("dialog"))
+    tab.click("Cancel")
+    expect strip(trail.walk)[1] == "blocking Tree"
+  })
+}
+
+test "an open confirmation neither shows nor clears a tree that's reported meanwhile" {
+  play(() => {
+    ann = joined("ann")
+    trail = with_birch_and_oak(ann)
+    tab = joined("bo").open_tab("/trouble")
+    tab.click(woods_tree)
+    _ = ann.send(trail.report([noted(trail.wood, trail.tree, "Ash by the stile")]))
+    wait(5s)
+    expect shown(tab) == birch_and_oak
+    for target in [confirm, "Wood"] { tab.click(target) }
+    expect strip(trail.walk)[1] == "Tree" and tab.texts(css(".route q")) == ["Ash by the stile"]
+  })
+}
+
+test "nor does it show one that the table hadn't heard of, or say that the way is blocked" {
+  play(() => {
+    trail = lay_trail()
+    _ = trail.steward.send(trail.report([noted(trail.wood, trail.tree, birch)], ago: 9h))
+    tab = joined("bo").open_tab("/trouble")
+    fall_behind(tab, trail)
+    _ = trail.steward.send(trail.report([noted(trail.wood, trail.tree, oak, :no)], ago: 5h))
+    tab.click(woods_tree)
+    expect shown(tab) == ["Tree seen 9 hours ago", birch, "Not known to block"]
+    wait(10s)
+    tab.click(confirm)
+    expect strip(trail.walk)[1] == "blocking Tree"
   })
 }
 

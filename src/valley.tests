@@ -5,8 +5,8 @@ import ./account { joined, signed_in }
 import ./kinds
 import ./main { play }
 import ./planning { WalkDetails }
-import ./reports { Met, NewReport, Walked }
-import ./scenery { add_section, add_walk, clean, closing, gone, met, new_form, stopped_by }
+import ./reports { NewReport, Walked }
+import ./scenery { add_section, add_walk, clean, closing, gone, met, new_form, noted, stopped_by }
 import ./state { Note }
 
 // Returns the id of its longest walk. Ines and Tom are its hikers.
@@ -48,10 +48,6 @@ pub fn busy_valley() -> Text {
   _ = steward.send(closing(gorge))
   _ = steward.send(closing(moss, from: Clock.now() + 24h, until: Clock.now() + 72h))
   ridge
-}
-
-fn noted(section_id: Str, kind_id: Str, note: Note) -> Walked {
-  Walked { section_id, met: [Met { kind_id, note }] }
 }
 
 fn report(
