@@ -4,11 +4,13 @@ import test_tabs { BrowserTab, css, open_tab, wait }
 import server/scenarios { TestClient, kill, move_clock, start }
 import ./account { joined }
 import ./closures
+import ./conditions { History }
 import ./logbook
 import ./main { play }
 import ./planning
 import ./reports
-import ./scenery { Trail, clean, closing, gone, lay_trail, met, noted, stopped_by, strip }
+import ./scenery { Trail, clean, closing, gone, got_past, lay_trail, met, noted, stopped_by, strip }
+import ./state { GotPast, Note }
 
 with scenarios, test_tabs
 
@@ -249,6 +251,69 @@ test "nor does it show one that the table hadn't heard of, or say that the way i
     wait(10s)
     tab.click(confirm)
     expect strip(trail.walk)[1] == "blocking Tree"
+  })
+}
+
+type HoursAgo = Int where 2 <= it <= 23
+type Fate = stands | eased | cleared | withdrawn
+
+// One report on Ford. `is_late` says that it's only saved once the confirmation is open.
+data Seen { is_tree: Bool, hours_ago: HoursAgo, got_past: GotPast, fate: Fate, is_late: Bool }
+
+fn save(trail: Trail, number: Int, seen: Seen) {
+  kind = if seen.is_tree { trail.tree } else { trail.mud }
+  note = Note.of("Note {number}") else panic("that's short")
+  ago = 1h * seen.hours_ago
+  id = trail.steward.send(trail.report([noted(trail.ford, kind, note, seen.got_past)], ago: ago))
+  match seen.fate {
+    :stands => {}
+    :eased => _ = trail.steward.send(trail.report([got_past(trail.ford, kind, [id])], ago: ago))
+    :cleared => _ = trail.steward.send(trail.report([gone(trail.ford, kind, id)]))
+    :withdrawn => trail.steward.send(Server.reports.withdraw(id))
+  }
+}
+
+fn history_of_ford(trail: Trail) -> History {
+  copy trail.steward.send(Server.conditions.to_report(trail.walk)).histories[trail.ford]
+}
+
+test "a confirmation shows just what it removes, whatever has been reported" (
+  reported: List<Seen>,
+) {
+  set_time_limit(120s)
+  play(() => {
+    trail = lay_trail()
+    fell_tree(trail, 12h)
+    for number, seen in reported {
+      if not seen.is_late { save(trail, number, seen) }
+    }
+
+    tab = joined("bo").open_tab("/trouble")
+    tab.click(fords_tree)
+    for number, seen in reported {
+      if seen.is_late { save(trail, number, seen) }
+    }
+
+    wait(5s)
+    if tab.is_visible("Earlier notes") { tab.click("Earlier notes") }
+    (said, before) = (shown(tab), history_of_ford(trail))
+    tab.click(confirm)
+
+    after = history_of_ford(trail)
+    removed = before.standing.filter(it => not after.standing.has(it))
+    last_seen = "{(Clock.now() - removed[0].seen_at) / 1h} hours ago"
+    (how_often, all_go): (Text, List<Text>) = match removed.size {
+      1 => ("seen", [])
+      2 => ("seen 2 times, last", ["Both sightings will be reported gone."])
+      else =>
+        ("seen {removed.size} times, last", ["All {removed.size} sightings will be reported gone."])
+    }
+
+    var expected: List<Text> = ["Tree {how_often} {last_seen}"]
+    expected.extend(removed.map(it => it.note).filter(note => not note.is_empty()))
+    blocked = removed.any(it => before.blocking.has(it.id))
+    expected.push(if blocked { "Tree blocks the way" } else { "Not known to block" })
+    expect said == expected + all_go
   })
 }
 
