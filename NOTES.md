@@ -2,11 +2,7 @@
 
 ## Open questions about the spec
 
-- What should "It's gone" do on a row that's out of date? The ticket doesn't say. A sighting that
-  has been saved since survives. If older ones have gone or come back since, the row no longer tells
-  which were shown, so the table is brought up to date and the hiker is asked to look again.
-- Does the confirmation count as part of the Trouble table, whose data mustn't grow? It's taken to
-  be like the form. It fetches an id for each of its own row's sightings, and only when it's opened.
+None.
 
 ## Rules that must always hold
 
@@ -40,6 +36,7 @@ What the diagram says:
 - Gone covers only the sightings that were shown when it was pressed, faded or not.
 - "It's gone" covers only the sightings that its row stood for when it was pressed. It removes no
   other kind of trouble, and none on another section.
+- "It's gone" removes just the sightings that its confirmation showed.
 - Confirming "It's gone" late never makes a section clear that confirming at once wouldn't have.
 - Nobody clears or eases trouble that was seen after their own walk, or on a section that they
   didn't walk.
@@ -109,11 +106,16 @@ What's saved:
   ordinary report for the first walk that the row lists. It has that one section, with that trouble
   gone and nothing met. The hiker stays on the table, whose search, filters and order don't change,
   and their unsent answers for that walk are kept.
-- That walk is dated when "It's gone" was pressed, by the server's clock, however late it's confirmed
+- The confirmation shows those sightings as the form does: how many there are, when the last was,
+  their notes, of which all but the newest three are folded, and whether any of them blocks. If there
+  are several, it says that they'll all be reported gone. It doesn't change while it's open.
+- If a row's older sightings have gone or come back since it was drawn, "It's gone" asks nothing. The
+  table is brought up to date, and the hiker is asked to look again.
+- Its walk is dated when "It's gone" was pressed, by the server's clock, however late it's confirmed
   or sent again. So it's refused 14 days after the press. If the confirmation was slow to open, the
   date may be early by up to that wait, but is never before the trouble was last seen.
-- Pressing "It's gone" needs a connection, since the confirmation fetches the ids of that row's
-  sightings. If its report can't be saved, it stays open and says why, and can be sent again.
+- Pressing "It's gone" needs a connection, since the confirmation fetches that row's sightings and
+  their notes. If its report can't be saved, it stays open and says why, and can be sent again.
   If it's saved and the row stays, the hiker is told that its reports changed in the meantime.
 - The Trouble table says "Blocks the way" or else "Not known to block".
 - The age under a troubled section is its latest sighting's, and under a blocked one it's that of

@@ -99,11 +99,12 @@ export query to_report(db: State, now: Now, id: Text) -> WalkToReport {
   WalkToReport { walk: full.walk, histories }
 }
 
+// `sightings` is newest first, and `blocks` says whether any of those still blocks the way.
 // `asked_at` is by the server's clock, since a device's may be wrong.
-pub data TroubleToTickOff { report_ids: List<Text>, asked_at: Moment }
+pub data TroubleToTickOff { sightings: List<Sighting>, blocks: Bool, asked_at: Moment }
 
-// Returns the ids of the reports whose sightings a row of the Trouble table stood for. That row may
-// be out of date, and "It's gone" mustn't reach a sighting that has been saved or come back since.
+// Returns the sightings that a row of the Trouble table stood for. That row may be out of date, and
+// "It's gone" mustn't reach a sighting that has been saved or come back since.
 export query to_tick_off(
   db: State,
   now: Now,
@@ -111,27 +112,39 @@ export query to_tick_off(
   kind_id: Text,
   shown: Stamp,
 ) -> TroubleToTickOff {
-  claim if succeeds { stamp(result.report_ids) == shown and result.asked_at == now }
+  claim if succeeds { stamp(result.sightings) == shown and result.asked_at == now }
+  claim if succeeds { is_newest_first(result.sightings) }
   claim if succeeds {
-    every report_id: Text {
-      result.report_ids.has(report_id)
-        == (report_id <= shown.last_report_id and any it: Sighting {
-          it.id == SightingId { report_id, kind_id } and visits.stands(db, section_id, it, now)
-        })
+    every it: Sighting {
+      result.sightings.has(it)
+        == (it.id.kind_id == kind_id
+          and it.id.report_id <= shown.last_report_id
+          and visits.stands(db, section_id, it, now))
     }
   }
 
-  report_ids = section_in_full(db, section_id, now).sightings
-    .filter(it => it.id.kind_id == kind_id and it.id.report_id <= shown.last_report_id)
-    .map(it => it.id.report_id)
-  if stamp(report_ids) != shown {
-    fail calls.invalid("The reports of that trouble have changed. Have another look at the table.")
+  claim if succeeds {
+    result.blocks == any it in result.sightings { visits.blocks(db, section_id, it.id, now) }
   }
 
-  TroubleToTickOff { report_ids, asked_at: now }
+  changed = "The reports of that trouble have changed. Have another look at the table."
+  :troubled(all, blocking) = visits.condition(db, section_id, now) else fail calls.invalid(changed)
+  sightings = newest_first(
+    all.filter(it => it.id.kind_id == kind_id and it.id.report_id <= shown.last_report_id)
+  )
+
+  if stamp(sightings) != shown { fail calls.invalid(changed) }
+
+  blocking_ids = Set.of(blocking)
+  TroubleToTickOff {
+    sightings,
+    blocks: sightings.any(it => blocking_ids.has(it.id)),
+    asked_at: now,
+  }
 }
 
-fn stamp(report_ids: [Text]) -> Stamp {
+fn stamp(sightings: [Sighting]) -> Stamp {
+  report_ids = sightings.map(it => it.id.report_id)
   digest = sha256.sha256(report_ids.join(" "))
   Stamp { last_report_id: report_ids.max() else "", digest: codec.hex(digest[..8]) }
 }
@@ -342,7 +355,7 @@ fn standing(db: State, sightings: [Sighting], blocking: Set<SightingId>, now: Mo
     seen_at,
     fading: last_fading(sightings, now),
     blocked_at: sightings.filter(it => blocking.has(it.id)).map(it => it.seen_at).max(),
-    stamp: stamp(sightings.map(it => it.id.report_id)),
+    stamp: stamp(sightings),
   }
 }
 

@@ -169,7 +169,7 @@ test "a row stands for its own sightings, and for none that's saved later, howev
     _ = ann.send(trail.report([met(trail.ford, trail.tree)]))
     _ = ann.send(trail.report([met(trail.ford, trail.tree)], ago: 20h))
 
-    expect ann.send(asking).report_ids.sorted() == trees[1..]
+    expect ann.send(asking).sightings.map(it => it.id.report_id).sorted() == trees[1..]
     expect anonymous().send(asking) fails e and e.kind is :signed_out
   })
 }
@@ -185,7 +185,8 @@ test "a row is refused once an older sighting has come back or gone, or both" {
     if goes { ann.send(Server.reports.withdraw(trees[1])) }
 
     expect ann.send(asking) fails e and e.message.ends_with("Have another look at the table.")
-    expect ann.send(ticking_off_tree(trail)).report_ids.has(trees[0]) == comes_back
+    expect ann.send(ticking_off_tree(trail)).sightings.any(it => it.id.report_id == trees[0])
+      == comes_back
   })
 }
 

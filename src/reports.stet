@@ -301,7 +301,8 @@ fn has_repeats<T: Key + Copy + Owned>(items: [T]) -> Bool {
 // ## What must never happen to a hiker
 
 // Sawing up a tree never wipes out a warning of something else, or of a tree somewhere else. This
-// requires what `submit` claims, and what the page's `tick_off.to_report` claims of what's gone.
+// requires what `submit` claims, and what `conditions.to_tick_off` and the page's
+// `tick_off.to_report` claim of what's gone.
 pub proof fn ticking_off_leaves_other_trouble(
   before: State,
   after: State,

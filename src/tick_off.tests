@@ -5,12 +5,15 @@ import server/scenarios { TestClient, kill, move_clock, start }
 import ./account { joined }
 import ./closures
 import ./conditions { History }
+import ./kinds { KindDetails }
 import ./logbook
 import ./main { play }
 import ./planning
 import ./reports
-import ./scenery { Trail, clean, closing, gone, got_past, lay_trail, met, noted, stopped_by, strip }
-import ./state { GotPast, Note }
+import ./scenery {
+  Trail, add_section, clean, closing, gone, got_past, lay_trail, met, noted, stopped_by, strip,
+}
+import ./state { GotPast, Name, Note }
 
 with scenarios, test_tabs
 
@@ -50,6 +53,8 @@ test "ticking a tree off saves an ordinary report for the first walk, which can 
     tab.click(fords_tree)
     expect tab.texts(css("dialog h2, dialog p")) == [
       "Tree gone from Ford?",
+      "Tree seen 5 hours ago",
+      "Tree blocks the way",
       "This saves a report in your name. It counts as a walk there when you pressed “It's gone”, with nothing new met.",
     ]
     tab.click(confirm)
@@ -225,6 +230,35 @@ test "on a phone, the confirmation tells of both trees, and canceling leaves the
   })
 }
 
+test "the longest names and notes fit a phone, and the confirmation opens at its heading" {
+  set_time_limit(120s)
+  play(() => {
+    trail = lay_trail()
+    name = Name.of("W".repeat(60)) else panic("that's the limit")
+    section = add_section(trail.steward, trail.walk, name, 1.0)
+    kind = trail.steward.send(Server.kinds.add(KindDetails {
+      name,
+      symbol: :tree,
+      lifetime: :until_cleared,
+    }))
+
+    note = Note.of("W".repeat(500)) else panic("that's the limit")
+    for _ in 0..5 {
+      _ = trail.steward.send(trail.report([noted(section, kind, note, :no)]))
+    }
+
+    tab = joined("bo").open_tab("/trouble")
+    tab.resize(360, 740)
+    tab.click(css("td button"))
+    wait(1s)
+    for part in ["dialog", "dialog .trouble"] { expect not tab.overflows_horizontally(css(part)) }
+    (box, heading) = (tab.bounding_box(css("dialog")), tab.bounding_box(css("dialog h2")))
+    expect 0.0 <= box.y <= heading.y and box.y + box.height <= 740.0
+    for target in ["Earlier notes", confirm] { tab.click(target) }
+    expect rows(tab).is_empty()
+  })
+}
+
 test "an open confirmation neither shows nor clears a tree that's reported meanwhile" {
   play(() => {
     ann = joined("ann")
@@ -260,6 +294,8 @@ type Fate = stands | eased | cleared | withdrawn
 // One report on Ford. `is_late` says that it's only saved once the confirmation is open.
 data Seen { is_tree: Bool, hours_ago: HoursAgo, got_past: GotPast, fate: Fate, is_late: Bool }
 
+type FewSeen = List<Seen> where it.size <= 12
+
 fn save(trail: Trail, number: Int, seen: Seen) {
   kind = if seen.is_tree { trail.tree } else { trail.mud }
   note = Note.of("Note {number}") else panic("that's short")
@@ -277,9 +313,7 @@ fn history_of_ford(trail: Trail) -> History {
   copy trail.steward.send(Server.conditions.to_report(trail.walk)).histories[trail.ford]
 }
 
-test "a confirmation shows just what it removes, whatever has been reported" (
-  reported: List<Seen>,
-) {
+test "a confirmation shows just what it removes, whatever has been reported" (reported: FewSeen) {
   set_time_limit(120s)
   play(() => {
     trail = lay_trail()

@@ -1,12 +1,15 @@
 // Where a hiker confirms that the trouble in a row of the Trouble table is gone.
 import widgets/dialog
 import ../../share/reporting { already_saved }
-import ../../src/evidence { SightingId }
+import ../../share/trouble { Symbol }
+import ../../src/evidence { Sighting, SightingId }
 import ../../src/reports { NewReport, Walked }
 import ../../src/state { FormId }
+import ./trouble_card { BlocksTheWay, TroubleCard }
 
 // This is fixed when "It's gone" is pressed. So a sighting that's saved while it's open isn't in
-// `report_ids`, and it has the same `form_id` and `pressed_at` however often or late it's sent.
+// `sightings`, and it has the same `form_id` and `pressed_at` however often or late it's sent.
+// `sightings` is both what's shown and what's reported gone.
 pub data Confirmation {
   form_id: FormId,
   pressed_at: Moment,
@@ -15,7 +18,9 @@ pub data Confirmation {
   section: Text,
   kind_id: Text,
   kind: Text,
-  report_ids: List<Text>,
+  symbol: Symbol,
+  sightings: List<Sighting>,
+  blocks: Bool,
 }
 
 // An answer that comes within this long is taken to be from the moment of the press.
@@ -39,7 +44,19 @@ pub view TickOffDialog(asked: Confirmation, on.saved, on.close) {
 
   <dialog.AlertDialog aria-label="Report trouble gone" on.close={on.close()}>
     <form on.submit={await send()}>
-      <h2>"{asked.kind} gone from {asked.section}?"</h2>
+      // With the focus on a button, a phone would open it scrolled past any long notes.
+      <h2 tabindex="-1" autofocus>"{asked.kind} gone from {asked.section}?"</h2>
+      <TroubleCard name={asked.kind} symbol={asked.symbol} sightings={asked.sightings}>
+        if asked.blocks {
+          <BlocksTheWay name={asked.kind}/>
+        } else {
+          <p class="muted">"Not known to block"</p>
+        }
+      </TroubleCard>
+      if asked.sightings.size > 1 {
+        all = if asked.sightings.size == 2 { "Both" } else { "All {asked.sightings.size}" }
+        <p class="alert warning">"{all} sightings will be reported gone."</p>
+      }
       <p class="muted">
         "This saves a report in your name. It counts as a walk there when you pressed “It's gone”, with nothing new met."
       </p>
@@ -62,10 +79,10 @@ pub fn to_report(asked: Confirmation) -> NewReport {
     and sent.met.is_empty()
     and sent.eased.is_empty()
     and every id: SightingId {
-      sent.gone.has(id) == (id.kind_id == asked.kind_id and asked.report_ids.has(id.report_id))
+      sent.gone.has(id) == any it in asked.sightings { it.id == id }
     }
 
-  gone = asked.report_ids.map(report_id => SightingId { report_id, kind_id: asked.kind_id })
+  gone = asked.sightings.map(it => it.id)
   NewReport {
     form_id: asked.form_id,
     walk_id: asked.walk_id,

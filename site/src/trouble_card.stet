@@ -40,12 +40,12 @@ view Notes(sightings: [Sighting]) {
 }
 
 pub view Outlook(standing: Standing) {
-  if summary.blocks(standing) {
-    <p class="with-icon danger blocks">
-      <Icon name={icons.octagon_x}/>"{standing.name} blocks the way"
-    </p>
-  }
+  if summary.blocks(standing) { <BlocksTheWay name={standing.name}/> }
   <TimeLeft fading={standing.fading}/>
+}
+
+pub view BlocksTheWay(name: Str) {
+  <p class="with-icon danger blocks"><Icon name={icons.octagon_x}/>"{name} blocks the way"</p>
 }
 
 view TimeLeft(fading: Fading?) {

@@ -6,7 +6,7 @@ import widgets/relative_time { RelativeTime }
 import widgets/toasts
 import ../../share/trouble { Symbol }
 import ../../src/account
-import ../../src/conditions { Stamp, WalkStatus }
+import ../../src/conditions { Stamp, TroubleToTickOff, WalkStatus }
 import ../../src/state { FormId }
 import ./layout { Layout }
 import ./summary
@@ -52,7 +52,7 @@ view TroubleScreen() at "/trouble" in Layout {
     pressed_at = tick_off.time_of_press(found.asked_at, Clock.now() - began, spot.seen_at)
 
     // A slow answer for another row mustn't replace the question that the hiker is reading.
-    if @asked is none { @asked = spot.confirmation(page.uuid(), pressed_at, found.report_ids) }
+    if @asked is none { @asked = spot.confirmation(page.uuid(), pressed_at, found) }
   }
 
   fn thank(saved: Confirmation) {
@@ -153,8 +153,8 @@ fn Spot.new(id: Str, walk: WalkStatus, index: Int, standing: conditions.Standing
   }
 }
 
-fn Spot.confirmation(self, uuid: Text, pressed_at: Moment, report_ids: List<Text>) -> Confirmation {
-  Spot { walk_id, section_id, section, kind_id, kind, .. } = self
+fn Spot.confirmation(self, uuid: Text, pressed_at: Moment, found: TroubleToTickOff) -> Confirmation {
+  Spot { walk_id, section_id, section, kind_id, kind, symbol, .. } = self
   form_id = FormId.of(uuid) else panic("a UUID fits")
-  Confirmation { form_id, pressed_at, walk_id, section_id, section, kind_id, kind, report_ids }
+  Confirmation { form_id, pressed_at, walk_id, section_id, section, kind_id, kind, symbol, sightings: found.sightings, blocks: found.blocks }
 }
