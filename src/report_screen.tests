@@ -381,6 +381,34 @@ test "every kind of answer is saved after any interruption, and Gone still cover
   })
 }
 
+const last_field = "Anything else worth knowing?"
+
+test "a note of 520 characters comes back whole, and is only sent once it's cut to 500" {
+  set_time_limit(120s)
+  play(() => {
+    trail = lay_trail()
+    tab = open_form(trail)
+    note = "Windy top.".repeat(52)
+    tab.click("Ford")
+    tab.type(last_field, note)
+    tab.reload()
+    expect tab.is_checked("Ford") and tab.value(last_field) == note
+    tab.click("Logbook")
+    tab.back()
+    expect tab.is_checked("Ford") and tab.value(last_field) == note
+
+    tab.click("Send report")
+    expect tab.is_visible("Keep this to 500 characters.") and saved_reports(trail).is_empty()
+    tab.type(last_field, note.first_bytes(500))
+    tab.click("Send report")
+    expect saved_reports(trail).size == 1 and tab.texts(css(".entry q")) == [note.first_bytes(500)]
+  })
+}
+
+fn saved_reports(trail: Trail) -> List<logbook.Entry> {
+  copy trail.steward.send(Server.logbook.everyones(none)).entries
+}
+
 test "the form says so if a section that's ticked is taken out of the walk" {
   play(() => {
     trail = lay_trail()
