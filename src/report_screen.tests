@@ -405,6 +405,34 @@ test "a note of 520 characters comes back whole, and is only sent once it's cut 
   })
 }
 
+test "a note of any length, in any field, is kept whole, and is sent whole or not at all" {
+  set_time_limit(120s)
+  play(() => {
+    trail = lay_trail()
+    tab = open_form(trail)
+    for target in ["Ford", "Mud met at Ford"] { tab.click(target) }
+    fields = ["Note on Mud at Ford", last_field]
+
+    // A new field has to be listed too.
+    expect tab.count(css("form textarea, form input:not([type=checkbox])")) == fields.size
+    (field, length) = (fields[each(0..fields.size)], each(500, 501, 20_000))
+    note = each("a", "🌲").repeat(length)
+    tab.paste(field, note)
+    tab.reload()
+    expect tab.value(field) == note
+
+    tab.click("Send report")
+    if length <= 500 {
+      expect tab.texts(css(".entry q")) == [note]
+    } else {
+      expect tab.texts(css(".field-error")) == ["Keep this to 500 characters."]
+      expect tab.is_focused(field) and saved_reports(trail).is_empty()
+      tab.reload()
+      expect tab.value(field) == note
+    }
+  })
+}
+
 fn saved_reports(trail: Trail) -> List<logbook.Entry> {
   copy trail.steward.send(Server.logbook.everyones(none)).entries
 }
