@@ -52,6 +52,7 @@ What's saved:
 - One filling-in of the form, or one confirmation of "It's gone", is at most one report, however
   often it's sent.
 - No walk is dated in the future.
+- An unsent note is never lost or cut because of its length.
 - A report is never rewritten or erased. It can only be withdrawn, by its author or a steward.
 - A report isn't withdrawn when it's first saved. It's withdrawn at most once, in the name of
   whoever did it.
@@ -74,6 +75,8 @@ What's saved:
 - A hiker's answers for each walk stay on their device until they send them, cancel or sign out.
   If two tabs have forms for one walk, the device keeps whichever was changed last.
   If a ticked section leaves the walk meanwhile, the report leaves it out, and the form says so.
+- A note of over 500 characters, on a trouble or on the whole report, is kept with those answers. Send
+  then saves nothing, and goes to the first such field, which gives the limit.
 - Once a form's answers are saved, sending them again saves nothing and uses no allowance, even if
   they've been changed or the report has been withdrawn. The hiker is told that it was already saved,
   and that any change needs a new report. The kept answers then go.

@@ -1,4 +1,5 @@
 // What a hiker has said so far about a section that they walked.
+import calls
 import json { Json }
 import ../../src/conditions { History, Status, WalkStatus }
 import ../../src/evidence { Sighting, SightingId }
@@ -7,11 +8,19 @@ import ../../src/state { FormId, GotPast }
 
 pub type Answer = still_there | gone | not_sure
 
+// Trouble that the hiker met. An unsent note is plain Text, since a field that's tied to a
+// ReportNote holds back whatever is too long, and the device would never get to keep that.
+pub data Meeting { key kind_id: Text, note: Text = "", got_past: GotPast = :not_sure }
+
 // The form follows other people's reports while it's open. So `gone` has the very sightings that
 // were on the screen when Gone was pressed, and one that arrives later isn't among them. It's
 // private, so it only has what `give` added, here or before the answers were kept on the device.
 // `eased` is the same for Yes, and has only blocking sightings.
-pub type Answers { pub met: List<Met> = [], gone: List<Sighting> = [], eased: List<Sighting> = [] }
+pub type Answers {
+  pub met: List<Meeting> = [],
+  gone: List<Sighting> = [],
+  eased: List<Sighting> = [],
+}
 
 pub Answers is Json
 
@@ -41,7 +50,7 @@ pub fn Answers.set_met(edit self, kind_id: Str, is_met: Bool) {
     @met.retain(met => met.kind_id != kind_id)
     @eased.retain(sighting => sighting.id.kind_id != kind_id)
   } else if not @has_met(kind_id) {
-    @met.push(Met { kind_id })
+    @met.push(Meeting { kind_id })
   }
 }
 
@@ -73,11 +82,11 @@ pub fn Answers.set_got_past(edit self, kind_id: Str, shown: [Sighting], got_past
 
   claim @gone == old @gone
   claim @met.size == (old @met).size and every i, it in old @met {
-    @met[i] == if it.kind_id == kind_id { Met { ..it, got_past } } else { it }
+    @met[i] == if it.kind_id == kind_id { Meeting { ..it, got_past } } else { it }
   }
 
   if not @has_met(kind_id) { return }
-  @met = @met.map(met => if met.kind_id == kind_id { Met { ..met, got_past } } else { met })
+  @met = @met.map(met => if met.kind_id == kind_id { Meeting { ..met, got_past } } else { met })
   @eased.retain(sighting => sighting.id.kind_id != kind_id)
   if got_past is :yes {
     @eased.extend(shown.filter(sighting => sighting.is_blocking))
@@ -124,34 +133,68 @@ pub fn to_report(
   walk: WalkStatus,
   given: Map<Text, Answers>,
   walked_at: Moment?,
-  note: ReportNote,
+  note: Text,
 ) -> NewReport {
-  claim result.form_id == form_id
-  claim result.walk_id == walk.id and result.walked_at == walked_at and result.note == note
-  claim every sent in result.sections {
-    given.get(sent.section_id) is some(answers) and says_just(answers, walked_at, sent)
+  claim succeeds
+    == (fits(note) and every section in walk.sections {
+      if given.get(section.id) is some(answers) { notes_fit(answers) }
+    })
+
+  claim if succeeds { result.form_id == form_id and result.walk_id == walk.id }
+  claim if succeeds { result.walked_at == walked_at and result.note == note }
+  claim if succeeds {
+    every sent in result.sections {
+      given.get(sent.section_id) is some(answers) and says_just(answers, walked_at, sent)
+    }
   }
 
-  claim every section in walk.sections {
-    if given.has(section.id) {
-      any sent in result.sections { sent.section_id == section.id }
+  claim if succeeds {
+    every section in walk.sections {
+      if given.has(section.id) {
+        any sent in result.sections { sent.section_id == section.id }
+      }
     }
   }
 
   sections =
     walk.sections.filter_map(section => given.get(section.id)?.to_send(section.id, walked_at))
-  NewReport { form_id, walk_id: walk.id, walked_at, sections, note }
+  NewReport {
+    form_id,
+    walk_id: walk.id,
+    walked_at,
+    sections,
+    note: note_to_send(note, last_note_field),
+  }
 }
 
 fn Answers.to_send(self, section_id: Str, walked_at: Moment?) -> Walked {
-  claim result.section_id == section_id and says_just(self, walked_at, result)
+  claim succeeds == notes_fit(self)
+  claim if succeeds {
+    result.section_id == section_id and says_just(self, walked_at, result)
+  }
 
   Walked {
     section_id,
-    met: @met,
+    met: @met.map(it => Met {
+      kind_id: it.kind_id,
+      note: note_to_send(it.note, note_field(section_id, it.kind_id)),
+      got_past: it.got_past,
+    }),
     gone: reached(@gone, walked_at),
     eased: reached(@eased, walked_at),
   }
+}
+
+// The names of the notes' fields, by which a refusal is shown at the one that's too long.
+pub const last_note_field: HtmlName = "note"
+
+pub fn note_field(section_id: Str, kind_id: Str) -> HtmlName { "note-{section_id}-{kind_id}" }
+
+fn note_to_send(typed: Text, field: Str) -> ReportNote {
+  claim succeeds == fits(typed)
+  claim if succeeds { result == typed }
+
+  ReportNote.of(typed) else fail calls.invalid("Keep this to 500 characters.", field: field)
 }
 
 fn reached(marked: [Sighting], walked_at: Moment?) -> List<SightingId> {
@@ -208,9 +251,15 @@ pub fn is_before_reopening(history: History, walked_at: Moment?) -> Bool {
 
 // ## What the claims mean
 
-spec fn sets_just(before: [Met], after: [Met], kind_id: Str, is_met: Bool) -> Bool {
+spec fn fits(note: Str) -> Bool { note.char_count() <= 500 }
+
+spec fn notes_fit(answers: Answers) -> Bool {
+  every it in answers.met { fits(it.note) }
+}
+
+spec fn sets_just(before: [Meeting], after: [Meeting], kind_id: Str, is_met: Bool) -> Bool {
   (any it in after { it.kind_id == kind_id }) == is_met
-    and every it: Met { it.kind_id == kind_id or after.has(it) == before.has(it) }
+    and every it: Meeting { it.kind_id == kind_id or after.has(it) == before.has(it) }
 }
 
 spec fn stays_eased_while_met(
@@ -225,7 +274,8 @@ spec fn stays_eased_while_met(
 }
 
 spec fn says_just(answers: Answers, walked_at: Moment?, sent: Walked) -> Bool {
-  sent.met == answers.met
+  sent.met.map(it => (it.kind_id, Text(it.note), it.got_past))
+      == answers.met.map(it => (it.kind_id, it.note, it.got_past))
     and every id: SightingId { sent.gone.has(id) == reaches(answers.gone, walked_at, id) }
     and every id: SightingId { sent.eased.has(id) == reaches(answers.eased, walked_at, id) }
 }

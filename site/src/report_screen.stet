@@ -9,7 +9,7 @@ import ../../share/reporting { already_saved, days_to_report }
 import ../../src/account
 import ../../src/conditions { History, WalkStatus }
 import ../../src/kinds { ListedKind }
-import ../../src/reports { ReportNote }
+import ../../src/reports
 import ../../src/state { FormId }
 import ./answers { Answers }
 import ./layout { FormLayout }
@@ -42,7 +42,7 @@ data Unsent {
   is_earlier: Bool = false,
   walked_at: Moment? = none,
   just_now_since: Moment? = none,
-  note: ReportNote = "",
+  note: Text = "",  // It's kept at any length, like the note in an `answers.Meeting`.
 }
 
 Unsent is Json
@@ -153,7 +153,12 @@ view ReportForm(walk: WalkStatus, histories: Map<Text, History>, all_kinds: [Lis
         "A section that you ticked is no longer part of this walk, so your report leaves it out."
       </p>
     }
-    <label>"Anything else worth knowing?" <textarea value={edit @unsent.note}></textarea></label>
+    <div>
+      <label>
+        "Anything else worth knowing?"
+        <textarea name={answers.last_note_field} value={edit @unsent.note}></textarea>
+      </label>
+    </div>
     <footer>
       <button type="button" on.click={leave()}>"Cancel"</button>
       <button class="primary">"Send report"</button>

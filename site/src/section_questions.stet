@@ -2,9 +2,8 @@
 import ../../src/conditions { History, SectionStatus }
 import ../../src/evidence { Sighting }
 import ../../src/kinds { ListedKind }
-import ../../src/reports { Met }
 import ../../src/state { GotPast }
-import ./answers { Answer, Answers, is_after_walk }
+import ./answers { Answer, Answers, Meeting, is_after_walk }
 import ./questions { Question }
 import ./summary
 import ./symbols { SymbolIcon }
@@ -71,6 +70,7 @@ pub view SectionQuestions(
         given={edit @walked[section.id]}
       />
       <MetTrouble
+        section_id={section.id}
         place={section.name}
         history={history}
         all_kinds={all_kinds}
@@ -174,6 +174,7 @@ view NewTrouble(place: Str, asked: [Question], all_kinds: [ListedKind], edit giv
 }
 
 view MetTrouble(
+  section_id: Str,
   place: Str,
   history: History,
   all_kinds: [ListedKind],
@@ -191,9 +192,9 @@ view MetTrouble(
       given={edit @given}
     />
     <input
+      name={answers.note_field(section_id, met.kind_id)}
       aria-label="Note on {name} at {place}"
       placeholder="{name}: where, and how bad?"
-      maxlength="500"
       value={edit @given.met[i].note}
       on.keydown={ignore_enter(event)}
     />
@@ -209,7 +210,7 @@ table got_past_label(answer: GotPast) -> Str {
 view GettingPast(
   place: Str,
   name: Str,
-  met: Met,
+  met: Meeting,
   history: History,
   walked_at: Moment?,
   edit given: Answers,
