@@ -1,9 +1,10 @@
-import test_tabs { css, open_tab }
+import test_tabs { BrowserTab, css, open_tab, wait }
 import server/scenarios
 import ./account { joined }
 import ./main { play }
 import ./planning
-import ./scenery { add_walk, got_past, lay_trail, met, stopped_by }
+import ./scenery { Trail, add_section, add_walk, got_past, lay_trail, met, stopped_by }
+import ./state { Name }
 
 with scenarios, test_tabs
 
@@ -38,5 +39,43 @@ test "the table can be filtered to the trouble that blocks" {
     tab.click("Blocks the way")
     expect tab.texts(css("td")).join(" | ")
       == "Tree | Ford | Loop, Spur | 5 hours ago | Stays until reported gone | Blocks the way"
+  })
+}
+
+// The section in each row.
+fn rows(tab: BrowserTab) -> List<Text> { tab.texts(css("td a")) }
+
+// ## Searching
+
+const search_box = "input[type=search]"
+
+fn search(tab: BrowserTab, typed: Str) -> List<Text> {
+  tab.type(css(search_box), typed)
+  wait(1s)
+  rows(tab).sorted()
+}
+
+test "the search finds a stage by its name, and not by a time or a lifetime" {
+  set_time_limit(120s)
+  play(() => {
+    trail = lay_trail()
+    coast = add_walk(trail.steward, "Coast Path")
+    stages = List.filled_by(8, i => "Stage {i + 1}")
+    trees = stages.map(stage => {
+      name = Name.of(stage) else panic("that's short")
+      met(add_section(trail.steward, coast, name, 1.0), trail.tree)
+    })
+
+    _ = trail.steward.send(Trail { ..trail, walk: coast }.report(trees, ago: 3h))
+    _ = trail.steward.send(trail.report([met(trail.ford, trail.mud)], ago: 30h))
+    tab = open_tab("/trouble")
+    for typed in ["Stage 7", "7 STAGE"] { expect search(tab, typed) == ["Stage 7"] }
+    expect search(tab, "Stage 3") == ["Stage 3"]
+    expect search(tab, "coast tree") == stages and search(tab, "mud loop") == ["Ford"]
+    for typed in ["itself", "hours", "2027"] { expect search(tab, typed).is_empty() }
+
+    says = "Search by trouble, section or walk name"
+    expect tab.name_of(css(search_box)) == says
+    expect tab.attribute(css(search_box), "placeholder") == says
   })
 }
