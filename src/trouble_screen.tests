@@ -79,3 +79,37 @@ test "the search finds a stage by its name, and not by a time or a lifetime" {
     expect tab.attribute(css(search_box), "placeholder") == says
   })
 }
+
+// Any other text that's searched has some character that one of these rows' names doesn't.
+test "a row is listed just when each typed word is part of one of its names" {
+  set_time_limit(120s)
+  play(() => {
+    trail = lay_trail()
+    trail.add_spur()
+    _ = trail.steward.send(trail.report([
+      stopped_by(trail.ford, trail.mud),
+      met(trail.ridge, trail.tree),
+      met(trail.wood, trail.mud),
+    ]))
+    names: List<(Text, List<Text>)> = [
+      ("Ford", ["mud", "ford", "loop", "spur"]),
+      ("Ridge", ["tree", "ridge", "loop"]),
+      ("Wood", ["mud", "wood", "loop"]),
+    ]
+
+    tab = open_tab("/trouble")
+    var searches = List.filled_by(94, i => "{Char(u8(i + 33))}")  // from ! to ~
+    for word in tab.texts(css("td")).join(" ").words() { searches.push(word) }
+    for one in names[0].1 {
+      for other in ["ford", "spur", "ridge"] {
+        searches.extend(["{one}{other}", " {one.upper_ascii()}  {other[1..]} "])
+      }
+    }
+
+    for typed in Set.of(searches) {
+      words = typed.lower_ascii().words().map(word => Text(word))
+      wanted = names.filter(row => words.all(word => row.1.any(name => name.contains(word))))
+      expect (typed, search(tab, typed)) == (typed, wanted.map(row => row.0))
+    }
+  })
+}
