@@ -2,7 +2,9 @@
 
 ## Open questions about the spec
 
-None.
+- Should the Trouble table's search tell accents apart? The ticket only speaks of upper and lower
+  case. It goes on ignoring them, as the first screen's search does, so "cafe" finds "Café". It also
+  still finds "1000" for "1,000".
 
 ## Rules that must always hold
 
@@ -120,6 +122,8 @@ What's saved:
 - Pressing "It's gone" needs a connection, since the confirmation fetches that row's sightings and
   their notes. If its report can't be saved, it stays open and says why, and can be sent again.
   If it's saved and the row stays, the hiker is told that its reports changed in the meantime.
+- The Trouble table's search lists a row just when each typed word is part of the name of its trouble,
+  its section or one of its walks, in upper or lower case. It reads nothing else.
 - The Trouble table says "Blocks the way" or else "Not known to block".
 - The age under a troubled section is its latest sighting's, and under a blocked one it's that of
   the latest sighting that still blocks. Under a clear one it's the latest walk's, and under a

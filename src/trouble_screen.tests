@@ -74,7 +74,7 @@ test "the search finds a stage by its name, and not by a time or a lifetime" {
     expect search(tab, "coast tree") == stages and search(tab, "mud loop") == ["Ford"]
     for typed in ["itself", "hours", "2027"] { expect search(tab, typed).is_empty() }
 
-    says = "Search by trouble, section or walk name"
+    says = "Search trouble, section or walk"
     expect tab.name_of(css(search_box)) == says
     expect tab.attribute(css(search_box), "placeholder") == says
   })
@@ -111,5 +111,20 @@ test "a row is listed just when each typed word is part of one of its names" {
       wanted = names.filter(row => words.all(word => row.1.any(name => name.contains(word))))
       expect (typed, search(tab, typed)) == (typed, wanted.map(row => row.0))
     }
+  })
+}
+
+test "Reset clears the search and the filters, and goes back to the search box" {
+  play(() => {
+    trail = lay_trail()
+    _ = trail.steward.send(trail.report([met(trail.ford, trail.mud), met(trail.wood, trail.tree)]))
+    tab = open_tab("/trouble")
+    expect not tab.is_visible("Reset") and search(tab, "ford") == ["Ford"]
+    for target in ["Filter by Lifetime", "Stays until reported gone"] { tab.click(target) }
+    tab.press("escape")
+    expect rows(tab).is_empty() and tab.is_visible("Try other words, or fewer filters.")
+    tab.click("Reset")
+    expect rows(tab) == ["Ford", "Wood"] and not tab.is_visible("Reset")
+    expect tab.is_focused(css(search_box)) and tab.value(css(search_box)).is_empty()
   })
 }

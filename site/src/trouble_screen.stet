@@ -1,7 +1,7 @@
 // All the trouble that stands, in one table. Filtered to what won't fade, it's a work party's list.
 import fields
 import page
-import extra/data_table { DataTable }
+import extra/data_table
 import widgets/relative_time { RelativeTime }
 import widgets/toasts
 import ../../share/trouble { Symbol }
@@ -13,9 +13,12 @@ import ./summary
 import ./symbols { SymbolIcon }
 import ./tick_off { Confirmation, TickOffDialog }
 
-// `walk_id` and `number` say where the section is in the first walk that has it.
+// `walk_id` and `number` say where the section is in the first walk that has it. `names` is all
+// that the search reads: the trouble's, the section's and each walk's, with only spaces between
+// them.
 data Spot {
   id: Text,
+  names: Text,
   kind: Text,
   kind_id: Text,
   symbol: Symbol,
@@ -65,6 +68,11 @@ view TroubleScreen() at "/trouble" in Layout {
     }
   }
 
+  fn reset() {
+    @table.show(@table.shown_query.unfiltered())
+    Window.focus("table-search-{@table.id}")
+  }
+
   <title>"Trouble"</title>
   <header>
     <hgroup>
@@ -74,24 +82,42 @@ view TroubleScreen() at "/trouble" in Layout {
       </p>
     </hgroup>
   </header>
-  <DataTable table={@table} label="Standing trouble" empty="No trouble is known of right now.">
-    view cell(spot, field) {
-      match field {
-        "kind" => <span class="with-icon"><SymbolIcon symbol={spot.symbol}/>{spot.kind}</span>
-        "section" => <a href="/walks/{spot.walk_id}#section-{spot.number}">{spot.section}</a>
-        "seen_at" => <RelativeTime at={spot.seen_at} is_past={true}/>
-        "lifetime" if spot.fades_at is some(at) => <span>"Fades " <RelativeTime at={at}/></span>
-        "actions" => <button
-          class="small tick-off"
-          aria-label="It's gone: {spot.kind} at {spot.section}"
-          on.click={await ask(spot)}
-        >
-          "It's gone"
-        </button>
-        else => "{@table.cell_text(spot, field)}"
+  <div class="table-layout">
+    // This is laid out like data_table's Toolbar, whose search box can't be given a label.
+    <div class="table-toolbar">
+      <data_table.Search table={@table} label="Search trouble, section or walk"/>
+      for column in @table.all_columns.filter(it => it.filter) key column.field {
+        <data_table.Filter table={@table} field={column.field}/>
       }
-    }
-  </DataTable>
+      if @table.shown_query.is_filtered() {
+        <button class="table-quiet-button" on.click={reset()}>"Reset"</button>
+      }
+      <div class="table-toolbar-end"><data_table.ColumnChooser table={@table}/></div>
+    </div>
+    <data_table.Table
+      table={@table}
+      label="Standing trouble"
+      empty="No trouble is known of right now."
+    >
+      view cell(spot, field) {
+        match field {
+          "kind" => <span class="with-icon"><SymbolIcon symbol={spot.symbol}/>{spot.kind}</span>
+          "section" => <a href="/walks/{spot.walk_id}#section-{spot.number}">{spot.section}</a>
+          "seen_at" => <RelativeTime at={spot.seen_at} is_past={true}/>
+          "lifetime" if spot.fades_at is some(at) => <span>"Fades " <RelativeTime at={at}/></span>
+          "actions" => <button
+            class="small tick-off"
+            aria-label="It's gone: {spot.kind} at {spot.section}"
+            on.click={await ask(spot)}
+          >
+            "It's gone"
+          </button>
+          else => "{@table.cell_text(spot, field)}"
+        }
+      }
+    </data_table.Table>
+    <data_table.Footer table={@table}/>
+  </div>
 
   // This isn't in its row, which may go while it's open.
   if @asked is some(asked) {
@@ -101,12 +127,12 @@ view TroubleScreen() at "/trouble" in Layout {
 
 fn all_columns(is_signed_in: Bool) -> List<data_table.Column> {
   var shown: List<data_table.Column> = [
-    data_table.column("kind", "Trouble", filter: true),
-    data_table.column("section", "Section", cell_class: "wrap"),
-    data_table.column("walks", "Walks", cell_class: "wrap"),
-    data_table.column("seen_at", "Last seen"),
-    data_table.column("lifetime", "Lifetime", filter: true),
-    data_table.column("blocking", "Blocking", filter: true),
+    data_table.column("kind", "Trouble", filter: true, also_shows: ["names"]),
+    data_table.column("section", "Section", cell_class: "wrap", searchable: false),
+    data_table.column("walks", "Walks", cell_class: "wrap", searchable: false),
+    data_table.column("seen_at", "Last seen", searchable: false),
+    data_table.column("lifetime", "Lifetime", filter: true, searchable: false),
+    data_table.column("blocking", "Blocking", filter: true, searchable: false),
   ]
   if is_signed_in {
     shown.push(data_table.actions_column("Tick off", width: 110))
@@ -124,6 +150,7 @@ fn spots(walks: [WalkStatus]) -> List<Spot> {
         id = "{section.id} {standing.kind_id}"
         if edit found.get(id) is some(listed) {
           listed.walks += ", {walk.name}"
+          listed.names += " {walk.name}"
         } else {
           found[id] = Spot(id, walk, index, standing)
         }
@@ -137,6 +164,7 @@ fn spots(walks: [WalkStatus]) -> List<Spot> {
 fn Spot.new(id: Str, walk: WalkStatus, index: Int, standing: conditions.Standing) -> Spot {
   Spot {
     id,
+    names: "{standing.name} {walk.sections[index].name} {walk.name}",
     kind: standing.name,
     kind_id: standing.kind_id,
     symbol: standing.symbol,
@@ -153,8 +181,24 @@ fn Spot.new(id: Str, walk: WalkStatus, index: Int, standing: conditions.Standing
   }
 }
 
-fn Spot.confirmation(self, uuid: Text, pressed_at: Moment, found: TroubleToTickOff) -> Confirmation {
+fn Spot.confirmation(
+  self,
+  uuid: Text,
+  pressed_at: Moment,
+  found: TroubleToTickOff,
+) -> Confirmation {
   Spot { walk_id, section_id, section, kind_id, kind, symbol, .. } = self
   form_id = FormId.of(uuid) else panic("a UUID fits")
-  Confirmation { form_id, pressed_at, walk_id, section_id, section, kind_id, kind, symbol, sightings: found.sightings, blocks: found.blocks }
+  Confirmation {
+    form_id,
+    pressed_at,
+    walk_id,
+    section_id,
+    section,
+    kind_id,
+    kind,
+    symbol,
+    sightings: found.sightings,
+    blocks: found.blocks,
+  }
 }
