@@ -128,3 +128,36 @@ test "Reset clears the search and the filters, and goes back to the search box" 
     expect tab.is_focused(css(search_box)) and tab.value(css(search_box)).is_empty()
   })
 }
+
+// ## Sorting
+
+fn press_heading(tab: BrowserTab, heading: Str) { tab.click(css("th button", text: heading)) }
+
+// The trouble and the section in each row.
+fn troubles(tab: BrowserTab) -> List<Text> {
+  tab.texts(css("td:nth-child(-n+2)")).chunks(2).map(cells => cells.join(" on "))
+}
+
+test "Lifetime sorts by what fades soonest, then in reverse, and its filter keeps the order" {
+  play(() => {
+    trail = lay_trail()
+    for (section, age) in [(copy trail.ford, 2h), (copy trail.wood, 60h), (copy trail.ridge, 30h)] {
+      _ = trail.steward.send(trail.report([met(section, trail.mud)], ago: age))
+    }
+
+    _ = trail.steward.send(trail.report([met(trail.ford, trail.tree)], ago: 40h))
+    muds: List<Text> = ["Mud on Wood", "Mud on Ridge", "Mud on Ford"]
+    tab = open_tab("/trouble")
+    press_heading(tab, "Lifetime")
+    expect troubles(tab) == muds + ["Tree on Ford"]
+    press_heading(tab, "Lifetime")
+    expect troubles(tab) == (muds + ["Tree on Ford"]).reversed()
+
+    tab.click("Filter by Lifetime")
+    expect tab.texts(css("label:has(input[type=checkbox])"))
+      == ["Fades by itself 3", "Stays until reported gone 1"]
+    tab.click("Fades by itself")
+    tab.press("escape")
+    expect troubles(tab) == muds.reversed()
+  })
+}
