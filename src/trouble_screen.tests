@@ -1,10 +1,12 @@
 import test_tabs { BrowserTab, css, open_tab, wait }
+import time
 import server/scenarios
 import ./account { joined }
+import ./kinds { KindDetails }
 import ./main { play }
 import ./planning
-import ./scenery { Trail, add_section, add_walk, got_past, lay_trail, met, stopped_by }
-import ./state { Name }
+import ./scenery { Trail, add_section, add_walk, got_past, lay_trail, met, noted, stopped_by }
+import ./state { GotPast, Name }
 
 with scenarios, test_tabs
 
@@ -159,5 +161,54 @@ test "Lifetime sorts by what fades soonest, then in reverse, and its filter keep
     tab.click("Fades by itself")
     tab.press("escape")
     expect troubles(tab) == muds.reversed()
+  })
+}
+
+type HoursAgo = Int where 1 <= it <= 71
+type Nuisance = mud | snow | tree
+type Place = ford | wood | ridge
+
+data Seen { kind: Nuisance, place: Place, hours_ago: HoursAgo, got_past: GotPast }
+
+type FewSeen = List<Seen> where it.size <= 9
+
+// What each of a column's cells shows. A time comes before words, since those may mean "never".
+fn shown_in(tab: BrowserTab, column: Int) -> List<(Bool, Int, Text)> {
+  List.filled_by(rows(tab).size, row => {
+    cell = "tbody tr:nth-child({row + 1}) td:nth-child({column + 1})"
+    if tab.count(css("{cell} time")) == 0 { return (true, 0, tab.texts(css(cell)).join("")) }
+    at = time.parse(tab.attribute(css("{cell} time"), "datetime") else "") else panic("it has one")
+    (false, at.ms(), "")
+  })
+}
+
+test "every heading sorts its column by what the cells show, both ways" (reported: FewSeen) {
+  set_time_limit(120s)
+  play(() => {
+    trail = lay_trail()
+    trail.add_spur()
+    snow = trail.steward.send(Server.kinds.add(KindDetails {
+      name: "Snow",
+      symbol: :snow,
+      lifetime: :days(365),
+    }))
+
+    _ = trail.steward.send(trail.report([met(trail.wood, trail.tree), met(trail.ford, snow)]))
+    for seen in reported {
+      section = [trail.ford, trail.wood, trail.ridge][Int(seen.place)]
+      kind = [trail.mud, snow, trail.tree][Int(seen.kind)]
+      found = noted(section, kind, "", seen.got_past)
+      _ = trail.steward.send(trail.report([found], ago: 1h * seen.hours_ago))
+    }
+
+    tab = open_tab("/trouble")
+    for column, heading in tab.texts(css("th")) {
+      for direction in ["ascending", "descending"] {
+        press_heading(tab, heading)
+        expect tab.attribute(css("th", text: heading), "aria-sort") == direction
+        cells = shown_in(tab, column)
+        expect (if direction == "ascending" { cells } else { cells.reversed() }) == cells.sorted()
+      }
+    }
   })
 }
