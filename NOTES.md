@@ -124,6 +124,8 @@ What's saved:
   If it's saved and the row stays, the hiker is told that its reports changed in the meantime.
 - The Trouble table's search lists a row just when each typed word is part of the name of its trouble,
   its section or one of its walks, in upper or lower case. It reads nothing else.
+- Sorted by Lifetime, the Trouble table has what fades soonest first, and what stays until reported
+  gone last, or the reverse. That column's filter only tells those two sorts of trouble apart.
 - The Trouble table says "Blocks the way" or else "Not known to block".
 - The age under a troubled section is its latest sighting's, and under a blocked one it's that of
   the latest sighting that still blocks. Under a clear one it's the latest walk's, and under a

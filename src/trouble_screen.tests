@@ -164,6 +164,30 @@ test "Lifetime sorts by what fades soonest, then in reverse, and its filter keep
   })
 }
 
+test "Lifetime is offered once among the columns, and once among a phone's orders" {
+  set_time_limit(120s)
+  play(() => {
+    trail = lay_trail()
+    for (section, age) in [(copy trail.ford, 2h), (copy trail.wood, 60h)] {
+      _ = trail.steward.send(trail.report([met(section, trail.mud)], ago: age))
+    }
+
+    tab = open_tab("/trouble")
+    tab.click("Columns")
+    expect tab.texts(css("label:has(input[type=checkbox])"))
+      == ["Section", "Walks", "Last seen", "Lifetime", "Blocking"]
+    tab.click(css("label", text: "Lifetime"))
+    expect tab.texts(css("th")) == ["Trouble", "Section", "Walks", "Last seen", "Blocking"]
+    tab.click(css("label", text: "Lifetime"))
+    tab.press("escape")
+
+    tab.resize(360, 740)
+    expect tab.count(css("option", showing: "Lifetime")) == 2  // one for each direction
+    tab.type("Sort by", "Lifetime, ascending")
+    expect rows(tab) == ["Wood", "Ford"]
+  })
+}
+
 type HoursAgo = Int where 1 <= it <= 71
 type Nuisance = mud | snow | tree
 type Place = ford | wood | ridge

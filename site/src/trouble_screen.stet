@@ -29,6 +29,7 @@ data Spot {
   number: Int,
   seen_at: Moment,
   fades_at: Moment?,
+  lasts_until: Moment,  // to sort by, since a blank `fades_at` would come last both ways
   lifetime: Text,
   blocking: Text,
   stamp: Stamp,
@@ -36,11 +37,23 @@ data Spot {
 
 Spot is fields.Fields
 
+const end_of_time = Moment.epoch() + 24h * 365 * 8_000
+
 view TroubleScreen() at "/trouble" in Layout {
   live viewer = await Server.account.viewer()
   live walks = await Server.conditions.all_walks()
   live columns = all_columns(@viewer is not none)
-  live table = data_table.table(spots(@walks), spot => spot.id, @columns, default_sort: "-seen_at")
+  live choices = data_table.column_choices()
+  live table = data_table.table(
+    spots(@walks),
+    spot => spot.id,
+    @columns + [lifetime_filter()],
+    default_sort: "-seen_at",
+    choices: @choices,
+  )
+
+  // The Columns button lists this one's, so that it doesn't offer the filter as a second Lifetime.
+  live chooser = data_table.table(List<Spot>(), spot => spot.id, @columns, choices: @choices)
   var asked: Confirmation? = none
 
   fn ask(spot: Spot) {
@@ -86,13 +99,13 @@ view TroubleScreen() at "/trouble" in Layout {
     // This is laid out like data_table's Toolbar, whose search box can't be given a label.
     <div class="table-toolbar">
       <data_table.Search table={@table} label="Search trouble, section or walk"/>
-      for column in @table.all_columns.filter(it => it.filter) key column.field {
-        <data_table.Filter table={@table} field={column.field}/>
+      for field in ["kind", "lifetime", "blocking"] {
+        <data_table.Filter table={@table} field={field}/>
       }
       if @table.shown_query.is_filtered() {
         <button class="table-quiet-button" on.click={reset()}>"Reset"</button>
       }
-      <div class="table-toolbar-end"><data_table.ColumnChooser table={@table}/></div>
+      <div class="table-toolbar-end"><data_table.ColumnChooser table={@chooser}/></div>
     </div>
     <data_table.Table
       table={@table}
@@ -104,7 +117,10 @@ view TroubleScreen() at "/trouble" in Layout {
           "kind" => <span class="with-icon"><SymbolIcon symbol={spot.symbol}/>{spot.kind}</span>
           "section" => <a href="/walks/{spot.walk_id}#section-{spot.number}">{spot.section}</a>
           "seen_at" => <RelativeTime at={spot.seen_at} is_past={true}/>
-          "lifetime" if spot.fades_at is some(at) => <span>"Fades " <RelativeTime at={at}/></span>
+          "lasts_until" if spot.fades_at is some(at) => <span>
+            "Fades " <RelativeTime at={at}/>
+          </span>
+          "lasts_until" => "{spot.lifetime}"
           "actions" => <button
             class="small tick-off"
             aria-label="It's gone: {spot.kind} at {spot.section}"
@@ -131,7 +147,7 @@ fn all_columns(is_signed_in: Bool) -> List<data_table.Column> {
     data_table.column("section", "Section", cell_class: "wrap", searchable: false),
     data_table.column("walks", "Walks", cell_class: "wrap", searchable: false),
     data_table.column("seen_at", "Last seen", searchable: false),
-    data_table.column("lifetime", "Lifetime", filter: true, searchable: false),
+    data_table.column("lasts_until", "Lifetime", searchable: false),
     data_table.column("blocking", "Blocking", filter: true, searchable: false),
   ]
   if is_signed_in {
@@ -139,6 +155,19 @@ fn all_columns(is_signed_in: Bool) -> List<data_table.Column> {
   }
 
   shown
+}
+
+// A column is sorted and filtered by the same field, so Lifetime's filter has a hidden one of its
+// own.
+fn lifetime_filter() -> data_table.Column {
+  data_table.column(
+    "lifetime",
+    "Lifetime",
+    sortable: false,
+    filter: true,
+    hidden: true,
+    searchable: false,
+  )
 }
 
 // Trouble on a section that several walks share is listed once.
@@ -175,6 +204,7 @@ fn Spot.new(id: Str, walk: WalkStatus, index: Int, standing: conditions.Standing
     number: index + 1,
     seen_at: standing.seen_at,
     fades_at: standing.fading?.at,
+    lasts_until: standing.fading?.at else end_of_time,
     lifetime: if standing.fading is none { "Stays until reported gone" } else { "Fades by itself" },
     blocking: if summary.blocks(standing) { "Blocks the way" } else { "Not known to block" },
     stamp: standing.stamp,
