@@ -13,7 +13,7 @@ Sign in as that admin, who is also a steward. In the Guide, press "Start with th
 ## How it works
 A section's condition is never saved. Only reports and closures are. Each time that they're read, src/evidence.stet works out what the reports add up to, and src/conditions.stet lays the closures over that. A report can't say "clear everything". It names each sighting that's gone or eased, so one that was saved in the meantime survives, whichever arrived first.
 
-The Trouble table has no sightings to name, so each row has a stamp: the id of its latest report, and a digest of them all. Pressing "It's gone" trades that for the ids that the row stood for, and confirming sends those in an ordinary report.
+The Trouble table has no sightings to name, so each row has a stamp: the id of its latest report, and a digest of them all. Pressing "It's gone" trades that for the sightings that the row stood for, and the server's time. The confirmation shows those sightings, and sends them as gone in an ordinary report that has that time.
 
 Start reading there, and go on to src/state.stet for the data and its rules, and src/access.stet for who may see what. The screens are in site/src/, and the .tests files in src/ drive them against the real server.
 
@@ -21,14 +21,14 @@ With 30 walks and 20,000 reports, the server took about 85 ms to work out every 
 
 ### Limits
 - The first screen and the Trouble table are sent one line for each kind of trouble on a section, and no sightings, notes or reasons. A walk's own page is sent every note that stands, and its form also gets those that faded in the last 14 days. So a few accounts can still swamp those two: on a walk of 12 sections, 15 of the longest reports made the page 2.6 MB and the form 2.8 MB, while the first screen stayed at 14 KB.
-- "It's gone" fetches its row's ids, which take 35 bytes each, and no notes. For a row of 20,000 sightings that took 46 ms, and the report was 1.9 MB and saved in 83 ms.
+- "It's gone" fetches its row's sightings, which take about 170 bytes each, and their notes. For a row of 20,000 with short notes, that was 3.6 MB, and Chromium opened the confirmation in 0.3 s. With the longest notes it was 43 MB, and took 1.6 s. Confirming took about half a second either way.
 - The server still reads every note to work out a strip. With 80 MB of them the first screen took 0.2 s, and with 300 MB it failed, since a request may only use 256 MiB.
 - Withdrawing all of an account's reports is one change, and other saves wait for it. That took 3 s for 20,000 reports, and 10 s for 36,500 longer ones, which is a year's allowance. Past a request's limits of 10 s of CPU and 256 MiB, it's refused and withdraws nothing.
 
 ## What's proved, and what's only tested
 The proofs take Stet's store on trust. They say nothing of a call that panics, or that the server turns away as too large.
 
-They also take a walk's time on trust. "Just now" and "It's gone" are dated when they arrive, so one that's sent late counts as a later walk, and can make a section clear. The form asks about the time after 15 minutes, which is only tested. "It's gone" never asks.
+They also take a walk's time on trust. The form's "Just now" is dated when it arrives, so one that's sent late counts as a later walk, and can make a section clear. The form asks about the time after 15 minutes, which is only tested.
 
 ### What the server sends
 From the saved reports and closures to the reply (src/evidence, visits, closures and conditions.stet), it's proved that:
@@ -40,7 +40,7 @@ From the saved reports and closures to the reply (src/evidence, visits, closures
 - A walk's page gets the reason and times of just the closures on its sections that are in force or to come.
 - A section is clear only if a walk found nothing wrong once all its trouble had ended, and it hasn't been closed at any time since. It has that walk's age.
 - The form is sent just the sightings that stand, and those that faded in the last 14 days and haven't been reported gone.
-- "It's gone" is given only sightings of its kind that stand on its section. That they're just the ones that its row showed rests on the row's stamp, and is only tested.
+- "It's gone" is given only sightings of its kind that stand on its section, newest first, with whether any of those blocks, and the server's time. That they're just the ones that its row showed rests on the row's stamp, and is only tested.
 - An unknown section has the age of its last closure's end. If it has had none, or trouble has faded since, it has the age of the sighting that faded last.
 
 Given a section's reports, it's also proved that:
@@ -90,8 +90,9 @@ In site/src/questions, answers, tick_off and summary.stet, it's proved that:
 - Of the sightings that the form is sent, a kind's question has just those that stand, and those that stood at the time of an earlier walk and have faded since. Each listed kind that has any gets a question, and a retired one can only be met there if it stands.
 - A section that's just been ticked has nothing marked as gone or eased. Answering Gone marks just the sightings that it's given as gone, Yes marks just the blocking ones as eased, and no other answer marks any.
 - The form's report has each ticked section of the walk, and none that isn't ticked. That it leaves out one that has since left the walk is only tested.
+- That report is made just when each of its notes has at most 500 characters, and it has them as they were typed.
 - For each section, that report has just the trouble that was picked. It clears or eases just the marked sightings that stood at the time of the walk.
-- The report for "It's gone" has its confirmation's id, walk and one section, and no time of its own. Nothing is met or eased, and what's gone is just that confirmation's sightings, which are all of its kind.
+- The report for "It's gone" has its confirmation's id, time, walk and one section, so it's the same however late it's sent. Nothing is met or eased, and what's gone is just that confirmation's sightings.
 - No screen sends a report that was put together in another way, though that rests on Stet's experimental model of a page.
 - A blocked section's age is the latest of the blocking times that it's sent.
 - A walk reads "Clear all the way" just when it has sections and all are clear.
@@ -102,14 +103,15 @@ That the form's "All clear" badge foretells the strip is only tested, though two
 The screens themselves are only tested. That includes:
 - That the strip draws what the server says, the words of a walk's other headlines, and which filter counts it.
 - That no kind is asked about twice, that Gone and Yes cover the sightings that are drawn, and what the form's warnings say.
-- That unsent answers come back from the device as they were.
+- That unsent answers come back from the device as they were, with notes of any length.
 - That a form or a confirmation keeps its id when it's sent again, and a blank form gets a new one. Saving each just once rests on this.
-- That a confirmation is made from the row that was pressed, and that the table keeps its search, filters and order.
+- That a confirmation is made from the row that was pressed, has the time of that press, and shows the sightings that it will clear. That confirming late makes nothing more clear rests on this.
+- Which rows the Trouble table's search lists, how its headings sort, and that it keeps its search, filters and order.
 
 Nothing can check that a hiker tells the truth, and the server can't tell what their form showed. Anyone who joins can block a section, or clear or ease trouble, and the remedy is for a steward to disable the account, and then press "Withdraw all by this author" on any of its reports.
 
 ## Stet's parts
-The page uses Stet's look, data_table, sortable, dialog, toasts, menus, combobox, relative_time, avatar and icons. It leaves out tooltips, since hikers are on phones, and each section of a strip links to its details instead. It leaves out tabs, since the first screen's buttons only filter one list. People is the starter's own list. In a sentence, site/src/ago.stet takes relative_time's place for the first minute, since that can't say "just now". The report form keeps its answers in a storage slot, since drafts.Autosave doesn't keep a Map.
+The page uses Stet's look, data_table, sortable, dialog, toasts, menus, combobox, relative_time, avatar and icons. It leaves out tooltips, since hikers are on phones, and each section of a strip links to its details instead. It leaves out tabs, since the first screen's buttons only filter one list. People is the starter's own list. The Trouble table places data_table's parts itself, with that package's class names, since its Toolbar can't label the search box. In a sentence, site/src/ago.stet takes relative_time's place for the first minute, since that can't say "just now". The report form keeps its answers in a storage slot, since drafts.Autosave doesn't keep a Map.
 
 ## Putting it online
 Stet's pages are experimental, and `stet doc KNOWN.pages` lists their known bugs.
