@@ -111,14 +111,14 @@ What's saved:
   ordinary report for the first walk that the row lists. It has that one section, with that trouble
   gone and nothing met. The hiker stays on the table, whose search, filters and order don't change,
   and their unsent answers for that walk are kept.
-- The confirmation shows those sightings as the form does: how many there are, when the last was,
+- Its walk is dated when "It's gone" was pressed, by the server's clock, however late it's confirmed
+  or sent again. So it's refused 14 days after the press. If the confirmation was slow to open, the
+  date may be early by up to that wait, but is never before the trouble was last seen.
+- The confirmation shows the row's sightings as the form does: how many there are, when the last was,
   their notes, of which all but the newest three are folded, and whether any of them blocks. If there
   are several, it says that they'll all be reported gone. It doesn't change while it's open.
 - If a row's older sightings have gone or come back since it was drawn, "It's gone" asks nothing. The
   table is brought up to date, and the hiker is asked to look again.
-- Its walk is dated when "It's gone" was pressed, by the server's clock, however late it's confirmed
-  or sent again. So it's refused 14 days after the press. If the confirmation was slow to open, the
-  date may be early by up to that wait, but is never before the trouble was last seen.
 - Pressing "It's gone" needs a connection, since the confirmation fetches that row's sightings and
   their notes. If its report can't be saved, it stays open and says why, and can be sent again.
   If it's saved and the row stays, the hiker is told that its reports changed in the meantime.

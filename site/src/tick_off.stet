@@ -24,13 +24,13 @@ pub data Confirmation {
 }
 
 // An answer that comes within this long is taken to be from the moment of the press.
-const prompt = 1s
+const quick_answer = 1s
 
 // Returns when "It's gone" was pressed, by the server's clock. A poor signal can hold up the press
 // itself, so the time that the device `waited` for its answer is taken off. Some of that was the
 // answer's way back, but the press can't have come before the trouble was `seen_at`.
 pub fn time_of_press(asked_at: Moment, waited: Duration, seen_at: Moment) -> Moment {
-  max(if waited < prompt { asked_at } else { asked_at - waited }, seen_at)
+  max(if waited < quick_answer { asked_at } else { asked_at - waited }, seen_at)
 }
 
 pub view TickOffDialog(asked: Confirmation, on.saved, on.close) {
@@ -72,8 +72,9 @@ pub fn to_report(asked: Confirmation) -> NewReport {
   claim result.form_id == asked.form_id and result.walk_id == asked.walk_id
   claim result.note.is_empty()
 
-  // Only a report with no time of its own is dated by its arrival.
+  // A report with no time of its own would be dated by its arrival, however late that was.
   claim result.walked_at == asked.pressed_at
+
   claim result.sections is [sent]
     and sent.section_id == asked.section_id
     and sent.met.is_empty()
