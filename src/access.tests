@@ -1,3 +1,4 @@
+import calls { ExportCall }
 import server/access_test { Customer }
 import server/scenarios { anonymous }
 import server/two_worlds
@@ -5,7 +6,7 @@ import ./account { joined, signed_in }
 import ./main { play }
 import ./people { invited }
 import ./reports { NewReport }
-import ./scenery { add_section, add_walk, clean, gone, lay_trail, met, new_form }
+import ./scenery { Trail, add_section, add_walk, clean, gone, lay_trail, met, new_form }
 import ./conditions
 import ./kinds { KindDetails }
 import ./logbook
@@ -42,8 +43,11 @@ test "only stewards can tell what a hiker's email address is" with scenarios {
       () => admin.post_call(Server.people.invite("Ann", "amy@example.com", :hiker)),
     )
 
-    // two_worlds can't make up this call by itself.
+    // two_worlds can't make up these calls by itself.
     for outsider in [bo, anonymous()] { _ = outsider.post_call(Server.kinds.add_usual()) }
+    trail = lay_trail()
+    _ = admin.send(trail.report([met(trail.wood, trail.tree)]))
+    _ = bo.send(ticking_off_wood(trail))
   })
 }
 
@@ -101,10 +105,20 @@ test "only its author and stewards can tell what a withdrawn report said" with s
       }
     }
 
+    // "It's gone" is sent notes, and one of the withdrawn reports had cleared this tree.
+    _ = bo.send(ticking_off_wood(trail))
+
     // A retired kind is only refused where it doesn't stand, which could tell him too.
     trail.steward.send(Server.kinds.set_retired(trail.mud, true))
     _ = bo.post_call(trail.report([met(trail.wood, trail.mud)]))
   })
+}
+
+fn ticking_off_wood(trail: Trail) -> ExportCall<conditions.TroubleToTickOff> {
+  :troubled([row]) = copy anonymous()
+      .send(Server.conditions.walk(trail.walk)).walk.sections[1].status
+    else panic("a tree stands there")
+  Server.conditions.to_tick_off(trail.wood, trail.tree, row.stamp)
 }
 
 // List what a lower role may use after `except`, so that a route that's added later is refused too.

@@ -198,9 +198,11 @@ type FewSeen = List<Seen> where it.size <= 9
 
 // What each of a column's cells shows. A time comes before words, since those may mean "never".
 fn shown_in(tab: BrowserTab, column: Int) -> List<(Bool, Int, Text)> {
-  List.filled_by(rows(tab).size, row => {
+  texts = tab.texts(css("td:nth-child({column + 1})"))
+  has_times = tab.count(css("td:nth-child({column + 1}) time")) > 0
+  List.filled_by(texts.size, row => {
     cell = "tbody tr:nth-child({row + 1}) td:nth-child({column + 1})"
-    if tab.count(css("{cell} time")) == 0 { return (true, 0, tab.texts(css(cell)).join("")) }
+    if not has_times or tab.count(css("{cell} time")) == 0 { return (true, 0, copy texts[row]) }
     at = time.parse(tab.attribute(css("{cell} time"), "datetime") else "") else panic("it has one")
     (false, at.ms(), "")
   })
