@@ -6,7 +6,7 @@ import ./account { joined, signed_in }
 import ./main { play }
 import ./people { invited }
 import ./reports { NewReport }
-import ./scenery { Trail, add_section, add_walk, clean, gone, lay_trail, met, new_form }
+import ./scenery { Trail, add_section, add_walk, clean, gone, lay_trail, met, report_on }
 import ./conditions
 import ./kinds { KindDetails }
 import ./logbook
@@ -46,7 +46,7 @@ test "only stewards can tell what a hiker's email address is" with scenarios {
     // two_worlds can't make up these calls by itself.
     for outsider in [bo, anonymous()] { _ = outsider.post_call(Server.kinds.add_usual()) }
     trail = lay_trail()
-    _ = admin.send(trail.report([met(trail.wood, trail.tree)]))
+    trail.save([met(trail.wood, trail.tree)], by: admin)
     _ = bo.send(ticking_off_wood(trail))
   })
 }
@@ -55,7 +55,7 @@ test "a visitor can't tell who wrote a report" with scenarios {
   set_time_limit(5m)
   two_worlds.run(play, worlds => {
     (trail, ann, (bo, _)) = (lay_trail(), joined("ann"), invited("bo"))
-    reporting = trail.report([met(trail.ford, trail.tree)])
+    reporting = report_on(trail.walk, [met(trail.ford, trail.tree)])
     _ = worlds.secretly_either(
       owner: trail.steward,
       outsiders: [anonymous()],
@@ -69,39 +69,32 @@ test "only its author and stewards can tell what a withdrawn report said" with s
   set_time_limit(5m)
   two_worlds.run(play, worlds => {
     (trail, ann, (bo, _)) = (lay_trail(), joined("ann"), invited("bo"))
-    bos = bo.send(trail.report([met(trail.wood, trail.tree)], ago: 9h))
-    one = NewReport {
-      form_id: new_form(),
-      walk_id: trail.walk,
-      walked_at: Clock.now() - 1h,
-      sections: [
-        met(trail.ford, trail.tree),
-        gone(trail.wood, trail.tree, bos),
-        clean(trail.ridge),
-      ],
+    bos = trail.save([met(trail.wood, trail.tree)], ago: 9h, by: bo)
+    one = report_on(
+      trail.walk,
+      [met(trail.ford, trail.tree), gone(trail.wood, trail.tree, bos), clean(trail.ridge)],
+      ago: 1h,
       note: "The farmer is rude.",
-    }
-
-    other = NewReport {
-      form_id: new_form(),
-      walk_id: trail.walk,
-      walked_at: Clock.now() - 5h,
-      sections: [met(trail.ford, trail.tree), met(trail.wood, trail.mud)],
+    )
+    other = report_on(
+      trail.walk,
+      [met(trail.ford, trail.tree), met(trail.wood, trail.mud)],
+      ago: 5h,
       note: "The warden is lazy.",
-    }
+    )
 
     _ = worlds.secretly_either(
       owner: ann,
       outsiders: [bo, anonymous()],
-      () => trail.steward.post_call(Server.reports.withdraw(ann.send(Server.reports.submit(one)))),
-      () => ann.post_call(Server.reports.withdraw(ann.send(Server.reports.submit(other)))),
+      () => trail.steward.post_call(Server.reports.withdraw(ann.send(one))),
+      () => ann.post_call(Server.reports.withdraw(ann.send(other))),
     )
 
     // Bo has the report's id. He guesses at its trouble and its time by reporting things gone.
     id = ann.send(Server.logbook.mine(none)).entries[0].id
     for section_id in [trail.ford, trail.wood] {
       for kind_id in [trail.mud, trail.tree] {
-        _ = bo.post_call(trail.report([gone(section_id, kind_id, id)], ago: 3h))
+        _ = bo.post_call(report_on(trail.walk, [gone(section_id, kind_id, id)], ago: 3h))
       }
     }
 
@@ -110,7 +103,7 @@ test "only its author and stewards can tell what a withdrawn report said" with s
 
     // A retired kind is only refused where it doesn't stand, which could tell him too.
     trail.steward.send(Server.kinds.set_retired(trail.mud, true))
-    _ = bo.post_call(trail.report([met(trail.wood, trail.mud)]))
+    _ = bo.post_call(report_on(trail.walk, [met(trail.wood, trail.mud)]))
   })
 }
 
@@ -138,13 +131,7 @@ fn set_up_users(name: Str) -> Customer {
   (ford, wood) =
     (add_section(admin, walk_id, "Ford", 1.0), add_section(admin, walk_id, "Wood", 1.0))
   admin.send(Server.planning.move_section(walk_id, wood, ford))
-  _ = user.send(Server.reports.submit(NewReport {
-    form_id: new_form(),
-    walk_id,
-    walked_at: none,
-    sections: [clean(ford)],
-    note: name,
-  }))
+  _ = user.send(report_on(walk_id, [clean(ford)], note: name))
 
   kind_id = admin.send(Server.kinds.add(KindDetails {
     name: Name.of("Tree {walk_id}") else panic("an id is short"),
@@ -152,13 +139,7 @@ fn set_up_users(name: Str) -> Customer {
     lifetime: :until_cleared,
   }))
 
-  _ = admin.send(Server.reports.submit(NewReport {
-    form_id: new_form(),
-    walk_id,
-    walked_at: none,
-    sections: [met(wood, kind_id)],
-  }))
-
+  _ = admin.send(report_on(walk_id, [met(wood, kind_id)]))
   :troubled([row]) = copy user.send(Server.conditions.walk(walk_id)).walk.sections[0].status
     else panic("that has just been reported")
   _ = user.send(Server.conditions.to_tick_off(wood, kind_id, row.stamp))

@@ -7,7 +7,7 @@ import ./evidence { SightingId }
 import ./main { play }
 import ./reports { Met, NewReport, Walked }
 import ./scenery {
-  Trail, add_section, clean, got_past, lay_trail, longest_note, met, new_form, stopped_by,
+  Trail, add_section, clean, got_past, lay_trail, longest_note, met, report_on, stopped_by,
 }
 import ./state { Finding, Note, Trouble }
 
@@ -23,7 +23,7 @@ test "one account can't bury the first screen or a walk's page in notes" {
   play(() => {
     (trail, ann) = (lay_trail(), joined("ann"))
     for _ in 0..150 {
-      _ = ann.post_call(trail.report(all_trouble(trail, longest_note())))
+      _ = ann.post_call(report_on(trail.walk, all_trouble(trail, longest_note())))
     }
 
     expect anonymous().post_call(Server.conditions.all_walks()).body.size < 1_000_000
@@ -43,35 +43,25 @@ test "whatever fills them, an account's reports stop at 100 or about a megabyte 
       :trouble => all_trouble(trail, "")
       :trouble_notes => all_trouble(trail, longest_note())
       :gone => {
-        trees =
-          List.filled_by(100, _ => trail.steward.send(trail.report([met(trail.ford, trail.tree)])))
+        trees = List.filled_by(100, _ => trail.save([met(trail.ford, trail.tree)]))
         gone = trees.map(report_id => SightingId { report_id, kind_id: trail.tree })
         [Walked { section_id: trail.ford, gone }]
       }
       :eased => {
         blocked = stopped_by(trail.ford, trail.tree)
-        trees = List.filled_by(100, _ => trail.steward.send(trail.report([blocked])))
+        trees = List.filled_by(100, _ => trail.save([blocked]))
         [got_past(trail.ford, trail.tree, trees)]
       }
     }
 
-    report = NewReport {
-      form_id: new_form(),
-      walk_id: trail.walk,
-      walked_at: none,
-      sections,
-      note: longest_note(),
-    }
-
     var accepted = 0
     for _ in 0..101 {
-      again = NewReport { ..report, form_id: new_form() }
-      id = ann.send(Server.reports.submit(again)) catch _ { break }
+      id = trail.save(sections, note: longest_note(), by: ann) catch _ { break }
       accepted += 1
       if filling is :withdrawals { ann.send(Server.reports.withdraw(id)) }
     }
 
-    reporting = Server.reports.submit(report)
+    reporting = report_on(trail.walk, sections, note: longest_note())
     expect 0 < accepted <= 100
     expect accepted * ann.new_call(reporting).body.size <= 1_000_000
     expect bo.send(reporting) succeeds
@@ -82,7 +72,7 @@ test "only one of three gets the last place, and the day runs from the saving, t
   set_time_limit(120s)
   play(() => {
     (trail, ann) = (lay_trail(), joined("ann"))
-    forms = List.filled_by(103, _ => trail.report([clean(trail.ford)], ago: 100h))
+    forms = List.filled_by(103, _ => report_on(trail.walk, [clean(trail.ford)], ago: 100h))
     for form in forms[..99] { _ = ann.send(form) }
     expect ann.send(forms[0]) fails e and e.code == already_saved  // This takes no place.
     statuses = tasks.map_index(3, i => ann.post_call(forms[99 + i]).status())
@@ -108,7 +98,9 @@ test "a steward can report 30 long walks after a storm, with two notes on every 
       Walked { section_id: add_section(trail.steward, trail.walk, "Stretch", 1.0), met: both }
     })
 
-    for _ in 0..30 { expect trail.steward.send(trail.report(sections)) succeeds }
+    for _ in 0..30 {
+      expect trail.steward.send(report_on(trail.walk, sections)) succeeds
+    }
   })
 }
 

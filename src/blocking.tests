@@ -6,23 +6,22 @@ import ./account { joined }
 import ./logbook
 import ./main { play }
 import ./reports
-import ./scenery { Trail, date_walk, gone, got_past, lay_trail, met, stopped_by, strip }
+import ./scenery { Trail, date_walk, gone, got_past, lay_trail, met, report_on, stopped_by, strip }
 
 with scenarios, test_tabs
 
 test "a sighting blocks again only once every report that eased it is withdrawn" {
   play(() => {
     (trail, ann, bo) = (lay_trail(), joined("ann"), joined("bo"))
-    tree = ann.send(trail.report([stopped_by(trail.ford, trail.tree)]))
-    easings =
-      List.filled_by(2, _ => bo.send(trail.report([got_past(trail.ford, trail.tree, [tree])])))
+    tree = trail.save([stopped_by(trail.ford, trail.tree)], by: ann)
+    easings = List.filled_by(2, _ => trail.save([got_past(trail.ford, trail.tree, [tree])], by: bo))
     for id in easings {
       expect strip(trail.walk)[0] == "Tree"
       bo.send(Server.reports.withdraw(id))
     }
 
     expect strip(trail.walk)[0] == "blocking Tree"
-    _ = bo.send(trail.report([gone(trail.ford, trail.tree, tree)]))
+    trail.save([gone(trail.ford, trail.tree, tree)], by: bo)
     expect strip(trail.walk)[0] == "clear"
   })
 }
@@ -30,10 +29,10 @@ test "a sighting blocks again only once every report that eased it is withdrawn"
 test "a No that's saved at the same time as two Yeses still blocks" {
   play(() => {
     (trail, ann, bo, cy) = (lay_trail(), joined("ann"), joined("bo"), joined("cy"))
-    first = ann.send(trail.report([stopped_by(trail.ford, trail.tree)]))
-    easing = trail.report([got_past(trail.ford, trail.tree, [first])])
+    first = trail.save([stopped_by(trail.ford, trail.tree)], by: ann)
+    easing = report_on(trail.walk, [got_past(trail.ford, trail.tree, [first])])
     ids = simulate(only: [], () => tasks.map_index(3, i => match i {
-      0 => ann.send(trail.report([stopped_by(trail.ford, trail.tree)]))
+      0 => trail.save([stopped_by(trail.ford, trail.tree)], by: ann)
       1 => bo.send(easing)
       else => cy.send(easing)
     }))
@@ -48,13 +47,12 @@ test "a walk is blocked at its first blocked section, which names just the troub
   play(() => {
     (trail, ann) = (lay_trail(), joined("ann"))
     trail.add_spur()
-    _ = ann.send(
-      trail.report(
-        [stopped_by(trail.ridge, trail.mud), stopped_by(trail.wood, trail.tree)],
-        ago: 301m,
-      )
+    trail.save(
+      [stopped_by(trail.ridge, trail.mud), stopped_by(trail.wood, trail.tree)],
+      ago: 301m,
+      by: ann,
     )
-    _ = ann.send(trail.report([met(trail.ford, trail.mud), met(trail.wood, trail.mud)], ago: 61m))
+    trail.save([met(trail.ford, trail.mud), met(trail.wood, trail.mud)], ago: 61m, by: ann)
     tab = open_tab("/")
     expect tab.texts(css(".badge")) == ["Blocked at Wood", "Trouble on 1 of 1 section"]
     expect tab.texts(css(".segmented button"))
@@ -84,10 +82,10 @@ test "a blocked section has the age of its latest No, and the table that of the 
   play(() => {
     (trail, ann, bo, cy) = (lay_trail(), joined("ann"), joined("bo"), joined("cy"))
     trail.add_spur()
-    bos = bo.send(trail.report([stopped_by(trail.ford, trail.tree)], ago: 5h))
-    _ = ann.send(trail.report([stopped_by(trail.ford, trail.tree)], ago: 10h))
-    _ = cy.send(trail.report([met(trail.ford, trail.tree)], ago: 2h))
-    _ = cy.send(trail.report([met(trail.ford, trail.mud)], ago: 1h))
+    bos = trail.save([stopped_by(trail.ford, trail.tree)], ago: 5h, by: bo)
+    trail.save([stopped_by(trail.ford, trail.tree)], ago: 10h, by: ann)
+    trail.save([met(trail.ford, trail.tree)], ago: 2h, by: cy)
+    trail.save([met(trail.ford, trail.mud)], ago: 1h, by: cy)
     tab = open_tab("/walks/{trail.walk}")
     expect tab.texts(css(".finding"))[0] == "Blocked by Tree"
     expect tab.texts(css(".age"))[0] == "5 hours ago"
@@ -107,10 +105,10 @@ test "a blocked section has the age of its latest No, and the table that of the 
 test "a blocked section's age comes from any kind, and not from a No that's eased or has faded" {
   play(() => {
     (trail, ann) = (lay_trail(), joined("ann"))
-    _ = ann.send(trail.report([stopped_by(trail.ford, trail.tree)], ago: 100h))
-    _ = ann.send(trail.report([stopped_by(trail.ford, trail.mud)], ago: 70h))
-    eased = ann.send(trail.report([stopped_by(trail.ford, trail.tree)], ago: 30h))
-    _ = ann.send(trail.report([got_past(trail.ford, trail.tree, [eased])], ago: 1h))
+    trail.save([stopped_by(trail.ford, trail.tree)], ago: 100h, by: ann)
+    trail.save([stopped_by(trail.ford, trail.mud)], ago: 70h, by: ann)
+    eased = trail.save([stopped_by(trail.ford, trail.tree)], ago: 30h, by: ann)
+    trail.save([got_past(trail.ford, trail.tree, [eased])], ago: 1h, by: ann)
     tab = open_tab("/")
     expect tab.texts(css(".age"))[0] == "2 days ago"
     move_clock(3h)
@@ -174,10 +172,10 @@ test "No blocks, Not sure changes nothing, and Yes eases until it's withdrawn" {
 test "a No that reaches an open form still blocks, unless the hiker answers again" {
   play(() => {
     (trail, cy) = (lay_trail(), joined("cy"))
-    _ = trail.steward.send(trail.report([stopped_by(trail.ford, trail.tree)], ago: 5h))
+    trail.save([stopped_by(trail.ford, trail.tree)], ago: 5h)
     tab = fill_in(joined("bo"), trail, ["Ford", "Still there: Tree at Ford", yes_to_tree])
     expect not tab.screen().contains("still blocks")
-    cys = cy.send(trail.report([stopped_by(trail.ford, trail.tree)], ago: 6h))
+    cys = trail.save([stopped_by(trail.ford, trail.tree)], ago: 6h, by: cy)
     if each(false, true) { tab.reload() }
     wait(5s)
     pressed: Str? = each(none, some("Still there: Tree at Ford"), some(yes_to_tree))
@@ -194,7 +192,7 @@ test "a No that reaches an open form still blocks, unless the hiker answers agai
 test "Yes doesn't ease trouble once the walk is moved to before it was seen" {
   play(() => {
     trail = lay_trail()
-    _ = trail.steward.send(trail.report([stopped_by(trail.ford, trail.tree)], ago: 5h))
+    trail.save([stopped_by(trail.ford, trail.tree)], ago: 5h)
     tab = fill_in(joined("bo"), trail, ["Ford", "Still there: Tree at Ford", yes_to_tree])
     date_walk(tab, 8h)
     expect tab.is_visible("Someone couldn't get past this after your walk, so it still blocks.")
@@ -206,7 +204,7 @@ test "Yes doesn't ease trouble once the walk is moved to before it was seen" {
 test "a Yes that's taken back eases nothing" {
   play(() => {
     trail = lay_trail()
-    _ = trail.steward.send(trail.report([stopped_by(trail.ford, trail.tree)], ago: 5h))
+    trail.save([stopped_by(trail.ford, trail.tree)], ago: 5h)
     tab = fill_in(joined("bo"), trail, ["Ford", "Still there: Tree at Ford", yes_to_tree])
     tab.click(
       each("Not sure: getting past Tree at Ford", "Not sure: Tree at Ford", "Gone: Tree at Ford")
@@ -219,8 +217,8 @@ test "a Yes that's taken back eases nothing" {
 test "Yes also reaches a sighting that someone else has eased" {
   play(() => {
     (trail, ann) = (lay_trail(), joined("ann"))
-    tree = trail.steward.send(trail.report([stopped_by(trail.ford, trail.tree)]))
-    anns = ann.send(trail.report([got_past(trail.ford, trail.tree, [tree])]))
+    tree = trail.save([stopped_by(trail.ford, trail.tree)])
+    anns = trail.save([got_past(trail.ford, trail.tree, [tree])], by: ann)
     _ = fill_in(joined("bo"), trail, [
       "Ford",
       "Still there: Tree at Ford",
@@ -235,7 +233,7 @@ test "Yes also reaches a sighting that someone else has eased" {
 test "mud blocks until its blocking sighting fades, whatever else is met or got past" {
   play(() => {
     (trail, bo_reports) = (lay_trail(), each(true, false))
-    _ = trail.steward.send(trail.report([stopped_by(trail.ford, trail.mud)], ago: 70h))
+    trail.save([stopped_by(trail.ford, trail.mud)], ago: 70h)
     if bo_reports {
       _ = fill_in(joined("bo"), trail, [
         "Ford",
@@ -261,10 +259,7 @@ test "mud blocks until its blocking sighting fades, whatever else is met or got 
 test "answers that were kept before the question was asked count as Not sure" {
   play(() => {
     (trail, ann) = (lay_trail(), joined("ann"))
-    id = trail.steward.send(trail.report([
-      stopped_by(trail.ford, trail.tree),
-      met(trail.wood, trail.tree),
-    ]))
+    id = trail.save([stopped_by(trail.ford, trail.tree), met(trail.wood, trail.tree)])
     seen_at = trail.steward.send(Server.logbook.mine(none)).entries[0].walked_at
     sighting =
       `{"id":{"report_id":"REPORT","kind_id":"TREE"},"seen_at":"SEEN","fades_at":null,"note":""}`

@@ -1,7 +1,7 @@
 import test_tabs { BrowserTab, css, open_tab, wait }
 import server/scenarios
 import ./account { joined }
-import ./closures { hour, skip_to, walk_at }
+import ./closures { hour, skip_to }
 import ./main { play }
 import ./people { invited }
 import ./scenery { clean, closing, date_walk, lay_trail, met, strip }
@@ -87,7 +87,7 @@ test "a steward lifts just the closure that they saw" {
 test "a closed section is reported on and stays closed, and then needs a walk from after it reopened" {
   play(() => {
     trail = lay_trail()
-    walk_at(trail, hour(8), clean(trail.ford))
+    trail.save([clean(trail.ford)], at: hour(8))
     id = trail.steward.send(closing(trail.ford))
     skip_to(hour(10))
     tab = joined("ann").open_tab("/walks/{trail.walk}/report")
@@ -133,11 +133,11 @@ test "the badge foretells the strip, and says whether trouble or a closure leave
     )
 
     trail = lay_trail()
-    walk_at(trail, hour(faded) - 72h, met(trail.ford, trail.mud))
+    trail.save([met(trail.ford, trail.mud)], at: hour(faded) - 72h)
     _ = trail.steward.send(closing(trail.ford, until: hour(reopened)))
     _ = trail.steward.send(closing(trail.ford, from: hour(20), until: hour(21)))
     skip_to(hour(16))
-    walk_at(trail, hour(passed), clean(trail.ford))
+    trail.save([clean(trail.ford)], at: hour(passed))
     tab = joined("ann").open_tab("/walks/{trail.walk}/report")
     tab.click("Ford")
     date_walk(tab, 4h)

@@ -7,7 +7,7 @@ import ./main { play }
 import ./people { invited }
 import ./planning
 import ./reports { NewReport, Walked }
-import ./scenery { Trail, clean, closing, gone, lay_trail, met, new_form, stopped_by, strip }
+import ./scenery { clean, closing, gone, lay_trail, met, stopped_by, strip }
 
 with scenarios, test_tabs
 
@@ -72,15 +72,10 @@ test "a reason has 1 to 200 characters" {
 
 // ## The strip
 
-pub fn walk_at(trail: Trail, walked_at: Moment, walked: Walked) -> ignorable Text {
-  report = NewReport { form_id: new_form(), walk_id: trail.walk, walked_at, sections: [walked] }
-  trail.steward.send(Server.reports.submit(report))
-}
-
 test "an open page follows two planned closures, and only a walk from their end makes it clear" {
   play(() => {
     trail = lay_trail()
-    walk_at(trail, hour(8), clean(trail.ford))
+    trail.save([clean(trail.ford)], at: hour(8))
     _ = trail.steward.send(closing(trail.ford, from: hour(12), until: hour(15)))
     _ = trail.steward.send(closing(trail.ford, from: hour(14), until: hour(18)))
     tab = open_tab(each("/", "/walks/{trail.walk}"))
@@ -96,9 +91,9 @@ test "an open page follows two planned closures, and only a walk from their end 
       expect tab.texts(css(".finding"))[0] == finding and tab.texts(css(".age"))[0] == age
     }
 
-    walk_at(trail, hour(18) - 1m, clean(trail.ford))
+    trail.save([clean(trail.ford)], at: hour(18) - 1m)
     expect strip(trail.walk)[0] == "reopened"
-    walk_at(trail, hour(18), clean(trail.ford))
+    trail.save([clean(trail.ford)], at: hour(18))
     expect strip(trail.walk)[0] == "clear"
   })
 }
@@ -106,7 +101,7 @@ test "an open page follows two planned closures, and only a walk from their end 
 test "closures that are lifted before they start count for nothing" {
   play(() => {
     trail = lay_trail()
-    walk_at(trail, hour(8), clean(trail.ford))
+    trail.save([clean(trail.ford)], at: hour(8))
     first = trail.steward.send(closing(trail.ford, from: hour(12), until: hour(15)))
     second = trail.steward.send(closing(trail.ford, from: hour(14), until: hour(18)))
     skip_to(hour(11))
@@ -125,7 +120,7 @@ test "lifting a closure that has ended changes nothing" {
     skip_to(hour(12))
     if was_lifted { trail.steward.send(Server.closures.lift(id)) }
     skip_to(hour(15))
-    walk_at(trail, hour(13), clean(trail.ford))
+    trail.save([clean(trail.ford)], at: hour(13))
     trail.steward.send(Server.closures.lift(id))
     expect strip(trail.walk)[0] == "clear"
   })
@@ -135,9 +130,9 @@ test "a closure outranks a block, and a closed section's trouble is still shown 
   play(() => {
     (trail, ann, is_cleared) = (lay_trail(), joined("ann"), each(false, true))
     trail.add_spur()
-    _ = ann.send(trail.report([stopped_by(trail.ford, trail.tree)]))
+    trail.save([stopped_by(trail.ford, trail.tree)], by: ann)
     id = trail.steward.send(closing(trail.ridge))
-    tree = ann.send(trail.report([met(trail.ridge, trail.tree)]))
+    tree = trail.save([met(trail.ridge, trail.tree)], by: ann)
     tab = open_tab("/")
     expect tab.texts(css(".badge")) == ["Closed at Ridge", "Blocked at Ford"]
     expect tab.texts(css(".segmented button"))
@@ -152,7 +147,7 @@ test "a closure outranks a block, and a closed section's trouble is still shown 
       == ["0.0 km clear", "0.0 km troubled", "2.5 km unknown", "1.0 km blocked", "4.2 km closed"]
 
     if is_cleared {
-      _ = joined("bo").send(trail.report([gone(trail.ridge, trail.tree, tree)]))
+      trail.save([gone(trail.ridge, trail.tree, tree)], by: joined("bo"))
     }
 
     wait(1m)
@@ -166,7 +161,7 @@ test "a closure outranks a block, and a closed section's trouble is still shown 
 test "a section reads Reopened unless its trouble has faded since" {
   play(() => {
     trail = lay_trail()
-    walk_at(trail, hour(12) - 72h, met(trail.ford, trail.mud))
+    trail.save([met(trail.ford, trail.mud)], at: hour(12) - 72h)
     (end, age, sentence) = each(
       (11, "Mud 3 days ago", "Mud was seen 3 days ago. That report faded 2 hours ago"),
       (12, "Reopened 2 hours ago", "Reopened 2 hours ago"),
@@ -186,7 +181,7 @@ test "a section stays closed through reports and withdrawals, and a move out of 
     trail = lay_trail()
     spur = trail.add_spur()
     _ = trail.steward.send(closing(trail.ford))
-    id = trail.steward.send(trail.report([clean(trail.ford)]))
+    id = trail.save([clean(trail.ford)])
     expect strip(spur) == ["closed"]
     trail.steward.send(Server.reports.withdraw_all(id))
     for walk_id in [trail.walk, spur] {

@@ -5,7 +5,7 @@ import server/scenarios { anonymous, kill, move_clock, start }
 import ./account { joined }
 import ./kinds { KindDetails }
 import ./main { play }
-import ./scenery { Trail, add_walk, clean, gone, lay_trail, met, strip }
+import ./scenery { Trail, add_walk, clean, gone, lay_trail, met, report_on, strip }
 import ./planning
 import ./reports
 
@@ -23,15 +23,15 @@ fn sightings_at_ford(trail: Trail) -> List<Sighting> {
 test "mud fades to unknown, a tree stays, and only a later walk makes a section clear" {
   play(() => {
     (trail, ann) = (lay_trail(), joined("ann"))
-    _ = ann.send(trail.report([clean(trail.ford), clean(trail.wood)]))
+    trail.save([clean(trail.ford), clean(trail.wood)], by: ann)
     expect strip(trail.walk) == ["clear", "clear", "unknown"]
-    _ = ann.send(trail.report([met(trail.ford, trail.mud), met(trail.wood, trail.tree)]))
+    trail.save([met(trail.ford, trail.mud), met(trail.wood, trail.tree)], by: ann)
     move_clock(72h - 1m)
-    _ = ann.send(trail.report([clean(trail.ford)]))
+    trail.save([clean(trail.ford)], by: ann)
     expect strip(trail.walk) == ["Mud", "Tree", "unknown"]
     move_clock(2m)
     expect strip(trail.walk) == ["unknown", "Tree", "unknown"]
-    _ = ann.send(trail.report([clean(trail.ford), clean(trail.wood)]))
+    trail.save([clean(trail.ford), clean(trail.wood)], by: ann)
     expect strip(trail.walk) == ["clear", "Tree", "unknown"]
   })
 }
@@ -39,14 +39,13 @@ test "mud fades to unknown, a tree stays, and only a later walk makes a section 
 test "evidence dates from the walk, and not from when it was saved" {
   play(() => {
     (trail, ann) = (lay_trail(), joined("ann"))
-    _ = ann.send(trail.report([clean(trail.wood), clean(trail.ridge)], ago: 1h))
-    _ = ann.send(
-      trail.report(
-        [met(trail.ford, trail.mud), met(trail.wood, trail.mud), met(trail.ridge, trail.tree)],
-        ago: 80h,
-      )
+    trail.save([clean(trail.wood), clean(trail.ridge)], ago: 1h, by: ann)
+    trail.save(
+      [met(trail.ford, trail.mud), met(trail.wood, trail.mud), met(trail.ridge, trail.tree)],
+      ago: 80h,
+      by: ann,
     )
-    _ = ann.send(trail.report([clean(trail.ford), clean(trail.wood)], ago: 10h))
+    trail.save([clean(trail.ford), clean(trail.wood)], ago: 10h, by: ann)
     expect strip(trail.walk) == ["unknown", "clear", "Tree"]
   })
 }
@@ -54,10 +53,10 @@ test "evidence dates from the walk, and not from when it was saved" {
 test "a report that's saved at the same time as two all-clears survives them" {
   play(() => {
     (trail, ann, bo, cy) = (lay_trail(), joined("ann"), joined("bo"), joined("cy"))
-    first = ann.send(trail.report([met(trail.ford, trail.tree)]))
-    all_clear = trail.report([gone(trail.ford, trail.tree, first)])
+    first = trail.save([met(trail.ford, trail.tree)], by: ann)
+    all_clear = report_on(trail.walk, [gone(trail.ford, trail.tree, first)])
     ids = simulate(only: [], () => tasks.map_index(3, i => match i {
-      0 => ann.send(trail.report([met(trail.ford, trail.tree)]))
+      0 => trail.save([met(trail.ford, trail.tree)], by: ann)
       1 => bo.send(all_clear)
       else => cy.send(all_clear)
     }))
@@ -69,9 +68,7 @@ test "a report that's saved at the same time as two all-clears survives them" {
 test "meeting mud again starts its lifetime afresh" {
   play(() => {
     (trail, ann) = (lay_trail(), joined("ann"))
-    for age in [17h, 70h] {
-      _ = ann.send(trail.report([met(trail.ford, trail.mud)], ago: age))
-    }
+    for age in [17h, 70h] { trail.save([met(trail.ford, trail.mud)], ago: age, by: ann) }
 
     [mud] = trouble_at_ford(trail) else panic("there's one kind")
     expect sightings_at_ford(trail).size == 2 and (Clock.now() - mud.seen_at) / 1h == 17
@@ -82,7 +79,7 @@ test "meeting mud again starts its lifetime afresh" {
 test "a new lifetime neither ends a reported tree nor revives faded mud" {
   play(() => {
     (trail, ann) = (lay_trail(), joined("ann"))
-    _ = ann.send(trail.report([met(trail.ford, trail.mud), met(trail.wood, trail.tree)], ago: 120h))
+    trail.save([met(trail.ford, trail.mud), met(trail.wood, trail.tree)], ago: 120h, by: ann)
     for kind in ann.send(Server.kinds.list()) {
       changed = KindDetails {
         ..kind.details,
@@ -92,11 +89,11 @@ test "a new lifetime neither ends a reported tree nor revives faded mud" {
       _ = trail.steward.send(Server.kinds.change(kind.id, Edit.of(kind.details, changed)))
     }
 
-    _ = ann.send(trail.report([met(trail.ridge, trail.mud)], ago: 120h))
+    trail.save([met(trail.ridge, trail.mud)], ago: 120h, by: ann)
     expect strip(trail.walk) == ["unknown", "Tree", "Mud"]
 
     // The first tree still lasts, though the second sighting will fade.
-    _ = ann.send(trail.report([met(trail.wood, trail.tree)]))
+    trail.save([met(trail.wood, trail.tree)], by: ann)
     wood = copy ann.send(Server.conditions.walk(trail.walk)).walk.sections[1]
     expect wood.status is :troubled([trees]) and trees.fading is none
   })
@@ -105,11 +102,11 @@ test "a new lifetime neither ends a reported tree nor revives faded mud" {
 test "a retired kind stays on the strip, and is only reported where it stands" {
   play(() => {
     (trail, ann) = (lay_trail(), joined("ann"))
-    _ = ann.send(trail.report([met(trail.ford, trail.mud), met(trail.wood, trail.tree)]))
+    trail.save([met(trail.ford, trail.mud), met(trail.wood, trail.tree)], by: ann)
     trail.steward.send(Server.kinds.set_retired(trail.tree, true))
     expect strip(trail.walk) == ["Mud", "Tree", "unknown"]
-    _ = ann.send(trail.report([met(trail.wood, trail.tree)]))
-    expect ann.send(trail.report([met(trail.ford, trail.tree)])) fails e
+    trail.save([met(trail.wood, trail.tree)], by: ann)
+    expect ann.send(report_on(trail.walk, [met(trail.ford, trail.tree)])) fails e
       and e.message == "The stewards no longer take reports of Tree."
   })
 }
@@ -117,7 +114,7 @@ test "a retired kind stays on the strip, and is only reported where it stands" {
 test "a section takes its trouble to every walk that it's in" {
   play(() => {
     trail = lay_trail()
-    _ = joined("ann").send(trail.report([met(trail.wood, trail.tree)]))
+    trail.save([met(trail.wood, trail.tree)], by: joined("ann"))
     trail.steward.send(Server.planning.drop_section(trail.walk, trail.wood))
     spur = add_walk(trail.steward, "Spur")
     trail.steward.send(Server.planning.reuse_section(spur, trail.wood))
@@ -131,11 +128,11 @@ test "the form is sent what has faded in 14 days, unless it was withdrawn or rep
     [_too_old, oldest, withdrawn, cleared, latest, standing] = [335h, 333h, 100h, 90h, 80h, 0h].map(
       age => {
         kind = if age == 0h { trail.tree } else { trail.mud }
-        ann.send(trail.report([met(trail.ford, kind)], ago: age))
+        trail.save([met(trail.ford, kind)], ago: age, by: ann)
       }
     ) else panic("there are six")
     ann.send(Server.reports.withdraw(withdrawn))
-    _ = ann.send(trail.report([gone(trail.ford, trail.mud, cleared)], ago: 30h))
+    trail.save([gone(trail.ford, trail.mud, cleared)], ago: 30h, by: ann)
     move_clock(74h)
 
     sent = copy ann.send(Server.conditions.to_report(trail.walk)).histories[trail.ford]
@@ -161,13 +158,13 @@ fn ticking_off_tree(trail: Trail) -> ExportCall<TroubleToTickOff> {
 test "a row stands for its own sightings, and for none that's saved later, however it's dated" {
   play(() => {
     (trail, ann) = (lay_trail(), joined("ann"))
-    _ = ann.send(trail.report([met(trail.ford, trail.mud), met(trail.wood, trail.tree)]))
+    trail.save([met(trail.ford, trail.mud), met(trail.wood, trail.tree)], by: ann)
     trees =
-      [9h, 5h, 1h, 5h].map(age => ann.send(trail.report([met(trail.ford, trail.tree)], ago: age)))
-    _ = ann.send(trail.report([gone(trail.ford, trail.tree, trees[0])]))
+      [9h, 5h, 1h, 5h].map(age => trail.save([met(trail.ford, trail.tree)], ago: age, by: ann))
+    trail.save([gone(trail.ford, trail.tree, trees[0])], by: ann)
     asking = ticking_off_tree(trail)
-    _ = ann.send(trail.report([met(trail.ford, trail.tree)]))
-    _ = ann.send(trail.report([met(trail.ford, trail.tree)], ago: 20h))
+    trail.save([met(trail.ford, trail.tree)], by: ann)
+    trail.save([met(trail.ford, trail.tree)], ago: 20h, by: ann)
 
     expect ann.send(asking).sightings.map(it => it.id.report_id).sorted() == trees[1..]
     expect anonymous().send(asking) fails e and e.kind is :signed_out
@@ -177,8 +174,8 @@ test "a row stands for its own sightings, and for none that's saved later, howev
 test "a row is refused once an older sighting has come back or gone, or both" {
   play(() => {
     (trail, ann) = (lay_trail(), joined("ann"))
-    trees = List.filled_by(3, _ => ann.send(trail.report([met(trail.ford, trail.tree)])))
-    clearing = ann.send(trail.report([gone(trail.ford, trail.tree, trees[0])]))
+    trees = List.filled_by(3, _ => trail.save([met(trail.ford, trail.tree)], by: ann))
+    clearing = trail.save([gone(trail.ford, trail.tree, trees[0])], by: ann)
     asking = ticking_off_tree(trail)
     (comes_back, goes) = each((true, false), (false, true), (true, true))
     if comes_back { ann.send(Server.reports.withdraw(clearing)) }
@@ -195,7 +192,7 @@ test "a report is saved once and kept, even if the server crashes or its disk fa
   play(() => {
     trail = lay_trail()
     same_call = joined("ann").with_header("idempotency-key", "first-report")
-    reporting = trail.report([met(trail.ford, trail.tree)])
+    reporting = report_on(trail.walk, [met(trail.ford, trail.tree)])
     _ = simulate(() => same_call.post_call(reporting))
     _ = same_call.send(reporting)
     kill()

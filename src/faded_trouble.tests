@@ -9,10 +9,6 @@ import ./scenery { Trail, clean, date_walk, gone, lay_trail, met, strip }
 
 with scenarios, test_tabs
 
-fn see_mud(trail: Trail, ago: Duration) -> ignorable Text {
-  trail.steward.send(trail.report([met(trail.ford, trail.mud)], ago: ago))
-}
-
 fn tick_ford(trail: Trail, ago: Duration) -> BrowserTab {
   tab = joined("ann").open_tab("/walks/{trail.walk}/report")
   tab.click("Ford")
@@ -23,7 +19,7 @@ fn tick_ford(trail: Trail, ago: Duration) -> BrowserTab {
 test "mud that has faded since the walk is asked about, with the same three answers" {
   play(() => {
     trail = lay_trail()
-    see_mud(trail, 80h)
+    trail.save([met(trail.ford, trail.mud)], ago: 80h)
     tab = tick_ford(trail, 18h)
     expect tab.texts(css(".trouble p")) == ["Mud seen 3 days ago", "It has faded since your walk"]
     expect tab.texts(css(`.trouble [aria-pressed="true"]`)) == ["Not sure"]
@@ -51,7 +47,7 @@ test "mud that has faded since the walk is asked about, with the same three answ
 test "a walk from after the mud faded, or before it was seen, isn't asked about it" {
   play(() => {
     trail = lay_trail()
-    see_mud(trail, 80h)
+    trail.save([met(trail.ford, trail.mud)], ago: 80h)
     (ago, finding) = each((5h, "clear"), (90h, "unknown"))
     tab = tick_ford(trail, ago)
     expect tab.count(css(".trouble")) == 0
@@ -63,9 +59,9 @@ test "a walk from after the mud faded, or before it was seen, isn't asked about 
 test "faded mud is asked about though someone has walked by since, but not once it's reported gone" {
   play(() => {
     (trail, was_gone) = (lay_trail(), each(false, true))
-    mud = see_mud(trail, 80h)
+    mud = trail.save([met(trail.ford, trail.mud)], ago: 80h)
     found = if was_gone { gone(trail.ford, trail.mud, mud) } else { clean(trail.ford) }
-    _ = trail.steward.send(trail.report([found], ago: 2h))
+    trail.save([found], ago: 2h)
     expect tick_ford(trail, 18h).is_visible("Gone: Mud at Ford") == not was_gone
   })
 }
@@ -73,7 +69,7 @@ test "faded mud is asked about though someone has walked by since, but not once 
 test "standing and faded mud are one question, and Gone leaves faded mud that's saved after it" {
   play(() => {
     trail = lay_trail()
-    for ago in [80h, 50h] { see_mud(trail, ago) }
+    for ago in [80h, 50h] { trail.save([met(trail.ford, trail.mud)], ago: ago) }
     tab = tick_ford(trail, 18h)
     expect tab.texts(css(".trouble p")) == [
       "Mud seen 2 times, last 2 days ago",
@@ -83,7 +79,7 @@ test "standing and faded mud are one question, and Gone leaves faded mud that's 
     tab.click("Gone: Mud at Ford")
 
     (is_overtaken, answers_again) = each((false, false), (true, false), (true, true))
-    if is_overtaken { see_mud(trail, 75h) }
+    if is_overtaken { trail.save([met(trail.ford, trail.mud)], ago: 75h) }
     wait(5s)
     if answers_again { tab.click("Gone: Mud at Ford") }
 
@@ -109,8 +105,8 @@ test "each faded kind has its own question and notes, and Gone for one leaves th
       Met { kind_id: trail.mud, note: "Deep" },
       Met { kind_id: ice, note: "Black" },
     ]
-    _ = trail.steward.send(trail.report([Walked { section_id: trail.ford, met: both }], ago: 80h))
-    _ = trail.steward.send(trail.report([met(trail.ford, trail.tree)], ago: 90h))
+    trail.save([Walked { section_id: trail.ford, met: both }], ago: 80h)
+    trail.save([met(trail.ford, trail.tree)], ago: 90h)
     tab = tick_ford(trail, 18h)
     expect tab.texts(css(".trouble strong, .trouble q")) == ["Tree", "Mud", "Deep", "Ice", "Black"]
     for target in ["Gone: Tree at Ford", "Gone: Mud at Ford"] { tab.click(target) }
@@ -123,8 +119,8 @@ test "each faded kind has its own question and notes, and Gone for one leaves th
 test "Still there is only offered for a retired kind while some of it stands" {
   play(() => {
     (trail, stands) = (lay_trail(), each(false, true))
-    see_mud(trail, 80h)
-    if stands { see_mud(trail, 50h) }
+    trail.save([met(trail.ford, trail.mud)], ago: 80h)
+    if stands { trail.save([met(trail.ford, trail.mud)], ago: 50h) }
     trail.steward.send(Server.kinds.set_retired(trail.mud, true))
     tab = tick_ford(trail, 18h)
     expect tab.is_visible("Still there: Mud at Ford") == stands
@@ -139,7 +135,7 @@ test "Still there is only offered for a retired kind while some of it stands" {
 test "Gone isn't sent for faded mud once the walk is moved to a time that isn't asked about it" {
   play(() => {
     trail = lay_trail()
-    see_mud(trail, 80h)
+    trail.save([met(trail.ford, trail.mud)], ago: 80h)
     tab = tick_ford(trail, 18h)
     tab.click("Gone: Mud at Ford")
     if each(none, some(5h), some(90h)) is some(ago) {
@@ -157,7 +153,7 @@ test "Gone isn't sent for faded mud once the walk is moved to a time that isn't 
 test "Gone that was pressed while the mud stood still counts when it's sent after it has faded" {
   play(() => {
     trail = lay_trail()
-    see_mud(trail, 70h)
+    trail.save([met(trail.ford, trail.mud)], ago: 70h)
     tab = joined("ann").open_tab("/walks/{trail.walk}/report")
     for target in ["Ford", "Gone: Mud at Ford"] { tab.click(target) }
     move_clock(9h)

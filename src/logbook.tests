@@ -4,7 +4,7 @@ import server/scenarios { TestClient, anonymous, checkpoint }
 import ./account { joined, mailed_code, signed_in }
 import ./main { play }
 import ./planning { Outline }
-import ./scenery { add_walk, clean, gone, got_past, lay_trail, met, stopped_by, strip }
+import ./scenery { add_walk, clean, gone, got_past, lay_trail, met, report_on, stopped_by, strip }
 import ./reports
 import ./people
 import ./reset
@@ -14,12 +14,8 @@ with scenarios, test_tabs
 test "the logbook says what each report found, and hides its author from visitors" {
   play(() => {
     (trail, ann, bo) = (lay_trail(), joined("annika"), joined("bo"))
-    bos = bo.send(trail.report([met(trail.wood, trail.tree)], ago: 49h))
-    _ = ann.send(trail.report([
-      clean(trail.ford),
-      gone(trail.wood, trail.tree, bos),
-      clean(trail.ridge),
-    ]))
+    bos = trail.save([met(trail.wood, trail.tree)], ago: 49h, by: bo)
+    trail.save([clean(trail.ford), gone(trail.wood, trail.tree, bos), clean(trail.ridge)], by: ann)
     tab = bo.open_tab("/logbook")
     expect tab.texts(css(".byline")) == ["annika walked Loop just now", "bo walked Loop 2 days ago"]
     expect tab.texts(css(".entry li"))
@@ -37,11 +33,14 @@ test "the logbook says what each report found, and hides its author from visitor
 test "the logbook gives each Yes or No" {
   play(() => {
     trail = lay_trail()
-    _ = joined("ann").send(trail.report([
-      stopped_by(trail.ford, trail.tree),
-      got_past(trail.wood, trail.mud),
-      met(trail.ridge, trail.mud),
-    ]))
+    trail.save(
+      [
+        stopped_by(trail.ford, trail.tree),
+        got_past(trail.wood, trail.mud),
+        met(trail.ridge, trail.mud),
+      ],
+      by: joined("ann"),
+    )
     expect open_tab("/logbook").texts(css(".entry li"))
       == ["Tree on Ford (couldn't get past)", "Mud on Wood (could get past)", "Mud on Ridge"]
   })
@@ -56,11 +55,11 @@ test "a walk shows the six latest walks over its sections, wherever they were re
     }
 
     for hours in [5, 2, 9, 7, 3, 8, 10] {
-      _ = ann.send(trail.report([clean(trail.ford), clean(trail.wood)], ago: 61m * hours))
+      trail.save([clean(trail.ford), clean(trail.wood)], ago: 61m * hours, by: ann)
     }
 
-    _ = ann.send(trail.report([met(trail.wood, trail.mud)], ago: 61m * 4))
-    _ = ann.send(trail.report([clean(trail.ridge)]))
+    trail.save([met(trail.wood, trail.mud)], ago: 61m * 4, by: ann)
+    trail.save([clean(trail.ridge)], by: ann)
     expect ann.open_tab("/walks/{spur}").texts(css(".byline time"))
       == [2, 3, 4, 5, 7, 8].map(hours => "{hours} hours ago")
   })
@@ -69,9 +68,7 @@ test "a walk shows the six latest walks over its sections, wherever they were re
 test "the second page starts where the first one ends" {
   play(() => {
     (trail, ann) = (lay_trail(), joined("ann"))
-    for hours in 1..=22 {
-      _ = ann.send(trail.report([clean(trail.ford)], ago: 61m * hours))
-    }
+    for hours in 1..=22 { trail.save([clean(trail.ford)], ago: 61m * hours, by: ann) }
 
     tab = ann.open_tab(each("/logbook", "/logbook/mine"))
     expect tab.count(css(".entry")) == 20
@@ -83,10 +80,10 @@ test "the second page starts where the first one ends" {
 test "a report outlives its walk, which takes no more" {
   play(() => {
     (trail, ann) = (lay_trail(), joined("ann"))
-    _ = ann.send(trail.report([clean(trail.ford)]))
+    trail.save([clean(trail.ford)], by: ann)
     outline = Outline { name: "Loop", section_ids: [trail.ford, trail.wood, trail.ridge] }
     trail.steward.send(Server.planning.remove_walk(trail.walk, Seen.of(outline)))
-    expect ann.send(trail.report([clean(trail.ford)])) fails e
+    expect ann.send(report_on(trail.walk, [clean(trail.ford)])) fails e
       and e.message == "That walk isn't listed any more."
     expect ann.open_tab("/logbook").texts(css(".byline")) == ["ann walked a former route just now"]
   })
@@ -97,12 +94,11 @@ test "a report outlives its walk, which takes no more" {
 test "a hiker withdraws a mistaken report, and the strip goes back to how it was" {
   play(() => {
     (trail, ann, bo) = (lay_trail(), joined("ann"), joined("bo"))
-    bos = bo.send(trail.report([clean(trail.ford), met(trail.wood, trail.tree)]))
-    _ = ann.send(trail.report([
-      met(trail.ford, trail.mud),
-      gone(trail.wood, trail.tree, bos),
-      clean(trail.ridge),
-    ]))
+    bos = trail.save([clean(trail.ford), met(trail.wood, trail.tree)], by: bo)
+    trail.save(
+      [met(trail.ford, trail.mud), gone(trail.wood, trail.tree, bos), clean(trail.ridge)],
+      by: ann,
+    )
     tab = ann.open_tab("/walks/{trail.walk}")
     expect tab.texts(css(".finding")) == ["Mud", "Clear", "Clear"]
     tab.click("Withdraw")  // This would fail if she were offered it for Bo's report too.
@@ -117,8 +113,8 @@ test "a hiker withdraws a mistaken report, and the strip goes back to how it was
 test "a tree that two hikers saw gone only comes back if both reports are withdrawn" {
   play(() => {
     (trail, ann, bo) = (lay_trail(), joined("ann"), joined("bo"))
-    first = ann.send(trail.report([met(trail.ford, trail.tree)]))
-    all_clear = trail.report([gone(trail.ford, trail.tree, first)])
+    first = trail.save([met(trail.ford, trail.tree)], by: ann)
+    all_clear = report_on(trail.walk, [gone(trail.ford, trail.tree, first)])
     (anns, bos) = (ann.send(all_clear), bo.send(all_clear))
     ann.send(Server.reports.withdraw(anns))
     expect strip(trail.walk)[0] == "clear"
@@ -130,7 +126,7 @@ test "a tree that two hikers saw gone only comes back if both reports are withdr
 test "only its author and stewards can read a report that a steward has withdrawn" {
   play(() => {
     (trail, ann) = (lay_trail(), joined("ann"))
-    withdrawing = Server.reports.withdraw(ann.send(trail.report([clean(trail.ford)])))
+    withdrawing = Server.reports.withdraw(trail.save([clean(trail.ford)], by: ann))
     trail.steward.send(withdrawing)
     ann.send(withdrawing)
     for reader in [ann, copy trail.steward] {
@@ -161,13 +157,13 @@ fn another_bo(steward: TestClient) -> TestClient {
 test "a steward withdraws all of one account's reports from any of them, and not a namesake's" {
   play(() => {
     (trail, ann, bo) = (lay_trail(), joined("ann"), joined("bo"))
-    anns = ann.send(trail.report([met(trail.ford, trail.tree)]))
-    _ = bo.send(trail.report([gone(trail.ford, trail.tree, anns)]))
-    _ = bo.send(trail.report([met(trail.wood, trail.tree)]))
-    third = bo.send(trail.report([met(trail.ridge, trail.mud)]))
+    anns = trail.save([met(trail.ford, trail.tree)], by: ann)
+    trail.save([gone(trail.ford, trail.tree, anns)], by: bo)
+    trail.save([met(trail.wood, trail.tree)], by: bo)
+    third = trail.save([met(trail.ridge, trail.mud)], by: bo)
     bo.send(Server.reports.withdraw(third))
     namesake = another_bo(trail.steward)
-    _ = namesake.send(trail.report([clean(trail.ridge)]))
+    trail.save([clean(trail.ridge)], by: namesake)
     expect namesake.send(Server.reports.withdraw_all(third)) fails e and e.kind is :forbidden
     expect not namesake.open_tab("/logbook").screen().contains("Withdraw all")
 
@@ -187,13 +183,13 @@ test "a steward withdraws all of one account's reports from any of them, and not
 test "reports that are saved while the confirmation is open go too, unless it's canceled" {
   play(() => {
     (trail, bo) = (lay_trail(), joined("bo"))
-    _ = bo.send(trail.report([met(trail.ford, trail.tree)]))
+    trail.save([met(trail.ford, trail.tree)], by: bo)
     tab = trail.steward.open_tab(each("/logbook", "/walks/{trail.walk}"))
     tab.click("Withdraw all by this author")
     expect tab.is_visible("Withdraw 1 report by bo?")
 
     // These push the report whose button was pressed off the screen.
-    for _ in 0..20 { _ = bo.send(trail.report([met(trail.wood, trail.mud)])) }
+    for _ in 0..20 { trail.save([met(trail.wood, trail.mud)], by: bo) }
     wait(5s)
     expect tab.is_visible("Withdraw 21 reports by bo?")
     (answer, left) = each(("Withdraw them all", "unknown unknown"), ("Cancel", "Tree Mud"))

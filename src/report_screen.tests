@@ -37,8 +37,10 @@ test "a visitor joins, and reports only the sections that they walked" {
 test "old trouble only goes if the hiker says that it's gone" {
   play(() => {
     trail = lay_trail()
-    _ = joined("bo").send(
-      trail.report([trail.ford, trail.wood, trail.ridge].map(id => met(id, trail.tree)), ago: 50h)
+    trail.save(
+      [trail.ford, trail.wood, trail.ridge].map(id => met(id, trail.tree)),
+      ago: 50h,
+      by: joined("bo"),
     )
     tab = open_form(trail)
     tab.click("I walked them all")
@@ -57,11 +59,11 @@ test "old trouble only goes if the hiker says that it's gone" {
 test "trouble that reaches an open form survives, unless the hiker answers again" {
   play(() => {
     (trail, bo) = (lay_trail(), joined("bo"))
-    _ = bo.send(trail.report([met(trail.ford, trail.tree)]))
+    trail.save([met(trail.ford, trail.tree)], by: bo)
     tab = open_form(trail)
     tab.click("Ford")
     tab.click("Gone: Tree at Ford")
-    _ = bo.send(trail.report([met(trail.ford, trail.tree)]))
+    trail.save([met(trail.ford, trail.tree)], by: bo)
     wait(5s)
     expect tab.has_text(css(".alert"), "Someone has reported this again")
     expect tab.is_visible("Earlier trouble stays")
@@ -76,13 +78,13 @@ test "trouble that reaches an open form survives, unless the hiker answers again
 test "trouble that overtakes an all-clear on its way to the server survives" {
   play(() => {
     (trail, bo) = (lay_trail(), joined("bo"))
-    _ = bo.send(trail.report([met(trail.ford, trail.mud)]))
+    trail.save([met(trail.ford, trail.mud)], by: bo)
     tab = open_form(trail)
     tab.click("Ford")
     tab.click("Gone: Mud at Ford")
     tab.set_network(:late_request(3s))
     tab.click("Send report")
-    _ = bo.send(trail.report([met(trail.ford, trail.tree)]))
+    trail.save([met(trail.ford, trail.tree)], by: bo)
     expect strip(trail.walk)[0] == "Tree and Mud"
     wait(10s)
     expect strip(trail.walk)[0] == "Tree"
@@ -92,7 +94,7 @@ test "trouble that overtakes an all-clear on its way to the server survives" {
 test "an earlier walk is dated, and leaves trouble that was seen after it" {
   play(() => {
     trail = lay_trail()
-    _ = joined("bo").send(trail.report([met(trail.ford, trail.tree)]))
+    trail.save([met(trail.ford, trail.tree)], by: joined("bo"))
     tab = open_form(trail)
     for target in ["Ford", "Wood", "Gone: Tree at Ford", "Earlier", "Send report"] {
       tab.click(target)
@@ -111,9 +113,7 @@ test "an earlier walk is dated, and leaves trouble that was seen after it" {
 test "the form promises no all-clear for a walk that was made while faded mud still stood" {
   play(() => {
     (trail, bo) = (lay_trail(), joined("bo"))
-    for age in [80h, 50h] {
-      _ = bo.send(trail.report([met(trail.ford, trail.mud)], ago: age))
-    }
+    for age in [80h, 50h] { trail.save([met(trail.ford, trail.mud)], ago: age, by: bo) }
 
     tab = open_form(trail)
     for target in ["Ford", "Gone: Mud at Ford", "Earlier"] { tab.click(target) }
@@ -135,7 +135,7 @@ test "the form promises no all-clear for a walk that was made while faded mud st
 test "the badge is right for the earliest walk that can be reported, and Just now forgets its time" {
   play(() => {
     trail = lay_trail()
-    _ = joined("bo").send(trail.report([met(trail.ford, trail.mud)], ago: 335h))
+    trail.save([met(trail.ford, trail.mud)], ago: 335h, by: joined("bo"))
     move_clock(71h)  // The mud faded 13 days and 22 hours ago, which is an hour after this walk.
     tab = open_form(trail)
     for target in ["Ford", "Earlier"] { tab.click(target) }
@@ -156,8 +156,8 @@ test "the badge agrees with the strip, whatever has happened since Gone was pres
   set_time_limit(120s)
   play(() => {
     (trail, bo) = (lay_trail(), joined("bo"))
-    faded = bo.send(trail.report([met(trail.ford, trail.mud)], ago: 80h))
-    shown = bo.send(trail.report([met(trail.ford, trail.mud)], ago: 72h - 2m))
+    faded = trail.save([met(trail.ford, trail.mud)], ago: 80h, by: bo)
+    shown = trail.save([met(trail.ford, trail.mud)], ago: 72h - 2m, by: bo)
     tab = open_form(trail)
     for target in ["Ford", "Wood", "Gone: Mud at Ford"] { tab.click(target) }
 
@@ -171,10 +171,10 @@ test "the badge agrees with the strip, whatever has happened since Gone was pres
 
     match Since.all[each(0..Since.all.size)] {
       :nothing => {}
-      :clean_walk => _ = bo.send(trail.report([clean(trail.ford)], ago: 2h))
-      :all_clear => _ = bo.send(trail.report([gone(trail.ford, trail.mud, shown)], ago: 10h))
-      :more_mud => _ = bo.send(trail.report([met(trail.ford, trail.mud)], ago: 20h))
-      :faded_mud => _ = bo.send(trail.report([met(trail.ford, trail.mud)], ago: 78h))
+      :clean_walk => trail.save([clean(trail.ford)], ago: 2h, by: bo)
+      :all_clear => trail.save([gone(trail.ford, trail.mud, shown)], ago: 10h, by: bo)
+      :more_mud => trail.save([met(trail.ford, trail.mud)], ago: 20h, by: bo)
+      :faded_mud => trail.save([met(trail.ford, trail.mud)], ago: 78h, by: bo)
       :withdrawal => bo.send(Server.reports.withdraw(faded))
       :fading => wait(4m)
     }
@@ -257,7 +257,7 @@ test "Enter sends a report from the Send button, and from no field" {
 test "a walk that was made while mud stood doesn't clear it by being sent once it has faded" {
   play(() => {
     trail = lay_trail()
-    _ = joined("bo").send(trail.report([met(trail.ford, trail.mud)], ago: 70h))
+    trail.save([met(trail.ford, trail.mud)], ago: 70h, by: joined("bo"))
     tab = open_form(trail)
     tab.click("Ford")
     tab.set_network(:offline)
@@ -339,7 +339,7 @@ test "every kind of answer is saved after any interruption, and Gone still cover
   set_time_limit(120s)
   play(() => {
     (trail, ann, bo) = (lay_trail(), joined("ann"), joined("bo"))
-    _ = bo.send(trail.report([met(trail.ford, trail.tree), met(trail.wood, trail.tree)], ago: 9h))
+    trail.save([met(trail.ford, trail.tree), met(trail.wood, trail.tree)], ago: 9h, by: bo)
     var tab = ann.open_tab("/walks/{trail.walk}/report")
     for target in [
       "Ford",
@@ -370,7 +370,7 @@ test "every kind of answer is saved after any interruption, and Gone still cover
       }
     }
 
-    _ = bo.send(trail.report([met(trail.ford, trail.tree)], ago: 301m))
+    trail.save([met(trail.ford, trail.tree)], ago: 301m, by: bo)
     wait(5s)
     tab.click("Send report")
     expect tab.texts(css(".finding")) == ["Tree", "Mud, Tree", "Unknown"]

@@ -4,7 +4,7 @@ import server/scenarios { TestClient, anonymous, kill, move_clock, start }
 import ./account { joined, signed_in }
 import ./main { play }
 import ./scenery {
-  add_section, clean, gone, got_past, lay_trail, longest_note, met, stopped_by, strip,
+  add_section, clean, gone, got_past, lay_trail, longest_note, met, report_on, stopped_by, strip,
 }
 import ./state { Kind }
 import ./people { invited }
@@ -21,8 +21,10 @@ fn refusal(hiker: TestClient, call: ExportCall<Text>) -> Text {
 test "a report takes an account, and at least one section" {
   play(() => {
     trail = lay_trail()
-    expect anonymous().send(trail.report([clean(trail.ford)])) fails e and e.kind is :signed_out
-    expect refusal(joined("ann"), trail.report([])) == "Tick at least one section that you walked."
+    expect anonymous().send(report_on(trail.walk, [clean(trail.ford)])) fails e
+      and e.kind is :signed_out
+    expect refusal(joined("ann"), report_on(trail.walk, []))
+      == "Tick at least one section that you walked."
   })
 }
 
@@ -30,9 +32,10 @@ test "a walk is in the past, and no more than 14 days ago" {
   play(() => {
     (trail, ann) = (lay_trail(), joined("ann"))
     sections: List<Walked> = [clean(trail.ford)]
-    expect refusal(ann, trail.report(sections, ago: -1m)).starts_with("That time hasn't come yet.")
-    expect refusal(ann, trail.report(sections, ago: 336h - 1m)) == "accepted"
-    expect refusal(ann, trail.report(sections, ago: 336h + 1m))
+    expect refusal(ann, report_on(trail.walk, sections, ago: -1m))
+      .starts_with("That time hasn't come yet.")
+    expect refusal(ann, report_on(trail.walk, sections, ago: 336h - 1m)) == "accepted"
+    expect refusal(ann, report_on(trail.walk, sections, ago: 336h + 1m))
       == "A walk has to be reported within 14 days."
   })
 }
@@ -40,40 +43,42 @@ test "a walk is in the past, and no more than 14 days ago" {
 test "a report can't repeat itself, or name what isn't on the lists" {
   play(() => {
     (trail, ann) = (lay_trail(), joined("ann"))
-    expect refusal(ann, trail.report([clean(trail.ford), met(trail.ford, trail.mud)]))
+    expect refusal(ann, report_on(trail.walk, [clean(trail.ford), met(trail.ford, trail.mud)]))
       == "That report has a section twice."
     twice = Walked { section_id: trail.ford, met: List.filled(2, Met { kind_id: trail.mud }) }
-    expect refusal(ann, trail.report([twice])) == "That report has the same trouble twice."
-    expect refusal(ann, trail.report([met(trail.ford, "dragons")]))
+    expect refusal(ann, report_on(trail.walk, [twice])) == "That report has the same trouble twice."
+    expect refusal(ann, report_on(trail.walk, [met(trail.ford, "dragons")]))
       == "There's no such kind of trouble."
 
     trail.steward.send(Server.planning.drop_section(trail.walk, trail.wood))
-    expect refusal(ann, trail.report([clean(trail.wood)])) == "Wood is no longer part of this walk."
+    expect refusal(ann, report_on(trail.walk, [clean(trail.wood)]))
+      == "Wood is no longer part of this walk."
   })
 }
 
 test "nobody clears trouble on another section, or trouble that was seen after their walk" {
   play(() => {
     (trail, ann, bo) = (lay_trail(), joined("ann"), joined("bo"))
-    anns = ann.send(trail.report([met(trail.wood, trail.tree), clean(trail.ford)], ago: 2h))
-    expect refusal(bo, trail.report([gone(trail.ford, trail.tree, anns)]))
+    anns = trail.save([met(trail.wood, trail.tree), clean(trail.ford)], ago: 2h, by: ann)
+    expect refusal(bo, report_on(trail.walk, [gone(trail.ford, trail.tree, anns)]))
       == "That trouble wasn't reported on Ford."
-    expect refusal(bo, trail.report([gone(trail.wood, trail.tree, anns)], ago: 3h))
+    expect refusal(bo, report_on(trail.walk, [gone(trail.wood, trail.tree, anns)], ago: 3h))
       == "Tree was seen on Wood after your walk, so you can't report it gone."
-    expect refusal(bo, trail.report([gone(trail.wood, trail.tree, anns)], ago: 1h)) == "accepted"
+    expect refusal(bo, report_on(trail.walk, [gone(trail.wood, trail.tree, anns)], ago: 1h))
+      == "accepted"
   })
 }
 
 test "nobody eases trouble on another section, from after their walk, or without a Yes for its kind" {
   play(() => {
     (trail, ann, bo) = (lay_trail(), joined("ann"), joined("bo"))
-    anns = ann.send(trail.report([stopped_by(trail.wood, trail.tree)], ago: 2h))
+    anns = trail.save([stopped_by(trail.wood, trail.tree)], ago: 2h, by: ann)
     easing = got_past(trail.wood, trail.tree, [anns])
-    expect refusal(bo, trail.report([got_past(trail.ford, trail.tree, [anns])]))
+    expect refusal(bo, report_on(trail.walk, [got_past(trail.ford, trail.tree, [anns])]))
       == "That trouble wasn't reported on Ford."
-    expect refusal(bo, trail.report([easing], ago: 3h))
+    expect refusal(bo, report_on(trail.walk, [easing], ago: 3h))
       == "Tree was seen on Wood after your walk, so you can't report it passable."
-    expect refusal(bo, trail.report([got_past(trail.wood, trail.tree, [anns, anns])]))
+    expect refusal(bo, report_on(trail.walk, [got_past(trail.wood, trail.tree, [anns, anns])]))
       == "That report has the same trouble twice."
     for other in [
       clean(trail.wood),
@@ -81,22 +86,22 @@ test "nobody eases trouble on another section, from after their walk, or without
       stopped_by(trail.wood, trail.tree),
       got_past(trail.wood, trail.mud),
     ] {
-      expect refusal(bo, trail.report([Walked { ..other, eased: easing.eased }]))
+      expect refusal(bo, report_on(trail.walk, [Walked { ..other, eased: easing.eased }]))
         == "That report eases trouble without saying that you got past it."
     }
 
-    expect refusal(bo, trail.report([easing], ago: 1h)) == "accepted"
+    expect refusal(bo, report_on(trail.walk, [easing], ago: 1h)) == "accepted"
     ann.send(Server.reports.withdraw(anns))
-    expect refusal(bo, trail.report([easing], ago: 3h)) == "accepted"
+    expect refusal(bo, report_on(trail.walk, [easing], ago: 3h)) == "accepted"
   })
 }
 
 test "an all-clear is accepted if its trouble has just been withdrawn, and doesn't repeat it" {
   play(() => {
     (trail, ann, bo) = (lay_trail(), joined("ann"), joined("bo"))
-    anns = ann.send(trail.report([met(trail.ford, trail.tree)]))
+    anns = trail.save([met(trail.ford, trail.tree)], by: ann)
     ann.send(Server.reports.withdraw(anns))
-    _ = bo.send(trail.report([gone(trail.ford, each(copy trail.tree, "dragons"), anns)]))
+    trail.save([gone(trail.ford, each(copy trail.tree, "dragons"), anns)], by: bo)
     expect strip(trail.walk)[0] == "clear"
     expect bo.send(Server.logbook.everyones(none)).entries[0].lines[0].gone.is_empty()
   })
@@ -105,11 +110,11 @@ test "an all-clear is accepted if its trouble has just been withdrawn, and doesn
 test "two withdrawals and an all-clear of one report all succeed, in any order" {
   play(() => {
     (trail, ann, bo) = (lay_trail(), joined("ann"), joined("bo"))
-    anns = ann.send(trail.report([met(trail.ford, trail.tree), met(trail.wood, trail.tree)]))
+    anns = trail.save([met(trail.ford, trail.tree), met(trail.wood, trail.tree)], by: ann)
     _ = simulate(only: [], () => tasks.map_index(3, i => match i {
       0 => ann.send(Server.reports.withdraw(anns))
       1 => trail.steward.send(Server.reports.withdraw(anns))
-      else => _ = bo.send(trail.report([gone(trail.ford, trail.tree, anns)]))
+      else => _ = trail.save([gone(trail.ford, trail.tree, anns)], by: bo)
     }))
 
     expect strip(trail.walk) == ["clear", "unknown", "unknown"]
@@ -119,7 +124,7 @@ test "two withdrawals and an all-clear of one report all succeed, in any order" 
 test "a form that arrives three times at once is saved once, and is still known after a restart" {
   play(() => {
     (trail, ann) = (lay_trail(), joined("ann"))
-    form = trail.report([met(trail.ford, trail.tree)], ago: 335h)
+    form = report_on(trail.walk, [met(trail.ford, trail.tree)], ago: 335h)
     statuses = simulate(only: [], () => tasks.map_index(3, _ => ann.post_call(form).status()))
     expect statuses.sorted() == [200, 400, 400]
 
@@ -153,7 +158,7 @@ test "nobody's form is refused because someone else has used its id" {
 test "no hiker withdraws all of an account's reports, even their own" {
   play(() => {
     (trail, ann) = (lay_trail(), joined("ann"))
-    id = ann.send(trail.report([met(trail.ford, trail.tree)]))
+    id = trail.save([met(trail.ford, trail.tree)], by: ann)
     for hiker in [ann, joined("bo")] {
       expect hiker.send(Server.reports.author_of(id)) fails e and e.kind is :forbidden
       expect hiker.send(Server.reports.withdraw_all(id)) fails e and e.kind is :forbidden
@@ -166,7 +171,7 @@ test "no hiker withdraws all of an account's reports, even their own" {
 test "a disabled account's reports stay in force until a steward withdraws them" {
   play(() => {
     (trail, (ann, ann_id), (sam, _)) = (lay_trail(), invited("ann"), invited("sam", :steward))
-    ids = List.filled_by(100, _ => ann.send(trail.report([met(trail.ford, trail.tree)])))
+    ids = List.filled_by(100, _ => trail.save([met(trail.ford, trail.tree)], by: ann))
     sam.send(Server.people.set_disabled(ann_id, true))
     expect strip(trail.walk)[0] == "Tree"
     expect sam.send(Server.reports.author_of(ids[50])) == Author { name: "ann", in_force: 100 }
@@ -181,11 +186,11 @@ test "two stewards withdraw all of an account's reports while another hiker repo
   play(() => {
     (trail, ann, bo, (sam, _)) =
       (lay_trail(), joined("ann"), joined("bo"), invited("sam", :steward))
-    ids = [trail.ford, trail.wood].map(place => ann.send(trail.report([met(place, trail.tree)])))
+    ids = [trail.ford, trail.wood].map(place => trail.save([met(place, trail.tree)], by: ann))
     _ = simulate(only: [], () => tasks.map_index(3, i => match i {
       0 => sam.send(Server.reports.withdraw_all(ids[0]))
       1 => trail.steward.send(Server.reports.withdraw_all(ids[1]))
-      else => _ = bo.send(trail.report([met(trail.wood, trail.mud)]))
+      else => _ = trail.save([met(trail.wood, trail.mud)], by: bo)
     }))
 
     expect strip(trail.walk) == ["unknown", "Mud", "unknown"]
@@ -203,7 +208,7 @@ test "ten weeks of the longest reports, which hold over 64 MiB, are withdrawn in
 
     ids = List.filled_by(70, _ => {
       move_clock(24h)
-      signed_in("ann").send(trail.report(sections))
+      trail.save(sections, by: signed_in("ann"))
     })
 
     steward = signed_in("admin")

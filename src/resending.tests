@@ -35,7 +35,7 @@ test "kept answers whose reply was lost don't bring back a tree that has been cl
     morning.click("Send report")
     morning.close()
     move_clock(3h)
-    _ = bo.send(trail.report([gone(trail.ford, trail.tree, report_ids(trail)[0])]))
+    trail.save([gone(trail.ford, trail.tree, report_ids(trail)[0])], by: bo)
     move_clock(6h)
 
     evening = open_form(ann, trail)

@@ -76,10 +76,28 @@ pub fn new_form() -> FormId {
   FormId.of("{uuid.v4(Random.bytes(16))}") else panic("a UUID fits")
 }
 
-// The call that sends a new form, for a walk which ended just now, or else a while `ago`.
-pub fn Trail.report(self, sections: List<Walked>, ago: Duration? = none) -> ExportCall<Text> {
-  walked_at = ago.map(age => Clock.now() - age)
-  Server.reports.submit(NewReport { form_id: new_form(), walk_id: @walk, walked_at, sections })
+// The call that sends a new form. Its walk ended just now, unless `ago` or `at` says when.
+pub fn report_on(
+  walk_id: Str,
+  sections: List<Walked>,
+  ago: Duration? = none,
+  at: Moment? = none,
+  note: Note = "",
+) -> ExportCall<Text> {
+  walked_at = if ago is some(age) { some(Clock.now() - age) } else { at }
+  Server.reports.submit(NewReport { form_id: new_form(), walk_id, walked_at, sections, note })
+}
+
+// Saves a report on the Loop, and returns its id. It's the steward's, unless `by` says whose.
+pub fn Trail.save(
+  self,
+  sections: List<Walked>,
+  ago: Duration? = none,
+  at: Moment? = none,
+  note: Note = "",
+  by: TestClient? = none,
+) -> ignorable Text {
+  (by else @steward).send(report_on(@walk, sections, ago: ago, at: at, note: note))
 }
 
 pub fn longest_note() -> Note { Note.of("🌲".repeat(500)) else panic("that's the limit") }

@@ -11,7 +11,8 @@ import ./main { play }
 import ./planning
 import ./reports
 import ./scenery {
-  Trail, add_section, clean, closing, gone, got_past, lay_trail, met, noted, stopped_by, strip,
+  Trail, add_section, clean, closing, gone, got_past, lay_trail, met, noted, report_on, stopped_by,
+  strip,
 }
 import ./state { GotPast, Name, Note }
 
@@ -28,10 +29,6 @@ fn with_spur() -> Trail {
   trail
 }
 
-fn fell_tree(trail: Trail, ago: Duration = 5h) -> ignorable Text {
-  trail.steward.send(trail.report([met(trail.ford, trail.tree)], ago: ago))
-}
-
 fn tick_off(tab: BrowserTab, button: Str = fords_tree) {
   for target in [button, confirm] { tab.click(target) }
 }
@@ -46,8 +43,10 @@ fn count_reports(trail: Trail, author: Str) -> Int {
 test "ticking a tree off saves an ordinary report for the first walk, which can be withdrawn" {
   play(() => {
     trail = with_spur()
-    _ = joined("ann").send(
-      trail.report([stopped_by(trail.ford, trail.tree), met(trail.wood, trail.tree)], ago: 5h)
+    trail.save(
+      [stopped_by(trail.ford, trail.tree), met(trail.wood, trail.tree)],
+      ago: 5h,
+      by: joined("ann"),
     )
     tab = joined("bo").open_tab("/trouble")
     tab.click(fords_tree)
@@ -78,8 +77,8 @@ test "ticking a tree off saves an ordinary report for the first walk, which can 
 test "one report clears all of a row's sightings, and other trouble there fades to unknown" {
   play(() => {
     trail = with_spur()
-    for age in [20h, 24h, 28h] { fell_tree(trail, age) }
-    _ = trail.steward.send(trail.report([met(trail.ford, trail.mud)], ago: 70h))
+    for age in [20h, 24h, 28h] { trail.save([met(trail.ford, trail.tree)], ago: age) }
+    trail.save([met(trail.ford, trail.mud)], ago: 70h)
     tick_off(joined("bo").open_tab("/trouble"))
     expect count_reports(trail, "bo") == 1 and strip(trail.walk) == ["Mud", "unknown", "unknown"]
     move_clock(3h)
@@ -90,7 +89,7 @@ test "one report clears all of a row's sightings, and other trouble there fades 
 test "a visitor gets no button, and canceling saves nothing" {
   play(() => {
     trail = with_spur()
-    fell_tree(trail)
+    trail.save([met(trail.ford, trail.tree)], ago: 5h)
     visitors = open_tab("/trouble")
     expect rows(visitors) == ["Ford"] and visitors.count(css("td button")) == 0
 
@@ -104,7 +103,7 @@ test "a visitor gets no button, and canceling saves nothing" {
 test "a closed section stays closed once its tree is ticked off, and reopens as unknown" {
   play(() => {
     trail = with_spur()
-    fell_tree(trail)
+    trail.save([met(trail.ford, trail.tree)], ago: 5h)
     closure = trail.steward.send(closing(trail.ford))
     tab = joined("bo").open_tab("/trouble")
     tick_off(tab)
@@ -122,11 +121,11 @@ test "on a phone, the table stays filtered, and the walk's unsent answers are ke
   set_time_limit(120s)
   play(() => {
     trail = with_spur()
-    _ = trail.steward.send(trail.report([
+    trail.save([
       stopped_by(trail.ford, trail.tree),
       met(trail.wood, trail.mud),
       stopped_by(trail.ridge, trail.tree),
-    ]))
+    ])
     tab = joined("bo").open_tab("/walks/{trail.walk}/report")
     tab.resize(360, 740)
     tab.click("Wood")
@@ -149,8 +148,8 @@ test "the search and the order last while one row after another is ticked off" {
   play(() => {
     trail = with_spur()
     trees = [trail.ford, trail.wood, trail.ridge].map(id => met(id, trail.tree))
-    _ = trail.steward.send(trail.report(trees))
-    _ = trail.steward.send(trail.report([met(trail.ridge, trail.mud)]))
+    trail.save(trees)
+    trail.save([met(trail.ridge, trail.mud)])
     tab = joined("bo").open_tab("/trouble")
     tab.type(css("input[type=search]"), "tree")
     wait(1s)
@@ -166,8 +165,8 @@ test "ticking off uses the day's allowance, and says so once that's used up" {
   set_time_limit(120s)
   play(() => {
     (trail, bo) = (with_spur(), joined("bo"))
-    _ = trail.steward.send(trail.report([met(trail.ford, trail.tree), met(trail.wood, trail.tree)]))
-    for _ in 0..99 { _ = bo.send(trail.report([clean(trail.ridge)])) }
+    trail.save([met(trail.ford, trail.tree), met(trail.wood, trail.tree)])
+    for _ in 0..99 { trail.save([clean(trail.ridge)], by: bo) }
     tab = bo.open_tab("/trouble")
     tick_off(tab, "It's gone: Tree at Wood")
     tick_off(tab)
@@ -196,9 +195,9 @@ const oak = "Huge oak at the far end"
 
 fn with_birch_and_oak(ann: TestClient) -> Trail {
   trail = lay_trail()
-  _ = ann.send(trail.report([noted(trail.wood, trail.tree, birch)], ago: 9h))
-  _ = joined("cy").send(trail.report([noted(trail.wood, trail.tree, oak, :no)], ago: 5h))
-  mistake = ann.send(trail.report([noted(trail.wood, trail.tree, "Wrong path")], ago: 1h))
+  trail.save([noted(trail.wood, trail.tree, birch)], ago: 9h, by: ann)
+  trail.save([noted(trail.wood, trail.tree, oak, :no)], ago: 5h, by: joined("cy"))
+  mistake = trail.save([noted(trail.wood, trail.tree, "Wrong path")], ago: 1h, by: ann)
   ann.send(Server.reports.withdraw(mistake))
   trail
 }
@@ -243,9 +242,7 @@ test "the longest names and notes fit a phone, and the confirmation opens at its
     }))
 
     note = Note.of("W".repeat(500)) else panic("that's the limit")
-    for _ in 0..5 {
-      _ = trail.steward.send(trail.report([noted(section, kind, note, :no)]))
-    }
+    for _ in 0..5 { trail.save([noted(section, kind, note, :no)]) }
 
     tab = joined("bo").open_tab("/trouble")
     tab.resize(360, 740)
@@ -265,7 +262,7 @@ test "an open confirmation neither shows nor clears a tree that's reported meanw
     trail = with_birch_and_oak(ann)
     tab = joined("bo").open_tab("/trouble")
     tab.click(woods_tree)
-    _ = ann.send(trail.report([noted(trail.wood, trail.tree, "Ash by the stile")]))
+    trail.save([noted(trail.wood, trail.tree, "Ash by the stile")], by: ann)
     wait(5s)
     expect shown(tab) == birch_and_oak
     for target in [confirm, "Wood"] { tab.click(target) }
@@ -276,10 +273,10 @@ test "an open confirmation neither shows nor clears a tree that's reported meanw
 test "nor does it show one that the table hadn't heard of, or say that the way is blocked" {
   play(() => {
     trail = lay_trail()
-    _ = trail.steward.send(trail.report([noted(trail.wood, trail.tree, birch)], ago: 9h))
+    trail.save([noted(trail.wood, trail.tree, birch)], ago: 9h)
     tab = joined("bo").open_tab("/trouble")
     fall_behind(tab, trail)
-    _ = trail.steward.send(trail.report([noted(trail.wood, trail.tree, oak, :no)], ago: 5h))
+    trail.save([noted(trail.wood, trail.tree, oak, :no)], ago: 5h)
     tab.click(woods_tree)
     expect shown(tab) == ["Tree seen 9 hours ago", birch, "Not known to block"]
     wait(10s)
@@ -296,15 +293,15 @@ data Seen { is_tree: Bool, hours_ago: HoursAgo, got_past: GotPast, fate: Fate, i
 
 type FewSeen = List<Seen> where it.size <= 12
 
-fn save(trail: Trail, number: Int, seen: Seen) {
+fn save_seen(trail: Trail, number: Int, seen: Seen) {
   kind = if seen.is_tree { trail.tree } else { trail.mud }
   note = Note.of("Note {number}") else panic("that's short")
   ago = 1h * seen.hours_ago
-  id = trail.steward.send(trail.report([noted(trail.ford, kind, note, seen.got_past)], ago: ago))
+  id = trail.save([noted(trail.ford, kind, note, seen.got_past)], ago: ago)
   match seen.fate {
     :stands => {}
-    :eased => _ = trail.steward.send(trail.report([got_past(trail.ford, kind, [id])], ago: ago))
-    :cleared => _ = trail.steward.send(trail.report([gone(trail.ford, kind, id)]))
+    :eased => trail.save([got_past(trail.ford, kind, [id])], ago: ago)
+    :cleared => trail.save([gone(trail.ford, kind, id)])
     :withdrawn => trail.steward.send(Server.reports.withdraw(id))
   }
 }
@@ -317,15 +314,15 @@ test "a confirmation shows just what it removes, whatever has been reported" (re
   set_time_limit(120s)
   play(() => {
     trail = lay_trail()
-    fell_tree(trail, 12h)
+    trail.save([met(trail.ford, trail.tree)], ago: 12h)
     for number, seen in reported {
-      if not seen.is_late { save(trail, number, seen) }
+      if not seen.is_late { save_seen(trail, number, seen) }
     }
 
     tab = joined("bo").open_tab("/trouble")
     tab.click(fords_tree)
     for number, seen in reported {
-      if seen.is_late { save(trail, number, seen) }
+      if seen.is_late { save_seen(trail, number, seen) }
     }
 
     wait(5s)
@@ -365,7 +362,7 @@ type Arrival = unseen_by_the_table | during_the_press | while_asking | during_th
 test "a tree that's reported in the meantime survives, and the hiker is told why its row stays" {
   play(() => {
     (trail, arrival) = (with_spur(), Arrival.all[each(0..Arrival.all.size)])
-    fell_tree(trail)
+    trail.save([met(trail.ford, trail.tree)], ago: 5h)
     tab = joined("bo").open_tab("/trouble")
     if arrival is :unseen_by_the_table { fall_behind(tab, trail) }
     if arrival is :during_the_press { tab.set_network(:late_request(1s), only: "to_tick_off") }
@@ -375,7 +372,7 @@ test "a tree that's reported in the meantime survives, and the hiker is told why
       tab.click(confirm)
     }
 
-    second = fell_tree(trail, each(1m, 9h))
+    second = trail.save([met(trail.ford, trail.tree)], ago: each(1m, 9h))
     if arrival is :unseen_by_the_table {
       tab.click(fords_tree)
       expect tab.texts(css("td time")) == ["5 hours ago"]
@@ -392,8 +389,9 @@ test "a tree that's reported in the meantime survives, and the hiker is told why
 test "an old sighting that comes back while the hiker is being asked survives" {
   play(() => {
     trail = with_spur()
-    clearing = trail.steward.send(trail.report([gone(trail.ford, trail.tree, fell_tree(trail))]))
-    fell_tree(trail, 1h)
+    clearing =
+      trail.save([gone(trail.ford, trail.tree, trail.save([met(trail.ford, trail.tree)], ago: 5h))])
+    trail.save([met(trail.ford, trail.tree)], ago: 1h)
     tab = joined("bo").open_tab("/trouble")
     tab.click(fords_tree)
     trail.steward.send(Server.reports.withdraw(clearing))
@@ -406,10 +404,10 @@ test "an old sighting that comes back while the hiker is being asked survives" {
 test "a row whose trouble someone else has cleared is brought up to date, and nothing is asked" {
   play(() => {
     trail = with_spur()
-    tree = fell_tree(trail)
+    tree = trail.save([met(trail.ford, trail.tree)], ago: 5h)
     tab = joined("bo").open_tab("/trouble")
     fall_behind(tab, trail)
-    _ = trail.steward.send(trail.report([gone(trail.ford, trail.tree, tree)]))
+    trail.save([gone(trail.ford, trail.tree, tree)])
     wait(2s)
     tab.click(fords_tree)
     expect tab.screen().contains("The reports of that trouble have changed.")
@@ -421,7 +419,7 @@ test "a row whose trouble someone else has cleared is brought up to date, and no
 test "two hikers who are asked at once each report the tree gone" {
   play(() => {
     (trail, ann, bo) = (with_spur(), joined("ann"), joined("bo"))
-    fell_tree(trail)
+    trail.save([met(trail.ford, trail.tree)], ago: 5h)
     tabs = [ann.open_tab("/trouble"), bo.open_tab("/trouble")]
     for tab in tabs { tab.click(fords_tree) }
     pause = each(0s, 5s)
@@ -445,7 +443,7 @@ test "two hikers who are asked at once each report the tree gone" {
 test "a slow answer for one row doesn't replace the question about another" {
   play(() => {
     trail = with_spur()
-    _ = trail.steward.send(trail.report([met(trail.ford, trail.tree), met(trail.wood, trail.tree)]))
+    trail.save([met(trail.ford, trail.tree), met(trail.wood, trail.tree)])
     tab = joined("bo").open_tab("/trouble")
     tab.set_network(:late_reply(1500ms), only: "to_tick_off")
     tab.click("It's gone: Tree at Wood")
@@ -459,7 +457,7 @@ test "a slow answer for one row doesn't replace the question about another" {
 test "if the section leaves its walk meanwhile, the hiker is told, and can use the next walk" {
   play(() => {
     trail = with_spur()
-    fell_tree(trail)
+    trail.save([met(trail.ford, trail.tree)], ago: 5h)
     tab = joined("bo").open_tab("/trouble")
     tab.click(fords_tree)
     trail.steward.send(Server.planning.drop_section(trail.walk, trail.ford))
@@ -476,7 +474,7 @@ test "if the section leaves its walk meanwhile, the hiker is told, and can use t
 test "a confirmation that the page or the network repeats is one report" {
   play(() => {
     trail = with_spur()
-    fell_tree(trail)
+    trail.save([met(trail.ford, trail.tree)], ago: 5h)
     tab = joined("bo").open_tab("/trouble")
     tab.set_network(each(:lost_reply(1), :lost_reply(3), :repeat(10s)))
     tick_off(tab)
@@ -489,7 +487,7 @@ test "a confirmation that the page or the network repeats is one report" {
 test "a confirmation whose replies are all lost is one report, however often it's pressed" {
   play(() => {
     trail = with_spur()
-    fell_tree(trail)
+    trail.save([met(trail.ford, trail.tree)], ago: 5h)
     tab = joined("bo").open_tab("/trouble")
     tab.click(fords_tree)
     tab.set_network(:lost_reply(test_server.every_time))
@@ -518,7 +516,7 @@ test "a confirmation whose replies are all lost is one report, however often it'
 test "with no connection, the hiker is told at either press, and can try again" {
   play(() => {
     trail = with_spur()
-    fell_tree(trail)
+    trail.save([met(trail.ford, trail.tree)], ago: 5h)
     tab = joined("bo").open_tab("/trouble")
     for target in [fords_tree, confirm] {
       tab.set_network(:offline)
@@ -553,8 +551,8 @@ fn ford_for_a_visitor() -> List<Text> {
 test "a confirmation that only gets through once the mud has faded leaves the section unknown" {
   play(() => {
     trail = lay_trail()
-    fell_tree(trail)
-    _ = trail.steward.send(trail.report([stopped_by(trail.ford, trail.mud)], ago: 71h))
+    trail.save([met(trail.ford, trail.tree)], ago: 5h)
+    trail.save([stopped_by(trail.ford, trail.mud)], ago: 71h)
     tab = joined("bo").open_tab("/trouble")
     tab.click(fords_tree)
     tab.set_network(:offline)
@@ -573,8 +571,8 @@ test "a confirmation that only gets through once the mud has faded leaves the se
 test "so does one that's first sent 10 minutes after the press, when the mud had 5 left" {
   play(() => {
     trail = lay_trail()
-    fell_tree(trail)
-    _ = trail.steward.send(trail.report([stopped_by(trail.ford, trail.mud)], ago: 72h - 5m))
+    trail.save([met(trail.ford, trail.tree)], ago: 5h)
+    trail.save([stopped_by(trail.ford, trail.mud)], ago: 72h - 5m)
     tab = joined("bo").open_tab("/trouble")
     tab.click(fords_tree)
     come_back_after(tab, 10m)
@@ -586,7 +584,7 @@ test "so does one that's first sent 10 minutes after the press, when the mud had
 test "a section that a late confirmation makes clear has the age of the press" {
   play(() => {
     trail = lay_trail()
-    fell_tree(trail)
+    trail.save([met(trail.ford, trail.tree)], ago: 5h)
     tab = joined("bo").open_tab("/trouble")
     tab.click(fords_tree)
     come_back_after(tab, 30h)
@@ -605,7 +603,7 @@ fn with_device_clock(ahead: Duration, steps: fn()) {
 test "a device's wrong clock doesn't date the walk" {
   play(() => {
     (trail, bo) = (lay_trail(), joined("bo"))
-    fell_tree(trail)
+    trail.save([met(trail.ford, trail.tree)], ago: 5h)
     (ahead, seems_seen) = each((-240h, "now"), (1h, "6 hours ago"))
     with_device_clock(ahead, () => {
       tab = bo.open_tab("/trouble")
@@ -621,7 +619,7 @@ test "a device's wrong clock doesn't date the walk" {
 test "a confirmation that's sent 15 days after the press is refused, and the row stays" {
   play(() => {
     trail = lay_trail()
-    fell_tree(trail)
+    trail.save([met(trail.ford, trail.tree)], ago: 5h)
     tab = joined("bo").open_tab("/trouble")
     tab.click(fords_tree)
     come_back_after(tab, 24h * 15)
@@ -635,7 +633,7 @@ test "a confirmation that's sent 15 days after the press is refused, and the row
 test "a press during a closure doesn't count as a walk after it, however late it's confirmed" {
   play(() => {
     trail = lay_trail()
-    fell_tree(trail)
+    trail.save([met(trail.ford, trail.tree)], ago: 5h)
     closure = trail.steward.send(closing(trail.ford))
     tab = joined("bo").open_tab("/trouble")
     tab.click(fords_tree)
@@ -682,9 +680,9 @@ test "whatever holds it up, the walk is dated at the press, and so makes nothing
   play(() => {
     (trail, bo) = (lay_trail(), joined("bo"))
     (hold_up, runs_out) = (each(HoldUp.all), each(RunsOut.all))
-    fell_tree(trail)
+    trail.save([met(trail.ford, trail.tree)], ago: 5h)
     _ = trail.steward.send(match runs_out {
-      :mud => trail.report([met(trail.ford, trail.mud)], ago: 72h - 5s)
+      :mud => report_on(trail.walk, [met(trail.ford, trail.mud)], ago: 72h - 5s)
       :closure => closing(trail.ford, until: Clock.now() + 5s)
     })
 
@@ -699,7 +697,7 @@ test "whatever holds it up, the walk is dated at the press, and so makes nothing
 test "a press that's still unanswered when the phone is put away has to be made again" {
   play(() => {
     trail = lay_trail()
-    fell_tree(trail)
+    trail.save([met(trail.ford, trail.tree)], ago: 5h)
     tab = joined("bo").open_tab("/trouble")
     tab.set_network(:late_request(10s), only: "to_tick_off")
     tab.click(fords_tree)
@@ -711,7 +709,7 @@ test "a press that's still unanswered when the phone is put away has to be made 
 test "trouble that was seen just before the press can be ticked off, though the answer is slow" {
   play(() => {
     (trail, bo) = (lay_trail(), joined("bo"))
-    _ = trail.steward.send(trail.report([met(trail.ford, trail.tree)]))
+    trail.save([met(trail.ford, trail.tree)])
     tab = bo.open_tab("/trouble")
     tab.set_network(:late_reply(1500ms), only: "to_tick_off")
     tab.click(fords_tree)

@@ -5,7 +5,7 @@ import ./account { joined }
 import ./kinds { KindDetails }
 import ./main { play }
 import ./planning
-import ./scenery { Trail, add_section, add_walk, got_past, lay_trail, met, noted, stopped_by }
+import ./scenery { add_section, add_walk, got_past, lay_trail, met, noted, report_on, stopped_by }
 import ./state { GotPast, Name }
 
 with scenarios, test_tabs
@@ -16,8 +16,8 @@ test "standing trouble is listed once, newest first, and faded trouble isn't" {
     expect tab.is_visible("No trouble is known of right now.")
 
     trail.steward.send(Server.planning.reuse_section(add_walk(trail.steward, "Spur"), trail.wood))
-    _ = ann.send(trail.report([met(trail.ford, trail.mud), met(trail.wood, trail.tree)], ago: 100h))
-    _ = ann.send(trail.report([met(trail.ridge, trail.mud)], ago: 30h))
+    trail.save([met(trail.ford, trail.mud), met(trail.wood, trail.tree)], ago: 100h, by: ann)
+    trail.save([met(trail.ridge, trail.mud)], ago: 30h, by: ann)
     tab.reload()
     expect tab.texts(css("td")).chunks(6).map(row => row.join(" | ")) == [
       "Mud | Ridge | Loop | 1 day ago | Fades in 1 day | Not known to block",
@@ -32,8 +32,10 @@ test "the table can be filtered to the trouble that blocks" {
   play(() => {
     trail = lay_trail()
     trail.add_spur()
-    _ = joined("ann").send(
-      trail.report([stopped_by(trail.ford, trail.tree), got_past(trail.wood, trail.mud)], ago: 5h)
+    trail.save(
+      [stopped_by(trail.ford, trail.tree), got_past(trail.wood, trail.mud)],
+      ago: 5h,
+      by: joined("ann"),
     )
     tab = open_tab("/trouble")
     expect tab.count(css("tbody tr")) == 2
@@ -68,8 +70,8 @@ test "the search finds a stage by its name, and not by a time or a lifetime" {
       met(add_section(trail.steward, coast, name, 1.0), trail.tree)
     })
 
-    _ = trail.steward.send(Trail { ..trail, walk: coast }.report(trees, ago: 3h))
-    _ = trail.steward.send(trail.report([met(trail.ford, trail.mud)], ago: 30h))
+    _ = trail.steward.send(report_on(coast, trees, ago: 3h))
+    trail.save([met(trail.ford, trail.mud)], ago: 30h)
     tab = open_tab("/trouble")
     for typed in ["Stage 7", "7 STAGE"] { expect search(tab, typed) == ["Stage 7"] }
     expect search(tab, "Stage 3") == ["Stage 3"]
@@ -88,11 +90,11 @@ test "a row is listed just when each typed word is part of one of its names" {
   play(() => {
     trail = lay_trail()
     trail.add_spur()
-    _ = trail.steward.send(trail.report([
+    trail.save([
       stopped_by(trail.ford, trail.mud),
       met(trail.ridge, trail.tree),
       met(trail.wood, trail.mud),
-    ]))
+    ])
     names: List<(Text, List<Text>)> = [
       ("Ford", ["mud", "ford", "loop", "spur"]),
       ("Ridge", ["tree", "ridge", "loop"]),
@@ -119,7 +121,7 @@ test "a row is listed just when each typed word is part of one of its names" {
 test "Reset clears the search and the filters, and goes back to the search box" {
   play(() => {
     trail = lay_trail()
-    _ = trail.steward.send(trail.report([met(trail.ford, trail.mud), met(trail.wood, trail.tree)]))
+    trail.save([met(trail.ford, trail.mud), met(trail.wood, trail.tree)])
     tab = open_tab("/trouble")
     expect not tab.is_visible("Reset") and search(tab, "ford") == ["Ford"]
     for target in ["Filter by Lifetime", "Stays until reported gone"] { tab.click(target) }
@@ -144,10 +146,10 @@ test "Lifetime sorts by what fades soonest, then in reverse, and its filter keep
   play(() => {
     trail = lay_trail()
     for (section, age) in [(copy trail.ford, 2h), (copy trail.wood, 60h), (copy trail.ridge, 30h)] {
-      _ = trail.steward.send(trail.report([met(section, trail.mud)], ago: age))
+      trail.save([met(section, trail.mud)], ago: age)
     }
 
-    _ = trail.steward.send(trail.report([met(trail.ford, trail.tree)], ago: 40h))
+    trail.save([met(trail.ford, trail.tree)], ago: 40h)
     muds: List<Text> = ["Mud on Wood", "Mud on Ridge", "Mud on Ford"]
     tab = open_tab("/trouble")
     press_heading(tab, "Lifetime")
@@ -169,7 +171,7 @@ test "Lifetime is offered once among the columns, and once among a phone's order
   play(() => {
     trail = lay_trail()
     for (section, age) in [(copy trail.ford, 2h), (copy trail.wood, 60h)] {
-      _ = trail.steward.send(trail.report([met(section, trail.mud)], ago: age))
+      trail.save([met(section, trail.mud)], ago: age)
     }
 
     tab = open_tab("/trouble")
@@ -219,12 +221,12 @@ test "every heading sorts its column by what the cells show, both ways" (reporte
       lifetime: :days(365),
     }))
 
-    _ = trail.steward.send(trail.report([met(trail.wood, trail.tree), met(trail.ford, snow)]))
+    trail.save([met(trail.wood, trail.tree), met(trail.ford, snow)])
     for seen in reported {
       section = [trail.ford, trail.wood, trail.ridge][Int(seen.place)]
       kind = [trail.mud, snow, trail.tree][Int(seen.kind)]
       found = noted(section, kind, "", seen.got_past)
-      _ = trail.steward.send(trail.report([found], ago: 1h * seen.hours_ago))
+      trail.save([found], ago: 1h * seen.hours_ago)
     }
 
     tab = open_tab("/trouble")

@@ -5,8 +5,8 @@ import ./account { joined, signed_in }
 import ./kinds
 import ./main { play }
 import ./planning { WalkDetails }
-import ./reports { NewReport, Walked }
-import ./scenery { add_section, add_walk, clean, closing, gone, met, new_form, noted, stopped_by }
+import ./reports { Walked }
+import ./scenery { add_section, add_walk, clean, closing, gone, met, noted, report_on, stopped_by }
 import ./state { Note }
 
 // Returns the id of its longest walk. Ines and Tom are its hikers.
@@ -34,36 +34,21 @@ pub fn busy_valley() -> Text {
   steward.send(Server.planning.reuse_section(tarn, lane))
   shore = add_section(steward, tarn, "Tarn Shore", 1.9)
 
-  first =
-    report(tom, ridge, 230h, [met(tops, ice), met(quarry, tree)], "Glad of the spikes up top.")
-  report(ines, falls, 130h, [clean(river), noted(stones, flood, "Stones under a foot of water.")])
-  report(tom, ridge, 60h, [
-    noted(wood, tree, "Big beech just past the gate. You can duck under it."),
-    met(moss, mud),
-  ])
-  report(ines, tarn, 27h, [clean(lane), clean(shore)], "Fine with a pushchair.")
-  report(ines, ridge, 3h, [clean(lane), noted(wood, mud, "Ankle deep by the stile."), clean(river)])
-  report(tom, ridge, 1h, [gone(quarry, tree, first)], "Sawn up and stacked.")
-  report(tom, ridge, 8h, [stopped_by(wood, tree)])
+  wintry: List<Walked> = [met(tops, ice), met(quarry, tree)]
+  first = tom.send(report_on(ridge, wintry, ago: 230h, note: "Glad of the spikes up top."))
+  flooded = noted(stones, flood, "Stones under a foot of water.")
+  _ = ines.send(report_on(falls, [clean(river), flooded], ago: 130h))
+  beech = noted(wood, tree, "Big beech just past the gate. You can duck under it.")
+  _ = tom.send(report_on(ridge, [beech, met(moss, mud)], ago: 60h))
+  stroll: List<Walked> = [clean(lane), clean(shore)]
+  _ = ines.send(report_on(tarn, stroll, ago: 27h, note: "Fine with a pushchair."))
+  muddy = noted(wood, mud, "Ankle deep by the stile.")
+  _ = ines.send(report_on(ridge, [clean(lane), muddy, clean(river)], ago: 3h))
+  _ = tom.send(report_on(ridge, [gone(quarry, tree, first)], ago: 1h, note: "Sawn up and stacked."))
+  _ = tom.send(report_on(ridge, [stopped_by(wood, tree)], ago: 8h))
   _ = steward.send(closing(gorge))
   _ = steward.send(closing(moss, from: Clock.now() + 24h, until: Clock.now() + 72h))
   ridge
-}
-
-fn report(
-  hiker: TestClient,
-  walk_id: Str,
-  ago: Duration,
-  sections: List<Walked>,
-  note: Note = "",
-) -> ignorable Text {
-  hiker.send(Server.reports.submit(NewReport {
-    form_id: new_form(),
-    walk_id,
-    walked_at: Clock.now() - ago,
-    sections,
-    note,
-  }))
 }
 
 test "no screen is wider than a phone" with scenarios, test_tabs {

@@ -3,7 +3,7 @@ import server/scenarios
 import ./account { joined }
 import ./main { play }
 import ./reports { Met, NewReport, ReportNote, Walked }
-import ./scenery { add_section, add_walk, clean, lay_trail, met, new_form }
+import ./scenery { add_section, add_walk, clean, lay_trail, met }
 
 with scenarios, test_tabs
 
@@ -12,9 +12,9 @@ test "a walk's screen gives the evidence for each section, and adds up their len
     (trail, ann) = (lay_trail(), joined("ann"))
     _ = add_section(trail.steward, trail.walk, "Lane", 0.6)
     deep = Walked { section_id: trail.wood, met: [Met { kind_id: trail.mud, note: "Knee deep" }] }
-    _ = ann.send(trail.report([met(trail.ford, trail.mud), met(trail.wood, trail.tree)], ago: 121h))
-    _ = ann.send(trail.report([deep], ago: 30h))
-    _ = ann.send(trail.report([met(trail.wood, trail.mud), clean(trail.ridge)], ago: 121m))
+    trail.save([met(trail.ford, trail.mud), met(trail.wood, trail.tree)], ago: 121h, by: ann)
+    trail.save([deep], ago: 30h, by: ann)
+    trail.save([met(trail.wood, trail.mud), clean(trail.ridge)], ago: 121m, by: ann)
 
     tab = open_tab("/")
     tab.click("Loop")
@@ -50,17 +50,10 @@ test "every note can be read, newest first, and the gauge shows the time that's 
     notes: List<ReportNote> = ["Damp", "Soft", "Sticky", "Knee deep"]
     for index, note in notes {
       muddy = Walked { section_id: trail.ford, met: [Met { kind_id: trail.mud, note }] }
-      _ = ann.send(trail.report([muddy], ago: 20h - 1h * index))
+      trail.save([muddy], ago: 20h - 1h * index, by: ann)
     }
 
-    _ = ann.send(Server.reports.submit(NewReport {
-      form_id: new_form(),
-      walk_id: trail.walk,
-      walked_at: none,
-      sections: [clean(trail.wood)],
-      note: "Bluebells!",
-    }))
-
+    trail.save([clean(trail.wood)], note: "Bluebells!", by: ann)
     tab = open_tab("/walks/{trail.walk}")
     tab.click("Earlier notes")
     expect tab.texts(css(".route q")) == ["Knee deep", "Sticky", "Soft", "Damp"]
@@ -72,11 +65,11 @@ test "every note can be read, newest first, and the gauge shows the time that's 
 test "a sentence says just now for the first minute, and never a bare now" {
   play(() => {
     (trail, ann) = (lay_trail(), joined("ann"))
-    _ = ann.send(trail.report([met(trail.wood, trail.tree)], ago: 121m))
+    trail.save([met(trail.wood, trail.tree)], ago: 121m, by: ann)
     tab = open_tab("/walks/{trail.walk}")
     wait(each(0s, 17s))  // So that the page's clock isn't in step with the reports.
-    _ = ann.send(trail.report([met(trail.ridge, trail.mud)], ago: 72h))
-    _ = ann.send(trail.report([clean(trail.ford), met(trail.wood, trail.tree)]))
+    trail.save([met(trail.ridge, trail.mud)], ago: 72h, by: ann)
+    trail.save([clean(trail.ford), met(trail.wood, trail.tree)], by: ann)
     wait(55s)
     expect tab.texts(css(".byline"))[0] == "A hiker walked Loop just now"
     expect tab.texts(css(".age"))[0] == "now"

@@ -5,7 +5,7 @@ import ./conditions
 import ./main { play }
 import ./planning
 import ./reports { Met, ReportNote, Walked }
-import ./scenery { Trail, add_section, add_walk, clean, gone, lay_trail, longest_note, met }
+import ./scenery { Trail, add_walk, clean, gone, lay_trail, longest_note, met }
 
 with scenarios, test_tabs
 
@@ -18,8 +18,8 @@ test "a new site says that it has no walks" {
 test "a visitor sees each section's state and age, and watches mud fade to unknown" {
   play(() => {
     (trail, ann) = (lay_trail(), joined("ann"))
-    _ = ann.send(trail.report([met(trail.ford, trail.mud)], ago: 72h - 1m))
-    _ = ann.send(trail.report([clean(trail.wood)], ago: 5h + 1m))
+    trail.save([met(trail.ford, trail.mud)], ago: 72h - 1m, by: ann)
+    trail.save([clean(trail.wood)], ago: 5h + 1m, by: ann)
     tab = open_tab("/")
     expect tab.texts(css(".place")) == ["1 Ford", "2 Wood", "3 Ridge"]
     expect tab.texts(css(".finding")) == ["Mud", "Clear", "Unknown"]
@@ -40,8 +40,8 @@ test "a visitor sees each section's state and age, and watches mud fade to unkno
 test "a bar is as wide as its section is long, and as strong as its most lasting trouble" {
   play(() => {
     (trail, ann) = (lay_trail(), joined("ann"))
-    _ = ann.send(trail.report([met(trail.ford, trail.mud), met(trail.wood, trail.mud)], ago: 53h))
-    _ = ann.send(trail.report([met(trail.wood, trail.tree)], ago: 100h))
+    trail.save([met(trail.ford, trail.mud), met(trail.wood, trail.mud)], ago: 53h, by: ann)
+    trail.save([met(trail.wood, trail.tree)], ago: 100h, by: ann)
     tab = open_tab("/")
     expect tab.texts(css(".finding"))[1] == "Mud, Tree"
       and tab.texts(css(".age"))[1] == "2 days ago"
@@ -61,7 +61,7 @@ test "walks are in order of name, and can be searched and filtered by their wors
     trail = lay_trail()
     (spur, _) = (add_walk(trail.steward, "Spur"), add_walk(trail.steward, "Empty"))
     trail.steward.send(Server.planning.reuse_section(spur, trail.wood))
-    _ = joined("ann").send(trail.report([met(trail.ford, trail.mud), clean(trail.wood)]))
+    trail.save([met(trail.ford, trail.mud), clean(trail.wood)], by: joined("ann"))
     tab = open_tab("/")
     expect tab.texts(css("h2")) == ["Empty", "Loop", "Spur"]
     expect tab.texts(css(".badge"))
@@ -82,11 +82,11 @@ test "90 more sightings with long notes add nothing to the first screen, and are
   set_time_limit(120s)
   play(() => {
     (trail, ann) = (lay_trail(), joined("ann"))
-    _ = ann.send(trail.report([met(trail.ford, trail.tree)], ago: 3h))
+    trail.save([met(trail.ford, trail.tree)], ago: 3h, by: ann)
     at_first = anonymous().post_call(Server.conditions.all_walks()).body.size
     tree = Met { kind_id: trail.tree, note: longest_note() }
     for _ in 0..90 {
-      _ = ann.send(trail.report([Walked { section_id: trail.ford, met: [tree] }], ago: 121m))
+      trail.save([Walked { section_id: trail.ford, met: [tree] }], ago: 121m, by: ann)
     }
 
     expect anonymous().post_call(Server.conditions.all_walks()).body.size <= at_first + 100
@@ -104,9 +104,9 @@ fn report_every_sort(hiker: TestClient, trail: Trail, note: ReportNote) {
     Walked { section_id: trail.wood, met: [mud] },
     Walked { section_id: trail.ridge, met: [tree] },
   ]
-  id = hiker.send(trail.report(older, ago: 100h))
+  id = trail.save(older, ago: 100h, by: hiker)
   both = Walked { section_id: trail.ford, met: [mud, tree] }
-  _ = hiker.send(trail.report([both, gone(trail.ridge, trail.tree, id)], ago: 1h))
+  trail.save([both, gone(trail.ridge, trail.tree, id)], ago: 1h, by: hiker)
 }
 
 test "all that the first screen or the Trouble table receives stays its size, as reports pile up" {
