@@ -5,9 +5,8 @@ import server/two_worlds
 import ./account { joined, signed_in }
 import ./main { play }
 import ./people { invited }
-import ./reports { NewReport }
-import ./scenery { Trail, add_section, add_walk, clean, gone, lay_trail, met, report_on }
-import ./conditions
+import ./reports
+import ./scenery { add_section, add_walk, clean, gone, lay_trail, met, report_on, ticking_off }
 import ./kinds { KindDetails }
 import ./logbook
 import ./planning
@@ -47,7 +46,7 @@ test "only stewards can tell what a hiker's email address is" with scenarios {
     for outsider in [bo, anonymous()] { _ = outsider.post_call(Server.kinds.add_usual()) }
     trail = lay_trail()
     trail.save([met(trail.wood, trail.tree)], by: admin)
-    _ = bo.send(ticking_off_wood(trail))
+    _ = bo.send(ticking_off(trail.walk, trail.wood, trail.tree))
   })
 }
 
@@ -99,19 +98,12 @@ test "only its author and stewards can tell what a withdrawn report said" with s
     }
 
     // "It's gone" is sent notes, and one of the withdrawn reports had cleared this tree.
-    _ = bo.send(ticking_off_wood(trail))
+    _ = bo.send(ticking_off(trail.walk, trail.wood, trail.tree))
 
     // A retired kind is only refused where it doesn't stand, which could tell him too.
     trail.steward.send(Server.kinds.set_retired(trail.mud, true))
     _ = bo.post_call(report_on(trail.walk, [met(trail.wood, trail.mud)]))
   })
-}
-
-fn ticking_off_wood(trail: Trail) -> ExportCall<conditions.TroubleToTickOff> {
-  :troubled([row]) = copy anonymous()
-      .send(Server.conditions.walk(trail.walk)).walk.sections[1].status
-    else panic("a tree stands there")
-  Server.conditions.to_tick_off(trail.wood, trail.tree, row.stamp)
 }
 
 // List what a lower role may use after `except`, so that a route that's added later is refused too.
@@ -140,9 +132,7 @@ fn set_up_users(name: Str) -> Customer {
   }))
 
   _ = admin.send(report_on(walk_id, [met(wood, kind_id)]))
-  :troubled([row]) = copy user.send(Server.conditions.walk(walk_id)).walk.sections[0].status
-    else panic("that has just been reported")
-  _ = user.send(Server.conditions.to_tick_off(wood, kind_id, row.stamp))
+  _ = user.send(ticking_off(walk_id, wood, kind_id))
 
   Customer {
     people: [user],

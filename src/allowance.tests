@@ -5,7 +5,7 @@ import ./account { joined }
 import ./conditions
 import ./evidence { SightingId }
 import ./main { play }
-import ./reports { Met, NewReport, Walked }
+import ./reports { Walked }
 import ./scenery {
   Trail, add_section, clean, got_past, lay_trail, longest_note, met, report_on, stopped_by,
 }
@@ -14,8 +14,7 @@ import ./state { Finding, Note, Trouble }
 with scenarios
 
 fn all_trouble(trail: Trail, note: Note) -> List<Walked> {
-  both = [trail.mud, trail.tree].map(kind_id => Met { kind_id, note })
-  [trail.ford, trail.wood, trail.ridge].map(section_id => Walked { section_id, met: both })
+  [trail.ford, trail.wood, trail.ridge].map(section_id => trail.mud_and_tree(section_id, note))
 }
 
 test "one account can't bury the first screen or a walk's page in notes" {
@@ -93,9 +92,8 @@ test "a steward can report 30 long walks after a storm, with two notes on every 
   play(() => {
     trail = lay_trail()
     note = Note.of("A big beech is down. ".repeat(5)) else panic("that's short")
-    both = [trail.mud, trail.tree].map(kind_id => Met { kind_id, note })
     sections = List.filled_by(12, _ => {
-      Walked { section_id: add_section(trail.steward, trail.walk, "Stretch", 1.0), met: both }
+      trail.mud_and_tree(add_section(trail.steward, trail.walk, "Stretch", 1.0), note)
     })
 
     for _ in 0..30 {

@@ -3,10 +3,9 @@ import tasks
 import test_tabs { BrowserTab, css, open_tab, wait }
 import server/scenarios { TestClient, move_clock }
 import ./account { joined }
-import ./logbook
 import ./main { play }
 import ./reports
-import ./scenery { Trail, date_walk, gone, got_past, lay_trail, met, report_on, stopped_by, strip }
+import ./scenery { date_walk, gone, got_past, lay_trail, met, report_on, stopped_by, strip }
 
 with scenarios, test_tabs
 
@@ -119,19 +118,13 @@ test "a blocked section's age comes from any kind, and not from a No that's ease
 
 // ## The form
 
-fn fill_in(hiker: TestClient, trail: Trail, presses: [Str]) -> BrowserTab {
-  tab = hiker.open_tab("/walks/{trail.walk}/report")
-  for target in presses { tab.click(target) }
-  tab
-}
-
 const yes_to_tree = "Yes: getting past Tree at Ford"
 
 test "No blocks, Not sure changes nothing, and Yes eases until it's withdrawn" {
   play(() => {
     trail = lay_trail()
     trail.add_spur()
-    anns = fill_in(joined("ann"), trail, ["Ford", "Wood", "Tree met at Ford", "Mud met at Wood"])
+    anns = trail.open_form(joined("ann"), ["Ford", "Wood", "Tree met at Ford", "Mud met at Wood"])
     expect anns.texts(css(".getting-past p"))
       == ["Tree: Could you get past it?", "Mud: Could you get past it?"]
     date_walk(anns, 5h)
@@ -147,7 +140,7 @@ test "No blocks, Not sure changes nothing, and Yes eases until it's withdrawn" {
     expect anns.texts(css(".badge")) == ["Blocked at Ford", "Blocked at Ford"]
     expect anns.is_visible("No way through 2") and anns.is_visible("Troubled 0")
 
-    bos = fill_in(joined("bo"), trail, [])
+    bos = trail.open_form(joined("bo"))
     expect bos.is_visible("Now: Blocked by Tree")
     for target in ["Ford", "Wood", "Still there: Tree at Ford"] { bos.click(target) }
     expect bos.texts(css(".blocks")) == ["Tree blocks the way"]
@@ -155,7 +148,7 @@ test "No blocks, Not sure changes nothing, and Yes eases until it's withdrawn" {
     bos.click("Send report")
     expect bos.is_visible("7.7 km · Blocked at Ford")
 
-    cys = fill_in(joined("cy"), trail, [
+    cys = trail.open_form(joined("cy"), [
       "Ford",
       "Still there: Tree at Ford",
       yes_to_tree,
@@ -173,7 +166,7 @@ test "a No that reaches an open form still blocks, unless the hiker answers agai
   play(() => {
     (trail, cy) = (lay_trail(), joined("cy"))
     trail.save([stopped_by(trail.ford, trail.tree)], ago: 5h)
-    tab = fill_in(joined("bo"), trail, ["Ford", "Still there: Tree at Ford", yes_to_tree])
+    tab = trail.open_form(joined("bo"), ["Ford", "Still there: Tree at Ford", yes_to_tree])
     expect not tab.screen().contains("still blocks")
     cys = trail.save([stopped_by(trail.ford, trail.tree)], ago: 6h, by: cy)
     if each(false, true) { tab.reload() }
@@ -193,7 +186,7 @@ test "Yes doesn't ease trouble once the walk is moved to before it was seen" {
   play(() => {
     trail = lay_trail()
     trail.save([stopped_by(trail.ford, trail.tree)], ago: 5h)
-    tab = fill_in(joined("bo"), trail, ["Ford", "Still there: Tree at Ford", yes_to_tree])
+    tab = trail.open_form(joined("bo"), ["Ford", "Still there: Tree at Ford", yes_to_tree])
     date_walk(tab, 8h)
     expect tab.is_visible("Someone couldn't get past this after your walk, so it still blocks.")
     tab.click("Send report")
@@ -205,7 +198,7 @@ test "a Yes that's taken back eases nothing" {
   play(() => {
     trail = lay_trail()
     trail.save([stopped_by(trail.ford, trail.tree)], ago: 5h)
-    tab = fill_in(joined("bo"), trail, ["Ford", "Still there: Tree at Ford", yes_to_tree])
+    tab = trail.open_form(joined("bo"), ["Ford", "Still there: Tree at Ford", yes_to_tree])
     tab.click(
       each("Not sure: getting past Tree at Ford", "Not sure: Tree at Ford", "Gone: Tree at Ford")
     )
@@ -219,7 +212,7 @@ test "Yes also reaches a sighting that someone else has eased" {
     (trail, ann) = (lay_trail(), joined("ann"))
     tree = trail.save([stopped_by(trail.ford, trail.tree)])
     anns = trail.save([got_past(trail.ford, trail.tree, [tree])], by: ann)
-    _ = fill_in(joined("bo"), trail, [
+    _ = trail.open_form(joined("bo"), [
       "Ford",
       "Still there: Tree at Ford",
       yes_to_tree,
@@ -235,7 +228,7 @@ test "mud blocks until its blocking sighting fades, whatever else is met or got 
     (trail, bo_reports) = (lay_trail(), each(true, false))
     trail.save([stopped_by(trail.ford, trail.mud)], ago: 70h)
     if bo_reports {
-      _ = fill_in(joined("bo"), trail, [
+      _ = trail.open_form(joined("bo"), [
         "Ford",
         "Still there: Mud at Ford",
         "Tree met at Ford",
@@ -260,7 +253,7 @@ test "answers that were kept before the question was asked count as Not sure" {
   play(() => {
     (trail, ann) = (lay_trail(), joined("ann"))
     id = trail.save([stopped_by(trail.ford, trail.tree), met(trail.wood, trail.tree)])
-    seen_at = trail.steward.send(Server.logbook.mine(none)).entries[0].walked_at
+    seen_at = trail.saved_reports()[0].walked_at
     sighting =
       `{"id":{"report_id":"REPORT","kind_id":"TREE"},"seen_at":"SEEN","fades_at":null,"note":""}`
     kept = `{"walked":{"FORD":{"met":[{"kind_id":"TREE","note":""}],"gone":[]},"WOOD":{"met":[],"gone":[SIGHTING]}}}`
@@ -271,7 +264,7 @@ test "answers that were kept before the question was asked count as Not sure" {
       .replace("WOOD", trail.wood)
       .replace("TREE", trail.tree)
     ann.open_tab("/").store(:local, "report {trail.walk}", kept)
-    tab = fill_in(ann, trail, [])
+    tab = trail.open_form(ann)
     expect tab.texts(css(`.getting-past [aria-pressed="true"]`)) == ["Not sure"]
     expect tab.count(css(".alert.warning")) == 0
     tab.click("Send report")

@@ -90,7 +90,7 @@ test "a closed section is reported on and stays closed, and then needs a walk fr
     trail.save([clean(trail.ford)], at: hour(8))
     id = trail.steward.send(closing(trail.ford))
     skip_to(hour(10))
-    tab = joined("ann").open_tab("/walks/{trail.walk}/report")
+    tab = trail.open_form(joined("ann"))
     for target in ["Ford", "Mud met at Ford", "Mud met at Ford"] {
       tab.click(target)
       expect tab.texts(css(".badge")) == ["Closed"]
@@ -138,8 +138,7 @@ test "the badge foretells the strip, and says whether trouble or a closure leave
     _ = trail.steward.send(closing(trail.ford, from: hour(20), until: hour(21)))
     skip_to(hour(16))
     trail.save([clean(trail.ford)], at: hour(passed))
-    tab = joined("ann").open_tab("/walks/{trail.walk}/report")
-    tab.click("Ford")
+    tab = trail.open_form(joined("ann"), ["Ford"])
     date_walk(tab, 4h)
     expect tab.texts(css(".alert")).first() == cause.map(
       it => "This section will show as unknown, because you walked it before {it} had ended."

@@ -6,7 +6,7 @@ import ./account { joined }
 import ./main { play }
 import ./people { invited }
 import ./planning
-import ./reports { NewReport, Walked }
+import ./reports
 import ./scenery { clean, closing, gone, lay_trail, met, stopped_by, strip }
 
 with scenarios, test_tabs

@@ -5,16 +5,13 @@ import server/scenarios { anonymous, kill, move_clock, start }
 import ./account { joined }
 import ./kinds { KindDetails }
 import ./main { play }
-import ./scenery { Trail, add_walk, clean, gone, lay_trail, met, report_on, strip }
+import ./scenery {
+  Trail, add_walk, clean, gone, lay_trail, met, report_on, strip, ticking_off, trouble_on,
+}
 import ./planning
 import ./reports
 
 with scenarios
-
-fn trouble_at_ford(trail: Trail) -> List<Standing> {
-  status = copy anonymous().send(Server.conditions.walk(trail.walk)).walk.sections[0].status
-  if status is :troubled(found) { found } else { [] }
-}
 
 fn sightings_at_ford(trail: Trail) -> List<Sighting> {
   copy anonymous().send(Server.conditions.walk(trail.walk)).sightings[trail.ford]
@@ -70,7 +67,7 @@ test "meeting mud again starts its lifetime afresh" {
     (trail, ann) = (lay_trail(), joined("ann"))
     for age in [17h, 70h] { trail.save([met(trail.ford, trail.mud)], ago: age, by: ann) }
 
-    [mud] = trouble_at_ford(trail) else panic("there's one kind")
+    [mud] = trouble_on(trail.walk, trail.ford) else panic("there's one kind")
     expect sightings_at_ford(trail).size == 2 and (Clock.now() - mud.seen_at) / 1h == 17
     expect mud.fading?.percent_left == 76  // 55 of its 72 hours
   })
@@ -149,12 +146,6 @@ test "only someone who has signed in is sent the form's data" {
   })
 }
 
-// The call that "It's gone" would make for a tree on Ford, in a table that's drawn now.
-fn ticking_off_tree(trail: Trail) -> ExportCall<TroubleToTickOff> {
-  row = trouble_at_ford(trail).first_where(it => it.kind_id == trail.tree) else panic("one stands")
-  Server.conditions.to_tick_off(trail.ford, trail.tree, row.stamp)
-}
-
 test "a row stands for its own sightings, and for none that's saved later, however it's dated" {
   play(() => {
     (trail, ann) = (lay_trail(), joined("ann"))
@@ -162,7 +153,7 @@ test "a row stands for its own sightings, and for none that's saved later, howev
     trees =
       [9h, 5h, 1h, 5h].map(age => trail.save([met(trail.ford, trail.tree)], ago: age, by: ann))
     trail.save([gone(trail.ford, trail.tree, trees[0])], by: ann)
-    asking = ticking_off_tree(trail)
+    asking = ticking_off(trail.walk, trail.ford, trail.tree)
     trail.save([met(trail.ford, trail.tree)], by: ann)
     trail.save([met(trail.ford, trail.tree)], ago: 20h, by: ann)
 
@@ -176,13 +167,14 @@ test "a row is refused once an older sighting has come back or gone, or both" {
     (trail, ann) = (lay_trail(), joined("ann"))
     trees = List.filled_by(3, _ => trail.save([met(trail.ford, trail.tree)], by: ann))
     clearing = trail.save([gone(trail.ford, trail.tree, trees[0])], by: ann)
-    asking = ticking_off_tree(trail)
+    asking = ticking_off(trail.walk, trail.ford, trail.tree)
     (comes_back, goes) = each((true, false), (false, true), (true, true))
     if comes_back { ann.send(Server.reports.withdraw(clearing)) }
     if goes { ann.send(Server.reports.withdraw(trees[1])) }
 
     expect ann.send(asking) fails e and e.message.ends_with("Have another look at the table.")
-    expect ann.send(ticking_off_tree(trail)).sightings.any(it => it.id.report_id == trees[0])
+    expect ann.send(ticking_off(trail.walk, trail.ford, trail.tree)).sightings
+        .any(it => it.id.report_id == trees[0])
       == comes_back
   })
 }

@@ -5,22 +5,16 @@ import ./account { joined }
 import ./kinds
 import ./main { play }
 import ./reports { Met, Walked }
-import ./scenery { Trail, clean, date_walk, gone, lay_trail, met, strip }
+import ./scenery { clean, date_walk, gone, lay_trail, met, strip }
 
 with scenarios, test_tabs
-
-fn tick_ford(trail: Trail, ago: Duration) -> BrowserTab {
-  tab = joined("ann").open_tab("/walks/{trail.walk}/report")
-  tab.click("Ford")
-  date_walk(tab, ago)
-  tab
-}
 
 test "mud that has faded since the walk is asked about, with the same three answers" {
   play(() => {
     trail = lay_trail()
     trail.save([met(trail.ford, trail.mud)], ago: 80h)
-    tab = tick_ford(trail, 18h)
+    tab = trail.open_form(joined("ann"), ["Ford"])
+    date_walk(tab, 18h)
     expect tab.texts(css(".trouble p")) == ["Mud seen 3 days ago", "It has faded since your walk"]
     expect tab.texts(css(`.trouble [aria-pressed="true"]`)) == ["Not sure"]
     expect tab.texts(css(".kinds button")) == ["Tree"]
@@ -49,7 +43,8 @@ test "a walk from after the mud faded, or before it was seen, isn't asked about 
     trail = lay_trail()
     trail.save([met(trail.ford, trail.mud)], ago: 80h)
     (ago, finding) = each((5h, "clear"), (90h, "unknown"))
-    tab = tick_ford(trail, ago)
+    tab = trail.open_form(joined("ann"), ["Ford"])
+    date_walk(tab, ago)
     expect tab.count(css(".trouble")) == 0
     tab.click("Send report")
     expect tab.count(css(".entry")) == 2 and strip(trail.walk)[0] == finding
@@ -62,7 +57,9 @@ test "faded mud is asked about though someone has walked by since, but not once 
     mud = trail.save([met(trail.ford, trail.mud)], ago: 80h)
     found = if was_gone { gone(trail.ford, trail.mud, mud) } else { clean(trail.ford) }
     trail.save([found], ago: 2h)
-    expect tick_ford(trail, 18h).is_visible("Gone: Mud at Ford") == not was_gone
+    tab = trail.open_form(joined("ann"), ["Ford"])
+    date_walk(tab, 18h)
+    expect tab.is_visible("Gone: Mud at Ford") == not was_gone
   })
 }
 
@@ -70,7 +67,8 @@ test "standing and faded mud are one question, and Gone leaves faded mud that's 
   play(() => {
     trail = lay_trail()
     for ago in [80h, 50h] { trail.save([met(trail.ford, trail.mud)], ago: ago) }
-    tab = tick_ford(trail, 18h)
+    tab = trail.open_form(joined("ann"), ["Ford"])
+    date_walk(tab, 18h)
     expect tab.texts(css(".trouble p")) == [
       "Mud seen 2 times, last 2 days ago",
       "Fades in 21 hours",
@@ -107,7 +105,8 @@ test "each faded kind has its own question and notes, and Gone for one leaves th
     ]
     trail.save([Walked { section_id: trail.ford, met: both }], ago: 80h)
     trail.save([met(trail.ford, trail.tree)], ago: 90h)
-    tab = tick_ford(trail, 18h)
+    tab = trail.open_form(joined("ann"), ["Ford"])
+    date_walk(tab, 18h)
     expect tab.texts(css(".trouble strong, .trouble q")) == ["Tree", "Mud", "Deep", "Ice", "Black"]
     for target in ["Gone: Tree at Ford", "Gone: Mud at Ford"] { tab.click(target) }
     expect tab.texts(css(".badge")) == ["Needs a later walk"]
@@ -122,7 +121,8 @@ test "Still there is only offered for a retired kind while some of it stands" {
     trail.save([met(trail.ford, trail.mud)], ago: 80h)
     if stands { trail.save([met(trail.ford, trail.mud)], ago: 50h) }
     trail.steward.send(Server.kinds.set_retired(trail.mud, true))
-    tab = tick_ford(trail, 18h)
+    tab = trail.open_form(joined("ann"), ["Ford"])
+    date_walk(tab, 18h)
     expect tab.is_visible("Still there: Mud at Ford") == stands
     for target in ["Not sure: Mud at Ford", "Gone: Mud at Ford", "Send report"] {
       tab.click(target)
@@ -136,7 +136,8 @@ test "Gone isn't sent for faded mud once the walk is moved to a time that isn't 
   play(() => {
     trail = lay_trail()
     trail.save([met(trail.ford, trail.mud)], ago: 80h)
-    tab = tick_ford(trail, 18h)
+    tab = trail.open_form(joined("ann"), ["Ford"])
+    date_walk(tab, 18h)
     tab.click("Gone: Mud at Ford")
     if each(none, some(5h), some(90h)) is some(ago) {
       date_walk(tab, ago)
@@ -154,8 +155,7 @@ test "Gone that was pressed while the mud stood still counts when it's sent afte
   play(() => {
     trail = lay_trail()
     trail.save([met(trail.ford, trail.mud)], ago: 70h)
-    tab = joined("ann").open_tab("/walks/{trail.walk}/report")
-    for target in ["Ford", "Gone: Mud at Ford"] { tab.click(target) }
+    tab = trail.open_form(joined("ann"), ["Ford", "Gone: Mud at Ford"])
     move_clock(9h)
     tab.reload()
     tab.click("Send report")  // This offers the time of the tick.

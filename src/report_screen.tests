@@ -2,15 +2,12 @@ import test_tabs { BrowserTab, css, open_tab, wait }
 import server/scenarios { move_clock }
 import ./account { join_by_form, joined }
 import ./kinds
-import ./logbook
 import ./main { play }
 import ./reports
-import ./scenery { Trail, add_walk, clean, gone, lay_trail, met, strip }
+import ./scenery { clean, gone, lay_trail, met, strip }
 import ./planning
 
 with scenarios, test_tabs
-
-fn open_form(trail: Trail) -> BrowserTab { joined("ann").open_tab("/walks/{trail.walk}/report") }
 
 test "a visitor joins, and reports only the sections that they walked" {
   play(() => {
@@ -42,8 +39,7 @@ test "old trouble only goes if the hiker says that it's gone" {
       ago: 50h,
       by: joined("bo"),
     )
-    tab = open_form(trail)
-    tab.click("I walked them all")
+    tab = trail.open_form(joined("ann"), ["I walked them all"])
     for target in ["Gone: Tree at Ford", "Gone: Tree at Wood", "Still there: Tree at Wood"] {
       tab.click(target)
     }
@@ -60,9 +56,7 @@ test "trouble that reaches an open form survives, unless the hiker answers again
   play(() => {
     (trail, bo) = (lay_trail(), joined("bo"))
     trail.save([met(trail.ford, trail.tree)], by: bo)
-    tab = open_form(trail)
-    tab.click("Ford")
-    tab.click("Gone: Tree at Ford")
+    tab = trail.open_form(joined("ann"), ["Ford", "Gone: Tree at Ford"])
     trail.save([met(trail.ford, trail.tree)], by: bo)
     wait(5s)
     expect tab.has_text(css(".alert"), "Someone has reported this again")
@@ -79,9 +73,7 @@ test "trouble that overtakes an all-clear on its way to the server survives" {
   play(() => {
     (trail, bo) = (lay_trail(), joined("bo"))
     trail.save([met(trail.ford, trail.mud)], by: bo)
-    tab = open_form(trail)
-    tab.click("Ford")
-    tab.click("Gone: Mud at Ford")
+    tab = trail.open_form(joined("ann"), ["Ford", "Gone: Mud at Ford"])
     tab.set_network(:late_request(3s))
     tab.click("Send report")
     trail.save([met(trail.ford, trail.tree)], by: bo)
@@ -95,10 +87,9 @@ test "an earlier walk is dated, and leaves trouble that was seen after it" {
   play(() => {
     trail = lay_trail()
     trail.save([met(trail.ford, trail.tree)], by: joined("bo"))
-    tab = open_form(trail)
-    for target in ["Ford", "Wood", "Gone: Tree at Ford", "Earlier", "Send report"] {
-      tab.click(target)
-    }
+    tab = trail.open_form(joined("ann"), [
+      "Ford", "Wood", "Gone: Tree at Ford", "Earlier", "Send report",
+    ])
 
     expect strip(trail.walk) == ["Tree", "unknown", "unknown"]  // It still needs a time.
 
@@ -115,8 +106,7 @@ test "the form promises no all-clear for a walk that was made while faded mud st
     (trail, bo) = (lay_trail(), joined("bo"))
     for age in [80h, 50h] { trail.save([met(trail.ford, trail.mud)], ago: age, by: bo) }
 
-    tab = open_form(trail)
-    for target in ["Ford", "Gone: Mud at Ford", "Earlier"] { tab.click(target) }
+    tab = trail.open_form(joined("ann"), ["Ford", "Gone: Mud at Ford", "Earlier"])
 
     // The first mud faded 8 hours ago, and these times are 18 and 7 hours ago.
     (walked_at, badge, finding) = each(
@@ -137,8 +127,7 @@ test "the badge is right for the earliest walk that can be reported, and Just no
     trail = lay_trail()
     trail.save([met(trail.ford, trail.mud)], ago: 335h, by: joined("bo"))
     move_clock(71h)  // The mud faded 13 days and 22 hours ago, which is an hour after this walk.
-    tab = open_form(trail)
-    for target in ["Ford", "Earlier"] { tab.click(target) }
+    tab = trail.open_form(joined("ann"), ["Ford", "Earlier"])
     tab.type("Day and time, within the last 14 days", "2027-02-18T09:00")
     expect tab.texts(css(".badge")) == ["Needs a later walk"]
 
@@ -158,8 +147,7 @@ test "the badge agrees with the strip, whatever has happened since Gone was pres
     (trail, bo) = (lay_trail(), joined("bo"))
     faded = trail.save([met(trail.ford, trail.mud)], ago: 80h, by: bo)
     shown = trail.save([met(trail.ford, trail.mud)], ago: 72h - 2m, by: bo)
-    tab = open_form(trail)
-    for target in ["Ford", "Wood", "Gone: Mud at Ford"] { tab.click(target) }
+    tab = trail.open_form(joined("ann"), ["Ford", "Wood", "Gone: Mud at Ford"])
 
     // These are just now, before the first mud faded, and before the second was seen.
     walked_at: Str? = each(none, some("2027-02-28T15:00"), some("2027-02-26T05:00"))
@@ -195,9 +183,7 @@ table finding_after(badge: Str) -> Text {
 
 test "a report is saved once, whatever the network does" {
   play(() => {
-    tab = open_form(lay_trail())
-    tab.click("Ford")
-    tab.click("Tree met at Ford")
+    tab = lay_trail().open_form(joined("ann"), ["Ford", "Tree met at Ford"])
     tab.set_network(each(:lost_request(1), :lost_reply(1), :repeat(5s)))
     tab.click("Send report")
     wait(45s)
@@ -209,8 +195,7 @@ test "a retired kind isn't offered" {
   play(() => {
     trail = lay_trail()
     trail.steward.send(Server.kinds.set_retired(trail.mud, true))
-    tab = open_form(trail)
-    tab.click("Ford")
+    tab = trail.open_form(joined("ann"), ["Ford"])
     expect tab.texts(css(".kinds button")) == ["Tree"]
   })
 }
@@ -218,8 +203,7 @@ test "a retired kind isn't offered" {
 test "finishing a note with Enter doesn't call the sections after it clear" {
   play(() => {
     trail = lay_trail()
-    tab = open_form(trail)
-    for target in ["I walked them all", "Mud met at Ford"] { tab.click(target) }
+    tab = trail.open_form(joined("ann"), ["I walked them all", "Mud met at Ford"])
     tab.type("Note on Mud at Ford", "By the gate")
     tab.press("enter")
     expect strip(trail.walk) == ["unknown", "unknown", "unknown"]
@@ -229,8 +213,7 @@ test "finishing a note with Enter doesn't call the sections after it clear" {
 test "Enter sends a report from the Send button, and from no field" {
   play(() => {
     trail = lay_trail()
-    tab = open_form(trail)
-    for target in ["I walked them all", "Mud met at Ford", "Earlier"] { tab.click(target) }
+    tab = trail.open_form(joined("ann"), ["I walked them all", "Mud met at Ford", "Earlier"])
     tab.type("Day and time, within the last 14 days", "2027-03-01T08:00")
     fields = [
       "Day and time, within the last 14 days",
@@ -258,8 +241,7 @@ test "a walk that was made while mud stood doesn't clear it by being sent once i
   play(() => {
     trail = lay_trail()
     trail.save([met(trail.ford, trail.mud)], ago: 70h, by: joined("bo"))
-    tab = open_form(trail)
-    tab.click("Ford")
+    tab = trail.open_form(joined("ann"), ["Ford"])
     tab.set_network(:offline)
     tab.click("Send report")
     wait(1m)
@@ -275,7 +257,7 @@ test "Just now is saved as when the hiker began to answer, however late they sen
   set_time_limit(120s)
   play(() => {
     trail = lay_trail()
-    tab = open_form(trail)
+    tab = trail.open_form(joined("ann"))
     put_away(tab, 20m)  // They opened the form before they set out.
     began = Clock.now()
     tab.click(each("Ford", "I walked them all"))
@@ -286,7 +268,7 @@ test "Just now is saved as when the hiker began to answer, however late they sen
     }
 
     send_as_offered(tab)
-    walked_at = trail.steward.send(Server.logbook.everyones(none)).entries[0].walked_at
+    walked_at = trail.saved_reports()[0].walked_at
     expect began - 1m <= walked_at <= began + 15m
   })
 }
@@ -294,8 +276,7 @@ test "Just now is saved as when the hiker began to answer, however late they sen
 test "the form asks about a stale Just now, and the hiker can stand by it" {
   play(() => {
     trail = lay_trail()
-    tab = open_form(trail)
-    tab.click("Ford")
+    tab = trail.open_form(joined("ann"), ["Ford"])
     put_away(tab, 20m)
     tab.click("Send report")
     expect tab.is_visible("You began this a while ago. Check when you walked, and send it again.")
@@ -326,8 +307,7 @@ fn send_as_offered(tab: BrowserTab) {
 test "a hiker who looks at the logbook comes back to their answers" {
   play(() => {
     trail = lay_trail()
-    tab = open_form(trail)
-    for target in ["Ford", "Wood", "Tree met at Wood", "Logbook"] { tab.click(target) }
+    tab = trail.open_form(joined("ann"), ["Ford", "Wood", "Tree met at Wood", "Logbook"])
     tab.back()
     expect tab.texts(css(".badge")) == ["All clear", "Trouble met"]
   })
@@ -340,17 +320,14 @@ test "every kind of answer is saved after any interruption, and Gone still cover
   play(() => {
     (trail, ann, bo) = (lay_trail(), joined("ann"), joined("bo"))
     trail.save([met(trail.ford, trail.tree), met(trail.wood, trail.tree)], ago: 9h, by: bo)
-    var tab = ann.open_tab("/walks/{trail.walk}/report")
-    for target in [
+    var tab = trail.open_form(ann, [
       "Ford",
       "Wood",
       "Gone: Tree at Ford",
       "Still there: Tree at Wood",
       "Mud met at Wood",
       "Earlier",
-    ] {
-      tab.click(target)
-    }
+    ])
 
     tab.type("Day and time, within the last 14 days", "2027-03-01T07:00")
     tab.type("Note on Mud at Wood", "Deep")
@@ -366,7 +343,7 @@ test "every kind of answer is saved after any interruption, and Gone still cover
       }
       :closed_tab => {
         tab.close()
-        tab = ann.open_tab("/walks/{trail.walk}/report")
+        tab = trail.open_form(ann)
       }
     }
 
@@ -387,7 +364,7 @@ test "a note of 520 characters comes back whole, and is only sent once it's cut 
   set_time_limit(120s)
   play(() => {
     trail = lay_trail()
-    tab = open_form(trail)
+    tab = trail.open_form(joined("ann"))
     note = "Windy top.".repeat(52)
     tab.click("Ford")
     tab.type(last_field, note)
@@ -398,10 +375,10 @@ test "a note of 520 characters comes back whole, and is only sent once it's cut 
     expect tab.is_checked("Ford") and tab.value(last_field) == note
 
     tab.click("Send report")
-    expect tab.is_visible("Keep this to 500 characters.") and saved_reports(trail).is_empty()
+    expect tab.is_visible("Keep this to 500 characters.") and trail.saved_reports().is_empty()
     tab.type(last_field, note.first_bytes(500))
     tab.click("Send report")
-    expect saved_reports(trail).size == 1 and tab.texts(css(".entry q")) == [note.first_bytes(500)]
+    expect trail.saved_reports().size == 1 and tab.texts(css(".entry q")) == [note.first_bytes(500)]
   })
 }
 
@@ -409,8 +386,7 @@ test "a note of any length, in any field, is kept whole, and is sent whole or no
   set_time_limit(120s)
   play(() => {
     trail = lay_trail()
-    tab = open_form(trail)
-    for target in ["Ford", "Mud met at Ford"] { tab.click(target) }
+    tab = trail.open_form(joined("ann"), ["Ford", "Mud met at Ford"])
     fields = ["Note on Mud at Ford", last_field]
 
     // A new field has to be listed too.
@@ -426,22 +402,17 @@ test "a note of any length, in any field, is kept whole, and is sent whole or no
       expect tab.texts(css(".entry q")) == [note]
     } else {
       expect tab.texts(css(".field-error")) == ["Keep this to 500 characters."]
-      expect tab.is_focused(field) and saved_reports(trail).is_empty()
+      expect tab.is_focused(field) and trail.saved_reports().is_empty()
       tab.reload()
       expect tab.value(field) == note
     }
   })
 }
 
-fn saved_reports(trail: Trail) -> List<logbook.Entry> {
-  copy trail.steward.send(Server.logbook.everyones(none)).entries
-}
-
 test "the form says so if a section that's ticked is taken out of the walk" {
   play(() => {
     trail = lay_trail()
-    tab = open_form(trail)
-    for target in ["Ford", "Wood", "Tree met at Wood"] { tab.click(target) }
+    tab = trail.open_form(joined("ann"), ["Ford", "Wood", "Tree met at Wood"])
     dropped = each(copy trail.wood, copy trail.ridge)
     trail.steward.send(Server.planning.drop_section(trail.walk, dropped))
     wait(5s)
@@ -452,10 +423,8 @@ test "the form says so if a section that's ticked is taken out of the walk" {
 test "answers are kept for one walk, and only until they're sent or canceled" {
   play(() => {
     trail = lay_trail()
-    spur = add_walk(trail.steward, "Spur")
-    trail.steward.send(Server.planning.reuse_section(spur, trail.ford))
-    tab = open_form(trail)
-    tab.click("Ford")
+    spur = trail.add_spur()
+    tab = trail.open_form(joined("ann"), ["Ford"])
     tab.visit("/walks/{spur}/report")
     expect not tab.is_checked("Ford")
     tab.visit("/walks/{trail.walk}/report")

@@ -201,9 +201,8 @@ test "ten weeks of the longest reports, which hold over 64 MiB, are withdrawn in
   set_time_limit(5m)
   play(() => {
     (trail, _) = (lay_trail(), joined("ann"))
-    both = [trail.mud, trail.tree].map(kind_id => Met { kind_id, note: longest_note() })
     sections = List.filled_by(240, _ => {
-      Walked { section_id: add_section(trail.steward, trail.walk, "Stretch", 1.0), met: both }
+      trail.mud_and_tree(add_section(trail.steward, trail.walk, "Stretch", 1.0), longest_note())
     })
 
     ids = List.filled_by(70, _ => {

@@ -1,6 +1,6 @@
-// The trail on which most of the scenes take place.
+// The trail on which most of the scenes take place, and the steps that they share.
 import calls { ExportCall }
-import test_tabs { BrowserTab }
+import test_tabs { BrowserTab, css }
 import uuid
 import server/scenarios { TestClient, anonymous }
 import ./account { signed_in }
@@ -10,7 +10,8 @@ import ./planning { SectionDetails, WalkDetails }
 import ./evidence { SightingId }
 import ./reports { Met, NewReport, Walked }
 import ./state { FormId, GotPast, Kilometers, Name, Note }
-import ./conditions { Standing }
+import ./conditions { Standing, TroubleToTickOff }
+import ./logbook { Entry }
 
 // One walk, the Loop, runs through Ford, Wood and Ridge. Mud fades after 3 days, and a tree stays.
 // All but the steward are ids.
@@ -112,6 +113,10 @@ pub fn noted(section_id: Str, kind_id: Str, note: Note, got_past: GotPast = :not
   Walked { section_id, met: [Met { kind_id, note, got_past }] }
 }
 
+pub fn Trail.mud_and_tree(self, section_id: Str, note: Note) -> Walked {
+  Walked { section_id, met: [Met { kind_id: @mud, note }, Met { kind_id: @tree, note }] }
+}
+
 pub fn gone(section_id: Str, kind_id: Str, report_id: Str) -> Walked {
   Walked { section_id, gone: [SightingId { report_id, kind_id }] }
 }
@@ -125,9 +130,43 @@ pub fn got_past(section_id: Str, kind_id: Str, report_ids: List<Text> = []) -> W
   Walked { section_id, met: [Met { kind_id, got_past: :yes }], eased }
 }
 
+// ## The form
+
+// Opens the Loop's report form in a new tab, and presses each of these in it.
+pub fn Trail.open_form(self, hiker: TestClient, presses: [Str] = []) -> BrowserTab {
+  tab = hiker.open_tab("/walks/{@walk}/report")
+  for target in presses { tab.click(target) }
+  tab
+}
+
 pub fn date_walk(tab: BrowserTab, ago: Duration) {
   tab.click("Earlier")
   tab.type("Day and time, within the last 14 days", "{Clock.now() - ago}".first_bytes(16))
+}
+
+// ## The Trouble table
+
+// The section in each row.
+pub fn rows(tab: BrowserTab) -> List<Text> { tab.texts(css("td a")) }
+
+// The call that "It's gone" would make for this trouble, in a table that's drawn now.
+pub fn ticking_off(walk_id: Str, section_id: Str, kind_id: Str) -> ExportCall<TroubleToTickOff> {
+  row = trouble_on(walk_id, section_id).first_where(it => it.kind_id == kind_id)
+    else panic("that trouble doesn't stand")
+  Server.conditions.to_tick_off(section_id, kind_id, row.stamp)
+}
+
+// ## What the server says
+
+// The logbook's first page, as a steward reads it: newest first, with those that are withdrawn.
+pub fn Trail.saved_reports(self, by: Str? = none) -> List<Entry> {
+  @steward.send(Server.logbook.everyones(none)).entries.filter(it => by is none or it.author == by)
+}
+
+pub fn trouble_on(walk_id: Str, section_id: Str) -> List<Standing> {
+  sent = anonymous().send(Server.conditions.walk(walk_id))
+  status = sent.walk.sections.first_where(it => it.id == section_id)?.status
+  if status is some(:troubled(standing)) { standing } else { [] }
 }
 
 // What a visitor is told of each section: its kinds of trouble, or else its status in a word.

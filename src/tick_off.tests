@@ -11,8 +11,8 @@ import ./main { play }
 import ./planning
 import ./reports
 import ./scenery {
-  Trail, add_section, clean, closing, gone, got_past, lay_trail, met, noted, report_on, stopped_by,
-  strip,
+  Trail, add_section, clean, closing, gone, got_past, lay_trail, met, noted, report_on, rows,
+  stopped_by, strip,
 }
 import ./state { GotPast, Name, Note }
 
@@ -31,13 +31,6 @@ fn with_spur() -> Trail {
 
 fn tick_off(tab: BrowserTab, button: Str = fords_tree) {
   for target in [button, confirm] { tab.click(target) }
-}
-
-// The section in each row.
-fn rows(tab: BrowserTab) -> List<Text> { tab.texts(css("td a")) }
-
-fn count_reports(trail: Trail, author: Str) -> Int {
-  trail.steward.send(Server.logbook.everyones(none)).entries.count(it => it.author == author)
 }
 
 test "ticking a tree off saves an ordinary report for the first walk, which can be withdrawn" {
@@ -80,7 +73,8 @@ test "one report clears all of a row's sightings, and other trouble there fades 
     for age in [20h, 24h, 28h] { trail.save([met(trail.ford, trail.tree)], ago: age) }
     trail.save([met(trail.ford, trail.mud)], ago: 70h)
     tick_off(joined("bo").open_tab("/trouble"))
-    expect count_reports(trail, "bo") == 1 and strip(trail.walk) == ["Mud", "unknown", "unknown"]
+    expect trail.saved_reports(by: "bo").size == 1
+      and strip(trail.walk) == ["Mud", "unknown", "unknown"]
     move_clock(3h)
     expect strip(trail.walk)[0] == "unknown"
   })
@@ -96,7 +90,9 @@ test "a visitor gets no button, and canceling saves nothing" {
     tab = joined("bo").open_tab("/trouble")
     expect tab.texts(css("td button")) == ["It's gone"]
     for target in [fords_tree, "Cancel"] { tab.click(target) }
-    expect rows(tab) == ["Ford"] and count_reports(trail, "bo") == 0 and not tab.is_visible(confirm)
+    expect rows(tab) == ["Ford"]
+      and trail.saved_reports(by: "bo").is_empty()
+      and not tab.is_visible(confirm)
   })
 }
 
@@ -126,7 +122,7 @@ test "on a phone, the table stays filtered, and the walk's unsent answers are ke
       met(trail.wood, trail.mud),
       stopped_by(trail.ridge, trail.tree),
     ])
-    tab = joined("bo").open_tab("/walks/{trail.walk}/report")
+    tab = trail.open_form(joined("bo"))
     tab.resize(360, 740)
     tab.click("Wood")
     tab.type("Anything else worth knowing?", "Windy")
@@ -140,7 +136,7 @@ test "on a phone, the table stays filtered, and the walk's unsent answers are ke
     for target in ["Ridge", "Report your walk"] { tab.click(target) }
     expect tab.is_checked("Wood") and tab.value("Anything else worth knowing?") == "Windy"
     tab.click("Send report")
-    expect count_reports(trail, "bo") == 2
+    expect trail.saved_reports(by: "bo").size == 2
   })
 }
 
@@ -479,7 +475,7 @@ test "a confirmation that the page or the network repeats is one report" {
     tab.set_network(each(:lost_reply(1), :lost_reply(3), :repeat(10s)))
     tick_off(tab)
     wait(1m)
-    expect count_reports(trail, "bo") == 1
+    expect trail.saved_reports(by: "bo").size == 1
     expect rows(tab).is_empty() and not tab.is_visible(confirm)
   })
 }
@@ -508,7 +504,7 @@ test "a confirmation whose replies are all lost is one report, however often it'
 
     wait(1m)
     tab.click(confirm)
-    expect count_reports(trail, "bo") == 1
+    expect trail.saved_reports(by: "bo").size == 1
     expect rows(tab).is_empty() and tab.is_visible(thanks) and not tab.is_visible(confirm)
   })
 }
@@ -525,11 +521,11 @@ test "with no connection, the hiker is told at either press, and can try again" 
       expect tab.screen().contains("The server can't be reached.")
       tab.set_network(:ok)
       wait(1m)
-      expect rows(tab) == ["Ford"] and count_reports(trail, "bo") == 0
+      expect rows(tab) == ["Ford"] and trail.saved_reports(by: "bo").is_empty()
       tab.click(target)
     }
 
-    expect rows(tab).is_empty() and count_reports(trail, "bo") == 1
+    expect rows(tab).is_empty() and trail.saved_reports(by: "bo").size == 1
   })
 }
 
@@ -564,7 +560,7 @@ test "a confirmation that only gets through once the mud has faded leaves the se
     expect rows(tab).is_empty() and strip(trail.walk)[0] == "unknown"
     tab.click("Logbook")
     expect tab.texts(css(".byline"))[0] == "bo walked Loop 2 hours ago"
-    expect count_reports(trail, "bo") == 1
+    expect trail.saved_reports(by: "bo").size == 1
   })
 }
 
@@ -626,7 +622,7 @@ test "a confirmation that's sent 15 days after the press is refused, and the row
     tab.click(confirm)
     expect tab.is_visible("A walk has to be reported within 14 days.")
     tab.click("Cancel")
-    expect rows(tab) == ["Ford"] and count_reports(trail, "bo") == 0
+    expect rows(tab) == ["Ford"] and trail.saved_reports(by: "bo").is_empty()
   })
 }
 
@@ -689,7 +685,7 @@ test "whatever holds it up, the walk is dated at the press, and so makes nothing
     pressed_at = Clock.now()
     tick_off_late(bo.open_tab("/trouble"), hold_up)
     expect strip(trail.walk)[0] == if runs_out is :mud { "unknown" } else { "reopened" }
-    [saved] = bo.send(Server.logbook.mine(none)).entries else panic("it's one report")
+    [saved] = trail.saved_reports(by: "bo") else panic("it's one report")
     expect pressed_at - 1s <= saved.walked_at <= pressed_at + 1s
   })
 }

@@ -5,7 +5,9 @@ import ./account { joined }
 import ./kinds { KindDetails }
 import ./main { play }
 import ./planning
-import ./scenery { add_section, add_walk, got_past, lay_trail, met, noted, report_on, stopped_by }
+import ./scenery {
+  add_section, add_walk, got_past, lay_trail, met, noted, report_on, rows, stopped_by,
+}
 import ./state { GotPast, Name }
 
 with scenarios, test_tabs
@@ -45,9 +47,6 @@ test "the table can be filtered to the trouble that blocks" {
       == "Tree | Ford | Loop, Spur | 5 hours ago | Stays until reported gone | Blocks the way"
   })
 }
-
-// The section in each row.
-fn rows(tab: BrowserTab) -> List<Text> { tab.texts(css("td a")) }
 
 // ## Searching
 

@@ -2,8 +2,8 @@ import test_tabs { css, open_tab, wait }
 import server/scenarios
 import ./account { joined }
 import ./main { play }
-import ./reports { Met, NewReport, ReportNote, Walked }
-import ./scenery { add_section, add_walk, clean, lay_trail, met }
+import ./scenery { add_section, add_walk, clean, lay_trail, met, noted }
+import ./state { Note }
 
 with scenarios, test_tabs
 
@@ -11,7 +11,7 @@ test "a walk's screen gives the evidence for each section, and adds up their len
   play(() => {
     (trail, ann) = (lay_trail(), joined("ann"))
     _ = add_section(trail.steward, trail.walk, "Lane", 0.6)
-    deep = Walked { section_id: trail.wood, met: [Met { kind_id: trail.mud, note: "Knee deep" }] }
+    deep = noted(trail.wood, trail.mud, "Knee deep")
     trail.save([met(trail.ford, trail.mud), met(trail.wood, trail.tree)], ago: 121h, by: ann)
     trail.save([deep], ago: 30h, by: ann)
     trail.save([met(trail.wood, trail.mud), clean(trail.ridge)], ago: 121m, by: ann)
@@ -47,10 +47,9 @@ test "a walk that has no sections, or isn't listed, says so" {
 test "every note can be read, newest first, and the gauge shows the time that's left" {
   play(() => {
     (trail, ann) = (lay_trail(), joined("ann"))
-    notes: List<ReportNote> = ["Damp", "Soft", "Sticky", "Knee deep"]
+    notes: List<Note> = ["Damp", "Soft", "Sticky", "Knee deep"]
     for index, note in notes {
-      muddy = Walked { section_id: trail.ford, met: [Met { kind_id: trail.mud, note }] }
-      trail.save([muddy], ago: 20h - 1h * index, by: ann)
+      trail.save([noted(trail.ford, trail.mud, note)], ago: 20h - 1h * index, by: ann)
     }
 
     trail.save([clean(trail.wood)], note: "Bluebells!", by: ann)

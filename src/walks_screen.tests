@@ -4,8 +4,9 @@ import ./account { joined }
 import ./conditions
 import ./main { play }
 import ./planning
-import ./reports { Met, ReportNote, Walked }
-import ./scenery { Trail, add_walk, clean, gone, lay_trail, longest_note, met }
+import ./reports { Walked }
+import ./scenery { Trail, add_walk, clean, gone, lay_trail, longest_note, met, noted }
+import ./state { Note }
 
 with scenarios, test_tabs
 
@@ -84,28 +85,23 @@ test "90 more sightings with long notes add nothing to the first screen, and are
     (trail, ann) = (lay_trail(), joined("ann"))
     trail.save([met(trail.ford, trail.tree)], ago: 3h, by: ann)
     at_first = anonymous().post_call(Server.conditions.all_walks()).body.size
-    tree = Met { kind_id: trail.tree, note: longest_note() }
     for _ in 0..90 {
-      trail.save([Walked { section_id: trail.ford, met: [tree] }], ago: 121m, by: ann)
+      trail.save([noted(trail.ford, trail.tree, longest_note())], ago: 121m, by: ann)
     }
 
     expect anonymous().post_call(Server.conditions.all_walks()).body.size <= at_first + 100
     tab = open_tab("/walks/{trail.walk}")
     expect tab.is_visible("seen 91 times, last 2 hours ago")
     tab.click("Earlier notes")
-    expect tab.texts(css(".route q")) == List.filled(90, Text(tree.note))
+    expect tab.texts(css(".route q")) == List.filled(90, Text(longest_note()))
   })
 }
 
 // Leaves both kinds standing on Ford, faded mud on Wood, and a tree that has been cleared on Ridge.
-fn report_every_sort(hiker: TestClient, trail: Trail, note: ReportNote) {
-  [mud, tree] = [Met { kind_id: trail.mud, note }, Met { kind_id: trail.tree, note }]
-  older: List<Walked> = [
-    Walked { section_id: trail.wood, met: [mud] },
-    Walked { section_id: trail.ridge, met: [tree] },
-  ]
+fn report_every_sort(hiker: TestClient, trail: Trail, note: Note) {
+  older: List<Walked> = [noted(trail.wood, trail.mud, note), noted(trail.ridge, trail.tree, note)]
   id = trail.save(older, ago: 100h, by: hiker)
-  both = Walked { section_id: trail.ford, met: [mud, tree] }
+  both = trail.mud_and_tree(trail.ford, note)
   trail.save([both, gone(trail.ridge, trail.tree, id)], ago: 1h, by: hiker)
 }
 
@@ -117,7 +113,7 @@ test "all that the first screen or the Trouble table receives stays its size, as
     at_first = open_tab(address, browser: "early").received_text()
     expect at_first.contains("Ridge")
 
-    note: ReportNote = each("", longest_note())
+    note: Note = each("", longest_note())
     for hiker in ["ann", "bo", "cy"].map(name => joined(name)) {
       for _ in 0..3 { report_every_sort(hiker, trail, note) }
     }
