@@ -4,7 +4,9 @@ import ./account { join_by_form, joined }
 import ./kinds
 import ./main { play }
 import ./reports
-import ./scenery { clean, gone, lay_trail, met, strip }
+import ./scenery {
+  as_typed, clean, date_walk, gone, last_note_field, lay_trail, met, strip, time_field,
+}
 import ./planning
 
 with scenarios, test_tabs
@@ -93,7 +95,7 @@ test "an earlier walk is dated, and leaves trouble that was seen after it" {
 
     expect strip(trail.walk) == ["Tree", "unknown", "unknown"]  // It still needs a time.
 
-    tab.type("Day and time, within the last 14 days", "2027-02-26T08:00")
+    date_walk(tab, 73h)
     expect tab.is_visible("Someone saw this after your walk, so their report stays.")
     tab.click("Send report")
     expect tab.texts(css(".finding")) == ["Tree", "Clear", "Unknown"]
@@ -106,15 +108,11 @@ test "the form promises no all-clear for a walk that was made while faded mud st
     (trail, bo) = (lay_trail(), joined("bo"))
     for age in [80h, 50h] { trail.save([met(trail.ford, trail.mud)], ago: age, by: bo) }
 
-    tab = trail.open_form(joined("ann"), ["Ford", "Gone: Mud at Ford", "Earlier"])
+    tab = trail.open_form(joined("ann"), ["Ford", "Gone: Mud at Ford"])
 
-    // The first mud faded 8 hours ago, and these times are 18 and 7 hours ago.
-    (walked_at, badge, finding) = each(
-      ("2027-02-28T15:00", "Needs a later walk", "Unknown"),
-      ("2027-03-01T02:00", "All clear", "Clear"),
-    )
-
-    tab.type("Day and time, within the last 14 days", walked_at)
+    // The first mud faded 8 hours ago.
+    (ago, badge, finding) = each((18h, "Needs a later walk", "Unknown"), (7h, "All clear", "Clear"))
+    date_walk(tab, ago)
     expect tab.texts(css(".badge")) == [badge]
     expect tab.screen().contains("will show as unknown") == (finding == "Unknown")
     tab.click("Send report")
@@ -127,8 +125,8 @@ test "the badge is right for the earliest walk that can be reported, and Just no
     trail = lay_trail()
     trail.save([met(trail.ford, trail.mud)], ago: 335h, by: joined("bo"))
     move_clock(71h)  // The mud faded 13 days and 22 hours ago, which is an hour after this walk.
-    tab = trail.open_form(joined("ann"), ["Ford", "Earlier"])
-    tab.type("Day and time, within the last 14 days", "2027-02-18T09:00")
+    tab = trail.open_form(joined("ann"), ["Ford"])
+    date_walk(tab, 335h)
     expect tab.texts(css(".badge")) == ["Needs a later walk"]
 
     tab.click("Just now")
@@ -150,10 +148,8 @@ test "the badge agrees with the strip, whatever has happened since Gone was pres
     tab = trail.open_form(joined("ann"), ["Ford", "Wood", "Gone: Mud at Ford"])
 
     // These are just now, before the first mud faded, and before the second was seen.
-    walked_at: Str? = each(none, some("2027-02-28T15:00"), some("2027-02-26T05:00"))
-    if walked_at is some(at) {
-      tab.click("Earlier")
-      tab.type("Day and time, within the last 14 days", at)
+    if each(none, some(18h), some(76h)) is some(ago) {
+      date_walk(tab, ago)
       if each(false, true) { tab.click("Gone: Mud at Ford") }  // The first mud is now shown too.
     }
 
@@ -213,15 +209,9 @@ test "finishing a note with Enter doesn't call the sections after it clear" {
 test "Enter sends a report from the Send button, and from no field" {
   play(() => {
     trail = lay_trail()
-    tab = trail.open_form(joined("ann"), ["I walked them all", "Mud met at Ford", "Earlier"])
-    tab.type("Day and time, within the last 14 days", "2027-03-01T08:00")
-    fields = [
-      "Day and time, within the last 14 days",
-      "Ford",
-      "Note on Mud at Ford",
-      "Wood",
-      "Ridge",
-    ]
+    tab = trail.open_form(joined("ann"), ["I walked them all", "Mud met at Ford"])
+    date_walk(tab, 1h)
+    fields = [time_field, "Ford", "Note on Mud at Ford", "Wood", "Ridge"]
     expect tab.count(css("form input")) == fields.size  // A new field has to be listed too.
     for field in fields {
       tab.press_in(field, "enter")
@@ -276,11 +266,11 @@ test "Just now is saved as when the hiker began to answer, however late they sen
 test "the form asks about a stale Just now, and the hiker can stand by it" {
   play(() => {
     trail = lay_trail()
-    tab = trail.open_form(joined("ann"), ["Ford"])
+    (tab, began) = (trail.open_form(joined("ann"), ["Ford"]), Clock.now())
     put_away(tab, 20m)
     tab.click("Send report")
     expect tab.is_visible("You began this a while ago. Check when you walked, and send it again.")
-    expect tab.value("Day and time, within the last 14 days") == "2027-03-01T09:00"
+    expect tab.value(time_field) == as_typed(began)
     expect strip(trail.walk)[0] == "unknown"
 
     for target in ["Just now", "Send report"] { tab.click(target) }
@@ -326,12 +316,10 @@ test "every kind of answer is saved after any interruption, and Gone still cover
       "Gone: Tree at Ford",
       "Still there: Tree at Wood",
       "Mud met at Wood",
-      "Earlier",
     ])
-
-    tab.type("Day and time, within the last 14 days", "2027-03-01T07:00")
+    date_walk(tab, 2h)
     tab.type("Note on Mud at Wood", "Deep")
-    tab.type("Anything else worth knowing?", "Windy")
+    tab.type(last_note_field, "Windy")
     match Interruption.all[each(0..Interruption.all.size)] {
       :reload => tab.reload()
       :link_and_back => {
@@ -358,8 +346,6 @@ test "every kind of answer is saved after any interruption, and Gone still cover
   })
 }
 
-const last_field = "Anything else worth knowing?"
-
 test "a note of 520 characters comes back whole, and is only sent once it's cut to 500" {
   set_time_limit(120s)
   play(() => {
@@ -367,16 +353,16 @@ test "a note of 520 characters comes back whole, and is only sent once it's cut 
     tab = trail.open_form(joined("ann"))
     note = "Windy top.".repeat(52)
     tab.click("Ford")
-    tab.type(last_field, note)
+    tab.type(last_note_field, note)
     tab.reload()
-    expect tab.is_checked("Ford") and tab.value(last_field) == note
+    expect tab.is_checked("Ford") and tab.value(last_note_field) == note
     tab.click("Logbook")
     tab.back()
-    expect tab.is_checked("Ford") and tab.value(last_field) == note
+    expect tab.is_checked("Ford") and tab.value(last_note_field) == note
 
     tab.click("Send report")
     expect tab.is_visible("Keep this to 500 characters.") and trail.saved_reports().is_empty()
-    tab.type(last_field, note.first_bytes(500))
+    tab.type(last_note_field, note.first_bytes(500))
     tab.click("Send report")
     expect trail.saved_reports().size == 1 and tab.texts(css(".entry q")) == [note.first_bytes(500)]
   })
@@ -387,7 +373,7 @@ test "a note of any length, in any field, is kept whole, and is sent whole or no
   play(() => {
     trail = lay_trail()
     tab = trail.open_form(joined("ann"), ["Ford", "Mud met at Ford"])
-    fields = ["Note on Mud at Ford", last_field]
+    fields = ["Note on Mud at Ford", last_note_field]
 
     // A new field has to be listed too.
     expect tab.count(css("form textarea, form input:not([type=checkbox])")) == fields.size

@@ -5,7 +5,7 @@ import server/scenarios { TestClient, move_clock }
 import ./account { joined }
 import ./main { play }
 import ./reports
-import ./scenery { Trail, gone, lay_trail, strip }
+import ./scenery { Trail, as_typed, gone, last_note_field, lay_trail, strip, time_field }
 
 with scenarios, test_tabs
 
@@ -107,7 +107,7 @@ test "kept answers that never arrived are saved once, with the time of the walk"
 
     evening = trail.open_form(ann)
     evening.click("Send report")
-    expect evening.value("Day and time, within the last 14 days") == "2027-03-01T09:00"
+    expect evening.value(time_field) == as_typed(began)
     evening.click("Send report")
     expect evening.is_visible("Thank you. Your report is saved.")
     expect trail.saved_reports(by: "ann") is [entry] and began - 1m <= entry.walked_at <= began + 1m
@@ -128,7 +128,7 @@ test "a form that only had a note when a second tab opened it is still one repor
   play(() => {
     (trail, ann) = (lay_trail(), joined("ann"))
     first = trail.open_form(ann)
-    first.type("Anything else worth knowing?", "Windy")
+    first.type(last_note_field, "Windy")
     for tab in [first, trail.open_form(ann)] {
       pick_tree(tab)
       tab.click("Send report")

@@ -139,9 +139,15 @@ pub fn Trail.open_form(self, hiker: TestClient, presses: [Str] = []) -> BrowserT
   tab
 }
 
+pub const time_field = "Day and time, within the last 14 days"
+pub const last_note_field = "Anything else worth knowing?"
+
+// That time as the form's field has it, which is to the minute.
+pub fn as_typed(at: Moment) -> Text { "{at}".first_bytes(16) }
+
 pub fn date_walk(tab: BrowserTab, ago: Duration) {
   tab.click("Earlier")
-  tab.type("Day and time, within the last 14 days", "{Clock.now() - ago}".first_bytes(16))
+  tab.type(time_field, as_typed(Clock.now() - ago))
 }
 
 // ## The Trouble table

@@ -11,8 +11,8 @@ import ./main { play }
 import ./planning
 import ./reports
 import ./scenery {
-  Trail, add_section, clean, closing, gone, got_past, lay_trail, met, noted, report_on, rows,
-  stopped_by, strip,
+  Trail, add_section, clean, closing, gone, got_past, last_note_field, lay_trail, met, noted,
+  report_on, rows, stopped_by, strip,
 }
 import ./state { GotPast, Name, Note }
 
@@ -125,7 +125,7 @@ test "on a phone, the table stays filtered, and the walk's unsent answers are ke
     tab = trail.open_form(joined("bo"))
     tab.resize(360, 740)
     tab.click("Wood")
-    tab.type("Anything else worth knowing?", "Windy")
+    tab.type(last_note_field, "Windy")
     for target in ["Trouble", "Filter by Blocking", "Blocks the way"] { tab.click(target) }
     tab.press("escape")
     tab.click(fords_tree)
@@ -134,7 +134,7 @@ test "on a phone, the table stays filtered, and the walk's unsent answers are ke
     expect rows(tab) == ["Ridge"]
 
     for target in ["Ridge", "Report your walk"] { tab.click(target) }
-    expect tab.is_checked("Wood") and tab.value("Anything else worth knowing?") == "Windy"
+    expect tab.is_checked("Wood") and tab.value(last_note_field) == "Windy"
     tab.click("Send report")
     expect trail.saved_reports(by: "bo").size == 2
   })
