@@ -70,7 +70,7 @@ type DayOnTheTrail =
 
 // The model is a signboard at the section's start, which is brought up to date each day. A
 // notice is written in red if there's no way past, until someone gets past that kind.
-test "it agrees with a signboard, in whichever order the reports arrive" (
+test "a condition agrees with a signboard, in whichever order the reports arrive" (
   days: List<DayOnTheTrail>,
 ) {
   var visits = List<Visit>(), on_board = List<Sighting>(), clear_since: Moment? = none

@@ -64,7 +64,7 @@ test "a steward shares a section with another walk, and then removes that walk" 
   })
 }
 
-test "a hiker is offered none of that" {
+test "a hiker isn't offered a way to add or edit a walk" {
   play(() => {
     (trail, tab) = (lay_trail(), joined("ann").open_tab("/"))
     expect not tab.is_visible("Add a walk")
