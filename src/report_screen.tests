@@ -1,6 +1,6 @@
 import test_tabs { BrowserTab, css, open_tab, wait }
 import server/scenarios { move_clock }
-import ./account { join_by_form, joined }
+import ./account { join_by_form, joined, sign_in_by_form }
 import ./kinds
 import ./main { play }
 import ./reports
@@ -51,6 +51,18 @@ test "old trouble only goes if the hiker says that it's gone" {
     tab.click("Send report")
     expect tab.texts(css(".finding")) == ["Clear", "Tree", "Tree"]
     expect tab.texts(css(".age")) == ["now", "now", "2 days ago"]
+  })
+}
+
+test "Gone for two kinds clears all their sightings, and is one line in the logbook" {
+  play(() => {
+    trail = lay_trail()
+    for kind in [trail.mud, trail.tree, trail.tree] { trail.save([met(trail.ford, kind)], ago: 5h) }
+    tab = trail.open_form(joined("bo"), ["Ford", "Gone: Mud at Ford", "Gone: Tree at Ford"])
+    tab.click("Send report")
+    expect strip(trail.walk)[0] == "clear"
+    tab.click("Logbook")
+    expect tab.texts(css(".entry:first-child li")) == ["Mud and Tree gone from Ford"]
   })
 }
 
@@ -395,6 +407,26 @@ test "a note of any length, in any field, is kept whole, and is sent whole or no
   })
 }
 
+test "Send goes to each note that's too long, in the walk's order, and saves once they all fit" {
+  set_time_limit(120s)
+  play(() => {
+    trail = lay_trail()
+    tab = trail.open_form(joined("bo"), ["Wood", "Ford", "Tree met at Wood", "Mud met at Ford"])
+    fields = ["Note on Mud at Ford", "Note on Tree at Wood", last_note_field]
+    for field in fields { tab.paste(field, "a".repeat(501)) }
+    for field in fields {
+      tab.click("Send report")
+      expect tab.texts(css(".field-error")) == ["Keep this to 500 characters."]
+      expect fields.filter(it => tab.attribute(it, "aria-invalid") == "true") == [field]
+      expect tab.is_focused(field) and trail.saved_reports().is_empty()
+      tab.type(field, "Short")
+    }
+
+    tab.click("Send report")
+    expect trail.saved_reports().size == 1
+  })
+}
+
 test "the form says so if a section that's ticked is taken out of the walk" {
   play(() => {
     trail = lay_trail()
@@ -419,5 +451,17 @@ test "answers are kept for one walk, and only until they're sent or canceled" {
     tab.click(each("Send report", "Cancel"))
     tab.click("Report your walk")
     expect not tab.is_checked("Ford") and not tab.screen().contains("answers that you left here")
+  })
+}
+
+test "signing out takes the unsent answers off the device" {
+  play(() => {
+    trail = lay_trail()
+    tab = trail.open_form(joined("bo"), ["Ford"])
+    tab.type(last_note_field, "Windy")
+    for target in ["Your menu", "Sign out"] { tab.click(target) }
+    tab.visit("/walks/{trail.walk}/report")
+    sign_in_by_form(tab, "bo", "a-password")
+    expect not tab.is_checked("Ford") and tab.value(last_note_field).is_empty()
   })
 }

@@ -54,6 +54,13 @@ pub fn Trail.add_spur(self) -> ignorable Text {
   spur
 }
 
+// Adds Coast Path, whose sections are "Stage 1" and so on. Returns its id, and then theirs.
+pub fn Trail.add_coast_path(self, stages: Size) -> (Text, List<Text>) {
+  coast = add_walk(@steward, "Coast Path")
+  names = List.filled_by(stages, i => Name.of("Stage {i + 1}") else panic("that's short"))
+  (coast, names.map(name => add_section(@steward, coast, name, 1.0)))
+}
+
 pub fn add_walk(steward: TestClient, name: Name) -> Text {
   steward.send(Server.planning.add_walk(WalkDetails { name }))
 }

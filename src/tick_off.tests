@@ -4,7 +4,9 @@ import server/scenarios { move_clock }
 import ./account { joined }
 import ./closures
 import ./main { play }
-import ./scenery { Trail, clean, closing, last_note_field, lay_trail, met, rows, stopped_by, strip }
+import ./scenery {
+  Trail, clean, closing, last_note_field, lay_trail, met, report_on, rows, stopped_by, strip,
+}
 
 with scenarios, test_tabs
 
@@ -151,6 +153,27 @@ test "the search and the order last while one row after another is ticked off" {
     expect rows(tab) == ["Wood", "Ford"] and tab.value(css("input[type=search]")) == "tree"
     tick_off(tab)
     expect rows(tab) == ["Wood"] and strip(trail.walk) == ["clear", "Tree", "Mud"]
+  })
+}
+
+test "ticking off keeps the table's second page until that's empty, and then goes to the first" {
+  set_time_limit(120s)
+  play(() => {
+    trail = lay_trail()
+    (coast, stages) = trail.add_coast_path(27)
+    for index, id in stages {
+      _ = trail.steward.send(report_on(coast, [met(id, trail.tree)], ago: 1h * (index + 1)))
+    }
+
+    first_page = List.filled_by(25, i => "Stage {i + 1}")
+    tab = joined("bo").open_tab("/trouble")
+    expect rows(tab) == first_page
+    tab.click("Next page")
+    expect rows(tab) == ["Stage 26", "Stage 27"]
+    tick_off(tab, "It's gone: Tree at Stage 27")
+    expect rows(tab) == ["Stage 26"]
+    tick_off(tab, "It's gone: Tree at Stage 26")
+    expect rows(tab) == first_page
   })
 }
 

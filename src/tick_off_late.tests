@@ -68,6 +68,20 @@ test "a section that a late confirmation makes clear has the age of the press" {
   })
 }
 
+test "a confirmation outlasts its own mud, and still makes the section clear as of the press" {
+  play(() => {
+    trail = lay_trail()
+    trail.save([stopped_by(trail.ford, trail.mud)], ago: 71h)
+    tab = joined("bo").open_tab("/trouble")
+    tab.click("It's gone: Mud at Ford")
+    come_back_after(tab, 5h)
+    expect rows(tab).is_empty() and ford_for_a_visitor()[0] == "Unknown"
+    expect tab.texts(css("dialog .blocks")) == ["Mud blocks the way"]
+    tab.click(confirm)
+    expect ford_for_a_visitor() == ["Clear", "5 hours ago"]
+  })
+}
+
 // The tabs' clock is that far ahead of the server's during these steps, apart from any `wait`.
 fn with_device_clock(ahead: Duration, steps: fn()) {
   phone = scenarios.host("phone")

@@ -8,7 +8,7 @@ import ./planning
 import ./scenery {
   add_section, add_walk, got_past, lay_trail, met, noted, report_on, rows, stopped_by,
 }
-import ./state { GotPast, Name }
+import ./state { GotPast }
 
 with scenarios, test_tabs
 
@@ -48,6 +48,30 @@ test "the table can be filtered to the trouble that blocks" {
   })
 }
 
+test "the Trouble filter counts each kind, and narrows with the Blocking filter until Reset" {
+  play(() => {
+    trail = lay_trail()
+    trail.save([met(trail.ford, trail.tree)], ago: 5h)
+    trail.save([stopped_by(trail.wood, trail.tree)], ago: 9h)
+    trail.save([stopped_by(trail.ridge, trail.mud)], ago: 30h)
+    tab = open_tab("/trouble")
+    tab.click("Filter by Trouble")
+    expect tab.texts(css("label:has(input[type=checkbox])")) == ["Mud 1", "Tree 2"]
+    tab.click(css("label", showing: "Tree"))
+    tab.press("escape")
+    expect rows(tab) == ["Ford", "Wood"]
+
+    for target in ["Filter by Blocking", css("label", showing: "Blocks the way")] {
+      tab.click(target)
+    }
+
+    tab.press("escape")
+    expect rows(tab) == ["Wood"]
+    tab.click("Reset")
+    expect rows(tab) == ["Ford", "Wood", "Ridge"]
+  })
+}
+
 // ## Searching
 
 const search_box = "input[type=search]"
@@ -62,13 +86,9 @@ test "the search finds a stage by its name, and not by a time or a lifetime" {
   set_time_limit(120s)
   play(() => {
     trail = lay_trail()
-    coast = add_walk(trail.steward, "Coast Path")
+    (coast, ids) = trail.add_coast_path(8)
     stages = List.filled_by(8, i => "Stage {i + 1}")
-    trees = stages.map(stage => {
-      name = Name.of(stage) else panic("that's short")
-      met(add_section(trail.steward, coast, name, 1.0), trail.tree)
-    })
-
+    trees = ids.map(id => met(id, trail.tree))
     _ = trail.steward.send(report_on(coast, trees, ago: 3h))
     trail.save([met(trail.ford, trail.mud)], ago: 30h)
     tab = open_tab("/trouble")
@@ -114,6 +134,24 @@ test "a row is listed just when each typed word is part of one of its names" {
       wanted = names.filter(row => words.all(word => row.1.any(name => name.contains(word))))
       expect (typed, search(tab, typed)) == (typed, wanted.map(row => row.0))
     }
+  })
+}
+
+test "both searches ignore accents, and the table's finds a walk whose column is hidden" {
+  play(() => {
+    trail = lay_trail()
+    trail.add_spur()
+    steps = add_section(trail.steward, trail.walk, "Café Steps", 0.2)
+    trail.save([met(trail.ford, trail.tree), met(steps, trail.mud)])
+    tab = open_tab("/trouble")
+    expect search(tab, "cafe") == ["Café Steps"]
+    for target in ["Columns", css("label", text: "Walks")] { tab.click(target) }
+    tab.press("escape")
+    expect not tab.texts(css("th")).has("Walks") and search(tab, "spur") == ["Ford"]
+
+    tab.visit("/")
+    tab.type("Search", "cafe")
+    expect tab.texts(css("h2")) == ["Loop"]
   })
 }
 

@@ -5,7 +5,9 @@ import ./conditions
 import ./main { play }
 import ./planning
 import ./reports { Walked }
-import ./scenery { Trail, add_walk, clean, gone, lay_trail, longest_note, met, noted }
+import ./scenery {
+  Trail, add_walk, clean, closing, gone, lay_trail, longest_note, met, noted, stopped_by,
+}
 import ./state { Note }
 
 with scenarios, test_tabs
@@ -54,6 +56,19 @@ test "a bar is as wide as its section is long, and as strong as its most lasting
     ] {
       expect tab.attribute(css(selector), "style")?.contains(style) == true
     }
+  })
+}
+
+test "a phone lists the troubled, blocked and closed sections under a walk's strip" {
+  set_time_limit(120s)
+  play(() => {
+    trail = lay_trail()
+    trail.save([met(trail.ford, trail.mud), stopped_by(trail.wood, trail.tree)])
+    _ = trail.steward.send(closing(trail.ridge))
+    tab = open_tab("/")
+    tab.resize(360, 740)
+    expect tab.texts(css("article > p"))
+      == ["1 Ford: Mud", "2 Wood: Blocked by Tree", "3 Ridge: Closed"]
   })
 }
 
