@@ -1,11 +1,12 @@
 import test_tabs { BrowserTab, css, open_tab, wait }
 import server/scenarios { move_clock }
 import ./account { join_by_form, joined, sign_in_by_form }
+import ./closures { hour }
 import ./kinds
 import ./main { play }
-import ./reports
+import ./reports { Walked }
 import ./scenery {
-  as_typed, clean, date_walk, gone, last_note_field, lay_trail, met, strip, time_field,
+  as_typed, clean, date_walk, gone, last_note_field, lay_trail, met, stopped_by, strip, time_field,
 }
 import ./planning
 
@@ -355,6 +356,40 @@ test "every kind of answer is saved after any interruption, and Gone still cover
     expect tab.texts(css(".entry li"))[..3]
       == ["Tree gone from Ford", "Tree on Wood", "Mud on Wood Deep"]
     expect tab.texts(css(".entry q")) == ["Deep", "Windy"]
+  })
+}
+
+// This is the text itself, so that renaming or regrouping a field in the code can't go unnoticed.
+test "answers that an earlier release kept mean the same, and are kept in the same words" {
+  play(() => {
+    (trail, ann) = (lay_trail(), joined("ann"))
+    trees: List<Walked> = [stopped_by(trail.ford, trail.tree), stopped_by(trail.wood, trail.tree)]
+    id = trail.save(trees, at: hour(4))
+    time = each(`"is_earlier":true,"walked_at":"AT"`, `"is_earlier":false,"just_now_since":"AT"`)
+      .replace("AT", "{hour(7)}")
+    sighting =
+      `{"id":{"report_id":"REPORT","kind_id":"TREE"},"seen_at":"SEEN","note":"","is_blocking":true}`
+    kept = `{"form_id":"first","walked":{"FORD":GONE,"WOOD":EASED},TIME,"note":"Windy"}`
+      .replace("GONE", `{"met":[],"gone":[SIGHTING],"eased":[]}`)
+      .replace("EASED", `{"met":[MET],"gone":[],"eased":[SIGHTING]}`)
+      .replace("MET", `{"kind_id":"TREE","note":"Low","got_past":"yes"}`)
+      .replace("SIGHTING", sighting)
+      .replace("TIME", time)
+      .replace("REPORT", id)
+      .replace("SEEN", "{hour(4)}")
+      .replace("FORD", trail.ford)
+      .replace("WOOD", trail.wood)
+      .replace("TREE", trail.tree)
+    ann.open_tab("/").store(:local, "report {trail.walk}", kept)
+    tab = trail.open_form(ann)
+    expect tab.texts(css(".badge")) == ["All clear", "Trouble met"]
+    expect tab.count(css(".alert.warning")) == 0
+    tab.type(last_note_field, "Calm")
+    expect tab.stored(:local, "report {trail.walk}") == kept.replace("Windy", "Calm")
+
+    send_as_offered(tab)
+    expect strip(trail.walk) == ["clear", "Tree", "unknown"]
+    expect trail.saved_reports(by: "ann") is [saved] and saved.walked_at == hour(7)
   })
 }
 
