@@ -6,7 +6,9 @@ import ./conditions
 import ./evidence { SightingId }
 import ./main { play }
 import ./reports { Walked }
-import ./scenery { Trail, add_section, clean, got_past, lay_trail, longest_note, met, report_on, stopped_by }
+import ./scenery {
+  Trail, add_section, clean, got_past, lay_trail, longest_note, met, report_on, stopped_by,
+}
 import ./state { Finding, Note, Trouble }
 
 with scenarios

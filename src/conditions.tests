@@ -5,7 +5,9 @@ import server/scenarios { anonymous, kill, move_clock, start }
 import ./account { joined }
 import ./kinds { KindDetails }
 import ./main { play }
-import ./scenery { Trail, add_walk, clean, gone, lay_trail, met, report_on, strip, ticking_off, trouble_on }
+import ./scenery {
+  Trail, add_walk, clean, gone, lay_trail, met, report_on, strip, ticking_off, trouble_on,
+}
 import ./planning
 import ./reports
 

@@ -3,7 +3,9 @@ import tasks
 import server/scenarios { TestClient, anonymous, kill, move_clock, start }
 import ./account { joined, signed_in }
 import ./main { play }
-import ./scenery { add_section, clean, gone, got_past, lay_trail, longest_note, met, report_on, stopped_by, strip }
+import ./scenery {
+  add_section, clean, gone, got_past, lay_trail, longest_note, met, report_on, stopped_by, strip,
+}
 import ./state { Kind }
 import ./people { invited }
 import ./planning

@@ -4,7 +4,9 @@ import server/scenarios { move_clock }
 import ./account { joined }
 import ./closures
 import ./main { play }
-import ./scenery { Trail, clean, closing, last_note_field, lay_trail, met, report_on, rows, stopped_by, strip }
+import ./scenery {
+  Trail, clean, closing, last_note_field, lay_trail, met, report_on, rows, stopped_by, strip,
+}
 
 with scenarios, test_tabs
 

@@ -5,7 +5,9 @@ import ./account { joined }
 import ./kinds { KindDetails }
 import ./main { play }
 import ./planning
-import ./scenery { add_section, add_walk, got_past, lay_trail, met, noted, report_on, rows, stopped_by }
+import ./scenery {
+  add_section, add_walk, got_past, lay_trail, met, noted, report_on, rows, stopped_by,
+}
 import ./state { GotPast }
 
 with scenarios, test_tabs

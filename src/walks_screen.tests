@@ -5,7 +5,9 @@ import ./conditions
 import ./main { play }
 import ./planning
 import ./reports { Walked }
-import ./scenery { Trail, add_walk, clean, closing, gone, lay_trail, longest_note, met, noted, stopped_by }
+import ./scenery {
+  Trail, add_walk, clean, closing, gone, lay_trail, longest_note, met, noted, stopped_by,
+}
 import ./state { Note }
 
 with scenarios, test_tabs
