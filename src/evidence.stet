@@ -114,6 +114,15 @@ pub fn last_clean_walk(visits: [Visit]) -> Moment? {
   visits.filter(visit => visit.met.is_empty()).map(visit => visit.walked_at).max()
 }
 
+pub fn newest_first(sightings: [Sighting]) -> List<Sighting> {
+  claim every it: Sighting { result.has(it) == sightings.has(it) }
+  claim is_newest_first(result)
+
+  var sorted = sightings.sorted_by(it => it.seen_at)
+  sorted.reverse()
+  sorted
+}
+
 // ## What a walk that's reported late would do
 
 // Returns the trouble that has faded after `since` and by `now`, and that nobody has reported gone.
@@ -330,4 +339,10 @@ pub spec fn was_eased(visits: [Visit], id: SightingId) -> Bool {
 
 pub spec fn has_expired(sighting: Sighting, at: Moment) -> Bool {
   if sighting.fades_at is some(end) { not at < end } else { false }
+}
+
+pub spec fn is_newest_first(sightings: [Sighting]) -> Bool {
+  every j in 0..sightings.size {
+    every i in 0..j { sightings[i].seen_at >= sightings[j].seen_at }
+  }
 }

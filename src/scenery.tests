@@ -5,13 +5,15 @@ import uuid
 import server/scenarios { TestClient, anonymous }
 import ./account { signed_in }
 import ./closures { NewClosure }
-import ./kinds { KindDetails }
-import ./planning { SectionDetails, WalkDetails }
+import ./conditions
 import ./evidence { SightingId }
-import ./reports { Met, NewReport, Walked }
-import ./state { FormId, GotPast, Kilometers, Name, Note }
-import ./conditions { Standing, TroubleToTickOff }
+import ./kinds { KindDetails }
 import ./logbook { Entry }
+import ./planning { SectionDetails, WalkDetails }
+import ./reports { Met, NewReport, Walked }
+import ./stamps { TroubleToTickOff }
+import ./standings { Standing }
+import ./state { FormId, GotPast, Kilometers, Name, Note }
 
 // One walk, the Loop, runs through Ford, Wood and Ridge. Mud fades after 3 days, and a tree stays.
 // All but the steward are ids.

@@ -2,7 +2,8 @@
 import test_tabs { BrowserTab, css, wait }
 import server/scenarios { TestClient }
 import ./account { joined }
-import ./conditions { History }
+import ./conditions
+import ./histories { History }
 import ./kinds { KindDetails }
 import ./main { play }
 import ./reports

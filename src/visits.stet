@@ -132,6 +132,15 @@ pub spec fn stands(db: State, section_id: Str, sighting: Sighting, now: Moment) 
   was_left(db, section_id, sighting) and not has_expired(sighting, now)
 }
 
+pub spec fn is_all_that_stands(
+  db: State,
+  section_id: Str,
+  sightings: [Sighting],
+  now: Moment,
+) -> Bool {
+  every it: Sighting { sightings.has(it) == stands(db, section_id, it, now) }
+}
+
 pub spec fn blocks(db: State, section_id: Str, id: SightingId, now: Moment) -> Bool {
   not was_eased(db, section_id, id) and any it: Sighting {
     it.id == id and it.is_blocking and stands(db, section_id, it, now)

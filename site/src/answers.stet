@@ -1,10 +1,11 @@
 // What a hiker has said so far about a section that they walked.
 import calls
 import json { Json }
-import ../../src/conditions { History, Status, WalkStatus }
 import ../../src/evidence { Sighting, SightingId }
+import ../../src/histories { History }
 import ../../src/reports { Met, NewReport, ReportNote, Walked }
 import ../../src/state { FormId, GotPast }
+import ../../src/strips { Status, WalkStatus }
 
 pub type Answer = still_there | gone | not_sure
 

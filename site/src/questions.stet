@@ -1,8 +1,9 @@
 // Which old trouble the report form asks about on a section.
 import ../../share/trouble { Symbol }
-import ../../src/conditions { History, Standing }
 import ../../src/evidence { Sighting }
+import ../../src/histories { History }
 import ../../src/kinds { ListedKind }
+import ../../src/standings { Standing }
 import ./answers { stood_during_walk }
 import ./summary { of_kind }
 

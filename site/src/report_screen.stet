@@ -7,10 +7,12 @@ import storage
 import widgets/toasts
 import ../../share/reporting { already_saved, days_to_report }
 import ../../src/account
-import ../../src/conditions { History, WalkStatus }
+import ../../src/conditions
+import ../../src/histories { History }
 import ../../src/kinds { ListedKind }
 import ../../src/reports
 import ../../src/state { FormId }
+import ../../src/strips { WalkStatus }
 import ./answers { Answers }
 import ./layout { FormLayout }
 import ./section_questions { SectionQuestions, ignore_enter }

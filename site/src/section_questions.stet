@@ -1,8 +1,9 @@
 // What the report form asks about one section.
-import ../../src/conditions { History, SectionStatus }
 import ../../src/evidence { Sighting }
+import ../../src/histories { History }
 import ../../src/kinds { ListedKind }
 import ../../src/state { GotPast }
+import ../../src/strips { SectionStatus }
 import ./answers { Answer, Answers, Meeting, is_after_walk }
 import ./questions { Question }
 import ./summary

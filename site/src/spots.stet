@@ -1,5 +1,6 @@
 // What the Trouble table lists. A spot is one kind of trouble that stands on one section.
-import ../../src/conditions { Standing, WalkStatus }
+import ../../src/standings { Standing }
+import ../../src/strips { WalkStatus }
 import ./summary
 
 // `walks` names those that have the section. `walk_id` and `number` say where it is in the first.

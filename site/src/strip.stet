@@ -1,7 +1,7 @@
 // The diagram: a walk as a strip of its sections, with the age of the evidence under each.
 import icons { Icon }
 import widgets/relative_time { RelativeTime }
-import ../../src/conditions { SectionStatus, Status, WalkStatus }
+import ../../src/strips { SectionStatus, Status, WalkStatus }
 import ./summary
 import ./symbols { SymbolIcon }
 

@@ -1,6 +1,7 @@
 // Sums up a section's or a walk's status, in words and figures.
-import ../../src/conditions { SectionStatus, Standing, WalkStatus }
 import ../../src/evidence { Sighting }
+import ../../src/standings { Standing }
+import ../../src/strips { SectionStatus, WalkStatus }
 
 pub table Verdict | label: Str | tone: Literal {
   clear           | "Clear"    | "success"

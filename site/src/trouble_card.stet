@@ -2,8 +2,8 @@
 import icons { Icon }
 import widgets/relative_time { RelativeTime }
 import ../../share/trouble { Symbol }
-import ../../src/conditions { Fading, Standing }
 import ../../src/evidence { Sighting }
+import ../../src/standings { Fading, Standing }
 import ./ago { Ago }
 import ./summary
 import ./symbols { SymbolIcon }

@@ -2,9 +2,10 @@
 import icons { Icon }
 import ../../src/account
 import ../../src/closures { Notice }
-import ../../src/conditions { SectionStatus }
+import ../../src/conditions
 import ../../src/evidence { Sighting }
 import ../../src/logbook
+import ../../src/strips { SectionStatus }
 import ./ago { Ago }
 import ./closure_views { CloseButton, ClosureCard }
 import ./layout { Layout }

@@ -3,8 +3,9 @@ import icons { Icon }
 import locale
 import text_search
 import ../../src/account
-import ../../src/conditions { WalkStatus }
+import ../../src/conditions
 import ../../src/kinds
+import ../../src/strips { WalkStatus }
 import ./layout { Layout }
 import ./plan_screens { NewWalkDialog }
 import ./strip { Strip }
