@@ -235,28 +235,35 @@ pub State is saved_state.Stored {
 
   // This runs after every change, whichever mutation, job or sign-up made it. If a rule is broken,
   // nothing is saved. Each `proved require` has the prover show that no change can break its rule.
+  // That only works in this function itself, so the groups below can't be functions of their own.
   fn rules(before: State, after: State, edit tx: saved_state.Tx) {
     State { names, walks, sections, kinds, reports, closures } = after
     is_steward = tx.role >= Role.steward.rank()
 
+    // ## Names
+
     only_own_name = names.all_changes(before.names, (member_id, _, _) => member_id == tx.user_id)
     tx.guard_rule("only a steward can set someone else's name", only_own_name or is_steward)
+
+    // ## The lists of walks, sections and kinds
 
     lists_are_untouched = kinds.all_changes(before.kinds, (_, _, _) => false)
       and walks.all_changes(before.walks, (_, _, _) => false)
       and sections.all_changes(before.sections, (_, _, _) => false)
-    kept_lists =
+    kept_who_may_list =
       tx.keeps_rule("only a steward changes the lists", is_steward or lists_are_untouched)
-    proved require kept_lists
+    proved require kept_who_may_list
 
     nothing_is_erased = kinds.all_changes(before.kinds, (_, _, kind) => kind is not none)
       and sections.all_changes(before.sections, (_, _, section) => section is not none)
-    kept_references = tx.keeps_rule("what a report can name is never erased", nothing_is_erased)
-    proved require kept_references
+    kept_nothing_erased = tx.keeps_rule("what a report can name is never erased", nothing_is_erased)
+    proved require kept_nothing_erased
+
+    // ## Reports
 
     is_author = reports.all_new_values(before.reports, it => it.author_id, id => id == tx.user_id)
-    kept_authors = tx.keeps_rule("nobody reports in someone else's name", is_author)
-    proved require kept_authors
+    kept_true_author = tx.keeps_rule("nobody reports in someone else's name", is_author)
+    proved require kept_true_author
 
     is_saved_once = reports.all_changes(before.reports, (_, old_report, new_report) => {
       report = new_report else return true
@@ -264,73 +271,80 @@ pub State is saved_state.Stored {
         or (report.form_id is some(id) and after.times_saved(report.author_id, id) == 1)
     })
 
-    kept_forms = tx.keeps_rule("one filling-in of the form is at most one report", is_saved_once)
-    proved require kept_forms
+    kept_one_per_form =
+      tx.keeps_rule("one filling-in of the form is at most one report", is_saved_once)
+    proved require kept_one_per_form
 
     is_past = reports.all_new_values(before.reports, it => it.walked_at, at => at <= tx.now)
-    kept_dates = tx.keeps_rule("no walk is dated in the future", is_past)
-    proved require kept_dates
+    kept_walk_in_past = tx.keeps_rule("no walk is dated in the future", is_past)
+    proved require kept_walk_in_past
 
     stays_as_written = reports.all_changes(before.reports, (_, old_report, new_report) => {
       written = old_report else return true
       new_report == Report { ..written, withdrawn_by: tx.user_id }
     })
 
-    kept_reports = tx.keeps_rule("a report is never rewritten or erased", stays_as_written)
-    proved require kept_reports
+    kept_as_written = tx.keeps_rule("a report is never rewritten or erased", stays_as_written)
+    proved require kept_as_written
 
-    only_own_reports = reports.all_old_rows(before.reports, it => it.author_id == tx.user_id)
-    kept_withdrawals = tx.keeps_rule(
-      "only its author or a steward withdraws a report",
-      only_own_reports or is_steward,
-    )
-    proved require kept_withdrawals
-
-    starts_in_force = reports.all_changes(before.reports, (_, old_report, new_report) => {
-      old_report is not none or new_report?.withdrawn_by is none
-    })
-
-    kept_starts = tx.keeps_rule("a new report isn't already withdrawn", starts_in_force)
-    proved require kept_starts
-
-    is_withdrawn_once = reports.all_old_rows(before.reports, it => it.withdrawn_by is none)
-    kept_withdrawers =
-      tx.keeps_rule("a withdrawal is never undone, or put in another name", is_withdrawn_once)
-    proved require kept_withdrawers
+    // ## What a report clears or eases
 
     clears_fairly = reports.all_changes(before.reports, (_, old_report, new_report) => {
       report = new_report else return true
       old_report is not none or before.had_all_that_is_cleared_by(report)
     })
 
-    kept_clearing =
+    kept_fair_clearing =
       tx.keeps_rule("a walk only clears trouble that was on its sections before it", clears_fairly)
-    proved require kept_clearing
+    proved require kept_fair_clearing
 
     eases_fairly = reports.all_changes(before.reports, (_, old_report, new_report) => {
       report = new_report else return true
       old_report is not none or before.had_all_that_is_eased_by(report)
     })
 
-    kept_easing = tx.keeps_rule(
+    kept_fair_easing = tx.keeps_rule(
       "a walk only eases earlier trouble on its sections that it got past",
       eases_fairly,
     )
-    proved require kept_easing
+    proved require kept_fair_easing
+
+    // ## Withdrawals
+
+    only_own_reports = reports.all_old_rows(before.reports, it => it.author_id == tx.user_id)
+    kept_who_may_withdraw = tx.keeps_rule(
+      "only its author or a steward withdraws a report",
+      only_own_reports or is_steward,
+    )
+    proved require kept_who_may_withdraw
+
+    starts_in_force = reports.all_changes(before.reports, (_, old_report, new_report) => {
+      old_report is not none or new_report?.withdrawn_by is none
+    })
+
+    kept_starting_in_force = tx.keeps_rule("a new report isn't already withdrawn", starts_in_force)
+    proved require kept_starting_in_force
+
+    is_withdrawn_once = reports.all_old_rows(before.reports, it => it.withdrawn_by is none)
+    kept_withdrawal_final =
+      tx.keeps_rule("a withdrawal is never undone, or put in another name", is_withdrawn_once)
+    proved require kept_withdrawal_final
+
+    // ## Closures
 
     closures_are_untouched = closures.all_changes(before.closures, (_, _, _) => false)
-    kept_closers = tx.keeps_rule(
+    kept_who_may_close = tx.keeps_rule(
       "only a steward closes a section or lifts a closure",
       is_steward or closures_are_untouched,
     )
-    proved require kept_closers
+    proved require kept_who_may_close
 
     reports_are_untouched = reports.all_changes(before.reports, (_, _, _) => false)
-    kept_apart = tx.keeps_rule(
+    kept_apart_from_reports = tx.keeps_rule(
       "no report or withdrawal changes a closure",
       reports_are_untouched or closures_are_untouched,
     )
-    proved require kept_apart
+    proved require kept_apart_from_reports
 
     lies_ahead = closures.all_changes(before.closures, (_, old_closure, new_closure) => {
       closure = new_closure else return true
@@ -338,17 +352,18 @@ pub State is saved_state.Stored {
         or (tx.now <= closure.starts_at and closure.outlasts(closure.starts_at))
     })
 
-    kept_times = tx.keeps_rule("a new closure starts now or later, and ends after that", lies_ahead)
-    proved require kept_times
+    kept_closure_ahead =
+      tx.keeps_rule("a new closure starts now or later, and ends after that", lies_ahead)
+    proved require kept_closure_ahead
 
     is_only_lifted = closures.all_changes(before.closures, (_, old_closure, new_closure) => {
       planned = old_closure else return true
       planned.outlasts(tx.now) and new_closure == Closure { ..planned, lifted_at: tx.now }
     })
 
-    kept_closures =
+    kept_only_lifted =
       tx.keeps_rule("a closure only changes by being lifted before it has ended", is_only_lifted)
-    proved require kept_closures
+    proved require kept_only_lifted
   }
 }
 
