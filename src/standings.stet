@@ -113,6 +113,23 @@ fn last_fading(sightings: [Sighting], now: Moment) -> Fading? {
   each_one.max_by(fading => fading.at)
 }
 
+// Takes what `by_kind` claims of its arguments back to the saved reports that they came from.
+pub proof fn are_true_of_the_reports(
+  db: State,
+  id: Str,
+  groups: [Standing],
+  sightings: [Sighting],
+  blocking: [SightingId],
+  now: Moment,
+) {
+  require is_all_that_stands(db, id, sightings, now) and sums_up(db, groups, sightings)
+  require every it: SightingId { blocking.has(it) == visits.blocks(db, id, it, now) }
+  require every group in groups { has_its_kinds_block(group, sightings, blocking) }
+  claim is_true_trouble(db, id, groups, now)
+
+  prove every group in groups { has_the_age_of_its_block(db, id, group, now) }
+}
+
 // ## What the claims mean
 
 pub spec fn is_true_trouble(db: State, id: Str, groups: [Standing], now: Moment) -> Bool {

@@ -55,6 +55,10 @@ fn section_in_full(db: State, id: Str, now: Moment) -> SectionInFull {
     :unknown(last) => :unknown(last.map(sighting => faded(db, sighting)))
   }
 
+  proof if (found, reported) is (:troubled(_, blocking), :troubled(groups)) {
+    standings.are_true_of_the_reports(db, id, groups, sightings, blocking, now)
+  }
+
   prove is_true_without_closures(db, id, reported, now)
   proof closures_are_allowed_for(db, id, reported, now)
   status = with_closures(reported, closures.effect(db, id, now))
