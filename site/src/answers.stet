@@ -1,11 +1,7 @@
 // What a hiker has said so far about a section that they walked.
-import calls
 import json { Json }
 import ../../src/evidence { Sighting, SightingId }
-import ../../src/histories { History }
-import ../../src/reports { Met, NewReport, ReportNote, Walked }
-import ../../src/state { FormId, GotPast }
-import ../../src/strips { Status, WalkStatus }
+import ../../src/state { GotPast }
 
 pub type Answer = still_there | gone | not_sure
 
@@ -15,12 +11,12 @@ pub data Meeting { key kind_id: Text, note: Text = "", got_past: GotPast = :not_
 
 // The form follows other people's reports while it's open. So `gone` has the very sightings that
 // were on the screen when Gone was pressed, and one that arrives later isn't among them. It's
-// private, so it only has what `give` added, here or before the answers were kept on the device.
+// read-only, so it only has what `give` added, here or before the answers were kept on the device.
 // `eased` is the same for Yes, and has only blocking sightings.
 pub type Answers {
   pub met: List<Meeting> = [],
-  gone: List<Sighting> = [],
-  eased: List<Sighting> = [],
+  pub readonly gone: List<Sighting> = [],
+  pub readonly eased: List<Sighting> = [],
 }
 
 pub Answers is Json
@@ -128,135 +124,14 @@ pub fn Answers.eases(self, sighting: Sighting, walked_at: Moment?) -> Bool {
   @eased.has(sighting) and stood_during_walk(sighting, walked_at)
 }
 
-// `given` has the answers for each section that's ticked.
-pub fn to_report(
-  form_id: FormId,
-  walk: WalkStatus,
-  given: Map<Text, Answers>,
-  walked_at: Moment?,
-  note: Text,
-) -> NewReport {
-  claim succeeds
-    == (fits(note) and every section in walk.sections {
-      if given.get(section.id) is some(answers) { notes_fit(answers) }
-    })
-
-  claim if succeeds { result.form_id == form_id and result.walk_id == walk.id }
-  claim if succeeds { result.walked_at == walked_at and result.note == note }
-  claim if succeeds {
-    every sent in result.sections {
-      given.get(sent.section_id) is some(answers) and says_just(answers, walked_at, sent)
-    }
-  }
-
-  claim if succeeds {
-    every section in walk.sections {
-      if given.has(section.id) {
-        any sent in result.sections { sent.section_id == section.id }
-      }
-    }
-  }
-
-  sections =
-    walk.sections.filter_map(section => given.get(section.id)?.to_send(section.id, walked_at))
-  NewReport {
-    form_id,
-    walk_id: walk.id,
-    walked_at,
-    sections,
-    note: note_to_send(note, last_note_field),
-  }
-}
-
-fn Answers.to_send(self, section_id: Str, walked_at: Moment?) -> Walked {
-  claim succeeds == notes_fit(self)
-  claim if succeeds {
-    result.section_id == section_id and says_just(self, walked_at, result)
-  }
-
-  Walked {
-    section_id,
-    met: @met.map(it => Met {
-      kind_id: it.kind_id,
-      note: note_to_send(it.note, note_field(section_id, it.kind_id)),
-      got_past: it.got_past,
-    }),
-    gone: reached(@gone, walked_at),
-    eased: reached(@eased, walked_at),
-  }
-}
-
-// The names of the notes' fields, by which a refusal is shown at the one that's too long.
-pub const last_note_field: HtmlName = "note"
-
-pub fn note_field(section_id: Str, kind_id: Str) -> HtmlName { "note-{section_id}-{kind_id}" }
-
-fn note_to_send(typed: Text, field: Str) -> ReportNote {
-  claim succeeds == fits(typed)
-  claim if succeeds { result == typed }
-
-  ReportNote.of(typed) else fail calls.invalid("Keep this to 500 characters.", field: field)
-}
-
-fn reached(marked: [Sighting], walked_at: Moment?) -> List<SightingId> {
+// Returns those of the marked sightings that a report of that walk can clear or ease.
+pub fn reached(marked: [Sighting], walked_at: Moment?) -> List<SightingId> {
   claim every id: SightingId { result.has(id) == reaches(marked, walked_at, id) }
 
   marked.filter(sighting => stood_during_walk(sighting, walked_at)).map(sighting => sighting.id)
 }
 
-pub table Outcome | label: Str              | tone: Literal {
-  all_clear       | "All clear"             | "success"
-  trouble_met     | "Trouble met"           | "danger"
-  trouble_stays   | "Earlier trouble stays" | "warning"
-  too_early       | "Needs a later walk"    | "muted"
-  closed          | "Closed"                | "warning"
-}
-
-pub fn Answers.outcome(self, status: Status, history: History, walked_at: Moment?) -> Outcome {
-  spec leaves_trouble = any it in history.standing { not reaches(@gone, walked_at, it.id) }
-  spec outlasts_trouble = every it in history.endings {
-    reaches(@gone, walked_at, it.id) or it.at <= (walked_at else it.at)
-  }
-
-  spec is_late_enough = outlasts_trouble
-    and if history.reopening is some(at) { at <= (walked_at else at) }
-  claim (result is :closed) == (status is :closed(_, _))
-  claim if result is not :closed { (result is :trouble_met) == (@met.size > 0) }
-  claim if result is not :closed {
-    (result is :trouble_stays) == (@met.is_empty() and leaves_trouble)
-  }
-
-  claim if result is not :closed {
-    (result is :all_clear) == (@met.is_empty() and not leaves_trouble and is_late_enough)
-  }
-
-  if status is :closed(_, _) { return :closed }
-  if not @met.is_empty() { return :trouble_met }
-  gone = reached(@gone, walked_at)
-  if history.standing.any(sighting => not gone.has(sighting.id)) { return :trouble_stays }
-
-  is_too_early =
-    @is_before_trouble_ended(history, walked_at) or is_before_reopening(history, walked_at)
-  if is_too_early { :too_early } else { :all_clear }
-}
-
-pub fn Answers.is_before_trouble_ended(self, history: History, walked_at: Moment?) -> Bool {
-  at = walked_at else return false
-  gone = reached(@gone, walked_at)
-  history.endings.any(ending => at < ending.at and not gone.has(ending.id))
-}
-
-pub fn is_before_reopening(history: History, walked_at: Moment?) -> Bool {
-  walked_at is some(at) and history.reopening is some(reopened_at) and at < reopened_at
-}
-
 // ## What the claims mean
-
-spec fn fits(note: Str) -> Bool { note.char_count() <= 500 }
-
-spec fn notes_fit(answers: Answers) -> Bool {
-  every it in answers.met { fits(it.note) }
-}
 
 spec fn sets_just(before: [Meeting], after: [Meeting], kind_id: Str, is_met: Bool) -> Bool {
   (any it in after { it.kind_id == kind_id }) == is_met
@@ -274,14 +149,7 @@ spec fn stays_eased_while_met(
   }
 }
 
-spec fn says_just(answers: Answers, walked_at: Moment?, sent: Walked) -> Bool {
-  sent.met.map(it => (it.kind_id, Text(it.note), it.got_past))
-      == answers.met.map(it => (it.kind_id, it.note, it.got_past))
-    and every id: SightingId { sent.gone.has(id) == reaches(answers.gone, walked_at, id) }
-    and every id: SightingId { sent.eased.has(id) == reaches(answers.eased, walked_at, id) }
-}
-
-spec fn reaches(marked: [Sighting], walked_at: Moment?, id: SightingId) -> Bool {
+pub spec fn reaches(marked: [Sighting], walked_at: Moment?, id: SightingId) -> Bool {
   any it in marked {
     it.id == id
       and if walked_at is some(at) {

@@ -3,7 +3,7 @@
 import calls { CallError }
 import site
 import ../../src/reports
-import ./answers
+import ./form_report
 import ./layout { Layout }
 import ./account_screen
 import ./guide_screen
@@ -20,7 +20,7 @@ import ./walks_screen
 
 // No screen sends a report that it has put together by itself.
 claim before Server.reports.submit(sent) {
-  answers.to_report returned sent or tick_off.to_report returned sent
+  form_report.to_report returned sent or tick_off.to_report returned sent
 }
 
 // The page's settings, which an ordinary app leaves as they are.

@@ -14,7 +14,9 @@ import ../../src/reports
 import ../../src/state { FormId }
 import ../../src/strips { WalkStatus }
 import ./answers { Answers }
+import ./form_report
 import ./layout { FormLayout }
+import ./notes
 import ./section_questions { SectionQuestions, ignore_enter }
 
 // The server dates "Just now" by the report's arrival, so that answer only holds for this long.
@@ -101,7 +103,7 @@ view ReportForm(walk: WalkStatus, histories: Map<Text, History>, all_kinds: [Lis
 
   fn save() {
     form_id = @unsent.form_id else panic("a form gets its id as it opens")
-    report = answers.to_report(form_id, walk, @unsent.walked, @unsent.walked_at, @unsent.note)
+    report = form_report.to_report(form_id, walk, @unsent.walked, @unsent.walked_at, @unsent.note)
     began = @unsent.just_now_since
     is_stale = began is some(at) and Clock.now() - at > just_now_lasts
 
@@ -158,7 +160,7 @@ view ReportForm(walk: WalkStatus, histories: Map<Text, History>, all_kinds: [Lis
     <div>
       <label>
         "Anything else worth knowing?"
-        <textarea name={answers.last_note_field} value={edit @unsent.note}></textarea>
+        <textarea name={notes.last_note_field} value={edit @unsent.note}></textarea>
       </label>
     </div>
     <footer>

@@ -5,6 +5,8 @@ import ../../src/kinds { ListedKind }
 import ../../src/state { GotPast }
 import ../../src/strips { SectionStatus }
 import ./answers { Answer, Answers, Meeting, is_after_walk }
+import ./badge
+import ./notes
 import ./questions { Question }
 import ./summary
 import ./symbols { SymbolIcon }
@@ -19,7 +21,8 @@ pub view SectionQuestions(
   edit walked: Map<Text, Answers>,
 ) {
   live is_walked = @walked.has(section.id)
-  live outcome = @walked.get(section.id)?.outcome(section.status, history, walked_at)
+  live outcome =
+    @walked.get(section.id).map(given => badge.outcome(given, section.status, history, walked_at))
   live faded = questions.faded_since_walk(history, walked_at)
   live asked = questions.to_ask(summary.trouble(section), @faded, all_kinds)
 
@@ -46,8 +49,8 @@ pub view SectionQuestions(
     </div>
     if @outcome is some(:too_early) {
       cause = in_words(
-        @walked[section.id].is_before_trouble_ended(history, walked_at),
-        answers.is_before_reopening(history, walked_at),
+        badge.is_before_trouble_ended(@walked[section.id], history, walked_at),
+        badge.is_before_reopening(history, walked_at),
       )
       <p class="alert warning" role="status">
         "This section will show as unknown, because you walked it before {cause} had ended."
@@ -193,7 +196,7 @@ view MetTrouble(
       given={edit @given}
     />
     <input
-      name={answers.note_field(section_id, met.kind_id)}
+      name={notes.note_field(section_id, met.kind_id)}
       aria-label="Note on {name} at {place}"
       placeholder="{name}: where, and how bad?"
       value={edit @given.met[i].note}
