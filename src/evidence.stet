@@ -1,18 +1,22 @@
 // What the reports on one section add up to. A section's condition is never saved. It's worked out
 // here each time that it's read, so the order in which reports arrive makes no difference to it.
+import json { Json }
 
 // A report names each kind at most once for a section, so this picks out one of its sightings.
 pub data SightingId { report_id: Text, kind_id: Text }
 
 // One hiker's meeting with one kind of trouble. `fades_at` is none if it lasts until it's cleared.
-// `is_blocking` says that they couldn't get past it, which stays so even once it's eased.
+// `was_impassable` says that they couldn't get past it. It then blocks the way unless it's eased.
 pub data Sighting {
   id: SightingId,
   seen_at: Moment,
   fades_at: Moment?,
   note: Text,
-  is_blocking: Bool = false,
+  was_impassable: Bool = false,
 }
+
+// Open pages, and the answers that are kept on devices, have that field under its old name.
+pub Sighting is Json { was_impassable as "is_blocking" }
 
 // What one report says about the section.
 pub data Visit {
@@ -65,11 +69,11 @@ pub fn condition(visits: [Visit], now: Moment) -> Condition {
 pub fn still_blocking(visits: [Visit], standing: [Sighting]) -> List<SightingId> {
   claim every id: SightingId {
     result.has(id)
-      == (not was_eased(visits, id) and any it in standing { it.id == id and it.is_blocking })
+      == (not was_eased(visits, id) and any it in standing { it.id == id and it.was_impassable })
   }
 
   eased = Set.of(visits.flat_map(visit => visit.eased))
-  standing.filter_map(it => if it.is_blocking and not eased.has(it.id) {
+  standing.filter_map(it => if it.was_impassable and not eased.has(it.id) {
     some(it.id)
   } else {
     none
@@ -167,19 +171,23 @@ fn sooner(one: Moment?, other: Moment?) -> Moment? {
   min(a, b)
 }
 
+// One walk's report that a sighting was gone.
+data Clearing { id: SightingId, at: Moment }
+
 fn first_clearings(visits: [Visit]) -> Map<SightingId, Moment> {
   claim are_first_clearings(visits, result)
 
-  first_of_each(visits.flat_map(visit => visit.gone.map(id => Ending { id, at: visit.walked_at })))
+  all = visits.flat_map(visit => visit.gone.map(id => Clearing { id, at: visit.walked_at }))
+  first_of_each(all)
 }
 
-fn first_of_each(endings: [Ending]) -> Map<SightingId, Moment> {
-  claim every id, at in result { endings.has(Ending { id, at }) }
-  claim every it in endings { result.get(it.id) is some(first) and first <= it.at }
+fn first_of_each(clearings: [Clearing]) -> Map<SightingId, Moment> {
+  claim every id, at in result { clearings.has(Clearing { id, at }) }
+  claim every it in clearings { result.get(it.id) is some(first) and first <= it.at }
 
   var firsts = Map<SightingId, Moment>()
-  for ending in endings {
-    firsts[ending.id] = min(firsts.get(ending.id) else ending.at, ending.at)
+  for clearing in clearings {
+    firsts[clearing.id] = min(firsts.get(clearing.id) else clearing.at, clearing.at)
   }
 
   firsts
@@ -273,7 +281,7 @@ pub spec fn shows_as_blocking(shown: Condition, id: SightingId) -> Bool {
 }
 
 spec fn blocks(visits: [Visit], sighting: Sighting, now: Moment) -> Bool {
-  stands(visits, sighting, now) and sighting.is_blocking and not was_eased(visits, sighting.id)
+  stands(visits, sighting, now) and sighting.was_impassable and not was_eased(visits, sighting.id)
 }
 
 spec fn stands(visits: [Visit], sighting: Sighting, now: Moment) -> Bool {

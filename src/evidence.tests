@@ -81,7 +81,7 @@ test "a condition agrees with a signboard, in whichever order the reports arrive
       :nobody_walks => {}
       :meets_mud(got_past) | :meets_tree(got_past) => {
         seen = if event is :meets_mud(_) { mud(today) } else { tree(today) }
-        met = Sighting { ..seen, is_blocking: got_past is :no }
+        met = Sighting { ..seen, was_impassable: got_past is :no }
         eased = in_red.filter(id => got_past is :yes and id.kind_id == met.id.kind_id)
         visits.push(Visit { ..meeting(met), eased })
         in_red.retain(id => not eased.has(id))

@@ -9,8 +9,6 @@ import ./evidence { Sighting, SightingId }
 import ./state { Finding, FormId, GotPast, Note, Report, State, Trouble, Walk }
 import ./visits
 
-pub type ReportNote = Note
-
 pub data Met { key kind_id: Text, note: Note = "", got_past: GotPast = :not_sure }
 
 // There's no way to say "clear everything". `gone` has to name each sighting, by an id that can't

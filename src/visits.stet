@@ -119,7 +119,7 @@ fn visit(report_id: Str, walked_at: Moment, finding: Finding) -> Visit {
     seen_at: walked_at,
     fades_at: trouble.fades_at,
     note: trouble.note,
-    is_blocking: trouble.got_past is :no,
+    was_impassable: trouble.got_past is :no,
   })
 
   Visit { walked_at, met, gone: finding.gone, eased: finding.eased }
@@ -143,7 +143,7 @@ pub spec fn is_all_that_stands(
 
 pub spec fn blocks(db: State, section_id: Str, id: SightingId, now: Moment) -> Bool {
   not was_eased(db, section_id, id) and any it: Sighting {
-    it.id == id and it.is_blocking and stands(db, section_id, it, now)
+    it.id == id and it.was_impassable and stands(db, section_id, it, now)
   }
 }
 
@@ -196,7 +196,7 @@ spec fn tells_of(finding: Finding, sighting: Sighting) -> Bool {
     trouble.kind_id == sighting.id.kind_id
       and trouble.fades_at == sighting.fades_at
       and trouble.note == sighting.note
-      and (trouble.got_past is :no) == sighting.is_blocking
+      and (trouble.got_past is :no) == sighting.was_impassable
   }
 }
 

@@ -38,7 +38,7 @@ fn written_out(id: Str, outing: Outing, place: Place) -> (Finding, Visit)? {
       seen_at: on(outing.day),
       fades_at,
       note,
-      is_blocking: meeting.got_past is :no,
+      was_impassable: meeting.got_past is :no,
     })
   }
 

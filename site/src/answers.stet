@@ -6,13 +6,13 @@ import ../../src/state { GotPast }
 pub type Answer = still_there | gone | not_sure
 
 // Trouble that the hiker met. An unsent note is plain Text, since a field that's tied to a
-// ReportNote holds back whatever is too long, and the device would never get to keep that.
+// Note holds back whatever is too long, and the device would never get to keep that.
 pub data Meeting { key kind_id: Text, note: Text = "", got_past: GotPast = :not_sure }
 
 // The form follows other people's reports while it's open. So `gone` has the very sightings that
 // were on the screen when Gone was pressed, and one that arrives later isn't among them. It's
 // read-only, so it only has what `give` added, here or before the answers were kept on the device.
-// `eased` is the same for Yes, and has only blocking sightings.
+// `eased` is the same for Yes, and has only impassable sightings.
 pub type Answers {
   pub met: List<Meeting> = [],
   pub readonly gone: List<Sighting> = [],
@@ -70,7 +70,7 @@ pub fn Answers.set_got_past(edit self, kind_id: Str, shown: [Sighting], got_past
   claim if (old self).has_met(kind_id) {
     every it: Sighting {
       @eased.has(it)
-        == ((got_past is :yes and shown.has(it) and it.is_blocking)
+        == ((got_past is :yes and shown.has(it) and it.was_impassable)
           or ((old @eased).has(it) and it.id.kind_id != kind_id))
     }
   } else {
@@ -86,7 +86,7 @@ pub fn Answers.set_got_past(edit self, kind_id: Str, shown: [Sighting], got_past
   @met = @met.map(met => if met.kind_id == kind_id { Meeting { ..met, got_past } } else { met })
   @eased.retain(sighting => sighting.id.kind_id != kind_id)
   if got_past is :yes {
-    @eased.extend(shown.filter(sighting => sighting.is_blocking))
+    @eased.extend(shown.filter(sighting => sighting.was_impassable))
   }
 }
 
