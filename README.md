@@ -1,117 +1,92 @@
 # Trail Trouble That Lingers
 
-Hikers pool trail conditions on a diagram where mud fades with time, and a fallen tree stays until someone reports it gone. Anyone can see each walk as a strip of clear, troubled, blocked, closed and unknown sections, with the age of the evidence under each. Hikers sign in to report, by a walk's form or by "It's gone" in the Trouble table. Stewards list the walks and the kinds of trouble, and close sections. NOTES.md has the rules.
+This is a web app in which hikers pool trail conditions. Mud fades with time, and a fallen tree stays until someone reports it gone.
 
-## Starting it
-It's written in Stet. Its tests and `stet run --watch` need Node 22.15 or later, and some tests need Chromium.
+Anyone can see each walk as a strip of clear, troubled, blocked, closed and unknown sections, with the age of the evidence under each. Hikers sign in to report what they found, on a walk's form or by pressing "It's gone" in the Trouble table. Stewards list the walks and the kinds of trouble, and close sections. SPEC.md is the brief, and NOTES.md has the rules.
 
-    ADMIN_EMAIL=you@example.com ADMIN_PASSWORD=… stet run --watch    # serves http://127.0.0.1:8081
-    stet prove --thorough && stet test --thorough --scripts          # checks everything
+## Your first report
+You need Stet and Node 22.15 or later. This starts an empty server, which saves its data in tmp/example:
 
-Sign in as that admin, who is also a steward. In the Guide, press "Start with the usual kinds", and then add a walk. Anyone can join as a hiker, with a code that's mailed to them, which `stet run` prints. Admins make stewards on the People screen, and can demote or disable each other.
+    DATA=tmp/example ADMIN_EMAIL=you@example.com ADMIN_PASSWORD=a-long-password stet run
+
+1. Open http://127.0.0.1:8080, press **Sign in or join**, and sign in with that address and password. You're an admin, and so also a steward and a hiker.
+2. Go to the **Guide**, and press **Start with the usual kinds**.
+3. Go to **Walks**, and press **Add a walk**. Name it Loop, and press **Next: its sections**.
+4. Add the sections Ford, Wood and Ridge, giving each a length of 2 km and pressing **Add section**.
+5. Press **See its strip**. All three sections are unknown, since nobody has walked them.
+6. Press **Report your walk**, and tick Ford and Wood. Under Wood, press **Mud**. Then press **Send report**.
+
+The strip now reads:
+
+| 1 Ford | 2 Wood | 3 Ridge |
+|-|-|-|
+| Clear | Mud | Unknown |
+| now | now | no reports |
+
+In four days the mud will fade, and Wood will be unknown until someone walks it again. To start afresh, stop the server and delete tmp/example.
+
+Other people join as hikers with a code that's mailed to them, which `stet run` prints instead. Admins make stewards on the People screen, and can demote or disable each other.
 
 ## How it works
-A section's condition is never saved. Only reports and closures are. Each time that they're read, src/evidence.stet works out what the reports add up to, and src/conditions.stet lays the closures over that. A report can't say "clear everything". It names each sighting that's gone or eased, so one that was saved in the meantime survives, whichever arrived first.
+A section's condition is never saved. It's worked out from the reports and closures each time that it's read. A report can't say "clear everything". It names each sighting that's gone, so one that was saved in the meantime survives.
 
-The Trouble table has no sightings to name, so each row has a stamp: the id of its latest report, and a digest of them all. Pressing "It's gone" trades that for the sightings that the row stood for, and the server's time. The confirmation shows those sightings, and sends them as gone in an ordinary report that has that time.
+The server is in src/. Start with evidence.stet, which says what a section's reports add up to, and strips.stet, which lays the closures over that. The data and its rules are in state.stet, and who may see what is in access.stet. The screens are in site/src/, and the .tests files in src/ drive them against the real server.
 
-Start reading there, and go on to src/state.stet for the data and its rules, and src/access.stet for who may see what. The screens are in site/src/, and the .tests files in src/ drive them against the real server.
+`stet run --watch` rebuilds the app as you edit it. This checks everything, and some of its tests need Chromium:
 
-With 30 walks and 20,000 reports, the server took about 85 ms to work out every strip. That time grows with the number of reports that have ever met or cleared trouble, and of closures, where 10,000 added 40 ms. Before closures and blocking were added, it took under 70 MB.
-
-### Limits
-- The first screen and the Trouble table are sent one line for each kind of trouble on a section, and no sightings, notes or reasons. A walk's own page is sent every note that stands, and its form also gets those that faded in the last 14 days. So a few accounts can still swamp those two: on a walk of 12 sections, 15 of the longest reports made the page 2.6 MB and the form 2.8 MB, while the first screen stayed at 14 KB.
-- "It's gone" fetches its row's sightings, which take about 170 bytes each, and their notes. For a row of 20,000 with short notes, that was 3.6 MB, and Chromium opened the confirmation in 0.3 s. With the longest notes it was 43 MB, and took 1.6 s. Confirming took about half a second either way.
-- The server still reads every note to work out a strip. With 80 MB of them the first screen took 0.2 s, and with 300 MB it failed, since a request may only use 256 MiB.
-- Withdrawing all of an account's reports is one change, and other saves wait for it. That took 3 s for 20,000 reports, and 10 s for 36,500 longer ones, which is a year's allowance. Past a request's limits of 10 s of CPU and 256 MiB, it's refused and withdraws nothing.
+    stet prove --thorough && stet test --thorough --scripts
 
 ## What's proved, and what's only tested
-The proofs take Stet's store on trust. They say nothing of a call that panics, or that the server turns away as too large.
+These are proved of what the server sends:
+- A section's trouble is exactly what someone met there, nobody has reported gone, and hasn't faded. It blocks just while it has a sighting that someone couldn't get past, and that no report has eased. A hiker eases a sighting by saying that they got past it.
+- A section is closed just while one of its closures is in force.
+- A section is clear only if a walk found nothing wrong once all its trouble had ended, and it hasn't been closed since.
+- The one function that can read a saved name gives none to a visitor. The logbook of everyone's reports lists a withdrawn one only for its author or a steward.
 
-They also take a walk's time on trust. The form's "Just now" is dated when it arrives, so one that's sent late counts as a later walk, and can make a section clear. The form asks about the time after 15 minutes, which is only tested.
+These are proved of every change that the server can save:
+- Only a steward changes the walks, sections, kinds or closures.
+- Nobody reports in someone else's name, dates a walk in the future, or saves two reports with one form's id.
+- A report only clears or eases trouble that was seen on its own sections, no later than its walk.
+- A report is never rewritten or erased, and only its author or a steward can withdraw it.
 
-### What the server sends
-From the saved reports and closures to the reply (src/evidence, visits, closures and conditions.stet), it's proved that:
-- Every walk is sent, with its own sections in order.
-- A section's trouble is exactly what someone met there, nobody has reported gone, and hasn't reached its time to fade. The first screen gets each such kind once, and a walk's own page gets every such sighting.
-- Each kind of trouble is sent with the time of its latest sighting.
-- A kind blocks just when one of its standing sightings was answered "No", and no report in force has eased that with a "Yes". It's also sent with the time of the latest one that blocks.
-- A section is closed just when one of its closures is in force, whatever the reports say. It then has the latest of their starts, and its trouble is still sent.
-- A walk's page gets the reason and times of just the closures on its sections that are in force or to come.
-- A section is clear only if a walk found nothing wrong once all its trouble had ended, and it hasn't been closed at any time since. It has that walk's age.
-- The form is sent just the sightings that stand, and those that faded in the last 14 days and haven't been reported gone.
-- "It's gone" is given only sightings of its kind that stand on its section, newest first, with whether any of those blocks, and the server's time. That they're just the ones that its row showed rests on the row's stamp, and is only tested.
-- An unknown section has the age of its last closure's end. If it has had none, or trouble has faded since, it has the age of the sighting that faded last.
+Given a section's reports, it's proved that waiting never makes it clear, and that a new report leaves every sighting that it doesn't name as gone.
 
-Given a section's reports, it's also proved that:
-- A new report leaves every sighting that it doesn't name as gone.
-- A sighting that blocks goes on blocking through any new report that doesn't name it as gone or eased.
-- Waiting never makes the section clear, whether it's trouble or a closure that runs out.
+It's also proved that a valid new report is accepted unless its author's daily allowance is used up, and that it's saved with the sections, trouble, notes and time that were sent. In the page, it's proved that the form's report has just the trouble that was picked, and clears only sightings that were marked as gone. The report for "It's gone" has its confirmation's time, and clears just that confirmation's sightings.
 
-Finding a section's latest walk that met and cleared nothing is only tested. A slip there could leave a clear section unknown, or give it too old an age, but couldn't hide trouble or make a section clear.
+Two rules are checked each time, and aren't proved. They are that no withdrawn report is counted, and that only a steward sets someone else's name.
 
-That no withdrawn report is counted is checked on every call. It's only tested that these queries answer at all, how much of a lifetime they say is left, the order of the closures, and that what the first screen and the Trouble table are sent doesn't grow with the sightings.
+The code has smaller claims too. Whatever no claim covers is only tested, including:
+- What the screens draw, and therefore that the sightings which a hiker clears are the ones that they were shown.
+- That the form's "All clear" badge foretells the strip, and that unsent answers come back from the device.
+- That a form or a confirmation keeps its id when it's sent again, and that a confirmation has the time of its press.
+- Finding a section's latest walk that met and cleared nothing. A slip there could leave a clear section unknown, or give it too old an age, but couldn't hide trouble.
+- Signing in, giving roles, the size of the allowance, and surviving crashes and lost replies.
+- That no other reply gives a name, an email address or a withdrawn report to someone who may not see it. How long a reply takes isn't compared.
 
-### What's saved
-For every change that the server can make (src/state.stet), it's proved that:
-- Only a steward, which is a rank above a new account's, changes the walks, sections and kinds, and no section or kind is erased.
-- Nobody reports in someone else's name, or dates a walk in the future.
-- Each new report has the id of a form that its author has saved no other report from, even one that's been withdrawn.
-- A report is never rewritten or erased, and isn't withdrawn when it's first saved.
-- Only its author or a steward withdraws it, in their own name, and that's never undone or replaced.
-- A report only clears or eases trouble that was already saved for that section, and seen no later than its own walk. It only eases a kind that it met there and answered "Yes" to.
-- Only a steward makes or lifts a closure, and no change that saves or withdraws a report touches one.
-- A new closure doesn't start in the past, and any end is after its start. It's never edited or erased, and is only lifted once, at that moment, and before it has ended.
+The proofs take Stet's store, and its experimental model of a page, on trust. They say nothing of a call that panics or is turned away as too large, or of whether rows that another release saved keep the rules. They also trust a walk's time, and a "Just now" that arrives late counts as a later walk.
 
-That only a steward sets someone else's name is checked at each change, and isn't proved. Rows that another release saved aren't checked against any of these.
+## Limits
+Nothing can check that a hiker tells the truth, and anyone who joins can block a section or clear its trouble. A steward can disable the account, which leaves its reports in force, and then press "Withdraw all by this author" on any of them.
 
-For sending and withdrawing a report (src/reports.stet), it's proved that:
-- A report is accepted just when it's valid, its form hasn't been saved before, and its author hasn't used up the day's allowance. Valid means that its walk was in the last 14 days, it has at least one of that walk's sections and no others, and it repeats nothing. It can only meet a retired kind where that still stands, and only clear or ease what the rules above allow.
-- The allowance never stops an account that has saved no report for 24 hours.
-- A report is saved with the sections, trouble, Yes or No, notes and time that were sent, and no other report changes.
-- Lasting trouble gets no time to fade. Other trouble fades one lifetime after the walk.
-- What's saved as gone or eased is just what was sent, apart from sightings that have been withdrawn.
-- A report that has one section, and names only one kind as gone, leaves standing every other kind, and all trouble on other sections.
-- A report's author or a steward can always withdraw it.
-- Withdrawing all of an account's reports leaves none of them in force, leaves those that were already withdrawn as they were, and changes nobody else's.
-- Saving a report reads no more sections' histories than it has sections, which limits how long other saves wait.
+Some things could mislead:
+- A late report can bring back a tree that has gone.
+- The first screen doesn't show a closure that's to come, and taking a closed section out of a walk gives no warning.
+- "Fades in" doesn't say when a block ends.
+- If two accounts have one name, a report doesn't tell a steward which of them wrote it.
+- Two kinds can look alike if their names differ only in the spaces inside them.
+- Long names and links can overflow a narrow screen.
 
-For closures (src/closures.stet), it's proved that one is accepted just when its section exists and its times are valid, that it's saved as it was sent, and that lifting one leaves it out of force and changes no other. A reason's length is checked as each call is read.
-
-When the allowance runs out (src/allowance.stet) is otherwise only tested. So are surviving crashes and lost replies, the name and count that a steward confirms, and that a hiker can't withdraw all of their own reports in one step.
-
-### Who sees what
-It's proved that the one function that can read a saved name gives none when nobody is signed in, and that the logbook of everyone's reports lists a withdrawn one only for its author or a steward.
-
-The rest is only tested, including signing in, who may give a role or disable an account, and that a walk's "Latest reports" leaves out withdrawn ones. Tests in src/access.tests play a scene twice with different secrets, to check that an outsider's replies don't depend on what a withdrawn report said, on who wrote a report, or on an email address. They don't compare how long a reply takes, and they leave out a report whose trouble was cleared before it was withdrawn (the exception in NOTES.md). A closure isn't saved with any steward's name or id.
-
-### The page
-In site/src/questions, answers, tick_off and summary.stet, it's proved that:
-- Of the sightings that the form is sent, a kind's question has just those that stand, and those that stood at the time of an earlier walk and have faded since. Each listed kind that has any gets a question, and a retired one can only be met there if it stands.
-- A section that's just been ticked has nothing marked as gone or eased. Answering Gone marks just the sightings that it's given as gone, Yes marks just the blocking ones as eased, and no other answer marks any.
-- The form's report has each ticked section of the walk, and none that isn't ticked. That it leaves out one that has since left the walk is only tested.
-- That report is made just when each of its notes has at most 500 characters, and it has them as they were typed.
-- For each section, that report has just the trouble that was picked. It clears or eases just the marked sightings that stood at the time of the walk.
-- The report for "It's gone" has its confirmation's id, time, walk and one section, so it's the same however late it's sent. Nothing is met or eased, and what's gone is just that confirmation's sightings.
-- No screen sends a report that was put together in another way, though that rests on Stet's experimental model of a page.
-- A blocked section's age is the latest of the blocking times that it's sent.
-- A walk reads "Clear all the way" just when it has sections and all are clear.
-- A walk counts as closed just when one of its sections is. Failing that, the same goes for blocked, and then for troubled.
-
-That the form's "All clear" badge foretells the strip is only tested, though two parts of it are proved. The times at which a section's trouble and closures ended are enough to tell whether a clean walk makes it clear. And the badge follows the times and the trouble that it's given, or says "Closed" for a closed section. A report that's saved in the meantime can still change the strip.
-
-The screens themselves are only tested. That includes:
-- That the strip draws what the server says, the words of a walk's other headlines, and which filter counts it.
-- That no kind is asked about twice, that Gone and Yes cover the sightings that are drawn, and what the form's warnings say.
-- That unsent answers come back from the device as they were, with notes of any length.
-- That a form or a confirmation keeps its id when it's sent again, and a blank form gets a new one. Saving each just once rests on this.
-- That a confirmation is made from the row that was pressed, has the time of that press, and shows the sightings that it will clear. That confirming late makes nothing more clear rests on this.
-- Which rows the Trouble table's search lists, how its headings sort, and that it keeps its search, filters and order.
-
-Nothing can check that a hiker tells the truth, and the server can't tell what their form showed. Anyone who joins can block a section, or clear or ease trouble, and the remedy is for a steward to disable the account, and then press "Withdraw all by this author" on any of its reports.
+There are limits of size too:
+- With 30 walks and 20,000 reports, the server took about 85 ms to work out every strip. That grows with the closures, and with the reports that have ever met or cleared trouble.
+- The server reads every note to work out a strip, and a request may only use 256 MiB. So the first screen fails with 900 of the longest reports on one walk, which hold 150 MB.
+- A walk's page and its form are sent every note that stands, so a few accounts can swamp them. On a walk of 12 sections, 15 of the longest reports made each over 2.5 MB.
+- "It's gone" fetches its row's sightings. For 20,000 with the longest notes, that was 43 MB and took 1.6 s.
+- Other saves wait while all of an account's reports are withdrawn. That took 3 s for 20,000 reports, and 10 s for 36,500 longer ones. Past 10 s of CPU or 256 MiB, it's refused and withdraws nothing.
 
 ## Stet's parts
-The page uses Stet's look, data_table, sortable, dialog, toasts, menus, combobox, relative_time, avatar and icons. It leaves out tooltips, since hikers are on phones, and each section of a strip links to its details instead. It leaves out tabs, since the first screen's buttons only filter one list. People is the starter's own list. The Trouble table places data_table's parts itself, with that package's class names, since its Toolbar can't label the search box. In a sentence, site/src/ago.stet takes relative_time's place for the first minute, since that can't say "just now". The report form keeps its answers in a storage slot, since drafts.Autosave doesn't keep a Map.
+The page uses Stet's look, data_table, sortable, dialog, toasts, menus, combobox, relative_time, avatar and icons. It leaves out tooltips, since hikers are on phones, and tabs, since the first screen's buttons only filter one list. People is the starter's own list.
+
+Three parts are worked around. The Trouble table has its own toolbar, since data_table's can't label the search box, so check its look after upgrading Stet. In a sentence, site/src/ago.stet takes relative_time's place for the first minute, since that can't say "just now". The report form keeps its answers in a storage slot, since drafts.Autosave doesn't keep a Map.
 
 ## Putting it online
 Stet's pages are experimental, and `stet doc KNOWN.pages` lists their known bugs.
